@@ -1,0 +1,105 @@
+// What a block shows, and the local overrides that a copy can put on top of that.
+import json { Json }
+
+// What a block does on a page. A block may change to another kind with the same role.
+pub type Role = layout | text | button | picture | rule
+
+pub table Kind | label: Str         | role: Role {
+  band         | "Section"          | :layout
+  hero         | "Centered section" | :layout
+  bar          | "Bar"              | :layout
+  columns      | "Columns"          | :layout
+  row          | "Row"              | :layout
+  stack        | "Stack"            | :layout
+  card         | "Card"             | :layout
+  title        | "Title"            | :text
+  heading      | "Heading"          | :text
+  subheading   | "Subheading"       | :text
+  paragraph    | "Paragraph"        | :text
+  caption      | "Caption"          | :text
+  quote        | "Quote"            | :text
+  button       | "Button"           | :button
+  picture      | "Picture"          | :picture
+  divider      | "Divider"          | :rule
+}
+
+pub fn Kind.holds_blocks(self) -> Bool { @role == :layout }
+pub fn Kind.has_words(self) -> Bool { @role is :text | :button | :picture }
+pub fn Kind.can_link(self) -> Bool { @role is :text | :button }
+
+// A block with `auto` paint takes its color from its kind, or from what's around it.
+pub type Paint = auto | rgb(red: u8, green: u8, blue: u8)
+
+pub data Content {
+  kind: Kind,
+  words: Text = "",
+  ink: Paint = :auto,
+  fill: Paint = :auto,
+  link: Text = "",
+}
+
+// The overrides on one block of one copy. A field that's none follows the master.
+pub data Patch { words: Text? = none, ink: Paint? = none, fill: Paint? = none, link: Text? = none }
+
+pub Content is Json
+pub Patch is Json
+
+pub table Field | label: Str {
+  words         | "Words"
+  ink           | "Text color"
+  fill          | "Background"
+  link          | "Link"
+}
+
+pub fn Patch.apply(self, content: Content) -> Content {
+  // An override always shows, and everything else comes from the master.
+  claim result.kind == content.kind
+  claim result.words == (@words else content.words) and result.link == (@link else content.link)
+  claim result.ink == (@ink else content.ink) and result.fill == (@fill else content.fill)
+
+  var patched = copy content
+  if @words is some(words) { patched.words = words }
+  if @ink is some(ink) { patched.ink = ink }
+  if @fill is some(fill) { patched.fill = fill }
+  if @link is some(link) { patched.link = link }
+  patched
+}
+
+// The fewest overrides that make `base` look like `wanted`.
+pub fn Patch.between(base: Content, wanted: Content) -> Patch {
+  claim if base.kind == wanted.kind { result.apply(base) == wanted }
+  claim if base == wanted { result.is_empty() }
+
+  Patch {
+    words: if wanted.words != base.words { wanted.words } else { none },
+    ink: if wanted.ink != base.ink { wanted.ink } else { none },
+    fill: if wanted.fill != base.fill { wanted.fill } else { none },
+    link: if wanted.link != base.link { wanted.link } else { none },
+  }
+}
+
+// One patch that does the work of two, where this one has the last word.
+pub fn Patch.over(self, under: Patch) -> Patch {
+  claim every content: Content { result.apply(content) == @apply(under.apply(content)) }
+
+  Patch {
+    words: @words else under.words,
+    ink: @ink else under.ink,
+    fill: @fill else under.fill,
+    link: @link else under.link,
+  }
+}
+
+pub fn Patch.is_empty(self) -> Bool { self == Patch {} }
+
+pub fn Patch.without(self, field: Field) -> Patch {
+  match field {
+    :words => Patch { ..self, words: none }
+    :ink => Patch { ..self, ink: none }
+    :fill => Patch { ..self, fill: none }
+    :link => Patch { ..self, link: none }
+  }
+}
+
+// The fields that are overridden. People count each of these as one override.
+pub fn Patch.fields(self) -> List<Field> { Field.all.filter(field => @without(field) != self) }
