@@ -65,6 +65,8 @@ pub fn pieces_of(shelf: Shelf, master: MasterId) -> [Piece] {
 }
 
 pub fn Block.render(self, shelf: Shelf) -> List<Piece> {
+  claim result.map(sight) == block_sights(self, shelf)
+
   // A copy shows all of its master, and each override on the piece with its id, wherever that is.
   claim if @body is :instance(instance) {
     pieces = pieces_of(shelf, instance.master)
@@ -81,5 +83,60 @@ pub fn Block.render(self, shelf: Shelf) -> List<Piece> {
 }
 
 pub fn render(blocks: [Block], shelf: Shelf) -> List<Piece> {
-  blocks.flat_map(block => block.render(shelf))
+  claim result.map(sight) == sights(blocks, shelf)
+
+  var pieces = List<Piece>()
+  for at, block in blocks {
+    invariant pieces.map(sight) == sights(blocks[..at], shelf)
+
+    pieces.append(block.render(shelf))
+  }
+
+  pieces
+}
+
+// The rest says what rendering means, for claims. A Sight is a Piece with no limits on its size.
+pub spec data Sight { id: Text, depth: Int, content: Content }
+
+pub spec fn sight(piece: Piece) -> Sight {
+  Sight { id: piece.id, depth: piece.depth, content: piece.content }
+}
+
+pub spec fn through_copy(block: Block, instance: Instance, inner: Sight) -> Sight {
+  Sight {
+    id: instance.aliases.get(inner.id) else "{block.id}/{inner.id}",
+    depth: block.depth + inner.depth,
+    content: (instance.overrides.get(inner.id) else Patch {}).apply(inner.content),
+  }
+}
+
+pub spec fn block_sights(block: Block, shelf: Shelf) -> [Sight] {
+  match block.body {
+    :own(content) => [Sight { id: block.id, depth: block.depth, content }]
+    :instance(instance) =>
+      pieces_of(shelf, instance.master).map(piece => through_copy(block, instance, sight(piece)))
+  }
+}
+
+pub spec fn sights(blocks: [Block], shelf: Shelf) -> [Sight] {
+  blocks.flat_map(block => block_sights(block, shelf))
+}
+
+pub proof fn unused_master_is_ignored(
+  blocks: [Block],
+  before: Shelf,
+  after: Shelf,
+  unused: MasterId,
+) {
+  require every block in blocks { block.master() != unused }
+  require every id: MasterId { id == unused or before.get(id) == after.get(id) }
+
+  claim sights(blocks, after) == sights(blocks, before)
+
+  flat_map_same(
+    blocks,
+    block => block_sights(block, after),
+    blocks,
+    block => block_sights(block, before),
+  )
 }
