@@ -1,0 +1,112 @@
+// Selecting and rearranging the blocks of an outline. A block holds the deeper ones that follow it.
+import ./blocks { Block, Id }
+
+// The positions of some neighboring blocks, with all that they hold.
+pub data Span { start: Size, end: Size } where start <= end
+
+pub fn Span.has(self, at: Int) -> Bool { @start <= at < @end }
+pub fn Span.overlaps(self, other: Span) -> Bool { @start < other.end and other.start < @end }
+
+pub fn position(blocks: [Block], id: Str) -> Size? { blocks.find_where(block => block.id == id) }
+
+pub fn parent_of(blocks: [Block], at: Size) -> Size? {
+  blocks[..at].find_last_where(block => block.depth < blocks[at].depth)
+}
+
+pub fn span_of(blocks: [Block], at: Size) -> Span { span_between(blocks, at, at) }
+
+// The smallest span that covers two blocks, even if they have different parents.
+pub fn span_between(blocks: [Block], one: Size, other: Size) -> Span {
+  var start = min(one, other), end = max(one, other) + 1
+  depth = blocks[start..end].map(block => block.depth).min() else panic("the range has a block")
+  while start > 0 and blocks[start].depth > depth { start -= 1 }
+  while end < blocks.size and blocks[end].depth > depth { end += 1 }
+  Span { start, end }
+}
+
+// The same blocks, indented so that the first is at `depth`.
+pub fn at_depth(blocks: [Block], depth: Int) -> List<Block> {
+  blocks.map(block => Block { ..block, depth: block.depth - blocks[0].depth + depth })
+}
+
+pub fn splice(blocks: [Block], span: Span, replacement: [Block]) -> List<Block> {
+  var spliced = List<Block>()
+  spliced.extend(blocks[..span.start])
+  spliced.extend(replacement)
+  spliced.extend(blocks[span.end..])
+  spliced
+}
+
+// A place between blocks, where others can go.
+pub data Gap { at: Size, depth: Int }
+
+pub fn gap_at_end(blocks: [Block]) -> Gap { Gap { at: blocks.size, depth: 0 } }
+
+pub fn gap_before(blocks: [Block], at: Size) -> Gap { Gap { at, depth: blocks[at].depth } }
+
+pub fn gap_after(blocks: [Block], span: Span) -> Gap {
+  Gap { at: span.end, depth: blocks[span.start].depth }
+}
+
+// The gap after a block's last child, or none if it can't hold blocks.
+pub fn gap_inside(blocks: [Block], parent: Size) -> Gap? {
+  if not blocks[parent].holds_blocks() { return none }
+  Gap { at: span_of(blocks, parent).end, depth: blocks[parent].depth + 1 }
+}
+
+pub type Direction = up | down
+
+// The gap on the far side of a span's neighbor, or none if it has no neighbor that way.
+pub fn gap_beyond(blocks: [Block], span: Span, direction: Direction) -> Gap? {
+  depth = blocks[span.start].depth
+  neighbor = match direction {
+    :up => try blocks[..span.start].find_last_where(block => block.depth <= depth)
+    :down => span.end
+  }
+
+  if blocks.get(neighbor)?.depth != depth { return none }
+  match direction {
+    :up => gap_before(blocks, neighbor)
+    :down => gap_after(blocks, span_of(blocks, neighbor))
+  }
+}
+
+pub fn insert(blocks: [Block], gap: Gap, added: [Block]) -> List<Block> {
+  splice(blocks, Span { start: gap.at, end: gap.at }, at_depth(added, gap.depth))
+}
+
+// It's none if the gap is inside what's being moved.
+pub fn move(blocks: [Block], span: Span, gap: Gap) -> List<Block>? {
+  parent = blocks[..gap.at].find_last_where(block => block.depth < gap.depth)
+  if span.start < gap.at < span.end or (parent is some(at) and span.has(at)) { return none }
+
+  moved = blocks[span.start..span.end]
+  landing = if gap.at >= span.end { gap.at - moved.size } else { gap.at }
+  insert(splice(blocks, span, []), Gap { ..gap, at: landing }, moved)
+}
+
+pub fn wrap(blocks: [Block], span: Span, wrapper: Block) -> List<Block> {
+  depth = blocks[span.start].depth
+  splice(
+    blocks,
+    span,
+    at_depth([wrapper], depth) + at_depth(blocks[span.start..span.end], depth + 1),
+  )
+}
+
+// Removes a block, and leaves what it held in its place.
+pub fn unwrap(blocks: [Block], at: Size) -> List<Block> {
+  span = span_of(blocks, at)
+  splice(blocks, span, at_depth(blocks[at + 1..span.end], blocks[at].depth))
+}
+
+// Whether the ids differ, and each block is at the top or directly in one that can hold it.
+pub fn is_well_formed(blocks: [Block]) -> Bool {
+  var deepest = 0
+  for block in blocks {
+    if not 0 <= block.depth <= deepest { return false }
+    deepest = if block.holds_blocks() { block.depth + 1 } else { block.depth }
+  }
+
+  Set.of(blocks.map(block => block.id)).size == blocks.size
+}
