@@ -37,6 +37,7 @@ pub fn Instance.patch(self, target: Id) -> Patch { @overrides.get(target) else P
 
 pub fn Instance.set_patch(edit self, target: Id, patch: Patch) {
   claim @patch(target) == patch
+  claim identical(self, Instance { ..old self, overrides: @overrides })
   claim every other: Id { other == target or @patch(other) == (old self).patch(other) }
 
   if patch.is_empty() { _ = @overrides.swap_remove(target) } else { @overrides[target] = patch }

@@ -1,0 +1,142 @@
+// Turning a copy into blocks, and blocks into a copy. Neither changes what an outline shows, nor
+// the id of any piece, so an override on a copy of that outline keeps its target.
+import ./blocks {
+  Block, Body, Id, Instance, MasterId, Piece, Shelf, block_sights, pieces_of, render, sight, sights,
+  through_copy,
+}
+import ./content { Patch }
+import ./library { Master, is_current }
+import ./outline { Span, splice }
+
+part proofs/copies
+
+// Replaces the copy at `at` by its master's blocks. Copies that were nested in it stay copies.
+pub fn detach(outline: [Block], at: Size, master: Master, shelf: Shelf) -> List<Block> {
+  require outline.get(at)?.master() == master.id
+  proved require is_current(shelf, master)
+  claim sights(result, shelf) == sights(outline, shelf)
+
+  block = outline[at]
+  :instance(instance) = block.body else panic("the block is a copy")
+  freed = free_all(block, instance, master, shelf)
+  span = Span { start: at, end: at + 1 }
+  proof splice_keeps_sights(outline, span, freed, shelf)
+  splice(outline, span, freed)
+}
+
+fn free_all(block: Block, instance: Instance, master: Master, shelf: Shelf) -> List<Block> {
+  claim sights(result, shelf)
+    == sights(master.blocks, shelf).map(inner => through_copy(block, instance, inner))
+
+  var freed = List<Block>()
+  for at, inner in master.blocks {
+    invariant sights(freed, shelf)
+      == sights(master.blocks[..at], shelf).map(seen => through_copy(block, instance, seen))
+
+    freed.push(free(block, instance, inner, shelf))
+  }
+
+  freed
+}
+
+// A block that shows by itself what `inner` showed through the copy `block`.
+fn free(block: Block, instance: Instance, inner: Block, shelf: Shelf) -> Block {
+  claim block_sights(result, shelf)
+    == block_sights(inner, shelf).map(seen => through_copy(block, instance, seen))
+  claim result.master() == inner.master()
+
+  body: Body = match inner.body {
+    :own(content) => :own(instance.patch(inner.id).apply(content))
+    :instance(nested) => :instance(merge(block, instance, inner, nested, shelf))
+  }
+
+  Block { id: instance.outer_id(block.id, inner.id), depth: block.depth + inner.depth, body }
+}
+
+// One copy that has the overrides of a nested copy, and those of the copy around it.
+fn merge(block: Block, outer: Instance, inner: Block, nested: Instance, shelf: Shelf) -> Instance {
+  claim result.master == nested.master
+  claim every piece in pieces_of(shelf, nested.master) {
+    is_merged(result, block, outer, inner, nested, piece)
+  }
+
+  var merged = Instance { master: nested.master }
+  pieces = pieces_of(shelf, nested.master)
+  for at, piece in pieces {
+    invariant merged.master == nested.master
+    invariant every i in 0..at { is_merged(merged, block, outer, inner, nested, pieces[i]) }
+
+    middle = nested.outer_id(inner.id, piece.id)
+    merged.aliases[piece.id] = outer.outer_id(block.id, middle)
+    merged.set_patch(piece.id, outer.patch(middle).over(nested.patch(piece.id)))
+  }
+
+  merged
+}
+
+// Whether two lists have the same kinds of block, nested in the same way.
+pub fn have_same_shape(ours: [Piece], theirs: [Piece]) -> Bool {
+  if ours.is_empty() or ours.size != theirs.size { return false }
+  for at, piece in ours {
+    if piece.content.kind != theirs[at].content.kind { return false }
+    if piece.depth - ours[0].depth != theirs[at].depth - theirs[0].depth { return false }
+  }
+
+  true
+}
+
+// Replaces a span by a copy of a master, with an override for each difference between them. It's
+// none if they don't have the same shape.
+pub fn adopt(
+  outline: [Block],
+  span: Span,
+  master: MasterId,
+  copy_id: Id,
+  shelf: Shelf,
+) -> List<Block>? {
+  require span.end <= outline.size
+  claim if result is some(adopted) { sights(adopted, shelf) == sights(outline, shelf) }
+  claim if result is some(adopted) { adopted[span.start].master() == master }
+
+  block = try imitate(render(outline[span.start..span.end], shelf), master, copy_id, shelf)
+  proof splice_keeps_sights(outline, span, [block], shelf)
+  splice(outline, span, [block])
+}
+
+// A copy of a master that shows just the pieces `wanted`.
+fn imitate(wanted: [Piece], master: MasterId, id: Id, shelf: Shelf) -> Block? {
+  claim if result is some(block) { block_sights(block, shelf) == wanted.map(sight) }
+  claim if result is some(block) { block.master() == master }
+
+  pieces = pieces_of(shelf, master)
+  if not have_same_shape(wanted, pieces) { return none }
+
+  var instance = Instance { master }
+  for at, piece in pieces {
+    invariant instance.master == master
+    invariant every i in 0..at {
+      instance.aliases.get(pieces[i].id) == wanted[i].id
+        and instance.patch(pieces[i].id).apply(pieces[i].content) == wanted[i].content
+    }
+
+    if instance.aliases.has(piece.id) { return none }
+    instance.aliases[piece.id] = wanted[at].id
+    instance.set_patch(piece.id, Patch.between(piece.content, wanted[at].content))
+  }
+
+  Block { id, depth: wanted[0].depth - pieces[0].depth, body: :instance(instance) }
+}
+
+spec fn is_merged(
+  merged: Instance,
+  block: Block,
+  outer: Instance,
+  inner: Block,
+  nested: Instance,
+  piece: Piece,
+) -> Bool {
+  seen = through_copy(block, outer, through_copy(inner, nested, sight(piece)))
+  merged.aliases.get(piece.id) is some(alias)
+    and alias == seen.id
+    and merged.patch(piece.id).apply(piece.content) == seen.content
+}
