@@ -1,6 +1,8 @@
 // Short ways to write outlines in tests.
-import ./blocks { Block, Instance }
+import ./blocks { Block, Instance, render }
 import ./content { Content, Kind, Patch }
+import ./library { Library, Master }
+import ./website { Place, Site }
 
 pub fn own(id: Str, depth: Int, kind: Kind, words: Str = "") -> Block {
   Block { id, depth, body: :own(Content { kind, words }) }
@@ -11,4 +13,36 @@ pub fn copy_of(id: Str, depth: Int, master: Int, words: [(Str, Str)] = []) -> Bl
   var instance = Instance { master }
   for (target, text) in words { instance.set_patch(target, Patch { words: text }) }
   Block { id, depth, body: :instance(instance) }
+}
+
+// The words that a page or a master's draft shows, in order.
+pub fn words_at(site: Site, place: Place) -> List<Text> {
+  pieces = render(site.blocks_at(place), site.library.shelf())
+  pieces.map(piece => piece.content.words).filter(words => words != "")
+}
+
+pub const button_id = 1
+pub const card_id = 2
+pub const home = Place.page(11)
+pub const shop = Place.page(12)
+
+// A Card holds a Button. Home has a plain card, Shop has one with overrides, and About has none.
+pub fn small_site() -> Site {
+  button = Master { id: button_id, name: "Button", blocks: [own("label", 0, :button, "Buy")] }
+  card = Master {
+    id: card_id,
+    name: "Card",
+    blocks: [
+      own("box", 0, :card),
+      own("name", 1, :heading, "Fern"),
+      copy_of("buy", 1, button_id, [("label", "Order")]),
+    ],
+  }
+
+  library = Library().including(button)?.including(card) else panic("there's no loop")
+  var site = Site { library, last_id: 10 }
+  for title in ["Home", "Shop", "About"] { _ = site.add_page(title) }
+  site.set_blocks(home, [copy_of("a", 0, card_id)])
+  site.set_blocks(shop, [copy_of("b", 0, card_id, [("name", "Ivy"), ("buy/label", "Sold out")])])
+  site
 }

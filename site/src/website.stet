@@ -1,0 +1,181 @@
+// Everything that a team is working on: its pages, its masters, and drafts of those masters.
+import json { Json }
+import ./blocks { Block, Id, MasterId, sights }
+import ./copies
+import ./library { Library, Master }
+import ./outline { Span }
+
+pub type PageId = Int
+
+// The file name is kept when a page is renamed, so that links to it go on working.
+pub data WebPage { key id: PageId, title: Text, file: Text, blocks: List<Block> = [] }
+
+// Changes to a master that no copy shows yet.
+pub data Draft { key master: MasterId, blocks: List<Block> }
+
+pub data Site {
+  name: Text = "My site",
+  pages: List<WebPage> = [],
+  library: Library = Library(),
+  drafts: List<Draft> = [],
+  last_id: Int = 0,
+}
+
+pub Site is Json
+
+// An outline that can be edited. Edits to a master go to its draft.
+pub type Place = page(PageId) | master(MasterId)
+
+fn Site.next_number(edit self) -> Int {
+  @last_id += 1
+  @last_id
+}
+
+pub fn Site.new_id(edit self) -> Id { "{@next_number()}" }
+
+pub fn Site.page(self, id: PageId) -> edit WebPage? { @pages.first_where(page => page.id == id) }
+
+pub fn Site.draft(self, id: MasterId) -> read Draft? {
+  @drafts.first_where(draft => draft.master == id)
+}
+
+pub fn Site.has_draft(self, id: MasterId) -> Bool { @draft(id) is not none }
+
+// It's none if the page or the master has been deleted.
+pub fn Site.name_of(self, place: Place) -> Text? {
+  match place {
+    :page(id) => @page(id)?.title
+    :master(id) => @library.find(id)?.name
+  }
+}
+
+pub fn Site.blocks_at(self, place: Place) -> [Block] {
+  match place {
+    :page(id) => if @page(id) is some(page) { return page.blocks }
+    :master(id) => {
+      if @draft(id) is some(draft) { return draft.blocks }
+      if @library.find(id) is some(master) { return master.blocks }
+    }
+  }
+
+  []
+}
+
+pub fn Site.set_blocks(edit self, place: Place, take changed: List<Block>) {
+  // Editing a master changes no copy of it until it's published.
+  claim identical(@library, old @library)
+  claim if place is :master(_) { identical(@pages, old @pages) }
+
+  match place {
+    :page(id) => if edit @page(id) is some(page) { page.blocks = changed }
+    :master(id) => {
+      @discard_draft(id)
+      if @library.find(id) is some(master) and master.blocks != changed {
+        @drafts.push(Draft { master: id, blocks: changed })
+      }
+    }
+  }
+}
+
+pub fn Site.discard_draft(edit self, id: MasterId) { @drafts.retain(draft => draft.master != id) }
+
+pub fn Site.add_page(edit self, title: Str) -> PageId {
+  id = @next_number()
+  file = @free_file_name(if @pages.is_empty() { "index" } else { slug(title) })
+  @pages.push(WebPage { id, title, file })
+  id
+}
+
+fn Site.free_file_name(self, stem: Str) -> Text {
+  var file = "{stem}.html", number = 1
+  while @pages.any(page => page.file == file) {
+    number += 1
+    file = "{stem}-{number}.html"
+  }
+
+  file
+}
+
+pub fn slug(title: Str) -> Text {
+  var spaced = ""
+  for byte in title.lower_ascii().bytes {
+    spaced.push(if byte is 'a'..='z' | '0'..='9' { byte } else { ' ' })
+  }
+
+  if spaced.is_blank() { "page" } else { spaced.words().list().join("-") }
+}
+
+pub fn Site.detach(edit self, place: Place, at: Size) {
+  claim if place is :page(_) { shows_the_same(old self, self, place) }
+
+  id = @blocks_at(place)[at].master() else return
+  master = @library.find(id) else return
+  @set_blocks(place, copies.detach(@blocks_at(place), at, master, @library.shelf()))
+}
+
+// Whether a copy of a master can go here without ending up inside itself.
+pub fn Site.can_hold(self, place: Place, master: MasterId) -> Bool {
+  place is not :master(holder) or @library.route(master, holder) is none
+}
+
+// Turns a span into a copy of a master, and returns the copy's id.
+pub fn Site.adopt(edit self, place: Place, span: Span, master: MasterId) -> Id? {
+  claim if place is :page(_) { shows_the_same(old self, self, place) }
+
+  if not @can_hold(place, master) { return none }
+  id = @new_id()
+  @set_blocks(place, try copies.adopt(@blocks_at(place), span, master, id, @library.shelf()))
+  id
+}
+
+// Makes a master of a span, and leaves a copy of it in the span's place.
+pub fn Site.make_master(edit self, place: Place, span: Span, name: Str) -> MasterId {
+  require span.start < span.end
+
+  id = @next_number()
+  chosen = outline.at_depth(@blocks_at(place)[span.start..span.end], 0)
+  @library =
+    @library.including(Master { id, name, blocks: chosen }) else panic("nothing holds a new master")
+  _ = @adopt(place, span, id) else panic("a span has the shape of its own master")
+  id
+}
+
+pub fn Site.rename(edit self, place: Place, name: Str) {
+  match place {
+    :page(id) => if edit @page(id) is some(page) { page.title = name }
+    :master(id) => {
+      master = @library.find(id) else return
+      @library = @library.including(Master { ..master, name }) else panic("a name makes no loop")
+    }
+  }
+}
+
+// Whether any page, master or draft holds a copy of this master.
+pub fn Site.is_in_use(self, id: MasterId) -> Bool {
+  @pages.any(page => holds(page.blocks, id))
+    or @library.masters.any(master => holds(master.blocks, id))
+    or @drafts.any(draft => holds(draft.blocks, id))
+}
+
+fn holds(outline: [Block], id: MasterId) -> Bool { outline.any(block => block.master() == id) }
+
+// Does nothing while the master is in use.
+pub fn Site.delete_master(edit self, id: MasterId) {
+  if @is_in_use(id) { return }
+  @library = @library.without(id) else panic("no master holds it")
+  @discard_draft(id)
+}
+
+// The pages that show a master, directly or inside another.
+pub fn Site.pages_showing(self, id: MasterId) -> List<WebPage> {
+  holders =
+    @library.masters.map(master => master.id).filter(outer => @library.route(outer, id) is not none)
+  @pages.filter(page => holders.any(holder => holds(page.blocks, holder)))
+}
+
+spec fn shows_the_same(before: Site, after: Site, place: Place) -> Bool {
+  identical(after.library, before.library)
+    and if before.library.shelf() returns shelf {
+      sights(after.blocks_at(place), shelf) == sights(before.blocks_at(place), shelf)
+    }
+}
