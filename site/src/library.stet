@@ -22,7 +22,7 @@ fn lists(masters: [Master], id: MasterId) -> Bool { masters.any(master => master
 pub fn Library.new() -> Library { Library { masters: [] } }
 
 // Puts masters in order. It's none if they form a loop, share an id or use one that's missing.
-fn Library.of(take waiting: List<Master>) -> Library? {
+pub fn Library.of(take waiting: List<Master>) -> Library? {
   claim if result is some(library) { is_permutation(library.masters, old waiting) }
 
   var masters = List<Master>()
@@ -38,6 +38,11 @@ fn Library.of(take waiting: List<Master>) -> Library? {
 
 // Adds a master, or replaces the one with its id. It's none if that would make a loop.
 pub fn Library.including(self, master: Master) -> Library? {
+  claim if result is some(library) { library.masters.has(master) }
+  claim if result is some(library) {
+    every other in @masters { other.id == master.id or library.masters.has(other) }
+  }
+
   var masters = @masters.filter(other => other.id != master.id)
   masters.push(master)
   Library.of(masters)

@@ -1,0 +1,111 @@
+// Publishing a master's draft, which is how a change spreads to its copies.
+import ./blocks { MasterId, Shelf }
+import ./library { Library, Master }
+import ./orphans { Orphan, loses_only_listed }
+import ./website { Draft, Site, WebPage }
+
+pub data WouldContainItself {}
+
+// The site as it would be with a master's draft published, but with no orphan discarded yet. It's
+// none if the master would then contain itself.
+pub fn preview(site: Site, id: MasterId) -> Site? {
+  claim if result is some(next) { identical(next.pages, site.pages) }
+  claim if result is some(next) {
+    every draft in site.drafts { draft.master == id or next.drafts.has(draft) }
+  }
+
+  claim if result is some(next) {
+    every master in site.library.masters { master.id == id or next.library.masters.has(master) }
+  }
+
+  master = Master { id, name: site.library.name_of(id), blocks: site.blocks_at(:master(id)) }
+  var next = Site { ..site, library: try site.library.including(master) }
+  next.discard_draft(id)
+  next
+}
+
+// `listed` has the orphans that the person was shown. It fails if there are any others.
+pub fn publish(site: Site, id: MasterId, listed: [Orphan]) -> Site {
+  claim if succeeds {
+    preview(site, id) is some(next)
+      and if next.library.shelf() returns shelf {
+        pages_are_kept(next.pages, result.pages, shelf, listed)
+          and masters_are_kept(next.library, result.library, shelf, listed)
+          and drafts_are_kept(next.drafts, result.drafts, shelf, listed)
+      }
+  }
+
+  next = preview(site, id) else fail WouldContainItself {}
+  shelf = next.library.shelf()
+  Site {
+    ..next,
+    pages: tidy_pages(next.pages, shelf, listed),
+    library: tidy_masters(next.library, shelf, listed),
+    drafts: tidy_drafts(next.drafts, shelf, listed),
+  }
+}
+
+fn tidy_pages(pages: [WebPage], shelf: Shelf, listed: [Orphan]) -> List<WebPage> {
+  claim if succeeds { pages_are_kept(pages, result, shelf, listed) }
+
+  var tidied = List<WebPage>()
+  for page in pages {
+    tidied.push(WebPage {
+      ..page,
+      blocks: orphans.discard(page.blocks, :page(page.id), shelf, listed),
+    })
+  }
+
+  tidied
+}
+
+fn tidy_masters(before: Library, shelf: Shelf, listed: [Orphan]) -> Library {
+  claim if succeeds { masters_are_kept(before, result, shelf, listed) }
+
+  var tidied = List<Master>()
+  for master in before.masters {
+    kept = orphans.discard(master.blocks, :master(master.id), shelf, listed)
+    tidied.push(Master { ..master, blocks: kept })
+  }
+
+  Library.of(tidied) else panic("discarding overrides makes no loop")
+}
+
+fn tidy_drafts(drafts: [Draft], shelf: Shelf, listed: [Orphan]) -> List<Draft> {
+  claim if succeeds { drafts_are_kept(drafts, result, shelf, listed) }
+
+  var tidied = List<Draft>()
+  for draft in drafts {
+    kept = orphans.discard(draft.blocks, :master(draft.master), shelf, listed)
+    tidied.push(Draft { ..draft, blocks: kept })
+  }
+
+  tidied
+}
+
+spec fn pages_are_kept(
+  before: [WebPage],
+  after: [WebPage],
+  shelf: Shelf,
+  listed: [Orphan],
+) -> Bool {
+  after.size == before.size and every at, page in before {
+    after[at].id == page.id
+      and loses_only_listed(page.blocks, after[at].blocks, :page(page.id), shelf, listed)
+  }
+}
+
+spec fn masters_are_kept(before: Library, after: Library, shelf: Shelf, listed: [Orphan]) -> Bool {
+  every was in before.masters {
+    any now in after.masters {
+      now.id == was.id and loses_only_listed(was.blocks, now.blocks, :master(was.id), shelf, listed)
+    }
+  }
+}
+
+spec fn drafts_are_kept(before: [Draft], after: [Draft], shelf: Shelf, listed: [Orphan]) -> Bool {
+  after.size == before.size and every at, draft in before {
+    after[at].master == draft.master
+      and loses_only_listed(draft.blocks, after[at].blocks, :master(draft.master), shelf, listed)
+  }
+}

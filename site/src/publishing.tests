@@ -1,0 +1,75 @@
+import ./blocks { Block }
+import ./content { Patch }
+import ./helpers { button_id, card_id, copy_of, home, own, shop, small_site, words_at }
+import ./outline { Span }
+
+fn drafted(id: Int, changed: [Block]) -> Site {
+  var site = small_site()
+  site.set_blocks(:master(id), changed)
+  site
+}
+
+fn orphans_of(site: Site, id: Int) -> List<Orphan> {
+  orphans.find(preview(site, id) else panic("there's no loop"))
+}
+
+test "an override survives its block being reworded, restyled, moved and wrapped" {
+  site = drafted(card_id, [
+    copy_of("buy", 0, button_id),
+    own("row", 0, :row),
+    own("name", 1, :quote, "Moss"),
+  ])
+  published = publish(site, card_id, [])
+  expect words_at(published, home) == ["Buy", "Moss"]
+  expect words_at(published, shop) == ["Sold out", "Ivy"]
+  expect published.drafts.is_empty()
+}
+
+test "an orphan is only discarded once it has been listed" {
+  site = drafted(card_id, [copy_of("buy", 0, button_id)])
+  listed = orphans_of(site, card_id)
+  expect listed == [
+    Orphan {
+      place: shop,
+      copy_id: "b",
+      master: card_id,
+      target: "name",
+      patch: Patch { words: "Ivy" },
+    },
+  ]
+  expect publish(site, card_id, []) fails orphans.Unlisted {}
+  published = publish(site, card_id, listed)
+  expect words_at(published, shop) == ["Sold out"] and orphans.find(published).is_empty()
+}
+
+test "orphans are found through nesting, in pages, masters and drafts" {
+  var site = drafted(button_id, [own("other", 0, :button, "Buy")])
+  extra = copy_of("extra", 0, button_id, [("label", "More")])
+  site.set_blocks(:master(card_id), site.blocks_at(:master(card_id)) + [extra])
+  listed = orphans_of(site, button_id)
+  expect listed.map(orphan => orphan.patch.words else "") == ["Sold out", "Order", "More"]
+  expect publish(site, button_id, listed[..2]) fails orphans.Unlisted {}
+  expect orphans.find(publish(site, button_id, listed)).is_empty()
+}
+
+test "an override survives detaching, adopting and making a master inside its master" {
+  var site = small_site()
+  site.detach(:master(card_id), 2)
+  site = publish(site, card_id, [])
+  expect site.adopt(:master(card_id), Span { start: 2, end: 3 }, button_id) is not none
+  site = publish(site, card_id, [])
+  _ = site.make_master(:master(card_id), Span { start: 1, end: 3 }, "Insides")
+  site = publish(site, card_id, [])
+  expect site.blocks_at(:master(card_id)).size == 2
+  expect words_at(site, shop) == ["Ivy", "Sold out"]
+}
+
+test "two drafts that are each fine can't be published into a loop" {
+  var site = small_site()
+  site.set_blocks(home, [own("hello", 0, :title)])
+  banner = site.make_master(home, Span { start: 0, end: 1 }, "Banner")
+  site.set_blocks(:master(banner), [copy_of("x", 0, card_id)])
+  site.set_blocks(:master(button_id), [own("label", 0, :button), copy_of("y", 0, banner)])
+  site = publish(site, banner, [])
+  expect publish(site, button_id, []) fails WouldContainItself {}
+}
