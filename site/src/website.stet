@@ -8,7 +8,14 @@ import ./outline { Span }
 pub type PageId = Int
 
 // The file name is kept when a page is renamed, so that links to it go on working.
-pub data WebPage { key id: PageId, title: Text, file: Text, blocks: List<Block> = [] }
+pub data WebPage {
+  key id: PageId,
+  title: Text,
+  file: Text,
+  blocks: List<Block> = [],
+  // The first block of each lookalike that someone chose not to adopt.
+  left_alone: List<Id> = [],
+}
 
 // Changes to a master that no copy shows yet.
 pub data Draft { key master: MasterId, blocks: List<Block> }

@@ -1,0 +1,111 @@
+// Finding hand-built blocks that could become copies of a master.
+import ./blocks { Block, Id, MasterId, Piece, Shelf, pieces_of, render }
+import ./content { Content, Field, Patch }
+import ./copies
+import ./library { Library, Master }
+import ./outline { Span }
+import ./website { PageId, Site }
+
+// A shape with this many blocks is unlikely to be a coincidence, whatever its words and colors.
+const distinctive_size = 4
+
+// `size` counts the pieces, and `differences` the overrides that adopting them would make.
+pub data Match { span: Span, master: MasterId, size: Int, differences: Int }
+
+pub data Lookalike { page: PageId, first: Id, found: Match }
+
+// The site's lookalikes, apart from those that someone chose to leave alone.
+pub fn find(site: Site) -> List<Lookalike> {
+  shelf = site.library.shelf()
+  var all = List<Lookalike>()
+  for page in site.pages {
+    for found in matches_in(page.blocks, site.library, shelf) {
+      first = page.blocks[found.span.start].id
+      if not page.left_alone.has(first) { all.push(Lookalike { page: page.id, first, found }) }
+    }
+  }
+
+  all
+}
+
+// Adopts some of what `find` returned for this very site.
+pub fn adopt(edit site: Site, chosen: [Lookalike]) {
+  // Going backward keeps the positions of the earlier ones right.
+  for lookalike in reverse chosen {
+    _ = site.adopt(:page(lookalike.page), lookalike.found.span, lookalike.found.master)
+  }
+}
+
+// The matches in reading order. Where two overlap, the larger wins, and then the closer.
+pub fn matches_in(built: [Block], masters: Library, shelf: Shelf) -> List<Match> {
+  candidates = masters.masters.flat_map(master => matches_of(master, built, shelf))
+  var chosen = List<Match>()
+  for candidate in candidates.sorted_by(it => (-it.size, it.differences, it.master)) {
+    if not chosen.any(other => other.span.overlaps(candidate.span)) { chosen.push(candidate) }
+  }
+
+  chosen.sorted_by(it => it.span.start)
+}
+
+fn matches_of(master: Master, built: [Block], shelf: Shelf) -> List<Match> {
+  model = pieces_of(shelf, master.id)
+  starts = piece_starts(built, shelf)
+  var matches = List<Match>()
+  for start in 0..built.size {
+    end = starts.find(starts[start] + model.size) else continue
+    if end <= start { continue }
+    span = Span { start, end }
+    if outline.span_between(built, start, end - 1) != span { continue }
+    if not keeps_links(built[start..end], master, shelf) { continue }
+    pieces = render(built[start..end], shelf)
+    if not copies.have_same_shape(pieces, model) { continue }
+
+    (same, differences) = compare(pieces, model)
+    if model.size >= distinctive_size or same >= max(differences, 1) {
+      matches.push(Match { span, master: master.id, size: model.size, differences })
+    }
+  }
+
+  matches
+}
+
+// Where each block's pieces begin once it's rendered, and then where the last one's end.
+fn piece_starts(built: [Block], shelf: Shelf) -> List<Int> {
+  var starts: List<Int> = [0]
+  for at, block in built {
+    starts.push(starts[at] + if block.master() is some(id) { pieces_of(shelf, id).size } else { 1 })
+  }
+
+  starts
+}
+
+// Adopting mustn't cut a copy off from its master, so the new master has to nest the same one in
+// the same place. A copy by itself isn't hand-built.
+fn keeps_links(built: [Block], master: Master, shelf: Shelf) -> Bool {
+  if built is [only] and only.master() is not none { return false }
+  nested = links(master.blocks, shelf)
+  links(built, shelf).all(link => nested.has(link))
+}
+
+fn links(built: [Block], shelf: Shelf) -> List<(Int, MasterId)> {
+  starts = piece_starts(built, shelf)
+  var found = List<(Int, MasterId)>()
+  for at, block in built {
+    if block.master() is some(id) { found.push((starts[at], id)) }
+  }
+
+  found
+}
+
+// Counts the settings that the two share, and those that differ. Two blanks count as neither.
+fn compare(pieces: [Piece], model: [Piece]) -> (Int, Int) {
+  var same = 0, differences = 0
+  for at, piece in model {
+    changed = Patch.between(piece.content, pieces[at].content).fields()
+    settings = Patch.between(Content { kind: piece.content.kind }, piece.content).fields()
+    same += settings.count(field => not changed.has(field))
+    differences += changed.size
+  }
+
+  (same, differences)
+}

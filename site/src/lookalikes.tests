@@ -1,0 +1,48 @@
+import ./helpers { button_id, card_id, copy_of, home, own, small_site, words_at }
+
+fn card(id: Str, name: Str, label: Str) -> List<Block> {
+  [own(id, 0, :card), own("{id} name", 1, :heading, name), own("{id} buy", 1, :button, label)]
+}
+
+fn site_with(built: [Block]) -> Site {
+  var site = small_site()
+  site.set_blocks(home, built)
+  site
+}
+
+fn summary(site: Site) -> List<Text> {
+  find(site).map(it => "{it.first}: {site.library.name_of(it.found.master)} {it.found.differences}")
+}
+
+expect find(small_site()).is_empty()
+
+test "a small lookalike has to share half of its settings, and the larger match wins" {
+  site = site_with(card("x", "Fern", "Order") + card("y", "Fern", "Buy") + card("z", "Oak", "Buy"))
+  expect summary(site) == ["x: Card 0", "y: Card 1", "z buy: Button 0"]
+}
+
+test "a large lookalike needs only the shape" {
+  var site =
+    site_with(card("a", "1", "2") + card("b", "3", "4") + card("c", "5", "6") + card("d", "7", "8"))
+  _ = site.make_master(home, Span { start: 0, end: 6 }, "Pair")
+  expect summary(site) == ["c: Pair 4"]
+}
+
+test "a card with something extra in it isn't a lookalike" {
+  expect find(site_with(card("x", "Fern", "Order") + [own("more", 1, :divider)])).is_empty()
+}
+
+test "a lookalike may hold a copy only if the master holds the same one" {
+  var site = site_with(card("x", "Fern", "Order"))
+  _ = site.adopt(home, Span { start: 2, end: 3 }, button_id)
+  expect summary(site) == ["x: Card 0"]
+  _ = site.make_master(home, Span { start: 2, end: 3 }, "Other button")
+  expect find(site).is_empty()
+}
+
+test "adopting several on one page keeps its words" {
+  var site = site_with(card("x", "Ivy", "Order") + card("y", "Fern", "Gone"))
+  adopt(edit site, find(site))
+  expect site.blocks_at(home).map(block => block.master()) == [some(card_id), some(card_id)]
+  expect words_at(site, home) == ["Ivy", "Order", "Fern", "Gone"]
+}
