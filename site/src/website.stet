@@ -33,12 +33,22 @@ pub Site is Json
 // An outline that can be edited. Edits to a master go to its draft.
 pub type Place = page(PageId) | master(MasterId)
 
-fn Site.next_number(edit self) -> Int {
+pub fn Site.next_number(edit self) -> Int {
   @last_id += 1
   @last_id
 }
 
 pub fn Site.new_id(edit self) -> Id { "{@next_number()}" }
+
+// The same blocks under new ids, so that they can stand beside the originals.
+pub fn Site.renumber(edit self, take fresh: List<Block>) -> List<Block> {
+  for edit block in fresh {
+    block.id = @new_id()
+    if edit block.body is :instance(instance) { instance.aliases = Map() }
+  }
+
+  fresh
+}
 
 pub fn Site.page(self, id: PageId) -> edit WebPage? { @pages.first_where(page => page.id == id) }
 
