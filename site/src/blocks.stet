@@ -43,8 +43,9 @@ pub fn Instance.set_patch(edit self, target: Id, patch: Patch) {
   if patch.is_empty() { _ = @overrides.swap_remove(target) } else { @overrides[target] = patch }
 }
 
-pub fn Instance.override_count(self) -> Int {
-  @overrides.values().sum(patch => patch.fields().size)
+pub fn Block.override_count(self) -> Int {
+  :instance(instance) = @body else return 0
+  instance.overrides.values().sum(patch => patch.fields().size)
 }
 
 // The id that a master's piece has in the outline that holds the copy `copy_id`.

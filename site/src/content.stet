@@ -1,5 +1,7 @@
 // What a block shows, and the local overrides that a copy can put on top of that.
+import colors { Color }
 import json { Json }
+import palette
 
 // What a block does on a page. A block may change to another kind with the same role.
 pub type Role = layout | text | button | picture | rule
@@ -30,12 +32,24 @@ pub fn Kind.can_link(self) -> Bool { @role is :text | :button }
 // A block with `auto` paint takes its color from its kind, or from what's around it.
 pub type Paint = auto | rgb(red: u8, green: u8, blue: u8)
 
+pub fn Paint.color(self) -> Color? {
+  if self is :rgb(red, green, blue) { colors.rgb(red, green, blue) } else { none }
+}
+
 pub data Content {
   kind: Kind,
   words: Text = "",
   ink: Paint = :auto,
   fill: Paint = :auto,
   link: Text = "",
+}
+
+// If only a background was chosen, the text is whichever of light and dark reads better on it.
+pub fn Content.text_color(self) -> Color? {
+  if @ink.color() is some(chosen) { return chosen }
+  behind = try @fill.color()
+  (light, dark) = (colors.rgb(255, 255, 255), colors.rgb(29, 38, 33))
+  if palette.contrast(light, behind) > palette.contrast(dark, behind) { light } else { dark }
 }
 
 // The overrides on one block of one copy. A field that's none follows the master.

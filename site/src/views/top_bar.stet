@@ -1,0 +1,30 @@
+import icons { Icon }
+import ../state/screens { Screen }
+import ../state/store
+
+pub view TopBar() {
+  <header class="top-bar">
+    <span class="wordmark"><Icon name={icons.component}/>"Motif"</span>
+    <nav>
+      <NavLink screen={:pages} label="Pages" count={store.site.pages.size}/>
+      <NavLink screen={:masters} label="Masters" count={store.masters.masters.size}/>
+    </nav>
+  </header>
+}
+
+view NavLink(screen: Screen, label: Str, count: Int) {
+  live section: Screen = match screens.current {
+    :editor(:page(_)) => :pages
+    :editor(:master(_)) => :masters
+    else => screens.current
+  }
+
+  <a
+    href={screens.address(screen)}
+    aria-label={label}
+    aria-current={if @section == screen { "page" }}
+  >
+    {label}
+    <span class="count">"{count}"</span>
+  </a>
+}

@@ -1,0 +1,75 @@
+/* How blocks look, both in the editor and in the exported pages. */
+.s-page, .s-page * { box-sizing: border-box; margin: 0; min-width: 0; }
+.s-page {
+  display: flex;
+  flex-direction: column;
+  container-type: inline-size;
+  background: #fff;
+  color: #1d2621;
+  font: 16px/1.5 -apple-system, "Segoe UI", Roboto, "Liberation Sans", sans-serif;
+  overflow-wrap: anywhere;
+}
+.s-page :where(a) { color: inherit; text-decoration: none; }
+.s-page a:hover { text-decoration: underline; }
+
+.s-band, .s-hero, .s-stack, .s-card { display: flex; flex-direction: column; }
+.s-bar, .s-columns, .s-row { display: flex; flex-wrap: wrap; }
+.s-band, .s-hero, .s-bar { padding-inline: max(20px, 5cqw, 50cqw - 540px); }
+.s-band { gap: 24px; padding-block: 48px; }
+.s-hero { gap: 16px; padding-block: 64px; align-items: center; text-align: center; }
+.s-bar { gap: 12px 24px; padding-block: 18px; align-items: center; justify-content: space-between; }
+.s-columns { gap: 28px; align-self: stretch; }
+.s-columns > * { flex: 1 1 170px; }
+.s-row { gap: 12px 22px; align-items: center; }
+.s-stack { gap: 10px; justify-content: center; }
+.s-bar > .s-stack { gap: 2px; }
+.s-card {
+  gap: 8px;
+  padding: 16px;
+  border: 1px solid #1d26211f;
+  border-radius: 18px;
+  background: #fff;
+  color: #1d2621;
+}
+
+.s-title, .s-heading, .s-subheading, .s-paragraph, .s-caption, .s-quote {
+  min-width: 1ch;
+  min-height: 1lh;
+  white-space: pre-line;
+}
+.s-title, .s-heading, .s-subheading, .s-quote {
+  font-family: "Iowan Old Style", Palatino, Georgia, "Liberation Serif", serif;
+  font-weight: 600;
+  line-height: 1.15;
+}
+.s-title { font-size: clamp(34px, 6cqw, 56px); letter-spacing: -0.02em; text-wrap: balance; }
+.s-heading { font-size: 32px; letter-spacing: -0.01em; }
+.s-subheading { font-size: 22px; }
+.s-quote { font-size: 30px; font-style: italic; font-weight: 400; }
+.s-paragraph { max-width: 62ch; }
+.s-caption { font-size: 12px; font-weight: 700; letter-spacing: 0.09em; text-transform: uppercase; }
+
+.s-button {
+  width: fit-content;
+  padding: 9px 20px;
+  border-radius: 22px;
+  background: #1d2621;
+  color: #fff;
+  font-size: 14px;
+  font-weight: 600;
+}
+.s-card > .s-button:last-child { margin-top: auto; }
+.s-picture {
+  display: grid;
+  place-items: center;
+  align-self: stretch;
+  min-width: 130px;
+  min-height: 130px;
+  border-radius: 12px;
+  background: #eef0ec;
+  font-size: 64px;
+}
+.s-card > .s-picture { min-width: 0; margin-bottom: 6px; }
+.s-columns > .s-picture { min-height: 300px; border-radius: 22px; font-size: 130px; }
+.s-divider { align-self: stretch; height: 17px; border: 0; color: inherit; }
+.s-divider { background: linear-gradient(currentColor 0 0) center / 100% 1px no-repeat; }
