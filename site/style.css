@@ -1,6 +1,7 @@
 @import "stet/look";
 @import "./styles/blocks.css";
 @import "./styles/frame.css";
+@import "./styles/editor.css";
 
 @palette { color: #6d3fe0 }
 

@@ -1,4 +1,6 @@
+import widgets/tooltips
 import ./state/screens
+import ./views/editor { Editor }
 import ./views/galleries { MasterGallery, PageGallery }
 import ./views/top_bar { TopBar }
 
@@ -7,7 +9,9 @@ view Page() {
     <TopBar/>
     match screens.current {
       :masters => <MasterGallery/>
+      :editor(place) => <Editor key={place} place={place}/>
       else => <PageGallery/>
     }
+    <tooltips.Tooltips/>
   </div>
 }

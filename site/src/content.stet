@@ -44,6 +44,11 @@ pub data Content {
   link: Text = "",
 }
 
+// What to call a block in a list.
+pub fn Content.summary(self) -> Text {
+  if @words.is_blank() { @kind.label } else { @words }
+}
+
 // If only a background was chosen, the text is whichever of light and dark reads better on it.
 pub fn Content.text_color(self) -> Color? {
   if @ink.color() is some(chosen) { return chosen }

@@ -1,5 +1,6 @@
 // Draws pieces as a visitor would see them. blocks.css styles both these and the exported pages.
 import ../blocks { Piece }
+import ../content { Content }
 import ../nesting { Node }
 
 pub view Drawing(pieces: [Piece]) {
@@ -9,13 +10,20 @@ pub view Drawing(pieces: [Piece]) {
 }
 
 view Drawn(node: Node) {
-  <div
-    class="s-{node.content.kind.name}"
-    style.color={node.content.text_color()}
-    style.background-color={node.content.fill.color()}
-  >
-    {node.content.words}
+  <Painted shown={node.content}>
     for child in node.children { <Drawn node={child}/> }
+  </Painted>
+}
+
+pub view Painted(shown: Content, children: view(), ...div) {
+  <div
+    class="s-{shown.kind.name}"
+    style.color={shown.text_color()}
+    style.background-color={shown.fill.color()}
+    ...
+  >
+    if shown.words != "" { {shown.words} }
+    children()
   </div>
 }
 

@@ -1,0 +1,57 @@
+// The outline that's open in the editor, and what's selected in it.
+import ../blocks { Block, Id, render }
+import ../outline { Span }
+import ../spots { Spot }
+import ../website { Place }
+import ./screens
+import ./store
+
+// `anchor` is what was picked first, and `reach` is where the selection was stretched to.
+data Picked { place: Place, anchor: Id, reach: Id }
+
+var picked: Picked? = none
+
+pub live place: Place? = if screens.current is :editor(open) { open } else { none }
+
+pub live open_blocks: List<Block> = if @place is some(place) {
+  store.site.blocks_at(place)
+} else {
+  []
+}
+
+// What was picked may since have been deleted, or be on another screen.
+live here: Picked? = if @picked?.place == @place { @picked } else { none }
+pub live anchor: Id? = @here?.anchor
+pub live spot: Spot? = locate(@anchor)
+
+pub live span: Span? = @spot.map(
+  first => outline.span_between(@open_blocks, first.at, locate(@here?.reach)?.at else first.at)
+)
+
+pub live chosen: List<Block> = if @span is some(span) {
+  @open_blocks[span.start..span.end]
+} else {
+  []
+}
+
+// How many blocks are selected, not counting those that they hold.
+pub live count = @chosen.count(block => block.depth == @chosen[0].depth)
+
+// The pieces to draw a frame around.
+pub live framed: List<Id> = if @count == 1
+    and @spot?.inner is not none
+    and @anchor is some(anchor) {
+  [anchor]
+} else {
+  spots.roots(render(@chosen, store.shelf))
+}
+
+fn locate(id: Id?) -> Spot? { spots.locate(@open_blocks, try id, store.shelf) }
+
+pub fn pick(id: Id, extends: Bool = false) {
+  open = @place else return
+  first = if extends and @spot is not none { @anchor else id } else { id }
+  @picked = Picked { place: open, anchor: first, reach: id }
+}
+
+pub fn clear() { @picked = none }

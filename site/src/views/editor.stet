@@ -1,0 +1,58 @@
+// The screen for editing one page or one master.
+import icons { Icon }
+import extra/panes { Pane, Panes }
+import ../state/screens
+import ../state/store
+import ../website { Place }
+import ./canvas { Canvas }
+import ./layers { Layers }
+
+const layout = [
+  Pane { label: "Layers", size: 260, least: 180, collapses: true },
+  Pane { label: "Canvas", least: 320 },
+]
+
+pub view Editor(place: Place) {
+  if store.site.name_of(place) is some(name) {
+    <main class="editor">
+      <Panes panes={layout}>
+        view pane(index) {
+          match index {
+            0 => <Layers/>
+            else => <Stage place={place} name={name}/>
+          }
+        }
+      </Panes>
+    </main>
+  } else {
+    <main class="overview">
+      <p class="empty">
+        "This isn’t in the site any more." <a href={screens.address(:pages)}>"See all pages"</a>
+      </p>
+    </main>
+  }
+}
+
+view Stage(place: Place, name: Str) {
+  var is_narrow = false
+
+  <section class="stage" class.of-master={place is :master(_)}>
+    <header>
+      <h1>{name}</h1>
+      match place {
+        :page(id) => <span class="muted">{store.site.page(id)?.file else ""}</span>
+        :master(_) => <span class="badge primary">"Master"</span>
+      }
+      <button
+        class="icon ghost end"
+        aria-label="Phone width"
+        data-tip="Phone width"
+        aria-pressed={@is_narrow}
+        on.click={@is_narrow = not @is_narrow}
+      >
+        <Icon name={icons.smartphone}/>
+      </button>
+    </header>
+    <Canvas is_narrow={@is_narrow}/>
+  </section>
+}

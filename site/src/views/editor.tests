@@ -1,0 +1,25 @@
+import test_tabs { css, open_tab }
+import ./steps { open_page, pick, shift_pick }
+
+with test_tabs
+
+test "the canvas and the layers show the same selection" {
+  tab = open_page("Home")
+  expect tab.texts(css(".layer.of-copy"))
+    == ["Header", "Bestsellers", "Offer banner", "Testimonial", "Footer"]
+  pick(tab, "subheading", "Desert cactus")
+  expect tab.texts(css("[aria-selected=true] .layer")) == ["Desert cactus"]
+  tab.click(css(".layer", text: "Our bestsellers"))
+  expect tab.texts(css(".picked")) == ["Our bestsellers"]
+}
+
+test "Shift stretches the selection over whole neighbors" {
+  tab = open_page("Plant care")
+  pick(tab, "caption", "Weekly")
+  shift_pick(tab, "subheading", "Turn the pot")
+  expect tab.count(css(".picked")) == 2 and tab.count(css(".picked.s-card")) == 2
+}
+
+test "an address that leads nowhere says so" {
+  expect open_tab("/?page=99999").is_visible("See all pages")
+}

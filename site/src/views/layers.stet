@@ -1,0 +1,93 @@
+// The open outline as a tree, including the pieces inside each copy.
+import icons { Icon }
+import extra/tree_view
+import extra/viewers/trees
+import ../blocks { Id }
+import ../content { Kind }
+import ../state/selection
+import ../state/store
+import ./kind_icon { KindIcon }
+
+// `kind` is none for a copy's own row, and `owner` is the block that a row belongs to.
+data Layer { id: Id, owner: Id, parent: Id? = none, depth: Int, label: Text, kind: Kind? }
+
+live rows = list_layers()
+
+fn list_layers() -> List<Layer> {
+  var listed = List<Layer>()
+  for block in selection.open_blocks {
+    var indent = 0
+    if block.master() is some(master) {
+      label = store.masters.name_of(master)
+      add(edit listed, Layer {
+        id: block.id,
+        owner: block.id,
+        depth: block.depth,
+        label,
+        kind: none,
+      })
+
+      indent = 1
+    }
+
+    for piece in block.render(store.shelf) {
+      (label, kind) = (piece.content.summary(), piece.content.kind)
+      add(edit listed, Layer {
+        id: piece.id,
+        owner: block.id,
+        depth: piece.depth + indent,
+        label,
+        kind,
+      })
+    }
+  }
+
+  listed
+}
+
+fn add(edit listed: List<Layer>, layer: Layer) {
+  parent: Id? = listed.last_where(earlier => earlier.depth < layer.depth)?.id
+  listed.push(Layer { ..layer, parent })
+}
+
+fn Layer.item(self) -> trees.Item {
+  trees.Item { id: @id, label: @label, starts_open: @kind is not none }
+}
+
+pub view Layers() {
+  var is_extending = false
+  live nested = trees.from_records(@rows, layer => layer.item(), layer => layer.parent)
+  live tree = tree_view.tree(
+    @nested,
+    selected: selection.anchor,
+    selects_branches: true,
+    on.select: {
+      selection.pick(value, extends: @is_extending)
+      @is_extending = false
+    },
+  )
+
+  <section class="layers" on.pointerdown={@is_extending = event.shift}>
+    <h2>"Layers"</h2>
+    <tree_view.Rows tree={@tree} label="Layers">
+      view row(it) {
+        <tree_view.TreeRow tree={@tree} row={it}><LayerText id={it.id}/></tree_view.TreeRow>
+      }
+    </tree_view.Rows>
+  </section>
+}
+
+view LayerText(id: Id) {
+  layer = @rows.first_where(row => row.id == id) else return
+  is_in_range = selection.count > 1 and selection.chosen.any(block => block.id == layer.owner)
+
+  <span
+    class="layer"
+    class.of-copy={layer.kind is none}
+    class.in-copy={layer.id != layer.owner}
+    class.in-range={is_in_range}
+  >
+    if layer.kind is some(kind) { <KindIcon kind={kind}/> } else { <Icon name={icons.component}/> }
+    <span>{layer.label}</span>
+  </span>
+}

@@ -1,0 +1,19 @@
+// Things that people do in many of the page tests.
+import test_tabs { BrowserTab, css, open_tab }
+
+pub fn open_page(title: Str) -> BrowserTab {
+  tab = open_tab("/")
+  tab.click("Open {title}")
+  tab
+}
+
+// Clicks a block on the canvas, by its kind and its words.
+pub fn pick(tab: BrowserTab, kind: Str, words: Str) {
+  tab.click(css(".canvas .s-{kind}", text: words))
+}
+
+pub fn shift_pick(tab: BrowserTab, kind: Str, words: Str) {
+  tab.key_down("shift")
+  pick(tab, kind, words)
+  tab.key_up("shift")
+}

@@ -1,0 +1,57 @@
+/* The editor's layers and canvas. */
+.editor { min-height: 0; }
+.editor h2 { margin: 0; font-size: 0.95rem; font-weight: 600; }
+
+.layers { display: grid; grid-template: auto minmax(0, 1fr) / minmax(0, 1fr); height: 100%; }
+.layers h2 { padding: 17px 16px 10px; }
+.layers [role="tree"] { height: 100%; border: 0; }
+.layer { display: flex; align-items: center; gap: 7px; min-width: 0; }
+.layer svg { flex: none; opacity: 0.65; }
+.layer span { overflow: hidden; text-overflow: ellipsis; white-space: nowrap; }
+.layer.of-copy { font-weight: 600; }
+.layer.of-copy, .layer.in-copy svg { color: var(--primary-text); }
+[role="treeitem"]:has(.in-range) { background: var(--tint); }
+
+.stage { display: flex; flex-direction: column; height: 100%; }
+.stage > header {
+  display: flex;
+  flex-wrap: wrap;
+  align-items: center;
+  gap: 6px 10px;
+  padding: 8px 16px;
+  border-bottom: 1px solid var(--border);
+}
+.stage h1 { margin: 0; font-size: 1.1rem; overflow-wrap: anywhere; }
+.stage .end { margin-inline-start: auto; }
+
+.canvas { flex: 1; min-height: 0; overflow: auto; padding: 28px 24px; background: var(--desk); }
+.of-master .canvas {
+  background: radial-gradient(#8b6be055 1px, transparent 1px) 0 0 / 16px 16px, var(--tint);
+}
+.canvas .s-page { max-width: 1200px; margin-inline: auto; box-shadow: var(--paper-shadow); }
+.canvas.phone-sized .s-page { max-width: 390px; }
+.canvas .s-page.compact { max-width: 360px; padding: 28px; border-radius: 12px; }
+.canvas .blank { padding: 80px 24px; color: #666; text-align: center; }
+
+.pickable { position: relative; outline-offset: -1px; cursor: default; user-select: none; scroll-margin: 32px; }
+.pickable.vacant { min-width: 48px; min-height: 48px; outline: 1px dashed #999; }
+.pickable:hover:not(:has(:hover)) { outline: 1px solid #1c7ff2; }
+.pickable[data-copy]:is(:hover, :has(.picked)) { outline: 1px dashed #8557f5; }
+.canvas .s-page .pickable.picked { outline: 2px solid #1c7ff2; }
+.canvas .s-page .pickable.picked:is([data-copy], [data-copy] *) { outline-color: #8557f5; }
+.pickable[data-copy]:is(:hover, .picked, :has(.picked))::after {
+  content: "❖ " attr(data-copy);
+  position: absolute;
+  z-index: 1;
+  bottom: 100%;
+  left: -1px;
+  padding: 0 7px;
+  border-radius: 5px 5px 0 0;
+  background: #6d3fe0;
+  color: #fff;
+  font: 600 11px/19px var(--font-sans);
+  letter-spacing: 0;
+  text-transform: none;
+  white-space: nowrap;
+  pointer-events: none;
+}
