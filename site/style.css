@@ -2,6 +2,7 @@
 @import "./styles/blocks.css";
 @import "./styles/frame.css";
 @import "./styles/editor.css";
+@import "./styles/inspector.css";
 
 @palette { color: #6d3fe0 }
 

@@ -36,6 +36,12 @@ pub fn Paint.color(self) -> Color? {
   if self is :rgb(red, green, blue) { colors.rgb(red, green, blue) } else { none }
 }
 
+// Reads a color such as "#1f3d2f". Anything else is `auto`.
+pub fn Paint.read(code: Str) -> Paint {
+  color = colors.parse(code) else return :auto
+  :rgb(color.red(), color.green(), color.blue())
+}
+
 pub data Content {
   kind: Kind,
   words: Text = "",

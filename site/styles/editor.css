@@ -22,7 +22,6 @@
   border-bottom: 1px solid var(--border);
 }
 .stage h1 { margin: 0; font-size: 1.1rem; overflow-wrap: anywhere; }
-.stage .end { margin-inline-start: auto; }
 
 .canvas { flex: 1; min-height: 0; overflow: auto; padding: 28px 24px; background: var(--desk); }
 .of-master .canvas {

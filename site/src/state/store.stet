@@ -1,9 +1,62 @@
-// The site, which is saved in the browser after each change.
+// The site, which is saved in the browser after each change, and the history for Undo.
 import storage
+import extra/undo
 import ../sample/nursery
+import ../website { Site }
+import ./screens { Screen }
 
-live saved = storage.slot("site", nursery.site())
+// `made_on` is the screen on which the change that led to this version was made.
+data Version { site: Site, made_on: Screen }
+
+var history = undo.History<Version>.new(max_steps: 200)
+var made_on = Screen.pages
+
+// The field that the latest change was typed or dragged in.
+var burst: Text? = none
+
+// Undo would erase what another tab has just done.
+live saved = storage.slot("site", nursery.site(), on.outside_change: {
+  @history.clear()
+  end_burst()
+})
 
 pub live site = @saved.value
 pub live masters = @site.library
 pub live shelf = @masters.shelf()
+pub live can_undo = @history.can_undo()
+pub live can_redo = @history.can_redo()
+
+// Changes in a row that name the same `field` are one step for Undo.
+pub fn save(next: Site, field: Text? = none) {
+  if next == @site { return }
+  if field is none or field != @burst {
+    @history.record(Version { site: @site, made_on: @made_on })
+  }
+
+  @burst = field
+  @made_on = screens.current
+  @saved.set(next)
+}
+
+pub fn end_burst() { @burst = none }
+
+// Undo and Redo go to where the change was made, so that nothing changes out of sight.
+pub fn go_back() {
+  var version = Version { site: @site, made_on: @made_on }
+  if not @history.undo(edit version) { return }
+  screens.show(@made_on)
+  restore(version)
+}
+
+pub fn go_forward() {
+  var version = Version { site: @site, made_on: @made_on }
+  if not @history.redo(edit version) { return }
+  screens.show(version.made_on)
+  restore(version)
+}
+
+fn restore(version: Version) {
+  end_burst()
+  @made_on = version.made_on
+  @saved.set(version.site)
+}

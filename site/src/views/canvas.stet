@@ -55,6 +55,7 @@ view Pickable(node: Node) {
     class.picked={selection.framed.has(node.id)}
     class.vacant={node.content.kind.holds_blocks() and node.children.is_empty()}
     data-copy={@copy_names.get(node.id)}
+    on.dblclick={Window.focus("words")}
     on.click={
       event.stop_propagation()
       selection.pick(node.id, extends: event.shift)

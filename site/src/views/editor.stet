@@ -1,15 +1,18 @@
 // The screen for editing one page or one master.
-import icons { Icon }
+import icons
 import extra/panes { Pane, Panes }
 import ../state/screens
 import ../state/store
 import ../website { Place }
 import ./canvas { Canvas }
+import ./icon_button { IconButton }
+import ./inspector { Inspector }
 import ./layers { Layers }
 
 const layout = [
   Pane { label: "Layers", size: 260, least: 180, collapses: true },
   Pane { label: "Canvas", least: 320 },
+  Pane { label: "Inspector", size: 310, least: 270 },
 ]
 
 pub view Editor(place: Place) {
@@ -19,7 +22,8 @@ pub view Editor(place: Place) {
         view pane(index) {
           match index {
             0 => <Layers/>
-            else => <Stage place={place} name={name}/>
+            1 => <Stage place={place} name={name}/>
+            else => <Inspector/>
           }
         }
       </Panes>
@@ -43,15 +47,14 @@ view Stage(place: Place, name: Str) {
         :page(id) => <span class="muted">{store.site.page(id)?.file else ""}</span>
         :master(_) => <span class="badge primary">"Master"</span>
       }
-      <button
-        class="icon ghost end"
-        aria-label="Phone width"
-        data-tip="Phone width"
-        aria-pressed={@is_narrow}
-        on.click={@is_narrow = not @is_narrow}
-      >
-        <Icon name={icons.smartphone}/>
-      </button>
+      <div class="tools">
+        <IconButton
+          label="Phone width"
+          icon={icons.smartphone}
+          aria-pressed={@is_narrow}
+          on.click={@is_narrow = not @is_narrow}
+        />
+      </div>
     </header>
     <Canvas is_narrow={@is_narrow}/>
   </section>

@@ -17,3 +17,11 @@ pub fn shift_pick(tab: BrowserTab, kind: Str, words: Str) {
   pick(tab, kind, words)
   tab.key_up("shift")
 }
+
+pub fn go_to(tab: BrowserTab, overview: Str, name: Str) {
+  tab.click(css("nav [aria-label='{overview}']"))
+  tab.click("Open {name}")
+}
+
+// The words of all the blocks of one kind on the canvas.
+pub fn shown(tab: BrowserTab, kind: Str) -> List<Text> { tab.texts(css(".canvas .s-{kind}")) }

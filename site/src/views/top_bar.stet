@@ -1,6 +1,7 @@
 import icons { Icon }
 import ../state/screens { Screen }
 import ../state/store
+import ./icon_button { IconButton }
 
 pub view TopBar() {
   <header class="top-bar">
@@ -9,6 +10,20 @@ pub view TopBar() {
       <NavLink screen={:pages} label="Pages" count={store.site.pages.size}/>
       <NavLink screen={:masters} label="Masters" count={store.masters.masters.size}/>
     </nav>
+    <div class="tools">
+      <IconButton
+        label="Undo"
+        icon={icons.undo_2}
+        disabled={not store.can_undo}
+        on.click={store.go_back()}
+      />
+      <IconButton
+        label="Redo"
+        icon={icons.redo_2}
+        disabled={not store.can_redo}
+        on.click={store.go_forward()}
+      />
+    </div>
   </header>
 }
 

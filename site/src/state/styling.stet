@@ -1,0 +1,40 @@
+// Changes to the words and colors of the selected block.
+import ../blocks { Block }
+import ../content { Field, Kind, Patch }
+import ../spots { Spot }
+import ./selection
+import ./store
+
+fn change_selected(make_change: fn(Spot, edit List<Block>), field: Text? = none) {
+  (some(place), some(spot)) = (selection.place, selection.spot) else return
+  var changed = selection.open_blocks, next = copy store.site
+  make_change(spot, edit changed)
+  next.set_blocks(place, changed)
+  store.save(next, field: field)
+}
+
+pub fn restyle(change: Patch) {
+  change_selected((spot, edit outline) => spot.restyle(edit outline, change))
+}
+
+// Like `restyle`, for typing or dragging, which Undo takes back all at once.
+pub fn adjust(change: Patch) {
+  field = "{selection.anchor else ""} {change.fields().map(it => it.name).join(" ")}"
+  change_selected((spot, edit outline) => spot.restyle(edit outline, change), field: field)
+}
+
+pub fn reset(field: Field) {
+  change_selected((spot, edit outline) => spot.reset(edit outline, field))
+}
+
+pub fn reset_all() {
+  change_selected((spot, edit outline) => {
+    if edit outline[spot.at].body is :instance(instance) { instance.overrides = Map() }
+  })
+}
+
+pub fn set_kind(kind: Kind) {
+  change_selected((spot, edit outline) => {
+    if edit outline[spot.at].body is :own(own) and own.kind.role == kind.role { own.kind = kind }
+  })
+}

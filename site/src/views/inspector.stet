@@ -1,0 +1,52 @@
+// The panel that describes and changes whatever is selected.
+import icons { Icon }
+import ../spots { Spot }
+import ../state/selection
+import ./copy_panel { CopyPanel }
+import ./fields { Fields }
+import ./kind_icon { KindIcon }
+
+pub view Inspector() {
+  <aside class="inspector" aria-label="Inspector" tabindex="-1">
+    if selection.count > 1 {
+      <section><h2>"{selection.count} blocks"</h2></section>
+    } else if selection.spot is some(spot) {
+      <OneBlock key={selection.anchor} spot={spot}/>
+    } else {
+      <Guide/>
+    }
+  </aside>
+}
+
+view OneBlock(spot: Spot) {
+  block = selection.open_blocks.get(spot.at) else return
+
+  if spot.shown(selection.open_blocks) is some(shown) {
+    <section>
+      <h2><KindIcon kind={shown.kind}/>{shown.kind.label}</h2>
+      <Fields
+        shown={shown}
+        overridden={spot.overridden(selection.open_blocks)}
+        is_own={block.body is :own(_)}
+      />
+    </section>
+  }
+  if block.body is :instance(instance) {
+    <CopyPanel spot={spot} block={block} instance={instance}/>
+  }
+}
+
+view Guide() {
+  <section class="guide">
+    <h2>"Nothing is selected"</h2>
+    <p><Icon name={icons.mouse_pointer_click}/>"Click any block to change its words or colors."</p>
+    <p>
+      <Icon name={icons.component}/>
+      "Copies of masters have a purple frame. What you change in one is an override, and stays in that copy."
+    </p>
+    <p>
+      <Icon name={icons.square_dashed_mouse_pointer}/>
+      "Shift-click to select more. Any selection can become a master."
+    </p>
+  </section>
+}

@@ -1,0 +1,57 @@
+import test_tabs { css }
+import ./steps { go_to, open_page, pick, shown }
+
+with test_tabs
+
+test "an override changes one copy, outlasts a reload, and can be reset" {
+  tab = open_page("Home")
+  pick(tab, "quote", "The first plant I haven’t killed.")
+  tab.type("Words", "Lovely.")
+  tab.click("Text color: Navy")
+  expect tab.texts(css(".override-list small")) == ["Words, Text color"]
+  expect tab.is_visible("2 overrides")
+
+  go_to(tab, "Pages", "Plant care")
+  expect shown(tab, "quote") == ["The first plant I haven’t killed."]
+  go_to(tab, "Pages", "Home")
+  tab.reload()
+  pick(tab, "quote", "Lovely.")
+  tab.click("Reset words")
+  expect shown(tab, "quote") == ["The first plant I haven’t killed."]
+  expect tab.attribute(css(".picked"), "style") == "color: rgb(36, 64, 122);"
+  tab.click("Reset all")
+  expect tab.is_visible("It has no overrides, so it follows its master exactly.")
+}
+
+test "choosing the master's own color isn't an override" {
+  tab = open_page("Home")
+  pick(tab, "button", "Subscribe")
+  expect tab.texts(css(".copy-panel a")) == ["Edit Footer", "Edit Newsletter", "Edit Button"]
+  tab.click("Background: Navy")
+  expect tab.is_visible("Overridden")
+  tab.click("Background: Clay")
+  expect not tab.is_visible("Overridden")
+}
+
+test "Undo takes back a burst of typing at once, on the page where it was typed" {
+  tab = open_page("Jobs")
+  pick(tab, "title", "Jobs")
+  for words in ["W", "Wo", "Work"] { tab.type("Words", words) }
+  go_to(tab, "Pages", "Home")
+  tab.click("Undo")
+  expect shown(tab, "title") == ["Jobs"] and tab.is_disabled("Undo")
+  go_to(tab, "Pages", "Home")
+  tab.click("Redo")
+  expect shown(tab, "title") == ["Work"]
+}
+
+test "two tabs see each other's work, and Undo can't erase it" {
+  first = open_page("Jobs")
+  second = open_page("Jobs")
+  pick(first, "title", "Jobs")
+  first.type("Words", "Work")
+  pick(second, "button", "Write to us")
+  second.type("Words", "Apply")
+  expect shown(first, "button").has("Apply") and shown(second, "title") == ["Work"]
+  expect first.is_disabled("Undo")
+}
