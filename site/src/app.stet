@@ -1,3 +1,4 @@
+import widgets/toasts
 import widgets/tooltips
 import ./state/screens
 import ./views/editor { Editor }
@@ -12,6 +13,7 @@ view Page() {
       :editor(place) => <Editor key={place} place={place}/>
       else => <PageGallery/>
     }
+    <toasts.ToastList/>
     <tooltips.Tooltips/>
   </div>
 }

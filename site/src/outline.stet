@@ -85,6 +85,17 @@ pub fn move(blocks: [Block], span: Span, gap: Gap) -> List<Block>? {
   insert(splice(blocks, span, []), Gap { ..gap, at: landing }, moved)
 }
 
+// Moves a block to just before another, or else to the end of a parent or of the whole outline.
+pub fn move_by_id(blocks: [Block], id: Id, parent: Id?, before: Id?) -> List<Block>? {
+  gap = match (parent, before) {
+    (_, some(next)) => gap_before(blocks, try position(blocks, next))
+    (some(holder), none) => try gap_inside(blocks, try position(blocks, holder))
+    (none, none) => gap_at_end(blocks)
+  }
+
+  move(blocks, span_of(blocks, try position(blocks, id)), gap)
+}
+
 pub fn wrap(blocks: [Block], span: Span, wrapper: Block) -> List<Block> {
   depth = blocks[span.start].depth
   splice(

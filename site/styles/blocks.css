@@ -1,6 +1,7 @@
 /* How blocks look, both in the editor and in the exported pages. */
 .s-page, .s-page * { box-sizing: border-box; margin: 0; min-width: 0; }
 .s-page {
+  --gutter: max(20px, 5cqw, 50cqw - 540px);
   display: flex;
   flex-direction: column;
   container-type: inline-size;
@@ -14,10 +15,11 @@
 
 .s-band, .s-hero, .s-stack, .s-card { display: flex; flex-direction: column; }
 .s-bar, .s-columns, .s-row { display: flex; flex-wrap: wrap; }
-.s-band, .s-hero, .s-bar { padding-inline: max(20px, 5cqw, 50cqw - 540px); }
+.s-band, .s-hero, .s-bar { padding-inline: var(--gutter); }
 .s-band { gap: 24px; padding-block: 48px; }
 .s-hero { gap: 16px; padding-block: 64px; align-items: center; text-align: center; }
 .s-bar { gap: 12px 24px; padding-block: 18px; align-items: center; justify-content: space-between; }
+.s-page > :not(.s-band, .s-hero, .s-bar) { margin: 12px var(--gutter); }
 .s-columns { gap: 28px; align-self: stretch; }
 .s-columns > * { flex: 1 1 170px; }
 .s-row { gap: 12px 22px; align-items: center; }

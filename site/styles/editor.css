@@ -29,7 +29,7 @@
 }
 .canvas .s-page { max-width: 1200px; margin-inline: auto; box-shadow: var(--paper-shadow); }
 .canvas.phone-sized .s-page { max-width: 390px; }
-.canvas .s-page.compact { max-width: 360px; padding: 28px; border-radius: 12px; }
+.canvas .s-page.compact { --gutter: 28px; max-width: 360px; padding-block: 16px; border-radius: 12px; }
 .canvas .blank { padding: 80px 24px; color: #666; text-align: center; }
 
 .pickable { position: relative; outline-offset: -1px; cursor: default; user-select: none; scroll-margin: 32px; }

@@ -72,5 +72,5 @@
 }
 .of-masters .thumbnail { --scale: 0.55; }
 .of-masters .thumbnail > .s-page { top: 50%; left: 50%; transform: translate(-50%, -50%); }
-.of-masters .thumbnail > .compact { --scale: 0.65; width: 300px; }
+.of-masters .thumbnail > .compact { --scale: 0.62; width: 340px; }
 .of-masters .compact > :only-child:not(:has(*)) { align-self: center; scale: 2; }

@@ -3,9 +3,10 @@ import ../library { Master }
 import ../lookalikes
 import ../copies
 import ../website { Site, slug }
+import ../starters { Part, text }
 import ./parts {
-  Part, Plant, banner, blush, butter, button, cream, feature, footer, intro, sage, shelf_of, sky,
-  testimonial, text, tip,
+  Plant, banner, blush, butter, button, cream, feature, footer, intro, sage, shelf_of, sky,
+  testimonial, tip,
 }
 
 const plants: List<Plant> = [

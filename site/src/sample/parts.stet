@@ -1,9 +1,6 @@
-// The sections of the sample site, as someone would build them by hand. They have no ids yet.
-import ../blocks { Block }
-import ../content { Content, Kind, Paint }
-import ../outline
-
-pub type Part = List<Block>
+// The sections of the sample site, as someone would build them by hand.
+import ../content { Content, Paint }
+import ../starters { Part, group, lone, picture, text }
 
 pub const forest = Paint.rgb(31, 61, 47)
 pub const clay = Paint.rgb(184, 80, 46)
@@ -13,18 +10,6 @@ pub const sage = Paint.rgb(220, 233, 212)
 pub const butter = Paint.rgb(250, 229, 166)
 pub const blush = Paint.rgb(248, 220, 208)
 pub const sky = Paint.rgb(214, 230, 240)
-
-pub fn text(kind: Kind, words: Str, link: Str = "") -> Part { lone(Content { kind, words, link }) }
-
-pub fn picture(emoji: Str, fill: Paint) -> Part {
-  lone(Content { kind: :picture, words: emoji, fill })
-}
-
-pub fn group(kind: Kind, children: [Part], fill: Paint = :auto) -> Part {
-  lone(Content { kind, fill }) + children.flat_map(child => outline.at_depth(child, 1))
-}
-
-fn lone(shown: Content) -> Part { [Block { id: "", body: :own(shown) }] }
 
 pub fn button(words: Str, link: Str) -> Part {
   lone(Content { kind: :button, words, link, ink: white, fill: clay })

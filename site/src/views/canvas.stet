@@ -7,6 +7,8 @@ import ../state/selection
 import ../state/store
 import ./drawing { Painted }
 
+var last_clicked: Id? = none
+
 // The master's name for each piece that's outermost in a copy.
 live copy_names = name_copies()
 
@@ -27,6 +29,7 @@ pub view Canvas(is_narrow: Bool) {
   // What's picked in the layers, or has just been added, may be out of sight.
   task follow_selection {
     restart on selection.framed
+    if @last_clicked.take() == selection.anchor { return }
     await next_draw()
     Window.scroll_into_view("picked")
   }
@@ -58,6 +61,7 @@ view Pickable(node: Node) {
     on.dblclick={Window.focus("words")}
     on.click={
       event.stop_propagation()
+      @last_clicked = node.id
       selection.pick(node.id, extends: event.shift)
     }
   >

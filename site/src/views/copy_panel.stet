@@ -10,7 +10,7 @@ import ./kind_icon { KindIcon }
 
 pub view CopyPanel(spot: Spot, block: Block, instance: Instance) {
   <section class="copy-panel">
-    <h2><Icon name={icons.component}/>"Copy of {store.masters.name_of(instance.master)}"</h2>
+    <h2><Icon name={icons.component}/>"Change it everywhere"</h2>
     <div class="row">
       for origin in spot.origins(selection.open_blocks, store.masters, store.shelf) {
         <a class="button small" href={screens.address(:editor(:master(origin)))}>

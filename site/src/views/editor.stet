@@ -4,6 +4,7 @@ import extra/panes { Pane, Panes }
 import ../state/screens
 import ../state/store
 import ../website { Place }
+import ./add_menus { AddBlock, PlaceCopy }
 import ./canvas { Canvas }
 import ./icon_button { IconButton }
 import ./inspector { Inspector }
@@ -48,6 +49,8 @@ view Stage(place: Place, name: Str) {
         :master(_) => <span class="badge primary">"Master"</span>
       }
       <div class="tools">
+        <AddBlock/>
+        <PlaceCopy place={place}/>
         <IconButton
           label="Phone width"
           icon={icons.smartphone}

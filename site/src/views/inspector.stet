@@ -2,14 +2,16 @@
 import icons { Icon }
 import ../spots { Spot }
 import ../state/selection
+import ./arrange_panel { ArrangePanel }
 import ./copy_panel { CopyPanel }
 import ./fields { Fields }
 import ./kind_icon { KindIcon }
 
 pub view Inspector() {
   <aside class="inspector" aria-label="Inspector" tabindex="-1">
+    if selection.span is not none { <ArrangePanel/> }
     if selection.count > 1 {
-      <section><h2>"{selection.count} blocks"</h2></section>
+      <section><p class="muted">"Select a single block to change its words or colors."</p></section>
     } else if selection.spot is some(spot) {
       <OneBlock key={selection.anchor} spot={spot}/>
     } else {
@@ -23,7 +25,9 @@ view OneBlock(spot: Spot) {
 
   if spot.shown(selection.open_blocks) is some(shown) {
     <section>
-      <h2><KindIcon kind={shown.kind}/>{shown.kind.label}</h2>
+      if spot.inner is not none {
+        <h2><KindIcon kind={shown.kind}/>"{shown.kind.label} in this copy"</h2>
+      }
       <Fields
         shown={shown}
         overridden={spot.overridden(selection.open_blocks)}

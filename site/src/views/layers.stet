@@ -1,17 +1,20 @@
 // The open outline as a tree, including the pieces inside each copy.
 import icons { Icon }
 import extra/tree_view
+import extra/tree_view/movable
 import extra/viewers/trees
 import ../blocks { Id }
 import ../content { Kind }
 import ../state/selection
 import ../state/store
 import ./kind_icon { KindIcon }
+import ../state/arranging
 
 // `kind` is none for a copy's own row, and `owner` is the block that a row belongs to.
 data Layer { id: Id, owner: Id, parent: Id? = none, depth: Int, label: Text, kind: Kind? }
 
 live rows = list_layers()
+live in_copies = @rows.filter(layer => layer.id != layer.owner).map(layer => layer.id)
 
 fn list_layers() -> List<Layer> {
   var listed = List<Layer>()
@@ -51,7 +54,12 @@ fn add(edit listed: List<Layer>, layer: Layer) {
 }
 
 fn Layer.item(self) -> trees.Item {
-  trees.Item { id: @id, label: @label, starts_open: @kind is not none }
+  trees.Item {
+    id: @id,
+    label: @label,
+    is_branch: @kind?.holds_blocks() else false,
+    starts_open: @kind is not none,
+  }
 }
 
 pub view Layers() {
@@ -69,11 +77,14 @@ pub view Layers() {
 
   <section class="layers" on.pointerdown={@is_extending = event.shift}>
     <h2>"Layers"</h2>
-    <tree_view.Rows tree={@tree} label="Layers">
-      view row(it) {
-        <tree_view.TreeRow tree={@tree} row={it}><LayerText id={it.id}/></tree_view.TreeRow>
-      }
-    </tree_view.Rows>
+    <movable.Movable
+      tree={@tree}
+      label="Layers"
+      locked={@in_copies}
+      on.move={arranging.drop(value.id, value.parent, value.before)}
+    >
+      view text(row) { <LayerText id={row.id}/> }
+    </movable.Movable>
   </section>
 }
 

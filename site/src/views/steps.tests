@@ -1,5 +1,5 @@
 // Things that people do in many of the page tests.
-import test_tabs { BrowserTab, css, open_tab }
+import test_tabs { BrowserTab, css, open_tab, role }
 
 pub fn open_page(title: Str) -> BrowserTab {
   tab = open_tab("/")
@@ -25,3 +25,16 @@ pub fn go_to(tab: BrowserTab, overview: Str, name: Str) {
 
 // The words of all the blocks of one kind on the canvas.
 pub fn shown(tab: BrowserTab, kind: Str) -> List<Text> { tab.texts(css(".canvas .s-{kind}")) }
+
+pub fn open_master(name: Str) -> BrowserTab {
+  tab = open_tab("/?show=masters")
+  tab.click("Open {name}")
+  tab
+}
+
+pub fn choose(tab: BrowserTab, menu: Str, item: Str) {
+  tab.click(menu)
+  tab.click(role(:menuitem, item))
+}
+
+pub fn copies(tab: BrowserTab) -> List<Text> { tab.texts(css(".layer.of-copy")) }

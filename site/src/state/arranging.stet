@@ -1,0 +1,83 @@
+// Adding, moving and removing blocks. If a piece of a copy is selected, these act on the whole
+// copy.
+import widgets/toasts
+import ../blocks { Block, Id, Instance, MasterId, render }
+import ../content { Content, Kind }
+import ../outline { Direction, Gap }
+import ../starters { Part }
+import ../website { Site }
+import ./selection
+import ./store
+
+fn save(take next: Site, changed: [Block]) {
+  next.set_blocks(selection.place else return, changed)
+  store.save(next)
+}
+
+pub fn add(kind: Kind) { land(starters.starter(kind)) }
+
+pub fn place_copy(master: MasterId) {
+  if not store.site.can_hold(selection.place else return, master) { return }
+  land([Block { id: "", body: :instance(Instance { master }) }])
+}
+
+fn land(added: Part) {
+  kind = render(added, store.shelf).first()?.content.kind else Kind.stack
+  insert(added, starters.landing(selection.open_blocks, selection.span, kind))
+}
+
+fn insert(added: Part, gap: Gap) {
+  var next = copy store.site
+  fresh = next.renumber(added)
+  save(next, outline.insert(selection.open_blocks, gap, fresh))
+  selection.pick(fresh[0].id)
+}
+
+pub fn duplicate() {
+  insert(selection.chosen, outline.gap_after(selection.open_blocks, selection.span else return))
+}
+
+pub fn delete() {
+  span = selection.span else return
+  toasts.show("Deleted: {selection.description}")
+  save(store.site, outline.splice(selection.open_blocks, span, []))
+  selection.clear()
+}
+
+pub fn can_step(direction: Direction) -> Bool { gap_beyond(direction) is not none }
+
+pub fn step(direction: Direction) {
+  (some(span), some(gap)) = (selection.span, gap_beyond(direction)) else return
+  save(store.site, outline.move(selection.open_blocks, span, gap) else return)
+}
+
+fn gap_beyond(direction: Direction) -> Gap? {
+  outline.gap_beyond(selection.open_blocks, try selection.span, direction)
+}
+
+// Moves a block that was dragged in the layers.
+pub fn drop(id: Id, parent: Id?, before: Id?) {
+  if outline.move_by_id(selection.open_blocks, id, parent, before) is some(moved) {
+    save(store.site, moved)
+    selection.pick(id)
+  } else {
+    toasts.show("A copy holds only its master’s blocks. Edit the master, or detach the copy.")
+  }
+}
+
+pub fn wrap(kind: Kind) {
+  span = selection.span else return
+  var next = copy store.site
+  wrapper = Block { id: next.new_id(), body: :own(Content { kind }) }
+  save(next, outline.wrap(selection.open_blocks, span, wrapper))
+  selection.pick(wrapper.id)
+}
+
+pub live can_unwrap = selection.count == 1 and selection.chosen.size > 1
+
+pub fn unwrap() {
+  span = selection.span else return
+  if @can_unwrap {
+    save(store.site, outline.unwrap(selection.open_blocks, span.start))
+  }
+}

@@ -1,0 +1,56 @@
+import test_tabs { css }
+import ./steps { choose, copies, open_master, open_page, pick, shift_pick, shown }
+
+with test_tabs
+
+test "blocks can be added, moved, wrapped, duplicated and deleted" {
+  tab = open_page("Jobs")
+  pick(tab, "title", "Jobs")
+  choose(tab, "Add block", "Title")
+  expect shown(tab, "title") == ["Jobs", "New title"]
+  tab.click("Move earlier")
+  expect shown(tab, "title") == ["New title", "Jobs"] and tab.is_disabled("Move earlier")
+
+  shift_pick(tab, "title", "Jobs")
+  choose(tab, "Wrap in", "Card")
+  choose(tab, "Add block", "Quote")
+  tab.click("Duplicate")
+  expect shown(tab, "card > *") == ["New title", "Jobs", "New quote", "New quote"]
+  tab.click("Delete")
+  tab.click(css(".layer", text: "Card"))
+  tab.click("Unwrap")
+  expect shown(tab, "card").is_empty() and shown(tab, "quote") == ["New quote"]
+}
+
+test "a section lands after the selected one, and its duplicate has overrides of its own" {
+  tab = open_page("Jobs")
+  pick(tab, "title", "Jobs")
+  tab.click("Place a copy")
+  tab.click("Place Testimonial")
+  expect copies(tab) == ["Header", "Button", "Testimonial", "Offer banner", "Footer"]
+  pick(tab, "quote", "The first plant I haven’t killed.")
+  tab.type("Words", "Good pay.")
+  tab.click("Duplicate")
+  tab.click(css(".override-list button"))
+  tab.type("Words", "Good tea.")
+  expect shown(tab, "quote") == ["Good pay.", "Good tea."]
+}
+
+test "a master that would make a loop can't be placed, and says why" {
+  tab = open_master("Button")
+  tab.click("Place a copy")
+  expect tab.texts(css(".master-picker button:enabled strong")) == ["Logo", "Testimonial"]
+  expect tab.is_visible("It would make a loop: Footer › Newsletter › Button")
+}
+
+test "a layer can be moved, but not into a copy" {
+  tab = open_page("Jobs")
+  tab.click(css(".layer", text: "Footer"))
+  tab.press("alt+shift+up")
+  expect copies(tab) == ["Header", "Button", "Footer", "Offer banner"]
+  tab.click(css(".layer", text: "Offer banner"))
+  tab.press("alt+shift+right")
+  expect tab.has_text(css(".toast"), "A copy holds only its master’s blocks.")
+  tab.click("Undo")
+  expect copies(tab) == ["Header", "Button", "Offer banner", "Footer"]
+}
