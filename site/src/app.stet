@@ -3,6 +3,7 @@ import widgets/tooltips
 import ./state/screens
 import ./views/editor { Editor }
 import ./views/galleries { MasterGallery, PageGallery }
+import ./views/open_dialog { OpenDialog }
 import ./views/top_bar { TopBar }
 
 view Page() {
@@ -13,6 +14,7 @@ view Page() {
       :editor(place) => <Editor key={place} place={place}/>
       else => <PageGallery/>
     }
+    <OpenDialog/>
     <toasts.ToastList/>
     <tooltips.Tooltips/>
   </div>

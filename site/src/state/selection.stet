@@ -37,6 +37,8 @@ pub live chosen: List<Block> = if @span is some(span) {
 // How many blocks are selected, not counting those that they hold.
 pub live count = @chosen.count(block => block.depth == @chosen[0].depth)
 
+pub live is_one_copy = @chosen is [only] and only.master() is not none
+
 pub live description: Text = match @chosen.first()?.body {
   some(:own(own)) if @count == 1 => own.kind.label
   some(:instance(instance)) if @count == 1 => "Copy of {store.masters.name_of(instance.master)}"

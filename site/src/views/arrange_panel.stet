@@ -3,7 +3,9 @@ import icons { Icon }
 import widgets/menus
 import ../content { Kind }
 import ../state/arranging
+import ../state/dialogs
 import ../state/selection
+import ../state/sharing
 import ./icon_button { IconButton }
 import ./kind_icon { KindIcon }
 
@@ -32,6 +34,14 @@ pub view ArrangePanel() {
         on.click={arranging.unwrap()}
       />
       <IconButton label="Delete" icon={icons.trash_2} on.click={arranging.delete()}/>
+    </div>
+    <div class="row">
+      <button on.click={dialogs.open(:make_master)}>
+        <Icon name={icons.component}/>"Make master"
+      </button>
+      if selection.is_one_copy {
+        <button on.click={sharing.detach()}><Icon name={icons.unlink}/>"Detach"</button>
+      }
     </div>
   </section>
 }

@@ -1,6 +1,9 @@
 // The screen for editing one page or one master.
-import icons
+import icons { Icon }
 import extra/panes { Pane, Panes }
+import widgets/menus
+import ../state/dialogs
+import ../state/managing
 import ../state/screens
 import ../state/store
 import ../website { Place }
@@ -57,8 +60,22 @@ view Stage(place: Place, name: Str) {
           aria-pressed={@is_narrow}
           on.click={@is_narrow = not @is_narrow}
         />
+        <PlaceMenu place={place}/>
       </div>
     </header>
     <Canvas is_narrow={@is_narrow}/>
   </section>
+}
+
+view PlaceMenu(place: Place) {
+  <menus.Menu class="icon ghost" aria-label="More">
+    view label() { <Icon name={icons.ellipsis}/> }
+    <menus.MenuItem on.click={dialogs.open(:rename(place))}>"Rename"</menus.MenuItem>
+    if place is :page(id) {
+      <menus.MenuItem on.click={managing.duplicate_page(id)}>"Duplicate page"</menus.MenuItem>
+    }
+    <menus.MenuItem class="danger" on.click={managing.delete(place)}>
+      if place is :page(_) { "Delete page" } else { "Delete master" }
+    </menus.MenuItem>
+  </menus.Menu>
 }

@@ -2,6 +2,7 @@
 import icons { Icon }
 import ../blocks { Block, pieces_of, render }
 import ../library { Master }
+import ../state/dialogs
 import ../state/screens
 import ../state/store
 import ../website { WebPage }
@@ -18,7 +19,9 @@ pub view PageGallery() {
           "Open a page to edit it, or a master to change it everywhere."
         </p>
       </hgroup>
+      <button on.click={dialogs.open(:new_page)}><Icon name={icons.plus}/>"New page"</button>
     </header>
+    if store.site.pages.is_empty() { <p class="empty">"There are no pages yet."</p> }
     <ul class="gallery">
       for page in store.site.pages { <PageTile page={page}/> }
     </ul>

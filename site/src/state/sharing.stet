@@ -1,0 +1,28 @@
+// Making a master of the selection, and detaching the selected copy.
+import widgets/toasts
+import ../lookalikes
+import ../spots
+import ./selection
+import ./store
+
+pub fn make_master(name: Str) {
+  (some(place), some(span)) = (selection.place, selection.span) else return
+  var next = copy store.site
+  master = next.make_master(place, span, name)
+  store.save(next)
+  selection.pick(next.blocks_at(place)[span.start].id)
+
+  similar = lookalikes.find(next).count(lookalike => lookalike.found.master == master)
+  news = if similar == 0 { "" } else { " It has {similar.with_noun("lookalike", "lookalikes")}." }
+  toasts.show("{name} is now a master.{news}", kind: :success)
+}
+
+pub fn detach() {
+  (some(place), some(spot)) = (selection.place, selection.spot) else return
+  freed = spots.roots(selection.open_blocks[spot.at].render(store.shelf))
+  var next = copy store.site
+  next.detach(place, spot.at)
+  store.save(next)
+  for at, id in freed { selection.pick(id, extends: at > 0) }
+  toasts.show("Detached. It looks the same, but no longer follows its master.")
+}
