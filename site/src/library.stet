@@ -66,6 +66,10 @@ pub fn Library.by_name(self) -> List<Master> {
 // The masters that lead from `outer` down to `inner`, with both ends. It's none if `outer` doesn't
 // contain `inner`, and only then can a copy of `outer` go inside `inner`.
 pub fn Library.route(self, outer: MasterId, inner: MasterId) -> List<MasterId>? {
+  @routes_to(inner).get(outer)
+}
+
+fn Library.routes_to(self, inner: MasterId) -> Map<MasterId, List<MasterId>> {
   var routes = Map<MasterId, List<MasterId>>()
   routes[inner] = [inner]
   for master in @masters {
@@ -73,8 +77,11 @@ pub fn Library.route(self, outer: MasterId, inner: MasterId) -> List<MasterId>? 
     if step is some(used) { routes[master.id] = [master.id] + routes[used] }
   }
 
-  routes.swap_remove(outer)
+  routes
 }
+
+// This master, and all those that contain it.
+pub fn Library.holders_of(self, id: MasterId) -> List<MasterId> { @routes_to(id).keys() }
 
 // What the shelf has for this master agrees with what it has for the masters inside it.
 pub spec fn is_current(shelf: Shelf, master: Master) -> Bool {

@@ -185,8 +185,7 @@ pub fn Site.delete_master(edit self, id: MasterId) {
 
 // The pages that show a master, directly or inside another.
 pub fn Site.pages_showing(self, id: MasterId) -> List<WebPage> {
-  holders =
-    @library.masters.map(master => master.id).filter(outer => @library.route(outer, id) is not none)
+  holders = @library.holders_of(id)
   @pages.filter(page => holders.any(holder => holds(page.blocks, holder)))
 }
 
