@@ -3,6 +3,7 @@
 @import "./styles/frame.css";
 @import "./styles/editor.css";
 @import "./styles/inspector.css";
+@import "./styles/review.css";
 
 @palette { color: #6d3fe0 }
 

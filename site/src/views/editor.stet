@@ -9,6 +9,7 @@ import ../state/store
 import ../website { Place }
 import ./add_menus { AddBlock, PlaceCopy }
 import ./canvas { Canvas }
+import ./draft_bar { DraftBar }
 import ./icon_button { IconButton }
 import ./inspector { Inspector }
 import ./layers { Layers }
@@ -64,6 +65,7 @@ view Stage(place: Place, name: Str) {
       </div>
     </header>
     <Canvas is_narrow={@is_narrow}/>
+    if place is :master(id) { <DraftBar master={id}/> }
   </section>
 }
 
