@@ -126,5 +126,20 @@ pub fn Patch.without(self, field: Field) -> Patch {
   }
 }
 
+// An override's value, in words.
+pub fn Patch.describe(self, field: Field) -> Text {
+  set = @apply(Content { kind: :paragraph })
+  match field {
+    :words => "“{set.words}”"
+    :ink => set.ink.describe()
+    :fill => set.fill.describe()
+    :link => if set.link == "" { "No link" } else { set.link }
+  }
+}
+
+fn Paint.describe(self) -> Text {
+  if @color() is some(color) { "{color}" } else { "Automatic" }
+}
+
 // The fields that are overridden. People count each of these as one override.
 pub fn Patch.fields(self) -> List<Field> { Field.all.filter(field => @without(field) != self) }

@@ -74,3 +74,6 @@
 .of-masters .thumbnail > .s-page { top: 50%; left: 50%; transform: translate(-50%, -50%); }
 .of-masters .thumbnail > .compact { --scale: 0.62; width: 340px; }
 .of-masters .compact > :only-child:not(:has(*)) { align-self: center; scale: 2; }
+
+/* Toasts keep clear of the buttons at the foot of a dialog. */
+.toasts { --toasts-inset: auto 1rem 6rem auto; max-width: 17.5rem; }

@@ -8,3 +8,69 @@
 .strip small { margin-top: 5px; overflow: hidden; text-overflow: ellipsis; white-space: nowrap; }
 .strip .affected small { color: var(--primary-text); font-weight: 600; }
 .strip .affected small::before { content: "● "; }
+
+dialog.workbench {
+  display: flex;
+  flex-direction: column;
+  gap: 0;
+  width: min(1240px, 100vw - 24px);
+  max-width: none;
+  max-height: calc(100dvh - 32px);
+  padding: 0;
+  overflow: hidden;
+}
+dialog.workbench:has(.chooser) { height: 900px; }
+.workbench > :is(header, footer, .workbench-body) { margin: 0; padding: 14px 22px; }
+.workbench > header { display: block; border-bottom: 1px solid var(--border); }
+.workbench > header > * { margin: 2px 0; }
+.workbench > footer { display: flex; flex-wrap: wrap; align-items: center; gap: 8px; border-top: 1px solid var(--border); }
+.workbench .tools { gap: 8px; }
+.workbench-body { flex: 1; min-height: 0; overflow: auto; background: var(--desk); }
+
+.orphans {
+  display: grid;
+  grid-template-columns: minmax(0, 1fr);
+  gap: 8px;
+  margin-bottom: 18px;
+  padding: 14px 16px;
+  border: 1px solid #e39a2d;
+  border-radius: 10px;
+  background: var(--background);
+}
+.orphans h3 { display: flex; align-items: center; gap: 8px; margin: 0; }
+.orphans h3 svg { color: #d9820b; }
+.orphans td { white-space: normal; overflow-wrap: anywhere; }
+.rescue { display: flex; flex-wrap: wrap; align-items: center; gap: 6px 12px; margin: 0; }
+
+.chooser { display: grid; grid-template-columns: 190px minmax(0, 1fr); gap: 18px; align-items: start; }
+.chooser [role="tablist"] { gap: 2px; margin: 0; border: 0; box-shadow: none; }
+.chooser [role="tab"] {
+  display: grid;
+  justify-content: start;
+  gap: 0;
+  height: auto;
+  padding: 7px 10px;
+  border: 0;
+  border-radius: 8px;
+  text-align: start;
+  white-space: normal;
+  overflow-wrap: anywhere;
+}
+.chooser [role="tab"][aria-selected="true"] { background: var(--background); box-shadow: var(--paper-shadow); }
+.chooser [role="tab"] small { font-weight: 400; }
+.chooser [role="tabpanel"] { position: sticky; top: 0; margin: 0; padding: 0; }
+
+.pair { display: grid; grid-template-columns: repeat(auto-fit, minmax(min(100%, 240px), 1fr)); gap: 16px; }
+.pair figure { min-width: 0; margin: 0; }
+.pair figcaption { margin: 0 0 6px; color: var(--muted-foreground); font-weight: 600; }
+.pair .s-page { zoom: 0.6; overflow: hidden; border-radius: 12px; box-shadow: var(--paper-shadow); }
+
+[data-change="added"] { --mark: #14a35a; }
+[data-change="removed"] { --mark: #e5383b; }
+[data-change="changed"] { --mark: #8557f5; }
+[data-change="moved"] { --mark: #e39a2d; }
+.s-page [data-change] { outline: 3px solid var(--mark); outline-offset: 2px; }
+.s-page > [data-change] { outline-offset: -3px; }
+.legend { display: flex; flex-wrap: wrap; align-items: center; gap: 14px; margin-bottom: 8px; font-size: 0.85rem; }
+.legend span::before { content: "■ "; color: var(--mark); }
+.legend label { margin-inline-start: auto; }

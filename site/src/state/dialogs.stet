@@ -1,8 +1,9 @@
 // Which dialog is open.
+import ../blocks { MasterId }
 import ../website { Place }
 import ./screens
 
-pub type Dialog = make_master | new_page | rename(Place)
+pub type Dialog = make_master | new_page | rename(Place) | review(MasterId)
 
 pub var current: Dialog? = none
 

@@ -1,7 +1,10 @@
 // The draft of the master that's open, and what publishing it would do.
 import widgets/toasts
 import ../blocks { MasterId }
-import ../impact { Impact }
+import ../impact { Impact, Rescue }
+import ../orphans { Orphan }
+import ../publishing
+import ./dialogs
 import ./selection
 import ./store
 
@@ -15,4 +18,22 @@ pub fn discard() {
   next.discard_draft(@master else return)
   store.save(next)
   toasts.show("The draft was discarded. Undo brings it back.")
+}
+
+pub fn hand_over(rescue: Rescue) {
+  store.save(impact.hand_over(store.site, @master else return, rescue.lost.id, rescue.heir.id))
+}
+
+// `accepted` has the orphans that the person agreed to lose.
+pub fn publish(accepted: [Orphan]) {
+  id = @master else return
+  changed = @outcome?.changed_pages().size else 0
+  next = publishing.publish(store.site, id, accepted) catch _ {
+    toasts.show("The site has changed, so nothing was published. Look it over again.", kind: :error)
+    return
+  }
+
+  dialogs.close()
+  store.save(next)
+  toasts.show("Published. {changed.with_noun("page", "pages")} changed.", kind: :success)
 }

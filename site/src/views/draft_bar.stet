@@ -1,6 +1,7 @@
 // Below a master, every page that shows it, drawn as it would be with the draft published.
 import ../blocks { MasterId }
 import ../impact { Impact }
+import ../state/dialogs
 import ../state/drafting
 import ../state/screens
 import ../state/store
@@ -20,6 +21,9 @@ pub view DraftBar(master: MasterId) {
       if @has_draft {
         <div class="tools">
           <button class="ghost" on.click={drafting.discard()}>"Discard draft"</button>
+          <button class="primary" on.click={dialogs.open(:review(master))}>
+            "Review and publish"
+          </button>
         </div>
       }
     </header>

@@ -1,17 +1,19 @@
 // Draws pieces as a visitor would see them. blocks.css styles both these and the exported pages.
-import ../blocks { Piece }
+import ../blocks { Id, Piece }
+import ../changes { Change }
 import ../content { Content }
 import ../nesting { Node }
 
-pub view Drawing(pieces: [Piece]) {
+// The pieces in `marks` get a colored frame.
+pub view Drawing(pieces: [Piece], marks: Map<Id, Change> = Map()) {
   <div class="s-page" class.compact={not nesting.spans_page(pieces)}>
-    for node in nesting.nest(pieces) { <Drawn node={node}/> }
+    for node in nesting.nest(pieces) { <Drawn node={node} marks={marks}/> }
   </div>
 }
 
-view Drawn(node: Node) {
-  <Painted shown={node.content}>
-    for child in node.children { <Drawn node={child}/> }
+view Drawn(node: Node, marks: Map<Id, Change>) {
+  <Painted shown={node.content} data-change={marks.get(node.id)?.name}>
+    for child in node.children { <Drawn node={child} marks={marks}/> }
   </Painted>
 }
 

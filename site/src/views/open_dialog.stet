@@ -4,6 +4,7 @@ import ../state/managing
 import ../state/sharing
 import ../state/store
 import ./name_dialog { NameDialog }
+import ./review { Review }
 
 live master_names: List<Text> = store.masters.masters.map(master => master.name)
 live page_titles: List<Text> = store.site.pages.map(page => page.title)
@@ -20,6 +21,7 @@ pub view OpenDialog() {
       on.accept={sharing.make_master(value)}
       on.close={dialogs.close()}
     />
+    :review(master) => <Review master={master}/>
     :new_page => <NameDialog
       title="Add a page"
       accept="Create page"

@@ -1,0 +1,87 @@
+import test_tabs { BrowserTab, css }
+import ./steps { choose, go_to, open_master, open_page, pick, shown }
+
+with test_tabs
+
+fn remove_the_price() -> BrowserTab {
+  tab = open_master("Plant card")
+  pick(tab, "caption", "From $18")
+  tab.click("Delete")
+  tab
+}
+
+fn column(tab: BrowserTab, number: Int) -> List<Text> {
+  tab.texts(css(".orphans td:nth-child({number})")).filter(text => text != "")
+}
+
+test "a change spreads through nested masters when it's published, and Undo takes it back" {
+  tab = open_master("Logo")
+  pick(tab, "subheading", "🌿 Fern & Field")
+  tab.type("Words", "F&F")
+  tab.click("Review and publish")
+  expect tab.is_visible("20 pages change. It also changes inside Footer, Header.")
+  expect tab.is_visible("Every override is kept.")
+
+  // The footer of Press was built by hand.
+  expect tab.texts(css("[role=tab] small"))[18..] == ["2 changed", "1 changed"]
+  tab.click(css("[role=tab] span", text: "Press"))
+  expect tab.texts(css(".pair [data-change=changed]")) == ["🌿 Fern & Field", "F&F"]
+  tab.click("Publish")
+  go_to(tab, "Pages", "Jobs")
+  expect shown(tab, "subheading").count(words => words == "F&F") == 2
+  tab.click("Undo")
+  expect tab.is_visible("This draft would change 20 of 20 pages.")
+}
+
+test "orphans are listed, and have to be accepted before they're discarded" {
+  tab = remove_the_price()
+  expect tab.is_visible("5 overrides at risk")
+  tab.click("Review and publish")
+  expect column(tab, 1) == ["Shop", "Shop", "Shop", "Bestsellers (master)", "Bestsellers (master)"]
+  expect column(tab, 5) == ["“From $32”", "“From $18”", "“From $45”", "“From $12”", "“From $26”"]
+  expect tab.is_disabled("Publish")
+  tab.click("Discard 5 orphaned overrides")
+  tab.click("Publish")
+  expect tab.is_visible("Published. 8 pages changed.")
+  go_to(tab, "Pages", "Shop")
+  pick(tab, "subheading", "Lemon tree")
+  expect tab.is_visible("16 overrides")
+}
+
+test "an orphan that another tab adds has to be accepted too" {
+  tab = remove_the_price()
+  tab.click("Review and publish")
+  tab.click("Discard 5 orphaned overrides")
+  other = open_page("Home")
+  pick(other, "caption", "From $12")
+  other.type("Words", "Sold out")
+  expect column(tab, 5)[0] == "“Sold out”"
+  expect not tab.is_checked("Discard 6 orphaned overrides") and tab.is_disabled("Publish")
+}
+
+test "orphans can be moved to the block that replaces theirs" {
+  tab = remove_the_price()
+  pick(tab, "subheading", "Boston fern")
+  choose(tab, "Add block", "Quote")
+  tab.click("Review and publish")
+  tab.click("Move 5 overrides to it")
+  tab.click("Publish")
+  go_to(tab, "Pages", "Shop")
+  expect shown(tab, "quote")
+    == ["New quote", "From $12", "From $26", "From $32", "From $18", "From $45"]
+}
+
+test "a draft that has come to contain itself can't be published" {
+  tab = open_master("Logo")
+  tab.click("Place a copy")
+  tab.click("Place Button")
+  go_to(tab, "Masters", "Button")
+  tab.click("Place a copy")
+  tab.click("Place Logo")
+  tab.click("Review and publish")
+  tab.click("Publish")
+  go_to(tab, "Masters", "Logo")
+  tab.click("Review and publish")
+  expect tab.has_text(css("dialog"), "It would contain itself: Logo › Button › Logo.")
+  expect not tab.is_visible("Publish")
+}
