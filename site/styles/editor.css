@@ -33,6 +33,7 @@
 .canvas .blank { padding: 80px 24px; color: #666; text-align: center; }
 
 .pickable { position: relative; outline-offset: -1px; cursor: default; user-select: none; scroll-margin: 32px; }
+.pickable:not(:has(*)) { outline-offset: 2px; }
 .pickable.vacant { min-width: 48px; min-height: 48px; outline: 1px dashed #999; }
 .pickable:hover:not(:has(:hover)) { outline: 1px solid #1c7ff2; }
 .pickable[data-copy]:is(:hover, :has(.picked)) { outline: 1px dashed #8557f5; }
@@ -54,3 +55,17 @@
   white-space: nowrap;
   pointer-events: none;
 }
+
+.master-picker { --popover-width: 33rem; }
+.master-picker .of-masters {
+  display: grid;
+  grid-template-columns: repeat(auto-fill, minmax(140px, 1fr));
+  align-items: start;
+  gap: 14px;
+}
+.master-picker button { display: grid; grid-template-columns: minmax(0, 1fr); gap: 4px; overflow-wrap: anywhere; }
+.master-picker button:disabled { opacity: 1; color: var(--muted-foreground); }
+.master-picker button:disabled .thumbnail { opacity: 0.4; }
+.master-picker button:enabled:hover .thumbnail { box-shadow: 0 0 0 2px var(--primary); }
+.master-picker .thumbnail { --scale: 0.2; height: 96px; }
+.master-picker .thumbnail > .compact { --scale: 0.28; }

@@ -1,5 +1,6 @@
 // The menus that put something new in the open outline.
 import icons { Icon }
+import widgets/floating
 import widgets/menus
 import ../blocks { MasterId, pieces_of }
 import ../content { Kind }
@@ -22,7 +23,12 @@ pub view AddBlock() {
 }
 
 pub view PlaceCopy(place: Place) {
-  <menus.Popover class="ghost" popup_label="Masters to place" popup_class="master-picker">
+  <menus.Popover
+    class="ghost"
+    popup_label="Masters to place"
+    popup_class="master-picker"
+    placement={floating.Placement { align: :end }}
+  >
     view label() { <Icon name={icons.component}/>"Place a copy" }
     if store.masters.masters.is_empty() {
       <p>"There are no masters yet. Select some blocks, and choose Make master."</p>
