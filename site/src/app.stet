@@ -3,6 +3,7 @@ import widgets/tooltips
 import ./state/screens
 import ./views/editor { Editor }
 import ./views/galleries { MasterGallery, PageGallery }
+import ./views/lookalike_list { LookalikeList }
 import ./views/open_dialog { OpenDialog }
 import ./views/top_bar { TopBar }
 
@@ -10,9 +11,10 @@ view Page() {
   <div class="app">
     <TopBar/>
     match screens.current {
+      :pages => <PageGallery/>
+      :lookalikes => <LookalikeList/>
       :masters => <MasterGallery/>
       :editor(place) => <Editor key={place} place={place}/>
-      else => <PageGallery/>
     }
     <OpenDialog/>
     <toasts.ToastList/>

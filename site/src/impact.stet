@@ -69,7 +69,7 @@ pub fn rescues(site: Site, id: MasterId) -> List<Rescue> {
   var found = List<Rescue>()
   for lost in before.filter(piece => differences.get(piece.id) == Change.removed) {
     for heir in heirs.filter(piece => piece.content.kind.role == lost.content.kind.role) {
-      saved = at_stake - count_orphaned(hand_over(site, id, lost.id, heir.id), id)
+      saved = at_stake - count_orphaned(hand_over(copy site, id, lost.id, heir.id), id)
       if saved == 0 { break }
       found.push(Rescue { lost, heir, saved })
     }

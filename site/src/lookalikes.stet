@@ -9,8 +9,8 @@ import ./website { PageId, Site }
 // A shape with this many blocks is unlikely to be a coincidence, whatever its words and colors.
 const distinctive_size = 4
 
-// `size` counts the pieces, and `differences` the overrides that adopting them would make.
-pub data Match { span: Span, master: MasterId, size: Int, differences: Int }
+// `pieces` is what the span shows, and `differences` counts the overrides that adopting it makes.
+pub data Match { span: Span, master: MasterId, pieces: List<Piece>, differences: Int }
 
 pub data Lookalike { page: PageId, first: Id, found: Match }
 
@@ -40,7 +40,7 @@ pub fn adopt(edit site: Site, chosen: [Lookalike]) {
 pub fn matches_in(built: [Block], masters: Library, shelf: Shelf) -> List<Match> {
   candidates = masters.masters.flat_map(master => matches_of(master, built, shelf))
   var chosen = List<Match>()
-  for candidate in candidates.sorted_by(it => (-it.size, it.differences, it.master)) {
+  for candidate in candidates.sorted_by(it => (-it.pieces.size, it.differences, it.master)) {
     if not chosen.any(other => other.span.overlaps(candidate.span)) { chosen.push(candidate) }
   }
 
@@ -62,7 +62,7 @@ fn matches_of(master: Master, built: [Block], shelf: Shelf) -> List<Match> {
 
     (same, differences) = compare(pieces, model)
     if model.size >= distinctive_size or same >= max(differences, 1) {
-      matches.push(Match { span, master: master.id, size: model.size, differences })
+      matches.push(Match { span, master: master.id, pieces, differences })
     }
   }
 

@@ -27,7 +27,7 @@
 .tools { display: flex; align-items: center; gap: 4px; margin-inline-start: auto; }
 .count { padding: 0 6px; border-radius: 9px; background: #8882; font-size: 0.75rem; }
 
-.overview { overflow: auto; padding: 32px max(16px, 3vw, 50vw - 700px) 64px; background: var(--desk); }
+.overview { outline: none; overflow: auto; padding: 32px max(16px, 3vw, 50vw - 700px) 64px; background: var(--desk); }
 .overview > header {
   display: flex;
   flex-wrap: wrap;

@@ -11,6 +11,8 @@
 .inspector .row { --gap: 6px; }
 .guide p { display: flex; gap: 10px; color: var(--muted-foreground); }
 .guide svg { flex: none; margin-top: 3px; color: var(--primary-text); }
+.resemblance { background: var(--tint); }
+.resemblance button { background: var(--background); }
 .copy-panel h2 { color: var(--primary-text); }
 
 .fields { display: grid; gap: 14px; }

@@ -74,3 +74,8 @@ dialog.workbench:has(.chooser) { height: 900px; }
 .legend { display: flex; flex-wrap: wrap; align-items: center; gap: 14px; margin-bottom: 8px; font-size: 0.85rem; }
 .legend span::before { content: "■ "; color: var(--mark); }
 .legend label { margin-inline-start: auto; }
+
+.lookalikes { display: grid; grid-template-columns: repeat(auto-fill, minmax(min(100%, 560px), 1fr)); gap: 20px; }
+.lookalikes article { padding: 16px 18px 18px; border-radius: 12px; background: var(--background); box-shadow: var(--paper-shadow); }
+.lookalikes header { display: flex; flex-wrap: wrap; gap: 8px; margin-bottom: 14px; }
+.lookalikes h2 { margin: 0; font-size: 1rem; }

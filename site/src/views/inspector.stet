@@ -1,15 +1,20 @@
 // The panel that describes and changes whatever is selected.
 import icons { Icon }
+import ../lookalikes { Match }
 import ../spots { Spot }
+import ../state/adopting
 import ../state/selection
+import ../state/store
 import ./arrange_panel { ArrangePanel }
 import ./copy_panel { CopyPanel }
 import ./fields { Fields }
 import ./kind_icon { KindIcon }
+import ./lookalike_list { describe_differences }
 
 pub view Inspector() {
   <aside class="inspector" aria-label="Inspector" tabindex="-1">
     if selection.span is not none { <ArrangePanel/> }
+    if adopting.selected is some(found) { <Resemblance found={found}/> }
     if selection.count > 1 {
       <section><p class="muted">"Select a single block to change its words or colors."</p></section>
     } else if selection.spot is some(spot) {
@@ -38,6 +43,19 @@ view OneBlock(spot: Spot) {
   if block.body is :instance(instance) {
     <CopyPanel spot={spot} block={block} instance={instance}/>
   }
+}
+
+view Resemblance(found: Match) {
+  <section class="resemblance">
+    <p>
+      "This looks like "
+      <strong>{store.masters.name_of(found.master)}</strong>
+      ". {describe_differences(found.differences)}"
+    </p>
+    <button on.click={adopting.adopt_selected()}>
+      <Icon name={icons.sparkles}/>"Adopt as a copy"
+    </button>
+  </section>
 }
 
 view Guide() {

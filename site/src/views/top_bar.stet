@@ -1,4 +1,5 @@
 import icons { Icon }
+import ../state/adopting
 import ../state/screens { Screen }
 import ../state/store
 import ./icon_button { IconButton }
@@ -9,6 +10,7 @@ pub view TopBar() {
     <nav>
       <NavLink screen={:pages} label="Pages" count={store.site.pages.size}/>
       <NavLink screen={:masters} label="Masters" count={store.masters.masters.size}/>
+      <NavLink screen={:lookalikes} label="Lookalikes" count={adopting.found.size}/>
     </nav>
     <div class="tools">
       <IconButton

@@ -1,0 +1,54 @@
+// The site's lookalikes, and what can be done about them.
+import widgets/toasts
+import ../lookalikes { Lookalike, Match }
+import ../website { Site }
+import ./selection
+import ./store
+
+pub live found = lookalikes.find(store.site)
+pub live left_alone_count = lookalikes.find(reconsidered(store.site)).size - @found.size
+
+// The lookalike that the selection begins in. This also works in a master's draft.
+pub live selected: Match? = match_at_selection()
+
+fn match_at_selection() -> Match? {
+  (place, span) = (try selection.place, try selection.span)
+  matches = lookalikes.matches_in(selection.open_blocks, store.masters, store.shelf)
+  matches.first_where(it => it.span.has(span.start) and store.site.can_hold(place, it.master))
+}
+
+pub fn adopt(chosen: [Lookalike]) {
+  current = @found.filter(lookalike => chosen.has(lookalike))
+  var next = copy store.site
+  lookalikes.adopt(edit next, current)
+  store.save(next)
+  announce(current.size)
+}
+
+pub fn adopt_selected() {
+  (some(place), some(chosen)) = (selection.place, @selected) else return
+  var next = copy store.site
+  _ = next.adopt(place, chosen.span, chosen.master) else return
+  store.save(next)
+  announce(1)
+}
+
+fn announce(count: Int) {
+  toasts.show(
+    "Adopted {count.with_noun("lookalike", "lookalikes")}. Nothing looks different.",
+    kind: :success,
+  )
+}
+
+pub fn leave_alone(lookalike: Lookalike) {
+  var next = copy store.site
+  if edit next.page(lookalike.page) is some(page) { page.left_alone.push(lookalike.first) }
+  store.save(next)
+}
+
+pub fn reconsider() { store.save(reconsidered(store.site)) }
+
+fn reconsidered(take site: Site) -> Site {
+  for edit page in site.pages { page.left_alone.clear() }
+  site
+}

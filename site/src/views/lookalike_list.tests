@@ -1,0 +1,38 @@
+import test_tabs { css, open_tab }
+import ./steps { copies, go_to, open_page, pick, shown }
+
+with test_tabs
+
+test "each lookalike is listed with its differences, and can be left alone" {
+  tab = open_tab("/?show=lookalikes")
+  expect tab.texts(css("article h2")) == [
+    "Offer banner on Spring sale",
+    "Plant card on Spring sale",
+    "Plant card on Spring sale",
+    "Offer banner on Open day",
+    "Footer on Press",
+  ]
+  expect tab.texts(css("article small"))[3..]
+    == ["It’s an exact match.", "1 difference is kept as an override."]
+  expect tab.texts(css("article:last-child [data-change]")) == ["© 2024 Fern & Field"]
+
+  tab.click(css("article:last-child button", text: "Leave alone"))
+  tab.click(css("article:first-child button", text: "Adopt"))
+  tab.click("Adopt all 3")
+  expect tab.texts(css("nav .count")) == ["20", "9", "0"]
+  tab.click("Show 1 left alone")
+  expect tab.texts(css("article h2")) == ["Footer on Press"]
+}
+
+test "adopting leaves a page reading as it did" {
+  tab = open_page("Spring sale")
+  before = shown(tab, "page")
+  pick(tab, "subheading", "Tulip bulbs")
+  tab.click("Adopt as a copy")
+  expect tab.is_visible("6 overrides")
+  tab.click("Lookalikes")
+  tab.click("Adopt all 4")
+  go_to(tab, "Pages", "Spring sale")
+  expect copies(tab) == ["Header", "Offer banner", "Plant card", "Plant card", "Footer"]
+  expect shown(tab, "page") == before
+}
