@@ -113,9 +113,12 @@ fn Site.free_file_name(self, stem: Str) -> Text {
   file
 }
 
+// File systems refuse very long names.
+const longest_slug = 100
+
 pub fn slug(title: Str) -> Text {
   var spaced = ""
-  for byte in title.lower_ascii().bytes {
+  for byte in title.first_bytes(longest_slug).lower_ascii().bytes {
     spaced.push(if byte is 'a'..='z' | '0'..='9' { byte } else { ' ' })
   }
 

@@ -3,7 +3,7 @@ import ../blocks { MasterId }
 import ../website { Place }
 import ./screens
 
-pub type Dialog = make_master | new_page | rename(Place) | review(MasterId)
+pub type Dialog = make_master | new_page | rename(Place) | review(MasterId) | export_site
 
 pub var current: Dialog? = none
 

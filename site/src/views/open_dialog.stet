@@ -3,6 +3,7 @@ import ../state/dialogs
 import ../state/managing
 import ../state/sharing
 import ../state/store
+import ./export_dialog { ExportDialog }
 import ./name_dialog { NameDialog }
 import ./review { Review }
 
@@ -21,6 +22,7 @@ pub view OpenDialog() {
       on.accept={sharing.make_master(value)}
       on.close={dialogs.close()}
     />
+    :export_site => <ExportDialog/>
     :review(master) => <Review master={master}/>
     :new_page => <NameDialog
       title="Add a page"

@@ -1,6 +1,5 @@
 // The last look at a draft: each affected page before and after, and what would be lost.
 import widgets/dialog
-import widgets/tabs
 import ../blocks { MasterId }
 import ../changes { Change }
 import ../impact { Impact, PageImpact }
@@ -8,6 +7,7 @@ import ../orphans { Orphan }
 import ../state/dialogs
 import ../state/drafting
 import ../state/store
+import ./chooser { Choice, Chooser }
 import ./drawing { Drawing }
 import ./orphan_list { OrphanList }
 
@@ -74,28 +74,14 @@ fn summarize(outcome: Impact) -> Text {
 }
 
 view ChangedPages(pages: List<PageImpact>) {
-  var chosen = 0
-  live current = min(@chosen, pages.size - 1)
+  choices =
+    pages.map(page => Choice { name: page.title, detail: changes.describe(page.differences) })
 
-  page = pages.get(@current) else return
-
-  <div class="chooser">
-    <tabs.Tabs
-      id="changed-pages"
-      aria-label="Affected pages"
-      is_vertical
-      items={List.filled_by(pages.size, at => Int(at))}
-      selected={@current}
-      on.select={@chosen = value}
-    >
-      view label(at) {
-        listed = pages.get(at) else return
-        <span>{listed.title}</span>
-        <small>{changes.describe(listed.differences)}</small>
-      }
-    </tabs.Tabs>
-    <tabs.Panel id="changed-pages"><BeforeAndAfter page={page}/></tabs.Panel>
-  </div>
+  <Chooser title="Affected pages" choices={choices}>
+    view panel(at) {
+      if pages.get(at) is some(page) { <BeforeAndAfter page={page}/> }
+    }
+  </Chooser>
 }
 
 view BeforeAndAfter(page: PageImpact) {

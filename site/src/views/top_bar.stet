@@ -1,5 +1,6 @@
 import icons { Icon }
 import ../state/adopting
+import ../state/dialogs
 import ../state/screens { Screen }
 import ../state/store
 import ./icon_button { IconButton }
@@ -25,6 +26,9 @@ pub view TopBar() {
         disabled={not store.can_redo}
         on.click={store.go_forward()}
       />
+      <button disabled={store.site.pages.is_empty()} on.click={dialogs.open(:export_site)}>
+        <Icon name={icons.download}/>"Export"
+      </button>
     </div>
   </header>
 }
