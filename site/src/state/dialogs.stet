@@ -3,7 +3,13 @@ import ../blocks { MasterId }
 import ../website { Place }
 import ./screens
 
-pub type Dialog = make_master | new_page | rename(Place) | review(MasterId) | export_site
+pub type Dialog =
+  | make_master
+  | new_page
+  | rename(Place)
+  | rename_site
+  | review(MasterId)
+  | export_site
 
 pub var current: Dialog? = none
 

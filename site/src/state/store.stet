@@ -21,6 +21,7 @@ live saved = storage.slot("site", nursery.site(), on.outside_change: {
 })
 
 pub live site = @saved.value
+pub live is_unreadable = @saved.is_unreadable
 pub live masters = @site.library
 pub live shelf = @masters.shelf()
 pub live can_undo = @history.can_undo()

@@ -2,11 +2,11 @@
 import icons { Icon }
 import ../blocks { Block, pieces_of, render }
 import ../library { Master }
-import ../state/dialogs
 import ../state/screens
 import ../state/store
 import ../website { WebPage }
 import ./drawing { Thumbnail }
+import ./site_tools { SiteTools }
 
 pub view PageGallery() {
   <main class="overview">
@@ -19,8 +19,13 @@ pub view PageGallery() {
           "Open a page to edit it, or a master to change it everywhere."
         </p>
       </hgroup>
-      <button on.click={dialogs.open(:new_page)}><Icon name={icons.plus}/>"New page"</button>
+      <SiteTools/>
     </header>
+    if store.is_unreadable {
+      <p class="alert warning">
+        "The site that was saved in this browser couldn’t be read, so this is the sample."
+      </p>
+    }
     if store.site.pages.is_empty() { <p class="empty">"There are no pages yet."</p> }
     <ul class="gallery">
       for page in store.site.pages { <PageTile page={page}/> }

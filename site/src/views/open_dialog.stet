@@ -3,6 +3,7 @@ import ../state/dialogs
 import ../state/managing
 import ../state/sharing
 import ../state/store
+import ../state/whole_site
 import ./export_dialog { ExportDialog }
 import ./name_dialog { NameDialog }
 import ./review { Review }
@@ -24,6 +25,13 @@ pub view OpenDialog() {
     />
     :export_site => <ExportDialog/>
     :review(master) => <Review master={master}/>
+    :rename_site => <NameDialog
+      title="Rename the site"
+      accept="Save"
+      initial={store.site.name}
+      on.accept={whole_site.rename(value)}
+      on.close={dialogs.close()}
+    />
     :new_page => <NameDialog
       title="Add a page"
       accept="Create page"

@@ -1,0 +1,56 @@
+// A whole site as a file, to keep or to hand to a teammate.
+import json
+import ./blocks { Block, Shelf, render }
+import ./orphans
+import ./outline
+import ./website { Site }
+
+pub fn write(site: Site) -> Text { json.encode(site) }
+
+// It's none for any file that the editor couldn't have written.
+pub fn read(text: Str) -> Site? {
+  site = try json.try_decode<Site>(text)
+
+  // Every field has a default, so most JSON objects read as a site with nothing in it.
+  is_empty = site.pages.is_empty() and site.library.masters.is_empty()
+  if is_empty or not is_sound(site) { return none }
+  site
+}
+
+// What the editor takes for granted about a site, and keeps true.
+pub fn is_sound(site: Site) -> Bool {
+  // Rendering adds up depths, so they're checked first.
+  if not site.library.masters.all(master => outline.is_well_formed(master.blocks)) { return false }
+
+  shelf = site.library.shelf()
+  ids = site.pages.map(page => page.id) + site.library.masters.map(master => master.id)
+
+  are_distinct(ids)
+    and ids.all(id => id <= site.last_id)
+    and are_distinct(site.pages.map(page => page.file))
+    and are_distinct(site.drafts.map(draft => draft.master))
+    and site.pages.all(page => is_plain_name(page.file) and fits(page.blocks, shelf, site.last_id))
+    and site.library.masters.all(master => fits(master.blocks, shelf, site.last_id))
+    and site.drafts.all(
+      draft => shelf.has(draft.master) and fits(draft.blocks, shelf, site.last_id)
+    )
+    and orphans.find(site).is_empty()
+}
+
+// A name such as "../x.html" would lead out of the folder that an export is unpacked in.
+fn is_plain_name(file: Str) -> Bool {
+  stem = file.strip_suffix(".html") else return false
+  stem.bytes.all(byte => byte is 'a'..='z' | '0'..='9' | '-')
+}
+
+fn fits(built: [Block], shelf: Shelf, last_id: Int) -> Bool {
+  if not outline.is_well_formed(built) { return false }
+  instances = built.filter(block => block.master() is not none)
+  ids = instances.map(block => block.id) + render(built, shelf).map(piece => piece.id)
+
+  instances.all(block => block.master() is some(master) and shelf.has(master))
+    and are_distinct(ids)
+    and ids.all(id => id.to_int() is not some(number) or number <= last_id)
+}
+
+fn are_distinct<T: Key + Copy + Owned>(items: [T]) -> Bool { Set.of(items).size == items.size }

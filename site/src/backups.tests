@@ -1,0 +1,26 @@
+import ./helpers { small_site }
+import ./sample/nursery
+
+test "the sample reads back as it was written" {
+  expect read(write(nursery.site())) == nursery.site()
+}
+
+test "other files are refused" {
+  expect read(each("", "hello", "[]", `{}`, `{"name":"left-pad","version":"1.0.0"}`)) is none
+}
+
+test "a damaged backup is refused" {
+  saved = write(small_site())
+  (good, bad) = each(
+    (`"master":2`, `"master":7`),
+    (`"depth":1`, `"depth":3`),
+    (`"depth":1`, `"depth":9223372036854775807`),
+    (`"id":"box"`, `"id":"name"`),
+    (`"buy/label"`, `"gone"`),
+    (`"last_id":13`, `"last_id":11`),
+    ("shop.html", "../shop.html"),
+    ("shop.html", "index.html"),
+  )
+
+  expect read(saved) is not none and read(saved.replace(good, bad)) is none
+}
