@@ -64,6 +64,13 @@ test "an override survives detaching, adopting and making a master inside its ma
   expect words_at(site, shop) == ["Ivy", "Sold out"]
 }
 
+test "a copy of an emptied master can still be made into a master" {
+  emptied = drafted(card_id, [])
+  var site = publish(emptied, card_id, orphans_of(emptied, card_id))
+  id = site.make_master(home, Span { start: 0, end: 1 }, "Nothing")
+  expect site.blocks_at(home).map(block => block.master()) == [some(id)]
+}
+
 test "two drafts that are each fine can't be published into a loop" {
   var site = small_site()
   site.set_blocks(home, [own("hello", 0, :title)])
@@ -71,5 +78,9 @@ test "two drafts that are each fine can't be published into a loop" {
   site.set_blocks(:master(banner), [copy_of("x", 0, card_id)])
   site.set_blocks(:master(button_id), [own("label", 0, :button), copy_of("y", 0, banner)])
   site = publish(site, banner, [])
+  expect publish(site, button_id, []) fails WouldContainItself {}
+
+  // Nor does it help to hide the loop in one more master.
+  _ = site.make_master(:master(button_id), Span { start: 1, end: 2 }, "Wrapper")
   expect publish(site, button_id, []) fails WouldContainItself {}
 }

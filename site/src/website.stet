@@ -1,6 +1,6 @@
 // Everything that a team is working on: its pages, its masters, and drafts of those masters.
 import json { Json }
-import ./blocks { Block, Id, MasterId, sights }
+import ./blocks { Block, Id, Instance, MasterId, Shelf, pieces_of, sights }
 import ./copies
 import ./library { Library, Master }
 import ./outline { Span }
@@ -152,12 +152,22 @@ pub fn Site.adopt(edit self, place: Place, span: Span, master: MasterId) -> Id? 
 pub fn Site.make_master(edit self, place: Place, span: Span, name: Str) -> MasterId {
   require span.start < span.end
 
-  id = @next_number()
+  (id, copy_id) = (@next_number(), @new_id())
   chosen = outline.at_depth(@blocks_at(place)[span.start..span.end], 0)
-  @library =
-    @library.including(Master { id, name, blocks: chosen }) else panic("nothing holds a new master")
-  _ = @adopt(place, span, id) else panic("a span has the shape of its own master")
+  master = Master { id, name, blocks: chosen }
+  @library = @library.including(master) else panic("nothing holds a new master")
+  @set_blocks(place, leave_copy(@blocks_at(place), span, id, copy_id, @library.shelf()))
   id
+}
+
+fn leave_copy(built: [Block], span: Span, master: MasterId, id: Id, shelf: Shelf) -> List<Block> {
+  // Copies of emptied masters show nothing, so they have no shape to adopt.
+  if pieces_of(shelf, master).is_empty() {
+    unseen = Block { id, depth: built[span.start].depth, body: :instance(Instance { master }) }
+    return outline.splice(built, span, [unseen])
+  }
+
+  copies.adopt(built, span, master, id, shelf) else panic("a span has its own master's shape")
 }
 
 pub fn Site.rename(edit self, place: Place, name: Str) {
