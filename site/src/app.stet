@@ -1,6 +1,8 @@
 import widgets/dialog
+import widgets/shortcuts
 import widgets/toasts
 import widgets/tooltips
+import ./state/commands
 import ./state/screens
 import ./views/editor { Editor }
 import ./views/galleries { MasterGallery, PageGallery }
@@ -9,7 +11,12 @@ import ./views/open_dialog { OpenDialog }
 import ./views/top_bar { TopBar }
 
 view Page() {
-  <div class="app">
+  var listener = shortcuts.Listener()
+
+  <div
+    class="app"
+    on.keydown={if @listener.press(event, commands.available) is some(id) { commands.run(id) }}
+  >
     <TopBar/>
     match screens.current {
       :pages => <PageGallery/>

@@ -1,4 +1,5 @@
 import test_tabs { css, open_tab }
+import ./views/steps { copies, open_page, shown }
 
 with test_tabs
 
@@ -19,4 +20,35 @@ test "each master says where it shows, counting nested copies" {
     == ["On 19 pages · holds Logo, Newsletter"]
   tab.back()
   expect tab.texts(css("h1")) == ["Fern & Field"]
+}
+
+test "the keys act on the selection, but not while words are being typed" {
+  tab = open_page("Jobs")
+  tab.double_click(css(".canvas .s-title"))
+  expect tab.is_focused("Words")
+  tab.press("delete")
+  expect shown(tab, "title").size == 1
+
+  tab.click(css(".canvas .s-title"))
+  tab.press("control+d")
+  expect shown(tab, "title").size == 2
+  tab.press("delete")
+  expect shown(tab, "title").size == 1
+  tab.press("control+z")
+  expect shown(tab, "title").size == 2
+}
+
+test "a master can be made from the layers and the palette" {
+  tab = open_tab("/")
+  tab.press("control+k")
+  tab.type(css("dialog input"), "jobs")
+  tab.press("enter")
+  tab.click(css(".layer", text: "Offer banner"))
+  tab.press("control+e")
+  tab.press("control+k")
+  tab.type(css("dialog input"), "make master")
+  tab.press("enter")
+  tab.type("Name", "Ending")
+  tab.press("enter")
+  expect copies(tab) == ["Header", "Button", "Ending"]
 }

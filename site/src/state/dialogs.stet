@@ -10,6 +10,7 @@ pub type Dialog =
   | rename_site
   | review(MasterId)
   | export_site
+  | search
 
 pub var current: Dialog? = none
 

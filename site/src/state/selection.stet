@@ -62,4 +62,12 @@ pub fn pick(id: Id, extends: Bool = false) {
   @picked = Picked { place: open, anchor: first, reach: id }
 }
 
+// Stretches the selection over the block that comes after it.
+pub fn extend() {
+  selected = @span else return
+  next = @open_blocks.get(selected.end) else return
+  pick(@open_blocks[selected.start].id)
+  pick(next.id, extends: true)
+}
+
 pub fn clear() { @picked = none }

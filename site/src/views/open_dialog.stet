@@ -1,4 +1,6 @@
 // Draws whichever dialog is open.
+import widgets/shortcuts
+import ../state/commands
 import ../state/dialogs
 import ../state/managing
 import ../state/sharing
@@ -24,6 +26,11 @@ pub view OpenDialog() {
       on.close={dialogs.close()}
     />
     :export_site => <ExportDialog/>
+    :search => <shortcuts.Palette
+      commands={commands.available.filter(command => command.id != :search)}
+      on.run={commands.run(value)}
+      on.close={if dialogs.current is some(:search) { dialogs.close() }}
+    />
     :review(master) => <Review master={master}/>
     :rename_site => <NameDialog
       title="Rename the site"

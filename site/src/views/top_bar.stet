@@ -15,6 +15,11 @@ pub view TopBar() {
     </nav>
     <div class="tools">
       <IconButton
+        label="Search pages and commands"
+        icon={icons.search}
+        on.click={dialogs.open(:search)}
+      />
+      <IconButton
         label="Undo"
         icon={icons.undo_2}
         disabled={not store.can_undo}
