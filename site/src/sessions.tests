@@ -88,7 +88,7 @@ fn page_words(site: Site) -> List<Text> {
 
 // Words stop being local once their block has been made into a master.
 fn only_local(all: [Text], site: Site) -> List<Text> {
-  masters = json.encode(site.library)
+  masters = json.encode(Site { ..site, pages: [] })
   all
     .filter(words => words.starts_with("local") and not masters.contains(json.quote(words)))
     .sorted()
@@ -130,7 +130,7 @@ fn run_session(seed: u64) -> Int {
 
 test "whatever is typed on a page stays there, unless it's listed as an orphan" {
   set_time_limit(120s)
-  batch = each(0..20)
+  batch = each(0..60)
   var orphan_count = 0
   for run in 0..10 { orphan_count += run_session(u64(batch * 10 + run)) }
 
