@@ -4,6 +4,7 @@
 @import "./styles/editor.css";
 @import "./styles/inspector.css";
 @import "./styles/review.css";
+@import "./styles/small-screens.css";
 
 @palette { color: #6d3fe0 }
 

@@ -2,6 +2,7 @@
 import icons { Icon }
 import extra/panes { Pane, Panes }
 import widgets/menus
+import widgets/tabs
 import ../state/dialogs
 import ../state/managing
 import ../state/screens
@@ -22,7 +23,33 @@ const layout = [
 
 pub view Editor(place: Place) {
   if store.site.name_of(place) is some(name) {
-    <main class="editor">
+    <Workspace place={place} name={name}/>
+  } else {
+    <main class="overview">
+      <p class="empty">
+        "This isn’t in the site any more." <a href={screens.address(:pages)}>"See all pages"</a>
+      </p>
+    </main>
+  }
+}
+
+const small_screen = "(max-width: 799px)"
+
+view Workspace(place: Place, name: Str) {
+  var is_small = Window.matches_media(small_screen)
+
+  task follow_window {
+    loop {
+      await Window.wait_for(["resize"])
+      @is_small = Window.matches_media(small_screen)
+    }
+  }
+
+  <main class="editor">
+    if @is_small {
+      <Stage place={place} name={name}/>
+      <Drawer/>
+    } else {
       <Panes panes={layout}>
         view pane(index) {
           match index {
@@ -32,14 +59,33 @@ pub view Editor(place: Place) {
           }
         }
       </Panes>
-    </main>
-  } else {
-    <main class="overview">
-      <p class="empty">
-        "This isn’t in the site any more." <a href={screens.address(:pages)}>"See all pages"</a>
-      </p>
-    </main>
-  }
+    }
+  </main>
+}
+
+table Side  | label: Str {
+  inspector | "Selection"
+  layers    | "Layers"
+}
+
+// On a small screen, the side panes take turns below the canvas.
+view Drawer() {
+  var side = Side.inspector
+
+  <div class="drawer">
+    <tabs.Tabs
+      id="drawer"
+      aria-label="Panels"
+      items={Side.all}
+      selected={@side}
+      on.select={@side = value}
+    >
+      view label(tab) { {tab.label} }
+    </tabs.Tabs>
+    <tabs.Panel id="drawer">
+      if @side == :layers { <Layers/> } else { <Inspector/> }
+    </tabs.Panel>
+  </div>
 }
 
 view Stage(place: Place, name: Str) {

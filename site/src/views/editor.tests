@@ -23,3 +23,12 @@ test "Shift stretches the selection over whole neighbors" {
 test "an address that leads nowhere says so" {
   expect open_tab("/?page=99999").is_visible("See all pages")
 }
+
+test "the editor fits a phone, and keeps its selection when the window changes" {
+  tab = open_page("Jobs")
+  pick(tab, "title", "Jobs")
+  tab.resize(390, 800)
+  tab.type("Words", "Work")
+  expect tab.texts(css(".picked")) == ["Work"] and tab.count(css(".drawer")) == 1
+  expect not tab.overflows_horizontally(css("html"))
+}
