@@ -5,6 +5,7 @@
 .strip { display: flex; gap: 12px; overflow-x: auto; margin: 0; padding: 3px 16px 10px; list-style: none; }
 .strip li { flex: none; width: 160px; }
 .strip .thumbnail { --scale: 0.2; height: 104px; border-radius: 6px; }
+.strip .at-foot .s-page { bottom: 0; transform-origin: 0 100%; }
 .strip small { margin-top: 5px; overflow: hidden; text-overflow: ellipsis; white-space: nowrap; }
 .strip .affected small { color: var(--primary-text); font-weight: 600; }
 .strip .affected small::before { content: "● "; }
@@ -60,6 +61,8 @@ dialog.workbench:has(.chooser) { height: 900px; }
 .chooser [role="tab"] small { font-weight: 400; }
 .chooser [role="tabpanel"] { position: sticky; top: 0; margin: 0; padding: 0; }
 
+.proof .s-page { overflow: hidden; border-radius: 8px; box-shadow: var(--paper-shadow); }
+
 .pair { display: grid; grid-template-columns: repeat(auto-fit, minmax(min(100%, 240px), 1fr)); gap: 16px; }
 .pair figure { min-width: 0; margin: 0; }
 .pair figcaption { margin: 0 0 6px; color: var(--muted-foreground); font-weight: 600; }
@@ -78,4 +81,5 @@ dialog.workbench:has(.chooser) { height: 900px; }
 .lookalikes { display: grid; grid-template-columns: repeat(auto-fill, minmax(min(100%, 560px), 1fr)); gap: 20px; }
 .lookalikes article { padding: 16px 18px 18px; border-radius: 12px; background: var(--background); box-shadow: var(--paper-shadow); }
 .lookalikes header { display: flex; flex-wrap: wrap; gap: 8px; margin-bottom: 14px; }
+.lookalikes .pair:not(:has(.compact)) { grid-template-columns: minmax(0, 1fr); }
 .lookalikes h2 { margin: 0; font-size: 1rem; }

@@ -18,13 +18,13 @@ pub view CopyPanel(spot: Spot, block: Block, instance: Instance) {
         </a>
       }
     </div>
-    <Overrides block={block} instance={instance}/>
   </section>
+  <section><Overrides block={block} instance={instance}/></section>
 }
 
 view Overrides(block: Block, instance: Instance) {
   if instance.overrides.is_empty() {
-    <p class="muted">"It has no overrides, so it follows its master exactly."</p>
+    <p class="muted">"This copy has no overrides, so it follows its master exactly."</p>
     return
   }
 

@@ -1,6 +1,7 @@
 // Below a master, every page that shows it, drawn as it would be with the draft published.
 import ../blocks { MasterId }
 import ../impact { Impact }
+import ../spots
 import ../state/dialogs
 import ../state/drafting
 import ../state/screens
@@ -50,9 +51,13 @@ view Summary(outcome: Impact, has_draft: Bool) {
 view Strip(outcome: Impact) {
   <ul class="strip">
     for page in outcome.pages {
-      <li class="tile" class.affected={not page.differences.is_empty()}>
+      // A footer by itself would look the same on every page, so show what's above it too.
+      is_at_foot = page.first_use > 0 and spots.roots(page.after[page.first_use..]).size <= 1
+      <li class="tile" class.at-foot={is_at_foot} class.affected={not page.differences.is_empty()}>
         <a href={screens.address(:editor(:page(page.id)))} aria-label="Open {page.title}">
-          <Thumbnail pieces={page.after[page.first_use..]}/>
+          <Thumbnail
+            pieces={if is_at_foot { page.after[..] } else { page.after[page.first_use..] }}
+          />
           <small>{page.title}</small>
         </a>
       </li>

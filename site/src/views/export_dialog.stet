@@ -1,13 +1,15 @@
-// Shows each page's HTML, and downloads one page or all of them.
+// Shows each finished page, and downloads one page or all of them.
 import icons { Icon }
 import extra/code_view
 import widgets/dialog
+import ../blocks { render }
 import ../exporting
 import ../state/dialogs
 import ../state/store
 import ../website { WebPage, slug }
 import ../zipping
 import ./chooser { Choice, Chooser }
+import ./drawing { Drawing }
 
 fn html_of(page: WebPage) -> Text { exporting.page_html(store.site, page) }
 
@@ -39,7 +41,7 @@ pub view ExportDialog() {
         choices={@pages.map(page => Choice { name: page.title, detail: page.file })}
       >
         view panel(at) {
-          if @pages.get(at) is some(page) { <Source page={page}/> }
+          if @pages.get(at) is some(page) { <Proof page={page}/> }
         }
       </Chooser>
     </div>
@@ -54,10 +56,16 @@ pub view ExportDialog() {
   </dialog.Dialog>
 }
 
-view Source(page: WebPage) {
-  <code_view.Code text={html_of(page)} title={page.file} wrap>
-    view buttons() {
-      <button class="small" on.click={download_page(page)}>"Download this page"</button>
-    }
-  </code_view.Code>
+view Proof(page: WebPage) {
+  var shows_html = false
+
+  <div class="legend">
+    <button class="link" on.click={download_page(page)}>"Download this page"</button>
+    <label><input type="checkbox" role="switch" checked={edit @shows_html}/>"Show the HTML"</label>
+  </div>
+  if @shows_html {
+    <code_view.Code text={html_of(page)} title={page.file} wrap/>
+  } else {
+    <div class="proof"><Drawing pieces={render(page.blocks, store.shelf)}/></div>
+  }
 }

@@ -14,6 +14,9 @@ test "an export has the chosen page as it's published" {
   tab.click("Export")
   expect tab.is_visible("Unpublished drafts are left out: Logo.")
   tab.click(css("[role=tab] span", text: "Jobs"))
+  expect tab.texts(css(".proof .s-title")) == ["Jobs"]
+  tab.click("Show the HTML")
+  expect tab.has_text(css("dialog"), "Jobs · Fern &amp; Field")
   tab.click("Download this page")
   tab.click("Download 20 pages as a ZIP")
   [page, archive] = tab.downloads() else panic("there were two downloads")

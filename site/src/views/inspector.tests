@@ -20,7 +20,7 @@ test "an override changes one copy, outlasts a reload, and can be reset" {
   expect shown(tab, "quote") == ["The first plant I haven’t killed."]
   expect tab.attribute(css(".picked"), "style") == "color: rgb(36, 64, 122);"
   tab.click("Reset all")
-  expect tab.is_visible("It has no overrides, so it follows its master exactly.")
+  expect tab.is_visible("This copy has no overrides, so it follows its master exactly.")
 }
 
 test "choosing the master's own color isn't an override" {

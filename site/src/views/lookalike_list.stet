@@ -14,7 +14,7 @@ pub view LookalikeList() {
       <hgroup>
         <h1>"Lookalikes"</h1>
         <p>
-          "These were built by hand. Adopt one, and it follows its master from then on, without changing today."
+          "These were built by hand. Adopting one links it to its master, and leaves it looking just as it does."
         </p>
       </hgroup>
       <div class="tools">
