@@ -1,5 +1,5 @@
 import test_tabs { css, open_tab }
-import ./views/steps { copies, open_page, shown }
+import ./views/steps { copies, open_page, pick, shown }
 
 with test_tabs
 
@@ -51,4 +51,14 @@ test "a master can be made from the layers and the palette" {
   tab.type("Name", "Ending")
   tab.press("enter")
   expect copies(tab) == ["Header", "Button", "Ending"]
+}
+
+test "Backspace on one line of a copy doesn't delete the whole copy" {
+  tab = open_page("Jobs")
+  pick(tab, "caption", "This month")
+  tab.press("backspace")
+  expect tab.has_text(css(".toast"), "That block belongs to a master.")
+  pick(tab, "button", "Write to us")
+  tab.press("backspace")
+  expect copies(tab) == ["Header", "Offer banner", "Footer"]
 }

@@ -1,5 +1,6 @@
 // What the keyboard shortcuts and the command palette can do.
 import widgets/shortcuts { Command }
+import widgets/toasts
 import ../outline { Direction }
 import ../website { Place }
 import ./arranging
@@ -24,6 +25,8 @@ pub type Action =
 
 pub live available = general() + for_selection() + destinations()
 
+pub live searchable = @available.filter(it => it.id != :search and it.keys != "backspace")
+
 fn general() -> List<Command<Action>> {
   [
     Command { id: :search, label: "Search", keys: "mod+k" },
@@ -41,6 +44,7 @@ fn for_selection() -> List<Command<Action>> {
     Command { id: :step(:down), label: "Move later", keys: "alt+down" },
     Command { id: :duplicate, label: "Duplicate", keys: "mod+d" },
     Command { id: :delete, label: "Delete", keys: "delete" },
+    Command { id: :delete, label: "Delete", keys: "backspace" },
     Command { id: :deselect, label: "Select nothing", keys: "escape" },
   ]
 
@@ -66,9 +70,18 @@ pub fn run(chosen: Action) {
     :extend => selection.extend()
     :step(direction) => arranging.step(direction)
     :duplicate => arranging.duplicate()
-    :delete => arranging.delete()
+    :delete => delete_by_key()
     :make_master => dialogs.open(:make_master)
     :detach => sharing.detach()
     :go_to(screen) => screens.show(screen)
+  }
+}
+
+// Someone who presses Delete on one line of a copy doesn't expect the whole copy to go.
+fn delete_by_key() {
+  if selection.is_part_of_copy {
+    toasts.show("That block belongs to a master. Remove it there, or detach this copy first.")
+  } else {
+    arranging.delete()
   }
 }

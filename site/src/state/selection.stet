@@ -54,6 +54,8 @@ pub live framed: List<Id> = if @count == 1
   spots.roots(render(@chosen, store.shelf))
 }
 
+pub live is_part_of_copy = @framed != spots.roots(render(@chosen, store.shelf))
+
 fn locate(id: Id?) -> Spot? { spots.locate(@open_blocks, try id, store.shelf) }
 
 pub fn pick(id: Id, extends: Bool = false) {

@@ -27,7 +27,7 @@ pub view OpenDialog() {
     />
     :export_site => <ExportDialog/>
     :search => <shortcuts.Palette
-      commands={commands.available.filter(command => command.id != :search)}
+      commands={commands.searchable}
       on.run={commands.run(value)}
       on.close={if dialogs.current is some(:search) { dialogs.close() }}
     />
