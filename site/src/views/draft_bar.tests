@@ -15,6 +15,7 @@ test "a draft is previewed on each page, and changes none of them" {
 
   tab.click("Open Home")
   expect shown(tab, "quote") == ["The first plant I haven’t killed."]
+  expect tab.is_visible("1 unpublished draft")
   tab.back()
   tab.reload()
   expect shown(tab, "quote") == ["Superb."]

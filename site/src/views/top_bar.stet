@@ -14,6 +14,11 @@ pub view TopBar() {
       <NavLink screen={:lookalikes} label="Lookalikes" count={adopting.found.size}/>
     </nav>
     <div class="tools">
+      if not store.site.drafts.is_empty() {
+        <a class="badge warning wide-only" href={screens.address(:masters)}>
+          {store.site.drafts.size.with_noun("unpublished draft", "unpublished drafts")}
+        </a>
+      }
       <IconButton
         label="Search pages and commands"
         icon={icons.search}
