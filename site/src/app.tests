@@ -62,3 +62,8 @@ test "Backspace on one line of a copy doesn't delete the whole copy" {
   tab.press("backspace")
   expect copies(tab) == ["Header", "Offer banner", "Footer"]
 }
+
+test "clicking and typing at random breaks nothing" {
+  set_time_limit(120s)
+  open_tab(each("/", "/?master=1", "/?show=lookalikes")).run_random_steps(60)
+}

@@ -1,4 +1,4 @@
-import test_tabs { css }
+import test_tabs { css, wait }
 import ./steps { choose, copies, open_master, open_page, pick, shift_pick, shown }
 
 with test_tabs
@@ -53,4 +53,30 @@ test "a layer can be moved, but not into a copy" {
   expect tab.has_text(css(".toast"), "A copy holds only its master’s blocks.")
   tab.click("Undo")
   expect copies(tab) == ["Header", "Button", "Offer banner", "Footer"]
+}
+
+test "a dragged layer lands where it's dropped, unless Escape interrupts the drag" {
+  tab = open_page("Home")
+  for is_interrupted in [true, false] {
+    expect copies(tab)[1] == "Bestsellers"
+    tab.point_at(css(".layer", text: "Testimonial"), 30.0, 8.0)
+    tab.pointer_down()
+    tab.point_at(css(".layer", text: "Offer banner"), 30.0, 8.0)
+    tab.point_at(css(".layer", text: "Bestsellers"), 30.0, 0.0)
+    wait(200ms)
+    if is_interrupted { tab.press("escape") }
+    tab.pointer_up()
+    wait(1s)
+  }
+
+  expect copies(tab) == ["Header", "Testimonial", "Bestsellers", "Offer banner", "Footer"]
+}
+
+test "Shift selects several layers" {
+  tab = open_page("Home")
+  tab.click(css(".layer", text: "Testimonial"))
+  tab.key_down("shift")
+  tab.click(css(".layer", text: "Bestsellers"))
+  tab.key_up("shift")
+  expect tab.is_visible("3 blocks")
 }

@@ -55,3 +55,30 @@ test "two tabs see each other's work, and Undo can't erase it" {
   expect shown(first, "button").has("Apply") and shown(second, "title") == ["Work"]
   expect first.is_disabled("Undo")
 }
+
+test "a block's style, color and link can all be changed" {
+  tab = open_page("Jobs")
+  pick(tab, "title", "Jobs")
+  tab.type("Style", "Quote")
+  tab.type("Background: Any color", "#000050")
+  tab.type("Link", "press.html")
+  tab.reload()
+  pick(tab, "quote", "Jobs")
+  expect tab.value("Link") == "press.html" and tab.value("Background: Any color") == "#000050"
+  expect tab.attribute(css(".picked"), "style")
+    == "color: rgb(255, 255, 255); background-color: rgb(0, 0, 80);"
+}
+
+test "work goes on when the browser's storage is full, and can be backed up" {
+  tab = open_page("Jobs")
+  tab.set_storage_full(true)
+  pick(tab, "title", "Jobs")
+  tab.type("Words", "Openings")
+  pick(tab, "button", "Write to us")
+  tab.type("Words", "Apply")
+  expect shown(tab, "title") == ["Openings"] and shown(tab, "button").has("Apply")
+  expect tab.screen().contains("saved")
+  tab.click("Pages")
+  tab.click("Save backup")
+  expect tab.downloads()[0].body.contains("Openings")
+}

@@ -75,7 +75,8 @@ pub view Layers() {
     },
   )
 
-  <section class="layers" on.pointerdown={@is_extending = event.shift}>
+  // The tree doesn't say whether Shift was held, and its dragging swallows pointerdown.
+  <section class="layers" on.mousedown={@is_extending = event.shift}>
     <h2>"Layers"</h2>
     <movable.Movable
       tree={@tree}
