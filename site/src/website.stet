@@ -98,7 +98,8 @@ pub fn Site.discard_draft(edit self, id: MasterId) { @drafts.retain(draft => dra
 
 pub fn Site.add_page(edit self, title: Str) -> PageId {
   id = @next_number()
-  file = @free_file_name(if @pages.is_empty() { "index" } else { slug(title) })
+  has_home = @pages.any(page => page.file == "index.html")
+  file = @free_file_name(if has_home { slug(title) } else { "index" })
   @pages.push(WebPage { id, title, file })
   id
 }

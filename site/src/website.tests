@@ -34,3 +34,10 @@ test "each page gets a file name of its own" {
   expect site.pages.map(page => page.file)
     == ["index.html", "q-a.html", "q-a-2.html", "index-2.html", "page.html"]
 }
+
+test "once the home page is deleted, the next new page takes its file" {
+  var site = small_site()
+  _ = site.pages.remove(0)
+  id = site.add_page("Welcome")
+  expect site.page(id)?.file == "index.html"
+}
