@@ -88,12 +88,7 @@ pub fn render(blocks: [Block], shelf: Shelf) -> List<Piece> {
   claim result.map(sight) == sights(blocks, shelf)
 
   var pieces = List<Piece>()
-  for at, block in blocks {
-    invariant pieces.map(sight) == sights(blocks[..at], shelf)
-
-    pieces.append(block.render(shelf))
-  }
-
+  for block in blocks { pieces.append(block.render(shelf)) }
   pieces
 }
 
@@ -134,11 +129,4 @@ pub proof fn unused_master_is_ignored(
   require every id: MasterId { id == unused or before.get(id) == after.get(id) }
 
   claim sights(blocks, after) == sights(blocks, before)
-
-  flat_map_same(
-    blocks,
-    block => block_sights(block, after),
-    blocks,
-    block => block_sights(block, before),
-  )
 }

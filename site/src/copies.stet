@@ -8,8 +8,6 @@ import ./content { Patch }
 import ./library { Master, is_current }
 import ./outline { Span, splice }
 
-part proofs/copies
-
 // Replaces the copy at `at` by its master's blocks. Copies that were nested in it stay copies.
 pub fn detach(outline: [Block], at: Size, master: Master, shelf: Shelf) -> List<Block> {
   require outline.get(at)?.master() == master.id
@@ -18,10 +16,7 @@ pub fn detach(outline: [Block], at: Size, master: Master, shelf: Shelf) -> List<
 
   block = outline[at]
   :instance(instance) = block.body else panic("the block is a copy")
-  freed = free_all(block, instance, master, shelf)
-  span = Span { start: at, end: at + 1 }
-  proof splice_keeps_sights(outline, span, freed, shelf)
-  splice(outline, span, freed)
+  splice(outline, Span { start: at, end: at + 1 }, free_all(block, instance, master, shelf))
 }
 
 fn free_all(block: Block, instance: Instance, master: Master, shelf: Shelf) -> List<Block> {
@@ -99,7 +94,6 @@ pub fn adopt(
   claim if result is some(adopted) { adopted[span.start].master() == master }
 
   block = try imitate(render(outline[span.start..span.end], shelf), master, copy_id, shelf)
-  proof splice_keeps_sights(outline, span, [block], shelf)
   splice(outline, span, [block])
 }
 

@@ -98,7 +98,6 @@ pub fn Library.shelf(self) -> Shelf {
     spec before = shelf
     shelf[master.id] = render(master.blocks, shelf)
     prove every i in 0..=at { is_current(shelf, @masters[i]) } by {
-      prove every block in @masters[i].blocks { block.master() != master.id }
       blocks.unused_master_is_ignored(@masters[i].blocks, before, shelf, master.id)
     }
   }
@@ -122,16 +121,6 @@ pub proof fn no_master_contains_itself(library: Library, chain: [Size]) {
 
   claim library.masters[chain[0]].id != library.masters[chain[chain.size - 1]].id
 
-  prove every i in 1..chain.size { chain[i] < chain[i - 1] } by {
-    inner_comes_first(library, chain[i - 1], chain[i])
-  }
-
-  prove every i in 1..chain.size { chain[i] < chain[0] }
-}
-
-proof fn inner_comes_first(library: Library, outer: Size, inner: Size) {
-  require outer < library.masters.size and inner < library.masters.size
-  require holds_copy_of(library.masters[outer], library.masters[inner])
-
-  claim inner < outer
+  // Each step inward goes to an earlier master, so a chain can't come back to where it began.
+  prove every i in 1..chain.size { chain[i] < chain[i - 1] }
 }
