@@ -15,6 +15,7 @@ test "each lookalike is listed with its differences, and can be left alone" {
   expect tab.texts(css("article small"))[3..]
     == ["It’s an exact match.", "1 difference is kept as an override."]
   expect tab.texts(css("article:last-child [data-change]")) == ["© 2024 Fern & Field"]
+  expect tab.texts(css("article:last-child .s-caption"))[1] == "© 2027 Fern & Field"
 
   tab.click(css("article:last-child button", text: "Leave alone"))
   tab.click(css("article:first-child button", text: "Adopt"))

@@ -26,6 +26,9 @@ test "a change spreads through nested masters when it's published, and Undo take
   expect tab.texts(css("[role=tab] small"))[18..] == ["2 changed", "1 changed"]
   tab.click(css("[role=tab] span", text: "Press"))
   expect tab.texts(css(".pair [data-change=changed]")) == ["🌿 Fern & Field", "F&F"]
+  expect tab.texts(css(".pair .s-title")).is_empty()
+  tab.click("Whole page")
+  expect tab.texts(css(".pair .s-title")) == ["In the press", "In the press"]
   tab.click("Publish")
   go_to(tab, "Pages", "Jobs")
   expect shown(tab, "subheading").count(words => words == "F&F") == 2
@@ -38,6 +41,9 @@ test "orphans are listed, and have to be accepted before they're discarded" {
   expect tab.is_visible("5 overrides at risk")
   tab.click("Review and publish")
   expect column(tab, 1) == ["Shop", "Shop", "Shop", "Bestsellers (master)", "Bestsellers (master)"]
+  expect column(tab, 2)[2..4] == ["Bestsellers", "Plant card"]
+  expect column(tab, 3)[2..4] == ["Caption “From $26”", "Caption “From $18”"]
+  expect column(tab, 4).all(setting => setting == "Words")
   expect column(tab, 5) == ["“From $32”", "“From $18”", "“From $45”", "“From $12”", "“From $26”"]
   expect tab.is_disabled("Publish")
   tab.click("Discard 5 orphaned overrides")
@@ -46,6 +52,16 @@ test "orphans are listed, and have to be accepted before they're discarded" {
   go_to(tab, "Pages", "Shop")
   pick(tab, "subheading", "Lemon tree")
   expect tab.is_visible("16 overrides")
+}
+
+test "a block's words and its color are listed as separate orphans" {
+  tab = open_master("Plant card")
+  pick(tab, "picture", "🌿")
+  tab.click("Delete")
+  expect tab.is_visible("10 overrides at risk")
+  tab.click("Review and publish")
+  expect column(tab, 4)[..2] == ["Words", "Background"]
+  expect column(tab, 5)[..2] == ["“🌴”", "#d6e6f0"]
 }
 
 test "an orphan that another tab adds has to be accepted too" {
