@@ -1,5 +1,7 @@
 // The inspector's fields for the words, colors and link of one block.
 import icons { Icon }
+import text_search
+import widgets/combobox
 import ../content { Content, Field, Kind, Paint, Patch }
 import ../state/store
 import ../state/styling
@@ -119,14 +121,18 @@ fn painting(field: Field, paint: Paint) -> Patch {
 }
 
 view LinkField(link: Text) {
-  <input
+  live suggested =
+    store.site.pages.filter(page => text_search.contains("{page.title} {page.file}", link))
+
+  <combobox.Combobox
     aria-label="Link"
-    list="page-files"
     placeholder="A page, or https://…"
-    value={link}
+    text={link}
+    options={@suggested.map(page => (page.title, page.file))}
+    no_options="No page matches, so it’s used as typed."
     on.input={styling.adjust(Patch { link: value })}
-  />
-  <datalist id="page-files">
-    for page in store.site.pages { <option value={page.file}>{page.title}</option> }
-  </datalist>
+    on.pick={styling.adjust(Patch { link: value.1 })}
+  >
+    view row(page) { {page.0} }
+  </combobox.Combobox>
 }

@@ -1,4 +1,4 @@
-import test_tabs { css }
+import test_tabs { css, role }
 import ./steps { go_to, open_page, pick, shown }
 
 with test_tabs
@@ -61,7 +61,8 @@ test "a block's style, color and link can all be changed" {
   pick(tab, "title", "Jobs")
   tab.type("Style", "Quote")
   tab.type("Background: Any color", "#000050")
-  tab.type("Link", "press.html")
+  tab.type("Link", "pres")
+  tab.click(role(:option, "Press"))
   tab.reload()
   pick(tab, "quote", "Jobs")
   expect tab.value("Link") == "press.html" and tab.value("Background: Any color") == "#000050"
