@@ -14,7 +14,6 @@ import ./lookalike_list { describe_differences }
 pub view Inspector() {
   <aside class="inspector" aria-label="Inspector" tabindex="-1">
     if selection.span is not none { <ArrangePanel/> }
-    if adopting.selected is some(found) { <Resemblance found={found}/> }
     if selection.count > 1 {
       <section><p class="muted">"Select a single block to change its words or colors."</p></section>
     } else if selection.spot is some(spot) {
@@ -22,6 +21,8 @@ pub view Inspector() {
     } else {
       <Guide/>
     }
+    // This can come and go while words are typed, so it's below the fields.
+    if adopting.selected is some(found) { <Resemblance found={found}/> }
   </aside>
 }
 
