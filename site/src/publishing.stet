@@ -9,6 +9,10 @@ pub data WouldContainItself {}
 // The site as it would be with a master's draft published, but with no orphan discarded yet. It's
 // none if the master would then contain itself.
 pub fn preview(site: Site, id: MasterId) -> Site? {
+  claim if result is some(next) {
+    any now in next.library.masters { now.id == id and now.blocks == site.blocks_at(:master(id)) }
+  }
+
   claim if result is some(next) { identical(next.pages, site.pages) }
   claim if result is some(next) {
     every draft in site.drafts { draft.master == id or next.drafts.has(draft) }
