@@ -126,6 +126,30 @@ pub fn Patch.without(self, field: Field) -> Patch {
   }
 }
 
+// The override of one field by itself. It's empty if that field follows the master.
+pub fn Patch.only(self, field: Field) -> Patch {
+  claim result.words == if field == :words { @words } else { none }
+  claim result.ink == if field == :ink { @ink } else { none }
+  claim result.fill == if field == :fill { @fill } else { none }
+  claim result.link == if field == :link { @link } else { none }
+
+  match field {
+    :words => Patch { words: @words }
+    :ink => Patch { ink: @ink }
+    :fill => Patch { fill: @fill }
+    :link => Patch { link: @link }
+  }
+}
+
+// A patch for each field that's overridden.
+pub fn Patch.split(self) -> List<Patch> {
+  claim every part: Patch {
+    result.has(part) == (not part.is_empty() and any field: Field { part == @only(field) })
+  }
+
+  Field.all.map(field => @only(field)).filter(part => not part.is_empty())
+}
+
 // An override's value, in words.
 pub fn Patch.describe(self, field: Field) -> Text {
   set = @apply(Content { kind: :paragraph })

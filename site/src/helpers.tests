@@ -2,6 +2,7 @@
 import ./blocks { Block, Instance, render }
 import ./content { Content, Kind, Patch }
 import ./library { Library, Master }
+import ./spots
 import ./website { Place, Site }
 
 pub fn own(id: Str, depth: Int, kind: Kind, words: Str = "") -> Block {
@@ -19,6 +20,14 @@ pub fn copy_of(id: Str, depth: Int, master: Int, words: [(Str, Str)] = []) -> Bl
 pub fn words_at(site: Site, place: Place) -> List<Text> {
   pieces = render(site.blocks_at(place), site.library.shelf())
   pieces.map(piece => piece.content.words).filter(words => words != "")
+}
+
+// Changes a block or a piece of a copy, as the inspector does.
+pub fn restyle(edit site: Site, place: Place, id: Str, change: Patch) {
+  var built: List<Block> = site.blocks_at(place)
+  spot = spots.locate(built, id, site.library.shelf()) else panic("there's no block {id}")
+  spot.restyle(edit built, change)
+  site.set_blocks(place, built)
 }
 
 pub const button_id = 1

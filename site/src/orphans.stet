@@ -1,8 +1,9 @@
 // An orphan is an override whose block is no longer in its master.
 import ./blocks { Block, Id, Instance, MasterId, Shelf, pieces_of }
-import ./content { Patch }
+import ./content { Field, Patch }
 import ./website { Place, Site }
 
+// `patch` has just one field, since a master and its draft may share only some of a block's.
 pub data Orphan { place: Place, copy_id: Id, master: MasterId, target: Id, patch: Patch }
 
 fn has_piece(shelf: Shelf, master: MasterId, id: Id) -> Bool {
@@ -10,6 +11,8 @@ fn has_piece(shelf: Shelf, master: MasterId, id: Id) -> Bool {
 }
 
 pub fn find(site: Site) -> List<Orphan> {
+  claim if site.library.shelf() returns shelf { lists_each_once(result, site, shelf) }
+
   shelf = site.library.shelf()
   var found = List<Orphan>()
   for page in site.pages { gather(edit found, page.blocks, :page(page.id), shelf) }
@@ -25,16 +28,39 @@ pub fn find(site: Site) -> List<Orphan> {
 }
 
 fn gather(edit found: List<Orphan>, outline: [Block], place: Place, shelf: Shelf) {
-  for block in outline {
-    :instance(instance) = block.body else continue
-    for target, patch in instance.overrides {
-      if has_piece(shelf, instance.master, target) { continue }
-      orphan = Orphan { place, copy_id: block.id, master: instance.master, target, patch }
+  claim if has_no_repeats(old found) { has_no_repeats(found) }
+  claim every orphan: Orphan {
+    found.has(orphan) == ((old found).has(orphan) or is_orphan_in(orphan, outline, place, shelf))
+  }
 
+  for block in outline {
+    for orphan in orphans_of(block, place, shelf) {
       // A master and its draft often have the same one.
       if not found.has(orphan) { found.push(orphan) }
     }
   }
+}
+
+fn orphans_of(block: Block, place: Place, shelf: Shelf) -> List<Orphan> {
+  claim every orphan: Orphan {
+    result.has(orphan) == is_orphan_of(orphan, block, place, shelf)
+  }
+
+  :instance(instance) = block.body else return []
+  master = instance.master
+  var found = List<Orphan>()
+  for target, overrides in instance.overrides {
+    invariant every orphan in found { is_orphan_of(orphan, block, place, shelf) }
+    invariant every orphan: Orphan {
+      if is_orphan_of(orphan, block, place, shelf) { found.has(orphan) or _rest.has(orphan.target) }
+    }
+
+    if has_piece(shelf, master, target) { continue }
+    found.append(overrides.split()
+      .map(patch => Orphan { place, copy_id: block.id, master, target, patch }))
+  }
+
+  found
 }
 
 pub data Unlisted {}
@@ -52,14 +78,49 @@ fn discard_in(block: Block, place: Place, shelf: Shelf, listed: [Orphan]) -> Blo
   claim if succeeds { block_loses_only_listed(block, result, place, shelf, listed) }
 
   :instance(instance) = block.body else return block
-  for target, patch in instance.overrides {
-    orphan = Orphan { place, copy_id: block.id, master: instance.master, target, patch }
-    if not has_piece(shelf, instance.master, target) and not listed.has(orphan) { fail Unlisted {} }
-  }
+  if orphans_of(block, place, shelf).any(orphan => not listed.has(orphan)) { fail Unlisted {} }
 
   var kept = copy instance
   kept.overrides.retain((target, _) => has_piece(shelf, instance.master, target))
   Block { ..block, body: :instance(kept) }
+}
+
+// The list has every orphan of the site, once, and nothing else.
+pub spec fn lists_each_once(listed: [Orphan], site: Site, shelf: Shelf) -> Bool {
+  has_no_repeats(listed)
+    and every orphan: Orphan { listed.has(orphan) == is_orphan(orphan, site, shelf) }
+}
+
+spec fn has_no_repeats(listed: [Orphan]) -> Bool {
+  every later in 0..listed.size {
+    every earlier in 0..later { listed[earlier] != listed[later] }
+  }
+}
+
+pub spec fn is_orphan(orphan: Orphan, site: Site, shelf: Shelf) -> Bool {
+  (any page in site.pages { is_orphan_in(orphan, page.blocks, :page(page.id), shelf) })
+    or (any master in site.library.masters {
+      is_orphan_in(orphan, master.blocks, :master(master.id), shelf)
+    })
+    or (any draft in site.drafts {
+      is_orphan_in(orphan, draft.blocks, :master(draft.master), shelf)
+    })
+}
+
+pub spec fn is_orphan_in(orphan: Orphan, outline: [Block], place: Place, shelf: Shelf) -> Bool {
+  any block in outline { is_orphan_of(orphan, block, place, shelf) }
+}
+
+// The copy `block` really has this override, and its master has no piece with that id.
+spec fn is_orphan_of(orphan: Orphan, block: Block, place: Place, shelf: Shelf) -> Bool {
+  :instance(instance) = block.body else return false
+  overrides = instance.overrides.get(orphan.target) else return false
+  orphan.place == place
+    and orphan.copy_id == block.id
+    and orphan.master == instance.master
+    and not orphan.patch.is_empty()
+    and (any field: Field { orphan.patch == overrides.only(field) })
+    and every piece in pieces_of(shelf, instance.master) { piece.id != orphan.target }
 }
 
 // Each override whose block is on the shelf is just as it was, and each of the others was listed.
@@ -92,7 +153,16 @@ spec fn block_loses_only_listed(
       if any piece in pieces_of(shelf, was.master) { piece.id == target } {
         now.overrides.get(target) == patch
       } else {
-        listed.has(Orphan { place, copy_id: before.id, master: was.master, target, patch })
+        every field: Field {
+          lost = patch.only(field)
+          lost.is_empty() or listed.has(Orphan {
+            place,
+            copy_id: before.id,
+            master: was.master,
+            target,
+            patch: lost,
+          })
+        }
       }
     }
 }

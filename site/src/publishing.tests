@@ -1,6 +1,6 @@
 import ./blocks { Block }
 import ./content { Patch }
-import ./helpers { button_id, card_id, copy_of, home, own, shop, small_site, words_at }
+import ./helpers { button_id, card_id, copy_of, home, own, restyle, shop, small_site, words_at }
 import ./outline { Span }
 
 fn drafted(id: Int, changed: [Block]) -> Site {
@@ -50,6 +50,20 @@ test "orphans are found through nesting, in pages, masters and drafts" {
   expect listed.map(orphan => orphan.patch.words else "") == ["Sold out", "Order", "More"]
   expect publish(site, button_id, listed[..2]) fails orphans.Unlisted {}
   expect orphans.find(publish(site, button_id, listed)).is_empty()
+}
+
+test "an override that a master and its draft share is listed once" {
+  var site = drafted(button_id, [])
+  restyle(edit site, :master(card_id), "buy/label", Patch { link: "shop.html" })
+  listed = orphans_of(site, button_id)
+  expect listed.map(orphan => orphan.patch)
+    == [Patch { words: "Sold out" }, Patch { words: "Order" }, Patch { link: "shop.html" }]
+  expect publish(site, button_id, listed[..2]) fails orphans.Unlisted {}
+
+  // Once the draft has other words, both are lost.
+  restyle(edit site, :master(card_id), "buy/label", Patch { words: "Get" })
+  expect orphans_of(site, button_id).filter_map(orphan => orphan.patch.words)
+    == ["Sold out", "Order", "Get"]
 }
 
 test "an override survives detaching, adopting and making a master inside its master" {
