@@ -15,7 +15,7 @@ pub data Instance {
   master: MasterId,
   overrides: Map<Id, Patch> = Map(),
   // Blocks that were turned into this copy keep the ids that they had before, so that overrides
-  // from further out still find them.
+  // from further out still find them. So do the copies among them, whose masters may gain blocks.
   aliases: Map<Id, Id> = Map(),
 }
 
@@ -48,9 +48,26 @@ pub fn Block.override_count(self) -> Int {
   instance.overrides.values().sum(patch => patch.fields().size)
 }
 
-// The id that a master's piece has in the outline that holds the copy `copy_id`.
-pub fn Instance.outer_id(self, copy_id: Id, inner: Id) -> Id {
-  @aliases.get(inner) else "{copy_id}/{inner}"
+// The id that a master's piece has in the outline that holds the copy `copy_id`. An id is a
+// path through copies, such as "buy/label", and an alias for "buy" covers all that's inside it.
+pub fn Instance.outer_id(self, copy_id: Str, inner: Str) -> Id {
+  claim result == id_outside(@aliases, copy_id, inner)
+
+  if @aliases.is_empty() { return "{copy_id}/{inner}" }
+  if @aliases.get(inner) is some(alias) { return alias }
+  (holder, some(name)) = inner.cut_last('/') else return "{copy_id}/{inner}"
+  "{@outer_id(copy_id, holder)}/{name}"
+}
+
+// The ids that `outer_id` turns into `outer`, whether or not the master has them at present.
+pub fn Instance.inner_ids(self, copy_id: Str, outer: Str) -> List<Id> {
+  var found = List<Id>()
+  if outer.strip_prefix("{copy_id}/") is some(inner) { found.push(inner) }
+  for inner, alias in @aliases {
+    if outer.strip_prefix(alias) is some(rest) { found.push("{inner}{rest}") }
+  }
+
+  found.filter(inner => @outer_id(copy_id, inner) == outer)
 }
 
 // How `instance`, which is the body of `block`, shows one of its master's pieces.
@@ -99,9 +116,20 @@ pub spec fn sight(piece: Piece) -> Sight {
   Sight { id: piece.id, depth: piece.depth, content: piece.content }
 }
 
+pub spec fn id_outside(aliases: Map<Id, Id>, copy_id: Str, inner: Str) -> Str {
+  opaque
+
+  if aliases.get(inner) is some(alias) { return alias }
+
+  // Only a proof's text can be too long to cut.
+  if aliases.is_empty() or inner.size > Size.max_items() { return "{copy_id}/{inner}" }
+  (holder, some(name)) = inner.cut_last('/') else return "{copy_id}/{inner}"
+  "{id_outside(aliases, copy_id, holder)}/{name}"
+}
+
 pub spec fn through_copy(block: Block, instance: Instance, inner: Sight) -> Sight {
   Sight {
-    id: instance.aliases.get(inner.id) else "{block.id}/{inner.id}",
+    id: id_outside(instance.aliases, block.id, inner.id),
     depth: block.depth + inner.depth,
     content: (instance.overrides.get(inner.id) else Patch {}).apply(inner.content),
   }

@@ -26,3 +26,17 @@ test "the outermost override wins" {
   pieces = render([copy_of("row", 0, 2, [("b/name", "Oak")])], shelf)
   expect pieces.map(piece => piece.content.words) == ["Ivy", "Oak"]
 }
+
+test "an alias for a nested copy covers what's inside it, unless that has its own" {
+  var instance = Instance { master: 1 }
+  instance.aliases["buy"] = "7"
+  instance.aliases["buy/label"] = "8"
+  (inner, outer) = each(
+    ("buy/note", "7/note"),
+    ("buy/icon/dot", "7/icon/dot"),
+    ("buy/label", "8"),
+    ("buyer/name", "a/buyer/name"),
+  )
+  expect instance.outer_id("a", inner) == outer and instance.inner_ids("a", outer) == [inner]
+  expect instance.inner_ids("a", each("7/label", "a/buy/note", "70")).is_empty()
+}

@@ -6,6 +6,7 @@ import ./blocks {
 }
 import ./content { Patch }
 import ./library { Master, is_current }
+import ./links
 import ./outline { Span, splice }
 
 // Replaces the copy at `at` by its master's blocks. Copies that were nested in it stay copies.
@@ -55,7 +56,11 @@ fn merge(block: Block, outer: Instance, inner: Block, nested: Instance, shelf: S
     is_merged(result, block, outer, inner, nested, piece)
   }
 
-  var merged = Instance { master: nested.master }
+  var merged = Instance {
+    master: nested.master,
+    aliases: merge_aliases(block, outer, inner, nested),
+  }
+
   pieces = pieces_of(shelf, nested.master)
   for at, piece in pieces {
     invariant merged.master == nested.master
@@ -67,6 +72,13 @@ fn merge(block: Block, outer: Instance, inner: Block, nested: Instance, shelf: S
   }
 
   merged
+}
+
+// Aliases that do the work of both copies', even for blocks that the nested master gains later.
+fn merge_aliases(block: Block, outer: Instance, inner: Block, nested: Instance) -> Map<Id, Id> {
+  aliased =
+    nested.aliases.keys() + outer.aliases.keys().flat_map(id => nested.inner_ids(inner.id, id))
+  Map.of(aliased, id => (id, outer.outer_id(block.id, nested.outer_id(inner.id, id))))
 }
 
 // Whether two lists have the same kinds of block, nested in the same way.
@@ -85,27 +97,35 @@ pub fn have_same_shape(ours: [Piece], theirs: [Piece]) -> Bool {
 pub fn adopt(
   outline: [Block],
   span: Span,
-  master: MasterId,
+  master: Master,
   copy_id: Id,
   shelf: Shelf,
 ) -> List<Block>? {
   require span.end <= outline.size
   claim if result is some(adopted) { sights(adopted, shelf) == sights(outline, shelf) }
-  claim if result is some(adopted) { adopted[span.start].master() == master }
+  claim if result is some(adopted) { adopted[span.start].master() == master.id }
 
-  block = try imitate(render(outline[span.start..span.end], shelf), master, copy_id, shelf)
+  built = outline[span.start..span.end]
+  inherited = links.inherit_ids(built, master.blocks, shelf)
+  block = try imitate(render(built, shelf), master.id, copy_id, inherited, shelf)
   splice(outline, span, [block])
 }
 
 // A copy of a master that shows just the pieces `wanted`.
-fn imitate(wanted: [Piece], master: MasterId, id: Id, shelf: Shelf) -> Block? {
+fn imitate(
+  wanted: [Piece],
+  master: MasterId,
+  id: Id,
+  inherited: Map<Id, Id>,
+  shelf: Shelf,
+) -> Block? {
   claim if result is some(block) { block_sights(block, shelf) == wanted.map(sight) }
   claim if result is some(block) { block.master() == master }
 
   pieces = pieces_of(shelf, master)
   if not have_same_shape(wanted, pieces) { return none }
 
-  var instance = Instance { master }
+  var instance = Instance { master, aliases: inherited }
   for at, piece in pieces {
     invariant instance.master == master
     invariant every i in 0..at {
@@ -113,7 +133,7 @@ fn imitate(wanted: [Piece], master: MasterId, id: Id, shelf: Shelf) -> Block? {
         and instance.patch(pieces[i].id).apply(pieces[i].content) == wanted[i].content
     }
 
-    if instance.aliases.has(piece.id) { return none }
+    if pieces[..at].any(earlier => earlier.id == piece.id) { return none }
     instance.aliases[piece.id] = wanted[at].id
     instance.set_patch(piece.id, Patch.between(piece.content, wanted[at].content))
   }

@@ -33,15 +33,15 @@ const handmade: List<Block> = [
 ]
 
 test "adopting keeps the content, and overrides only what differs" {
-  adopted = adopt(handmade, Span { start: 1, end: 4 }, 2, "a", shelf()) else panic("it fits")
+  adopted = adopt(handmade, Span { start: 1, end: 4 }, card, "a", shelf()) else panic("it fits")
   expect render(adopted, shelf()) == render(handmade, shelf())
   :instance(instance) = adopted[1].body else panic("it's a copy")
   expect adopted.size == 2 and instance.overrides.keys() == ["name"]
 }
 
 test "blocks of another shape can't be adopted" {
-  expect adopt(handmade, Span { start: 0, end: 4 }, 2, "a", shelf()) is none
-  expect adopt(handmade, Span { start: 2, end: 3 }, 1, "a", shelf()) is none
+  expect adopt(handmade, Span { start: 0, end: 4 }, card, "a", shelf()) is none
+  expect adopt(handmade, Span { start: 2, end: 3 }, button, "a", shelf()) is none
   beside = [own("x", 0, :card), own("y", 1, :heading), own("z", 0, :button)]
-  expect adopt(beside, Span { start: 0, end: 3 }, 2, "a", shelf()) is none
+  expect adopt(beside, Span { start: 0, end: 3 }, card, "a", shelf()) is none
 }

@@ -3,6 +3,7 @@ import ./blocks { Block, Id, MasterId, Piece, Shelf, pieces_of, render }
 import ./content { Content, Field, Patch }
 import ./copies
 import ./library { Library, Master }
+import ./links
 import ./outline { Span }
 import ./website { PageId, Site }
 
@@ -49,7 +50,7 @@ pub fn matches_in(built: [Block], masters: Library, shelf: Shelf) -> List<Match>
 
 fn matches_of(master: Master, built: [Block], shelf: Shelf) -> List<Match> {
   model = pieces_of(shelf, master.id)
-  starts = piece_starts(built, shelf)
+  starts = links.piece_starts(built, shelf)
   var matches = List<Match>()
   for start in 0..built.size {
     end = starts.find(starts[start] + model.size) else continue
@@ -69,32 +70,11 @@ fn matches_of(master: Master, built: [Block], shelf: Shelf) -> List<Match> {
   matches
 }
 
-// Where each block's pieces begin once it's rendered, and then where the last one's end.
-fn piece_starts(built: [Block], shelf: Shelf) -> List<Int> {
-  var starts: List<Int> = [0]
-  for at, block in built {
-    starts.push(starts[at] + if block.master() is some(id) { pieces_of(shelf, id).size } else { 1 })
-  }
-
-  starts
-}
-
 // Adopting mustn't cut a copy off from its master, so the new master has to nest the same one in
 // the same place. A copy by itself isn't hand-built.
 fn keeps_links(built: [Block], master: Master, shelf: Shelf) -> Bool {
   if built is [only] and only.master() is not none { return false }
-  nested = links(master.blocks, shelf)
-  links(built, shelf).all(link => nested.has(link))
-}
-
-fn links(built: [Block], shelf: Shelf) -> List<(Int, MasterId)> {
-  starts = piece_starts(built, shelf)
-  var found = List<(Int, MasterId)>()
-  for at, block in built {
-    if block.master() is some(id) { found.push((starts[at], id)) }
-  }
-
-  found
+  links.are_kept(built, master.blocks, shelf)
 }
 
 // Counts the settings that the two share, and those that differ. Two blanks count as neither.

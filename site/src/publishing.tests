@@ -2,6 +2,7 @@ import ./blocks { Block }
 import ./content { Patch }
 import ./helpers { button_id, card_id, copy_of, home, own, restyle, shop, small_site, words_at }
 import ./outline { Span }
+import ./website { Place }
 
 fn drafted(id: Int, changed: [Block]) -> Site {
   var site = small_site()
@@ -76,6 +77,32 @@ test "an override survives detaching, adopting and making a master inside its ma
   site = publish(site, card_id, [])
   expect site.blocks_at(:master(card_id)).size == 2
   expect words_at(site, shop) == ["Ivy", "Sold out"]
+}
+
+type Regrouping = make_master | make_two_masters | make_master_and_detach | adopt | adopt_and_detach
+
+// Each of these leaves Card's draft showing what it did, with its Button still linked.
+fn regroup_card(edit site: Site, how: Regrouping) {
+  (card, insides) = (Place.master(card_id), Span { start: 1, end: 3 })
+  made = site.make_master(card, insides, "Insides")
+  if how is :adopt | :adopt_and_detach {
+    site.discard_draft(card_id)
+    site.set_blocks(:master(made), [own("h", 0, :heading), copy_of("other", 0, button_id)])
+    site = publish(site, made, [])
+    expect site.adopt(card, insides, made) is not none
+  }
+
+  if how is :make_two_masters { _ = site.make_master(card, Span { start: 0, end: 2 }, "All") }
+  if how is :make_master_and_detach | :adopt_and_detach { site.detach(card, 1) }
+}
+
+test "a waiting draft keeps a block that a master inside it has gained meanwhile" {
+  var site = drafted(button_id, [own("label", 0, :button), own("note", 0, :caption, "In stock")])
+  regroup_card(edit site, Regrouping.all[each(0..Regrouping.all.size)])
+  site = publish(site, button_id, [])
+  restyle(edit site, home, "a/buy/note", Patch { words: "Last one" })
+  expect orphans_of(site, card_id).is_empty()
+  expect words_at(publish(site, card_id, []), home) == ["Fern", "Order", "Last one"]
 }
 
 test "a copy of an emptied master can still be made into a master" {

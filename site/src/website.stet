@@ -3,6 +3,7 @@ import json { Json }
 import ./blocks { Block, Id, Instance, MasterId, Shelf, pieces_of, sights }
 import ./copies
 import ./library { Library, Master }
+import ./links
 import ./outline { Span }
 
 pub type PageId = Int
@@ -145,7 +146,8 @@ pub fn Site.adopt(edit self, place: Place, span: Span, master: MasterId) -> Id? 
 
   if not @can_hold(place, master) { return none }
   id = @new_id()
-  @set_blocks(place, try copies.adopt(@blocks_at(place), span, master, id, @library.shelf()))
+  model = try @library.find(master)
+  @set_blocks(place, try copies.adopt(@blocks_at(place), span, model, id, @library.shelf()))
   id
 }
 
@@ -157,14 +159,16 @@ pub fn Site.make_master(edit self, place: Place, span: Span, name: Str) -> Maste
   chosen = outline.at_depth(@blocks_at(place)[span.start..span.end], 0)
   master = Master { id, name, blocks: chosen }
   @library = @library.including(master) else panic("nothing holds a new master")
-  @set_blocks(place, leave_copy(@blocks_at(place), span, id, copy_id, @library.shelf()))
+  @set_blocks(place, leave_copy(@blocks_at(place), span, master, copy_id, @library.shelf()))
   id
 }
 
-fn leave_copy(built: [Block], span: Span, master: MasterId, id: Id, shelf: Shelf) -> List<Block> {
+fn leave_copy(built: [Block], span: Span, master: Master, id: Id, shelf: Shelf) -> List<Block> {
   // Copies of emptied masters show nothing, so they have no shape to adopt.
-  if pieces_of(shelf, master).is_empty() {
-    unseen = Block { id, depth: built[span.start].depth, body: :instance(Instance { master }) }
+  if pieces_of(shelf, master.id).is_empty() {
+    aliases = links.inherit_ids(built[span.start..span.end], master.blocks, shelf)
+    instance = Instance { master: master.id, aliases }
+    unseen = Block { id, depth: built[span.start].depth, body: :instance(instance) }
     return outline.splice(built, span, [unseen])
   }
 

@@ -215,7 +215,8 @@ fn add_as_built(edit made: Site, title: Str, built: Part) {
 fn linked(edit made: Site, take built: Part) -> Part {
   shelf = made.library.shelf()
   for found in reverse lookalikes.matches_in(built, made.library, shelf) {
-    built = copies.adopt(built, found.span, found.master, "", shelf) else panic("a match fits")
+    master = made.library.find(found.master) else panic("a match has a master")
+    built = copies.adopt(built, found.span, master, "", shelf) else panic("a match fits")
   }
 
   made.renumber(built)
