@@ -158,3 +158,40 @@ pub proof fn unused_master_is_ignored(
 
   claim sights(blocks, after) == sights(blocks, before)
 }
+
+// Equal outlines may keep their overrides and aliases in different orders.
+pub proof fn equal_outlines_show_the_same(one: [Block], other: [Block], shelf: Shelf) {
+  require one == other
+
+  claim sights(one, shelf) == sights(other, shelf)
+
+  prove every at in 0..one.size {
+    block_sights(one[at], shelf) == block_sights(other[at], shelf)
+  } by {
+    equal_blocks_show_the_same(one[at], other[at], shelf)
+  }
+}
+
+proof fn equal_blocks_show_the_same(one: Block, other: Block, shelf: Shelf) {
+  require one == other
+
+  claim block_sights(one, shelf) == block_sights(other, shelf)
+
+  if one.body is :instance(ours) and other.body is :instance(theirs) {
+    prove every piece in pieces_of(shelf, ours.master) {
+      through_copy(one, ours, sight(piece)) == through_copy(other, theirs, sight(piece))
+    } by {
+      equal_aliases_agree(ours.aliases, theirs.aliases, one.id, piece.id)
+    }
+  }
+}
+
+proof fn equal_aliases_agree(one: Map<Id, Id>, other: Map<Id, Id>, copy_id: Str, inner: Str) {
+  require one == other
+
+  claim id_outside(one, copy_id, inner) == id_outside(other, copy_id, inner)
+
+  if inner.size <= Size.max_items() and inner.cut_last('/') is (holder, some(_)) {
+    equal_aliases_agree(one, other, copy_id, holder)
+  }
+}

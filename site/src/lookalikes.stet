@@ -5,7 +5,7 @@ import ./copies
 import ./library { Library, Master }
 import ./links
 import ./outline { Span }
-import ./website { PageId, Site }
+import ./website { PageId, Place, Site, differs_only_in_blocks, shows_the_same }
 
 // A shape with this many blocks is unlikely to be a coincidence, whatever its words and colors.
 const distinctive_size = 4
@@ -31,10 +31,20 @@ pub fn find(site: Site) -> List<Lookalike> {
 
 // Adopts some of what `find` returned for this very site.
 pub fn adopt(edit site: Site, chosen: [Lookalike]) {
+  claim every place: Place { shows_the_same(old site, site, place) }
+  claim differs_only_in_blocks(old site, site)
+  claim every place: Place {
+    is_chosen(chosen, place) or identical(site.blocks_at(place), (old site).blocks_at(place))
+  }
+
   // Going backward keeps the positions of the earlier ones right.
   for lookalike in reverse chosen {
     _ = site.adopt(:page(lookalike.page), lookalike.found.span, lookalike.found.master)
   }
+}
+
+spec fn is_chosen(chosen: [Lookalike], place: Place) -> Bool {
+  any lookalike in chosen { place == :page(lookalike.page) }
 }
 
 // The matches in reading order. Where two overlap, the larger wins, and then the closer.

@@ -83,6 +83,24 @@ pub fn Site.set_blocks(edit self, place: Place, take changed: List<Block>) {
   // Editing a master changes no copy of it until it's published.
   claim identical(@library, old @library)
   claim if place is :master(_) { identical(@pages, old @pages) }
+  claim differs_only_at(old self, self, place)
+  claim if (old self).has(place) {
+    @blocks_at(place) == old changed
+  } else {
+    @blocks_at(place).is_empty()
+  }
+
+  claim if (old self).has(place) {
+    every shelf: Shelf {
+      sights(@blocks_at(place), shelf) == sights(old changed, shelf)
+    }
+  } by {
+    prove every shelf: Shelf {
+      sights(@blocks_at(place), shelf) == sights(old changed, shelf)
+    } by {
+      blocks.equal_outlines_show_the_same(@blocks_at(place), old changed, shelf)
+    }
+  }
 
   match place {
     :page(id) => if edit @page(id) is some(page) { page.blocks = changed }
@@ -128,7 +146,8 @@ pub fn slug(title: Str) -> Text {
 }
 
 pub fn Site.detach(edit self, place: Place, at: Size) {
-  claim if place is :page(_) { shows_the_same(old self, self, place) }
+  claim if place is :page(_) or (old self).has(place) { shows_the_same(old self, self, place) }
+  claim differs_only_at(old self, self, place)
 
   id = @blocks_at(place)[at].master() else return
   master = @library.find(id) else return
@@ -142,7 +161,11 @@ pub fn Site.can_hold(self, place: Place, master: MasterId) -> Bool {
 
 // Turns a span into a copy of a master, and returns the copy's id.
 pub fn Site.adopt(edit self, place: Place, span: Span, master: MasterId) -> Id? {
-  claim if place is :page(_) { shows_the_same(old self, self, place) }
+  claim if place is :page(_) or (old self).has(place) { shows_the_same(old self, self, place) }
+  claim differs_only_at(old self, self, place)
+  claim if result is not none and (old self).has(place) {
+    @blocks_at(place).get(span.start)?.master() == master
+  }
 
   if not @can_hold(place, master) { return none }
   id = @new_id()
@@ -207,7 +230,31 @@ pub fn Site.pages_showing(self, id: MasterId) -> List<WebPage> {
   @pages.filter(page => holders.any(holder => holds(page.blocks, holder)))
 }
 
-spec fn shows_the_same(before: Site, after: Site, place: Place) -> Bool {
+pub spec fn Site.has(self, place: Place) -> Bool {
+  match place {
+    :page(id) => any page in @pages { page.id == id }
+    :master(id) => any master in @library.masters { master.id == id }
+  }
+}
+
+// Every other page and draft has just the blocks that it had.
+pub spec fn differs_only_at(before: Site, after: Site, place: Place) -> Bool {
+  differs_only_in_blocks(before, after) and every other: Place {
+    other == place or identical(after.blocks_at(other), before.blocks_at(other))
+  }
+}
+
+// The published masters are as they were, and so are the pages' order, titles and file names.
+pub spec fn differs_only_in_blocks(before: Site, after: Site) -> Bool {
+  after.name == before.name
+    and identical(after.library, before.library)
+    and after.pages.size == before.pages.size
+    and every at, page in before.pages {
+      identical(after.pages[at], WebPage { ..page, blocks: after.pages[at].blocks })
+    }
+}
+
+pub spec fn shows_the_same(before: Site, after: Site, place: Place) -> Bool {
   identical(after.library, before.library)
     and if before.library.shelf() returns shelf {
       sights(after.blocks_at(place), shelf) == sights(before.blocks_at(place), shelf)
