@@ -1,6 +1,6 @@
 // Finding and restyling what someone picked: a block of the outline, or a piece inside a copy.
 import ./blocks { Block, Id, MasterId, Piece, Shelf, pieces_of }
-import ./content { Content, Field, Patch }
+import ./content { Content, Field, Kind, Patch }
 import ./library { Library }
 
 // `at` is a block's position. If that's a copy, `inner` is the piece of its master that was picked.
@@ -41,6 +41,22 @@ pub fn Spot.origins(self, outline: [Block], masters: Library, shelf: Shelf) -> L
 
 // Sets the fields that `change` has. In a copy they're overrides, unless they match the master.
 pub fn Spot.restyle(self, edit outline: List<Block>, change: Patch) {
+  claim @is_all_that_differs(old outline, outline)
+  claim @shown(outline) == @shown(old outline).map(was => change.apply(was))
+  claim if @inner is some(inner) and (old outline)[@at].body is :instance(_) {
+    every field: Field {
+      wanted = change.only(field)
+      @overrides(outline).only(field)
+        == if wanted.is_empty() {
+          @overrides(old outline).only(field)
+        } else if wanted.apply(inner.content) == inner.content {
+          Patch {}
+        } else {
+          wanted
+        }
+    }
+  }
+
   match edit outline[@at].body {
     :own(own) => own = change.apply(own)
     :instance(instance) => {
@@ -55,12 +71,73 @@ pub fn Spot.restyle(self, edit outline: List<Block>, change: Patch) {
 
 // Lets one field follow the master again.
 pub fn Spot.reset(self, edit outline: List<Block>, field: Field) {
+  claim @is_all_that_differs(old outline, outline)
+  claim if (old outline)[@at].body is :own(_) { identical(outline, old outline) }
+  claim @overrides(outline).only(field).is_empty()
+  claim every other: Field {
+    other == field or @overrides(outline).only(other) == @overrides(old outline).only(other)
+  }
+
   :instance(instance) = edit outline[@at].body else return
   inner = @inner else return
   instance.set_patch(inner.id, instance.patch(inner.id).without(field))
 }
 
+// Lets the whole copy follow its master again.
+pub fn Spot.reset_all(self, edit outline: List<Block>) {
+  claim is_restyled_at(old outline, outline, @at)
+  claim match outline[@at].body {
+    :own(_) => identical(outline, old outline)
+    :instance(instance) => instance.overrides.is_empty()
+  }
+
+  if edit outline[@at].body is :instance(instance) { instance.overrides = Map() }
+}
+
+// Changes a block to another kind with the same role, on which its overrides still make sense.
+pub fn Spot.set_kind(self, edit outline: List<Block>, kind: Kind) {
+  claim is_restyled_at(old outline, outline, @at)
+  claim if (old outline)[@at].body is :own(was) and was.kind.role == kind.role {
+    outline[@at].body == :own(Content { ..was, kind })
+  } else {
+    identical(outline, old outline)
+  }
+
+  if edit outline[@at].body is :own(own) and own.kind.role == kind.role { own.kind = kind }
+}
+
 // The ids of the outermost of some pieces.
 pub fn roots(pieces: [Piece]) -> List<Id> {
   pieces.filter(piece => piece.depth == pieces[0].depth).map(piece => piece.id)
+}
+
+spec fn Spot.overrides(self, outline: [Block]) -> Patch {
+  some(:instance(instance)) = outline.get(@at)?.body else return Patch {}
+  inner = @inner else return Patch {}
+  instance.patch(inner.id)
+}
+
+// No other block has changed, and nor has any override on another piece of this copy.
+spec fn Spot.is_all_that_differs(self, before: [Block], after: [Block]) -> Bool {
+  is_restyled_at(before, after, @at)
+    and if before[@at].body is :instance(was) and after[@at].body is :instance(now) {
+      every target: Id {
+        @inner?.id == target or now.patch(target) == was.patch(target)
+      }
+    }
+}
+
+// Only the block at `at` has changed, and only in its content or its overrides.
+spec fn is_restyled_at(before: [Block], after: [Block], at: Size) -> Bool {
+  at < before.size
+    and after.size == before.size
+    and (every other, block in before { other == at or identical(after[other], block) })
+    and after[at].id == before[at].id
+    and after[at].depth == before[at].depth
+    and match before[at].body {
+      :own(_) => after[at].body is :own(_)
+      :instance(was) => after[at].body is :instance(now)
+        and now.master == was.master
+        and identical(now.aliases, was.aliases)
+    }
 }

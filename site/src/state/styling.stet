@@ -28,13 +28,9 @@ pub fn reset(field: Field) {
 }
 
 pub fn reset_all() {
-  change_selected((spot, edit outline) => {
-    if edit outline[spot.at].body is :instance(instance) { instance.overrides = Map() }
-  })
+  change_selected((spot, edit outline) => spot.reset_all(edit outline))
 }
 
 pub fn set_kind(kind: Kind) {
-  change_selected((spot, edit outline) => {
-    if edit outline[spot.at].body is :own(own) and own.kind.role == kind.role { own.kind = kind }
-  })
+  change_selected((spot, edit outline) => spot.set_kind(edit outline, kind))
 }
