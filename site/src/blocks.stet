@@ -147,6 +147,34 @@ pub spec fn sights(blocks: [Block], shelf: Shelf) -> [Sight] {
   blocks.flat_map(block => block_sights(block, shelf))
 }
 
+// Whether two blocks are the same to an override from further out, however they look.
+pub spec fn is_same_block(was: Block, now: Block) -> Bool {
+  now.id == was.id and match was.body {
+    :own(_) => now.body is :own(_)
+    :instance(before) => now.body is :instance(after)
+      and after.master == before.master
+      and identical(after.aliases, before.aliases)
+  }
+}
+
+// Each piece that `before` shows has a piece with its id in `after`.
+pub spec fn keeps_ids(before: [Sight], after: [Sight]) -> Bool {
+  every was in before {
+    any now in after { now.id == was.id }
+  }
+}
+
+// However a block is moved or restyled, the overrides on its pieces still find them.
+pub proof fn kept_block_keeps_its_ids(block: Block, edited: [Block], at: Size, shelf: Shelf) {
+  require at < edited.size and is_same_block(block, edited[at])
+
+  claim keeps_ids(block_sights(block, shelf), sights(edited, shelf))
+
+  prove every i, was in block_sights(block, shelf) {
+    block_sights(edited[at], shelf)[i].id == was.id
+  }
+}
+
 pub proof fn unused_master_is_ignored(
   blocks: [Block],
   before: Shelf,

@@ -26,10 +26,15 @@ pub fn span_between(blocks: [Block], one: Size, other: Size) -> Span {
 
 // The same blocks, indented so that the first is at `depth`.
 pub fn at_depth(blocks: [Block], depth: Int) -> List<Block> {
+  claim result.size == blocks.size
+    and every at, block in blocks { is_same_but_for_depth(block, result[at]) }
+
   blocks.map(block => Block { ..block, depth: block.depth - blocks[0].depth + depth })
 }
 
 pub fn splice(blocks: [Block], span: Span, replacement: [Block]) -> List<Block> {
+  claim identical(result, blocks[..span.start] + replacement + blocks[span.end..])
+
   var spliced = List<Block>()
   spliced.extend(blocks[..span.start])
   spliced.extend(replacement)
@@ -72,21 +77,34 @@ pub fn gap_beyond(blocks: [Block], span: Span, direction: Direction) -> Gap? {
 }
 
 pub fn insert(blocks: [Block], gap: Gap, added: [Block]) -> List<Block> {
+  claim has_all(result, blocks) and has_all(result, added)
+  claim result.size == blocks.size + added.size
+
   splice(blocks, Span { start: gap.at, end: gap.at }, at_depth(added, gap.depth))
+}
+
+pub fn remove(blocks: [Block], span: Span) -> List<Block> {
+  claim identical(result, blocks[..span.start] + blocks[span.end..])
+
+  splice(blocks, span, [])
 }
 
 // It's none if the gap is inside what's being moved.
 pub fn move(blocks: [Block], span: Span, gap: Gap) -> List<Block>? {
+  claim if result is some(after) { has_all(after, blocks) and after.size == blocks.size }
+
   parent = blocks[..gap.at].find_last_where(block => block.depth < gap.depth)
   if span.start < gap.at < span.end or (parent is some(at) and span.has(at)) { return none }
 
   moved = blocks[span.start..span.end]
   landing = if gap.at >= span.end { gap.at - moved.size } else { gap.at }
-  insert(splice(blocks, span, []), Gap { ..gap, at: landing }, moved)
+  insert(remove(blocks, span), Gap { ..gap, at: landing }, moved)
 }
 
 // Moves a block to just before another, or else to the end of a parent or of the whole outline.
 pub fn move_by_id(blocks: [Block], id: Id, parent: Id?, before: Id?) -> List<Block>? {
+  claim if result is some(after) { has_all(after, blocks) and after.size == blocks.size }
+
   gap = match (parent, before) {
     (_, some(next)) => gap_before(blocks, try position(blocks, next))
     (some(holder), none) => try gap_inside(blocks, try position(blocks, holder))
@@ -97,6 +115,8 @@ pub fn move_by_id(blocks: [Block], id: Id, parent: Id?, before: Id?) -> List<Blo
 }
 
 pub fn wrap(blocks: [Block], span: Span, wrapper: Block) -> List<Block> {
+  claim has_all(result, blocks) and has_all(result, [wrapper]) and result.size == blocks.size + 1
+
   depth = blocks[span.start].depth
   splice(
     blocks,
@@ -107,6 +127,9 @@ pub fn wrap(blocks: [Block], span: Span, wrapper: Block) -> List<Block> {
 
 // Removes a block, and leaves what it held in its place.
 pub fn unwrap(blocks: [Block], at: Size) -> List<Block> {
+  claim has_all(result, blocks[..at]) and has_all(result, blocks[at + 1..])
+  claim result.size == blocks.size - 1
+
   span = span_of(blocks, at)
   splice(blocks, span, at_depth(blocks[at + 1..span.end], blocks[at].depth))
 }
@@ -120,4 +143,15 @@ pub fn is_well_formed(blocks: [Block]) -> Bool {
   }
 
   Set.of(blocks.map(block => block.id)).size == blocks.size
+}
+
+// Each of `kept` is in the outline, with its id, its content and any overrides that it had.
+pub spec fn has_all(outline: [Block], kept: [Block]) -> Bool {
+  every was in kept {
+    any now in outline { is_same_but_for_depth(was, now) }
+  }
+}
+
+spec fn is_same_but_for_depth(was: Block, now: Block) -> Bool {
+  now.id == was.id and identical(now.body, was.body)
 }

@@ -132,12 +132,6 @@ spec fn is_restyled_at(before: [Block], after: [Block], at: Size) -> Bool {
   at < before.size
     and after.size == before.size
     and (every other, block in before { other == at or identical(after[other], block) })
-    and after[at].id == before[at].id
     and after[at].depth == before[at].depth
-    and match before[at].body {
-      :own(_) => after[at].body is :own(_)
-      :instance(was) => after[at].body is :instance(now)
-        and now.master == was.master
-        and identical(now.aliases, was.aliases)
-    }
+    and blocks.is_same_block(before[at], after[at])
 }

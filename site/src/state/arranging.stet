@@ -40,7 +40,7 @@ pub fn duplicate() {
 pub fn delete() {
   span = selection.span else return
   toasts.show("Deleted: {selection.description}")
-  save(store.site, outline.splice(selection.open_blocks, span, []))
+  save(store.site, outline.remove(selection.open_blocks, span))
   selection.clear()
 }
 
