@@ -175,6 +175,19 @@ pub proof fn kept_block_keeps_its_ids(block: Block, edited: [Block], at: Size, s
   }
 }
 
+// Both shelves have the same pieces for this master.
+pub spec fn agree_on(one: Shelf, other: Shelf, id: MasterId) -> Bool {
+  pieces_of(one, id).map(sight) == pieces_of(other, id).map(sight)
+}
+
+pub proof fn agreeing_shelves_show_the_same(blocks: [Block], one: Shelf, other: Shelf) {
+  require every block in blocks { block.master() is not some(id) or agree_on(one, other, id) }
+
+  claim sights(blocks, one) == sights(blocks, other)
+
+  prove every block in blocks { block_sights(block, one) == block_sights(block, other) }
+}
+
 pub proof fn unused_master_is_ignored(
   blocks: [Block],
   before: Shelf,

@@ -1,6 +1,6 @@
 // The published masters. No master can contain itself, even indirectly.
 import json { Json }
-import ./blocks { Block, MasterId, Shelf, pieces_of, render, sight, sights }
+import ./blocks { Block, MasterId, Shelf, agree_on, pieces_of, render, sight, sights }
 
 pub data Master { key id: MasterId, name: Text, blocks: List<Block> }
 pub Master is Json
@@ -42,6 +42,8 @@ pub fn Library.including(self, master: Master) -> Library? {
   claim if result is some(library) {
     every other in @masters { other.id == master.id or library.masters.has(other) }
   }
+
+  claim if result is some(library) { is_with(self, master, library) }
 
   var masters = @masters.filter(other => other.id != master.id)
   masters.push(master)
@@ -88,8 +90,16 @@ pub spec fn is_current(shelf: Shelf, master: Master) -> Bool {
   pieces_of(shelf, master.id).map(sight) == sights(master.blocks, shelf)
 }
 
+// The shelf has what each master shows, and nothing else.
+pub spec fn is_shelf_of(shelf: Shelf, library: Library) -> Bool {
+  (every master in library.masters { is_current(shelf, master) }) and every id, _ in shelf {
+    any master in library.masters { master.id == id }
+  }
+}
+
 pub fn Library.shelf(self) -> Shelf {
   claim every master in @masters { is_current(result, master) }
+  claim is_shelf_of(result, self)
 
   var shelf = Shelf()
   for at, master in @masters {
@@ -103,6 +113,73 @@ pub fn Library.shelf(self) -> Shelf {
   }
 
   shelf
+}
+
+// `after` has `added`, the other masters of `before`, and no more.
+pub spec fn is_with(before: Library, added: Master, after: Library) -> Bool {
+  (any now in after.masters { identical(now, added) })
+    and (every was in before.masters {
+      was.id == added.id or any now in after.masters { identical(now, was) }
+    })
+    and every now in after.masters {
+      identical(now, added)
+        or (now.id != added.id and any was in before.masters { identical(now, was) })
+    }
+}
+
+pub spec fn holds_none_of(outline: [Block], ids: [MasterId]) -> Bool {
+  every block in outline { block.master() is not some(id) or not ids.has(id) }
+}
+
+// What a master shows depends only on its own blocks and on those of the masters inside it.
+pub proof fn untouched_masters_agree(
+  library: Library,
+  count: Size,
+  one: Shelf,
+  other: Shelf,
+  touched: [MasterId],
+) {
+  require count <= library.masters.size
+  require every master in library.masters {
+    touched.has(master.id)
+      or (is_current(one, master)
+        and is_current(other, master)
+        and holds_none_of(master.blocks, touched))
+  }
+
+  claim every at in 0..count {
+    touched.has(library.masters[at].id) or agree_on(one, other, library.masters[at].id)
+  }
+
+  if count > 0 {
+    untouched_masters_agree(library, count - 1, one, other, touched)
+    last = library.masters[count - 1]
+    if not touched.has(last.id) {
+      blocks.agreeing_shelves_show_the_same(last.blocks, one, other)
+    }
+  }
+}
+
+// Changing a master can only change what's shown by those in `touched`, which has all that hold it.
+pub proof fn change_stays_within(
+  before: Library,
+  changed: Master,
+  after: Library,
+  old_shelf: Shelf,
+  new_shelf: Shelf,
+  touched: [MasterId],
+) {
+  require is_with(before, changed, after)
+    and is_shelf_of(old_shelf, before)
+    and is_shelf_of(new_shelf, after)
+  require touched.has(changed.id)
+  require every master in before.masters {
+    touched.has(master.id) or holds_none_of(master.blocks, touched)
+  }
+
+  claim every id: MasterId { touched.has(id) or agree_on(old_shelf, new_shelf, id) }
+
+  untouched_masters_agree(before, before.masters.size, old_shelf, new_shelf, touched)
 }
 
 spec fn holds_copy_of(outer: Master, inner: Master) -> Bool {

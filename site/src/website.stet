@@ -2,7 +2,7 @@
 import json { Json }
 import ./blocks { Block, Id, Instance, MasterId, Shelf, pieces_of, sights }
 import ./copies
-import ./library { Library, Master }
+import ./library { Library, Master, holds_none_of, is_shelf_of }
 import ./links
 import ./outline { Span }
 
@@ -177,16 +177,57 @@ pub fn Site.adopt(edit self, place: Place, span: Span, master: MasterId) -> Id? 
 // Makes a master of a span, and leaves a copy of it in the span's place.
 pub fn Site.make_master(edit self, place: Place, span: Span, name: Str) -> MasterId {
   require span.start < span.end
+  claim result == old @last_id + 1 and @has(:master(result))
+
+  // Nothing that's shown changes, here or anywhere else, provided that the new id wasn't in use.
+  claim if (old self).has(place)
+      and not (old self).mentions(result)
+      and (old @library).shelf() returns before
+      and @library.shelf() returns after {
+    every other: Place {
+      other == :master(result)
+        or sights(@blocks_at(other), after) == sights((old self).blocks_at(other), before)
+    }
+  }
 
   (id, copy_id) = (@next_number(), @new_id())
-  chosen = outline.at_depth(@blocks_at(place)[span.start..span.end], 0)
+  built: List<Block> = @blocks_at(place)
+  chosen = outline.at_depth(built[span.start..span.end], 0)
   master = Master { id, name, blocks: chosen }
   @library = @library.including(master) else panic("nothing holds a new master")
-  @set_blocks(place, leave_copy(@blocks_at(place), span, master, copy_id, @library.shelf()))
+  shelf = @library.shelf()
+  prove every before: Shelf {
+    if not (old self).mentions(id) and is_shelf_of(before, old @library) {
+      every other: Place {
+        other == :master(id)
+          or sights(@blocks_at(other), shelf) == sights((old self).blocks_at(other), before)
+      }
+    }
+  } by {
+    new_master_changes_nothing(old self, master, self, before, shelf)
+  }
+
+  prove library.is_current(shelf, master)
+  prove if sights(master.blocks, shelf).size == 0 {
+    sights(built[span.start..span.end], shelf).size == 0
+  } by {
+    prove every block in master.blocks { blocks.block_sights(block, shelf).size == 0 }
+    prove every at, block in built[span.start..span.end] {
+      blocks.block_sights(block, shelf).size == blocks.block_sights(master.blocks[at], shelf).size
+    }
+  }
+
+  @set_blocks(place, leave_copy(built, span, master, copy_id, shelf))
   id
 }
 
 fn leave_copy(built: [Block], span: Span, master: Master, id: Id, shelf: Shelf) -> List<Block> {
+  proved require if pieces_of(shelf, master.id).is_empty() {
+    span.end <= built.size and sights(built[span.start..span.end], shelf).size == 0
+  }
+
+  claim sights(result, shelf) == sights(built, shelf)
+
   // Copies of emptied masters show nothing, so they have no shape to adopt.
   if pieces_of(shelf, master.id).is_empty() {
     aliases = links.inherit_ids(built[span.start..span.end], master.blocks, shelf)
@@ -234,6 +275,40 @@ pub spec fn Site.has(self, place: Place) -> Bool {
   match place {
     :page(id) => any page in @pages { page.id == id }
     :master(id) => any master in @library.masters { master.id == id }
+  }
+}
+
+spec fn Site.mentions(self, id: MasterId) -> Bool {
+  @has(:master(id)) or any place: Place { not holds_none_of(@blocks_at(place), [id]) }
+}
+
+proof fn new_master_changes_nothing(
+  before: Site,
+  master: Master,
+  after: Site,
+  old_shelf: Shelf,
+  new_shelf: Shelf,
+) {
+  require not before.mentions(master.id) and library.is_with(before.library, master, after.library)
+  require identical(after.pages, before.pages) and identical(after.drafts, before.drafts)
+  require is_shelf_of(old_shelf, before.library) and is_shelf_of(new_shelf, after.library)
+
+  claim every place: Place {
+    place == :master(master.id)
+      or sights(after.blocks_at(place), new_shelf) == sights(before.blocks_at(place), old_shelf)
+  }
+
+  library.change_stays_within(before.library, master, after.library, old_shelf, new_shelf, [
+    master.id,
+  ])
+  prove every place: Place {
+    place == :master(master.id) or identical(after.blocks_at(place), before.blocks_at(place))
+  }
+
+  prove every place: Place {
+    sights(before.blocks_at(place), old_shelf) == sights(before.blocks_at(place), new_shelf)
+  } by {
+    blocks.agreeing_shelves_show_the_same(before.blocks_at(place), old_shelf, new_shelf)
   }
 }
 
