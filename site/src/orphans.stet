@@ -68,6 +68,7 @@ pub data Unlisted {}
 // The outline without its orphans. It fails unless every one of them is in `listed`.
 pub fn discard(outline: [Block], place: Place, shelf: Shelf, listed: [Orphan]) -> List<Block> {
   claim if succeeds { loses_only_listed(outline, result, place, shelf, listed) }
+  claim succeeds == lists_all(listed, outline, place, shelf)
 
   var kept = List<Block>()
   for block in outline { kept.push(discard_in(block, place, shelf, listed)) }
@@ -76,6 +77,9 @@ pub fn discard(outline: [Block], place: Place, shelf: Shelf, listed: [Orphan]) -
 
 fn discard_in(block: Block, place: Place, shelf: Shelf, listed: [Orphan]) -> Block {
   claim if succeeds { block_loses_only_listed(block, result, place, shelf, listed) }
+  claim succeeds == every orphan: Orphan {
+    listed.has(orphan) or not is_orphan_of(orphan, block, place, shelf)
+  }
 
   :instance(instance) = block.body else return block
   if orphans_of(block, place, shelf).any(orphan => not listed.has(orphan)) { fail Unlisted {} }
@@ -107,7 +111,13 @@ pub spec fn is_orphan(orphan: Orphan, site: Site, shelf: Shelf) -> Bool {
     })
 }
 
-pub spec fn is_orphan_in(orphan: Orphan, outline: [Block], place: Place, shelf: Shelf) -> Bool {
+pub spec fn lists_all(listed: [Orphan], outline: [Block], place: Place, shelf: Shelf) -> Bool {
+  every orphan: Orphan {
+    listed.has(orphan) or not is_orphan_in(orphan, outline, place, shelf)
+  }
+}
+
+spec fn is_orphan_in(orphan: Orphan, outline: [Block], place: Place, shelf: Shelf) -> Bool {
   any block in outline { is_orphan_of(orphan, block, place, shelf) }
 }
 
@@ -123,7 +133,8 @@ spec fn is_orphan_of(orphan: Orphan, block: Block, place: Place, shelf: Shelf) -
     and every piece in pieces_of(shelf, instance.master) { piece.id != orphan.target }
 }
 
-// Each override whose block is on the shelf is just as it was, and each of the others was listed.
+// Each override whose block is on the shelf is just as it was, and each of the others was listed
+// and has gone. None has been added.
 pub spec fn loses_only_listed(
   before: [Block],
   after: [Block],
@@ -149,6 +160,10 @@ spec fn block_loses_only_listed(
     and after.depth == before.depth
     and now.master == was.master
     and identical(now.aliases, was.aliases)
+    and (every target, patch in now.overrides {
+      was.overrides.get(target) == patch
+        and any piece in pieces_of(shelf, was.master) { piece.id == target }
+    })
     and every target, patch in was.overrides {
       if any piece in pieces_of(shelf, was.master) { piece.id == target } {
         now.overrides.get(target) == patch

@@ -1,7 +1,7 @@
 // Publishing a master's draft, which is how a change spreads to its copies.
 import ./blocks { MasterId, Shelf }
 import ./library { Library, Master }
-import ./orphans { Orphan, loses_only_listed }
+import ./orphans { Orphan, is_orphan, lists_all, loses_only_listed }
 import ./website { Draft, Site, WebPage }
 
 pub data WouldContainItself {}
@@ -22,10 +22,23 @@ pub fn preview(site: Site, id: MasterId) -> Site? {
     every master in site.library.masters { master.id == id or next.library.masters.has(master) }
   }
 
-  master = Master { id, name: site.library.name_of(id), blocks: site.blocks_at(:master(id)) }
-  var next = Site { ..site, library: try site.library.including(master) }
+  // Nothing else is added, dropped or renamed.
+  claim if result is some(next) {
+    library.is_with(site.library, drafted_master(site, id), next.library)
+      and identical(next.drafts, site.drafts.filter(draft => draft.master != id))
+      and identical(next, Site { ..site, library: next.library, drafts: next.drafts })
+  }
+
+  var next = Site { ..site, library: try site.library.including(drafted_master(site, id)) }
   next.discard_draft(id)
   next
+}
+
+pub fn drafted_master(site: Site, id: MasterId) -> Master {
+  claim result.id == id and identical(result.blocks, site.blocks_at(:master(id)))
+  claim every master in site.library.masters { master.id != id or master.name == result.name }
+
+  Master { id, name: site.library.name_of(id), blocks: site.blocks_at(:master(id)) }
 }
 
 // `listed` has the orphans that the person was shown. It fails if there are any others.
@@ -37,6 +50,13 @@ pub fn publish(site: Site, id: MasterId, listed: [Orphan]) -> Site {
           and masters_are_kept(next.library, result.library, shelf, listed)
           and drafts_are_kept(next.drafts, result.drafts, shelf, listed)
       }
+  }
+
+  claim if succeeds { result.name == site.name and result.last_id == site.last_id }
+
+  // Unless there would be a loop, it goes through just when the list is complete.
+  claim if preview(site, id) is some(next) and next.library.shelf() returns shelf {
+    succeeds == every orphan: Orphan { listed.has(orphan) or not is_orphan(orphan, next, shelf) }
   }
 
   next = preview(site, id) else fail WouldContainItself {}
@@ -51,6 +71,7 @@ pub fn publish(site: Site, id: MasterId, listed: [Orphan]) -> Site {
 
 fn tidy_pages(pages: [WebPage], shelf: Shelf, listed: [Orphan]) -> List<WebPage> {
   claim if succeeds { pages_are_kept(pages, result, shelf, listed) }
+  claim succeeds == every page in pages { lists_all(listed, page.blocks, :page(page.id), shelf) }
 
   var tidied = List<WebPage>()
   for page in pages {
@@ -65,6 +86,9 @@ fn tidy_pages(pages: [WebPage], shelf: Shelf, listed: [Orphan]) -> List<WebPage>
 
 fn tidy_masters(before: Library, shelf: Shelf, listed: [Orphan]) -> Library {
   claim if succeeds { masters_are_kept(before, result, shelf, listed) }
+  claim succeeds == every master in before.masters {
+    lists_all(listed, master.blocks, :master(master.id), shelf)
+  }
 
   var tidied = List<Master>()
   for master in before.masters {
@@ -77,6 +101,9 @@ fn tidy_masters(before: Library, shelf: Shelf, listed: [Orphan]) -> Library {
 
 fn tidy_drafts(drafts: [Draft], shelf: Shelf, listed: [Orphan]) -> List<Draft> {
   claim if succeeds { drafts_are_kept(drafts, result, shelf, listed) }
+  claim succeeds == every draft in drafts {
+    lists_all(listed, draft.blocks, :master(draft.master), shelf)
+  }
 
   var tidied = List<Draft>()
   for draft in drafts {
@@ -94,17 +121,23 @@ spec fn pages_are_kept(
   listed: [Orphan],
 ) -> Bool {
   after.size == before.size and every at, page in before {
-    after[at].id == page.id
+    identical(after[at], WebPage { ..page, blocks: after[at].blocks })
       and loses_only_listed(page.blocks, after[at].blocks, :page(page.id), shelf, listed)
   }
 }
 
 spec fn masters_are_kept(before: Library, after: Library, shelf: Shelf, listed: [Orphan]) -> Bool {
-  every was in before.masters {
-    any now in after.masters {
-      now.id == was.id and loses_only_listed(was.blocks, now.blocks, :master(was.id), shelf, listed)
+  (every was in before.masters {
+    any now in after.masters { master_is_kept(was, now, shelf, listed) }
+  })
+    and every now in after.masters {
+      any was in before.masters { master_is_kept(was, now, shelf, listed) }
     }
-  }
+}
+
+spec fn master_is_kept(was: Master, now: Master, shelf: Shelf, listed: [Orphan]) -> Bool {
+  identical(now, Master { ..was, blocks: now.blocks })
+    and loses_only_listed(was.blocks, now.blocks, :master(was.id), shelf, listed)
 }
 
 spec fn drafts_are_kept(before: [Draft], after: [Draft], shelf: Shelf, listed: [Orphan]) -> Bool {
