@@ -72,9 +72,17 @@ pub fn Library.route(self, outer: MasterId, inner: MasterId) -> List<MasterId>? 
 }
 
 fn Library.routes_to(self, inner: MasterId) -> Map<MasterId, List<MasterId>> {
+  claim result.has(inner)
+  claim every master in @masters { result.has(master.id) or is_off_route(master, result) }
+
   var routes = Map<MasterId, List<MasterId>>()
   routes[inner] = [inner]
-  for master in @masters {
+  for at, master in @masters {
+    invariant routes.has(inner)
+    invariant every i in 0..at {
+      routes.has(@masters[i].id) or is_off_route(@masters[i], routes)
+    }
+
     step = master.blocks.filter_map(block => block.master()).first_where(used => routes.has(used))
     if step is some(used) { routes[master.id] = [master.id] + routes[used] }
   }
@@ -82,8 +90,19 @@ fn Library.routes_to(self, inner: MasterId) -> Map<MasterId, List<MasterId>> {
   routes
 }
 
+spec fn is_off_route(master: Master, routes: Map<MasterId, List<MasterId>>) -> Bool {
+  every block in master.blocks { block.master() is not some(used) or not routes.has(used) }
+}
+
 // This master, and all those that contain it.
-pub fn Library.holders_of(self, id: MasterId) -> List<MasterId> { @routes_to(id).keys() }
+pub fn Library.holders_of(self, id: MasterId) -> List<MasterId> {
+  claim result.has(id)
+  claim every master in @masters {
+    result.has(master.id) or holds_none_of(master.blocks, result)
+  }
+
+  @routes_to(id).keys()
+}
 
 // What the shelf has for this master agrees with what it has for the masters inside it.
 pub spec fn is_current(shelf: Shelf, master: Master) -> Bool {

@@ -1,5 +1,5 @@
 // An orphan is an override whose block is no longer in its master.
-import ./blocks { Block, Id, Instance, MasterId, Shelf, pieces_of }
+import ./blocks { Block, Id, Instance, MasterId, Shelf, block_sights, pieces_of, sights }
 import ./content { Field, Patch }
 import ./website { Place, Site }
 
@@ -180,4 +180,19 @@ spec fn block_loses_only_listed(
         }
       }
     }
+}
+
+// An orphan shows nowhere, so discarding it changes nothing that's shown.
+pub proof fn discarding_is_unseen(
+  before: [Block],
+  after: [Block],
+  place: Place,
+  shelf: Shelf,
+  listed: [Orphan],
+) {
+  require loses_only_listed(before, after, place, shelf, listed)
+
+  claim sights(after, shelf) == sights(before, shelf)
+
+  prove every at, block in before { block_sights(after[at], shelf) == block_sights(block, shelf) }
 }

@@ -1,6 +1,6 @@
 // Publishing a master's draft, which is how a change spreads to its copies.
-import ./blocks { MasterId, Shelf }
-import ./library { Library, Master }
+import ./blocks { MasterId, Shelf, agree_on, sights }
+import ./library { Library, Master, is_current, is_shelf_of }
 import ./orphans { Orphan, is_orphan, lists_all, loses_only_listed }
 import ./website { Draft, Site, WebPage }
 
@@ -145,4 +145,58 @@ spec fn drafts_are_kept(before: [Draft], after: [Draft], shelf: Shelf, listed: [
     after[at].master == draft.master
       and loses_only_listed(draft.blocks, after[at].blocks, :master(draft.master), shelf, listed)
   }
+}
+
+// Once it's published, each page shows just what it did in the preview.
+pub proof fn pages_show_their_preview(
+  next: Site,
+  published: Site,
+  shelf: Shelf,
+  final_shelf: Shelf,
+  listed: [Orphan],
+) {
+  require is_shelf_of(shelf, next.library) and is_shelf_of(final_shelf, published.library)
+  require pages_are_kept(next.pages, published.pages, shelf, listed)
+  require masters_are_kept(next.library, published.library, shelf, listed)
+
+  claim every at, page in next.pages {
+    sights(published.pages[at].blocks, final_shelf) == sights(page.blocks, shelf)
+  }
+
+  masters_show_their_preview(next.library, published.library, shelf, final_shelf, listed)
+  prove every at, page in next.pages {
+    sights(published.pages[at].blocks, final_shelf) == sights(page.blocks, shelf)
+  } by {
+    blocks.agreeing_shelves_show_the_same(published.pages[at].blocks, shelf, final_shelf)
+    orphans.discarding_is_unseen(
+      page.blocks,
+      published.pages[at].blocks,
+      :page(page.id),
+      shelf,
+      listed,
+    )
+  }
+}
+
+proof fn masters_show_their_preview(
+  before: Library,
+  after: Library,
+  shelf: Shelf,
+  final_shelf: Shelf,
+  listed: [Orphan],
+) {
+  require is_shelf_of(shelf, before) and is_shelf_of(final_shelf, after)
+  require masters_are_kept(before, after, shelf, listed)
+
+  claim every id: MasterId { agree_on(shelf, final_shelf, id) }
+
+  prove every now in after.masters { is_current(shelf, now) } by {
+    prove every was in before.masters {
+      if master_is_kept(was, now, shelf, listed) { is_current(shelf, now) }
+    } by {
+      orphans.discarding_is_unseen(was.blocks, now.blocks, :master(was.id), shelf, listed)
+    }
+  }
+
+  library.untouched_masters_agree(after, after.masters.size, shelf, final_shelf, [])
 }

@@ -267,6 +267,16 @@ pub fn Site.delete_master(edit self, id: MasterId) {
 
 // The pages that show a master, directly or inside another.
 pub fn Site.pages_showing(self, id: MasterId) -> List<WebPage> {
+  claim every listed in result {
+    any page in @pages { identical(listed, page) }
+  }
+
+  claim if @library.holders_of(id) returns holders {
+    every page in @pages {
+      holds_none_of(page.blocks, holders) or any listed in result { identical(listed, page) }
+    }
+  }
+
   holders = @library.holders_of(id)
   @pages.filter(page => holders.any(holder => holds(page.blocks, holder)))
 }

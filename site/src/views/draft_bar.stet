@@ -53,7 +53,7 @@ view Strip(outcome: Impact) {
     for page in outcome.pages {
       // A footer by itself would look the same on every page, so show what's above it too.
       is_at_foot = page.first_use > 0 and spots.roots(page.after[page.first_use..]).size <= 1
-      <li class="tile" class.at-foot={is_at_foot} class.affected={not page.differences.is_empty()}>
+      <li class="tile" class.at-foot={is_at_foot} class.affected={page.is_changed()}>
         <a href={screens.address(:editor(:page(page.id)))} aria-label="Open {page.title}">
           <Thumbnail
             pieces={if is_at_foot { page.after[..] } else { page.after[page.first_use..] }}
