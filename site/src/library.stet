@@ -159,7 +159,7 @@ pub proof fn untouched_masters_agree(
   touched: [MasterId],
 ) {
   require count <= library.masters.size
-  require every master in library.masters {
+  require every master in library.masters[..count] {
     touched.has(master.id)
       or (is_current(one, master)
         and is_current(other, master)
@@ -199,6 +199,26 @@ pub proof fn change_stays_within(
   claim every id: MasterId { touched.has(id) or agree_on(old_shelf, new_shelf, id) }
 
   untouched_masters_agree(before, before.masters.size, old_shelf, new_shelf, touched)
+}
+
+// Changing a master doesn't change those that it holds, since none of them holds it.
+pub proof fn inner_masters_are_unchanged(
+  before: Library,
+  changed: Master,
+  after: Library,
+  old_shelf: Shelf,
+  new_shelf: Shelf,
+) {
+  require is_with(before, changed, after)
+    and is_shelf_of(old_shelf, before)
+    and is_shelf_of(new_shelf, after)
+
+  claim sights(changed.blocks, new_shelf) == sights(changed.blocks, old_shelf)
+
+  if after.masters.find_where(master => master.id == changed.id) is some(at) {
+    untouched_masters_agree(after, at, old_shelf, new_shelf, [])
+    blocks.agreeing_shelves_show_the_same(changed.blocks, old_shelf, new_shelf)
+  }
 }
 
 spec fn holds_copy_of(outer: Master, inner: Master) -> Bool {
