@@ -115,10 +115,43 @@ fn count_orphaned(site: Site, id: MasterId) -> Int {
 
 // Overrides go by id, so the heir only has to take the id of the piece that was lost.
 pub fn hand_over(take site: Site, id: MasterId, lost: Id, heir: Id) -> Site {
-  renamed = site.blocks_at(:master(id))
-    .map(block => Block { ..block, id: if block.id == heir { lost } else { block.id } })
+  claim website.differs_only_at(old site, result, :master(id))
+  claim if (old site).has(:master(id)) {
+    (before, after) = ((old site).blocks_at(:master(id)), result.blocks_at(:master(id)))
+    after.size == before.size
+      and every at, block in before { is_handed_over(block, after[at], lost, heir) }
+  }
+
+  spare = site.new_id()
+  var renamed = List<Block>()
+  for block in site.blocks_at(:master(id)) { renamed.push(hand_over_in(block, lost, heir, spare)) }
   site.set_blocks(:master(id), renamed)
   site
+}
+
+fn hand_over_in(take block: Block, lost: Id, heir: Id, spare: Id) -> Block {
+  claim is_handed_over(old block, result, lost, heir)
+
+  if block.id == heir { block.id = lost }
+
+  // Another master's draft may yet bring the lost piece back, and it then needs an id of its own.
+  if edit block.body is :instance(instance) {
+    for inner in instance.inner_ids(block.id, lost) { instance.aliases[inner] = spare }
+  }
+
+  block
+}
+
+// Only the heir has a new id. Each block keeps its place, its content and its overrides.
+spec fn is_handed_over(before: Block, after: Block, lost: Id, heir: Id) -> Bool {
+  after.id == (if before.id == heir { lost } else { before.id })
+    and after.depth == before.depth
+    and match before.body {
+      :own(_) => after.body == before.body
+      :instance(was) => after.body is :instance(now)
+        and now.master == was.master
+        and every target: Id { now.patch(target) == was.patch(target) }
+    }
 }
 
 spec fn is_about(listed: PageImpact, page: WebPage, old_shelf: Shelf, new_shelf: Shelf) -> Bool {

@@ -1,4 +1,6 @@
+import ./backups
 import ./helpers { button_id, card_id, home, own, shop, small_site, words_at }
+import ./outline { Span }
 
 test "a page whose override hides the change isn't counted as changed" {
   var site = small_site()
@@ -18,4 +20,23 @@ test "a replacement block can inherit the overrides, through nesting too" {
   published = publishing.publish(hand_over(site, button_id, "label", "new"), button_id, [])
   expect words_at(published, home) == ["Fern", "Order"]
   expect words_at(published, shop) == ["Ivy", "Sold out"]
+}
+
+test "a block that comes back after it was replaced doesn't share its heir's overrides" {
+  var site = small_site()
+  outer = site.make_master(:master(card_id), Span { start: 1, end: 2 }, "Outer")
+  inner = site.make_master(:master(outer), Span { start: 0, end: 1 }, "Inner")
+  site = publishing.publish(site, outer, [])
+
+  // The name leaves Card's draft, but lives on in Outer's.
+  site.detach(:master(outer), 0)
+  site.set_blocks(:master(inner), [])
+  site = publishing.publish(site, inner, [])
+
+  site.set_blocks(:master(card_id), site.blocks_at(:master(card_id)) + [own("new", 0, :heading)])
+  [rescue] = rescues(site, card_id) else panic("the new heading can replace the name")
+  site = hand_over(site, card_id, rescue.lost.id, rescue.heir.id)
+  for master in [outer, card_id] { site = publishing.publish(site, master, []) }
+  expect words_at(site, shop) == ["Fern", "Sold out", "Ivy"]
+  expect backups.read(backups.write(site)) == site
 }
