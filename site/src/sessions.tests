@@ -3,83 +3,16 @@ import json
 import random
 import ./backups
 import ./blocks { Piece, render }
-import ./content { Kind, Patch }
-import ./helpers { copy_of, own, small_site, words_at }
+import ./helpers { small_site, words_at }
 import ./lookalikes
 import ./orphans
-import ./outline
 import ./publishing
-import ./spots
-import ./starters
+import ./sessions/edits { Edit, Step, places }
 import ./website { Place, Site }
-
-type Edit = add | place_copy | duplicate | delete | move | wrap | reword | detach | make_master
-
-// The numbers choose among whatever there is to choose from at the time.
-data Step { action: Edit, one: Int, other: Int }
-
-// Copies of copies grow quickly, so an outline that shows this many pieces gets no more.
-const most_pieces = 30
-
-fn places(site: Site) -> List<Place> {
-  site.pages.map(page => Place.page(page.id))
-    + site.library.masters.map(master => Place.master(master.id))
-}
-
-fn pieces_at(site: Site, place: Place) -> List<Piece> {
-  render(site.blocks_at(place), site.library.shelf())
-}
 
 fn all_pages(site: Site) -> List<List<Piece>> {
   shelf = site.library.shelf()
   site.pages.map(page => render(page.blocks, shelf))
-}
-
-fn apply(edit site: Site, place: Place, step: Step) {
-  built = site.blocks_at(place).map(block => block)
-  if built.is_empty() { return add(edit site, place, starters.starter(:card), none) }
-  span = outline.span_between(built, step.one % built.size, step.other % built.size)
-  single = outline.span_of(built, step.one % built.size)
-  before = pieces_at(site, place)
-
-  match step.action {
-    :add => add(edit site, place, starters.starter(Kind.all[step.other % Kind.all.size]), single)
-    :duplicate => add(edit site, place, built[span.start..span.end], span)
-    :place_copy => {
-      master = site.library.masters[step.other % site.library.masters.size].id
-      if site.can_hold(place, master) { add(edit site, place, [copy_of("", 0, master)], single) }
-    }
-    :delete => site.set_blocks(place, outline.splice(built, single, []))
-    :move => {
-      gap = outline.gap_before(built, step.other % built.size)
-      site.set_blocks(place, outline.move(built, single, gap) else built)
-    }
-    :wrap => {
-      wrapper = own(site.new_id(), 0, :stack)
-      site.set_blocks(place, outline.wrap(built, span, wrapper))
-    }
-    :reword => if not before.is_empty() { reword(edit site, place, before[step.one % before.size]) }
-    :detach => site.detach(place, single.start)
-    :make_master => _ = site.make_master(place, span, "New")
-  }
-
-  if step.action is :detach | :make_master { expect pieces_at(site, place) == before }
-}
-
-fn add(edit site: Site, place: Place, part: starters.Part, selected: outline.Span?) {
-  if pieces_at(site, place).size + render(part, site.library.shelf()).size > most_pieces { return }
-  fresh = site.renumber(part)
-  gap = starters.landing(site.blocks_at(place), selected, :paragraph)
-  site.set_blocks(place, outline.insert(site.blocks_at(place), gap, fresh))
-}
-
-// Words that were typed on a page begin with "local", so that they can be told from a master's.
-fn reword(edit site: Site, place: Place, piece: Piece) {
-  var built = site.blocks_at(place).map(block => block)
-  spot = spots.locate(built, piece.id, site.library.shelf()) else panic("it was just rendered")
-  origin = if place is :page(_) { "local" } else { "shared" }
-  spot.restyle(edit built, Patch { words: "{origin} {site.new_id()}" })
-  site.set_blocks(place, built)
 }
 
 fn page_words(site: Site) -> List<Text> {
@@ -107,16 +40,35 @@ fn publish(edit site: Site, master: Int) -> Int {
   listed.size
 }
 
-fn run_session(seed: u64) -> Int {
-  var site = small_site(), dice = random.new(seed), orphan_count = 0
-  for _ in 0..60 {
-    place = places(site)[dice.below(places(site).size)]
-    action = Edit.all.get(dice.below(Edit.all.size + 4)) else Edit.reword
-    before = all_pages(site)
-    apply(edit site, place, Step { action, one: dice.below(1000), other: dice.below(1000) })
+// Few masters have no copies, so those get half of the tries to delete one.
+fn choose_place(site: Site, action: Edit, choice: Int) -> Place {
+  if action == :delete_master and choice < 500 {
+    unused = site.library.masters.first_where(master => not site.is_in_use(master.id))
+    if unused is some(master) { return :master(master.id) }
+  }
+
+  places(site)[choice % places(site).size]
+}
+
+// What some sessions have done, to show that they aren't too tame to find anything.
+data Tally { orphans: Int = 0, in_drafts: Set<Edit> = Set() }
+
+fn run_session(seed: u64, edit tally: Tally) {
+  var site = small_site(), dice = random.new(seed)
+  for _ in 0..100 {
+    action = Edit.all.get(dice.below(Edit.all.size + 6)) else Edit.reword
+    place = choose_place(site, action, dice.below(1000))
+    before = copy site
+    edits.apply(edit site, place, Step { action, one: dice.below(1000), other: dice.below(1000) })
+    if place is :master(_)
+        and site.blocks_at(place) != before.blocks_at(place)
+        and not before.blocks_at(place).is_empty() {
+      tally.in_drafts.add(action)
+    }
+
     if place is :master(id) {
-      expect all_pages(site) == before
-      if dice.below(2) == 0 { orphan_count += publish(edit site, id) }
+      expect all_pages(site) == all_pages(before)
+      if places(site).has(place) and dice.below(2) == 0 { tally.orphans += publish(edit site, id) }
     }
 
     expect backups.is_sound(site)
@@ -125,15 +77,13 @@ fn run_session(seed: u64) -> Int {
   finished = all_pages(site)
   lookalikes.adopt(edit site, lookalikes.find(site))
   expect all_pages(site) == finished and backups.read(backups.write(site)) == site
-  orphan_count
 }
 
 test "whatever is typed on a page stays there, unless it's listed as an orphan" {
   set_time_limit(120s)
-  batch = each(0..60)
-  var orphan_count = 0
-  for run in 0..10 { orphan_count += run_session(u64(batch * 10 + run)) }
-
-  // Otherwise the sessions would be too tame to show anything.
-  expect orphan_count > 0
+  batch = each(0..30)
+  var tally = Tally {}
+  for run in 0..20 { run_session(u64(batch * 20 + run), edit tally) }
+  expect tally.orphans > 0
+  expect Edit.all.filter(action => not tally.in_drafts.has(action)) == []
 }
