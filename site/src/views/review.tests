@@ -1,4 +1,4 @@
-import test_tabs { BrowserTab, css }
+import test_tabs { BrowserTab, css, wait }
 import ./steps { choose, go_to, open_master, open_page, pick, shown }
 
 with test_tabs
@@ -100,4 +100,66 @@ test "a draft that has come to contain itself can't be published" {
   tab.click("Review and publish")
   expect tab.has_text(css("dialog"), "It would contain itself: Logo › Button › Logo.")
   expect not tab.is_visible("Publish")
+}
+
+test "each page then shows what the review promised, and one that wasn't listed stays as it was" {
+  set_time_limit(120s)
+  tab = open_page("Workshops")
+  unlisted = shown(tab, "page")
+  expect shown(tab, "quote") == ["The best two hours of my month."]
+  go_to(tab, "Pages", "Home")
+  home = shown(tab, "page")
+
+  go_to(tab, "Masters", "Testimonial")
+  pick(tab, "quote", "The first plant I haven’t killed.")
+  tab.type("Words", "Superb.")
+  tab.click("Review and publish")
+  expect tab.is_visible("2 pages change. 1 more with a copy will look the same.")
+  titles = tab.texts(css("dialog [role=tab] span"))
+  expect titles == ["Home", "Plant care"]
+
+  var pairs = List<List<Text>>()
+  for title in titles {
+    tab.click(css("[role=tab] span", text: title))
+    if not tab.is_checked("Whole page") { tab.click("Whole page") }
+    pairs.push(tab.texts(css(".pair .s-page")))
+  }
+
+  expect tab.texts(css(".pair figcaption")) == ["Now", "After publishing"]
+  expect home == [pairs[0][0]] and pairs.all(pair => pair[0] != pair[1])
+  tab.click("Publish")
+  for at, title in titles {
+    go_to(tab, "Pages", title)
+    expect shown(tab, "page") == [pairs[at][1]]
+  }
+
+  go_to(tab, "Pages", "Workshops")
+  expect shown(tab, "page") == unlisted
+}
+
+test "none of the editor's ways to rearrange a block costs it an override" {
+  set_time_limit(120s)
+  tab = open_master("Plant card")
+  pick(tab, "caption", "From $18")
+  tab.click("Move earlier")
+  tab.type("Style", "Quote")
+  choose(tab, "Wrap in", "Row")
+  choose(tab, "Wrap in", "Stack")
+  tab.click("Unwrap")
+  pick(tab, "quote", "From $18")
+  tab.click("Make master")
+  tab.type("Name", "Price")
+  tab.press("enter")
+  tab.click("Detach")
+
+  // The toasts cover the foot of the inspector until they fade.
+  wait(30s)
+  tab.click("Adopt as a copy")
+
+  tab.click("Review and publish")
+  expect tab.is_visible("Every override is kept.")
+  tab.click("Publish")
+  go_to(tab, "Pages", "Shop")
+  expect tab.texts(css(".canvas .s-card > .s-row > .s-quote"))
+    == ["From $18", "From $12", "From $26", "From $32", "From $18", "From $45"]
 }
