@@ -169,10 +169,6 @@ pub proof fn kept_block_keeps_its_ids(block: Block, edited: [Block], at: Size, s
   require at < edited.size and is_same_block(block, edited[at])
 
   claim keeps_ids(block_sights(block, shelf), sights(edited, shelf))
-
-  prove every i, was in block_sights(block, shelf) {
-    block_sights(edited[at], shelf)[i].id == was.id
-  }
 }
 
 // Both shelves have the same pieces for this master.

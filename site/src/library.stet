@@ -78,7 +78,6 @@ fn Library.routes_to(self, inner: MasterId) -> Map<MasterId, List<MasterId>> {
   var routes = Map<MasterId, List<MasterId>>()
   routes[inner] = [inner]
   for at, master in @masters {
-    invariant routes.has(inner)
     invariant every i in 0..at {
       routes.has(@masters[i].id) or is_off_route(@masters[i], routes)
     }

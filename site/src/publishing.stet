@@ -52,6 +52,7 @@ pub fn publish(site: Site, id: MasterId, listed: [Orphan]) -> Site {
       }
   }
 
+  // The site's own name and its count of ids are kept too.
   claim if succeeds { result.name == site.name and result.last_id == site.last_id }
 
   // Unless there would be a loop, it goes through just when the list is complete.

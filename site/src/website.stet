@@ -196,6 +196,8 @@ pub fn Site.make_master(edit self, place: Place, span: Span, name: Str) -> Maste
   master = Master { id, name, blocks: chosen }
   @library = @library.including(master) else panic("nothing holds a new master")
   shelf = @library.shelf()
+
+  // Nothing holds the new master yet, so adding it has changed nothing that's shown.
   prove every before: Shelf {
     if not (old self).mentions(id) and is_shelf_of(before, old @library) {
       every other: Place {
@@ -207,11 +209,10 @@ pub fn Site.make_master(edit self, place: Place, span: Span, name: Str) -> Maste
     new_master_changes_nothing(old self, master, self, before, shelf)
   }
 
-  prove library.is_current(shelf, master)
+  // If the new master shows nothing, then neither did the span.
   prove if sights(master.blocks, shelf).size == 0 {
     sights(built[span.start..span.end], shelf).size == 0
   } by {
-    prove every block in master.blocks { blocks.block_sights(block, shelf).size == 0 }
     prove every at, block in built[span.start..span.end] {
       blocks.block_sights(block, shelf).size == blocks.block_sights(master.blocks[at], shelf).size
     }
@@ -311,9 +312,6 @@ proof fn new_master_changes_nothing(
   library.change_stays_within(before.library, master, after.library, old_shelf, new_shelf, [
     master.id,
   ])
-  prove every place: Place {
-    place == :master(master.id) or identical(after.blocks_at(place), before.blocks_at(place))
-  }
 
   prove every place: Place {
     sights(before.blocks_at(place), old_shelf) == sights(before.blocks_at(place), new_shelf)
