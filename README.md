@@ -22,37 +22,55 @@ Ctrl+K (⌘K) finds pages, masters and commands, and shows their keys. Work is s
 
 ## The rules, and what's proved
 
-The proofs cover calls that return, and say nothing about what's drawn on screen.
+The proofs are about the functions in the rules' files, and cover calls that return. They say nothing about what's drawn on screen, or about which function a button calls and with what. That's only tested.
 
 **An override survives any master edit that keeps its block, and orphans are listed before they're discarded.**
-- Proved: publishing leaves each override just as it was if the master still has its block, on pages, in other masters and in drafts. It discards another only if that's in the list it was given. A copy shows each override on the block with that id, wherever the block has moved. Saving a draft changes no page or published master.
-- Only tested: that moving, wrapping or restyling a block, or making a master of it, keeps its id; that the list is the one the person saw and ticked; and that publishing goes through when the list is complete.
+- Proved:
+  - Adding, moving, wrapping and restyling keep every block and its id. Deleting and unwrapping keep all the others. Detaching, adopting and making a master keep the id of all that's shown.
+  - A published master has every block that its draft had, under the same id. A master around it, at any depth, loses only what the draft lacks.
+  - Publishing leaves each override just as it was if the master still has its block, on pages, in other masters and in drafts. It discards all the others, and adds none. It changes no other block, title, file name or master's name.
+  - The review's list of orphans has each override that would be discarded, once, and no others. Unless there would be a loop, publishing goes through just when the list that it's given has them all.
+  - A copy shows each override on the block with that id, wherever the block has moved.
+  - Setting or resetting an override does so, and leaves the block's other fields, the copy's other overrides and all other blocks as they were.
+  - Moving orphans to a replacement gives that block the lost one's id. Each block of the draft keeps its place, content and overrides, and no page, other draft or published master changes.
+- Only tested: that no two blocks of a page or master share an id; that a waiting draft keeps the id of a block that a master inside it gains meanwhile; that the block which was clicked is the one that's changed; which replacements are offered, and how many overrides each saves; and that the list given to publishing is the one the person saw and ticked.
+
+**A change to a master is previewed everywhere before it spreads.**
+- Proved: saving a draft changes no page, other draft or published master. The review's affected pages are just those that publishing changes. Each has what the page shows now, and what it shows once published.
+- Only tested: their order and count, the marks on what changed, the excerpt that's shown first, and the list of masters that change too.
 
 **No master can contain itself, even indirectly.**
-- Proved: no chain of copies among the published masters leads back to where it began. A saved site or a backup is checked for this each time it's read.
-- Only tested: that a copy is refused only when it would make a loop.
+- Proved: no chain of copies among the published masters leads back to where it began.
+- Checked at run time: the same of a saved site or a backup, each time it's read.
+- Only tested: that a copy or a draft is refused only when it would make a loop.
 
 **Detaching a copy or adopting a lookalike leaves the page's content exactly as it was.**
-- Proved: the page has the same blocks in the same order and nesting, with the same words, colors, links and ids.
-- Only tested: that they take effect at all, the same rule inside a master's draft and for making a master, and which lookalikes are found.
+- Proved: the page or the master's draft shows the same blocks in the same order and nesting, with the same words, colors, links and ids. No other page or draft changes, and no title, file name or published master. That covers *Adopt* and *Adopt all* in the list. Making a master also changes nothing that's shown, provided that its new id wasn't in use.
+- Only tested: that they take effect when they should, that nested copies stay linked, that new ids are unused, and which lookalikes are found.
 
-Everything else is only tested, including the counts, the previews, Undo, backups and the export. sessions.tests checks the rules over 600 runs of random edits, and the page tests read back what's shown.
+A backup is also checked as it's opened, for repeated ids, bad nesting, missing masters, orphans and unsafe file names. Everything else is only tested, including Undo, backups and the export.
+- sessions.tests has 600 runs of random edits, with every edit to blocks and overrides, and with drafts that pile up and are published in any order. It checks each edit and each review against what then shows, and traces each orphan to a block that the draft lacks. Another 200 runs remove no block, and may lose no override.
+- views/exported_page.tests reads a downloaded page back, and compares it with the editor for every kind of block, with and without colors and links. It doesn't compare their layout.
+- The other page tests read back what's shown.
 
 ## Where the brief was silent
 
 - A selection is a run of neighboring blocks. One that crosses parents grows until it covers them whole.
 - A copy can override words, text color, background and link. Its structure is the master's. With nested copies, the outermost override wins. Setting a value back to the master's removes the override.
-- Detaching goes one level deep, so copies that were nested stay copies.
+- Each overridden field counts as one override. One that a master and its draft both have, on the same copy and with the same value, is listed once.
+- Detaching goes one level deep, so copies that were nested stay copies. A draft in which a copy was detached doesn't get the blocks that its master gains later, so any overrides on those are listed as orphans.
+- A block that's deleted and built again is a new block, so its pages count as affected even if they look the same.
 - A lookalike has the same kinds of block as a master, nested in the same way. With fewer than four blocks, it also has to share at least half of its settings. It isn't offered if adopting it would cut a copy inside it off from its master. The list covers pages, and the inspector also spots them in a master.
 - A draft can come to hold a loop, if another master is published meanwhile. It then can't be published, and says why.
 - A master can only be deleted when it has no copies. Exports leave drafts out.
 - A page keeps its file name when it's renamed. Links to a page that's deleted aren't mended.
+- A link that isn't an ordinary address, such as one that begins with `javascript:`, `ftp:` or `//`, is exported as a link to nowhere.
 - Pictures are emoji, so that each exported page is a single small file.
 - Undo has 200 steps, and goes to where each change was made. It's cleared by a reload, or by a change in another tab.
 
 ## The code
 
-The files at the top of site/src/ are the rules, with no vars or views, apart from app.stet. Start with blocks.stet, and then library, copies and publishing. state/ has the vars and what changes them, views/ draws them, and sample/ builds the plant shop. site/styles/blocks.css styles both the canvas and the exports.
+The files at the top of site/src/ are the rules, with no vars or views, apart from app.stet. Start with blocks.stet, and then library, copies and publishing. survival.stet has only proofs, for the first rule. state/ has the vars and what changes them, views/ draws them, and sample/ builds the plant shop. site/styles/blocks.css styles both the canvas and the exports.
 
 It uses Stet's look, icons, panes, tree_view, data_table, code_view, undo, uploads, dialog, menus, tabs, toasts, tooltips, shortcuts and combobox. These parts were left out:
 - diff_view compares text, and a review has to show color and layout, so it draws both versions of a page.
