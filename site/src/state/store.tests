@@ -1,5 +1,5 @@
-import test_tabs { BrowserTab }
-import ../views/steps { open_page, pick }
+import test_tabs { BrowserTab, css }
+import ../views/steps { choose, go_to, open_page, pick }
 
 with test_tabs
 
@@ -19,4 +19,74 @@ test "a tab that has missed another's change doesn't erase it" {
   change_unheard(tab)
   tab.type("Words", "Openings")
   expect stored_site(tab).contains("Theirs")
+
+  // It has caught up, so a second try works.
+  tab.type("Words", "Vacancies")
+  expect stored_site(tab).contains("Theirs") and stored_site(tab).contains("Vacancies")
+}
+
+// Each has the button that makes the change, once `prepare` has led up to it.
+table Change    | button: Str {
+  restyle       | "Background: Navy"
+  arrange       | "Duplicate"
+  delete        | "Delete"
+  undo          | "Undo"
+  redo          | "Redo"
+  adopt         | "Adopt as a copy"
+  adopt_all     | "Adopt all 5"
+  make_master   | "Create master"
+  detach        | "Detach"
+  publish       | "Publish"
+  discard_draft | "Discard draft"
+  add_page      | "Create page"
+  copy_page     | "Duplicate page"
+  delete_page   | "Delete page"
+  replace_site  | "Replace"
+}
+
+fn prepare(change: Change) -> BrowserTab {
+  tab = open_page("Spring sale")
+  pick(tab, "subheading", "Tulip bulbs")
+  tab.type("Words", "Crocuses")
+
+  match change {
+    :restyle | :arrange | :delete | :undo | :adopt => {}
+    :redo => tab.click("Undo")
+    :adopt_all => tab.click("Lookalikes")
+    :make_master => {
+      tab.click("Make master")
+      tab.type("Name", "Bulbs")
+    }
+    :detach => pick(tab, "button", "Subscribe")
+    :publish | :discard_draft => {
+      go_to(tab, "Masters", "Logo")
+      pick(tab, "subheading", "🌿 Fern & Field")
+      tab.type("Words", "F&F")
+      if change == :publish { tab.click("Review and publish") }
+    }
+    :add_page => {
+      tab.click("Pages")
+      tab.click("New page")
+      tab.type("Name", "Bulbs")
+    }
+    :copy_page | :delete_page => tab.click("More")
+    :replace_site => {
+      tab.click("Pages")
+      choose(tab, "More", "Start a blank site")
+    }
+  }
+
+  tab
+}
+
+test "no change is saved over work that this tab hasn't shown, or said to have been made" {
+  set_time_limit(120s)
+  change = Change.all[each(0..Change.all.size)]
+  tab = prepare(change)
+  change_unheard(tab)
+  (theirs, address) = (stored_site(tab), tab.address())
+
+  tab.click(change.button)
+  expect stored_site(tab) == theirs and tab.address() == address
+  expect tab.count(css(".toast")) == 1 and tab.has_text(css(".toast"), "Another tab has changed")
 }
