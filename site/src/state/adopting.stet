@@ -21,16 +21,14 @@ pub fn adopt(chosen: [Lookalike]) {
   current = @found.filter(lookalike => chosen.has(lookalike))
   var next = copy store.site
   lookalikes.adopt(edit next, current)
-  store.save(next)
-  announce(current.size)
+  if store.save(next) { announce(current.size) }
 }
 
 pub fn adopt_selected() {
   (some(place), some(chosen)) = (selection.place, @selected) else return
   var next = copy store.site
   _ = next.adopt(place, chosen.span, chosen.master) else return
-  store.save(next)
-  announce(1)
+  if store.save(next) { announce(1) }
 }
 
 fn announce(count: Int) {

@@ -9,8 +9,8 @@ import ../website { Site }
 import ./selection
 import ./store
 
-fn save(take next: Site, changed: [Block]) {
-  next.set_blocks(selection.place else return, changed)
+fn save(take next: Site, changed: [Block]) -> ignorable Bool {
+  next.set_blocks(selection.place else return false, changed)
   store.save(next)
 }
 
@@ -29,8 +29,7 @@ fn land(added: Part) {
 fn insert(added: Part, gap: Gap) {
   var next = copy store.site
   fresh = next.renumber(added)
-  save(next, outline.insert(selection.open_blocks, gap, fresh))
-  selection.pick(fresh[0].id)
+  if save(next, outline.insert(selection.open_blocks, gap, fresh)) { selection.pick(fresh[0].id) }
 }
 
 pub fn duplicate() {
@@ -39,8 +38,9 @@ pub fn duplicate() {
 
 pub fn delete() {
   span = selection.span else return
-  toasts.show("Deleted: {selection.description}")
-  save(store.site, outline.remove(selection.open_blocks, span))
+  news = "Deleted: {selection.description}"
+  if not save(store.site, outline.remove(selection.open_blocks, span)) { return }
+  toasts.show(news)
   selection.clear()
 }
 
@@ -58,8 +58,7 @@ fn gap_beyond(direction: Direction) -> Gap? {
 // Moves a block that was dragged in the layers.
 pub fn drop(id: Id, parent: Id?, before: Id?) {
   if outline.move_by_id(selection.open_blocks, id, parent, before) is some(moved) {
-    save(store.site, moved)
-    selection.pick(id)
+    if save(store.site, moved) { selection.pick(id) }
   } else {
     toasts.show("A copy holds only its master’s blocks. Edit the master, or detach the copy.")
   }
@@ -69,8 +68,7 @@ pub fn wrap(kind: Kind) {
   span = selection.span else return
   var next = copy store.site
   wrapper = Block { id: next.new_id(), body: :own(Content { kind }) }
-  save(next, outline.wrap(selection.open_blocks, span, wrapper))
-  selection.pick(wrapper.id)
+  if save(next, outline.wrap(selection.open_blocks, span, wrapper)) { selection.pick(wrapper.id) }
 }
 
 pub live can_unwrap = selection.count == 1 and selection.chosen.size > 1

@@ -16,7 +16,7 @@ pub live outcome: Impact? = if @master is some(id) { impact.of_draft(store.site,
 pub fn discard() {
   var next = copy store.site
   next.discard_draft(@master else return)
-  store.save(next)
+  if not store.save(next) { return }
   toasts.show("The draft was discarded. Undo brings it back.")
 }
 
@@ -33,7 +33,7 @@ pub fn publish(accepted: [Orphan]) {
     return
   }
 
+  if not store.save(next) { return }
   dialogs.close()
-  store.save(next)
   toasts.show("Published. {changed.with_noun("page", "pages")} changed.", kind: :success)
 }

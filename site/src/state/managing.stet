@@ -7,8 +7,7 @@ import ./store
 pub fn add_page(title: Str) {
   var next = copy store.site
   id = next.add_page(title)
-  store.save(next)
-  screens.show(:editor(:page(id)))
+  if store.save(next) { screens.show(:editor(:page(id))) }
 }
 
 pub fn duplicate_page(id: PageId) {
@@ -16,8 +15,7 @@ pub fn duplicate_page(id: PageId) {
   var next = copy store.site
   twin = next.add_page("{original.title} copy")
   next.set_blocks(:page(twin), original.blocks)
-  store.save(next)
-  screens.show(:editor(:page(twin)))
+  if store.save(next) { screens.show(:editor(:page(twin))) }
 }
 
 pub fn rename(place: Place, name: Str) {
@@ -39,7 +37,7 @@ pub fn delete(place: Place) {
     return
   }
 
-  store.save(next)
+  if not store.save(next) { return }
   screens.show(if place is :page(_) { :pages } else { :masters })
   toasts.show("Deleted {name}. Undo brings it back.")
 }

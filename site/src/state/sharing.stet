@@ -9,7 +9,7 @@ pub fn make_master(name: Str) {
   (some(place), some(span)) = (selection.place, selection.span) else return
   var next = copy store.site
   master = next.make_master(place, span, name)
-  store.save(next)
+  if not store.save(next) { return }
   selection.pick(next.blocks_at(place)[span.start].id)
 
   similar = lookalikes.find(next).count(lookalike => lookalike.found.master == master)
@@ -22,7 +22,7 @@ pub fn detach() {
   freed = spots.roots(selection.open_blocks[spot.at].render(store.shelf))
   var next = copy store.site
   next.detach(place, spot.at)
-  store.save(next)
+  if not store.save(next) { return }
   for at, id in freed { selection.pick(id, extends: at > 0) }
   toasts.show("Detached. It looks the same, but no longer follows its master.")
 }

@@ -1,6 +1,7 @@
 // The site, which is saved in the browser after each change, and the history for Undo.
 import storage
 import extra/undo
+import widgets/toasts
 import ../sample/nursery
 import ../website { Site }
 import ./screens { Screen }
@@ -27,9 +28,11 @@ pub live shelf = @masters.shelf()
 pub live can_undo = @history.can_undo()
 pub live can_redo = @history.can_redo()
 
-// Changes in a row that name the same `field` are one step for Undo.
-pub fn save(next: Site, field: Text? = none) {
-  if next == @site { return }
+// Changes in a row that name the same `field` are one step for Undo. It returns false, and tells
+// the person, if `next` was made from a site that another tab has since changed.
+pub fn save(next: Site, field: Text? = none) -> ignorable Bool {
+  if next == @site { return true }
+  if catch_up() { return false }
   if field is none or field != @burst {
     @history.record(Version { site: @site, made_on: @made_on })
   }
@@ -37,12 +40,24 @@ pub fn save(next: Site, field: Text? = none) {
   @burst = field
   @made_on = screens.current
   @saved.set(next)
+  true
+}
+
+// A frozen tab can miss another's saves, and would then write over them. This takes them in, and
+// returns whether there were any.
+fn catch_up() -> Bool {
+  shown = copy @site
+  @saved.read_again()
+  if @site == shown { return false }
+  toasts.show("Another tab has changed the site. Look it over, and try again.", kind: :warning)
+  true
 }
 
 pub fn end_burst() { @burst = none }
 
 // Undo and Redo go to where the change was made, so that nothing changes out of sight.
 pub fn go_back() {
+  if catch_up() { return }
   var version = Version { site: @site, made_on: @made_on }
   if not @history.undo(edit version) { return }
   screens.show(@made_on)
@@ -50,6 +65,7 @@ pub fn go_back() {
 }
 
 pub fn go_forward() {
+  if catch_up() { return }
   var version = Version { site: @site, made_on: @made_on }
   if not @history.redo(edit version) { return }
   screens.show(version.made_on)

@@ -20,9 +20,11 @@ test "a tab that has missed another's change doesn't erase it" {
   tab.type("Words", "Openings")
   expect stored_site(tab).contains("Theirs")
 
-  // It has caught up, so a second try works.
+  // It has caught up, so a second try works, and Undo can't go back past the other's change.
   tab.type("Words", "Vacancies")
   expect stored_site(tab).contains("Theirs") and stored_site(tab).contains("Vacancies")
+  tab.click("Undo")
+  expect stored_site(tab).contains("Theirs") and tab.is_disabled("Undo")
 }
 
 // Each has the button that makes the change, once `prepare` has led up to it.
