@@ -92,3 +92,12 @@ test "no change is saved over work that this tab hasn't shown, or said to have b
   expect stored_site(tab) == theirs and tab.address() == address
   expect tab.count(css(".toast")) == 1 and tab.has_text(css(".toast"), "Another tab has changed")
 }
+
+test "the browser asks before a reload loses work that couldn't be saved" {
+  tab = open_page("Jobs")
+  tab.set_storage_full(true)
+  pick(tab, "title", "Jobs")
+  tab.type("Words", "Openings")
+  tab.reload()
+  expect tab.browser_messages() == ["Leave site?"]
+}
