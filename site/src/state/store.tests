@@ -1,4 +1,4 @@
-import test_tabs { BrowserTab, css }
+import test_tabs { BrowserTab, css, open_tab }
 import ../views/steps { choose, go_to, open_page, pick }
 
 with test_tabs
@@ -100,4 +100,32 @@ test "the browser asks before a reload loses work that couldn't be saved" {
   tab.type("Words", "Openings")
   tab.reload()
   expect tab.browser_messages() == ["Leave site?"]
+}
+
+// The warnings about storage on each kind of screen.
+fn warnings(tab: BrowserTab) -> List<Text> {
+  var found = List<Text>()
+  for link in ["Pages", "Open Home", "Masters", "Open Logo", "Lookalikes"] {
+    tab.click(link)
+    found.push(tab.texts(css(".app .alert")).join(""))
+  }
+
+  found
+}
+
+test "every screen warns, and leaving asks, for just as long as there's unsaved work" {
+  set_time_limit(120s)
+  tab = open_tab("/")
+  fullness = [each(false, true), each(false, true)]
+  for is_full in fullness {
+    tab.set_storage_full(is_full)
+    go_to(tab, "Pages", "Jobs")
+    pick(tab, "title", "Jobs")
+    choose(tab, "Add block", "Quote")
+    expect warnings(tab).all(warning => warning.contains("couldn’t be saved") == is_full)
+  }
+
+  expect tab.browser_messages().is_empty()
+  tab.reload()
+  expect tab.browser_messages().has("Leave site?") == fullness[1]
 }
