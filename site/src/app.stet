@@ -8,6 +8,7 @@ import ./views/editor { Editor }
 import ./views/galleries { MasterGallery, PageGallery }
 import ./views/lookalike_list { LookalikeList }
 import ./views/open_dialog { OpenDialog }
+import ./views/storage_warning { StorageWarning }
 import ./views/top_bar { TopBar }
 
 view Page() {
@@ -17,7 +18,7 @@ view Page() {
     class="app"
     on.keydown={if @listener.press(event, commands.available) is some(id) { commands.run(id) }}
   >
-    <TopBar/>
+    <div><TopBar/><StorageWarning/></div>
     match screens.current {
       :pages => <PageGallery/>
       :lookalikes => <LookalikeList/>

@@ -26,6 +26,7 @@
 .top-bar nav a[aria-current] { background: var(--tint); color: var(--primary-text); }
 .tools { display: flex; align-items: center; gap: 4px; margin-inline-start: auto; }
 .count { padding: 0 6px; border-radius: 9px; background: #8882; font-size: 0.75rem; }
+.storage-warning { display: flex; flex-wrap: wrap; align-items: center; gap: 6px 12px; margin: 0; border-radius: 0; }
 
 .overview { outline: none; overflow: auto; padding: 32px max(16px, 3vw, 50vw - 700px) 64px; background: var(--desk); }
 .overview > header {

@@ -16,13 +16,14 @@ var made_on = Screen.pages
 var burst: Text? = none
 
 // Undo would erase what another tab has just done.
-live saved = storage.slot("site", nursery.site(), on.outside_change: {
+live saved = storage.slot("site", nursery.site(), shows_notice: false, on.outside_change: {
   @history.clear()
   end_burst()
 })
 
 pub live site = @saved.value
 pub live is_unreadable = @saved.is_unreadable
+pub live is_unsaved = @saved.has_failed
 pub live masters = @site.library
 pub live shelf = @masters.shelf()
 pub live can_undo = @history.can_undo()
