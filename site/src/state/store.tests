@@ -129,3 +129,10 @@ test "every screen warns, and leaving asks, for just as long as there's unsaved 
   tab.reload()
   expect tab.browser_messages().has("Leave site?") == fullness[1]
 }
+
+test "the editor doesn't pass the sample off as a saved site that can't be read" {
+  tab = open_page("Jobs")
+  tab.store(:local, "site", "nonsense")
+  tab.reload()
+  expect tab.screen().contains("couldn’t be read")
+}
