@@ -1,4 +1,6 @@
 import test_tabs { BrowserTab, css, open_tab }
+import ../backups
+import ../helpers { small_site }
 import ../views/steps { choose, go_to, open_page, pick }
 
 with test_tabs
@@ -135,4 +137,18 @@ test "the editor doesn't pass the sample off as a saved site that can't be read"
   tab.store(:local, "site", "nonsense")
   tab.reload()
   expect tab.screen().contains("couldn’t be read")
+}
+
+test "every screen warns of a saved site that can't be read, and an edit sets its text aside" {
+  set_time_limit(120s)
+  good = backups.write(small_site())
+  (cut_short, with_a_loop) = (good.first_bytes(100), good.replace(`"master":1`, `"master":2`))
+  damaged = each(Text(cut_short), with_a_loop)
+  tab = open_tab("/")
+  tab.store(:local, "site", damaged)
+  tab.reload()
+  expect warnings(tab).all(warning => warning.contains("couldn’t be read"))
+
+  tab.click("Adopt all 5")
+  expect tab.stored(:local, "site.unread") == damaged
 }
