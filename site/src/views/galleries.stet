@@ -21,11 +21,6 @@ pub view PageGallery() {
       </hgroup>
       <SiteTools/>
     </header>
-    if store.is_unreadable {
-      <p class="alert warning">
-        "The site that was saved in this browser couldn’t be read, so this is the sample."
-      </p>
-    }
     if store.site.pages.is_empty() { <p class="empty">"There are no pages yet."</p> }
     <ul class="gallery">
       for page in store.site.pages { <PageTile page={page}/> }

@@ -15,5 +15,10 @@ pub view StorageWarning() {
       "Your changes couldn’t be saved in this browser, and will be lost when this tab is closed."
       <button class="small" on.click={whole_site.download_backup()}>"Save a backup now"</button>
     </p>
+  } else if store.is_unreadable {
+    <p class="alert warning storage-warning" role="alert">
+      "The site that was saved in this browser couldn’t be read, so this is the sample. "
+      "If you change it, it takes that site’s place."
+    </p>
   }
 }
