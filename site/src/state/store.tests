@@ -1,7 +1,7 @@
 import test_tabs { BrowserTab, css, open_tab }
 import ../backups
 import ../helpers { small_site }
-import ../views/steps { choose, go_to, open_page, pick }
+import ../views/steps { choose, go_to, open_page, pick, shown }
 
 with test_tabs
 
@@ -151,4 +151,17 @@ test "every screen warns of a saved site that can't be read, and an edit sets it
 
   tab.click("Adopt all 5")
   expect tab.stored(:local, "site.unread") == damaged
+}
+
+test "Undo on one page doesn't take back what was typed on its duplicate" {
+  tab = open_page("Jobs")
+  choose(tab, "More", "Duplicate page")
+  pick(tab, "title", "Jobs")
+  tab.type("Words", "Volunteers")
+  tab.back()
+  pick(tab, "title", "Jobs")
+  tab.type("Words", "Work")
+  tab.click("Undo")
+  go_to(tab, "Pages", "Jobs copy")
+  expect shown(tab, "title") == ["Volunteers"]
 }
