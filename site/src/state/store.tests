@@ -165,3 +165,39 @@ test "Undo on one page doesn't take back what was typed on its duplicate" {
   go_to(tab, "Pages", "Jobs copy")
   expect shown(tab, "title") == ["Volunteers"]
 }
+
+type WayOut = back | link | palette
+
+test "typing in two places is two steps for Undo, however the first was left" {
+  set_time_limit(120s)
+  tab = open_page("Jobs")
+  pick(tab, "title", "Jobs")
+
+  // Both a duplicate and a new master have blocks with the same ids as the page's.
+  if each(true, false) {
+    choose(tab, "More", "Duplicate page")
+  } else {
+    tab.click("Make master")
+    tab.type("Name", "Headline")
+    tab.press("enter")
+    tab.click("Edit Headline")
+  }
+
+  pick(tab, "title", "Jobs")
+  tab.type("Words", "One")
+  after_first = stored_site(tab)
+  match WayOut.all[each(0..WayOut.all.size)] {
+    :back => tab.back()
+    :link => go_to(tab, "Pages", "Jobs")
+    :palette => {
+      tab.press("control+k")
+      tab.type(css("dialog input"), "page: jobs")
+      tab.press("enter")
+    }
+  }
+
+  pick(tab, "title", "Jobs")
+  tab.type("Words", "Two")
+  tab.click("Undo")
+  expect stored_site(tab) == after_first
+}
