@@ -29,12 +29,12 @@ pub live shelf = @masters.shelf()
 pub live can_undo = @history.can_undo()
 pub live can_redo = @history.can_redo()
 
-// Changes in a row that name the same `field` are one step for Undo. It returns false, and tells
-// the person, if `next` was made from a site that another tab has since changed.
+// Changes in a row to the same `field` of one screen are one step for Undo. It returns false, and
+// tells the person, if `next` was made from a site that another tab has since changed.
 pub fn save(next: Site, field: Text? = none) -> ignorable Bool {
   if next == @site { return true }
   if catch_up() { return false }
-  if field is none or field != @burst {
+  if field is none or field != @burst or screens.current != @made_on {
     @history.record(Version { site: @site, made_on: @made_on })
   }
 
