@@ -1,4 +1,5 @@
-import test_tabs { BrowserTab, css, wait }
+import test_tabs { BrowserTab, css, open_tab, wait }
+import ../backups
 import ./steps { choose, go_to, open_master, open_page, pick, shown }
 
 with test_tabs
@@ -73,6 +74,20 @@ test "an orphan that another tab adds has to be accepted too" {
   other.type("Words", "Sold out")
   expect column(tab, 5)[0] == "“Sold out”"
   expect not tab.is_checked("Discard 6 orphaned overrides") and tab.is_disabled("Publish")
+}
+
+test "a review can't publish a master that another tab has removed" {
+  tab = remove_the_price()
+  tab.click("Review and publish")
+  other = open_tab("/")
+  choose(other, "More", "Start a blank site")
+  other.click("Replace")
+
+  was_open = tab.count(css("dialog")) > 0
+  if was_open { tab.click("Publish") }
+  other.click("Save backup")
+  expect backups.read(other.downloads()[0].text())?.library.masters is some([])
+  expect not was_open
 }
 
 test "orphans can be moved to the block that replaces theirs" {
