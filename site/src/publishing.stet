@@ -55,6 +55,11 @@ pub fn publish(site: Site, id: MasterId, listed: [Orphan]) -> Site {
   // The site's own name and its count of ids are kept too.
   claim if succeeds { result.name == site.name and result.last_id == site.last_id }
 
+  // No master comes or goes.
+  claim if succeeds {
+    every other: MasterId { result.has(:master(other)) == site.has(:master(other)) }
+  }
+
   // Unless there would be a loop, it goes through just when the list is complete.
   claim if preview(site, id) is some(next) and next.library.shelf() returns shelf {
     succeeds == every orphan: Orphan { listed.has(orphan) or not is_orphan(orphan, next, shelf) }
