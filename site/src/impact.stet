@@ -20,7 +20,7 @@ pub data PageImpact {
 // `pages` has all that show the master, even those whose overrides hide the change.
 pub data Impact { pages: List<PageImpact>, masters: List<Text>, orphaned: List<Orphan> }
 
-// It's none if the draft can't be published, because the master would contain itself.
+// It's none if the draft can't be published, because the master has gone or would contain itself.
 pub fn of_draft(site: Site, id: MasterId) -> Impact? {
   claim (result is none) == (publishing.preview(site, id) is none)
   claim if result is some(found) {

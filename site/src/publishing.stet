@@ -4,10 +4,11 @@ import ./library { Library, Master, is_current, is_shelf_of }
 import ./orphans { Orphan, is_orphan, lists_all, loses_only_listed }
 import ./website { Draft, Site, WebPage }
 
+pub data NoSuchMaster {}
 pub data WouldContainItself {}
 
 // The site as it would be with a master's draft published, but with no orphan discarded yet. It's
-// none if the master would then contain itself.
+// none if the master has gone, or would then contain itself.
 pub fn preview(site: Site, id: MasterId) -> Site? {
   claim if result is some(next) {
     any now in next.library.masters { now.id == id and now.blocks == site.blocks_at(:master(id)) }
@@ -23,12 +24,14 @@ pub fn preview(site: Site, id: MasterId) -> Site? {
   }
 
   // Nothing else is added, dropped or renamed.
+  claim result is none or site.has(:master(id))
   claim if result is some(next) {
     library.is_with(site.library, drafted_master(site, id), next.library)
       and identical(next.drafts, site.drafts.filter(draft => draft.master != id))
       and identical(next, Site { ..site, library: next.library, drafts: next.drafts })
   }
 
+  if site.library.find(id) is none { return none }
   var next = Site { ..site, library: try site.library.including(drafted_master(site, id)) }
   next.discard_draft(id)
   next
@@ -60,11 +63,12 @@ pub fn publish(site: Site, id: MasterId, listed: [Orphan]) -> Site {
     every other: MasterId { result.has(:master(other)) == site.has(:master(other)) }
   }
 
-  // Unless there would be a loop, it goes through just when the list is complete.
+  // If it can be previewed, it goes through just when the list is complete.
   claim if preview(site, id) is some(next) and next.library.shelf() returns shelf {
     succeeds == every orphan: Orphan { listed.has(orphan) or not is_orphan(orphan, next, shelf) }
   }
 
+  if site.library.find(id) is none { fail NoSuchMaster {} }
   next = preview(site, id) else fail WouldContainItself {}
   shelf = next.library.shelf()
   Site {

@@ -125,3 +125,7 @@ test "two drafts that are each fine can't be published into a loop" {
   _ = site.make_master(:master(button_id), Span { start: 1, end: 2 }, "Wrapper")
   expect publish(site, button_id, []) fails WouldContainItself {}
 }
+
+test "a master that has gone can't be published" {
+  expect publish(small_site(), 99, []) fails NoSuchMaster {}
+}

@@ -2,6 +2,7 @@
 import ../blocks { MasterId }
 import ../website { Place }
 import ./screens
+import ./store
 
 pub type Dialog =
   | make_master
@@ -17,8 +18,10 @@ pub var current: Dialog? = none
 pub fn open(dialog: Dialog) { @current = dialog }
 pub fn close() { @current = none }
 
-// A dialog is about the screen behind it, which the browser's Back button can still change.
+live is_place_gone = screens.current is :editor(place) and store.site.name_of(place) is none
+
+// A dialog is about the screen behind it, which the Back button or another tab can still change.
 task close_on_leaving {
-  restart on screens.current
+  restart on screens.current, @is_place_gone
   close()
 }

@@ -79,15 +79,14 @@ test "an orphan that another tab adds has to be accepted too" {
 test "a review can't publish a master that another tab has removed" {
   tab = remove_the_price()
   tab.click("Review and publish")
+  expect tab.is_visible("Publish")
   other = open_tab("/")
   choose(other, "More", "Start a blank site")
   other.click("Replace")
+  expect not tab.is_visible("Publish") and tab.is_visible("See all pages")
 
-  was_open = tab.count(css("dialog")) > 0
-  if was_open { tab.click("Publish") }
   other.click("Save backup")
   expect backups.read(other.downloads()[0].text())?.library.masters is some([])
-  expect not was_open
 }
 
 test "orphans can be moved to the block that replaces theirs" {
