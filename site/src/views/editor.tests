@@ -32,3 +32,14 @@ test "the editor fits a phone, and keeps its selection when the window changes" 
   expect tab.texts(css(".picked")) == ["Work"] and tab.count(css(".drawer")) == 1
   expect not tab.overflows_horizontally(css("html"))
 }
+
+test "a selection that's stretched over its parent is that parent" {
+  tab = open_page("Jobs")
+  pick(tab, "title", "Jobs")
+  tab.key_down("shift")
+  tab.click(css(".layer", text: "Section"))
+  tab.key_up("shift")
+  tab.click("Background: Navy")
+  expect tab.attribute(css(".canvas .s-title"), "style") is none
+  expect tab.attribute(css(".picked.s-band"), "style") is not none
+}
