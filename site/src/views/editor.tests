@@ -43,3 +43,35 @@ test "a selection that's stretched over its parent is that parent" {
   expect tab.attribute(css(".canvas .s-title"), "style") is none
   expect tab.attribute(css(".picked.s-band"), "style") is not none
 }
+
+// Each kind's place among the others, as a path from the section down, and what to click for it.
+const family = [
+  ("band", "1", ".layer", "Section"),
+  ("stack", "1.1", ".layer", "Stack"),
+  ("title", "1.1.1", ".canvas .s-title", "Jobs"),
+  ("button", "1.1.2", ".canvas .s-button", "Write to us"),
+]
+
+test "whichever two blocks are clicked, the frame covers both, and only it is restyled" {
+  set_time_limit(120s)
+  tab = open_page("Jobs")
+  (first_kind, first_path, first_selector, first_text) = family[each(0..family.size)]
+  for (kind, path, selector, text) in family {
+    tab.click(css(first_selector, text: first_text))
+    tab.key_down("shift")
+    tab.click(css(selector, text: text))
+    tab.key_up("shift")
+
+    if not path.starts_with(first_path) and not first_path.starts_with(path) {
+      expect tab.count(css(".picked")) == 3 and not tab.is_visible("Background: Navy")
+      continue
+    }
+
+    outer = if path.size < first_path.size { kind } else { first_kind }
+    tab.click("Background: Navy")
+    navy = "[style*='background-color: rgb(36, 64, 122)']"
+    expect tab.count(css(".picked")) == 1 and tab.count(css(".canvas {navy}")) == 1
+    expect tab.count(css(".picked.s-{outer}{navy}")) == 1
+    tab.click("Undo")
+  }
+}
