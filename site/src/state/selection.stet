@@ -6,8 +6,8 @@ import ../website { Place }
 import ./screens
 import ./store
 
-// `anchor` is what was picked first, and `reach` is where the selection was stretched to.
-data Picked { place: Place, anchor: Id, reach: Id }
+// `reach` is where the selection was stretched to.
+data Picked { place: Place, first: Id, reach: Id }
 
 var picked: Picked? = none
 
@@ -21,10 +21,9 @@ pub live open_blocks: List<Block> = if @place is some(place) {
 
 // What was picked may since have been deleted, or be on another screen.
 live here: Picked? = if @picked?.place == @place { @picked } else { none }
-pub live anchor: Id? = @here?.anchor
-pub live spot: Spot? = locate(@anchor)
+live first_spot: Spot? = locate(@here?.first)
 
-pub live span: Span? = @spot.map(
+pub live span: Span? = @first_spot.map(
   first => outline.span_between(@open_blocks, first.at, locate(@here?.reach)?.at else first.at)
 )
 
@@ -36,6 +35,15 @@ pub live chosen: List<Block> = if @span is some(span) {
 
 // How many blocks are selected, not counting those that they hold.
 pub live count = @chosen.count(block => block.depth == @chosen[0].depth)
+
+// What the inspector changes. That's what was picked first, unless a block around it now is.
+pub live anchor: Id? = if @count == 1 and @first_spot?.at != @span?.start {
+  @chosen[0].id
+} else {
+  @here?.first
+}
+
+pub live spot: Spot? = locate(@anchor)
 
 pub live is_one_copy = @chosen is [only] and only.master() is not none
 
@@ -60,8 +68,8 @@ fn locate(id: Id?) -> Spot? { spots.locate(@open_blocks, try id, store.shelf) }
 
 pub fn pick(id: Id, extends: Bool = false) {
   open = @place else return
-  first = if extends and @spot is not none { @anchor else id } else { id }
-  @picked = Picked { place: open, anchor: first, reach: id }
+  first = if extends and @spot is not none { @here?.first else id } else { id }
+  @picked = Picked { place: open, first, reach: id }
 }
 
 // Stretches the selection over the block that comes after it.
