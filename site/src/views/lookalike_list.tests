@@ -37,3 +37,15 @@ test "adopting leaves a page reading as it did" {
   expect copies(tab) == ["Header", "Offer banner", "Plant card", "Plant card", "Footer"]
   expect shown(tab, "page") == before
 }
+
+test "the inspector spots a lookalike in a master that hasn't been edited" {
+  tab = open_page("Spring sale")
+  tab.click(css(".layer", text: "Columns"))
+  tab.click("Make master")
+  tab.type("Name", "Bargains")
+  tab.press("enter")
+  go_to(tab, "Masters", "Bargains")
+  pick(tab, "subheading", "Tulip bulbs")
+  tab.press_in("Adopt as a copy", "enter")
+  expect copies(tab) == ["Plant card"]
+}
