@@ -47,6 +47,12 @@ spec fn is_chosen(chosen: [Lookalike], place: Place) -> Bool {
   any lookalike in chosen { place == :page(lookalike.page) }
 }
 
+// The matches that could be adopted in a page or in a master's draft.
+pub fn matches_at(site: Site, place: Place, shelf: Shelf) -> List<Match> {
+  matches_in(site.blocks_at(place), site.library, shelf)
+    .filter(it => site.can_hold(place, it.master))
+}
+
 // The matches in reading order. Where two overlap, the larger wins, and then the closer.
 pub fn matches_in(built: [Block], masters: Library, shelf: Shelf) -> List<Match> {
   candidates = masters.masters.flat_map(master => matches_of(master, built, shelf))

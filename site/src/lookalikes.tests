@@ -1,4 +1,6 @@
 import ./helpers { button_id, card_id, copy_of, home, own, small_site, words_at }
+import ./sample/nursery
+import ./sessions/edits { places }
 
 fn card(id: Str, name: Str, label: Str) -> List<Block> {
   [own(id, 0, :card), own("{id} name", 1, :heading, name), own("{id} buy", 1, :button, label)]
@@ -45,4 +47,20 @@ test "adopting several on one page keeps its words" {
   adopt(edit site, find(site))
   expect site.blocks_at(home).map(block => block.master()) == [some(card_id), some(card_id)]
   expect words_at(site, home) == ["Ivy", "Order", "Fern", "Gone"]
+}
+
+test "whatever is detached, in any page or master, can be adopted again" {
+  sample = nursery.site()
+  place = places(sample)[each(0..places(sample).size)]
+  for at, block in sample.blocks_at(place) {
+    master = block.master() else continue
+    var site = copy sample
+    site.detach(place, at)
+    offered = matches_at(site, place, site.library.shelf())
+    expect offered.any(it => it.span.start == at and it.master == master)
+    for found in offered {
+      var next = copy site
+      expect next.adopt(place, found.span, found.master) is not none
+    }
+  }
 }

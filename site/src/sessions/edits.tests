@@ -250,8 +250,7 @@ fn regroup(edit site: Site, place: Place, step: Step) {
 }
 
 fn adoptable(site: Site, place: Place) -> List<lookalikes.Match> {
-  lookalikes.matches_in(site.blocks_at(place), site.library, site.library.shelf())
-    .filter(it => site.can_hold(place, it.master))
+  lookalikes.matches_at(site, place, site.library.shelf())
 }
 
 fn masters_of(built: [Block]) -> List<MasterId?> { built.map(block => block.master()) }

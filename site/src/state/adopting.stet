@@ -13,8 +13,7 @@ pub live selected: Match? = match_at_selection()
 
 fn match_at_selection() -> Match? {
   (place, span) = (try selection.place, try selection.span)
-  matches = lookalikes.matches_in(selection.open_blocks, store.masters, store.shelf)
-  matches.first_where(it => it.span.has(span.start) and store.site.can_hold(place, it.master))
+  lookalikes.matches_at(store.site, place, store.shelf).first_where(it => it.span.has(span.start))
 }
 
 pub fn adopt(chosen: [Lookalike]) {
