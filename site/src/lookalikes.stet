@@ -2,7 +2,7 @@
 import ./blocks { Block, Id, MasterId, Piece, Shelf, pieces_of, render }
 import ./content { Content, Field, Patch }
 import ./copies
-import ./library { Library, Master }
+import ./library { Master }
 import ./links
 import ./outline { Span }
 import ./website { PageId, Place, Site, differs_only_in_blocks, shows_the_same }
@@ -20,7 +20,7 @@ pub fn find(site: Site) -> List<Lookalike> {
   shelf = site.library.shelf()
   var all = List<Lookalike>()
   for page in site.pages {
-    for found in matches_in(page.blocks, site.library, shelf) {
+    for found in matches_in(page.blocks, site.library.masters, shelf) {
       first = page.blocks[found.span.start].id
       if not page.left_alone.has(first) { all.push(Lookalike { page: page.id, first, found }) }
     }
@@ -49,13 +49,14 @@ spec fn is_chosen(chosen: [Lookalike], place: Place) -> Bool {
 
 // The matches that could be adopted in a page or in a master's draft.
 pub fn matches_at(site: Site, place: Place, shelf: Shelf) -> List<Match> {
-  matches_in(site.blocks_at(place), site.library, shelf)
-    .filter(it => site.can_hold(place, it.master))
+  // A master's match with itself would win over all the others, so it's left out first.
+  allowed = site.library.masters.filter(master => site.can_hold(place, master.id))
+  matches_in(site.blocks_at(place), allowed, shelf)
 }
 
 // The matches in reading order. Where two overlap, the larger wins, and then the closer.
-pub fn matches_in(built: [Block], masters: Library, shelf: Shelf) -> List<Match> {
-  candidates = masters.masters.flat_map(master => matches_of(master, built, shelf))
+pub fn matches_in(built: [Block], masters: [Master], shelf: Shelf) -> List<Match> {
+  candidates = masters.flat_map(master => matches_of(master, built, shelf))
   var chosen = List<Match>()
   for candidate in candidates.sorted_by(it => (-it.pieces.size, it.differences, it.master)) {
     if not chosen.any(other => other.span.overlaps(candidate.span)) { chosen.push(candidate) }

@@ -214,7 +214,7 @@ fn add_as_built(edit made: Site, title: Str, built: Part) {
 // Makes a copy of whatever looks like one of the masters so far.
 fn linked(edit made: Site, take built: Part) -> Part {
   shelf = made.library.shelf()
-  for found in reverse lookalikes.matches_in(built, made.library, shelf) {
+  for found in reverse lookalikes.matches_in(built, made.library.masters, shelf) {
     master = made.library.find(found.master) else panic("a match has a master")
     built = copies.adopt(built, found.span, master, "", shelf) else panic("a match fits")
   }
