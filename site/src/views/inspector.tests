@@ -83,3 +83,11 @@ test "work goes on when the browser's storage is full, and can be backed up" {
   tab.click("Save backup")
   expect tab.downloads()[0].body.contains("Openings")
 }
+
+test "the inspector says when a link won't be exported" {
+  tab = open_page("Jobs")
+  pick(tab, "title", "Jobs")
+  tab.type("Link", "ftp://example.com/prices.pdf")
+  expect not tab.screen().contains("used as typed")
+  expect tab.has_text(css(".fields"), "will lead nowhere")
+}
