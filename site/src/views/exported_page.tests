@@ -10,6 +10,7 @@ import ../helpers { restyle }
 import ../outline { Span }
 import ../starters { Part, lone }
 import ../website { Place, Site }
+import ./steps { open_page, pick }
 
 // Neither color, each alone, and both. A background alone gets light or dark text to suit it.
 const inks_and_fills: List<(Paint, Paint)> = [
@@ -150,6 +151,24 @@ test "an exported page has the canvas's blocks, nesting, words, colors and links
     if block.words != "" { tab.click(drawn) }
     has_link = block.words != "" and tab.count(css("input[aria-label=Link]")) == 1
     expect block.link == if has_link { tab.value("Link").trim() } else { "" }
+  }
+}
+
+test "a link is exported as it was typed, or else the inspector says that it won't be"
+    with test_tabs {
+  set_time_limit(120s)
+  tab = open_page("Jobs")
+  pick(tab, "title", "Jobs")
+  start = each("", "/", "//", "https://", "mailto:", "tel:", "ftp://", "javascript:")
+  for at, rest in ["a.test", "me@a.test", "a.test:80", "a\\b"] {
+    link = "{start}{rest}"
+    tab.type("Link", link)
+    tab.press("tab")
+    is_warned = tab.has_text(css(".fields"), "will lead nowhere")
+
+    for button in ["Export", "Jobs jobs.html", "Download this page", "Close"] { tab.click(button) }
+    title = read_blocks(tab.downloads()[at].text()).first_where(block => block.class == "s-title")
+    expect (title?.link == link) != is_warned
   }
 }
 
