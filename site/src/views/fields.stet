@@ -3,6 +3,7 @@ import icons { Icon }
 import text_search
 import widgets/combobox
 import ../content { Content, Field, Kind, Paint, Patch }
+import ../exporting
 import ../state/store
 import ../state/styling
 
@@ -123,16 +124,22 @@ fn painting(field: Field, paint: Paint) -> Patch {
 view LinkField(link: Text) {
   live suggested =
     store.site.pages.filter(page => text_search.contains("{page.title} {page.file}", link))
+  live is_kept = exporting.keeps_link(link)
 
   <combobox.Combobox
     aria-label="Link"
     placeholder="A page, or https://…"
     text={link}
     options={@suggested.map(page => (page.title, page.file))}
-    no_options="No page matches, so it’s used as typed."
+    no_options={if @is_kept { "No page matches, so it’s used as typed." } else { "" }}
     on.input={styling.adjust(Patch { link: value })}
     on.pick={styling.adjust(Patch { link: value.1 })}
   >
     view row(page) { {page.0} }
   </combobox.Combobox>
+  if not @is_kept {
+    <small class="danger" role="status">
+      "This link will lead nowhere. Use a page, or a whole https://, mailto: or tel: address."
+    </small>
+  }
 }
