@@ -177,3 +177,12 @@ test "none of the editor's ways to rearrange a block costs it an override" {
   expect tab.texts(css(".canvas .s-card > .s-row > .s-quote"))
     == ["From $18", "From $12", "From $26", "From $32", "From $18", "From $45"]
 }
+
+test "the review shows where a changed link will lead" {
+  tab = open_master("Logo")
+  pick(tab, "subheading", "🌿 Fern & Field")
+  tab.type("Link", "https://example.com/typo")
+  tab.click("Review and publish")
+  [now, after] = tab.texts(css(".pair figure")) else panic("a page has two versions")
+  expect now.contains("index.html") and after.contains("https://example.com/typo")
+}
