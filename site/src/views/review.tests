@@ -1,5 +1,6 @@
 import test_tabs { BrowserTab, css, open_tab, wait }
 import ../backups
+import ../content { Field }
 import ./steps { choose, go_to, open_master, open_page, pick, shown }
 
 with test_tabs
@@ -185,4 +186,26 @@ test "the review shows where a changed link will lead" {
   tab.click("Review and publish")
   [now, after] = tab.texts(css(".pair figure")) else panic("a page has two versions")
   expect now.contains("index.html") and after.contains("https://example.com/typo")
+}
+
+// What someone can read on one side of the review, and the colors of the block that's marked.
+fn side(tab: BrowserTab, number: Int) -> (List<Text>, Text?) {
+  figure = ".pair figure:nth-child({number})"
+  words = tab.texts(css("{figure} > :not(figcaption)"))
+  (words, tab.attribute(css("{figure} [data-change]"), "style"))
+}
+
+test "a change to any field can be seen in the review, whether it had a value or not" {
+  set_time_limit(120s)
+  tab = open_master("Offer banner")
+  (kind, words) = each(("caption", "This month"), ("button", "See the details"))
+  pick(tab, kind, words)
+  field = Field.all[each(0..Field.all.size)]
+  match field {
+    :words | :link => tab.type(field.label, if kind == "button" { "" } else { "other" })
+    :ink | :fill => tab.click("{field.label}: Navy")
+  }
+
+  tab.click("Review and publish")
+  expect side(tab, 1) != side(tab, 2)
 }
