@@ -52,6 +52,12 @@ pub fn describe(found: Map<Id, Change>) -> Text {
   counted.join(", ")
 }
 
+// The pieces that have a link on this side, and don't have that link on the `other`.
+pub fn unshared_links(pieces: [Piece], other: [Piece]) -> List<Piece> {
+  links = Map.of(other, piece => (piece.id, piece.content.link))
+  pieces.filter(piece => piece.content.link != "" and links.get(piece.id) != piece.content.link)
+}
+
 // Only the top-level sections in which something has happened, on this side or the `other`.
 pub fn excerpt(pieces: [Piece], other: [Piece], found: Map<Id, Change>) -> List<Piece> {
   touched = (sections(pieces) + sections(other)).filter(

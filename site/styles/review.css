@@ -66,6 +66,7 @@ dialog.workbench:has(.chooser) { height: 900px; }
 .pair { display: grid; grid-template-columns: repeat(auto-fit, minmax(min(100%, 240px), 1fr)); gap: 16px; }
 .pair figure { min-width: 0; margin: 0; }
 .pair figcaption { margin: 0 0 6px; color: var(--muted-foreground); font-weight: 600; }
+.pair .link-note { margin: 8px 0 0; overflow-wrap: anywhere; }
 .pair .s-page { zoom: 0.6; overflow: hidden; border-radius: 12px; box-shadow: var(--paper-shadow); }
 
 [data-change="added"] { --mark: #14a35a; }

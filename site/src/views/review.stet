@@ -103,6 +103,10 @@ view BeforeAndAfter(page: PageImpact) {
           pieces={if @is_whole { pieces } else { changes.excerpt(pieces, other, page.differences) }}
           marks={page.differences}
         />
+        // A drawing doesn't show where its links lead.
+        for piece in changes.unshared_links(pieces, other) {
+          <p class="link-note">"“{piece.content.summary()}” links to {piece.content.link}"</p>
+        }
       </figure>
     }
   </div>

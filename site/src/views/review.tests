@@ -186,6 +186,9 @@ test "the review shows where a changed link will lead" {
   tab.click("Review and publish")
   [now, after] = tab.texts(css(".pair figure")) else panic("a page has two versions")
   expect now.contains("index.html") and after.contains("https://example.com/typo")
+
+  // The logo is in the header and the footer, whose other links stay as they are.
+  expect tab.count(css(".link-note")) == 4
 }
 
 // What someone can read on one side of the review, and the colors of the block that's marked.
