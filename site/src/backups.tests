@@ -5,6 +5,13 @@ test "the sample reads back as it was written" {
   expect read(write(nursery.site())) == nursery.site()
 }
 
+test "a blank site whose page was deleted reads back" {
+  var site = Site { name: "Moss Co" }
+  _ = site.add_page("Home")
+  site.pages.clear()
+  expect read(write(site)) == site
+}
+
 test "other files are refused" {
   expect read(each("", "hello", "[]", `{}`, `{"name":"left-pad","version":"1.0.0"}`)) is none
 }
