@@ -1,4 +1,4 @@
-import ./helpers { small_site }
+import ./helpers { button_id, card_id, small_site }
 import ./sample/nursery
 
 test "the sample reads back as it was written" {
@@ -10,6 +10,18 @@ test "a blank site whose page was deleted reads back" {
   _ = site.add_page("Home")
   site.pages.clear()
   expect read(write(site)) == site
+}
+
+test "a site reads back whichever pages and masters come and go" (titles: List<Text>) {
+  var site = small_site()
+  for title in titles { _ = site.add_page(title) }
+  expect read(write(site)) == site
+
+  while site.pages.pop() is not none { expect read(write(site)) == site }
+  for master in [card_id, button_id] {
+    site.delete_master(master)
+    expect read(write(site)) == site
+  }
 }
 
 test "other files are refused" {
