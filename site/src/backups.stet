@@ -11,9 +11,8 @@ pub fn write(site: Site) -> Text { json.encode(site) }
 pub fn read(text: Str) -> Site? {
   site = try json.try_decode<Site>(text)
 
-  // Every field has a default, so most JSON objects read as a site with nothing in it.
-  is_empty = site.pages.is_empty() and site.library.masters.is_empty()
-  if is_empty or not is_sound(site) { return none }
+  // Every field has a default, so most JSON objects read as a site that has never had a page.
+  if site.last_id <= 0 or not is_sound(site) { return none }
   site
 }
 
