@@ -1,4 +1,4 @@
-import test_tabs { BrowserTab, css, open_tab, wait }
+import test_tabs { BrowserTab, css, open_tab }
 import ../backups
 import ../content { Field }
 import ./steps { choose, go_to, open_master, open_page, pick, shown }
@@ -166,9 +166,6 @@ test "none of the editor's ways to rearrange a block costs it an override" {
   tab.type("Name", "Price")
   tab.press("enter")
   tab.click("Detach")
-
-  // The toasts cover the foot of the inspector until they fade.
-  wait(30s)
   tab.click("Adopt as a copy")
 
   tab.click("Review and publish")
