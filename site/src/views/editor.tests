@@ -1,5 +1,5 @@
 import test_tabs { css, open_tab }
-import ./steps { open_page, pick, shift_pick }
+import ./steps { open_master, open_page, pick, shift_pick }
 
 with test_tabs
 
@@ -73,5 +73,25 @@ test "whichever two blocks are clicked, the frame covers both, and only it is re
     expect tab.count(css(".picked")) == 1 and tab.count(css(".canvas {navy}")) == 1
     expect tab.count(css(".picked.s-{outer}{navy}")) == 1
     tab.click("Undo")
+  }
+}
+
+test "toasts keep clear of the inspector and the toolbars, on any screen" {
+  set_time_limit(120s)
+  tab = open_master("Plant card")
+  pick(tab, "caption", "From $18")
+  tab.type("Words", "From $20")
+  tab.click("Make master")
+  tab.type("Name", "Price")
+  tab.press("enter")
+  tab.click("Detach")
+
+  for (width, height) in [(1920, 1080), (1280, 800), (900, 600), (768, 1024), (390, 800)] {
+    tab.resize(width, height)
+    toasts = tab.bounding_boxes(css(".toast"))
+    expect toasts.size == 2
+    for controls in tab.bounding_boxes(css(".inspector, .top-bar, .stage .tools")) {
+      expect not toasts.any(toast => toast.overlaps(controls))
+    }
   }
 }
