@@ -76,5 +76,5 @@
 .of-masters .thumbnail > .compact { --scale: 0.62; width: 340px; }
 .of-masters .compact > :only-child:not(:has(*)) { align-self: center; scale: 2; }
 
-/* Toasts keep clear of the buttons at the foot of a dialog. */
-.toasts { --toasts-inset: auto 1rem 6rem auto; max-width: 17.5rem; }
+/* Toasts keep clear of the inspector, and of the buttons at the foot of a dialog. */
+.toasts { --toasts-inset: auto auto 6rem 1rem; max-width: 17.5rem; }

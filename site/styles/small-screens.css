@@ -20,6 +20,7 @@
   .stage > header { padding: 4px 10px; }
   .canvas { padding: 20px 10px; }
   .strip { display: none; }
+  .app:has(.drawer) .toasts { --toasts-inset: 10rem auto auto 1rem; }
 
   .workbench > :is(header, footer, .workbench-body) { padding: 12px; }
   .chooser { grid-template-columns: minmax(0, 1fr); }
