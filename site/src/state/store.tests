@@ -132,6 +132,21 @@ test "every screen warns, and leaving asks, for just as long as there's unsaved 
   expect tab.browser_messages().has("Leave site?") == fullness[1]
 }
 
+test "reading the saved site again doesn't cost the work that couldn't be saved" {
+  tab = open_page("Jobs")
+  pick(tab, "title", "Jobs")
+  tab.type("Words", "Work")
+  tab.set_storage_full(true)
+  tab.type("Words", "Openings")
+  tab.click("Save a backup now")
+  expect tab.downloads()[0].text().contains("Openings")
+
+  tab.set_storage_full(false)
+  tab.click("Duplicate")
+  tab.reload()
+  expect shown(tab, "title") == ["Openings", "Openings"]
+}
+
 test "the editor doesn't pass the sample off as a saved site that can't be read" {
   tab = open_page("Jobs")
   tab.store(:local, "site", "nonsense")
