@@ -9,12 +9,24 @@ It's written in Stet, whose pages are experimental, and it has only been tried i
     stet prove
     stet release        # writes the page to site/dist
 
+## Questions for the owner
+
+The brief doesn't settle these, and the proofs allow either answer.
+
+1. **Should adopting keep an override that matches the new master?** Say a hand-built card holds a Button with the local words "Order", and Card says "Order" too. Adopting drops the override, so the page follows Card from then on. Keeping it would pin more of each adopted copy.
+2. **Should a draft with a detached copy get the blocks that its master gains later?** It doesn't, so publishing the draft removes them, and their overrides are listed as orphans. The alternative is to stay linked until it's published.
+3. **Should links to a deleted page be flagged?** They're exported as they are, with no warning. If the home page is deleted, the next new or duplicated page becomes index.html. A link such as `www.example.com` is also taken as a file of the site. The export could list them all.
+4. **Should orphans be able to move into a copy?** If a block is replaced by a newly placed copy, its overrides can only be discarded. Adopting the block keeps them.
+5. **Should a lookalike that's left alone still hide the smaller ones inside it?** It does, so the logo in a hand-built footer isn't offered.
+6. **Should the site outlast a crash of the browser?** One that's killed can lose the last minute of work. Stet's `:unsent` storage would prevent that, but saved sites would have to move there, where an older version wouldn't look.
+7. **Whose work wins after storage has been full?** A tab with unsaved changes keeps its own site, and its next change replaces whatever another tab saved meanwhile. It could ask which to keep.
+
 ## Using it
 
 - **Edit a page.** Click a block to change its words, colors or link. Add blocks and place copies from above the canvas, and drag them around in the layers.
 - **Make a master** of any selection. Shift-click to select more. Try one of the cards on *Plant care*.
 - **Override** anything in a copy by changing it. The inspector lists a copy's overrides, resets them, and detaches the copy.
-- **Edit a master.** Changes go to a draft, and the pages below the canvas show it as you type. *Review and publish* sets each affected page beside its new version, and lists the overrides that would lose their block. If you've replaced that block, you can move them to the new one. Try deleting the price from *Plant card*.
+- **Edit a master.** Changes go to a draft, and the pages below the canvas show it as you type. *Review and publish* sets each affected page beside its new version, with any links that differ, and lists the overrides that would lose their block. If you've rebuilt that block by hand, you can move them to the new one. Try deleting the price from *Plant card*.
 - **Adopt lookalikes,** which are hand-built blocks that could be copies. Their differences become overrides.
 - **Export** the pages as plain HTML files, singly or in a ZIP.
 
@@ -28,8 +40,8 @@ The proofs are about the functions in the rules' files, and cover calls that ret
 - Proved:
   - Adding, moving, wrapping and restyling keep every block and its id. Deleting and unwrapping keep all the others. Detaching, adopting and making a master keep the id of all that's shown.
   - A published master has every block that its draft had, under the same id. A master around it, at any depth, loses only what the draft lacks.
-  - Publishing leaves each override just as it was if the master still has its block, on pages, in other masters and in drafts. It discards all the others, and adds none. It changes no other block, title, file name or master's name.
-  - The review's list of orphans has each override that would be discarded, once, and no others. Unless there would be a loop, publishing goes through just when the list that it's given has them all.
+  - Publishing leaves each override just as it was if the master still has its block, on pages, in other masters and in drafts. It discards all the others, and adds none. It changes no other block, title, file name or master's name, and no master comes or goes.
+  - The review's list of orphans has each override that would be discarded, once, and no others. If a draft can be previewed, publishing goes through just when the list that it's given has them all.
   - A copy shows each override on the block with that id, wherever the block has moved.
   - Setting or resetting an override does so, and leaves the block's other fields, the copy's other overrides and all other blocks as they were.
   - Moving orphans to a replacement gives that block the lost one's id. Each block of the draft keeps its place, content and overrides, and no page, other draft or published master changes.
@@ -37,18 +49,18 @@ The proofs are about the functions in the rules' files, and cover calls that ret
 
 **A change to a master is previewed everywhere before it spreads.**
 - Proved: saving a draft changes no page, other draft or published master. The review's affected pages are just those that publishing changes. Each has what the page shows now, and what it shows once published.
-- Only tested: their order and count, the marks on what changed, the excerpt that's shown first, and the list of masters that change too.
+- Only tested: their order and count, the marks on what changed, the links that are listed, the excerpt that's shown first, and the list of masters that change too.
 
 **No master can contain itself, even indirectly.**
 - Proved: no chain of copies among the published masters leads back to where it began.
 - Checked at run time: the same of a saved site or a backup, each time it's read.
-- Only tested: that a copy or a draft is refused only when it would make a loop.
+- Only tested: that a copy or a draft is refused only when it would make a loop, or its master has gone.
 
 **Detaching a copy or adopting a lookalike leaves the page's content exactly as it was.**
 - Proved: the page or the master's draft shows the same blocks in the same order and nesting, with the same words, colors, links and ids. No other page or draft changes, and no title, file name or published master. That covers *Adopt* and *Adopt all* in the list. Making a master also changes nothing that's shown, provided that its new id wasn't in use.
 - Only tested: that they take effect when they should, that nested copies stay linked, that new ids are unused, and which lookalikes are found.
 
-A backup is also checked as it's opened, for repeated ids, bad nesting, missing masters, orphans and unsafe file names. Everything else is only tested, including Undo, backups and the export.
+A backup is also checked as it's opened, for repeated ids, bad nesting, missing masters, orphans and unsafe file names. Everything else is only tested, including saving, Undo, backups and the export.
 - sessions.tests has 600 runs of random edits, with every edit to blocks and overrides, and with drafts that pile up and are published in any order. It checks each edit and each review against what then shows, and traces each orphan to a block that the draft lacks. Another 200 runs remove no block, and may lose no override.
 - views/exported_page.tests reads a downloaded page back, and compares it with the editor for every kind of block, with and without colors and links. It doesn't compare their layout.
 - The other page tests read back what's shown.
@@ -64,9 +76,12 @@ A backup is also checked as it's opened, for repeated ids, bad nesting, missing 
 - A draft can come to hold a loop, if another master is published meanwhile. It then can't be published, and says why.
 - A master can only be deleted when it has no copies. Exports leave drafts out.
 - A page keeps its file name when it's renamed. Links to a page that's deleted aren't mended.
-- A link that isn't an ordinary address, such as one that begins with `javascript:`, `ftp:` or `//`, is exported as a link to nowhere.
+- A link that isn't an ordinary address, such as one that begins with `javascript:`, `ftp:` or `//`, is exported as a link to nowhere. The inspector warns of that.
 - Pictures are emoji, so that each exported page is a single small file.
 - Undo has 200 steps, and goes to where each change was made. It's cleared by a reload, or by a change in another tab.
+- A tab that has missed another's change takes it in and asks you to try again, in place of saving over it. Two saves within a few milliseconds can still lose one.
+- While changes can't be saved, every screen says so and offers a backup, and the browser asks before the tab closes.
+- If the saved site can't be read, every screen says so and shows the sample. The first change sets the old text aside, under `site.unread` in the browser's storage.
 
 ## The code
 
