@@ -1,4 +1,4 @@
-// Says so, on every screen, while the site that's showing isn't the one that this browser has saved.
+// Warns on every screen while the site that's showing isn't the one that this browser has saved.
 import browser
 import ../state/store
 import ../state/whole_site
