@@ -9,18 +9,6 @@ It's written in Stet, whose pages are experimental, and it has only been tried i
     stet prove
     stet release        # writes the page to site/dist
 
-## Questions for the owner
-
-The brief doesn't settle these, and the proofs allow either answer.
-
-1. **Should adopting keep an override that matches the new master?** Say a hand-built card holds a Button with the local words "Order", and Card says "Order" too. Adopting drops the override, so the page follows Card from then on. Keeping it would pin more of each adopted copy.
-2. **Should a draft with a detached copy get the blocks that its master gains later?** It doesn't, so publishing the draft removes them, and their overrides are listed as orphans. The alternative is to stay linked until it's published.
-3. **Should links to a deleted page be flagged?** They're exported as they are, with no warning. If the home page is deleted, the next new or duplicated page becomes index.html. A link such as `www.example.com` is also taken as a file of the site. The export could list them all.
-4. **Should orphans be able to move into a copy?** If a block is replaced by a newly placed copy, its overrides can only be discarded. Adopting the block keeps them.
-5. **Should a lookalike that's left alone still hide the smaller ones inside it?** It does, so the logo in a hand-built footer isn't offered.
-6. **Should the site outlast a crash of the browser?** One that's killed can lose the last minute of work. Stet's `:unsent` storage would prevent that, but saved sites would have to move there, where an older version wouldn't look.
-7. **Whose work wins after storage has been full?** A tab with unsaved changes keeps its own site, and its next change replaces whatever another tab saved meanwhile. It could ask which to keep.
-
 ## Using it
 
 - **Edit a page.** Click a block to change its words, colors or link. Add blocks and place copies from above the canvas, and drag them around in the layers.
@@ -65,20 +53,27 @@ A backup is also checked as it's opened, for repeated ids, bad nesting, missing 
 - views/exported_page.tests reads a downloaded page back, and compares it with the editor for every kind of block, with and without colors and links. It doesn't compare their layout.
 - The other page tests read back what's shown.
 
-## Where the brief was silent
+## The other rules
 
 - A selection is a run of neighboring blocks. One that crosses parents grows until it covers them whole.
 - A copy can override words, text color, background and link. Its structure is the master's. With nested copies, the outermost override wins. Setting a value back to the master's removes the override.
 - Each overridden field counts as one override. One that a master and its draft both have, on the same copy and with the same value, is listed once.
-- Detaching goes one level deep, so copies that were nested stay copies. A draft in which a copy was detached doesn't get the blocks that its master gains later, so any overrides on those are listed as orphans.
+- Detaching goes one level deep, so copies that were nested stay copies. A copy that's detached in a draft doesn't get the blocks that its master gains later, so any overrides on those are listed as orphans.
 - A block that's deleted and built again is a new block, so its pages count as affected even if they look the same.
+- Orphans can move to any block that the draft adds, also inside a copy at any depth. That copy stays linked to its master, and the moved overrides win over its own. Text replaces text, a layout block a layout block, and a button, picture or divider only its own kind.
+- The review has one row for each lost block that has orphans and a possible replacement. Its choices are those of the same kind and words, then those of the same kind, then the rest, each in reading order, and the first starts out chosen. Blocks that read alike are numbered in reading order. Nothing moves until the row's button is pressed, and a block replaces only one lost block.
 - A lookalike has the same kinds of block as a master, nested in the same way. With fewer than four blocks, it also has to share at least half of its settings. It isn't offered if adopting it would cut a copy inside it off from its master. The list covers pages, and the inspector also spots them in a master.
+- Leaving a lookalike alone covers all that's inside it.
+- Adopting drops an override that equals the new master's value, so that field follows the master from then on.
 - A draft can come to hold a loop, if another master is published meanwhile. It then can't be published, and says why.
 - A master can only be deleted when it has no copies. Exports leave drafts out.
 - A page keeps its file name when it's renamed. Links to a page that's deleted aren't mended.
-- A link that isn't an ordinary address, such as one that begins with `javascript:`, `ftp:` or `//`, is exported as a link to nowhere. The inspector warns of that.
+- A new or duplicated page takes a free index.html only if it's called Home or Index, in any letter case, or is the only page.
+- A link that isn't an ordinary address, such as one that begins with `javascript:`, `ftp:` or `//`, is exported as a link to nowhere, and is dead. One with no scheme is also dead unless it's empty or exactly a page's file name, once any `?…` or `#…` and a leading `./` or `/` are cut.
+- Export lists each dead address once, with the pages that show it. Overrides count, and drafts and unused masters don't. The pages can still be downloaded. The inspector warns of the same links.
 - Pictures are emoji, so that each exported page is a single small file.
 - Undo has 200 steps, and goes to where each change was made. It's cleared by a reload, or by a change in another tab.
+- The site is kept in the browser's local storage, so a browser that's killed can lose its last minute.
 - A tab that has missed another's change takes it in and asks you to try again, in place of saving over it. Two saves within a few milliseconds can still lose one.
 - While changes can't be saved, every screen says so and offers a backup, and the browser asks before the tab closes.
 - If the saved site can't be read, every screen says so and shows the sample. The first change sets the old text aside, under `site.unread` in the browser's storage.
