@@ -147,6 +147,53 @@ test "reading the saved site again doesn't cost the work that couldn't be saved"
   expect shown(tab, "title") == ["Openings", "Openings"]
 }
 
+// Jobs is saved as "Work", and this tab's "Mine" couldn't be saved. There's room again.
+fn with_unsaved_work() -> BrowserTab {
+  tab = open_page("Jobs")
+  pick(tab, "title", "Jobs")
+  tab.type("Words", "Work")
+  tab.set_storage_full(true)
+  tab.type("Words", "Mine")
+  tab.set_storage_full(false)
+  tab
+}
+
+fn retitle_in_another_tab() -> BrowserTab {
+  other = open_page("Plant care")
+  pick(other, "title", "Keep it alive")
+  other.type("Words", "Theirs")
+  other
+}
+
+fn is_asking(tab: BrowserTab) -> Bool { tab.is_visible("Keep this tab's site") }
+
+// The titles of Jobs and of Plant care, as they show.
+fn titles(tab: BrowserTab) -> List<Text> {
+  go_to(tab, "Pages", "Jobs")
+  on_jobs = shown(tab, "title")
+  go_to(tab, "Pages", "Plant care")
+  on_jobs + shown(tab, "title")
+}
+
+test "a tab with unsaved work asks before it saves over another tab's" {
+  set_time_limit(120s)
+  tab = with_unsaved_work()
+  other = retitle_in_another_tab()
+  tab.click("Duplicate")
+  expect titles(other) == ["Work", "Theirs"] and is_asking(tab)
+
+  if each(true, false) {
+    tab.click("Take the other tab's")
+    expect titles(tab) == ["Work", "Theirs"] and tab.is_disabled("Undo")
+  } else {
+    tab.click("Keep this tab's site")
+    tab.reload()
+    expect titles(tab) == ["Mine", "Keep it alive"]
+  }
+
+  expect tab.count(css(".storage-warning")) == 0 and tab.browser_messages().is_empty()
+}
+
 test "the editor doesn't pass the sample off as a saved site that can't be read" {
   tab = open_page("Jobs")
   tab.store(:local, "site", "nonsense")
