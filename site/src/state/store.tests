@@ -48,10 +48,14 @@ table Change    | button: Str {
   replace_site  | "Replace"
 }
 
-fn prepare(change: Change) -> BrowserTab {
+fn prepare(change: Change, has_unsaved_work: Bool = false) -> BrowserTab {
   tab = open_page("Spring sale")
   pick(tab, "subheading", "Tulip bulbs")
   tab.type("Words", "Crocuses")
+  if has_unsaved_work {
+    tab.set_storage_full(true)
+    tab.click("Background: Plum")
+  }
 
   match change {
     :restyle | :arrange | :delete | :undo | :adopt => {}
@@ -192,6 +196,19 @@ test "a tab with unsaved work asks before it saves over another tab's" {
   }
 
   expect tab.count(css(".storage-warning")) == 0 and tab.browser_messages().is_empty()
+}
+
+test "no kind of change is made, or said to have been, until the person has chosen a site" {
+  set_time_limit(120s)
+  change = Change.all[each(0..Change.all.size)]
+  tab = prepare(change, has_unsaved_work: true)
+  tab.set_storage_full(false)
+  change_unheard(tab)
+  (theirs, address) = (stored_site(tab), tab.address())
+
+  tab.click(change.button)
+  expect stored_site(tab) == theirs and tab.address() == address
+  expect is_asking(tab) and tab.count(css(".toast")) == 0
 }
 
 test "the editor doesn't pass the sample off as a saved site that can't be read" {
