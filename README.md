@@ -76,6 +76,7 @@ A backup is also checked as it's opened, for repeated ids, bad nesting, missing 
 - The site is kept in the browser's local storage, so a browser that's killed can lose its last minute.
 - A tab that has missed another's change takes it in and asks you to try again, in place of saving over it. Two saves within a few milliseconds can still lose one.
 - While changes can't be saved, every screen says so and offers a backup, and the browser asks before the tab closes.
+- A tab with unsaved work saves nothing over a site that it hasn't seen. A change, Undo or Redo there isn't made, and the tab asks whether to *Keep this tab's site* or *Take the other tab's*, with a backup of each. Closing the question changes neither site, and the next change asks again. So does *Keep*, if the other tab has saved again since the question or its backup.
 - If the saved site can't be read, every screen says so and shows the sample. The first change sets the old text aside, under `site.unread` in the browser's storage.
 
 ## The code

@@ -8,6 +8,7 @@ import ./views/editor { Editor }
 import ./views/galleries { MasterGallery, PageGallery }
 import ./views/lookalike_list { LookalikeList }
 import ./views/open_dialog { OpenDialog }
+import ./views/site_choice { SiteChoice }
 import ./views/storage_warning { StorageWarning }
 import ./views/top_bar { TopBar }
 
@@ -26,6 +27,7 @@ view Page() {
       :editor(place) => <Editor key={place} place={place}/>
     }
     <OpenDialog/>
+    <SiteChoice/>
     <dialog.ConfirmDialog/>
     <toasts.ToastList/>
     <tooltips.Tooltips/>

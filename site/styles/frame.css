@@ -27,6 +27,9 @@
 .tools { display: flex; align-items: center; gap: 4px; margin-inline-start: auto; }
 .count { padding: 0 6px; border-radius: 9px; background: #8882; font-size: 0.75rem; }
 .storage-warning { display: flex; flex-wrap: wrap; align-items: center; gap: 6px 12px; margin: 0; border-radius: 0; }
+.site-choice h2 { outline: none; }
+.site-choice .sides { display: grid; grid: auto auto / auto-flow 1fr; gap: 8px 12px; }
+.site-choice .sides button { justify-content: center; white-space: normal; }
 
 .overview { outline: none; overflow: auto; padding: 32px max(16px, 3vw, 50vw - 700px) 64px; background: var(--desk); }
 .overview > header {

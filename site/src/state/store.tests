@@ -54,7 +54,9 @@ fn prepare(change: Change, has_unsaved_work: Bool = false) -> BrowserTab {
   tab.type("Words", "Crocuses")
   if has_unsaved_work {
     tab.set_storage_full(true)
-    tab.click("Background: Plum")
+
+    // Undo goes back one of these, which still isn't what's saved.
+    for color in ["Plum", "Sage"] { tab.click("Background: {color}") }
   }
 
   match change {
@@ -196,6 +198,42 @@ test "a tab with unsaved work asks before it saves over another tab's" {
   }
 
   expect tab.count(css(".storage-warning")) == 0 and tab.browser_messages().is_empty()
+}
+
+test "closing the question changes neither site, and each can be backed up" {
+  set_time_limit(120s)
+  tab = with_unsaved_work()
+  other = retitle_in_another_tab()
+  theirs = stored_site(tab)
+  tab.type("Words", "a b c")
+  expect is_asking(tab)
+  tab.press("escape")
+  expect not is_asking(tab) and shown(tab, "title") == ["Mine"] and tab.value("Words") == "Mine"
+  expect stored_site(tab) == theirs
+
+  tab.press("tab")
+  tab.click("Undo")
+  other.type("Words", "Newer")
+  tab.click("Back up this tab's site")
+  tab.click("Back up the other tab's")
+  [own_file, their_file] = tab.downloads() else panic("there were two downloads")
+  expect own_file.name == "fern-field.motif.json"
+  expect their_file.name == "fern-field-other-tab.motif.json"
+  expect own_file.text() == theirs.replace("Theirs", "Keep it alive").replace(`"Work"`, `"Mine"`)
+  expect their_file.text() == theirs.replace("Theirs", "Newer")
+
+  tab.click("Keep this tab's site")
+  expect stored_site(tab) == own_file.text()
+}
+
+test "what another tab saved can't be taken if it can't be read, and still isn't replaced unasked" {
+  set_time_limit(120s)
+  tab = with_unsaved_work()
+  tab.store(:local, "site", "from a later version")
+  tab.click("Duplicate")
+  expect tab.is_disabled("Take the other tab's") and stored_site(tab) == "from a later version"
+  tab.click("Back up the other tab's")
+  expect tab.downloads()[0].text() == "from a later version"
 }
 
 test "no kind of change is made, or said to have been, until the person has chosen a site" {

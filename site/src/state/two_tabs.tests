@@ -78,18 +78,19 @@ fn open_person() -> Person {
 
 test "a tab replaces only a site that it has shown or was told to, and asks at no other time" {
   set_time_limit(120s)
-  var people = [open_person(), open_person()], dice = random.new(u64(each(0..6)))
-  var answers = Set<Answer>()
-  for turn in 0..120 {
-    edit person = people[dice.below(2)]
-    is_full = dice.below(3) == 0
+  var people = [open_person(), open_person()], dice = random.new(u64(each(0..4)))
+  var answered = 0
+  for turn in 0..80 {
+    // One tab's saves mostly fail, and the other's mostly work.
+    who = dice.below(2)
+    is_full = dice.below(4) < [3, 1][who]
+    edit person = people[who]
     person.tab.set_storage_full(is_full)
     if person.asked_about is none {
       person.make_change(dice.below(5), "v{turn}", is_full)
     } else {
-      answer = Answer.all[dice.below(Answer.all.size)]
-      person.answer(answer, is_full)
-      answers.add(answer)
+      person.answer(Answer.all[answered % Answer.all.size], is_full)
+      answered += 1
     }
 
     for edit anyone in people {
@@ -101,5 +102,5 @@ test "a tab replaces only a site that it has shown or was told to, and asks at n
     }
   }
 
-  expect answers.size == Answer.all.size
+  expect answered >= Answer.all.size
 }

@@ -8,9 +8,15 @@ import ./store
 
 pub fn rename(name: Str) { store.save(Site { ..store.site, name }) }
 
-pub fn download_backup() {
-  name = "{slug(store.site.name)}.motif.json"
-  Files.download(Files.from_bytes(name, "application/json", backups.write(store.site)))
+pub fn download_backup() { download(slug(store.site.name), backups.write(store.site)) }
+
+pub fn download_rival_backup() {
+  store.refresh_rival()
+  download("{slug(store.rival_site?.name else "site")}-other-tab", store.rival else return)
+}
+
+fn download(stem: Str, backup: Str) {
+  Files.download(Files.from_bytes("{stem}.motif.json", "application/json", backup))
 }
 
 pub action open_backup(file: File) {
