@@ -1,5 +1,8 @@
-import test_tabs { css, open_tab }
-import ./steps { choose }
+import test_tabs { BrowserTab, css, open_tab }
+import ../backups
+import ../sample/nursery
+import ../website { Site }
+import ./steps { choose, pick, shown }
 
 with test_tabs
 
@@ -27,6 +30,33 @@ test "neither a wrong file nor a change of mind loses the site" {
   choose(tab, "More", "Start a blank site")
   tab.click("Cancel")
   expect tab.count(css(".tile")) == 20
+}
+
+fn open_backup_with(last_id: Int) -> BrowserTab {
+  tab = open_tab("/")
+  edited = backups.write(Site { ..nursery.site(), name: "Edited", last_id })
+  tab.click("Open backup")
+  tab.add_file("edited.json", "application/json", edited.bytes)
+  tab.type(css("input[type=file]"), "edited.json")
+  tab
+}
+
+test "a backup whose last_id is above the limit is damaged" {
+  tab = open_backup_with(each(9223372036854775807, 1000000000000001))
+  expect tab.is_visible("That file isn’t a Motif backup, or it’s damaged.")
+  expect not tab.is_visible("Replace") and tab.texts(css("h1")) == ["Fern & Field"]
+}
+
+test "a backup whose last_id is at the limit opens, and what's added to it outlasts a reload" {
+  set_time_limit(120s)
+  tab = open_backup_with(1000000000000000)
+  tab.click("Replace")
+  expect tab.texts(css("h1")) == ["Edited"]
+  tab.click("Open Jobs")
+  pick(tab, "title", "Jobs")
+  tab.click("Duplicate")
+  tab.reload()
+  expect shown(tab, "title") == ["Jobs", "Jobs"]
 }
 
 test "the page says when what was saved can't be read" {
