@@ -9,6 +9,11 @@ pub fn write(site: Site) -> Text { json.encode(site) }
 
 // It's none for any file that the editor couldn't have written.
 pub fn read(text: Str) -> Site? {
+  // A site that opens has more ids left to give out than anyone could use.
+  claim if result is some(opened) {
+    opened.last_id + 1_000_000_000_000_000_000 <= Int.max_value()
+  }
+
   site = try json.try_decode<Site>(text)
 
   // Every field has a default, so most JSON objects read as a site that has never had a page.

@@ -1,5 +1,7 @@
 import ./helpers { button_id, card_id, small_site }
 import ./sample/nursery
+import ./sessions/edits { Edit, Step, places }
+import ./sessions/reviews
 
 test "the sample reads back as it was written" {
   expect read(write(nursery.site())) == nursery.site()
@@ -42,4 +44,41 @@ test "a damaged backup is refused" {
   )
 
   expect read(saved) is not none and read(saved.replace(good, bad)) is none
+}
+
+// The text once for each number in it, with that number replaced.
+fn with_each_number_as(text: Str, number: Int) -> List<Text> {
+  digits = ascii_set("0123456789")
+  var edited = List<Text>(), at = 0
+  while text[at..].bytes.find_in(digits) is some(gap) {
+    start = at + gap
+    at = text.bytes.skip(start, digits)
+    edited.push("{text[..start]}{number}{text[at..]}")
+  }
+
+  edited
+}
+
+fn make_every_edit(edit site: Site) {
+  for at, action in Edit.all {
+    for place in places(site) {
+      edits.apply(edit site, place, Step { action, one: at, other: at + 1 })
+    }
+  }
+
+  while site.drafts.first()?.master is some(master) {
+    if reviews.publish(edit site, master) is none { site.discard_draft(master) }
+  }
+}
+
+test "whichever number in a backup is made extreme, it's refused or can be edited" {
+  set_time_limit(120s)
+  var site = small_site()
+  site.set_blocks(:master(card_id), site.renumber(site.blocks_at(:master(card_id))))
+  number = each(Int.max_value(), Int.max_value() - 5, 10.pow(15), 0, -1, Int.min_value())
+  for edited in with_each_number_as(write(site), number) {
+    var opened = read(edited) else continue
+    make_every_edit(edit opened)
+    expect is_sound(opened)
+  }
 }
