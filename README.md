@@ -48,7 +48,7 @@ The proofs are about the functions in the rules' files, and cover calls that ret
 - Proved: the page or the master's draft shows the same blocks in the same order and nesting, with the same words, colors, links and ids. No other page or draft changes, and no title, file name or published master. That covers *Adopt* and *Adopt all* in the list. Making a master also changes nothing that's shown, provided that its new id wasn't in use.
 - Only tested: that they take effect when they should, that nested copies stay linked, that new ids are unused, and which lookalikes are found.
 
-A backup is also checked as it's opened, for repeated ids, bad nesting, missing masters, orphans and unsafe file names. Everything else is only tested, including saving, Undo, backups and the export.
+A backup is also checked as it's opened, for repeated ids, bad nesting, missing masters, orphans and unsafe file names. One whose `last_id`, its count of ids, is above 10^15 is refused as damaged, and it's proved that one that opens has 10^18 ids to spare. Everything else is only tested, including saving, Undo, backups and the export.
 - sessions.tests has 600 runs of random edits, with every edit to blocks and overrides, and with drafts that pile up and are published in any order. It checks each edit and each review against what then shows, and traces each orphan to a block that the draft lacks. Another 200 runs remove no block, and may lose no override.
 - views/exported_page.tests reads a downloaded page back, and compares it with the editor for every kind of block, with and without colors and links. It doesn't compare their layout.
 - The other page tests read back what's shown.

@@ -7,7 +7,9 @@ import ./website { Site }
 
 pub fn write(site: Site) -> Text { json.encode(site) }
 
-// It's none for any file that the editor couldn't have written.
+const highest_last_id = 1_000_000_000_000_000
+
+// It's none for any file that the editor couldn't have written, or whose ids are above the limit.
 pub fn read(text: Str) -> Site? {
   // A site that opens has more ids left to give out than anyone could use.
   claim if result is some(opened) {
@@ -17,7 +19,7 @@ pub fn read(text: Str) -> Site? {
   site = try json.try_decode<Site>(text)
 
   // Every field has a default, so most JSON objects read as a site that has never had a page.
-  if site.last_id <= 0 or not is_sound(site) { return none }
+  if not 0 < site.last_id <= highest_last_id or not is_sound(site) { return none }
   site
 }
 
