@@ -115,17 +115,31 @@ pub fn Site.set_blocks(edit self, place: Place, take changed: List<Block>) {
 
 pub fn Site.discard_draft(edit self, id: MasterId) { @drafts.retain(draft => draft.master != id) }
 
+const home_file = "index.html"
+
 pub fn Site.add_page(edit self, title: Str) -> PageId {
+  claim @pages.size == old @pages.size + 1
+  claim every page in old @pages { page.file != @pages[@pages.size - 1].file }
+
+  // No page becomes the home page by accident.
+  claim (@pages[@pages.size - 1].file == "index.html")
+    == ((every page in old @pages { page.file != "index.html" })
+      and (@pages.size == 1 or title.lower_ascii() == "home" or title.lower_ascii() == "index"))
+
   id = @next_number()
-  has_home = @pages.any(page => page.file == "index.html")
-  file = @free_file_name(if has_home { slug(title) } else { "index" })
+  may_be_home = @pages.is_empty() or title.lower_ascii() is "home" | "index"
+  is_home = may_be_home and not @has_file(home_file)
+  file: Text = if is_home { home_file } else { @free_file_name(slug(title)) }
   @pages.push(WebPage { id, title, file })
   id
 }
 
+pub fn Site.has_file(self, file: Str) -> Bool { @pages.any(page => page.file == file) }
+
+// It's never the home page's, though a title such as "Index!" has that stem.
 fn Site.free_file_name(self, stem: Str) -> Text {
   var file = "{stem}.html", number = 1
-  while @pages.any(page => page.file == file) {
+  while file == home_file or @has_file(file) {
     number += 1
     file = "{stem}-{number}.html"
   }

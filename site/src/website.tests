@@ -35,9 +35,25 @@ test "each page gets a file name of its own" {
     == ["index.html", "q-a.html", "q-a-2.html", "index-2.html", "page.html"]
 }
 
-test "once the home page is deleted, the next new page takes its file" {
+test "once the home page is deleted, only a page called Home or Index takes its file" {
   var site = small_site()
   _ = site.pages.remove(0)
-  id = site.add_page("Welcome")
-  expect site.page(id)?.file == "index.html"
+  (title, file) = each(
+    ("Home", "index.html"),
+    ("hOME", "index.html"),
+    ("INDEX", "index.html"),
+    ("Welcome", "welcome.html"),
+    ("Home copy", "home-copy.html"),
+    ("Home!", "home.html"),
+    ("Index!", "index-2.html"),
+  )
+
+  id = site.add_page(title)
+  expect site.page(id)?.file == file
+}
+
+test "the only page is the home page, whatever it's called" {
+  var site = Site {}
+  for title in ["Welcome", "Home"] { _ = site.add_page(title) }
+  expect site.pages.map(page => page.file) == ["index.html", "home.html"]
 }
