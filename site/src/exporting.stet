@@ -61,9 +61,6 @@ fn elements(nodes: [Node], depth: Int) -> Html {
   "{lines}"
 }
 
-// Html turns any other link into about:invalid, so that it can't run a script.
-pub fn keeps_link(link: Str) -> Bool { link.is_blank() or safe_href(link.trim()) is not none }
-
 fn element(node: Node, depth: Int) -> Html {
   (words, link, classes) = (node.content.words, node.content.link.trim(), classes_of(node.content))
   linked: Html = if link == "" { "{words}" } else { "<a href=\"{link}\">{words}</a>" }

@@ -28,7 +28,7 @@ dialog.workbench:has(.chooser) { height: 900px; }
 .workbench .tools { gap: 8px; }
 .workbench-body { flex: 1; min-height: 0; overflow: auto; background: var(--desk); }
 
-.orphans {
+.orphans, .dead-links {
   display: grid;
   grid-template-columns: minmax(0, 1fr);
   gap: 8px;
@@ -38,9 +38,9 @@ dialog.workbench:has(.chooser) { height: 900px; }
   border-radius: 10px;
   background: var(--background);
 }
-.orphans h3 { display: flex; align-items: center; gap: 8px; margin: 0; }
-.orphans h3 svg { color: #d9820b; }
-.orphans td { white-space: normal; overflow-wrap: anywhere; }
+:is(.orphans, .dead-links) h3 { display: flex; align-items: center; gap: 8px; margin: 0; }
+:is(.orphans, .dead-links) h3 svg { color: #d9820b; }
+:is(.orphans, .dead-links) td { white-space: normal; overflow-wrap: anywhere; }
 .rescue { display: flex; flex-wrap: wrap; align-items: center; gap: 6px 12px; margin: 0; }
 
 .chooser { display: grid; grid-template-columns: 190px minmax(0, 1fr); gap: 18px; align-items: start; }

@@ -9,6 +9,7 @@ import ../state/store
 import ../website { WebPage, slug }
 import ../zipping
 import ./chooser { Choice, Chooser }
+import ./dead_link_list { DeadLinkList }
 import ./drawing { Drawing }
 
 fn html_of(page: WebPage) -> Text { exporting.page_html(store.site, page) }
@@ -36,6 +37,7 @@ pub view ExportDialog() {
       }
     </header>
     <div class="workbench-body">
+      <DeadLinkList/>
       <Chooser
         title="Pages to export"
         choices={@pages.map(page => Choice { name: page.title, detail: page.file })}

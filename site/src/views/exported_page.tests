@@ -154,7 +154,7 @@ test "an exported page has the canvas's blocks, nesting, words, colors and links
   }
 }
 
-test "a link is exported as it was typed, or else the inspector says that it won't be"
+test "a link is exported as it was typed and leads somewhere, or else the inspector warns of it"
     with test_tabs {
   set_time_limit(120s)
   tab = open_page("Jobs")
@@ -168,7 +168,11 @@ test "a link is exported as it was typed, or else the inspector says that it won
 
     for button in ["Export", "Jobs jobs.html", "Download this page", "Close"] { tab.click(button) }
     title = read_blocks(tab.downloads()[at].text()).first_where(block => block.class == "s-title")
-    expect (title?.link == link) != is_warned
+
+    // With no scheme, these are exported as typed, but name no page.
+    is_missing_file = start is "" | "/" and title?.link == link
+    expect (title?.link == link) == (is_missing_file or not is_warned)
+    expect is_warned or not is_missing_file
   }
 }
 

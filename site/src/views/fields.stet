@@ -3,7 +3,7 @@ import icons { Icon }
 import text_search
 import widgets/combobox
 import ../content { Content, Field, Kind, Paint, Patch }
-import ../exporting
+import ../dead_links
 import ../state/store
 import ../state/styling
 
@@ -124,20 +124,20 @@ fn painting(field: Field, paint: Paint) -> Patch {
 view LinkField(link: Text) {
   live suggested =
     store.site.pages.filter(page => text_search.contains("{page.title} {page.file}", link))
-  live is_kept = exporting.keeps_link(link)
+  live is_dead = dead_links.is_dead(link, store.site)
 
   <combobox.Combobox
     aria-label="Link"
     placeholder="A page, or https://…"
     text={link}
     options={@suggested.map(page => (page.title, page.file))}
-    no_options={if @is_kept { "No page matches, so it’s used as typed." } else { "" }}
+    no_options={if @is_dead { "" } else { "No page matches, so it’s used as typed." }}
     on.input={styling.adjust(Patch { link: value })}
     on.pick={styling.adjust(Patch { link: value.1 })}
   >
     view row(page) { {page.0} }
   </combobox.Combobox>
-  if not @is_kept {
+  if @is_dead {
     <small class="danger" role="status">
       "This link will lead nowhere. Use a page, or a whole https://, mailto: or tel: address."
     </small>
