@@ -1,9 +1,8 @@
 // What publishing a master's draft would do, for someone to look over first.
-import ./blocks { Block, Id, MasterId, Piece, Shelf, pieces_of, render, sight, sights }
+import ./blocks { Block, Id, MasterId, Piece, Shelf, id_outside, pieces_of, render, sight, sights }
 import ./changes { Change }
 import ./library
 import ./orphans { Orphan }
-import ./outline
 import ./publishing
 import ./website { PageId, Site, WebPage }
 
@@ -88,13 +87,9 @@ pub data Rescue { lost: Piece, heir: Piece, saved: Int }
 
 pub fn rescues(site: Site, id: MasterId) -> List<Rescue> {
   shelf = site.library.shelf()
-  drafted = site.blocks_at(:master(id))
-  (before, after) = (pieces_of(shelf, id), render(drafted, shelf))
+  (before, after) = (pieces_of(shelf, id), render(site.blocks_at(:master(id)), shelf))
   differences = changes.compare(before, after)
-  heirs = after.filter(
-    piece => differences.get(piece.id) == Change.added
-      and outline.position(drafted, piece.id) is not none
-  )
+  heirs = after.filter(piece => differences.get(piece.id) == Change.added)
 
   at_stake = count_orphaned(site, id)
   var found = List<Rescue>()
@@ -116,41 +111,52 @@ fn count_orphaned(site: Site, id: MasterId) -> Int {
 // Overrides go by id, so the heir only has to take the id of the piece that was lost.
 pub fn hand_over(take site: Site, id: MasterId, lost: Id, heir: Id) -> Site {
   claim website.differs_only_at(old site, result, :master(id))
-  claim if (old site).has(:master(id)) {
+  claim if (old site).has(:master(id)) and (old site).library.shelf() returns shelf {
     (before, after) = ((old site).blocks_at(:master(id)), result.blocks_at(:master(id)))
     after.size == before.size
-      and every at, block in before { is_handed_over(block, after[at], lost, heir) }
+      and every at, block in before { is_handed_over(block, after[at], lost, heir, shelf) }
   }
 
-  spare = site.new_id()
+  (spare, shelf) = (site.new_id(), site.library.shelf())
   var renamed = List<Block>()
-  for block in site.blocks_at(:master(id)) { renamed.push(hand_over_in(block, lost, heir, spare)) }
+  for block in site.blocks_at(:master(id)) {
+    renamed.push(hand_over_in(block, lost, heir, spare, shelf))
+  }
+
   site.set_blocks(:master(id), renamed)
   site
 }
 
-fn hand_over_in(take block: Block, lost: Id, heir: Id, spare: Id) -> Block {
-  claim is_handed_over(old block, result, lost, heir)
+fn hand_over_in(take block: Block, lost: Id, heir: Id, spare: Id, shelf: Shelf) -> Block {
+  claim is_handed_over(old block, result, lost, heir, shelf)
 
-  if block.id == heir { block.id = lost }
-
-  // Another master's draft may yet bring the lost piece back, and it then needs an id of its own.
   if edit block.body is :instance(instance) {
+    inheriting = pieces_of(shelf, instance.master)
+      .filter(piece => instance.outer_id(block.id, piece.id) == heir)
+
+    // Another master's draft may yet bring the lost piece back, and it then needs an id of its own.
     for inner in instance.inner_ids(block.id, lost) { instance.aliases[inner] = spare }
+    for piece in inheriting { instance.aliases[piece.id] = lost }
   }
 
+  if block.id == heir { block.id = lost }
   block
 }
 
-// Only the heir has a new id. Each block keeps its place, its content and its overrides.
-spec fn is_handed_over(before: Block, after: Block, lost: Id, heir: Id) -> Bool {
+// The heir has the lost piece's id, whether it's a block or is inside a copy. Each block keeps its
+// place, its content, its master and its overrides.
+spec fn is_handed_over(before: Block, after: Block, lost: Id, heir: Id, shelf: Shelf) -> Bool {
   after.id == (if before.id == heir { lost } else { before.id })
     and after.depth == before.depth
     and match before.body {
       :own(_) => after.body == before.body
       :instance(was) => after.body is :instance(now)
         and now.master == was.master
-        and every target: Id { now.patch(target) == was.patch(target) }
+        and (every target: Id { now.patch(target) == was.patch(target) })
+        and every piece in pieces_of(shelf, was.master) {
+          id_outside(was.aliases, before.id, piece.id) != heir
+            or id_outside(now.aliases, after.id, piece.id) == lost
+        }
     }
 }
 

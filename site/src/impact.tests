@@ -1,5 +1,5 @@
 import ./backups
-import ./helpers { button_id, card_id, home, own, shop, small_site, words_at }
+import ./helpers { button_id, card_id, copy_of, home, own, shop, small_site, words_at }
 import ./outline { Span }
 
 test "a page whose override hides the change isn't counted as changed" {
@@ -39,4 +39,27 @@ test "a block that comes back after it was replaced doesn't share its heir's ove
   for master in [outer, card_id] { site = publishing.publish(site, master, []) }
   expect words_at(site, shop) == ["Fern", "Sold out", "Ivy"]
   expect backups.read(backups.write(site)) == site
+}
+
+test "a block in a copy can inherit the overrides at any depth, and still follows its master" {
+  var site = small_site()
+  (card, added) =
+    (site.blocks_at(:master(card_id)), copy_of("new", 1, button_id, [("label", "Own")]))
+  site.set_blocks(:master(card_id), [card[0], card[1], added])
+  for _ in 0..each(0..3) {
+    _ = site.make_master(:master(card_id), Span { start: 2, end: 3 }, "Wrapper")
+    built = site.blocks_at(:master(card_id))
+    site.set_blocks(:master(card_id), built[..2] + site.renumber(built[2..]))
+  }
+
+  [rescue] = rescues(site, card_id) else panic("the new button can replace the old")
+  site = publishing.publish(hand_over(site, card_id, rescue.lost.id, rescue.heir.id), card_id, [])
+  expect words_at(site, home) == ["Fern", "Own"] and words_at(site, shop) == ["Ivy", "Sold out"]
+
+  site.set_blocks(:master(button_id), [own("note", 0, :caption, "New"), own("label", 0, :button)])
+  site = publishing.publish(site, button_id, [])
+  expect words_at(site, shop) == ["Ivy", "New", "Sold out"]
+
+  site.detach(:master(card_id), 2)
+  expect words_at(publishing.publish(site, card_id, []), shop) == ["Ivy", "New", "Sold out"]
 }

@@ -273,13 +273,15 @@ fn grow_masters(published: Library, except: MasterId? = none) -> Shelf {
 // The heir takes the lost piece's id, and saves as many overrides as the button promised.
 fn hand_over(edit site: Site, place: Place, step: Step) {
   :master(id) = place else return
-  if impact.rescues(site, id).is_empty() { replace_block(edit site, place, step.one) }
+  if impact.rescues(site, id).is_empty() { replace_block(edit site, place, step) }
   offered = impact.rescues(site, id)
   if offered.is_empty() { return }
 
   rescue = offered[step.other % offered.size]
   (before, at_risk) = (pieces_at(site, place), impact.of_draft(site, id)?.orphaned else [])
+  linked = masters_of(site.blocks_at(place))
   site = impact.hand_over(site, id, rescue.lost.id, rescue.heir.id)
+  expect masters_of(site.blocks_at(place)) == linked
   expect pieces_at(site, place) == before.map(piece => if piece == rescue.heir {
     Piece { ..piece, id: rescue.lost.id }
   } else {
@@ -291,12 +293,21 @@ fn hand_over(edit site: Site, place: Place, step: Step) {
   expect still_at_risk.all(orphan => at_risk.has(orphan))
 }
 
-// Rebuilds a block or a copy by hand, which is what leads to an offer to move its overrides.
-fn replace_block(edit site: Site, place: Place, choice: Int) {
+// Builds a block or a copy again, which is what leads to an offer to move its overrides. That's done
+// by hand, by duplicating it, or by placing a copy of any master.
+fn replace_block(edit site: Site, place: Place, step: Step) {
   built: List<Block> = site.blocks_at(place)
-  at = choice % built.size
-  rebuilt =
-    built[at].render(site.library.shelf()).map(piece => own("", piece.depth, piece.content.kind))
+  (at, shelf) = (step.one % built.size, site.library.shelf())
+  master = site.library.masters[step.other % site.library.masters.size].id
+  can_place = site.can_hold(place, master)
+    and not built[at].holds_blocks()
+    and pieces_at(site, place).size + shelf[master].size <= most_pieces
+  rebuilt: List<Block> = match step.other / 10 % 3 {
+    0 => built[at].render(shelf).map(piece => own("", piece.depth, piece.content.kind))
+    1 if can_place => [copy_of("", built[at].depth, master)]
+    else => [built[at]]
+  }
+
   fresh = site.renumber(rebuilt)
   site.set_blocks(place, outline.splice(built, Span { start: at, end: at + 1 }, fresh))
 }

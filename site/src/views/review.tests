@@ -102,6 +102,40 @@ test "orphans can be moved to the block that replaces theirs" {
     == ["New quote", "From $12", "From $26", "From $32", "From $18", "From $45"]
 }
 
+// The tags of the buttons on Shop's cards, from its exported file.
+fn card_buttons(tab: BrowserTab) -> List<Text> {
+  for button in ["Export", "Shop shop.html", "Download this page", "Close"] { tab.click(button) }
+  file = tab.downloads().last()?.text() else ""
+  file.lines().filter_map(line => Text(try line.trim().strip_suffix("Take a look</a>")))
+}
+
+fn buttons_filled_with(code: Str) -> List<Text> {
+  ["shop", "desert-cactus", "moth-orchid", "parlor-palm", "rubber-plant", "lemon-tree"].map(
+    stem => "<a class=\"s-button ink-ffffff fill-{code}\" href=\"{stem}.html\">"
+  )
+}
+
+test "orphans can move into a newly placed copy, which still follows its master" {
+  set_time_limit(120s)
+  tab = open_master("Plant card")
+  pick(tab, "button", "Take a look")
+  tab.click("Delete")
+  pick(tab, "caption", "From $18")
+  for button in ["Place a copy", "Place Button", "Review and publish"] { tab.click(button) }
+  expect column(tab, 4) == List.filled(5, Text("Link")) and tab.count(css(".rescue")) == 1
+  tab.click("Move 5 overrides to it")
+  expect tab.is_visible("Every override is kept.")
+  tab.click("Publish")
+  expect card_buttons(tab) == buttons_filled_with("b8502e")
+
+  go_to(tab, "Masters", "Button")
+  pick(tab, "button", "Take a look")
+  for button in ["Background: Navy", "Review and publish"] { tab.click(button) }
+  expect tab.is_visible("Every override is kept.")
+  tab.click("Publish")
+  expect card_buttons(tab) == buttons_filled_with("24407a")
+}
+
 test "a draft that has come to contain itself can't be published" {
   tab = open_master("Logo")
   tab.click("Place a copy")
