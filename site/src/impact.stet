@@ -1,6 +1,7 @@
 // What publishing a master's draft would do, for someone to look over first.
 import ./blocks { Block, Id, MasterId, Piece, Shelf, id_outside, pieces_of, render, sight, sights }
 import ./changes { Change }
+import ./content { Content }
 import ./library
 import ./orphans { Orphan }
 import ./publishing
@@ -82,26 +83,45 @@ pub fn count_overrides(orphaned: [Orphan]) -> Int {
   orphaned.sum(orphan => orphan.patch.fields().size)
 }
 
-// A way to save the overrides on a piece that a draft removes, by giving them to one that it adds.
-pub data Rescue { lost: Piece, heir: Piece, saved: Int }
+// A piece that a draft removes, and those that it adds which could take over its `saved` overrides.
+// The likeliest heir is first.
+pub data Rescue { lost: Piece, heirs: List<Piece>, saved: Int }
 
 pub fn rescues(site: Site, id: MasterId) -> List<Rescue> {
   shelf = site.library.shelf()
   (before, after) = (pieces_of(shelf, id), render(site.blocks_at(:master(id)), shelf))
-  differences = changes.compare(before, after)
-  heirs = after.filter(piece => differences.get(piece.id) == Change.added)
+  added = missing_from(before, after)
 
   at_stake = count_orphaned(site, id)
   var found = List<Rescue>()
-  for lost in before.filter(piece => differences.get(piece.id) == Change.removed) {
-    for heir in heirs.filter(piece => piece.content.kind.role == lost.content.kind.role) {
-      saved = at_stake - count_orphaned(hand_over(copy site, id, lost.id, heir.id), id)
-      if saved == 0 { break }
-      found.push(Rescue { lost, heir, saved })
-    }
+  for lost in missing_from(after, before) {
+    heirs = heirs_for(lost.content, added)
+    heir = heirs.first() else continue
+
+    // It's the same number whichever heir is chosen.
+    saved = at_stake - count_orphaned(hand_over(copy site, id, lost.id, heir.id), id)
+    if saved > 0 { found.push(Rescue { lost, heirs, saved }) }
   }
 
   found
+}
+
+// Those of `pieces` whose ids aren't in `others`.
+fn missing_from(others: [Piece], pieces: [Piece]) -> List<Piece> {
+  ids = Set.of(others.map(piece => piece.id))
+  pieces.filter(piece => not ids.has(piece.id))
+}
+
+fn heirs_for(lost: Content, added: [Piece]) -> List<Piece> {
+  added.filter(piece => piece.content.kind.role == lost.kind.role).sorted_by(piece => {
+    if piece.content.kind != lost.kind {
+      2
+    } else if piece.content.words != lost.words {
+      1
+    } else {
+      0
+    }
+  })
 }
 
 fn count_orphaned(site: Site, id: MasterId) -> Int {

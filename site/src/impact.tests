@@ -2,6 +2,11 @@ import ./backups
 import ./helpers { button_id, card_id, copy_of, home, own, shop, small_site, words_at }
 import ./outline { Span }
 
+fn offers(site: Site, id: MasterId) -> List<Text> {
+  rescues(site, id)
+    .map(it => "{it.saved} from {it.lost.id} to {it.heirs.map(heir => heir.id).join(" ")}")
+}
+
 test "a page whose override hides the change isn't counted as changed" {
   var site = small_site()
   card = site.blocks_at(:master(card_id))
@@ -15,8 +20,7 @@ test "a replacement block can inherit the overrides, through nesting too" {
   var site = small_site()
   site.set_blocks(:master(button_id), [own("new", 0, :button, "Get"), own("rule", 0, :divider)])
   expect of_draft(site, button_id)?.masters is some(["Card"])
-  expect rescues(site, button_id).map(it => "{it.lost.id} {it.heir.id} {it.saved}")
-    == ["label new 2"]
+  expect offers(site, button_id) == ["2 from label to new"]
   published = publishing.publish(hand_over(site, button_id, "label", "new"), button_id, [])
   expect words_at(published, home) == ["Fern", "Order"]
   expect words_at(published, shop) == ["Ivy", "Sold out"]
@@ -35,7 +39,7 @@ test "a block that comes back after it was replaced doesn't share its heir's ove
 
   site.set_blocks(:master(card_id), site.blocks_at(:master(card_id)) + [own("new", 0, :heading)])
   [rescue] = rescues(site, card_id) else panic("the new heading can replace the name")
-  site = hand_over(site, card_id, rescue.lost.id, rescue.heir.id)
+  site = hand_over(site, card_id, rescue.lost.id, rescue.heirs[0].id)
   for master in [outer, card_id] { site = publishing.publish(site, master, []) }
   expect words_at(site, shop) == ["Fern", "Sold out", "Ivy"]
   expect backups.read(backups.write(site)) == site
@@ -53,7 +57,8 @@ test "a block in a copy can inherit the overrides at any depth, and still follow
   }
 
   [rescue] = rescues(site, card_id) else panic("the new button can replace the old")
-  site = publishing.publish(hand_over(site, card_id, rescue.lost.id, rescue.heir.id), card_id, [])
+  site =
+    publishing.publish(hand_over(site, card_id, rescue.lost.id, rescue.heirs[0].id), card_id, [])
   expect words_at(site, home) == ["Fern", "Own"] and words_at(site, shop) == ["Ivy", "Sold out"]
 
   site.set_blocks(:master(button_id), [own("note", 0, :caption, "New"), own("label", 0, :button)])
@@ -62,4 +67,20 @@ test "a block in a copy can inherit the overrides at any depth, and still follow
 
   site.detach(:master(card_id), 2)
   expect words_at(publishing.publish(site, card_id, []), shop) == ["Ivy", "New", "Sold out"]
+}
+
+test "replacements go by kind and words, then by kind, and then in reading order" {
+  var site = small_site()
+  site.set_blocks(:master(card_id), [
+    own("row", 0, :row),
+    own("quote", 0, :quote, "Moss"),
+    own("moss", 0, :heading, "Moss"),
+    own("caption", 0, :caption, "Fern"),
+    own("fern2", 0, :heading, "Fern"),
+    own("ivy", 0, :heading, "Ivy"),
+    own("fern1", 0, :heading, "Fern"),
+  ])
+
+  // The box has a replacement but no orphans, and the button has orphans but no replacement.
+  expect offers(site, card_id) == ["1 from name to fern2 fern1 moss ivy quote caption"]
 }

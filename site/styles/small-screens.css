@@ -23,6 +23,8 @@
   .app:has(.drawer) .toasts { --toasts-inset: 10rem auto auto 1rem; }
 
   .workbench > :is(header, footer, .workbench-body) { padding: 12px; }
+  .rescue, .rescue label { grid-template-columns: minmax(0, 1fr); }
+  .rescue { margin-top: 8px; }
   .chooser { grid-template-columns: minmax(0, 1fr); }
   .chooser [role="tablist"] { flex-direction: row; overflow-x: auto; padding: 2px; }
   .chooser [role="tab"] { flex: none; width: auto; }

@@ -278,11 +278,12 @@ fn hand_over(edit site: Site, place: Place, step: Step) {
   if offered.is_empty() { return }
 
   rescue = offered[step.other % offered.size]
+  heir = rescue.heirs[step.one % rescue.heirs.size]
   (before, at_risk) = (pieces_at(site, place), impact.of_draft(site, id)?.orphaned else [])
   linked = masters_of(site.blocks_at(place))
-  site = impact.hand_over(site, id, rescue.lost.id, rescue.heir.id)
+  site = impact.hand_over(site, id, rescue.lost.id, heir.id)
   expect masters_of(site.blocks_at(place)) == linked
-  expect pieces_at(site, place) == before.map(piece => if piece == rescue.heir {
+  expect pieces_at(site, place) == before.map(piece => if piece == heir {
     Piece { ..piece, id: rescue.lost.id }
   } else {
     piece
@@ -291,6 +292,12 @@ fn hand_over(edit site: Site, place: Place, step: Step) {
   still_at_risk = impact.of_draft(site, id)?.orphaned else []
   expect rescue.saved > 0 and still_at_risk.size == at_risk.size - rescue.saved
   expect still_at_risk.all(orphan => at_risk.has(orphan))
+
+  // The other offers stand, less the block that's now taken.
+  others = offered
+    .filter(it => it != rescue)
+    .map(it => impact.Rescue { ..it, heirs: it.heirs.filter(other => other != heir) })
+  expect impact.rescues(site, id) == others.filter(it => not it.heirs.is_empty())
 }
 
 // Builds a block or a copy again, which is what leads to an offer to move its overrides. That's done

@@ -1,7 +1,7 @@
 // The draft of the master that's open, and what publishing it would do.
 import widgets/toasts
-import ../blocks { MasterId }
-import ../impact { Impact, Rescue }
+import ../blocks { Id, MasterId }
+import ../impact { Impact }
 import ../orphans { Orphan }
 import ../publishing
 import ./dialogs
@@ -20,8 +20,8 @@ pub fn discard() {
   toasts.show("The draft was discarded. Undo brings it back.")
 }
 
-pub fn hand_over(rescue: Rescue) {
-  store.save(impact.hand_over(store.site, @master else return, rescue.lost.id, rescue.heir.id))
+pub fn hand_over(lost: Id, heir: Id) {
+  store.save(impact.hand_over(store.site, @master else return, lost, heir))
 }
 
 // `accepted` has the orphans that the person agreed to lose.

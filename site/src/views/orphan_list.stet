@@ -2,9 +2,9 @@
 import fields
 import icons { Icon }
 import extra/data_table
-import ../blocks { MasterId, pieces_of }
-import ../content { Content }
-import ../impact
+import ../blocks { Id, MasterId, pieces_of, render }
+import ../impact { Rescue }
+import ../labels
 import ../orphans { Orphan }
 import ../state/drafting
 import ../state/store
@@ -22,7 +22,7 @@ fn list_losses(orphaned: [Orphan]) -> List<Loss> {
         number: losses.size,
         holder: if orphan.place is :master(_) { "{name} (master)" } else { name },
         section: store.masters.name_of(orphan.master),
-        block: if target is some(piece) { describe(piece.content) } else { "Unknown" },
+        block: if target is some(piece) { labels.describe(piece.content) } else { "Unknown" },
         setting: field.label,
         value: orphan.patch.describe(field),
       })
@@ -30,10 +30,6 @@ fn list_losses(orphaned: [Orphan]) -> List<Loss> {
   }
 
   losses
-}
-
-fn describe(block: Content) -> Text {
-  if block.words.is_blank() { block.kind.label } else { "{block.kind.label} “{block.words}”" }
 }
 
 pub view OrphanList(master: MasterId, orphaned: [Orphan]) {
@@ -46,6 +42,8 @@ pub view OrphanList(master: MasterId, orphaned: [Orphan]) {
     data_table.column("value", "Value that’s lost"),
   ]
   live table = data_table.table(@losses, loss => "{loss.number}", @columns, is_paged: false)
+  live old_labels = labels.tell_apart(pieces_of(store.shelf, master))
+  live new_labels = labels.tell_apart(render(store.site.blocks_at(:master(master)), store.shelf))
 
   <section class="orphans">
     <h3>
@@ -53,13 +51,27 @@ pub view OrphanList(master: MasterId, orphaned: [Orphan]) {
       {@losses.size.with_noun("override would lose its block", "overrides would lose their blocks")}
     </h3>
     <data_table.Table table={@table} label="Orphaned overrides" style.max-height="19rem"/>
-    for at, rescue in impact.rescues(store.site, master) key at {
-      <p class="rescue">
-        "Does {describe(rescue.heir.content)} replace {describe(rescue.lost.content)}?"
-        <button class="small" on.click={drafting.hand_over(rescue)}>
-          "Move {rescue.saved.with_noun("override", "overrides")} to it"
-        </button>
-      </p>
+    for rescue in impact.rescues(store.site, master) key rescue.lost.id {
+      <RescueRow rescue={rescue} old_labels={@old_labels} new_labels={@new_labels}/>
     }
   </section>
+}
+
+view RescueRow(rescue: Rescue, old_labels: Map<Id, Text>, new_labels: Map<Id, Text>) {
+  var chosen: Id? = none
+
+  // Another row may since have taken the block that was chosen.
+  live heir: Id = (rescue.heirs.first_where(it => it.id == @chosen) else rescue.heirs[0]).id
+
+  <div class="rescue">
+    <label>
+      <span>"Replace {old_labels[rescue.lost.id]} with"</span>
+      <select value={@heir} on.change={@chosen = value}>
+        for choice in rescue.heirs { <option value={choice.id}>{new_labels[choice.id]}</option> }
+      </select>
+    </label>
+    <button on.click={drafting.hand_over(rescue.lost.id, @heir)}>
+      "Move {rescue.saved.with_noun("override", "overrides")} to it"
+    </button>
+  </div>
 }

@@ -136,6 +136,75 @@ test "orphans can move into a newly placed copy, which still follows its master"
   expect card_buttons(tab) == buttons_filled_with("24407a")
 }
 
+// Duplicates the card's block at `position`, and deletes the original.
+fn rebuild(tab: BrowserTab, position: Int, duplicates: Int = 1) {
+  original = css(".canvas .s-card > :nth-child({position})")
+  tab.click(original)
+  for _ in 0..duplicates { tab.click("Duplicate") }
+  tab.click(original)
+  tab.click("Delete")
+}
+
+fn in_rescue(row: Int, part: Str) -> Text { css(".rescue:nth-child({row} of .rescue) {part}") }
+
+fn choices(tab: BrowserTab, row: Int) -> List<Text> { tab.texts(in_rescue(row, "option")) }
+
+fn download_all(tab: BrowserTab) -> List<u8> {
+  for button in ["Export", "Download 20 pages as a ZIP", "Close"] { tab.click(button) }
+  tab.downloads().last()?.body else panic("it was downloaded")
+}
+
+test "each rebuilt block has one row, which starts on its duplicate" {
+  set_time_limit(120s)
+  tab = open_master("Plant card")
+  exported = download_all(tab)
+  for position in 1..=5 { rebuild(tab, position) }
+  tab.click("Review and publish")
+  expect tab.is_visible("30 overrides would lose their blocks")
+  expect tab.texts(css(".rescue button"))
+    == [10, 5, 5, 5, 5].map(count => "Move {count} overrides to it")
+
+  (name, price) = ("Subheading “Boston fern”", "Caption “From $18”")
+  blurb = "Paragraph “Happiest in a steamy bathroom.”"
+  blocks: List<Text> = ["Picture “🌿”", name, blurb, price, "Button “Take a look”"]
+  expect tab.texts(css(".rescue label > span")) == blocks.map(block => "Replace {block} with")
+  expect tab.texts(css(".rescue option:checked")) == blocks
+  expect choices(tab, 4) == [price, name, blurb]
+
+  tab.click(in_rescue(2, "button"))
+  expect tab.is_visible("25 overrides would lose their blocks") and tab.count(css(".rescue")) == 4
+  expect choices(tab, 2) == [blurb, price] and choices(tab, 3) == [price, blurb]
+
+  for _ in 0..4 { tab.click(in_rescue(1, "button")) }
+  expect tab.is_visible("Every override is kept.")
+  tab.click("Publish")
+  expect download_all(tab) == exported
+}
+
+test "a row moves its orphans to the block that's chosen, and the rest are still listed" {
+  set_time_limit(120s)
+  tab = open_master("Plant card")
+  rebuild(tab, 4, duplicates: 2)
+  for position in [2, 3] { rebuild(tab, position) }
+  tab.click("Review and publish")
+  (first, second) = ("1st Caption “From $18”", "2nd Caption “From $18”")
+  expect choices(tab, 3)[..2] == [first, second]
+
+  // A choice stays when another row goes, unless that row took it.
+  for row in [1, 2] { tab.type(in_rescue(row, "select"), first) }
+  tab.type(in_rescue(3, "select"), second)
+  expect tab.is_visible("15 overrides would lose their blocks")
+  tab.click(in_rescue(1, "button"))
+  expect tab.texts(css(".rescue option:checked"))
+    == ["Paragraph “Happiest in a steamy bathroom.”", second]
+
+  tab.click(in_rescue(2, "button"))
+  expect column(tab, 3).all(block => block.starts_with("Paragraph")) and tab.is_disabled("Publish")
+  for button in ["Discard 5 orphaned overrides", "Publish"] { tab.click(button) }
+  go_to(tab, "Pages", "Shop")
+  expect tab.texts(css(".canvas .s-card .s-caption"))[10..] == ["Lemon tree", "From $45"]
+}
+
 test "a draft that has come to contain itself can't be published" {
   tab = open_master("Logo")
   tab.click("Place a copy")
