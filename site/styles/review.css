@@ -42,7 +42,8 @@ dialog.workbench:has(.chooser) { height: 900px; }
 :is(.orphans, .dead-links) h3 svg { color: #d9820b; }
 :is(.orphans, .dead-links) td { white-space: normal; overflow-wrap: anywhere; }
 .rescue { display: grid; grid-template-columns: minmax(0, 1fr) 13rem; align-items: center; gap: 6px 12px; }
-.rescue label { display: grid; grid-template-columns: repeat(2, minmax(0, 1fr)); align-items: center; gap: 4px 12px; margin: 0; overflow-wrap: anywhere; }
+.rescue label { grid-template-columns: repeat(2, minmax(0, 1fr)); align-items: center; gap: 4px 12px; margin: 0; overflow-wrap: anywhere; }
+.rescue label > * { grid-column: auto; }
 .rescue select { text-overflow: ellipsis; }
 
 .chooser { display: grid; grid-template-columns: 190px minmax(0, 1fr); gap: 18px; align-items: start; }
