@@ -88,6 +88,13 @@ pub fn count_overrides(orphaned: [Orphan]) -> Int {
 pub data Rescue { lost: Piece, heirs: List<Piece>, saved: Int }
 
 pub fn rescues(site: Site, id: MasterId) -> List<Rescue> {
+  // Only a piece that has gone gives up its overrides, and only one that has none takes them over.
+  claim if site.library.shelf() returns shelf {
+    every rescue in result {
+      is_fair(rescue, pieces_of(shelf, id), sights(site.blocks_at(:master(id)), shelf))
+    }
+  }
+
   shelf = site.library.shelf()
   (before, after) = (pieces_of(shelf, id), render(site.blocks_at(:master(id)), shelf))
   added = missing_from(before, after)
@@ -108,11 +115,17 @@ pub fn rescues(site: Site, id: MasterId) -> List<Rescue> {
 
 // Those of `pieces` whose ids aren't in `others`.
 fn missing_from(others: [Piece], pieces: [Piece]) -> List<Piece> {
+  claim every piece in result {
+    pieces.has(piece) and others.all(other => other.id != piece.id)
+  }
+
   ids = Set.of(others.map(piece => piece.id))
   pieces.filter(piece => not ids.has(piece.id))
 }
 
 fn heirs_for(lost: Content, added: [Piece]) -> List<Piece> {
+  claim every heir in result { added.has(heir) and heir.content.kind.role == lost.kind.role }
+
   added.filter(piece => piece.content.kind.role == lost.kind.role).sorted_by(piece => {
     if piece.content.kind != lost.kind {
       2
@@ -152,15 +165,34 @@ fn hand_over_in(take block: Block, lost: Id, heir: Id, spare: Id, shelf: Shelf) 
 
   if edit block.body is :instance(instance) {
     inheriting = pieces_of(shelf, instance.master)
-      .filter(piece => instance.outer_id(block.id, piece.id) == heir)
+      .map(piece => piece.id)
+      .filter(inner => instance.outer_id(block.id, inner) == heir)
 
     // Another master's draft may yet bring the lost piece back, and it then needs an id of its own.
-    for inner in instance.inner_ids(block.id, lost) { instance.aliases[inner] = spare }
-    for piece in inheriting { instance.aliases[piece.id] = lost }
+    returning = instance.inner_ids(block.id, lost)
+    alias_all(edit instance.aliases, returning, spare)
+    alias_all(edit instance.aliases, inheriting, lost)
   }
 
   if block.id == heir { block.id = lost }
   block
+}
+
+fn alias_all(edit aliases: Map<Id, Id>, inner_ids: [Id], outer: Id) {
+  claim every inner in inner_ids { aliases.get(inner) == outer }
+
+  for inner in inner_ids { aliases[inner] = outer }
+}
+
+spec fn is_fair(rescue: Rescue, published: [Piece], drafted: [blocks.Sight]) -> Bool {
+  published.has(rescue.lost)
+    and (every seen in drafted { seen.id != rescue.lost.id })
+    and not rescue.heirs.is_empty()
+    and every heir in rescue.heirs {
+      drafted.has(sight(heir))
+        and heir.content.kind.role == rescue.lost.content.kind.role
+        and every piece in published { piece.id != heir.id }
+    }
 }
 
 // The heir has the lost piece's id, whether it's a block or is inside a copy. Each block keeps its
@@ -174,8 +206,7 @@ spec fn is_handed_over(before: Block, after: Block, lost: Id, heir: Id, shelf: S
         and now.master == was.master
         and (every target: Id { now.patch(target) == was.patch(target) })
         and every piece in pieces_of(shelf, was.master) {
-          id_outside(was.aliases, before.id, piece.id) != heir
-            or id_outside(now.aliases, after.id, piece.id) == lost
+          id_outside(was.aliases, before.id, piece.id) != heir or now.aliases.get(piece.id) == lost
         }
     }
 }

@@ -300,8 +300,8 @@ fn hand_over(edit site: Site, place: Place, step: Step) {
   expect impact.rescues(site, id) == others.filter(it => not it.heirs.is_empty())
 }
 
-// Builds a block or a copy again, which is what leads to an offer to move its overrides. That's done
-// by hand, by duplicating it, or by placing a copy of any master.
+// Builds a block or a copy again, which is what leads to an offer to move its overrides. That's
+// done by hand, by duplicating it, or by placing a copy of any master.
 fn replace_block(edit site: Site, place: Place, step: Step) {
   built: List<Block> = site.blocks_at(place)
   (at, shelf) = (step.one % built.size, site.library.shelf())

@@ -67,7 +67,9 @@ view RescueRow(rescue: Rescue, old_labels: Map<Id, Text>, new_labels: Map<Id, Te
     <label>
       <span>"Replace {old_labels[rescue.lost.id]} with"</span>
       <select value={@heir} on.change={@chosen = value}>
-        for choice in rescue.heirs { <option value={choice.id}>{new_labels[choice.id]}</option> }
+        for choice in rescue.heirs {
+          <option value={choice.id}>{new_labels[choice.id]}</option>
+        }
       </select>
     </label>
     <button on.click={drafting.hand_over(rescue.lost.id, @heir)}>

@@ -22,7 +22,9 @@ pub view SiteChoice() {
     }
     <div class="sides">
       <button on.click={store.keep_own_site()}>"Keep this tab's site"</button>
-      <button class="link" on.click={whole_site.download_backup()}>"Back up this tab's site"</button>
+      <button class="link" on.click={whole_site.download_backup()}>
+        "Back up this tab's site"
+      </button>
       <button disabled={store.rival_site is none} on.click={store.take_rival_site()}>
         "Take the other tab's"
       </button>
