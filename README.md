@@ -14,9 +14,9 @@ It's written in Stet, whose pages are experimental, and it has only been tried i
 - **Edit a page.** Click a block to change its words, colors or link. Add blocks and place copies from above the canvas, and drag them around in the layers.
 - **Make a master** of any selection. Shift-click to select more. Try one of the cards on *Plant care*.
 - **Override** anything in a copy by changing it. The inspector lists a copy's overrides, resets them, and detaches the copy.
-- **Edit a master.** Changes go to a draft, and the pages below the canvas show it as you type. *Review and publish* sets each affected page beside its new version, with any links that differ, and lists the overrides that would lose their block. If you've rebuilt that block by hand, you can move them to the new one. Try deleting the price from *Plant card*.
+- **Edit a master.** Changes go to a draft, and the pages below the canvas show it as you type. *Review and publish* sets each affected page beside its new version, with any links that differ, and lists the overrides that would lose their block. If you've replaced that block, by hand or with a copy, you can move them to the new one. Try deleting the price from *Plant card*.
 - **Adopt lookalikes,** which are hand-built blocks that could be copies. Their differences become overrides.
-- **Export** the pages as plain HTML files, singly or in a ZIP.
+- **Export** the pages as plain HTML files, singly or in a ZIP. Any dead links are listed first.
 
 Ctrl+K (⌘K) finds pages, masters and commands, and shows their keys. Work is saved in this browser, and *Save backup* gives a file to keep or to hand to a teammate.
 
@@ -32,8 +32,9 @@ The proofs are about the functions in the rules' files, and cover calls that ret
   - The review's list of orphans has each override that would be discarded, once, and no others. If a draft can be previewed, publishing goes through just when the list that it's given has them all.
   - A copy shows each override on the block with that id, wherever the block has moved.
   - Setting or resetting an override does so, and leaves the block's other fields, the copy's other overrides and all other blocks as they were.
-  - Moving orphans to a replacement gives that block the lost one's id. Each block of the draft keeps its place, content and overrides, and no page, other draft or published master changes.
-- Only tested: that no two blocks of a page or master share an id; that a waiting draft keeps the id of a block that a master inside it gains meanwhile; that the block which was clicked is the one that's changed; which replacements are offered, and how many overrides each saves; and that the list given to publishing is the one the person saw and ticked.
+  - Orphans are offered a move only from a block that the draft lacks, and only to one that it adds, of a kind that may replace it.
+  - Moving them gives the replacement the lost block's id, inside a copy too. Each block of the draft keeps its place, content, master and overrides, and no page, other draft or published master changes.
+- Only tested: that no two blocks of a page or master share an id; that a waiting draft keeps the id of a block that a master inside it gains meanwhile; that the block which was clicked is the one that's changed; that every replacement is offered, in order and told apart, and how many overrides each row moves; that a move leaves the ids of a copy's other blocks alone, and so orphans nothing more; and that the list given to publishing is the one the person saw and ticked.
 
 **A change to a master is previewed everywhere before it spreads.**
 - Proved: saving a draft changes no page, other draft or published master. The review's affected pages are just those that publishing changes. Each has what the page shows now, and what it shows once published.
@@ -48,7 +49,14 @@ The proofs are about the functions in the rules' files, and cover calls that ret
 - Proved: the page or the master's draft shows the same blocks in the same order and nesting, with the same words, colors, links and ids. No other page or draft changes, and no title, file name or published master. That covers *Adopt* and *Adopt all* in the list. Making a master also changes nothing that's shown, provided that its new id wasn't in use.
 - Only tested: that they take effect when they should, that nested copies stay linked, that new ids are unused, and which lookalikes are found.
 
-A backup is also checked as it's opened, for repeated ids, bad nesting, missing masters, orphans and unsafe file names. One whose `last_id`, its count of ids, is above 10^15 is refused as damaged, and it's proved that one that opens has 10^18 ids to spare. Everything else is only tested, including saving, Undo, backups and the export.
+**Export lists every dead link in the exported pages, and no others.**
+- Proved: the list has a page under an address just when that page shows a link to it which is judged dead. A new page gets a file name of its own, which is index.html just when the rule below says so.
+- Only tested: the judging of each link, that the list agrees with the links in the exported files, and the inspector's warning.
+
+**A tab with unsaved work never replaces another tab's saved work unless you chose that.**
+- Only tested, with every kind of change, and with two tabs that take turns at random while storage fills and empties.
+
+A backup is also checked as it's opened, for repeated ids, bad nesting, missing masters, orphans and unsafe file names. One whose `last_id`, its count of ids, is above 10^15 is refused as damaged, even if it got there by editing a site that was at the limit. It's proved that one that opens has 10^18 ids to spare. Everything else is only tested, including saving, Undo, backups and the export.
 - sessions.tests has 600 runs of random edits, with every edit to blocks and overrides, and with drafts that pile up and are published in any order. It checks each edit and each review against what then shows, and traces each orphan to a block that the draft lacks. Another 200 runs remove no block, and may lose no override.
 - views/exported_page.tests reads a downloaded page back, and compares it with the editor for every kind of block, with and without colors and links. It doesn't compare their layout.
 - The other page tests read back what's shown.
@@ -76,7 +84,7 @@ A backup is also checked as it's opened, for repeated ids, bad nesting, missing 
 - The site is kept in the browser's local storage, so a browser that's killed can lose its last minute.
 - A tab that has missed another's change takes it in and asks you to try again, in place of saving over it. Two saves within a few milliseconds can still lose one.
 - While changes can't be saved, every screen says so and offers a backup, and the browser asks before the tab closes.
-- A tab with unsaved work saves nothing over a site that it hasn't seen. A change, Undo or Redo there isn't made, and the tab asks whether to *Keep this tab's site* or *Take the other tab's*, with a backup of each. Closing the question changes neither site, and the next change asks again. So does *Keep*, if the other tab has saved again since the question or its backup.
+- A tab with unsaved work saves nothing over a site that it hasn't seen. A change, Undo or Redo there isn't made, and the tab asks whether to *Keep this tab's site* or *Take the other tab's*, with a backup of each. Closing the question changes neither site, and the next change, Undo or Redo asks again. *Keep* also asks again if the other tab has saved since the question appeared, unless you've backed that up. *Take* takes the newest, and clears Undo. It's disabled if that can't be read.
 - If the saved site can't be read, every screen says so and shows the sample. The first change sets the old text aside, under `site.unread` in the browser's storage.
 
 ## The code

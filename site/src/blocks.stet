@@ -16,6 +16,7 @@ pub data Instance {
   overrides: Map<Id, Patch> = Map(),
   // Blocks that were turned into this copy keep the ids that they had before, so that overrides
   // from further out still find them. So do the copies among them, whose masters may gain blocks.
+  // A piece that has replaced a lost one has that one's id.
   aliases: Map<Id, Id> = Map(),
 }
 
