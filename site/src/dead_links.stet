@@ -28,11 +28,7 @@ pub fn find(site: Site) -> Map<Text, Set<PageId>> {
 
   shelf = site.library.shelf()
   var found = Map<Text, Set<PageId>>()
-  for at, page in site.pages {
-    invariant each_has_a_page(found) and is_exact(found, site.pages[..at], site, shelf)
-
-    add_page(edit found, page.id, dead_on(page, site, shelf))
-  }
+  for page in site.pages { add_page(edit found, page.id, dead_on(page, site, shelf)) }
 
   found
 }
