@@ -14,6 +14,7 @@ It's written in Stet, whose pages are experimental, and it has only been tried i
 - **Edit a page.** Click a block to change its words, colors or link. Add blocks and place copies from above the canvas, and drag them around in the layers.
 - **Make a master** of any selection. Shift-click to select more. Try one of the cards on *Plant care*.
 - **Override** anything in a copy by changing it. The inspector lists a copy's overrides, resets them, and detaches the copy.
+- **Hide** any block, and show it again from the layers. **Add** blocks inside a copy, which stays linked. On *Shop*, try deleting a card's button and adding a caption.
 - **Edit a master.** Changes go to a draft, and the pages below the canvas show it as you type. *Review and publish* sets each affected page beside its new version, with any links that differ, and lists the overrides that would lose their block. If you've replaced that block, by hand or with a copy, you can move them to the new one. Try deleting the price from *Plant card*.
 - **Adopt lookalikes,** which are hand-built blocks that could be copies. Their differences become overrides.
 - **Export** the pages as plain HTML files, singly or in a ZIP. Any dead links are listed first.
@@ -63,15 +64,24 @@ A backup is also checked as it's opened, for repeated ids, bad nesting, missing 
 
 ## The other rules
 
-- A selection is a run of neighboring blocks. One that crosses parents grows until it covers them whole.
-- A copy can override words, text color, background and link. Its structure is the master's. With nested copies, the outermost override wins. Setting a value back to the master's removes the override.
+- A selection is a run of neighboring blocks. One that crosses parents grows until it covers them whole. One that takes in a master's block grows to the whole copy.
+- A copy can override words, text color, background, link and whether a block is hidden. The master's blocks can't be rearranged in it. With nested copies, the outermost override wins. Setting a value back to the master's removes the override.
 - Each overridden field counts as one override. One that a master and its draft both have, on the same copy and with the same value, is listed once.
+- A hidden block takes all that's inside it along. It's left out of the canvas, previews, exports and dead links, and stays in the layers. Hiding orphans nothing, and a page on which only hidden blocks change isn't affected.
+- Hiding a whole copy hides each of its outermost blocks, as an override. So an outermost block that its master gains later is shown.
+- Delete hides a master's block inside a copy. On the copy's own row or an outermost block of it, Delete removes the copy, with its additions.
+- What lands inside one of a copy's layout blocks is that copy's *addition*, and anything else lands outside the copy. A layer that's dropped on a copy's own row is refused, unless it was inside that copy, which it then leaves.
+- An addition follows the master's block that it was put after, even a hidden one, or stays first. While that block isn't directly in the addition's layout block, it comes last of all. Additions in the same place keep their order, and one that's put just after another follows the same block as that one.
+- An addition counts as one override, with all that's inside it, and *Reset all* removes it. It's orphaned only when its layout block goes. If it's in a master, the overrides that copies have on it are then orphans too.
+- A copy that's hidden or added follows its master, counts toward loops, and stops its master from being deleted.
+- Detaching keeps hidden blocks hidden, and additions where they are. One that's inside a nested copy, or between its outermost blocks, becomes that copy's addition.
 - Detaching goes one level deep, so copies that were nested stay copies. A copy that's detached in a draft doesn't get the blocks that its master gains later, so any overrides on those are listed as orphans.
 - A block that's deleted and built again is a new block, so its pages count as affected even if they look the same.
 - Orphans can move to any block that the draft adds, also inside a copy at any depth. That copy stays linked to its master, and the moved overrides win over its own. Text replaces text, a layout block a layout block, and a button, picture or divider only its own kind.
 - The review has one row for each lost block that has orphans and a possible replacement. Its choices are those of the same kind and words, then those of the same kind, then the rest, each in reading order, and the first starts out chosen. Blocks that read alike are numbered in reading order. Nothing moves until the row's button is pressed, and a block replaces only one lost block.
 - A lookalike has the same kinds of block as a master, nested in the same way. With fewer than four blocks, it also has to share at least half of its settings. It isn't offered if adopting it would cut a copy inside it off from its master. The list covers pages, and the inspector also spots them in a master.
-- Leaving a lookalike alone covers all that's inside it.
+- Lookalikes are matched on what's shown, and blocks that the master hides stay hidden on adopting. A run that hides, shows or adds a block itself isn't offered. Additions and hidden blocks aren't searched.
+- Leaving a lookalike alone covers all that's inside it. A copy that's detached on a page counts as left alone.
 - Adopting drops an override that equals the new master's value, so that field follows the master from then on.
 - A draft can come to hold a loop, if another master is published meanwhile. It then can't be published, and says why.
 - A master can only be deleted when it has no copies. Exports leave drafts out.
@@ -79,6 +89,7 @@ A backup is also checked as it's opened, for repeated ids, bad nesting, missing 
 - A new or duplicated page takes a free index.html only if it's called Home or Index, in any letter case, or is the only page.
 - A link that isn't an ordinary address, such as one that begins with `javascript:`, `ftp:` or `//`, is exported as a link to nowhere, and is dead. One with no scheme is also dead unless it's empty or exactly a page's file name, once any `?…` or `#…` and a leading `./` or `/` are cut.
 - Export lists each dead address once, with the pages that show it. Overrides count, and drafts and unused masters don't. The pages can still be downloaded. The inspector warns of the same links.
+- Opening the review or Export clears any toasts.
 - Pictures are emoji, so that each exported page is a single small file.
 - Undo has 200 steps, and goes to where each change was made. It's cleared by a reload, or by a change in another tab.
 - The site is kept in the browser's local storage, so a browser that's killed can lose its last minute.
