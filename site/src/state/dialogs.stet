@@ -15,8 +15,18 @@ pub type Dialog =
 
 pub var current: Dialog? = none
 
-pub fn open(dialog: Dialog) { @current = dialog }
+pub fn open(dialog: Dialog) {
+  if dialog is :review(_) | :export_site { clear_toasts() }
+  @current = dialog
+}
+
 pub fn close() { @current = none }
+
+// Toasts would cover the list of pages. Their widget has no call to clear them, so this presses ×.
+fn clear_toasts() {
+  dismiss = ".toast [aria-label=Dismiss]"
+  for at in reverse 0..Window.find(dismiss, "").size { Window.click_match(dismiss, at) }
+}
 
 live is_place_gone = screens.current is :editor(place) and store.site.name_of(place) is none
 

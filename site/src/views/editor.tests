@@ -1,5 +1,5 @@
 import test_tabs { css, open_tab }
-import ./steps { open_master, open_page, pick, shift_pick }
+import ./steps { choose, open_master, open_page, pick, shift_pick }
 
 with test_tabs
 
@@ -94,4 +94,21 @@ test "toasts keep clear of the inspector and the toolbars, on any screen" {
       expect not toasts.any(toast => toast.overlaps(controls))
     }
   }
+}
+
+test "opening the review or Export clears earlier toasts, and warnings too" {
+  tab = open_master("Plant card")
+  choose(tab, "More", "Delete master")
+  for (kind, words) in [("caption", "From $18"), ("picture", "🌿")] {
+    pick(tab, kind, words)
+    tab.click("Delete")
+  }
+
+  expect tab.count(css(".toast")) == 3
+  tab.click(each("Review and publish", "Export"))
+  expect tab.count(css(".toast")) == 0 and tab.count(css("dialog.workbench")) == 1
+  tab.press("escape")
+  expect tab.count(css(".toast")) == 0
+  tab.click("Discard draft")
+  expect tab.count(css(".toast")) == 1
 }
