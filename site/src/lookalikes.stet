@@ -29,6 +29,17 @@ pub fn find(site: Site) -> List<Lookalike> {
   all
 }
 
+// Detaches a copy, and keeps Adopt all from linking it again, or anything that was inside it.
+pub fn detach_and_leave_alone(edit site: Site, place: Place, at: Size) {
+  following = site.blocks_at(place).size - outline.span_of(site.blocks_at(place), at).end
+  site.detach(place, at)
+
+  :page(id) = place else return
+  edit page = site.page(id) else return
+  freed = page.blocks[at..page.blocks.size - following].map(block => block.id)
+  page.left_alone.append(freed.filter(first => not page.left_alone.has(first)))
+}
+
 // Adopts some of what `find` returned for this very site.
 pub fn adopt(edit site: Site, chosen: [Lookalike]) {
   claim every place: Place { shows_the_same(old site, site, place) }

@@ -64,3 +64,16 @@ test "whatever is detached, in any page or master, can be adopted again" {
     }
   }
 }
+
+test "a detached copy is left alone with all that's inside it, and its neighbors aren't" {
+  var site =
+    site_with([copy_of("a", 0, card_id, [("buy/label", "Buy")])] + card("x", "Fern", "Order"))
+  detach_and_leave_alone(edit site, home, 0)
+  expect summary(site) == ["x: Card 0"]
+
+  detach_and_leave_alone(edit site, home, 2)
+  site.set_blocks(home, site.blocks_at(home)[..1] + site.blocks_at(home)[2..])
+  expect summary(site) == ["x: Card 0"]
+  site.pages[0].left_alone.clear()
+  expect summary(site) == ["a/buy/label: Button 0", "x: Card 0"]
+}

@@ -14,7 +14,7 @@ pub data WebPage {
   title: Text,
   file: Text,
   blocks: List<Block> = [],
-  // The first block of each lookalike that someone chose not to adopt.
+  // The first block of each lookalike that someone chose not to adopt, and each detached block.
   left_alone: List<Id> = [],
 }
 

@@ -21,7 +21,7 @@ pub fn detach() {
   (some(place), some(spot)) = (selection.place, selection.spot) else return
   freed = spots.roots(selection.open_blocks[spot.at].render(store.shelf))
   var next = copy store.site
-  next.detach(place, spot.at)
+  lookalikes.detach_and_leave_alone(edit next, place, spot.at)
   if not store.save(next) { return }
   for at, id in freed { selection.pick(id, extends: at > 0) }
   toasts.show("Detached. It looks the same, but no longer follows its master.")

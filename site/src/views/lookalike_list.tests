@@ -49,3 +49,18 @@ test "the inspector spots a lookalike in a master that hasn't been edited" {
   tab.press_in("Adopt as a copy", "enter")
   expect copies(tab) == ["Plant card"]
 }
+
+test "a copy that's detached on a page counts as left alone" {
+  tab = open_page("Jobs")
+  pick(tab, "button", "Write to us")
+  tab.press("delete")
+  expect copies(tab) == ["Header", "Offer banner", "Footer"]
+  pick(tab, "button", "Subscribe")
+  tab.click("Detach")
+  tab.click("Lookalikes")
+  expect tab.count(css("article")) == 5 and tab.is_visible("Show 1 left alone")
+
+  tab.click("Adopt all 5")
+  tab.click("Show 1 left alone")
+  expect tab.texts(css("article h2")) == ["Footer on Jobs"]
+}
