@@ -22,7 +22,8 @@ pub data Instance {
 
 pub Block is Json
 
-// Something that a visitor sees, whether it was built by hand or came from a master.
+// Something that a visitor sees unless it's hidden, whether it was built by hand or came from a
+// master.
 pub data Piece { key id: Id, depth: Int, content: Content }
 
 // What each master shows.

@@ -48,6 +48,7 @@ pub data Content {
   ink: Paint = :auto,
   fill: Paint = :auto,
   link: Text = "",
+  is_hidden: Bool = false,
 }
 
 // What to call a block in a list.
@@ -64,7 +65,13 @@ pub fn Content.text_color(self) -> Color? {
 }
 
 // The overrides on one block of one copy. A field that's none follows the master.
-pub data Patch { words: Text? = none, ink: Paint? = none, fill: Paint? = none, link: Text? = none }
+pub data Patch {
+  words: Text? = none,
+  ink: Paint? = none,
+  fill: Paint? = none,
+  link: Text? = none,
+  is_hidden: Bool? = none,
+}
 
 pub Content is Json
 pub Patch is Json
@@ -74,6 +81,7 @@ pub table Field | label: Str {
   ink           | "Text color"
   fill          | "Background"
   link          | "Link"
+  visibility    | "Visibility"
 }
 
 pub fn Patch.apply(self, content: Content) -> Content {
@@ -81,12 +89,14 @@ pub fn Patch.apply(self, content: Content) -> Content {
   claim result.kind == content.kind
   claim result.words == (@words else content.words) and result.link == (@link else content.link)
   claim result.ink == (@ink else content.ink) and result.fill == (@fill else content.fill)
+  claim result.is_hidden == (@is_hidden else content.is_hidden)
 
   var patched = copy content
   if @words is some(words) { patched.words = words }
   if @ink is some(ink) { patched.ink = ink }
   if @fill is some(fill) { patched.fill = fill }
   if @link is some(link) { patched.link = link }
+  if @is_hidden is some(is_hidden) { patched.is_hidden = is_hidden }
   patched
 }
 
@@ -100,6 +110,7 @@ pub fn Patch.between(base: Content, wanted: Content) -> Patch {
     ink: if wanted.ink != base.ink { wanted.ink } else { none },
     fill: if wanted.fill != base.fill { wanted.fill } else { none },
     link: if wanted.link != base.link { wanted.link } else { none },
+    is_hidden: if wanted.is_hidden != base.is_hidden { wanted.is_hidden } else { none },
   }
 }
 
@@ -112,6 +123,7 @@ pub fn Patch.over(self, under: Patch) -> Patch {
     ink: @ink else under.ink,
     fill: @fill else under.fill,
     link: @link else under.link,
+    is_hidden: @is_hidden else under.is_hidden,
   }
 }
 
@@ -123,6 +135,7 @@ pub fn Patch.without(self, field: Field) -> Patch {
     :ink => Patch { ..self, ink: none }
     :fill => Patch { ..self, fill: none }
     :link => Patch { ..self, link: none }
+    :visibility => Patch { ..self, is_hidden: none }
   }
 }
 
@@ -132,12 +145,14 @@ pub fn Patch.only(self, field: Field) -> Patch {
   claim result.ink == if field == :ink { @ink } else { none }
   claim result.fill == if field == :fill { @fill } else { none }
   claim result.link == if field == :link { @link } else { none }
+  claim result.is_hidden == if field == :visibility { @is_hidden } else { none }
 
   match field {
     :words => Patch { words: @words }
     :ink => Patch { ink: @ink }
     :fill => Patch { fill: @fill }
     :link => Patch { link: @link }
+    :visibility => Patch { is_hidden: @is_hidden }
   }
 }
 
@@ -158,6 +173,7 @@ pub fn Patch.describe(self, field: Field) -> Text {
     :ink => set.ink.describe()
     :fill => set.fill.describe()
     :link => if set.link == "" { "No link" } else { set.link }
+    :visibility => if set.is_hidden { "Hidden" } else { "Shown" }
   }
 }
 

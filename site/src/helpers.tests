@@ -1,6 +1,7 @@
 // Short ways to write outlines in tests.
 import ./blocks { Block, Instance, render }
 import ./content { Content, Kind, Patch }
+import ./hiding
 import ./library { Library, Master }
 import ./spots
 import ./website { Place, Site }
@@ -18,7 +19,7 @@ pub fn copy_of(id: Str, depth: Int, master: Int, words: [(Str, Str)] = []) -> Bl
 
 // The words that a page or a master's draft shows, in order.
 pub fn words_at(site: Site, place: Place) -> List<Text> {
-  pieces = render(site.blocks_at(place), site.library.shelf())
+  pieces = hiding.shown(render(site.blocks_at(place), site.library.shelf()))
   pieces.map(piece => piece.content.words).filter(words => words != "")
 }
 
@@ -28,6 +29,10 @@ pub fn restyle(edit site: Site, place: Place, id: Str, change: Patch) {
   spot = spots.locate(built, id, site.library.shelf()) else panic("there's no block {id}")
   spot.restyle(edit built, change)
   site.set_blocks(place, built)
+}
+
+pub fn set_hidden(edit site: Site, place: Place, id: Str, is_hidden: Bool) {
+  restyle(edit site, place, id, Patch { is_hidden })
 }
 
 pub const button_id = 1

@@ -2,11 +2,13 @@
 import ./blocks { Block, Id, MasterId, Piece, Shelf, id_outside, pieces_of, render, sight, sights }
 import ./changes { Change }
 import ./content { Content }
+import ./hiding { shown, visible }
 import ./library
 import ./orphans { Orphan }
 import ./publishing
 import ./website { PageId, Site, WebPage }
 
+// `before` and `after` leave out what's hidden.
 pub data PageImpact {
   key id: PageId,
   title: Text,
@@ -55,7 +57,8 @@ pub fn of_draft(site: Site, id: MasterId) -> Impact? {
   pages = site.pages_showing(id).map(page => of_page(page, holders, old_shelf, new_shelf))
 
   reached = holders.filter(
-    other => other != id and pieces_of(old_shelf, other) != pieces_of(new_shelf, other)
+    other => other != id
+      and shown(pieces_of(old_shelf, other)) != shown(pieces_of(new_shelf, other))
   )
   masters = reached.map(other => site.library.name_of(other)).sorted()
   Impact { pages, masters, orphaned: orphans.find(next) }
@@ -64,9 +67,9 @@ pub fn of_draft(site: Site, id: MasterId) -> Impact? {
 fn of_page(page: WebPage, holders: [MasterId], old_shelf: Shelf, new_shelf: Shelf) -> PageImpact {
   claim is_about(result, page, old_shelf, new_shelf)
 
-  (before, after) = (render(page.blocks, old_shelf), render(page.blocks, new_shelf))
+  (before, after) = (shown(render(page.blocks, old_shelf)), shown(render(page.blocks, new_shelf)))
   differences = changes.compare(before, after)
-  first_use = render(sections_above(page.blocks, holders), new_shelf).size
+  first_use = shown(render(sections_above(page.blocks, holders), new_shelf)).size
   PageImpact { id: page.id, title: page.title, before, after, differences, first_use }
 }
 
@@ -214,8 +217,8 @@ spec fn is_handed_over(before: Block, after: Block, lost: Id, heir: Id, shelf: S
 spec fn is_about(listed: PageImpact, page: WebPage, old_shelf: Shelf, new_shelf: Shelf) -> Bool {
   listed.id == page.id
     and listed.title == page.title
-    and listed.before.map(sight) == sights(page.blocks, old_shelf)
-    and listed.after.map(sight) == sights(page.blocks, new_shelf)
+    and listed.before.map(sight) == visible(sights(page.blocks, old_shelf))
+    and listed.after.map(sight) == visible(sights(page.blocks, new_shelf))
 }
 
 // Each entry is true of a page, and a page that has none doesn't change.
@@ -271,13 +274,14 @@ spec fn foretells(
         shows_change(
           listed,
           page,
-          sights(page.blocks, old_shelf),
-          sights(after[at].blocks, final_shelf),
+          visible(sights(page.blocks, old_shelf)),
+          visible(sights(after[at].blocks, final_shelf)),
         )
       }
     })
     and every at, page in before {
-      (was, now) = (sights(page.blocks, old_shelf), sights(after[at].blocks, final_shelf))
+      was = visible(sights(page.blocks, old_shelf))
+      now = visible(sights(after[at].blocks, final_shelf))
       now == was or any listed in affected { shows_change(listed, page, was, now) }
     }
 }

@@ -191,6 +191,7 @@ fn follow(edit shown: Content, master: Content, field: Field) {
     :ink => shown.ink = master.ink
     :fill => shown.fill = master.fill
     :link => shown.link = master.link
+    :visibility => shown.is_hidden = master.is_hidden
   }
 }
 

@@ -1,6 +1,7 @@
 // The open page or master at full size, with blocks that can be clicked. With a keyboard, the same
 // blocks are picked in the layers.
 import ../blocks { Id, render }
+import ../hiding
 import ../nesting { Node }
 import ../spots
 import ../state/selection
@@ -23,7 +24,7 @@ fn name_copies() -> Map<Id, Text> {
 }
 
 pub view Canvas(is_narrow: Bool) {
-  live pieces = render(selection.open_blocks, store.shelf)
+  live pieces = hiding.shown(render(selection.open_blocks, store.shelf))
   live is_small_master = selection.place is some(:master(_)) and not nesting.spans_page(@pieces)
 
   // What's picked in the layers, or has just been added, may be out of sight.
@@ -43,7 +44,13 @@ pub view Canvas(is_narrow: Bool) {
     <div class="s-page" class.compact={@is_small_master}>
       for node in nesting.nest(@pieces) { <Pickable node={node}/> }
       if @pieces.is_empty() {
-        <p class="blank">"There’s nothing here yet. Add a block to begin."</p>
+        <p class="blank">
+          if render(selection.open_blocks, store.shelf).is_empty() {
+            "There’s nothing here yet. Add a block to begin."
+          } else {
+            "Everything here is hidden. Show it again from the layers."
+          }
+        </p>
       }
     </div>
   </div>

@@ -1,4 +1,4 @@
-// The inspector's fields for the words, colors and link of one block.
+// The inspector's fields for the words, colors, link and visibility of one block.
 import icons { Icon }
 import text_search
 import widgets/combobox
@@ -31,6 +31,17 @@ pub view Fields(shown: Content, overridden: [Field], is_own: Bool) {
     if shown.kind.can_link() {
       <Labeled field={:link} overridden={overridden}><LinkField link={shown.link}/></Labeled>
     }
+    <Labeled field={:visibility} overridden={overridden}>
+      <label>
+        <input
+          type="checkbox"
+          role="switch"
+          checked={shown.is_hidden}
+          on.change={styling.restyle(Patch { is_hidden: checked })}
+        />
+        "Hidden"
+      </label>
+    </Labeled>
   </div>
 }
 

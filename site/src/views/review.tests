@@ -295,7 +295,8 @@ test "the review shows where a changed link will lead" {
 fn side(tab: BrowserTab, number: Int) -> (List<Text>, Text?) {
   figure = ".pair figure:nth-child({number})"
   words = tab.texts(css("{figure} > :not(figcaption)"))
-  (words, tab.attribute(css("{figure} [data-change]"), "style"))
+  marked = css("{figure} [data-change]")
+  (words, if tab.count(marked) == 0 { none } else { tab.attribute(marked, "style") })
 }
 
 test "a change to any field can be seen in the review, whether it had a value or not" {
@@ -307,6 +308,7 @@ test "a change to any field can be seen in the review, whether it had a value or
   match field {
     :words | :link => tab.type(field.label, if kind == "button" { "" } else { "other" })
     :ink | :fill => tab.click("{field.label}: Navy")
+    :visibility => tab.click("Hidden")
   }
 
   tab.click("Review and publish")

@@ -1,0 +1,72 @@
+import ./blocks { render }
+import ./content { Content, Patch }
+import ./dead_links
+import ./exporting
+import ./helpers { button_id, card_id, home, own, restyle, set_hidden, shop, small_site, words_at }
+import ./impact
+import ./nesting { Node }
+import ./outline
+import ./publishing
+
+fn shown_ids(nodes: [Node]) -> List<Text> {
+  nodes
+    .filter(node => not node.content.is_hidden)
+    .flat_map(node => [node.id] + shown_ids(node.children))
+}
+
+test "a hidden piece takes all that it holds, and nothing else" (drawn: List<(u8, u8)>) {
+  var pieces = List<Piece>()
+  for at, (depth, choice) in drawn {
+    content = Content { kind: :stack, is_hidden: choice % 4 == 0 }
+    pieces.push(Piece {
+      id: "{at}",
+      depth: Int(depth) % ((pieces.last()?.depth else -1) + 2),
+      content,
+    })
+  }
+
+  expect shown(pieces).map(piece => piece.id) == shown_ids(nesting.nest(pieces))
+}
+
+test "nothing hidden is exported or judged, and it comes back with its overrides" {
+  var site = small_site()
+  restyle(edit site, shop, "b/buy/label", Patch { link: "gone.html", fill: :rgb(1, 2, 3) })
+  (before, id) = (copy site, each("b/box", "b/buy/label"))
+  set_hidden(edit site, shop, id, true)
+  html = exporting.page_html(site, site.pages[1])
+  expect not ["Sold out", "gone.html", "010203"].any(trace => html.contains(trace))
+  expect html.contains("Ivy") == (id != "b/box") and dead_links.find(site).is_empty()
+
+  set_hidden(edit site, shop, id, false)
+  expect site == before and dead_links.find(site).keys() == ["gone.html"]
+}
+
+test "the outermost choice to hide or show wins, and hiding orphans nothing" {
+  var site = small_site()
+  set_hidden(edit site, :master(button_id), "label", true)
+  site = publishing.publish(site, button_id, [])
+  expect words_at(site, home) == ["Fern"] and words_at(site, shop) == ["Ivy"]
+
+  set_hidden(edit site, :master(card_id), "buy/label", false)
+  site = publishing.publish(site, card_id, [])
+  set_hidden(edit site, home, "a/buy/label", true)
+  expect words_at(site, home) == ["Fern"] and words_at(site, shop) == ["Ivy", "Sold out"]
+}
+
+test "a page on which only hidden blocks change isn't affected" {
+  var site = small_site()
+  set_hidden(edit site, home, "a/box", true)
+  site.set_blocks(:master(card_id), site.blocks_at(:master(card_id)) + [own("new", 1, :caption)])
+  expect impact.of_draft(site, card_id)?.changed_pages().map(page => page.title) is some(["Shop"])
+  set_hidden(edit site, :master(card_id), "new", true)
+  expect impact.of_draft(site, card_id)?.changed_pages() is some([])
+}
+
+test "detaching and making a master keep hidden blocks hidden" {
+  var site = small_site()
+  set_hidden(edit site, shop, each("b/name", "b/buy/label"), true)
+  before = render(site.blocks_at(shop), site.library.shelf())
+  site.detach(shop, 0)
+  _ = site.make_master(shop, outline.span_of(site.blocks_at(shop), 0), "Again")
+  expect render(site.blocks_at(shop), site.library.shelf()) == before
+}
