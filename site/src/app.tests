@@ -53,11 +53,12 @@ test "a master can be made from the layers and the palette" {
   expect copies(tab) == ["Header", "Button", "Ending"]
 }
 
-test "Backspace on one line of a copy doesn't delete the whole copy" {
+test "Backspace on one line of a copy hides it, and doesn't delete the whole copy" {
   tab = open_page("Jobs")
   pick(tab, "caption", "This month")
   tab.press("backspace")
-  expect tab.has_text(css(".toast"), "That block belongs to a master.")
+  expect tab.has_text(css(".toast"), "That block belongs to a master, so it’s hidden here.")
+  expect not shown(tab, "caption").has("This month")
   pick(tab, "button", "Write to us")
   tab.press("backspace")
   expect copies(tab) == ["Header", "Offer banner", "Footer"]

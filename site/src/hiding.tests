@@ -1,4 +1,4 @@
-import ./blocks { render }
+import ./blocks { Block, render }
 import ./content { Content, Patch }
 import ./dead_links
 import ./exporting
@@ -7,6 +7,7 @@ import ./impact
 import ./nesting { Node }
 import ./outline
 import ./publishing
+import ./spots
 
 fn shown_ids(nodes: [Node]) -> List<Text> {
   nodes
@@ -69,4 +70,22 @@ test "detaching and making a master keep hidden blocks hidden" {
   site.detach(shop, 0)
   _ = site.make_master(shop, outline.span_of(site.blocks_at(shop), 0), "Again")
   expect render(site.blocks_at(shop), site.library.shelf()) == before
+}
+
+test "a copy that's hidden and shown again still hides what its master does" {
+  var site = small_site()
+  site.set_blocks(
+    :master(card_id),
+    site.blocks_at(:master(card_id)) + [own("sale", 0, :caption, "Sale")],
+  )
+  set_hidden(edit site, :master(card_id), "sale", true)
+  site = publishing.publish(site, card_id, [])
+
+  var built: List<Block> = copy site.blocks_at(shop)
+  for is_hidden in [true, false] {
+    spots.set_hidden(edit built, ["b/box", "b/sale"], is_hidden, site.library.shelf())
+    expect spots.are_hidden(render(built, site.library.shelf())) == is_hidden
+  }
+
+  expect built == site.blocks_at(shop)
 }

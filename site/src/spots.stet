@@ -1,6 +1,7 @@
 // Finding and restyling what someone picked: a block of the outline, or a piece inside a copy.
 import ./blocks { Block, Id, MasterId, Piece, Shelf, pieces_of }
 import ./content { Content, Field, Kind, Patch }
+import ./hiding
 import ./library { Library }
 
 // `at` is a block's position. If that's a copy, `inner` is the piece of its master that was picked.
@@ -104,6 +105,20 @@ pub fn Spot.set_kind(self, edit outline: List<Block>, kind: Kind) {
   }
 
   if edit outline[@at].body is :own(own) and own.kind.role == kind.role { own.kind = kind }
+}
+
+// Hides some pieces, or shows them. Showing takes back only this outline's own hiding if there is
+// any, so a copy that's hidden and shown again doesn't bring out what its master hides.
+pub fn set_hidden(edit outline: List<Block>, ids: [Id], is_hidden: Bool, shelf: Shelf) {
+  all = ids.filter_map(id => locate(outline, id, shelf))
+  shown_by_master = all.filter(spot => spot.inner?.content.is_hidden != true)
+  chosen = if is_hidden or shown_by_master.is_empty() { all } else { shown_by_master }
+  for spot in chosen { spot.restyle(edit outline, Patch { is_hidden }) }
+}
+
+// Whether the outermost of some pieces are all hidden.
+pub fn are_hidden(pieces: [Piece]) -> Bool {
+  not pieces.is_empty() and hiding.shown_positions(pieces).is_empty()
 }
 
 // The ids of the outermost of some pieces.

@@ -10,6 +10,8 @@
 .layer span { overflow: hidden; text-overflow: ellipsis; white-space: nowrap; }
 .layer.of-copy { font-weight: 600; }
 .layer.of-copy, .layer.in-copy svg { color: var(--primary-text); }
+.layer.is-hidden { color: var(--muted-foreground); text-decoration: line-through; }
+.layer-mark { flex: none; padding: 0 6px; border-radius: 9px; background: var(--tint); color: var(--primary-text); font-size: 0.7rem; }
 [role="treeitem"]:has(.in-range) { background: var(--tint); }
 
 .stage { display: flex; flex-direction: column; height: 100%; }

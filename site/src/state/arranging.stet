@@ -1,5 +1,5 @@
 // Adding, moving and removing blocks. If a piece of a copy is selected, these act on the whole
-// copy.
+// copy, apart from Delete, which hides a piece that isn't outermost.
 import widgets/toasts
 import ../blocks { Block, Id, Instance, MasterId, render }
 import ../content { Content, Kind }
@@ -8,6 +8,7 @@ import ../starters { Part }
 import ../website { Site }
 import ./selection
 import ./store
+import ./styling
 
 fn save(take next: Site, changed: [Block]) -> ignorable Bool {
   next.set_blocks(selection.place else return false, changed)
@@ -38,6 +39,14 @@ pub fn duplicate() {
 
 pub fn delete() {
   span = selection.span else return
+  if selection.inner is some(inner) and inner.depth > 0 {
+    if styling.set_hidden(true) {
+      toasts.show("That block belongs to a master, so it’s hidden here. The layers can show it again.")
+    }
+
+    return
+  }
+
   news = "Deleted: {selection.description}"
   if not save(store.site, outline.remove(selection.open_blocks, span)) { return }
   toasts.show(news)

@@ -1,6 +1,5 @@
 // What the keyboard shortcuts and the command palette can do.
 import widgets/shortcuts { Command }
-import widgets/toasts
 import ../outline { Direction }
 import ../website { Place }
 import ./arranging
@@ -9,6 +8,7 @@ import ./screens { Screen }
 import ./selection
 import ./sharing
 import ./store
+import ./styling
 
 pub type Action =
   | search
@@ -19,6 +19,7 @@ pub type Action =
   | step(Direction)
   | duplicate
   | delete
+  | toggle_hidden
   | make_master
   | detach
   | go_to(Screen)
@@ -45,6 +46,7 @@ fn for_selection() -> List<Command<Action>> {
     Command { id: :duplicate, label: "Duplicate", keys: "mod+d" },
     Command { id: :delete, label: "Delete", keys: "delete" },
     Command { id: :delete, label: "Delete", keys: "backspace" },
+    Command { id: :toggle_hidden, label: if selection.is_hidden { "Show" } else { "Hide" } },
     Command { id: :deselect, label: "Select nothing", keys: "escape" },
   ]
 
@@ -70,18 +72,10 @@ pub fn run(chosen: Action) {
     :extend => selection.extend()
     :step(direction) => arranging.step(direction)
     :duplicate => arranging.duplicate()
-    :delete => delete_by_key()
+    :delete => arranging.delete()
+    :toggle_hidden => styling.toggle_hidden()
     :make_master => dialogs.open(:make_master)
     :detach => sharing.detach()
     :go_to(screen) => screens.show(screen)
-  }
-}
-
-// Someone who presses Delete on one line of a copy doesn't expect the whole copy to go.
-fn delete_by_key() {
-  if selection.is_part_of_copy {
-    toasts.show("That block belongs to a master. Remove it there, or detach this copy first.")
-  } else {
-    arranging.delete()
   }
 }

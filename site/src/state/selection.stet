@@ -1,5 +1,5 @@
 // The outline that's open in the editor, and what's selected in it.
-import ../blocks { Block, Id, render }
+import ../blocks { Block, Id, Piece, render }
 import ../outline { Span }
 import ../spots { Spot }
 import ../website { Place }
@@ -53,16 +53,21 @@ pub live description: Text = match @chosen.first()?.body {
   else => "{@count} blocks"
 }
 
+// The master's block that's selected inside a copy, if just one is.
+pub live inner: Piece? = if @count == 1 { @spot?.inner } else { none }
+
 // The pieces to draw a frame around.
-pub live framed: List<Id> = if @count == 1
-    and @spot?.inner is not none
-    and @anchor is some(anchor) {
+pub live framed: List<Id> = if @inner is not none and @anchor is some(anchor) {
   [anchor]
 } else {
   spots.roots(render(@chosen, store.shelf))
 }
 
-pub live is_part_of_copy = @framed != spots.roots(render(@chosen, store.shelf))
+pub live is_hidden = if @inner is not none {
+  @spot?.shown(@open_blocks)?.is_hidden == true
+} else {
+  spots.are_hidden(render(@chosen, store.shelf))
+}
 
 fn locate(id: Id?) -> Spot? { spots.locate(@open_blocks, try id, store.shelf) }
 

@@ -1,12 +1,12 @@
-// Changes to the words and colors of the selected block.
+// Changes to the words, colors and visibility of the selected block.
 import ../blocks { Block }
 import ../content { Field, Kind, Patch }
 import ../spots { Spot }
 import ./selection
 import ./store
 
-fn change_selected(make_change: fn(Spot, edit List<Block>), field: Text? = none) {
-  (some(place), some(spot)) = (selection.place, selection.spot) else return
+fn change_selected(make_change: fn(Spot, edit List<Block>), field: Text? = none) -> ignorable Bool {
+  (some(place), some(spot)) = (selection.place, selection.spot) else return false
   var changed = selection.open_blocks, next = copy store.site
   make_change(spot, edit changed)
   next.set_blocks(place, changed)
@@ -29,6 +29,12 @@ pub fn reset(field: Field) {
 
 pub fn reset_all() {
   change_selected((spot, edit outline) => spot.reset_all(edit outline))
+}
+
+pub fn toggle_hidden() { set_hidden(not selection.is_hidden) }
+
+pub fn set_hidden(is_hidden: Bool) -> ignorable Bool {
+  change_selected((_, edit outline) => spots.set_hidden(edit outline, selection.framed, is_hidden, store.shelf))
 }
 
 pub fn set_kind(kind: Kind) {

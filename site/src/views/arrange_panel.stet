@@ -6,6 +6,7 @@ import ../state/arranging
 import ../state/dialogs
 import ../state/selection
 import ../state/sharing
+import ../state/styling
 import ./icon_button { IconButton }
 import ./kind_icon { KindIcon }
 
@@ -32,6 +33,12 @@ pub view ArrangePanel() {
         icon={icons.ungroup}
         disabled={not arranging.can_unwrap}
         on.click={arranging.unwrap()}
+      />
+      <IconButton
+        label={if selection.is_hidden { "Show" } else { "Hide" }}
+        icon={if selection.is_hidden { icons.eye } else { icons.eye_off }}
+        disabled={selection.framed.is_empty()}
+        on.click={styling.toggle_hidden()}
       />
       <IconButton label="Delete" icon={icons.trash_2} on.click={arranging.delete()}/>
     </div>

@@ -5,13 +5,24 @@ import extra/tree_view/movable
 import extra/viewers/trees
 import ../blocks { Id }
 import ../content { Kind }
+import ../spots
+import ../state/arranging
 import ../state/selection
 import ../state/store
+import ../state/styling
+import ./icon_button { IconButton }
 import ./kind_icon { KindIcon }
-import ../state/arranging
 
 // `kind` is none for a copy's own row, and `owner` is the block that a row belongs to.
-data Layer { id: Id, owner: Id, parent: Id? = none, depth: Int, label: Text, kind: Kind? }
+data Layer {
+  id: Id,
+  owner: Id,
+  parent: Id? = none,
+  depth: Int,
+  label: Text,
+  kind: Kind?,
+  is_hidden: Bool,
+}
 
 live rows = list_layers()
 live in_copies = @rows.filter(layer => layer.id != layer.owner).map(layer => layer.id)
@@ -28,6 +39,7 @@ fn list_layers() -> List<Layer> {
         depth: block.depth,
         label,
         kind: none,
+        is_hidden: spots.are_hidden(block.render(store.shelf)),
       })
 
       indent = 1
@@ -41,6 +53,7 @@ fn list_layers() -> List<Layer> {
         depth: piece.depth + indent,
         label,
         kind,
+        is_hidden: piece.content.is_hidden,
       })
     }
   }
@@ -85,6 +98,7 @@ pub view Layers() {
       on.move={arranging.drop(value.id, value.parent, value.before)}
     >
       view text(row) { <LayerText id={row.id}/> }
+      view buttons(row) { <ShowButton id={row.id}/> }
     </movable.Movable>
   </section>
 }
@@ -98,8 +112,23 @@ view LayerText(id: Id) {
     class.of-copy={layer.kind is none}
     class.in-copy={layer.id != layer.owner}
     class.in-range={is_in_range}
+    class.is-hidden={layer.is_hidden}
   >
     if layer.kind is some(kind) { <KindIcon kind={kind}/> } else { <Icon name={icons.component}/> }
     <span>{layer.label}</span>
   </span>
+  if layer.is_hidden { <small class="layer-mark">"Hidden"</small> }
+}
+
+view ShowButton(id: Id) {
+  layer = @rows.first_where(row => row.id == id and row.is_hidden) else return
+
+  <IconButton
+    label="Show {layer.label}"
+    icon={icons.eye}
+    on.click={
+      selection.pick(id)
+      styling.set_hidden(false)
+    }
+  />
 }
