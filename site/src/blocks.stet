@@ -2,12 +2,15 @@
 // Rendering an outline replaces each copy of a master by the pieces that it shows.
 import json { Json }
 import ./content { Content, Patch }
+import ./seats
+import ./weaving
 
 // Overrides find their targets by id, and never by position, so a block can move freely.
 pub type Id = Text
 pub type MasterId = Int
 
-pub data Block { key id: Id, depth: Int = 0, body: Body }
+// A block that's directly under a copy is one of that copy's additions, and only it has a seat.
+pub data Block { key id: Id, depth: Int = 0, body: Body, seat: Seat? = none }
 pub type Body = own(Content) | instance(Instance)
 
 // A copy of a master. Both maps are keyed by the ids of the master's pieces.
@@ -19,6 +22,11 @@ pub data Instance {
   // A piece that has replaced a lost one has that one's id.
   aliases: Map<Id, Id> = Map(),
 }
+
+// Where an addition goes among the pieces of its copy's master. It's in the layout block `holder`,
+// and follows `after`, or else comes first. It has no holder if detaching has left it between the
+// copy's outermost blocks.
+pub data Seat { holder: Id?, after: Id? = none }
 
 pub Block is Json
 
@@ -103,12 +111,12 @@ pub fn Block.render(self, shelf: Shelf) -> List<Piece> {
   }
 }
 
+// Each addition is in its place among its copy's pieces, unless its layout block has gone.
 pub fn render(blocks: [Block], shelf: Shelf) -> List<Piece> {
   claim result.map(sight) == sights(blocks, shelf)
 
-  var pieces = List<Piece>()
-  for block in blocks { pieces.append(block.render(shelf)) }
-  pieces
+  if seats.all_are_seated(blocks, shelf) { return weaving.weave(blocks, shelf) }
+  weaving.weave(seats.without_stranded(blocks, shelf), shelf)
 }
 
 // The rest says what rendering means, for claims. A Sight is a Piece with no limits on its size.
@@ -145,8 +153,15 @@ pub spec fn block_sights(block: Block, shelf: Shelf) -> [Sight] {
   }
 }
 
-pub spec fn sights(blocks: [Block], shelf: Shelf) -> [Sight] {
+// What each block shows by itself, with no addition put in its place yet.
+pub spec fn loose_sights(blocks: [Block], shelf: Shelf) -> [Sight] {
   blocks.flat_map(block => block_sights(block, shelf))
+}
+
+pub spec fn sights(blocks: [Block], shelf: Shelf) -> [Sight] {
+  opaque
+
+  weaving.woven(seats.seated(blocks, shelf), shelf)
 }
 
 // Whether two blocks are the same to an override from further out, however they look.

@@ -1,5 +1,5 @@
 // Short ways to write outlines in tests.
-import ./blocks { Block, Instance, render }
+import ./blocks { Block, Instance, Seat, render }
 import ./content { Content, Kind, Patch }
 import ./hiding
 import ./library { Library, Master }
@@ -15,6 +15,11 @@ pub fn copy_of(id: Str, depth: Int, master: Int, words: [(Str, Str)] = []) -> Bl
   var instance = Instance { master }
   for (target, text) in words { instance.set_patch(target, Patch { words: text }) }
   Block { id, depth, body: :instance(instance) }
+}
+
+// Makes a block an addition, which goes in `holder` and follows `after`, or with none comes first.
+pub fn seated(block: Block, holder: Str, after: Text? = none) -> Block {
+  Block { ..block, seat: Seat { holder, after } }
 }
 
 // The words that a page or a master's draft shows, in order.

@@ -134,12 +134,16 @@ pub fn unwrap(blocks: [Block], at: Size) -> List<Block> {
   splice(blocks, span, at_depth(blocks[at + 1..span.end], blocks[at].depth))
 }
 
-// Whether the ids differ, and each block is at the top or directly in one that can hold it.
+// Whether the ids differ, and each block is at the top or directly in one that can hold it. Just
+// those that are directly in a copy have seats.
 pub fn is_well_formed(blocks: [Block]) -> Bool {
   var deepest = 0
-  for block in blocks {
+  for at, block in blocks {
     if not 0 <= block.depth <= deepest { return false }
-    deepest = if block.holds_blocks() { block.depth + 1 } else { block.depth }
+    is_added = parent_of(blocks, at) is some(parent) and blocks[parent].master() is not none
+    if is_added != (block.seat is not none) { return false }
+    is_parent = block.holds_blocks() or block.master() is not none
+    deepest = if is_parent { block.depth + 1 } else { block.depth }
   }
 
   Set.of(blocks.map(block => block.id)).size == blocks.size

@@ -41,7 +41,9 @@ pub fn delete() {
   span = selection.span else return
   if selection.inner is some(inner) and inner.depth > 0 {
     if styling.set_hidden(true) {
-      toasts.show("That block belongs to a master, so it’s hidden here. The layers can show it again.")
+      toasts.show(
+        "That block belongs to a master, so it’s hidden here. The layers can show it again."
+      )
     }
 
     return

@@ -34,7 +34,9 @@ pub fn reset_all() {
 pub fn toggle_hidden() { set_hidden(not selection.is_hidden) }
 
 pub fn set_hidden(is_hidden: Bool) -> ignorable Bool {
-  change_selected((_, edit outline) => spots.set_hidden(edit outline, selection.framed, is_hidden, store.shelf))
+  change_selected(
+    (_, edit outline) => spots.set_hidden(edit outline, selection.framed, is_hidden, store.shelf)
+  )
 }
 
 pub fn set_kind(kind: Kind) {

@@ -1,0 +1,87 @@
+// An addition is stranded once its copy's master lacks the layout block that it's in.
+import ./blocks { Block, Id, MasterId, Shelf, pieces_of }
+import ./outline
+
+// The position of the copy that the addition at `at` is stranded in, or none if it isn't stranded.
+pub fn stranded_in(built: [Block], at: Size, shelf: Shelf) -> Size? {
+  claim (result is not none) == is_stranded(built, at, shelf)
+  claim result is none or result == host_of(built[..at], built[at])
+
+  holder = try built[at].seat?.holder
+  host = try outline.parent_of(built, at)
+  pieces = pieces_of(shelf, try built[host].master())
+  if pieces.any(piece => piece.id == holder and piece.content.kind.holds_blocks()) { return none }
+  host
+}
+
+pub fn all_are_seated(built: [Block], shelf: Shelf) -> Bool {
+  claim result == every at in 0..built.size { not is_stranded(built, at, shelf) }
+
+  for at in 0..built.size {
+    if stranded_in(built, at, shelf) is not none { return false }
+  }
+
+  true
+}
+
+// Leaves out each stranded addition, with all that it holds.
+pub fn without_stranded(built: [Block], shelf: Shelf) -> List<Block> {
+  claim identical(result, seated(built, shelf))
+  claim every at in 0..result.size { not is_stranded(result, at, shelf) }
+
+  var kept = List<Block>(), stranded: Size? = none
+  for at, block in built {
+    invariant identical(
+      kept,
+      range_list(0, at).filter(it => not is_lost(built, it, shelf)).map(it => built[it]),
+    )
+    invariant if stranded is some(top) {
+      is_stranded(built, top, shelf) and covers(built, top, at - 1)
+    }
+
+    invariant every other in 0..at {
+      if is_stranded(built, other, shelf) and covers(built, other, at - 1) {
+        stranded is some(top) and top <= other
+      }
+    }
+
+    if stranded is some(top) and block.depth > built[top].depth { continue }
+    stranded = if stranded_in(built, at, shelf) is none { none } else { at }
+    if stranded is none { kept.push(block) }
+  }
+
+  kept
+}
+
+pub spec fn host_of(earlier: [Block], block: Block) -> Int? {
+  earlier.find_last_where(other => other.depth < block.depth)
+}
+
+spec fn lacks(shelf: Shelf, master: MasterId, holder: Id) -> Bool {
+  every piece in pieces_of(shelf, master) {
+    piece.id != holder or piece.content.kind.role != :layout
+  }
+}
+
+pub spec fn is_stranded(built: [Block], at: Int, shelf: Shelf) -> Bool {
+  0 <= at < built.size
+    and built[at].seat?.holder is some(holder)
+    and host_of(built[..at], built[at]) is some(host)
+    and built[host].master() is some(master)
+    and lacks(shelf, master, holder)
+}
+
+// The block at `at` is a stranded addition, or is inside one.
+pub spec fn is_lost(built: [Block], at: Int, shelf: Shelf) -> Bool {
+  any top in 0..=at { is_stranded(built, top, shelf) and covers(built, top, at) }
+}
+
+// The block at `top` is the one at `at`, or holds it.
+pub spec fn covers(built: [Block], top: Int, at: Int) -> Bool {
+  0 <= top <= at < built.size
+    and every inner in top + 1..=at { built[inner].depth > built[top].depth }
+}
+
+pub spec fn seated(built: [Block], shelf: Shelf) -> [Block] {
+  range_list(0, built.size).filter(at => not is_lost(built, at, shelf)).map(at => built[at])
+}

@@ -1,0 +1,218 @@
+// Putting each addition in its place among the pieces of its copy.
+import ./blocks {
+  Block, Id, Piece, Seat, Shelf, Sight, block_sights, loose_sights, pieces_of, sight,
+}
+import ./content { Content }
+import ./outline
+
+// A row of the layers. Each block has one, and a copy has one more for each of its pieces.
+pub data Row {
+  id: Id,
+  // `level` counts the rows around this one, and `depth` leaves out those of copies.
+  level: Int,
+  depth: Int,
+  // It's none for a copy's own row.
+  content: Content?,
+  // The position of the block that the row comes from, and the id that its master has for it.
+  owner: Size,
+  inner: Id?,
+  comes_last: Bool,
+}
+
+pub fn weave(built: [Block], shelf: Shelf) -> List<Piece> {
+  claim result.map(sight) == woven(built, shelf)
+
+  if built.all(block => block.seat is none) { return built.flat_map(block => block.render(shelf)) }
+  rows(built, shelf)
+    .filter_map(row => Piece { id: row.id, depth: row.depth, content: try row.content })
+}
+
+// No addition may be stranded.
+pub fn rows(built: [Block], shelf: Shelf) -> List<Row> {
+  claim result.map(line) == lines(parts(built, shelf))
+
+  var listed = List<Row>()
+  for owner, block in built {
+    invariant listed.map(line) == lines(parts(built, shelf)[..owner])
+
+    slot = slot_for(listed, outline.parent_of(built, owner), block)
+    listed.replace_range(slot.at, slot.at, rows_of(block, owner, slot, shelf))
+  }
+
+  listed
+}
+
+// Where a block's rows go among those of the blocks before it.
+data Slot { at: Size, level: Int, depth: Int, comes_last: Bool = false }
+
+fn slot_for(listed: [Row], parent: Size?, block: Block) -> Slot {
+  claim opening(result) == opening_for(listed.map(line), parent, block.depth, block.seat)
+
+  host = parent else return Slot { at: listed.size, level: block.depth, depth: block.depth }
+  seat = block.seat else Seat { holder: none }
+  holder = row_of(listed, host, seat.holder) else panic("no addition is stranded")
+  level = listed[holder].level + 1
+  depth = listed[holder].depth + if listed[holder].content is none { 0 } else { 1 }
+
+  // It passes the additions that follow the same piece, so that they keep their order.
+  follows = if seat.after is none { holder } else { child_of(listed, holder, host, seat.after) }
+  start = (follows else holder) + 1
+  passed = listed[start..].find_where(
+    row => row.level < level
+      or (follows is not none and row.level == level and (row.owner == host or row.comes_last))
+  )
+
+  Slot { at: start + (passed else listed.size - start), level, depth, comes_last: follows is none }
+}
+
+fn row_of(listed: [Row], owner: Size, inner: Id?) -> Size? {
+  claim result == line_of(listed.map(line), owner, inner)
+
+  listed.find_last_where(row => row.owner == owner and row.inner == inner)
+}
+
+// It's none unless that piece is directly in `holder`.
+fn child_of(listed: [Row], holder: Size, owner: Size, inner: Id?) -> Size? {
+  claim result == line_in(listed.map(line), holder, owner, inner)
+
+  at = try row_of(listed, owner, inner)
+  if listed[..at].find_last_where(row => row.level < listed[at].level) == holder {
+    at
+  } else {
+    none
+  }
+}
+
+fn rows_of(block: Block, owner: Size, slot: Slot, shelf: Shelf) -> List<Row> {
+  claim result.map(line) == moved(lines_of(block, shelf), owner, opening(slot))
+
+  (level, depth, comes_last) = (slot.level, slot.depth, slot.comes_last)
+  first = Row { id: block.id, level, depth, content: none, owner, inner: none, comes_last }
+  match block.body {
+    :own(content) => [Row { ..first, content }]
+    :instance(instance) => [first] + pieces_of(shelf, instance.master).map(piece => Row {
+      id: instance.outer_id(block.id, piece.id),
+      level: level + 1 + piece.depth,
+      depth: depth + piece.depth,
+      content: instance.patch(piece.id).apply(piece.content),
+      owner,
+      inner: piece.id,
+      comes_last: false,
+    })
+  }
+}
+
+// The rest says what weaving means, for claims. A Line is a Row with no limits on its size, and an
+// Opening is such a Slot.
+pub spec fn woven(built: [Block], shelf: Shelf) -> [Sight] {
+  if every block in built { block.seat is none } { return loose_sights(built, shelf) }
+  sights_in(lines(parts(built, shelf)))
+}
+
+spec data Line {
+  id: Text,
+  level: Int,
+  depth: Int,
+  content: Content?,
+  owner: Int = 0,
+  inner: Id? = none,
+  comes_last: Bool = false,
+}
+
+spec data Opening { at: Int, level: Int, depth: Int, comes_last: Bool = false }
+
+// All that weaving needs to know of a block.
+spec data Part { depth: Int, seat: Seat?, lines: List<Line> }
+
+spec fn line(row: Row) -> Line {
+  Line {
+    id: row.id,
+    level: row.level,
+    depth: row.depth,
+    content: row.content,
+    owner: row.owner,
+    inner: row.inner,
+    comes_last: row.comes_last,
+  }
+}
+
+spec fn opening(slot: Slot) -> Opening {
+  Opening { at: slot.at, level: slot.level, depth: slot.depth, comes_last: slot.comes_last }
+}
+
+spec fn sights_in(all: [Line]) -> [Sight] {
+  all.filter_map(it => it.content.map(content => Sight { id: it.id, depth: it.depth, content }))
+}
+
+spec fn parts(built: [Block], shelf: Shelf) -> [Part] {
+  built.map(block => Part { depth: block.depth, seat: block.seat, lines: lines_of(block, shelf) })
+}
+
+spec fn lines_of(block: Block, shelf: Shelf) -> [Line] {
+  match block.body {
+    :own(content) => [Line { id: block.id, level: 0, depth: 0, content }]
+    :instance(instance) => [Line { id: block.id, level: 0, depth: 0, content: none }]
+      + pieces_of(shelf, instance.master).map(piece => {
+        seen = blocks.through_copy(block, instance, sight(piece))
+        Line {
+          id: seen.id,
+          level: 1 + piece.depth,
+          depth: piece.depth,
+          content: seen.content,
+          inner: piece.id,
+        }
+      })
+  }
+}
+
+spec fn lines(all: [Part]) -> [Line] {
+  last = all.last() else return []
+  earlier = all[..all.size - 1]
+  before = lines(earlier)
+  parent = earlier.find_last_where(part => part.depth < last.depth)
+  gap = opening_for(before, parent, last.depth, last.seat)
+  before[..gap.at] + moved(last.lines, earlier.size, gap) + before[gap.at..]
+}
+
+spec fn moved(own: [Line], owner: Int, gap: Opening) -> [Line] {
+  own.map(it => Line {
+    ..it,
+    level: gap.level + it.level,
+    depth: gap.depth + it.depth,
+    owner,
+    comes_last: gap.comes_last and it.inner is none,
+  })
+}
+
+spec fn opening_for(all: [Line], parent: Int?, depth: Int, seat: Seat?) -> Opening {
+  opaque
+
+  claim 0 <= result.at <= all.size
+
+  outside = Opening { at: all.size, level: depth, depth }
+  host = parent else return outside
+  holder = line_of(all, host, seat?.holder) else return outside
+  level = all[holder].level + 1
+  follows = if seat?.after is none { holder } else { line_in(all, holder, host, seat?.after) }
+  start = (follows else holder) + 1
+  passed = all[start..].find_where(
+    it => it.level < level
+      or (follows is not none and it.level == level and (it.owner == host or it.comes_last))
+  )
+
+  Opening {
+    at: start + (passed else all.size - start),
+    level,
+    depth: all[holder].depth + if all[holder].content is none { 0 } else { 1 },
+    comes_last: follows is none,
+  }
+}
+
+spec fn line_of(all: [Line], owner: Int, inner: Id?) -> Int? {
+  all.find_last_where(it => it.owner == owner and it.inner == inner)
+}
+
+spec fn line_in(all: [Line], holder: Int, owner: Int, inner: Id?) -> Int? {
+  at = try line_of(all, owner, inner)
+  if all[..at].find_last_where(it => it.level < all[at].level) == holder { at } else { none }
+}
