@@ -3,6 +3,7 @@ import ./blocks { Block, Instance, Seat, render }
 import ./content { Content, Kind, Patch }
 import ./hiding
 import ./library { Library, Master }
+import ./orphans { Orphan }
 import ./spots
 import ./website { Place, Site }
 
@@ -38,6 +39,11 @@ pub fn restyle(edit site: Site, place: Place, id: Str, change: Patch) {
 
 pub fn set_hidden(edit site: Site, place: Place, id: Str, is_hidden: Bool) {
   restyle(edit site, place, id, Patch { is_hidden })
+}
+
+// It's empty for an addition.
+pub fn lost_patch(orphan: Orphan) -> Patch {
+  if orphan.lost is :setting(patch) { patch } else { Patch {} }
 }
 
 pub const button_id = 1

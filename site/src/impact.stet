@@ -82,10 +82,6 @@ pub fn PageImpact.is_changed(self) -> Bool { @before != @after }
 
 pub fn Impact.changed_pages(self) -> List<PageImpact> { @pages.filter(page => page.is_changed()) }
 
-pub fn count_overrides(orphaned: [Orphan]) -> Int {
-  orphaned.sum(orphan => orphan.patch.fields().size)
-}
-
 // A piece that a draft removes, and those that it adds which could take over its `saved` overrides.
 // The likeliest heir is first.
 pub data Rescue { lost: Piece, heirs: List<Piece>, saved: Int }
@@ -141,7 +137,7 @@ fn heirs_for(lost: Content, added: [Piece]) -> List<Piece> {
 }
 
 fn count_orphaned(site: Site, id: MasterId) -> Int {
-  count_overrides(orphans.find(publishing.preview(site, id) else return 0))
+  orphans.find(publishing.preview(site, id) else return 0).size
 }
 
 // Overrides go by id, so the heir only has to take the id of the piece that was lost.
@@ -203,6 +199,7 @@ spec fn is_fair(rescue: Rescue, published: [Piece], drafted: [blocks.Sight]) -> 
 spec fn is_handed_over(before: Block, after: Block, lost: Id, heir: Id, shelf: Shelf) -> Bool {
   after.id == (if before.id == heir { lost } else { before.id })
     and after.depth == before.depth
+    and after.seat == before.seat
     and match before.body {
       :own(_) => after.body == before.body
       :instance(was) => after.body is :instance(now)

@@ -1,10 +1,29 @@
 // What to call blocks when someone has to choose among them.
 import unicode
-import ./blocks { Id, Piece }
+import ./blocks { Body, Id, Piece }
 import ./content { Content }
+import ./library { Library }
 
 pub fn describe(block: Content) -> Text {
   if block.words.is_blank() { block.kind.label } else { "{block.kind.label} “{block.words}”" }
+}
+
+// An addition by its kind and its words, or the words of the blocks that it holds.
+pub fn describe_addition(bodies: [Body], masters: Library) -> Text {
+  name = match bodies.first() else panic("an addition has a block") {
+    :own(content) => describe(content)
+    :instance(instance) => "Copy of {masters.name_of(instance.master)}"
+  }
+
+  var inside = List<Text>()
+  for body in bodies[1..] {
+    match body {
+      :own(content) => if not content.words.is_blank() { inside.push("“{content.words}”") }
+      :instance(instance) => inside.push("a copy of {masters.name_of(instance.master)}")
+    }
+  }
+
+  if inside.is_empty() { name } else { "{name} with {inside.join(", ")}" }
 }
 
 // Pieces that read alike are numbered in reading order, as in "2nd Button “Buy”".

@@ -1,10 +1,17 @@
-// An orphan is an override whose block is no longer in its master.
-import ./blocks { Block, Id, Instance, MasterId, Shelf, block_sights, pieces_of, sights }
+// An orphan is an override whose block is no longer in its master, or an addition whose layout
+// block isn't.
+import ./blocks { Block, Body, Id, Instance, MasterId, Shelf, block_sights, pieces_of, sights }
 import ./content { Field, Patch }
+import ./outline { span_of }
+import ./seats { is_stranded, seated }
 import ./website { Place, Site }
 
-// `patch` has just one field, since a master and its draft may share only some of a block's.
-pub data Orphan { place: Place, copy_id: Id, master: MasterId, target: Id, patch: Patch }
+// Each counts as one override.
+pub data Orphan { place: Place, copy_id: Id, master: MasterId, target: Id, lost: Lost }
+
+// A patch has just one field, since a master and its draft may share only some of a block's. An
+// addition's bodies are its own, and then those of all that it holds.
+pub type Lost = setting(Patch) | addition(id: Id, bodies: List<Body>)
 
 fn has_piece(shelf: Shelf, master: MasterId, id: Id) -> Bool {
   pieces_of(shelf, master).any(piece => piece.id == id)
@@ -33,11 +40,36 @@ fn gather(edit found: List<Orphan>, outline: [Block], place: Place, shelf: Shelf
     found.has(orphan) == ((old found).has(orphan) or is_orphan_in(orphan, outline, place, shelf))
   }
 
-  for block in outline {
-    for orphan in orphans_of(block, place, shelf) {
-      // A master and its draft often have the same one.
-      if not found.has(orphan) { found.push(orphan) }
-    }
+  for orphan in orphans_in(outline, place, shelf) {
+    // A master and its draft often have the same one.
+    if not found.has(orphan) { found.push(orphan) }
+  }
+}
+
+fn orphans_in(outline: [Block], place: Place, shelf: Shelf) -> List<Orphan> {
+  claim every orphan: Orphan { result.has(orphan) == is_orphan_in(orphan, outline, place, shelf) }
+
+  var found = List<Orphan>()
+  for at, block in outline {
+    found.append(orphans_of(block, place, shelf))
+    if stranded_at(outline, at, place, shelf) is some(orphan) { found.push(orphan) }
+  }
+
+  found
+}
+
+fn stranded_at(outline: [Block], at: Size, place: Place, shelf: Shelf) -> Orphan? {
+  claim (result is not none) == is_stranded(outline, at, shelf)
+  claim every orphan: Orphan { (result == orphan) == is_stranded_as(orphan, outline, at, place, shelf) }
+
+  host = outline[try seats.stranded_in(outline, at, shelf)]
+  bodies = outline[at..span_of(outline, at).end].map(block => block.body)
+  Orphan {
+    place,
+    copy_id: host.id,
+    master: try host.master(),
+    target: try outline[at].seat?.holder,
+    lost: :addition(outline[at].id, bodies),
   }
 }
 
@@ -57,7 +89,7 @@ fn orphans_of(block: Block, place: Place, shelf: Shelf) -> List<Orphan> {
 
     if has_piece(shelf, master, target) { continue }
     found.append(overrides.split()
-      .map(patch => Orphan { place, copy_id: block.id, master, target, patch }))
+      .map(patch => Orphan { place, copy_id: block.id, master, target, lost: :setting(patch) }))
   }
 
   found
@@ -70,20 +102,17 @@ pub fn discard(outline: [Block], place: Place, shelf: Shelf, listed: [Orphan]) -
   claim if succeeds { loses_only_listed(outline, result, place, shelf, listed) }
   claim succeeds == lists_all(listed, outline, place, shelf)
 
+  if orphans_in(outline, place, shelf).any(orphan => not listed.has(orphan)) { fail Unlisted {} }
+
   var kept = List<Block>()
-  for block in outline { kept.push(discard_in(block, place, shelf, listed)) }
+  for block in seats.without_stranded(outline, shelf) { kept.push(discard_in(block, shelf)) }
   kept
 }
 
-fn discard_in(block: Block, place: Place, shelf: Shelf, listed: [Orphan]) -> Block {
-  claim if succeeds { block_loses_only_listed(block, result, place, shelf, listed) }
-  claim succeeds == every orphan: Orphan {
-    listed.has(orphan) or not is_orphan_of(orphan, block, place, shelf)
-  }
+fn discard_in(block: Block, shelf: Shelf) -> Block {
+  claim block_loses_only_orphans(block, result, shelf)
 
   :instance(instance) = block.body else return block
-  if orphans_of(block, place, shelf).any(orphan => not listed.has(orphan)) { fail Unlisted {} }
-
   var kept = copy instance
   kept.overrides.retain((target, _) => has_piece(shelf, instance.master, target))
   Block { ..block, body: :instance(kept) }
@@ -118,23 +147,41 @@ pub spec fn lists_all(listed: [Orphan], outline: [Block], place: Place, shelf: S
 }
 
 spec fn is_orphan_in(orphan: Orphan, outline: [Block], place: Place, shelf: Shelf) -> Bool {
-  any block in outline { is_orphan_of(orphan, block, place, shelf) }
+  any at, block in outline {
+    is_orphan_of(orphan, block, place, shelf) or is_stranded_as(orphan, outline, at, place, shelf)
+  }
+}
+
+// The block at `at` is a stranded addition, and this is all of it.
+spec fn is_stranded_as(orphan: Orphan, outline: [Block], at: Int, place: Place, shelf: Shelf) -> Bool {
+  :addition(id, bodies) = orphan.lost else return false
+  is_stranded(outline, at, shelf)
+    and seats.host_of(outline[..at], outline[at]) is some(host)
+    and orphan.place == place
+    and orphan.copy_id == outline[host].id
+    and outline[host].master() == orphan.master
+    and outline[at].seat?.holder == orphan.target
+    and id == outline[at].id
+    and seats.covers(outline, at, at + bodies.size - 1)
+    and not seats.covers(outline, at, at + bodies.size)
+    and bodies == outline[at..at + bodies.size].map(block => block.body)
 }
 
 // The copy `block` really has this override, and its master has no piece with that id.
 spec fn is_orphan_of(orphan: Orphan, block: Block, place: Place, shelf: Shelf) -> Bool {
   :instance(instance) = block.body else return false
   overrides = instance.overrides.get(orphan.target) else return false
+  :setting(patch) = orphan.lost else return false
   orphan.place == place
     and orphan.copy_id == block.id
     and orphan.master == instance.master
-    and not orphan.patch.is_empty()
-    and (any field: Field { orphan.patch == overrides.only(field) })
+    and not patch.is_empty()
+    and (any field: Field { patch == overrides.only(field) })
     and every piece in pieces_of(shelf, instance.master) { piece.id != orphan.target }
 }
 
-// Each override whose block is on the shelf is just as it was, and each of the others was listed
-// and has gone. None has been added.
+// Every orphan was listed. The stranded additions have gone, with all that they held, and every
+// other block is there, in order.
 pub spec fn loses_only_listed(
   before: [Block],
   after: [Block],
@@ -142,22 +189,20 @@ pub spec fn loses_only_listed(
   shelf: Shelf,
   listed: [Orphan],
 ) -> Bool {
-  after.size == before.size and every at, block in before {
-    block_loses_only_listed(block, after[at], place, shelf, listed)
-  }
+  kept = seated(before, shelf)
+  lists_all(listed, before, place, shelf)
+    and after.size == kept.size
+    and every at, block in kept { block_loses_only_orphans(block, after[at], shelf) }
 }
 
-spec fn block_loses_only_listed(
-  before: Block,
-  after: Block,
-  place: Place,
-  shelf: Shelf,
-  listed: [Orphan],
-) -> Bool {
+// Each override whose block is on the shelf is just as it was, and the others have gone. None has
+// been added.
+spec fn block_loses_only_orphans(before: Block, after: Block, shelf: Shelf) -> Bool {
   :instance(was) = before.body else return after == before
   :instance(now) = after.body else return false
   after.id == before.id
     and after.depth == before.depth
+    and after.seat == before.seat
     and now.master == was.master
     and identical(now.aliases, was.aliases)
     and (every target, patch in now.overrides {
@@ -167,17 +212,6 @@ spec fn block_loses_only_listed(
     and every target, patch in was.overrides {
       if any piece in pieces_of(shelf, was.master) { piece.id == target } {
         now.overrides.get(target) == patch
-      } else {
-        every field: Field {
-          lost = patch.only(field)
-          lost.is_empty() or listed.has(Orphan {
-            place,
-            copy_id: before.id,
-            master: was.master,
-            target,
-            patch: lost,
-          })
-        }
       }
     }
 }

@@ -1,6 +1,10 @@
 import ./blocks { Block }
 import ./content { Patch }
-import ./helpers { button_id, card_id, copy_of, home, own, restyle, shop, small_site, words_at }
+import ./helpers {
+  button_id, card_id, copy_of, home, lost_patch, own, restyle, seated, shop, small_site, words_at,
+}
+import ./impact
+import ./labels
 import ./outline { Span }
 import ./website { Place }
 
@@ -35,7 +39,7 @@ test "an orphan is only discarded once it has been listed" {
       copy_id: "b",
       master: card_id,
       target: "name",
-      patch: Patch { words: "Ivy" },
+      lost: :setting(Patch { words: "Ivy" }),
     },
   ]
   expect publish(site, card_id, []) fails orphans.Unlisted {}
@@ -48,7 +52,7 @@ test "orphans are found through nesting, in pages, masters and drafts" {
   extra = copy_of("extra", 0, button_id, [("label", "More")])
   site.set_blocks(:master(card_id), site.blocks_at(:master(card_id)) + [extra])
   listed = orphans_of(site, button_id)
-  expect listed.map(orphan => orphan.patch.words else "") == ["Sold out", "Order", "More"]
+  expect listed.map(orphan => lost_patch(orphan).words else "") == ["Sold out", "Order", "More"]
   expect publish(site, button_id, listed[..2]) fails orphans.Unlisted {}
   expect orphans.find(publish(site, button_id, listed)).is_empty()
 }
@@ -57,13 +61,13 @@ test "an override that a master and its draft share is listed once" {
   var site = drafted(button_id, [])
   restyle(edit site, :master(card_id), "buy/label", Patch { link: "shop.html" })
   listed = orphans_of(site, button_id)
-  expect listed.map(orphan => orphan.patch)
+  expect listed.map(lost_patch)
     == [Patch { words: "Sold out" }, Patch { words: "Order" }, Patch { link: "shop.html" }]
   expect publish(site, button_id, listed[..2]) fails orphans.Unlisted {}
 
   // Once the draft has other words, both are lost.
   restyle(edit site, :master(card_id), "buy/label", Patch { words: "Get" })
-  expect orphans_of(site, button_id).filter_map(orphan => orphan.patch.words)
+  expect orphans_of(site, button_id).filter_map(orphan => lost_patch(orphan).words)
     == ["Sold out", "Order", "Get"]
 }
 
@@ -128,4 +132,76 @@ test "two drafts that are each fine can't be published into a loop" {
 
 test "a master that has gone can't be published" {
   expect publish(small_site(), 99, []) fails NoSuchMaster {}
+}
+
+fn losses(site: Site, id: Int) -> List<Text> {
+  orphans_of(site, id).map(orphan => match orphan.lost {
+    :setting(patch) => "{orphan.target}: {patch.words else ""}"
+    :addition(_, bodies) => "{orphan.target}: {labels.describe_addition(bodies, site.library)}"
+  })
+}
+
+// Home's card has a stack after its name, which holds a caption and a Button.
+fn with_addition() -> Site {
+  var site = small_site()
+  site.set_blocks(
+    home,
+    site.blocks_at(home) + [
+      seated(own("extra", 1, :stack), "box", after: "name"),
+      own("note", 2, :caption, "New"),
+      copy_of("more", 2, button_id),
+    ],
+  )
+
+  site
+}
+
+test "an addition outlasts the block that it follows, and its layout block being moved" {
+  var site = with_addition()
+  site.set_blocks(:master(card_id), [
+    own("row", 0, :row),
+    own("box", 1, :stack),
+    copy_of("buy", 2, button_id),
+  ])
+  expect losses(site, card_id) == ["name: Ivy"]
+  published = publish(site, card_id, orphans_of(site, card_id))
+  expect words_at(published, home) == ["Buy", "New", "Buy"]
+  expect published.blocks_at(home) == site.blocks_at(home)
+}
+
+test "an addition is listed as one orphan before it's discarded, and can move to a replacement" {
+  var site = with_addition()
+  site.set_blocks(
+    :master(card_id),
+    [own("pile", 0, :stack)] + site.blocks_at(:master(card_id))[1..],
+  )
+  expect losses(site, card_id) == ["box: Stack with “New”, a copy of Button"]
+  expect publish(site, card_id, []) fails orphans.Unlisted {}
+  expect publish(site, card_id, orphans_of(site, card_id)).blocks_at(home)
+    == [copy_of("a", 0, card_id)]
+
+  expect impact.rescues(site, card_id).map(it => (it.lost.id, it.saved)) is [("box", 1)]
+  moved = publish(impact.hand_over(site, card_id, "box", "pile"), card_id, [])
+  expect words_at(moved, home) == ["Fern", "New", "Buy", "Order"]
+}
+
+test "the overrides on a master's addition are orphaned with it, and a draft doesn't repeat it" {
+  var site = with_addition()
+  outer = site.make_master(home, Span { start: 0, end: 4 }, "Outer")
+  restyle(edit site, home, "note", Patch { words: "Back" })
+  restyle(edit site, :master(outer), "a/name", Patch { words: "Oak" })
+  site.set_blocks(:master(card_id), [own("name", 0, :heading), copy_of("buy", 0, button_id)])
+  expect losses(site, card_id) == ["note: Back", "box: Stack with “New”, a copy of Button"]
+  expect orphans.find(publish(site, card_id, orphans_of(site, card_id))).is_empty()
+}
+
+test "a copy that's added counts toward loops, and keeps its master in use" {
+  var site = small_site()
+  site.set_blocks(home, [own("hello", 0, :title)])
+  banner = site.make_master(home, Span { start: 0, end: 1 }, "Banner")
+  added = seated(copy_of("y", 1, banner), "box")
+  site.set_blocks(home, [copy_of("a", 0, card_id), added])
+  expect site.is_in_use(banner)
+  site.set_blocks(:master(banner), [copy_of("x", 0, card_id), added])
+  expect publish(site, banner, []) fails WouldContainItself {}
 }

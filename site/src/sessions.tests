@@ -3,7 +3,7 @@ import json
 import random
 import ./backups
 import ./blocks { MasterId, Piece, render }
-import ./helpers { small_site, words_at }
+import ./helpers { lost_patch, small_site, words_at }
 import ./lookalikes
 import ./sessions/edits { Edit, Step, places }
 import ./sessions/reviews
@@ -29,7 +29,7 @@ fn only_local(all: [Text], site: Site) -> List<Text> {
 fn publish(edit site: Site, master: MasterId, edit tally: Tally) {
   before = copy site
   listed = reviews.publish(edit site, master) else return
-  lost = listed.filter_map(orphan => orphan.patch.words)
+  lost = listed.filter_map(orphan => lost_patch(orphan).words)
   expect only_local(page_words(site) + lost, before) == only_local(page_words(before), before)
 
   tally.orphans += listed.size

@@ -83,7 +83,8 @@ fn check_marks(
 fn check_orphans(listed: [Orphan], site: Site, published: Site, id: MasterId) {
   // Each override is either kept or listed, just once, and none appears from nowhere.
   (before, after) = (overrides(site, id), overrides(published, id))
-  expect Set.of(after.keys() + listed) == before and after.size + listed.size == before.size
+  expect before.all(it => after.has(it) != listed.has(it))
+  expect after.size + listed.size == before.size
 
   shelf = published.library.shelf()
   for kept in after {
@@ -97,14 +98,14 @@ fn check_orphans(listed: [Orphan], site: Site, published: Site, id: MasterId) {
 }
 
 // Every override, written as it would be listed. The master that's published counts as its draft.
-fn overrides(site: Site, publishing_id: MasterId) -> Set<Orphan> {
+fn overrides(site: Site, publishing_id: MasterId) -> List<Orphan> {
   outlines = site.pages.map(page => (Place.page(page.id), page.blocks))
     + site.drafts.map(draft => (Place.master(draft.master), draft.blocks))
     + site.library.masters
       .filter(it => it.id != publishing_id or not site.has_draft(it.id))
       .map(it => (Place.master(it.id), it.blocks))
 
-  var found = Set<Orphan>()
+  var found = List<Orphan>()
   for (place, built) in outlines {
     for block in built {
       :instance(instance) = block.body else continue
@@ -116,7 +117,8 @@ fn overrides(site: Site, publishing_id: MasterId) -> Set<Orphan> {
           Patch { link: all.link },
         ] {
           if patch.is_empty() { continue }
-          found.add(Orphan { place, copy_id: block.id, master: instance.master, target, patch })
+          orphan = Orphan { place, copy_id: block.id, master: instance.master, target, lost: :setting(patch) }
+          if not found.has(orphan) { found.push(orphan) }
         }
       }
     }

@@ -36,7 +36,7 @@ pub view DraftBar(master: MasterId) {
 
 view Summary(outcome: Impact, has_draft: Bool) {
   total = outcome.pages.size.with_noun("page", "pages")
-  orphaned = impact.count_overrides(outcome.orphaned)
+  orphaned = outcome.orphaned.size
 
   if has_draft {
     <strong>"This draft would change {outcome.changed_pages().size} of {total}."</strong>

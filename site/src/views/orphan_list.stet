@@ -17,16 +17,19 @@ fn list_losses(orphaned: [Orphan]) -> List<Loss> {
   for orphan in orphaned {
     name = store.site.name_of(orphan.place) else ""
     target = pieces_of(store.shelf, orphan.master).first_where(piece => piece.id == orphan.target)
-    for field in orphan.patch.fields() {
-      losses.push(Loss {
-        number: losses.size,
-        holder: if orphan.place is :master(_) { "{name} (master)" } else { name },
-        section: store.masters.name_of(orphan.master),
-        block: if target is some(piece) { labels.describe(piece.content) } else { "Unknown" },
-        setting: field.label,
-        value: orphan.patch.describe(field),
-      })
+    (setting, value): (Text, Text) = match orphan.lost {
+      :setting(patch) => (patch.fields()[0].label, patch.describe(patch.fields()[0]))
+      :addition(_, bodies) => ("Addition", labels.describe_addition(bodies, store.masters))
     }
+
+    losses.push(Loss {
+      number: losses.size,
+      holder: if orphan.place is :master(_) { "{name} (master)" } else { name },
+      section: store.masters.name_of(orphan.master),
+      block: if target is some(piece) { labels.describe(piece.content) } else { "Unknown" },
+      setting,
+      value,
+    })
   }
 
   losses

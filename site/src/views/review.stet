@@ -24,7 +24,7 @@ view Findings(master: MasterId, outcome: Impact) {
   // Keeping the list, and not a yes or no, means that a tick doesn't carry over to new orphans.
   var accepted = List<Orphan>()
   live is_accepted = outcome.orphaned.all(orphan => @accepted.has(orphan))
-  live orphaned = impact.count_overrides(outcome.orphaned)
+  live orphaned = outcome.orphaned.size
 
   <header>
     <h2>"Publish {store.masters.name_of(master)}?"</h2>
