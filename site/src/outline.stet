@@ -1,5 +1,6 @@
-// Selecting and rearranging the blocks of an outline. A block holds the deeper ones that follow it.
-import ./blocks { Block, Id }
+// Selecting and rearranging the blocks of an outline. A block holds the deeper ones that follow it,
+// and those in a copy are its additions.
+import ./blocks { Block, Seat }
 
 // The positions of some neighboring blocks, with all that they hold.
 pub data Span { start: Size, end: Size } where start <= end
@@ -24,12 +25,16 @@ pub fn span_between(blocks: [Block], one: Size, other: Size) -> Span {
   Span { start, end }
 }
 
-// The same blocks, indented so that the first is at `depth`.
-pub fn at_depth(blocks: [Block], depth: Int) -> List<Block> {
+// The same blocks, indented so that the first is at `depth`. The outermost ones get `seat`.
+pub fn at_depth(blocks: [Block], depth: Int, seat: Seat? = none) -> List<Block> {
   claim result.size == blocks.size
-    and every at, block in blocks { is_same_but_for_depth(block, result[at]) }
+    and every at, block in blocks { is_same_but_for_place(block, result[at]) }
 
-  blocks.map(block => Block { ..block, depth: block.depth - blocks[0].depth + depth })
+  blocks.map(block => Block {
+    ..block,
+    depth: block.depth - blocks[0].depth + depth,
+    seat: if block.depth == blocks[0].depth { seat } else { block.seat },
+  })
 }
 
 pub fn splice(blocks: [Block], span: Span, replacement: [Block]) -> List<Block> {
@@ -42,8 +47,8 @@ pub fn splice(blocks: [Block], span: Span, replacement: [Block]) -> List<Block> 
   spliced
 }
 
-// A place between blocks, where others can go.
-pub data Gap { at: Size, depth: Int }
+// A place between blocks, where others can go. It has a seat if it's directly in a copy.
+pub data Gap { at: Size, depth: Int, seat: Seat? = none }
 
 pub fn gap_at_end(blocks: [Block]) -> Gap { Gap { at: blocks.size, depth: 0 } }
 
@@ -80,7 +85,7 @@ pub fn insert(blocks: [Block], gap: Gap, added: [Block]) -> List<Block> {
   claim has_all(result, blocks) and has_all(result, added)
   claim result.size == blocks.size + added.size
 
-  splice(blocks, Span { start: gap.at, end: gap.at }, at_depth(added, gap.depth))
+  splice(blocks, Span { start: gap.at, end: gap.at }, at_depth(added, gap.depth, seat: gap.seat))
 }
 
 pub fn remove(blocks: [Block], span: Span) -> List<Block> {
@@ -101,19 +106,6 @@ pub fn move(blocks: [Block], span: Span, gap: Gap) -> List<Block>? {
   insert(remove(blocks, span), Gap { ..gap, at: landing }, moved)
 }
 
-// Moves a block to just before another, or else to the end of a parent or of the whole outline.
-pub fn move_by_id(blocks: [Block], id: Id, parent: Id?, before: Id?) -> List<Block>? {
-  claim if result is some(after) { has_all(after, blocks) and after.size == blocks.size }
-
-  gap = match (parent, before) {
-    (_, some(next)) => gap_before(blocks, try position(blocks, next))
-    (some(holder), none) => try gap_inside(blocks, try position(blocks, holder))
-    (none, none) => gap_at_end(blocks)
-  }
-
-  move(blocks, span_of(blocks, try position(blocks, id)), gap)
-}
-
 pub fn wrap(blocks: [Block], span: Span, wrapper: Block) -> List<Block> {
   claim has_all(result, blocks) and has_all(result, [wrapper]) and result.size == blocks.size + 1
 
@@ -121,7 +113,8 @@ pub fn wrap(blocks: [Block], span: Span, wrapper: Block) -> List<Block> {
   splice(
     blocks,
     span,
-    at_depth([wrapper], depth) + at_depth(blocks[span.start..span.end], depth + 1),
+    at_depth([wrapper], depth, seat: blocks[span.start].seat)
+      + at_depth(blocks[span.start..span.end], depth + 1),
   )
 }
 
@@ -131,7 +124,7 @@ pub fn unwrap(blocks: [Block], at: Size) -> List<Block> {
   claim result.size == blocks.size - 1
 
   span = span_of(blocks, at)
-  splice(blocks, span, at_depth(blocks[at + 1..span.end], blocks[at].depth))
+  splice(blocks, span, at_depth(blocks[at + 1..span.end], blocks[at].depth, seat: blocks[at].seat))
 }
 
 // Whether the ids differ, and each block is at the top or directly in one that can hold it. Just
@@ -152,10 +145,10 @@ pub fn is_well_formed(blocks: [Block]) -> Bool {
 // Each of `kept` is in the outline, with its id, its content and any overrides that it had.
 pub spec fn has_all(outline: [Block], kept: [Block]) -> Bool {
   every was in kept {
-    any now in outline { is_same_but_for_depth(was, now) }
+    any now in outline { is_same_but_for_place(was, now) }
   }
 }
 
-spec fn is_same_but_for_depth(was: Block, now: Block) -> Bool {
+spec fn is_same_but_for_place(was: Block, now: Block) -> Bool {
   now.id == was.id and identical(now.body, was.body)
 }

@@ -8,6 +8,7 @@ import ../lookalikes
 import ../outline { Span }
 import ../spots
 import ../starters
+import ../unfolding { Unfolded }
 import ../website { Place, Site }
 
 pub type Edit =
@@ -114,7 +115,7 @@ fn arrange(edit site: Site, place: Place, step: Step) {
     :drop => {
       parents = built.filter(block => block.holds_blocks())
       parent = parents.get(step.other % (parents.size + 1))?.id
-      site.set_blocks(place, outline.move_by_id(built, built[one].id, parent, none) else built)
+      site.set_blocks(place, Unfolded(built, site.library.shelf()).drop(built[one].id, parent, none) else built)
     }
     :wrap => {
       wrapper = own(site.new_id(), 0, :stack)

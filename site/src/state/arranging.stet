@@ -1,5 +1,6 @@
 // Adding, moving and removing blocks. If a piece of a copy is selected, these act on the whole
-// copy, apart from Delete, which hides a piece that isn't outermost.
+// copy, apart from Delete, which hides a piece that isn't outermost, and adding, which lands beside
+// that piece or inside it.
 import widgets/toasts
 import ../blocks { Block, Id, Instance, MasterId, render }
 import ../content { Content, Kind }
@@ -24,7 +25,8 @@ pub fn place_copy(master: MasterId) {
 
 fn land(added: Part) {
   kind = render(added, store.shelf).first()?.content.kind else Kind.stack
-  insert(added, starters.landing(selection.open_blocks, selection.span, kind))
+  piece = if selection.inner is none { none } else { selection.anchor }
+  insert(added, selection.layers.landing(selection.span, piece, kind))
 }
 
 fn insert(added: Part, gap: Gap) {
@@ -34,7 +36,7 @@ fn insert(added: Part, gap: Gap) {
 }
 
 pub fn duplicate() {
-  insert(selection.chosen, outline.gap_after(selection.open_blocks, selection.span else return))
+  insert(selection.chosen, selection.layers.gap_after(selection.span else return))
 }
 
 pub fn delete() {
@@ -63,15 +65,17 @@ pub fn step(direction: Direction) {
 }
 
 fn gap_beyond(direction: Direction) -> Gap? {
-  outline.gap_beyond(selection.open_blocks, try selection.span, direction)
+  selection.layers.gap_beyond(try selection.span, direction)
 }
 
 // Moves a block that was dragged in the layers.
 pub fn drop(id: Id, parent: Id?, before: Id?) {
-  if outline.move_by_id(selection.open_blocks, id, parent, before) is some(moved) {
+  if selection.layers.drop(id, parent, before) is some(moved) {
     if save(store.site, moved) { selection.pick(id) }
+  } else if outline.position(selection.open_blocks, id) is none {
+    toasts.show("A master’s blocks can’t be rearranged in a copy. Edit the master, or detach the copy.")
   } else {
-    toasts.show("A copy holds only its master’s blocks. Edit the master, or detach the copy.")
+    toasts.show("To add that to a copy, drop it inside one of the copy’s layout blocks.")
   }
 }
 
@@ -82,7 +86,7 @@ pub fn wrap(kind: Kind) {
   if save(next, outline.wrap(selection.open_blocks, span, wrapper)) { selection.pick(wrapper.id) }
 }
 
-pub live can_unwrap = selection.count == 1 and selection.chosen.size > 1
+pub live can_unwrap = selection.count == 1 and selection.chosen.size > 1 and not selection.is_one_copy
 
 pub fn unwrap() {
   span = selection.span else return

@@ -2,6 +2,7 @@
 import ../blocks { Block, Id, Piece, render }
 import ../outline { Span }
 import ../spots { Spot }
+import ../unfolding { Unfolded }
 import ../website { Place }
 import ./screens
 import ./store
@@ -13,19 +14,18 @@ var picked: Picked? = none
 
 pub live place: Place? = if screens.current is :editor(open) { open } else { none }
 
-pub live open_blocks: List<Block> = if @place is some(place) {
-  store.site.blocks_at(place)
-} else {
-  []
-}
+pub live layers = Unfolded(if @place is some(place) { store.site.blocks_at(place) } else { [] }, store.shelf)
+pub live open_blocks: List<Block> = @layers.blocks
 
 // What was picked may since have been deleted, or be on another screen.
 live here: Picked? = if @picked?.place == @place { @picked } else { none }
 live first_spot: Spot? = locate(@here?.first)
 
-pub live span: Span? = @first_spot.map(
-  first => outline.span_between(@open_blocks, first.at, locate(@here?.reach)?.at else first.at)
-)
+pub live span: Span? = if @here is some(here) {
+  @layers.span_between(here.first, here.reach) else @layers.span_between(here.first, here.first)
+} else {
+  none
+}
 
 pub live chosen: List<Block> = if @span is some(span) {
   @open_blocks[span.start..span.end]
@@ -45,7 +45,7 @@ pub live anchor: Id? = if @count == 1 and @first_spot?.at != @span?.start {
 
 pub live spot: Spot? = locate(@anchor)
 
-pub live is_one_copy = @chosen is [only] and only.master() is not none
+pub live is_one_copy = @count == 1 and @chosen[0].master() is not none
 
 pub live description: Text = match @chosen.first()?.body {
   some(:own(own)) if @count == 1 => own.kind.label
@@ -80,9 +80,9 @@ pub fn pick(id: Id, extends: Bool = false) {
 // Stretches the selection over the block that comes after it.
 pub fn extend() {
   selected = @span else return
-  next = @open_blocks.get(selected.end) else return
+  next = @layers.row_after(selected) else return
   pick(@open_blocks[selected.start].id)
-  pick(next.id, extends: true)
+  pick(next, extends: true)
 }
 
 pub fn clear() { @picked = none }

@@ -43,14 +43,14 @@ test "a master that would make a loop can't be placed, and says why" {
   expect tab.is_visible("It would make a loop: Footer › Newsletter › Button")
 }
 
-test "a layer can be moved, but not into a copy" {
+test "a layer can be moved, but not onto a copy's own row" {
   tab = open_page("Jobs")
   tab.click(css(".layer", text: "Footer"))
   tab.press("alt+shift+up")
   expect copies(tab) == ["Header", "Button", "Footer", "Offer banner"]
   tab.click(css(".layer", text: "Offer banner"))
   tab.press("alt+shift+right")
-  expect tab.has_text(css(".toast"), "A copy holds only its master’s blocks.")
+  expect tab.has_text(css(".toast"), "drop it inside one of the copy’s layout blocks.")
   tab.click("Undo")
   expect copies(tab) == ["Header", "Button", "Offer banner", "Footer"]
 }

@@ -22,40 +22,30 @@ data Layer {
   label: Text,
   kind: Kind?,
   is_hidden: Bool,
+  is_added: Bool,
 }
 
 live rows = list_layers()
-live in_copies = @rows.filter(layer => layer.id != layer.owner).map(layer => layer.id)
+
+// A locked row takes no others, so a master's layout blocks are only refused once they're dropped.
+live locked = @rows
+  .filter(layer => layer.id != layer.owner and layer.kind?.holds_blocks() == false)
+  .map(layer => layer.id)
 
 fn list_layers() -> List<Layer> {
   var listed = List<Layer>()
-  for block in selection.open_blocks {
-    var indent = 0
-    if block.master() is some(master) {
-      label = store.masters.name_of(master)
-      add(edit listed, Layer {
-        id: block.id,
-        owner: block.id,
-        depth: block.depth,
-        label,
-        kind: none,
-        is_hidden: spots.are_hidden(block.render(store.shelf)),
-      })
-
-      indent = 1
-    }
-
-    for piece in block.render(store.shelf) {
-      (label, kind) = (piece.content.summary(), piece.content.kind)
-      add(edit listed, Layer {
-        id: piece.id,
-        owner: block.id,
-        depth: piece.depth + indent,
-        label,
-        kind,
-        is_hidden: piece.content.is_hidden,
-      })
-    }
+  for row in selection.layers.rows {
+    block = selection.open_blocks[row.owner]
+    add(edit listed, Layer {
+      id: row.id,
+      owner: block.id,
+      depth: row.level,
+      label: row.content?.summary()
+        else store.masters.name_of(block.master() else panic("it's a copy")),
+      kind: row.content?.kind,
+      is_hidden: row.content?.is_hidden else spots.are_hidden(block.render(store.shelf)),
+      is_added: row.inner is none and block.seat is not none,
+    })
   }
 
   listed
@@ -94,7 +84,7 @@ pub view Layers() {
     <movable.Movable
       tree={@tree}
       label="Layers"
-      locked={@in_copies}
+      locked={@locked}
       on.move={arranging.drop(value.id, value.parent, value.before)}
     >
       view text(row) { <LayerText id={row.id}/> }
@@ -112,11 +102,13 @@ view LayerText(id: Id) {
     class.of-copy={layer.kind is none}
     class.in-copy={layer.id != layer.owner}
     class.in-range={is_in_range}
+    class.is-added={layer.is_added}
     class.is-hidden={layer.is_hidden}
   >
     if layer.kind is some(kind) { <KindIcon kind={kind}/> } else { <Icon name={icons.component}/> }
     <span>{layer.label}</span>
   </span>
+  if layer.is_added { <small class="layer-mark">"Added"</small> }
   if layer.is_hidden { <small class="layer-mark">"Hidden"</small> }
 }
 

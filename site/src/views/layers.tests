@@ -1,5 +1,5 @@
-import test_tabs { BrowserTab, css }
-import ./steps { copies, open_page, pick, shown }
+import test_tabs { BrowserTab, css, wait }
+import ./steps { choose, copies, open_page, pick, shown }
 
 with test_tabs
 
@@ -53,4 +53,56 @@ test "the thumbnails and Export's preview leave out what's hidden" {
   expect tab.count(css("[aria-label='Open Contact'] .s-title")) == 1
   for button in ["Export", "Jobs jobs.html"] { tab.click(button) }
   expect tab.count(css(".proof .s-title")) == 0 and tab.count(css(".proof .s-picture")) == 1
+}
+
+const banner_words = ".canvas .s-bar > .s-stack > *"
+
+test "an addition is marked, and is arranged like any other block" {
+  tab = open_page("Jobs")
+  pick(tab, "caption", "This month")
+  choose(tab, "Add block", "Quote")
+  offer = "Free delivery on orders over $40"
+  expect tab.texts(css(banner_words)) == ["This month", "New quote", offer]
+  expect marked(tab, "added") == ["New quote"] and tab.texts(css(".layer-mark")) == ["Added"]
+
+  tab.click("Move later")
+  expect tab.is_disabled("Move later")
+  tab.click("Duplicate")
+  tab.type("Words", "Twin")
+  choose(tab, "Wrap in", "Row")
+  for _ in 0..3 { tab.click("Move earlier") }
+  expect tab.texts(css(banner_words)) == ["Twin", "This month", offer, "New quote"]
+  expect marked(tab, "added") == ["Row", "New quote"]
+
+  tab.click("Unwrap")
+  pick(tab, "quote", "New quote")
+  tab.press("delete")
+  tab.reload()
+  expect tab.texts(css(banner_words)) == ["Twin", "This month", offer]
+  expect copies(tab) == ["Header", "Button", "Offer banner", "Footer"]
+}
+
+fn drag_above(tab: BrowserTab, layer: Str, target: Str) {
+  tab.point_at(css(".layer", text: layer), 30.0, 8.0)
+  tab.pointer_down()
+  tab.point_at(css(".layer", text: target), 30.0, 8.0)
+  tab.point_at(css(".layer", text: target), 30.0, 0.0)
+  wait(200ms)
+  tab.pointer_up()
+  wait(1s)
+}
+
+test "a layer can be dragged into a copy and out of it, but a master's block can't be moved" {
+  tab = open_page("Jobs")
+  pick(tab, "caption", "This month")
+  drag_above(tab, "Jobs", "This month")
+  expect tab.texts(css(banner_words))[..2] == ["Jobs", "This month"]
+  drag_above(tab, "Jobs", "Button")
+  expect marked(tab, "added") == [] and tab.count(css(".canvas .s-band .s-stack > .s-title")) == 1
+
+  before = shown(tab, "page")
+  drag_above(tab, "This month", "Jobs")
+  drag_above(tab, "Bar", "Jobs")
+  expect shown(tab, "page") == before
+  expect tab.has_text(css(".toast"), "A master’s blocks can’t be rearranged in a copy.")
 }
