@@ -1,33 +1,54 @@
 // Turning a copy into blocks, and blocks into a copy. Neither changes what an outline shows, nor
 // the id of any piece, so an override on a copy of that outline keeps its target.
 import ./blocks {
-  Block, Body, Id, Instance, MasterId, Piece, Shelf, block_sights, pieces_of, render, sight, sights,
-  through_copy,
+  Block, Body, Id, Instance, MasterId, Piece, Shelf, block_sights, loose_sights, pieces_of, render,
+  sight, sights, through_copy,
 }
 import ./content { Patch }
 import ./library { Master, is_current }
 import ./links
-import ./outline { Span, splice }
+import ./outline { Span, at_depth, span_of, splice }
+import ./unfolding { Unfolded }
 
-// Replaces the copy at `at` by its master's blocks. Copies that were nested in it stay copies.
-pub fn detach(outline: [Block], at: Size, master: Master, shelf: Shelf) -> List<Block> {
-  require outline.get(at)?.master() == master.id
+// Replaces the copy at `at` by its master's blocks, with its additions among them. Copies that were
+// nested in it stay copies.
+pub fn detach(built: [Block], at: Size, master: Master, shelf: Shelf) -> List<Block> {
+  require built.get(at)?.master() == master.id
   proved require is_current(shelf, master)
-  claim sights(result, shelf) == sights(outline, shelf)
+  claim sights(result, shelf) == sights(built, shelf)
 
-  block = outline[at]
+  block = built[at]
   :instance(instance) = block.body else panic("the block is a copy")
-  splice(outline, Span { start: at, end: at + 1 }, free_all(block, instance, master, shelf))
+  var freed = free_all(block, instance, master, shelf)
+  if not has_additions(built) and not has_additions(master.blocks) {
+    return splice(built, Span { start: at, end: at + 1 }, freed)
+  }
+
+  span = span_of(built, at)
+  was = Unfolded(built[span.start..span.end], shelf)
+  for added in 1..was.blocks.size {
+    if was.blocks[added].depth != block.depth + 1 { continue }
+    now = Unfolded(freed, shelf)
+    held = was.blocks[added..span_of(was.blocks, added).end]
+    freed = outline.insert(now.blocks, now.gap_as_in(was, added), held)
+  }
+
+  detached = splice(built, span, at_depth(freed, block.depth, seat: block.seat))
+  if render(detached, shelf) != render(built, shelf) { panic("detaching keeps additions in place") }
+  detached
 }
 
+fn has_additions(built: [Block]) -> Bool { built.any(block => block.seat is not none) }
+
 fn free_all(block: Block, instance: Instance, master: Master, shelf: Shelf) -> List<Block> {
-  claim sights(result, shelf)
-    == sights(master.blocks, shelf).map(inner => through_copy(block, instance, inner))
+  claim loose_sights(result, shelf)
+    == loose_sights(master.blocks, shelf).map(inner => through_copy(block, instance, inner))
+  claim has_additions(result) == has_additions(master.blocks)
 
   var freed = List<Block>()
   for at, inner in master.blocks {
-    invariant sights(freed, shelf)
-      == sights(master.blocks[..at], shelf).map(seen => through_copy(block, instance, seen))
+    invariant loose_sights(freed, shelf)
+      == loose_sights(master.blocks[..at], shelf).map(seen => through_copy(block, instance, seen))
 
     freed.push(free(block, instance, inner, shelf))
   }
@@ -39,14 +60,19 @@ fn free_all(block: Block, instance: Instance, master: Master, shelf: Shelf) -> L
 fn free(block: Block, instance: Instance, inner: Block, shelf: Shelf) -> Block {
   claim block_sights(result, shelf)
     == block_sights(inner, shelf).map(seen => through_copy(block, instance, seen))
-  claim result.master() == inner.master()
+  claim result.master() == inner.master() and result.seat == inner.seat
 
   body: Body = match inner.body {
     :own(content) => :own(instance.patch(inner.id).apply(content))
     :instance(nested) => :instance(merge(block, instance, inner, nested, shelf))
   }
 
-  Block { id: instance.outer_id(block.id, inner.id), depth: block.depth + inner.depth, body }
+  Block {
+    ..inner,
+    id: instance.outer_id(block.id, inner.id),
+    depth: block.depth + inner.depth,
+    body,
+  }
 }
 
 // One copy that has the overrides of a nested copy, and those of the copy around it.
@@ -108,7 +134,22 @@ pub fn adopt(
   built = outline[span.start..span.end]
   inherited = links.inherit_ids(built, master.blocks, shelf)
   block = try imitate(render(built, shelf), master.id, copy_id, inherited, shelf)
-  splice(outline, span, [block])
+  stand_in(outline, span, block, shelf)
+}
+
+// Puts a copy in the place of a span that shows the same.
+pub fn stand_in(built: [Block], span: Span, block: Block, shelf: Shelf) -> List<Block> {
+  require span.start < span.end <= built.size
+  proved require block_sights(block, shelf) == sights(built[span.start..span.end], shelf)
+  claim sights(result, shelf) == sights(built, shelf)
+  claim result[span.start].master() == block.master()
+
+  replaced = splice(built, span, [Block { ..block, seat: built[span.start].seat }])
+  if has_additions(built) and render(replaced, shelf) != render(built, shelf) {
+    panic("a selection is a run of neighbors")
+  }
+
+  replaced
 }
 
 // A copy of a master that shows just the pieces `wanted`.

@@ -1,4 +1,4 @@
-import ./helpers { copy_of, own }
+import ./helpers { copy_of, own, seated }
 import ./library { Library }
 
 const button = Master { id: 1, name: "Button", blocks: [own("label", 0, :button, "Buy")] }
@@ -59,4 +59,75 @@ test "adopting and detaching keep the id of a block that's added later, two mast
   grown = Master { ..button, blocks: button.blocks + [own("note", 0, :caption)] }
   later = (library.including(grown) else panic("there's no loop")).shelf()
   expect render(regrouped, later).map(piece => piece.id) == ["r", "x", "y", "z/label", "z/note"]
+}
+
+fn shelf_of(more: [Master]) -> Shelf {
+  (Library.of([button, card] + more) else panic("there's no loop")).shelf()
+}
+
+fn note(id: Str, depth: Int, holder: Str, after: Text?) -> Block {
+  seated(own(id, depth, :caption), holder, after: after)
+}
+
+// It has a Card, to which it adds a caption after the name.
+const framed = Master {
+  id: 3,
+  name: "Frame",
+  blocks: [own("row", 0, :row), copy_of("inner", 1, 2), note("new", 2, "box", "name")],
+}
+
+fn sketch(built: [Block]) -> Text {
+  expect outline.is_well_formed(built)
+  built.map(it => "-".repeat(it.depth) + it.id + if it.seat is none { "" } else { "+" }).join(" ")
+}
+
+test "detaching leaves additions in place, and gives a nested copy those that are inside it" {
+  page = [
+    copy_of("a", 0, 3, [("new", "Back")]),
+    note("1", 1, "row", none),
+    note("2", 1, "inner/box", "inner/name"),
+    note("3", 1, "inner/box", "new"),
+    note("4", 1, "row", "inner/box"),
+  ]
+
+  now = shelf_of([framed])
+  once = detach(page, 0, framed, now)
+  expect sketch(once) == "a/row -1 -a/inner --2+ --a/new+ --3+ -4"
+  twice = detach(once, 2, card, now)
+  expect sketch(twice) == "a/row -1 -a/inner/box --a/inner/name --2 --a/new --3 --a/inner/buy -4"
+  expect render(twice, now) == render(page, now) and twice[5] == own("a/new", 2, :caption, "Back")
+}
+
+test "an added copy is detached where it is, and can be made a master there" {
+  page = [copy_of("a", 0, 2), seated(copy_of("b", 1, 2), "box"), note("1", 2, "box", "name")]
+  detached = detach(page, 1, card, shelf())
+  expect sketch(detached) == "a -b/box+ --b/name --1 --b/buy"
+
+  made = Master { id: 3, name: "Made", blocks: at_depth(detached[1..], 0) }
+  now = shelf_of([made])
+  again = adopt(detached, Span { start: 1, end: 5 }, made, "c", now) else panic("it fits")
+  expect sketch(again) == "a -c+" and render(again, now) == render(page, now)
+}
+
+test "an addition between a nested copy's outermost blocks stays there, and that copy stays linked" {
+  pair = Master { id: 3, name: "Pair", blocks: [own("x", 0, :title), own("y", 0, :title)] }
+  holder = Master { id: 4, name: "Holder", blocks: [own("row", 0, :row), copy_of("two", 1, 3)] }
+  page = [copy_of("a", 0, 4), note("1", 1, "row", "two/x"), note("2", 1, "row", "two/y")]
+  now = shelf_of([pair, holder])
+  once = detach(page, 0, holder, now)
+  expect sketch(once) == "a/row -a/two --1+ -2"
+  expect sketch(detach(once, 1, pair, now)) == "a/row -a/two/x -1 -a/two/y -2"
+}
+
+test "an addition whose block has moved away still goes back to it after detaching" {
+  moved = Master { ..card, blocks: [card.blocks[0], card.blocks[2], own("name", 0, :heading)] }
+  now = (Library.of([button, moved, framed]) else panic("there's no loop")).shelf()
+  page = [
+    copy_of("a", 0, 3),
+    note("1", 1, "inner/box", "inner/buy/label"),
+    note("2", 1, "inner/box", "inner/name"),
+  ]
+  later = render(detach(page, 0, framed, now), shelf_of([framed]))
+  expect later.map(piece => piece.id)[2..]
+    == ["a/inner/name", "a/new", "2", "a/inner/buy/label", "1"]
 }

@@ -98,6 +98,38 @@ pub fn Unfolded.drop(self, id: Id, parent: Id?, before: Id?) -> List<Block>? {
   outline.move(@blocks, span, @fold(@outside_copies(gap)))
 }
 
+// Where the addition at `added` goes, once the copy that's all of `was` has been detached to make
+// this outline. Every row has kept its id, and the earlier additions are already here.
+pub fn Unfolded.gap_as_in(self, was: Unfolded, added: Size) -> Gap {
+  at = was.own_row(added)
+  before = was.rows[..at].last_where(row => row.level <= was.rows[at].level) else panic("it's in a copy")
+  if before.id == was.rows[0].id { return Gap { at: 0, depth: was.blocks[0].depth } }
+
+  var twin = position(@tree, before.id) else panic("detaching keeps every id")
+  if before.level < was.rows[at].level {
+    return @fold(Gap { at: twin + 1, depth: @tree[twin].depth + 1 })
+  }
+
+  // What follows the last of a nested copy's outermost blocks isn't in that copy.
+  while parent_of(@tree, twin) is some(around)
+      and @rows[around].content is none
+      and span_of(@tree, around).end == span_of(@tree, twin).end {
+    twin = around
+  }
+
+  var gap = @fold(outline.gap_after(@tree, span_of(@tree, twin)))
+  if edit gap.seat is some(seat) and was.rows[at].comes_last {
+    // It goes on waiting for its block, if that's elsewhere in the same nested copy.
+    host = parent_of(@tree, twin).map(around => @rows[around].owner)
+    awaited = was.rows.first_where(row => row.owner == 0 and row.inner == was.blocks[added].seat?.after)?.id
+    if @rows.first_where(row => row.id == awaited and row.owner == host)?.inner is some(inner) {
+      seat.after = inner
+    }
+  }
+
+  gap
+}
+
 fn Unfolded.rows_of(self, span: Span) -> Span {
   outline.span_between(@tree, @own_row(span.start), @own_row(span.end - 1))
 }

@@ -248,7 +248,7 @@ fn leave_copy(built: [Block], span: Span, master: Master, id: Id, shelf: Shelf) 
     aliases = links.inherit_ids(built[span.start..span.end], master.blocks, shelf)
     instance = Instance { master: master.id, aliases }
     unseen = Block { id, depth: built[span.start].depth, body: :instance(instance) }
-    return outline.splice(built, span, [unseen])
+    return copies.stand_in(built, span, unseen, shelf)
   }
 
   copies.adopt(built, span, master, id, shelf) else panic("a span has its own master's shape")

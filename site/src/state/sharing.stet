@@ -2,12 +2,13 @@
 import widgets/toasts
 import ../lookalikes
 import ../spots
+import ../website { Place, Site }
 import ./selection
 import ./store
 
 pub fn make_master(name: Str) {
   (some(place), some(span)) = (selection.place, selection.span) else return
-  var next = copy store.site
+  var next = as_in_layers(place)
   master = next.make_master(place, span, name)
   if not store.save(next) { return }
   selection.pick(next.blocks_at(place)[span.start].id)
@@ -20,9 +21,16 @@ pub fn make_master(name: Str) {
 pub fn detach() {
   (some(place), some(spot)) = (selection.place, selection.spot) else return
   freed = spots.roots(selection.open_blocks[spot.at].render(store.shelf))
-  var next = copy store.site
+  var next = as_in_layers(place)
   lookalikes.detach_and_leave_alone(edit next, place, spot.at)
   if not store.save(next) { return }
   for at, id in freed { selection.pick(id, extends: at > 0) }
   toasts.show("Detached. It looks the same, but no longer follows its master.")
+}
+
+// The selection's positions are those of the layers, which may have put some additions in order.
+fn as_in_layers(place: Place) -> Site {
+  var site = copy store.site
+  site.set_blocks(place, selection.open_blocks)
+  site
 }
