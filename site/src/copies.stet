@@ -5,6 +5,7 @@ import ./blocks {
   sight, sights, through_copy,
 }
 import ./content { Patch }
+import ./hiding { looks_the_same }
 import ./library { Master, is_current }
 import ./links
 import ./outline { Span, at_depth, span_of, splice }
@@ -119,22 +120,64 @@ pub fn have_same_shape(ours: [Piece], theirs: [Piece]) -> Bool {
 }
 
 // Replaces a span by a copy of a master, with an override for each difference between them. It's
-// none if they don't have the same shape.
-pub fn adopt(
-  outline: [Block],
+// none if they don't have the same shape, counting what's hidden.
+pub fn replace(
+  built: [Block],
   span: Span,
   master: Master,
   copy_id: Id,
   shelf: Shelf,
 ) -> List<Block>? {
-  require span.end <= outline.size
-  claim if result is some(adopted) { sights(adopted, shelf) == sights(outline, shelf) }
+  require span.end <= built.size
+  claim if result is some(replaced) { sights(replaced, shelf) == sights(built, shelf) }
+  claim if result is some(replaced) { replaced[span.start].master() == master.id }
+
+  run = built[span.start..span.end]
+  inherited = links.inherit_ids(run, master.blocks, shelf)
+  block = try imitate(render(run, shelf), master.id, copy_id, inherited, shelf)
+  stand_in(built, span, block, shelf)
+}
+
+// Like `replace`, but the span needn't have the blocks that the master hides. They stay hidden.
+pub fn adopt(
+  built: [Block],
+  span: Span,
+  master: Master,
+  copy_id: Id,
+  shelf: Shelf,
+) -> List<Block>? {
+  require span.end <= built.size
+  claim if result is some(adopted) { looks_the_same(sights(built, shelf), sights(adopted, shelf)) }
   claim if result is some(adopted) { adopted[span.start].master() == master.id }
 
-  built = outline[span.start..span.end]
-  inherited = links.inherit_ids(built, master.blocks, shelf)
-  block = try imitate(render(built, shelf), master.id, copy_id, inherited, shelf)
-  stand_in(outline, span, block, shelf)
+  if not pieces_of(shelf, master.id).any(piece => piece.content.is_hidden) {
+    return replace(built, span, master, copy_id, shelf)
+  }
+
+  run = built[span.start..span.end]
+  inherited = links.inherit_ids(run, master.blocks, shelf)
+  wanted = try counterparts(run, master, copy_id, shelf)
+  block = try imitate(wanted, master.id, copy_id, inherited, shelf)
+  adopted = splice(built, span, [Block { ..block, seat: run[0].seat }])
+  if hiding.only_adds_hidden(render(built, shelf), render(adopted, shelf)) { adopted } else { none }
+}
+
+// What each of a master's pieces is to be, in a copy that replaces `run`. A hidden one is as the
+// master has it, unless it's in a copy that the run has too.
+pub fn counterparts(run: [Block], master: Master, copy_id: Id, shelf: Shelf) -> List<Piece>? {
+  (ours, model) = (render(run, shelf), pieces_of(shelf, master.id))
+  shown = hiding.shown(ours)
+  if not have_same_shape(shown, hiding.shown(model)) { return none }
+
+  linked = Instance { master: master.id, aliases: links.inherit_ids(run, master.blocks, shelf) }
+  var wanted = model.map(piece => {
+    id = linked.outer_id(copy_id, piece.id)
+    content = ours.first_where(other => other.id == id)?.content else piece.content
+    Piece { id, depth: shown[0].depth + piece.depth, content }
+  })
+
+  for number, at in hiding.shown_positions(model) { wanted[at] = shown[number] }
+  wanted
 }
 
 // Puts a copy in the place of a span that shows the same.

@@ -30,6 +30,19 @@ pub fn shown_positions(pieces: [Piece]) -> List<Size> {
   positions
 }
 
+pub fn only_adds_hidden(before: [Piece], after: [Piece]) -> Bool {
+  claim if result { looks_the_same(before.map(sight), after.map(sight)) }
+
+  shown(after) == shown(before) and before.all(was => after.any(now => now.id == was.id and now.content == was.content))
+}
+
+// A visitor sees the same, and each hidden piece is still there too, with its id and its content.
+pub spec fn looks_the_same(before: [Sight], after: [Sight]) -> Bool {
+  visible(after) == visible(before) and every was in before {
+    any now in after { now.id == was.id and now.content == was.content }
+  }
+}
+
 pub spec fn visible(all: [Sight]) -> [Sight] { visible_positions(all).map(at => all[at]) }
 
 spec fn visible_positions(all: [Sight]) -> [Int] {

@@ -1,27 +1,40 @@
 // When blocks become a copy of a master, each copy among them lives on as one that the master
 // holds.
-import ./blocks { Block, Id, Shelf, pieces_of }
+import ./blocks { Block, Id, Shelf, render }
+import ./hiding
+import ./weaving
 
-// Where each block's pieces begin once it's rendered, and then where the last one's end.
-pub fn piece_starts(built: [Block], shelf: Shelf) -> List<Int> {
-  var starts: List<Int> = [0]
-  for at, block in built {
-    starts.push(starts[at] + if block.master() is some(id) { pieces_of(shelf, id).size } else { 1 })
+// How many pieces are shown before a block, and where each of its master's is shown.
+data Footprint { start: Int = 0, shown: List<(Id, Int)> = [] }
+
+fn footprints(built: [Block], shelf: Shelf) -> List<Footprint> {
+  shown = Set.of(hiding.shown_positions(render(built, shelf)))
+  var prints = List.filled(built.size, Footprint {}), passed = 0, passed_shown = 0
+  for row in weaving.rows(built, shelf) {
+    if row.inner is none { prints[row.owner].start = passed_shown }
+    if row.content is none { continue }
+    if shown.has(passed) {
+      if row.inner is some(inner) { prints[row.owner].shown.push((inner, passed_shown)) }
+      passed_shown += 1
+    }
+
+    passed += 1
   }
 
-  starts
+  prints
 }
 
-// The positions of two copies of one master, whose pieces are in the same place.
+// The positions of two copies of one master, which show the same pieces in the same places.
 data Pair { in_built: Size, in_model: Size }
 
 fn pair_copies(built: [Block], model: [Block], shelf: Shelf) -> List<Pair> {
-  (ours, theirs) = (piece_starts(built, shelf), piece_starts(model, shelf))
+  if built.all(block => block.master() is none) { return [] }
+  (ours, theirs) = (footprints(built, shelf), footprints(model, shelf))
   var pairs = List<Pair>()
   for in_built, block in built {
     master = block.master() else continue
     for in_model, other in model {
-      // Copies of an emptied master show nothing, so several can be in one place.
+      // Several copies that show nothing can be in one place.
       if other.master() == master
           and theirs[in_model] == ours[in_built]
           and not pairs.any(pair => pair.in_model == in_model) {

@@ -2,10 +2,11 @@
 import ./blocks { Block, Id, MasterId, Piece, Shelf, pieces_of, render }
 import ./content { Content, Field, Patch }
 import ./copies
+import ./hiding
 import ./library { Master }
 import ./links
 import ./outline { Span }
-import ./website { PageId, Place, Site, differs_only_in_blocks, shows_the_same }
+import ./website { PageId, Place, Site, differs_only_in_blocks, looks_the_same }
 
 // A shape with this many blocks is unlikely to be a coincidence, whatever its words and colors.
 const distinctive_size = 4
@@ -42,7 +43,7 @@ pub fn detach_and_leave_alone(edit site: Site, place: Place, at: Size) {
 
 // Adopts some of what `find` returned for this very site.
 pub fn adopt(edit site: Site, chosen: [Lookalike]) {
-  claim every place: Place { shows_the_same(old site, site, place) }
+  claim every place: Place { looks_the_same(old site, site, place) }
   claim differs_only_in_blocks(old site, site)
   claim every place: Place {
     is_chosen(chosen, place) or identical(site.blocks_at(place), (old site).blocks_at(place))
@@ -67,7 +68,8 @@ pub fn matches_at(site: Site, place: Place, shelf: Shelf) -> List<Match> {
 
 // The matches in reading order. Where two overlap, the larger wins, and then the closer.
 pub fn matches_in(built: [Block], masters: [Master], shelf: Shelf) -> List<Match> {
-  candidates = masters.flat_map(master => matches_of(master, built, shelf))
+  (starts, searched) = (shown_starts(built, shelf), are_searched(built))
+  candidates = masters.flat_map(master => matches_of(master, built, starts, searched, shelf))
   var chosen = List<Match>()
   for candidate in candidates.sorted_by(it => (-it.pieces.size, it.differences, it.master)) {
     if not chosen.any(other => other.span.overlaps(candidate.span)) { chosen.push(candidate) }
@@ -76,33 +78,72 @@ pub fn matches_in(built: [Block], masters: [Master], shelf: Shelf) -> List<Match
   chosen.sorted_by(it => it.span.start)
 }
 
-fn matches_of(master: Master, built: [Block], shelf: Shelf) -> List<Match> {
-  model = pieces_of(shelf, master.id)
-  starts = links.piece_starts(built, shelf)
+// Where each block's shown pieces begin, and then where the last one's end. That only holds along a
+// run of blocks that are searched.
+fn shown_starts(built: [Block], shelf: Shelf) -> List<Int> {
+  var starts: List<Int> = [0]
+  for at, block in built {
+    size = block.master().map(id => hiding.shown_positions(pieces_of(shelf, id)).size) else 1
+    starts.push(starts[at] + size)
+  }
+
+  starts
+}
+
+// Additions and hidden blocks aren't, nor what they hold, nor a copy that hides or shows a block.
+fn are_searched(built: [Block]) -> List<Bool> {
+  var searched = List.filled(built.size, true)
+  for at, block in built {
+    is_left_out = match block.body {
+      :own(content) => content.is_hidden
+      :instance(instance) => instance.overrides.any((_, patch) => patch.is_hidden is not none)
+    }
+
+    if is_left_out or block.seat is not none {
+      for inside in at..outline.span_of(built, at).end { searched[inside] = false }
+    }
+  }
+
+  searched
+}
+
+fn matches_of(
+  master: Master,
+  built: [Block],
+  starts: [Int],
+  searched: [Bool],
+  shelf: Shelf,
+) -> List<Match> {
+  model = hiding.shown(pieces_of(shelf, master.id))
   var matches = List<Match>()
   for start in 0..built.size {
     end = starts.find(starts[start] + model.size) else continue
     if end <= start { continue }
-    span = Span { start, end }
-    if outline.span_between(built, start, end - 1) != span { continue }
-    if not keeps_links(built[start..end], master, shelf) { continue }
-    pieces = render(built[start..end], shelf)
+
+    // The span may go on to cover copies that show nothing.
+    span = outline.span_between(built, start, end - 1)
+    if span.start != start or starts[span.end] != starts[end] { continue }
+    if searched[start..span.end].has(false) { continue }
+
+    // A copy by itself isn't hand-built.
+    run = built[start..span.end]
+    if run is [only] and only.master() is not none { continue }
+    pieces = hiding.shown(render(run, shelf))
     if not copies.have_same_shape(pieces, model) { continue }
 
-    (same, differences) = compare(pieces, model)
-    if model.size >= distinctive_size or same >= max(differences, 1) {
+    // Adopting mustn't cut a copy off from its master, so the new master has to nest the same one
+    // in the same place.
+    if not links.are_kept(run, master.blocks, shelf) { continue }
+
+    (same, seen) = compare(pieces, model)
+    if model.size >= distinctive_size or same >= max(seen, 1) {
+      all = copies.counterparts(run, master, "", shelf) else panic("they have the same shape")
+      (_, differences) = compare(all, pieces_of(shelf, master.id))
       matches.push(Match { span, master: master.id, pieces, differences })
     }
   }
 
   matches
-}
-
-// Adopting mustn't cut a copy off from its master, so the new master has to nest the same one in
-// the same place. A copy by itself isn't hand-built.
-fn keeps_links(built: [Block], master: Master, shelf: Shelf) -> Bool {
-  if built is [only] and only.master() is not none { return false }
-  links.are_kept(built, master.blocks, shelf)
 }
 
 // Counts the settings that the two share, and those that differ. Two blanks count as neither.

@@ -1,4 +1,7 @@
-import ./helpers { button_id, card_id, copy_of, home, own, small_site, words_at }
+import ./helpers {
+  button_id, card_id, copy_of, home, own, restyle, seated, set_hidden, small_site, words_at,
+}
+import ./publishing
 import ./sample/nursery
 import ./sessions/edits { places }
 
@@ -76,4 +79,62 @@ test "a detached copy is left alone with all that's inside it, and its neighbors
   expect summary(site) == ["x: Card 0"]
   site.pages[0].left_alone.clear()
   expect summary(site) == ["a/buy/label: Button 0", "x: Card 0"]
+}
+
+// Publishes a master with one more block, which is hidden.
+fn add_hidden(edit site: Site, master: MasterId, at: Size, block: Block) {
+  built: List<Block> = site.blocks_at(:master(master))
+  site.set_blocks(:master(master), built[..at] + [block] + built[at..])
+  set_hidden(edit site, :master(master), block.id, true)
+  site = publishing.publish(site, master, [])
+}
+
+test "a lookalike needn't have what its master hides, which stays hidden" {
+  var site = site_with(card("x", "Fern", "Order"))
+  (at, depth) = each((0, 0), (1, 1), (3, 1), (3, 0))
+  add_hidden(edit site, card_id, at, own("sale", depth, :caption, "Sale"))
+  expect summary(site) == ["x: Card 0"]
+  adopt(edit site, find(site))
+  [adopted] = site.blocks_at(home) else panic("it's one copy")
+  expect words_at(site, home) == ["Fern", "Order"] and adopted.override_count() == 0
+}
+
+test "adopting keeps the overrides on a nested copy's hidden block" {
+  var site =
+    site_with(card("x", "Fern", "")[..2] + [copy_of("y", 1, button_id, [("label", "Order")])])
+  add_hidden(edit site, button_id, 1, own("sale", 0, :caption, "Sale"))
+  restyle(edit site, home, "y/sale", Patch { words: "Half price" })
+  expect summary(site) == ["x: Card 1"]
+  adopt(edit site, find(site))
+  set_hidden(edit site, home, "y/sale", false)
+  expect site.blocks_at(home).size == 1 and words_at(site, home) == ["Fern", "Order", "Half price"]
+}
+
+test "a run that hides, shows or adds a block isn't offered" {
+  var site = site_with([own("row", 0, :row), copy_of("x", 1, card_id), own("rule", 1, :divider)])
+  add_hidden(edit site, card_id, 3, own("sale", 1, :caption))
+  built: List<Block> = site.blocks_at(home)
+  how = each("hides", "shows", "adds", "hides its own")
+  match how {
+    "hides" => set_hidden(edit site, home, "x/name", true)
+    "shows" => set_hidden(edit site, home, "x/sale", false)
+    "adds" => site.set_blocks(home, built[..2] + [seated(own("new", 2, :quote), "box"), built[2]])
+    else => set_hidden(edit site, home, "rule", true)
+  }
+
+  // Not even if a master does just the same.
+  changed: List<Block> = site.blocks_at(home)
+  _ = site.make_master(home, Span { start: 0, end: changed.size }, "Same")
+  site.set_blocks(home, changed)
+  expect find(site).is_empty()
+}
+
+test "additions and hidden blocks aren't searched" {
+  inside = outline.at_depth(card("x", "Fern", "Order"), 2)
+  var site = site_with([own("band", 0, :band), own("row", 1, :row)] + inside)
+  expect summary(site) == ["x: Card 0"]
+  set_hidden(edit site, home, "band", true)
+  expect find(site).is_empty()
+  expect find(site_with([copy_of("a", 0, card_id), seated(own("row", 1, :row), "box")] + inside))
+    .is_empty()
 }

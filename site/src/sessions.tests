@@ -4,6 +4,7 @@ import random
 import ./backups
 import ./blocks { MasterId, Piece, render }
 import ./helpers { lost_patch, small_site, words_at }
+import ./hiding
 import ./lookalikes
 import ./sessions/edits { Edit, Step, places }
 import ./sessions/reviews
@@ -49,7 +50,7 @@ fn adopt_listed(edit site: Site, stride: Int) {
   var adopted = List<(Int, MasterId?, List<Piece>)>()
   for at, page in site.pages {
     for block in page.blocks.filter(it => not before.pages[at].blocks.has(it)) {
-      adopted.push((page.id, block.master(), block.render(site.library.shelf())))
+      adopted.push((page.id, block.master(), hiding.shown(block.render(site.library.shelf()))))
     }
   }
 

@@ -2,6 +2,7 @@
 import json { Json }
 import ./blocks { Block, Id, Instance, MasterId, Shelf, pieces_of, sights }
 import ./copies
+import ./hiding
 import ./library { Library, Master, holds_none_of, is_shelf_of }
 import ./links
 import ./outline { Span }
@@ -175,7 +176,7 @@ pub fn Site.can_hold(self, place: Place, master: MasterId) -> Bool {
 
 // Turns a span into a copy of a master, and returns the copy's id.
 pub fn Site.adopt(edit self, place: Place, span: Span, master: MasterId) -> Id? {
-  claim if place is :page(_) or (old self).has(place) { shows_the_same(old self, self, place) }
+  claim if place is :page(_) or (old self).has(place) { looks_the_same(old self, self, place) }
   claim differs_only_at(old self, self, place)
   claim if result is not none and (old self).has(place) {
     @blocks_at(place).get(span.start)?.master() == master
@@ -251,7 +252,7 @@ fn leave_copy(built: [Block], span: Span, master: Master, id: Id, shelf: Shelf) 
     return copies.stand_in(built, span, unseen, shelf)
   }
 
-  copies.adopt(built, span, master, id, shelf) else panic("a span has its own master's shape")
+  copies.replace(built, span, master, id, shelf) else panic("a span has its own master's shape")
 }
 
 pub fn Site.rename(edit self, place: Place, name: Str) {
@@ -355,5 +356,16 @@ pub spec fn shows_the_same(before: Site, after: Site, place: Place) -> Bool {
   identical(after.library, before.library)
     and if before.library.shelf() returns shelf {
       sights(after.blocks_at(place), shelf) == sights(before.blocks_at(place), shelf)
+    }
+}
+
+// Like `shows_the_same`, but there may be more hidden blocks.
+pub spec fn looks_the_same(before: Site, after: Site, place: Place) -> Bool {
+  identical(after.library, before.library)
+    and if before.library.shelf() returns shelf {
+      hiding.looks_the_same(
+        sights(before.blocks_at(place), shelf),
+        sights(after.blocks_at(place), shelf),
+      )
     }
 }
