@@ -1,8 +1,10 @@
 // Finding and restyling what someone picked: a block of the outline, or a piece inside a copy.
-import ./blocks { Block, Id, MasterId, Piece, Shelf, pieces_of }
+import ./blocks { Block, Id, Instance, MasterId, Piece, Shelf, pieces_of }
 import ./content { Content, Field, Kind, Patch }
 import ./hiding
 import ./library { Library }
+import ./outline { parent_of, span_of }
+import ./seats
 
 // `at` is a block's position. If that's a copy, `inner` is the piece of its master that was picked.
 pub data Spot { at: Size, inner: Piece? = none }
@@ -84,15 +86,49 @@ pub fn Spot.reset(self, edit outline: List<Block>, field: Field) {
   instance.set_patch(inner.id, instance.patch(inner.id).without(field))
 }
 
-// Lets the whole copy follow its master again.
+// Lets the whole copy follow its master again, with no additions.
 pub fn Spot.reset_all(self, edit outline: List<Block>) {
-  claim is_restyled_at(old outline, outline, @at)
-  claim match outline[@at].body {
+  claim match (old outline)[@at].body {
     :own(_) => identical(outline, old outline)
-    :instance(instance) => instance.overrides.is_empty()
+    :instance(was) => {
+      end = @at + 1 + (old outline).size - outline.size
+      reset = Block { ..(old outline)[@at], body: :instance(Instance { ..was, overrides: Map() }) }
+      identical(outline, (old outline)[..@at] + [reset] + (old outline)[end..])
+        and seats.covers(old outline, @at, end - 1)
+        and not seats.covers(old outline, @at, end)
+    }
   }
 
-  if edit outline[@at].body is :instance(instance) { instance.overrides = Map() }
+  :instance(instance) = edit outline[@at].body else return
+  instance.overrides = Map()
+  outline.remove_range(@at + 1, span_of(outline, @at).end)
+}
+
+// The copy that the spot is part of, or is added to.
+pub fn Spot.nearest_copy(self, outline: [Block]) -> Size? {
+  var at = @at
+  while outline[at].master() is none { at = try parent_of(outline, at) }
+  at
+}
+
+// The additions of the copy at `at`, without the blocks that they hold.
+pub fn additions(outline: [Block], at: Size) -> List<Block> {
+  outline[at..span_of(outline, at).end].filter(block => block.depth == outline[at].depth + 1)
+}
+
+// Each addition counts as one override, with all that's inside it.
+pub fn count_overrides(outline: [Block]) -> Int {
+  var count = 0, at = 0
+  while outline.get(at) is some(block) {
+    if block.master() is none {
+      at += 1
+    } else {
+      count += block.override_count() + additions(outline, at).size
+      at = span_of(outline, at).end
+    }
+  }
+
+  count
 }
 
 // Changes a block to another kind with the same role, on which its overrides still make sense.

@@ -37,6 +37,22 @@
 .pickable { position: relative; outline-offset: -1px; cursor: default; user-select: none; scroll-margin: 32px; }
 .pickable:not(:has(*)) { outline-offset: 2px; }
 .pickable.vacant { min-width: 48px; min-height: 48px; outline: 1px dashed #999; }
+.pickable.added { outline: 1px dashed #0f8a5f; }
+.pickable.added::before {
+  content: "+";
+  position: absolute;
+  z-index: 1;
+  top: -8px;
+  right: -8px;
+  width: 16px;
+  border-radius: 50%;
+  background: #0f8a5f;
+  color: #fff;
+  font: 700 13px/16px var(--font-sans);
+  letter-spacing: 0;
+  text-align: center;
+  pointer-events: none;
+}
 .pickable:hover:not(:has(:hover)) { outline: 1px solid #1c7ff2; }
 .pickable[data-copy]:is(:hover, :has(.picked)) { outline: 1px dashed #8557f5; }
 .canvas .s-page .pickable.picked { outline: 2px solid #1c7ff2; }

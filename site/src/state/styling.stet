@@ -28,7 +28,9 @@ pub fn reset(field: Field) {
 }
 
 pub fn reset_all() {
-  change_selected((spot, edit outline) => spot.reset_all(edit outline))
+  change_selected((spot, edit outline) => {
+    if spot.nearest_copy(outline) is some(at) { Spot { at }.reset_all(edit outline) }
+  })
 }
 
 pub fn toggle_hidden() { set_hidden(not selection.is_hidden) }

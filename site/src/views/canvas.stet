@@ -23,6 +23,11 @@ fn name_copies() -> Map<Id, Text> {
   names
 }
 
+// The outermost pieces of each addition.
+live added = selection.open_blocks
+  .filter(block => block.seat is not none)
+  .flat_map(block => spots.roots(block.render(store.shelf)))
+
 pub view Canvas(is_narrow: Bool) {
   live pieces = hiding.shown(render(selection.open_blocks, store.shelf))
   live is_small_master = selection.place is some(:master(_)) and not nesting.spans_page(@pieces)
@@ -63,6 +68,7 @@ view Pickable(node: Node) {
     id={if selection.framed == [node.id] { "picked" }}
     class.pickable={true}
     class.picked={selection.framed.has(node.id)}
+    class.added={@added.has(node.id)}
     class.vacant={node.content.kind.holds_blocks() and node.children.is_empty()}
     data-copy={@copy_names.get(node.id)}
     on.dblclick={Window.focus("words")}

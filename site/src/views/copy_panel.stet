@@ -1,6 +1,7 @@
-// The inspector's account of a copy: where it comes from, and what it overrides.
+// The inspector's account of a copy: where it comes from, and what it overrides or adds.
 import icons { Icon }
-import ../blocks { Block, Instance, pieces_of }
+import ../blocks { pieces_of }
+import ../outline { span_of }
 import ../spots { Spot }
 import ../state/screens
 import ../state/selection
@@ -8,7 +9,7 @@ import ../state/store
 import ../state/styling
 import ./kind_icon { KindIcon }
 
-pub view CopyPanel(spot: Spot, block: Block, instance: Instance) {
+pub view CopyPanel(spot: Spot) {
   <section class="copy-panel">
     <h2><Icon name={icons.component}/>"Change it everywhere"</h2>
     <div class="row">
@@ -19,17 +20,31 @@ pub view CopyPanel(spot: Spot, block: Block, instance: Instance) {
       }
     </div>
   </section>
-  <section><Overrides block={block} instance={instance}/></section>
+  <section><Overrides at={spot.at}/></section>
 }
 
-view Overrides(block: Block, instance: Instance) {
-  if instance.overrides.is_empty() {
+// For a block that's added to the copy at `at`.
+pub view AdditionPanel(at: Size) {
+  master = selection.open_blocks.get(at)?.master() else return
+
+  <section class="copy-panel">
+    <h2><Icon name={icons.component}/>"Added to a copy of {store.masters.name_of(master)}"</h2>
+  </section>
+  <section><Overrides at={at}/></section>
+}
+
+view Overrides(at: Size) {
+  block = selection.open_blocks.get(at) else return
+  :instance(instance) = block.body else return
+  count = spots.count_overrides(selection.open_blocks[at..span_of(selection.open_blocks, at).end])
+
+  if count == 0 {
     <p class="muted">"This copy has no overrides, so it follows its master exactly."</p>
     return
   }
 
   <div class="setting-name">
-    <span>{block.override_count().with_noun("override", "overrides")}</span>
+    <span>{count.with_noun("override", "overrides")}</span>
     <button class="link" on.click={styling.reset_all()}>"Reset all"</button>
   </div>
   <ul class="override-list">
@@ -40,6 +55,20 @@ view Overrides(block: Block, instance: Instance) {
           <KindIcon kind={shown.content.kind}/>
           <span>{shown.content.summary()}</span>
           <small>{instance.patch(inner.id).fields().map(field => field.label).join(", ")}</small>
+        </button>
+      </li>
+    }
+    for added in spots.additions(selection.open_blocks, at) {
+      <li>
+        <button class="plain" on.click={selection.pick(added.id)}>
+          match added.body {
+            :own(own) => { <KindIcon kind={own.kind}/><span>{own.summary()}</span> }
+            :instance(inner) => {
+              <Icon name={icons.component}/>
+              <span>{store.masters.name_of(inner.master)}</span>
+            }
+          }
+          <small>"Added"</small>
         </button>
       </li>
     }

@@ -2,6 +2,7 @@
 import icons { Icon }
 import ../blocks { Block, pieces_of, render }
 import ../library { Master }
+import ../spots
 import ../state/screens
 import ../state/store
 import ../website { WebPage }
@@ -40,7 +41,7 @@ view PageTile(page: WebPage) {
 
 fn count_copies(outline: [Block]) -> Text {
   copies = outline.count(block => block.master() is not none)
-  overrides = outline.sum(block => block.override_count())
+  overrides = spots.count_overrides(outline)
   "{copies.with_noun("copy", "copies")} · {overrides.with_noun("override", "overrides")}"
 }
 

@@ -6,7 +6,7 @@ import ../state/adopting
 import ../state/selection
 import ../state/store
 import ./arrange_panel { ArrangePanel }
-import ./copy_panel { CopyPanel }
+import ./copy_panel { AdditionPanel, CopyPanel }
 import ./fields { Fields }
 import ./kind_icon { KindIcon }
 import ./lookalike_list { describe_differences }
@@ -41,8 +41,10 @@ view OneBlock(spot: Spot) {
       />
     </section>
   }
-  if block.body is :instance(instance) {
-    <CopyPanel spot={spot} block={block} instance={instance}/>
+  if block.body is :instance(_) {
+    <CopyPanel spot={spot}/>
+  } else if spot.nearest_copy(selection.open_blocks) is some(at) {
+    <AdditionPanel at={at}/>
   }
 }
 
@@ -65,7 +67,7 @@ view Guide() {
     <p><Icon name={icons.mouse_pointer_click}/>"Click any block to change its words or colors."</p>
     <p>
       <Icon name={icons.component}/>
-      "Copies of masters have a purple frame. What you change in one is an override, and stays in that copy."
+      "Copies of masters have a purple frame. What you change, hide or add in one is an override, and stays in that copy."
     </p>
     <p>
       <Icon name={icons.square_dashed_mouse_pointer}/>

@@ -1,5 +1,5 @@
 import test_tabs { css, role }
-import ./steps { go_to, open_page, pick, shown }
+import ./steps { choose, copies, go_to, open_page, pick, shown }
 
 with test_tabs
 
@@ -90,4 +90,30 @@ test "the inspector says when a link won't be exported" {
   tab.type("Link", "ftp://example.com/prices.pdf")
   expect not tab.screen().contains("used as typed")
   expect tab.has_text(css(".fields"), "will lead nowhere")
+}
+
+test "an addition counts as one override with all that's inside it, and Reset all removes it" {
+  tab = open_page("Jobs")
+  pick(tab, "caption", "This month")
+  choose(tab, "Add block", "Card")
+  tab.click("Place a copy")
+  tab.click("Place Logo")
+  tab.click(css(".canvas .s-card > :last-child"))
+  tab.type("Words", "F&F")
+  expect tab.texts(css(".override-list small")) == ["Words"]
+
+  pick(tab, "paragraph", "New paragraph")
+  expect tab.is_visible("Added to a copy of Offer banner") and tab.is_visible("1 override")
+  expect tab.texts(css(".override-list span")) == ["Card"]
+  expect tab.texts(css(".override-list small")) == ["Added"]
+  expect tab.count(css(".canvas .added")) == 1 and tab.count(css(".s-card.added")) == 1
+
+  // Write to us has two overrides.
+  tab.click("Pages")
+  expect tab.texts(css("[aria-label='Open Jobs'] small")) == ["5 copies · 3 overrides"]
+  tab.click("Open Jobs")
+  (kind, words) = each(("paragraph", "New paragraph"), ("caption", "This month"))
+  pick(tab, kind, words)
+  tab.click("Reset all")
+  expect shown(tab, "card") == [] and copies(tab) == ["Header", "Button", "Offer banner", "Footer"]
 }
