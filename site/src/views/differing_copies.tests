@@ -1,0 +1,232 @@
+// Copies that hide blocks and have additions, from end to end on the sample site.
+import test_tabs { BrowserTab, css, open_tab }
+import ./steps { choose, copies, go_to, open_master, open_page, pick, shown }
+
+with test_tabs
+
+const lemon_card = ".canvas .s-band:nth-child(4) .s-card:nth-child(3)"
+const blurb = "Blossom in May, fruit by winter."
+
+fn mark_sold_out() -> BrowserTab {
+  tab = open_page("Shop")
+  tab.click(css("{lemon_card} .s-button"))
+  tab.press("delete")
+  pick(tab, "caption", "From $45")
+  add_caption(tab, "Sold out")
+  tab
+}
+
+fn add_caption(tab: BrowserTab, words: Str) {
+  choose(tab, "Add block", "Caption")
+  tab.type("Words", words)
+}
+
+fn place(tab: BrowserTab, master: Str) {
+  for button in ["Place a copy", "Place {master}"] { tab.click(button) }
+}
+
+fn lemon_on_shop(tab: BrowserTab) -> List<Text> {
+  go_to(tab, "Pages", "Shop")
+  tab.texts(css(".canvas .s-band:nth-child(4) .s-columns > :nth-child(3) > *"))
+}
+
+fn download(tab: BrowserTab, buttons: [Str]) -> List<u8> {
+  tab.click("Export")
+  for button in buttons { tab.click(button) }
+  tab.click("Close")
+  tab.downloads().last()?.body else panic("it was downloaded")
+}
+
+fn shop_html(tab: BrowserTab) -> Text {
+  download(tab, ["Shop shop.html", "Download this page"]).utf8_lossy()
+}
+
+fn dead_links(tab: BrowserTab) -> List<Text> {
+  tab.click("Export")
+  cells = tab.texts(css(".dead-links td")).filter(text => text != "")
+  tab.click("Close")
+  cells
+}
+
+// Opens the review, and returns one column of its orphans.
+fn review(tab: BrowserTab, column: Int = 1) -> List<Text> {
+  tab.click("Review and publish")
+  orphans(tab, column)
+}
+
+fn orphans(tab: BrowserTab, column: Int) -> List<Text> {
+  tab.texts(css(".orphans td:nth-child({column})")).filter(text => text != "")
+}
+
+fn publish(tab: BrowserTab, changed_pages: Int) {
+  expect review(tab) == []
+  expect tab.texts(css("dialog header p"))[0].starts_with("{changed_pages} pages change.")
+  tab.click("Publish")
+}
+
+test "a card that's marked sold out stays so, and its hidden link is neither exported nor dead" {
+  set_time_limit(120s)
+  tab = mark_sold_out()
+  expect tab.is_visible("21 overrides")
+  tab.reload()
+  sold_out: List<Text> = ["🍋", "Lemon tree", blurb, "From $45", "Sold out"]
+  expect lemon_on_shop(tab) == sold_out
+
+  for button in ["Pages", "Save backup"] { tab.click(button) }
+  other = open_tab("/", browser: "teammate")
+  other.click("Open backup")
+  other.add_file("site.json", "application/json", tab.downloads()[0].body)
+  other.type(css("input[type=file]"), "site.json")
+  other.click("Replace")
+  expect lemon_on_shop(other) == sold_out
+  pick(other, "subheading", "Lemon tree")
+  expect other.is_visible("21 overrides")
+
+  html = shop_html(tab)
+  expect html.split_text("Take a look").list().size - 1 == 5
+    and not html.contains("lemon-tree.html")
+  go_to(tab, "Pages", "Lemon tree")
+  choose(tab, "More", "Delete page")
+  expect dead_links(tab) == []
+
+  go_to(tab, "Pages", "Shop")
+  pick(tab, "caption", "Sold out")
+  tab.click(css(".layer.is-hidden"))
+  tab.click("Show Take a look")
+  expect tab.is_visible("20 overrides") and dead_links(tab) == ["lemon-tree.html", "1 page: Shop"]
+}
+
+test "an addition follows the price, and comes last once the price has gone" {
+  set_time_limit(120s)
+  tab = mark_sold_out()
+  go_to(tab, "Masters", "Plant card")
+  pick(tab, "caption", "From $18")
+  tab.click("Move earlier")
+  publish(tab, 8)
+  expect lemon_on_shop(tab) == ["🍋", "Lemon tree", "From $45", "Sold out", blurb]
+
+  go_to(tab, "Masters", "Plant card")
+  pick(tab, "caption", "From $18")
+  tab.click("Delete")
+  expect review(tab, column: 5).map(value => value.starts_with("“From $")) == List.filled(5, true)
+  for button in ["Discard 5 orphaned overrides", "Publish"] { tab.click(button) }
+  expect lemon_on_shop(tab) == ["🍋", "Lemon tree", blurb, "Sold out"]
+}
+
+test "an addition whose layout block goes is listed, and is moved or discarded" {
+  set_time_limit(120s)
+  tab = mark_sold_out()
+  go_to(tab, "Masters", "Plant card")
+  tab.click(css(".layer", text: "Card"))
+  choose(tab, "Wrap in", "Stack")
+  tab.click(css(".layer", text: "Card"))
+  tab.click("Unwrap")
+  expect review(tab) == ["Shop"] and orphans(tab, 5) == ["Caption “Sold out”"]
+  expect tab.texts(css(".rescue option")) == ["Stack"] and tab.is_disabled("Publish")
+
+  is_moved = each(true, false)
+  tab.click(if is_moved { "Move 1 override to it" } else { "Discard 1 orphaned override" })
+  tab.click("Publish")
+  card: List<Text> = ["🍋", "Lemon tree", blurb, "From $45", "Sold out"]
+  expect lemon_on_shop(tab) == card[..if is_moved { 5 } else { 4 }]
+}
+
+// The names of the cards that show a caption.
+fn cards_with(tab: BrowserTab, words: Str) -> List<Text> {
+  go_to(tab, "Pages", "Shop")
+  names = shown(tab, "card > .s-subheading")
+  cards = shown(tab, "card")
+  names.filter(name => cards[names.find(name) else 0].contains(words))
+}
+
+test "a master can hide a line that a few copies show" {
+  set_time_limit(120s)
+  tab = open_master("Plant card")
+  pick(tab, "caption", "From $18")
+  add_caption(tab, "Sale")
+  tab.click("Hide")
+  publish(tab, 0)
+
+  exported = download(tab, ["Download 20 pages as a ZIP"])
+  for button in ["Lookalikes", "Adopt all 5"] { tab.click(button) }
+  expect download(tab, ["Download 20 pages as a ZIP"]) == exported
+
+  go_to(tab, "Masters", "Bestsellers")
+  pick(tab, "caption", "From $12")
+  tab.click(css(".layer.is-hidden"))
+  tab.click("Show")
+  publish(tab, 8)
+  expect cards_with(tab, "Sale") == ["Desert cactus", "Rubber plant"]
+  tab.click(css(".canvas .s-band:nth-child(4) .s-caption", text: "Sale"))
+  tab.click("Hide")
+  expect cards_with(tab, "Sale") == ["Desert cactus"]
+
+  go_to(tab, "Masters", "Plant card")
+  tab.click(css(".layer.is-hidden"))
+  tab.click("Delete")
+  expect review(tab) == ["Shop", "Bestsellers (master)"]
+  expect orphans(tab, 5) == ["Hidden", "Shown"]
+}
+
+test "a copy that's added follows its master, and stays a copy when the row is detached" {
+  set_time_limit(120s)
+  tab = open_page("Shop")
+  tab.point_at(css(lemon_card), 6.0, 40.0)
+  tab.pointer_down()
+  tab.pointer_up()
+  place(tab, "Plant card")
+  expect shown(tab, "band:nth-child(4) .s-columns > .s-card > .s-subheading")
+    == ["Parlor palm", "Rubber plant", "Lemon tree", "Boston fern"]
+
+  go_to(tab, "Masters", "Plant card")
+  pick(tab, "subheading", "Boston fern")
+  tab.click("Text color: Navy")
+  publish(tab, 8)
+  go_to(tab, "Pages", "Shop")
+  expect shown(tab, "card > .s-subheading[style*='color: rgb(36, 64, 122)']").size == 7
+
+  before = shop_html(tab)
+  pick(tab, "heading", "Big characters")
+  tab.click("Detach")
+  expect shop_html(tab) == before
+  expect copies(tab).count(name => name == "Plant card") == 4 and tab.count(css(".added")) == 0
+}
+
+test "a copy that's added and hidden still counts toward a loop" {
+  set_time_limit(120s)
+  tab = open_master("Testimonial")
+  pick(tab, "quote", "The first plant I haven’t killed.")
+  place(tab, "Newsletter")
+  pick(tab, "paragraph", "One short note a month on what to water, pot and prune.")
+  place(tab, "Plant card")
+  pick(tab, "picture", "🌿")
+  tab.click(css(".layer", text: "Card"))
+  tab.click("Hide")
+  publish(tab, 3)
+
+  go_to(tab, "Pages", "Home")
+  expect shown(tab, "hero .s-subheading") == ["Letters from the greenhouse"]
+  expect shown(tab, "hero .s-card") == []
+  go_to(tab, "Masters", "Plant card")
+  tab.click("Place a copy")
+  expect tab.is_disabled("Place Testimonial")
+  expect tab.is_visible("It would make a loop: Testimonial › Plant card")
+}
+
+test "a master's addition can be overridden, and keeps that when its copy is detached" {
+  set_time_limit(120s)
+  tab = open_master("Bestsellers")
+  pick(tab, "caption", "From $12")
+  add_caption(tab, "New")
+  publish(tab, 8)
+  go_to(tab, "Pages", "Shop")
+  tab.click(css(".canvas .s-band:nth-child(4) .s-caption", text: "New"))
+  tab.type("Words", "Back in stock")
+
+  go_to(tab, "Masters", "Bestsellers")
+  pick(tab, "subheading", "Desert cactus")
+  tab.click("Detach")
+  publish(tab, 0)
+  expect cards_with(tab, "New") == ["Desert cactus"]
+  expect cards_with(tab, "Back in stock") == ["Rubber plant"]
+}
