@@ -3,9 +3,11 @@ import json
 import random
 import ./backups
 import ./blocks { MasterId, Piece, render }
-import ./helpers { lost_patch, small_site, words_at }
+import ./helpers { lost_patch, small_site }
 import ./hiding
 import ./lookalikes
+import ./orphans { Orphan }
+import ./outline
 import ./sessions/edits { Edit, Step, places }
 import ./sessions/reviews
 import ./website { Place, Site }
@@ -16,7 +18,7 @@ fn all_pages(site: Site) -> List<List<Piece>> {
 }
 
 fn page_words(site: Site) -> List<Text> {
-  site.pages.flat_map(page => words_at(site, :page(page.id)))
+  site.pages.flat_map(page => edits.pieces_at(site, :page(page.id))).map(it => it.content.words)
 }
 
 // Words stop being local once their block has been made into a master.
@@ -27,13 +29,35 @@ fn only_local(all: [Text], site: Site) -> List<Text> {
     .sorted()
 }
 
+// The words that go from the pages with some orphans. What's inside an addition goes with it.
+fn lost_words(listed: [Orphan], site: Site) -> List<Text> {
+  var lost = List<Text>()
+  for page in site.pages {
+    here = listed.filter(orphan => orphan.place == :page(page.id))
+    var gone = Set<Text>()
+    for at, block in page.blocks {
+      if here.any(orphan => orphan.lost is :addition(id, _) and id == block.id) {
+        for inside in page.blocks[at..outline.span_of(page.blocks, at).end] { gone.add(inside.id) }
+      }
+    }
+
+    pieces =
+      page.blocks.filter(it => gone.has(it.id)).flat_map(it => it.render(site.library.shelf()))
+    lost.append(pieces.map(piece => piece.content.words))
+    lost.append(here.filter(it => not gone.has(it.copy_id)).filter_map(it => lost_patch(it).words))
+  }
+
+  lost
+}
+
 fn publish(edit site: Site, master: MasterId, edit tally: Tally) {
   before = copy site
   listed = reviews.publish(edit site, master) else return
-  lost = listed.filter_map(orphan => lost_patch(orphan).words)
+  lost = lost_words(listed, before)
   expect only_local(page_words(site) + lost, before) == only_local(page_words(before), before)
 
   tally.orphans += listed.size
+  tally.stranded += listed.count(orphan => orphan.lost is :addition(_, _))
   if site.library.holders_of(master).any(outer => site.has_draft(outer)) {
     tally.under_a_draft += 1
   }
@@ -45,7 +69,13 @@ fn adopt_listed(edit site: Site, stride: Int) {
   chosen = found.chunks(stride).map(chunk => chunk[0])
   before = copy site
   lookalikes.adopt(edit site, chosen)
-  expect all_pages(site) == all_pages(before)
+  expect all_pages(site).map(it => hiding.shown(it))
+    == all_pages(before).map(it => hiding.shown(it))
+  for at, pieces in all_pages(site) {
+    was = all_pages(before)[at]
+    expect pieces == was
+      or (pieces.any(it => it.content.is_hidden) and hiding.only_adds_hidden(was, pieces))
+  }
 
   var adopted = List<(Int, MasterId?, List<Piece>)>()
   for at, page in site.pages {
@@ -68,7 +98,12 @@ fn choose_place(site: Site, action: Edit, choice: Int) -> Place {
 }
 
 // What some sessions have done, to show that they aren't too tame to find anything.
-data Tally { orphans: Int = 0, under_a_draft: Int = 0, in_drafts: Set<Edit> = Set() }
+data Tally {
+  orphans: Int = 0,
+  stranded: Int = 0,
+  under_a_draft: Int = 0,
+  in_drafts: Set<Edit> = Set(),
+}
 
 fn run_session(seed: u64, actions: [Edit], edit tally: Tally) {
   var site = small_site(), dice = random.new(seed)
@@ -112,7 +147,8 @@ fn run_batch(batch: Int, actions: [Edit]) -> Tally {
 
 test "an override is lost only with its block, and the review says all that publishing does" {
   set_time_limit(120s)
-  expect run_batch(each(0..30), Edit.all).orphans > 0
+  tally = run_batch(each(0..30), Edit.all)
+  expect tally.orphans > tally.stranded > 0
 }
 
 // This doesn't go by ids, so it notices a block that's kept under a new one. Detaching counts as
@@ -120,7 +156,8 @@ test "an override is lost only with its block, and the review says all that publ
 test "edits that remove no block orphan nothing, in whatever order they're published" {
   set_time_limit(120s)
   keeping = Edit.all.filter(
-    action => action is not :delete | :unwrap | :hand_over | :detach | :delete_master
+    action => action is not :delete | :unwrap | :reset_additions | :hand_over | :detach
+      | :delete_master
   )
   expect run_batch(each(0..10), keeping).orphans == 0
 }

@@ -2,21 +2,27 @@
 import ../blocks { Block, Id, MasterId, Piece, Shelf, render }
 import ../content { Content, Field, Kind, Paint, Patch }
 import ../helpers { copy_of, own }
+import ../hiding
 import ../impact
 import ../library { Library, Master }
 import ../lookalikes
-import ../outline { Span }
+import ../nesting
+import ../outline { Direction, Span }
 import ../spots
 import ../starters
 import ../unfolding { Unfolded }
+import ../weaving { Row }
 import ../website { Place, Site }
+import ./model
 
 pub type Edit =
   | add
+  | add_in_copy
   | place_copy
   | imitate
   | duplicate
   | delete
+  | step
   | move
   | drop
   | wrap
@@ -24,8 +30,10 @@ pub type Edit =
   | reword
   | recolor
   | relink
+  | hide
   | reset
   | reset_all
+  | reset_additions
   | set_kind
   | detach
   | make_master
@@ -53,17 +61,28 @@ pub fn pieces_at(site: Site, place: Place) -> List<Piece> {
   render(site.blocks_at(place), site.library.shelf())
 }
 
+fn layers_at(site: Site, place: Place) -> Unfolded { Unfolded(site.blocks_at(place), site.library.shelf()) }
+
+pub fn expect_as_modeled(site: Site, place: Place) {
+  (pieces, nodes) = (pieces_at(site, place), model.nodes_of(site.blocks_at(place), site.library))
+  expect nesting.nest(pieces) == nodes
+  expect nesting.nest(hiding.shown(pieces)) == model.without_hidden(nodes)
+}
+
 fn contents(pieces: [Piece]) -> Map<Id, Content> { Map.of(pieces, it => (it.id, it.content)) }
 
 pub fn apply(edit site: Site, place: Place, step: Step) {
   before = copy site
+  site.set_blocks(place, layers_at(site, place).blocks)
+  expect pieces_at(site, place) == pieces_at(before, place)
+
   match step.action {
     :discard_draft => discard_draft(edit site, place)
     :delete_master => delete_master(edit site, place)
     _ if site.blocks_at(place).is_empty() => add(edit site, place, starters.starter(:card), none)
-    :add | :place_copy | :imitate | :duplicate | :delete | :move | :drop | :wrap | :unwrap =>
+    :add | :add_in_copy | :place_copy | :imitate | :duplicate | :delete | :step | :move | :drop | :wrap | :unwrap =>
       arrange(edit site, place, step)
-    :reword | :recolor | :relink | :reset | :reset_all | :set_kind => style(edit site, place, step)
+    :reword | :recolor | :relink | :hide | :reset | :reset_all | :reset_additions | :set_kind => style(edit site, place, step)
     :detach | :make_master => regroup(edit site, place, step)
     :adopt => {
       if adoptable(site, place).is_empty() {
@@ -74,6 +93,8 @@ pub fn apply(edit site: Site, place: Place, step: Step) {
     }
     :hand_over => hand_over(edit site, place, step)
   }
+
+  expect_as_modeled(site, place)
 
   // No edit reaches another page or draft, or any published master.
   (old_shelf, new_shelf) = (before.library.shelf(), site.library.shelf())
@@ -86,58 +107,125 @@ pub fn apply(edit site: Site, place: Place, step: Step) {
 
 // Only what's deleted or unwrapped goes, and every other piece keeps its id and its content.
 fn arrange(edit site: Site, place: Place, step: Step) {
-  built: List<Block> = site.blocks_at(place)
-  (one, other) = (step.one % built.size, step.other % built.size)
-  (span, single) = (outline.span_between(built, one, other), outline.span_of(built, one))
+  layers = layers_at(site, place)
+  (built, rows) = (layers.blocks, layers.rows)
+  suited = rows.filter(row => match step.action {
+    :add_in_copy => row.inner is not none
+    :unwrap => row.inner is none and row.content?.kind.holds_blocks() == true
+    else => true
+  })
+
+  if suited.is_empty() { return }
+  (one, other) = (suited[step.one % suited.size], rows[step.other % rows.size])
+  (span, single) = (select(layers, one.id, other.id), select(layers, one.id, one.id))
+  moved = built[single.start].id
   var kept = contents(pieces_at(site, place))
 
   match step.action {
-    :add => add(edit site, place, starters.starter(Kind.all[step.other % Kind.all.size]), single)
-    :duplicate => add(edit site, place, built[span.start..span.end], span)
+    :add | :add_in_copy => add(edit site, place, starters.starter(Kind.all[step.other % Kind.all.size]), one)
+    :duplicate => insert(edit site, place, built[span.start..span.end], layers.gap_after(span))
     :place_copy => if not site.library.masters.is_empty() {
       master = site.library.masters[step.other % site.library.masters.size].id
-      if site.can_hold(place, master) { add(edit site, place, [copy_of("", 0, master)], single) }
+      if site.can_hold(place, master) { add(edit site, place, [copy_of("", 0, master)], one) }
     }
     :imitate => if not site.library.masters.is_empty() {
       // Building a master's blocks by hand leaves a lookalike for a later step to adopt.
-      model = site.library.masters[step.other % site.library.masters.size]
-      if site.can_hold(place, model.id) { add(edit site, place, model.blocks, single) }
+      original = site.library.masters[step.other % site.library.masters.size]
+      if site.can_hold(place, original.id) {
+        insert(edit site, place, without_hidden(original.blocks), layers.landing(single, none, :paragraph))
+      }
     }
     :delete => {
       site.set_blocks(place, outline.remove(built, single))
       deleted = contents(render(built[single.start..single.end], site.library.shelf()))
       kept.retain((id, _) => not deleted.has(id))
     }
-    :move => site.set_blocks(
-      place,
-      outline.move(built, single, outline.gap_before(built, other)) else built,
-    )
+    :step => {
+      direction = Direction.all[step.other % 2]
+      if layers.gap_beyond(single, direction) is some(gap) {
+        site.set_blocks(place, outline.move(built, single, gap) else panic("it has a neighbor"))
+        var expected = siblings(layers, moved)
+        at = expected.find(moved) else panic("it's among its siblings")
+        expected.swap(at, if direction == :up { at - 1 } else { at + 1 })
+        expect siblings(layers_at(site, place), moved) == expected
+      }
+    }
+    :move => if moved != other.id and layers.drop(moved, none, other.id) is some(dropped) {
+      site.set_blocks(place, dropped)
+      after = siblings(layers_at(site, place), moved)
+      if after.find(other.id) is some(at) { expect after[at - 1] == moved }
+    }
     :drop => {
-      parents = built.filter(block => block.holds_blocks())
+      parents = rows.filter(row => row.content?.kind.holds_blocks() == true)
       parent = parents.get(step.other % (parents.size + 1))?.id
-      site.set_blocks(place, Unfolded(built, site.library.shelf()).drop(built[one].id, parent, none) else built)
+      if layers.drop(moved, parent, none) is some(dropped) {
+        site.set_blocks(place, dropped)
+        after = layers_at(site, place)
+        expect parent_row(after, moved) == parent and siblings(after, moved).last() == moved
+      }
     }
     :wrap => {
       wrapper = own(site.new_id(), 0, :stack)
       site.set_blocks(place, outline.wrap(built, span, wrapper))
     }
-    :unwrap => if single.end - single.start > 1 {
-      site.set_blocks(place, outline.unwrap(built, one))
-      kept.retain((id, _) => id != built[one].id)
+    :unwrap => if single.end - single.start > 1 and built[single.start].holds_blocks() {
+      site.set_blocks(place, outline.unwrap(built, single.start))
+      kept.retain((id, _) => id != moved)
     }
     else => panic("that doesn't arrange blocks")
   }
 
-  after = contents(pieces_at(site, place))
-  expect kept.all((id, content) => after.get(id) == content)
-  if step.action is :delete | :move | :drop | :unwrap { expect after.size == kept.size }
+  now = contents(pieces_at(site, place))
+  expect kept.all((id, content) => now.get(id) == content)
+  if step.action is :delete | :step | :move | :drop | :unwrap { expect now.size == kept.size }
+  if step.action is not :step | :move | :drop {
+    expect now.keys().filter(id => kept.has(id)) == kept.keys()
+  }
 }
 
-fn add(edit site: Site, place: Place, part: starters.Part, selected: Span?) {
-  if pieces_at(site, place).size + render(part, site.library.shelf()).size > most_pieces { return }
+fn select(layers: Unfolded, one: Id, other: Id) -> Span {
+  layers.span_between(one, other) else panic("both are rows")
+}
+
+fn parent_row(layers: Unfolded, id: Id) -> Id? {
+  at = try layers.rows.find_where(row => row.id == id)
+  layers.rows[..at].last_where(row => row.level < layers.rows[at].level)?.id
+}
+
+fn siblings(layers: Unfolded, id: Id) -> List<Id> {
+  parent = parent_row(layers, id)
+  layers.rows.map(row => row.id).filter(other => parent_row(layers, other) == parent)
+}
+
+fn without_hidden(built: [Block]) -> List<Block> {
+  model.families(built).flat_map(family => {
+    if family[0].body is :own(content) and content.is_hidden { return [] }
+    family[..1] + without_hidden(family[1..])
+  })
+}
+
+// It lands at the end of the selected layout block or else just after the selected block, unless
+// that's outermost in a copy.
+fn add(edit site: Site, place: Place, part: starters.Part, selected: Row?) {
+  layers = layers_at(site, place)
+  span = selected.map(row => select(layers, row.id, row.id))
+  piece = if selected?.inner is none { none } else { selected?.id }
+  id = insert(edit site, place, part, layers.landing(span, piece, :paragraph)) else return
+
+  (row, after) = (selected else return, layers_at(site, place))
+  if row.content?.kind.holds_blocks() == true {
+    expect parent_row(after, id) == row.id
+  } else if not layers.rows.any(it => it.id == parent_row(layers, row.id) and it.content is none) {
+    beside = siblings(after, id)
+    expect beside.find(id) == beside.find(row.id).map(at => at + 1)
+  }
+}
+
+fn insert(edit site: Site, place: Place, part: starters.Part, gap: outline.Gap) -> ignorable Id? {
+  if pieces_at(site, place).size + render(part, site.library.shelf()).size > most_pieces { return none }
   fresh = site.renumber(part)
-  gap = starters.landing(site.blocks_at(place), selected, :paragraph)
   site.set_blocks(place, outline.insert(site.blocks_at(place), gap, fresh))
+  fresh.first()?.id
 }
 
 // One field of one piece changes, or with Reset all, one copy shows its master again.
@@ -147,7 +235,10 @@ fn style(edit site: Site, place: Place, step: Step) {
   var built: List<Block> = site.blocks_at(place), expected = copy before
   located = before.map(piece => spots.locate(built, piece.id, shelf) else panic("it was rendered"))
   overridden = located.find_last_where(it => not it.overridden(built).is_empty())
+  host = located.find_last_where(it => built[it.at].master() is not none and outline.span_of(built, it.at).end > it.at + 1)
   at = if step.action is :reset | :reset_all and overridden is some(last) {
+    last
+  } else if step.action is :reset_additions and host is some(last) {
     last
   } else {
     step.one % before.size
@@ -162,12 +253,18 @@ fn style(edit site: Site, place: Place, step: Step) {
       spot.reset(edit built, field)
       if spot.inner is some(inner) { follow(edit expected[at].content, inner.content, field) }
     }
-    :reset_all => {
-      spot.reset_all(edit built)
-      if built[spot.at].master() is some(master) {
-        first = render(built[..spot.at], shelf).size
+    :reset_all | :reset_additions => {
+      (block, span) = (copy built[spot.at], outline.span_of(built, spot.at))
+      if block.master() is some(master) {
+        // Only one of the two removes blocks.
+        if step.action == :reset_all and span.end > spot.at + 1 { return }
+        added = contents(built[spot.at + 1..span.end].flat_map(it => it.render(shelf)))
+        expected.retain(piece => not added.has(piece.id))
+        first = expected.find_where(piece => piece.id == block.render(shelf)[0].id) else panic("it's shown")
         for i, inner in shelf[master] { expected[first + i].content = inner.content }
       }
+
+      spot.reset_all(edit built)
     }
     :set_kind => {
       kinds = Kind.all.filter(it => it.role == before[at].content.kind.role)
@@ -202,6 +299,7 @@ fn choose_change(edit site: Site, place: Place, step: Step) -> Patch {
   match step.action {
     :recolor if step.other % 2 == 0 => Patch { ink: paints[step.other % paints.size] }
     :recolor => Patch { fill: paints[step.other % paints.size] }
+    :hide => Patch { is_hidden: step.other % 2 == 0 }
     :relink => Patch { link: addresses[step.other % addresses.size] }
     else => Patch { words: "{origin} {site.new_id()}" }
   }
@@ -216,21 +314,25 @@ fn regroup(edit site: Site, place: Place, step: Step) {
   match step.action {
     :detach => {
       site.detach(place, one)
-      freed = if detached is some(id) {
-        site.library.find(id)?.blocks else []
+      span = if detached is none { Span { start: one, end: one + 1 } } else { outline.span_of(built, one) }
+      freed: List<Block> = if detached is some(id) {
+        (site.library.find(id)?.blocks else []) + built[one + 1..span.end]
       } else {
         [built[one]]
       }
 
-      expect_replaced(
-        built,
-        site.blocks_at(place),
-        Span { start: one, end: one + 1 },
-        masters_of(freed),
-      )
+      // Additions go among the master's blocks, in the order that's shown.
+      var linked = masters_of(freed)
+      if freed.any(block => block.seat is not none) {
+        placed = masters_of(site.blocks_at(place)[one..one + freed.size])
+        expect placed.sorted_by(id => id else 0) == linked.sorted_by(id => id else 0)
+        linked = placed
+      }
+
+      expect_replaced(built, site.blocks_at(place), span, linked)
     }
     :make_master => {
-      span = outline.span_between(built, one, step.other % built.size)
+      span = select(layers_at(site, place), built[one].id, built[step.other % built.size].id)
       made = site.make_master(place, span, "New {site.last_id}")
       expect_replaced(built, site.blocks_at(place), span, [made])
     }
@@ -243,7 +345,14 @@ fn regroup(edit site: Site, place: Place, step: Step) {
     }
   }
 
-  expect pieces_at(site, place) == before
+  // Adopting may bring in blocks that the master hides.
+  (after, known) = (pieces_at(site, place), contents(before))
+  expect hiding.shown(after) == hiding.shown(before)
+  if step.action == :adopt and after.any(piece => piece.content.is_hidden) {
+    expect contents(after.filter(piece => known.has(piece.id))) == known
+  } else {
+    expect after == before
+  }
 
   // Nor does it matter to a block that's added later, to any master that's still linked.
   grown = grow_masters(site.library, except: detached)
@@ -299,7 +408,16 @@ fn hand_over(edit site: Site, place: Place, step: Step) {
   others = offered
     .filter(it => it != rescue)
     .map(it => impact.Rescue { ..it, heirs: it.heirs.filter(other => other != heir) })
-  expect impact.rescues(site, id) == others.filter(it => not it.heirs.is_empty())
+    .filter(it => not it.heirs.is_empty())
+  standing = impact.rescues(site, id)
+  if at_risk.all(orphan => orphan.lost is :setting(_)) {
+    expect standing == others
+  } else {
+    // An override on a copy inside an addition may need two moves, and then counts for the second.
+    expect others.all(was => standing.any(
+      now => now.lost == was.lost and now.heirs == was.heirs and now.saved >= was.saved
+    ))
+  }
 }
 
 // Builds a block or a copy again, which is what leads to an offer to move its overrides. That's
@@ -317,8 +435,11 @@ fn replace_block(edit site: Site, place: Place, step: Step) {
     else => [built[at]]
   }
 
-  fresh = site.renumber(rebuilt)
-  site.set_blocks(place, outline.splice(built, Span { start: at, end: at + 1 }, fresh))
+  // A copy's additions go with it, unless it's replaced by a copy of the same master.
+  keeps_inside = rebuilt is [only] and only.master() == built[at].master()
+  span = if keeps_inside { Span { start: at, end: at + 1 } } else { outline.span_of(built, at) }
+  fresh = site.renumber(outline.at_depth(rebuilt, built[at].depth, seat: built[at].seat))
+  site.set_blocks(place, outline.splice(built, span, fresh))
 }
 
 fn discard_draft(edit site: Site, place: Place) {

@@ -1,13 +1,17 @@
 // Publishing a draft, with its review checked against what then happens. This works from what's
 // stored and shown, and shares no code with the search for orphans or for affected pages.
-import ../blocks { Block, Id, MasterId, Piece, render }
+import json
+import ../blocks { Block, Id, MasterId, Piece, Shelf, render }
 import ../changes
-import ../content { Patch }
+import ../content { Content, Patch }
+import ../hiding { shown }
 import ../impact { Impact }
 import ../orphans { Orphan }
+import ../outline
 import ../publishing
 import ../website { Place, Site }
 import ./edits { pieces_at }
+import ./model
 
 // Returns the orphans that were discarded. It's none if the draft would contain itself.
 pub fn publish(edit site: Site, id: MasterId) -> List<Orphan>? {
@@ -23,6 +27,7 @@ pub fn publish(edit site: Site, id: MasterId) -> List<Orphan>? {
   expect published.library.shelf()[id] == pieces_at(site, :master(id))
   check_pages(review, site, published, id)
   check_orphans(review.orphaned, site, published, id)
+  for place in edits.places(published) { edits.expect_as_modeled(published, place) }
   site = published
   review.orphaned
 }
@@ -42,7 +47,7 @@ fn check_pages(review: Impact, site: Site, published: Site, id: MasterId) {
   var changed = List<(Text, List<Piece>, List<Piece>)>()
   for at, page in site.pages {
     (before, after) =
-      (render(page.blocks, old_shelf), render(published.pages[at].blocks, new_shelf))
+      (shown(render(page.blocks, old_shelf)), shown(render(published.pages[at].blocks, new_shelf)))
     if before != after { changed.push((page.title, before, after)) }
   }
 
@@ -50,7 +55,7 @@ fn check_pages(review: Impact, site: Site, published: Site, id: MasterId) {
   expect review.pages.map(page => page.id)
     == site.pages.filter(page => contains(site, page.blocks, id)).map(page => page.id)
 
-  reached = site.library.masters.filter(it => it.id != id and old_shelf[it.id] != new_shelf[it.id])
+  reached = site.library.masters.filter(it => it.id != id and shown(old_shelf[it.id]) != shown(new_shelf[it.id]))
   expect review.masters == reached.map(master => master.name).sorted()
 
   for page in review.pages {
@@ -81,12 +86,25 @@ fn check_marks(
 }
 
 fn check_orphans(listed: [Orphan], site: Site, published: Site, id: MasterId) {
-  // Each override is either kept or listed, just once, and none appears from nowhere.
-  (before, after) = (overrides(site, id), overrides(published, id))
-  expect before.all(it => after.has(it) != listed.has(it))
-  expect after.size + listed.size == before.size
-
+  // Each addition is kept, with its place and its order, or is listed.
   shelf = published.library.shelf()
+  var stranded = List<Orphan>(), surviving = List<Outline>()
+  for (place, built) in outlines(site, id) {
+    surviving.push((place, sift(built, none, place, shelf, edit stranded)))
+  }
+
+  expect skeletons(outlines(published, id)) == skeletons(surviving)
+  expect listed.filter(it => it.lost is :addition(_, _)).size == stranded.size
+  expect stranded.all(orphan => listed.has(orphan))
+
+  // Each other override is either kept or listed, just once, unless it goes with a listed addition.
+  // None appears from nowhere.
+  (before, after) = (overrides(outlines(site, id)), overrides(outlines(published, id)))
+  outside = overrides(surviving)
+  along = before.filter(it => not outside.has(it) and not listed.has(it))
+  expect before.all(it => along.has(it) or after.has(it) != listed.has(it))
+  expect after.size + listed.size - stranded.size + along.size == before.size
+
   for kept in after {
     expect shelf[kept.master].any(piece => piece.id == kept.target)
   }
@@ -97,16 +115,51 @@ fn check_orphans(listed: [Orphan], site: Site, published: Site, id: MasterId) {
   }
 }
 
-// Every override, written as it would be listed. The master that's published counts as its draft.
-fn overrides(site: Site, publishing_id: MasterId) -> List<Orphan> {
-  outlines = site.pages.map(page => (Place.page(page.id), page.blocks))
+type Outline = (Place, List<Block>)
+
+// The master that's published counts as its draft.
+fn outlines(site: Site, publishing_id: MasterId) -> List<Outline> {
+  site.pages.map(page => (Place.page(page.id), page.blocks))
     + site.drafts.map(draft => (Place.master(draft.master), draft.blocks))
     + site.library.masters
       .filter(it => it.id != publishing_id or not site.has_draft(it.id))
       .map(it => (Place.master(it.id), it.blocks))
+}
 
+fn skeletons(all: [Outline]) -> List<Text> {
+  all
+    .map(((place, built)) => {
+      name = match place { :page(id) | :master(id) => id }
+      "{name}: {json.encode(built.map(it => Block { ..it, body: :own(Content { kind: :divider }) }))}"
+    })
+    .sorted()
+}
+
+// Leaves out the additions whose layout blocks aren't on the shelf, and writes them as they would be
+// listed.
+fn sift(built: [Block], host: Block?, place: Place, shelf: Shelf, edit stranded: List<Orphan>) -> List<Block> {
+  var kept = List<Block>()
+  for family in model.families(built) {
+    inside = sift(family[1..], family[0], place, shelf, edit stranded)
+    if family[0].seat?.holder is some(target)
+        and host is some(around)
+        and around.master() is some(master)
+        and not shelf[master].any(piece => piece.id == target) {
+      lost = orphans.Lost.addition(family[0].id, family.map(block => block.body))
+      orphan = Orphan { place, copy_id: around.id, master, target, lost }
+      if not stranded.has(orphan) { stranded.push(orphan) }
+    } else {
+      kept.append(family[..1] + inside)
+    }
+  }
+
+  kept
+}
+
+// Every override of a field, written as it would be listed.
+fn overrides(everywhere: [Outline]) -> List<Orphan> {
   var found = List<Orphan>()
-  for (place, built) in outlines {
+  for (place, built) in everywhere {
     for block in built {
       :instance(instance) = block.body else continue
       for target, all in instance.overrides {
@@ -115,6 +168,7 @@ fn overrides(site: Site, publishing_id: MasterId) -> List<Orphan> {
           Patch { ink: all.ink },
           Patch { fill: all.fill },
           Patch { link: all.link },
+          Patch { is_hidden: all.is_hidden },
         ] {
           if patch.is_empty() { continue }
           orphan = Orphan { place, copy_id: block.id, master: instance.master, target, lost: :setting(patch) }
@@ -128,6 +182,7 @@ fn overrides(site: Site, publishing_id: MasterId) -> List<Orphan> {
 }
 
 // Follows a piece of `master` inward. It has to come from `drafted`, and be missing from its draft.
+// Or it's in an addition, whose layout block is followed inward in the same way.
 fn is_removed(site: Site, master: MasterId, target: Id, drafted: MasterId) -> Bool {
   shelf = site.library.shelf()
   if master == drafted {
@@ -135,10 +190,22 @@ fn is_removed(site: Site, master: MasterId, target: Id, drafted: MasterId) -> Bo
       and not pieces_at(site, :master(drafted)).any(it => it.id == target)
   }
 
-  for block in published_blocks(site, master) {
-    at = block.render(shelf).find_where(piece => piece.id == target) else continue
-    inner = block.master() else return false
-    return is_removed(site, inner, shelf[inner][at].id, drafted)
+  built = published_blocks(site, master)
+  var at = built.find_where(block => block.render(shelf).any(it => it.id == target)) else return false
+  if built[at].master() is some(inner)
+      and built[at].render(shelf).find_where(piece => piece.id == target) is some(number)
+      and is_removed(site, inner, shelf[inner][number].id, drafted) {
+    return true
+  }
+
+  while outline.parent_of(built, at) is some(parent) {
+    if built[at].seat?.holder is some(holder)
+        and built[parent].master() is some(host)
+        and is_removed(site, host, holder, drafted) {
+      return true
+    }
+
+    at = parent
   }
 
   false
