@@ -1,4 +1,4 @@
-import ./helpers { button_id, card_id, small_site }
+import ./helpers { button_id, card_id, home, own, seated, set_hidden, small_site }
 import ./sample/nursery
 import ./sessions/edits { Edit, Step, places }
 import ./sessions/reviews
@@ -46,6 +46,50 @@ test "a damaged backup is refused" {
   expect read(saved) is not none and read(saved.replace(good, bad)) is none
 }
 
+// `small_site`, as it was written before blocks could be hidden or added to a copy.
+const older_backup = """
+  \{"name":"My site","pages":[\{"id":11,"title":"Home","file":"index.html","blocks":[\{"id":"a",
+  "depth":0,"body":\{"instance":\{"master":2,"overrides":\{},"aliases":\{}}}}],
+  "left_alone":[]},\{"id":12,"title":"Shop","file":"shop.html","blocks":[\{"id":"b","depth":0,
+  "body":\{"instance":\{"master":2,"overrides":\{"name":\{"words":"Ivy"},
+  "buy/label":\{"words":"Sold out"}},"aliases":\{}}}}],"left_alone":[]},\{"id":13,
+  "title":"About","file":"about.html","blocks":[],"left_alone":[]}],
+  "library":\{"masters":[\{"id":1,"name":"Button","blocks":[\{"id":"label","depth":0,
+  "body":\{"own":\{"kind":"button","words":"Buy","ink":"auto","fill":"auto",
+  "link":""}}}]},\{"id":2,"name":"Card","blocks":[\{"id":"box","depth":0,
+  "body":\{"own":\{"kind":"card","words":"","ink":"auto","fill":"auto",
+  "link":""}}},\{"id":"name","depth":1,"body":\{"own":\{"kind":"heading","words":"Fern",
+  "ink":"auto","fill":"auto","link":""}}},\{"id":"buy","depth":1,
+  "body":\{"instance":\{"master":1,"overrides":\{"label":\{"words":"Order"}},"aliases":\{}}}}]}]},
+  "drafts":[],"last_id":13}
+  """
+
+expect read(older_backup) == small_site()
+
+fn differing_site() -> Site {
+  var site = small_site()
+  site.set_blocks(
+    home,
+    site.blocks_at(home) + [seated(own("new", 1, :quote), "box", after: "name")],
+  )
+  set_hidden(edit site, home, "a/name", true)
+  site
+}
+
+test "an addition has to be in a layout block of its copy, under an id of its own" {
+  saved = write(differing_site())
+  (good, bad) = each(
+    (`"holder":"box"`, `"holder":"gone"`),
+    (`"holder":"box"`, `"holder":"name"`),
+    (`"seat"`, `"other"`),
+    (`"id":"new","depth":1`, `"id":"new","depth":0`),
+    (`"id":"new"`, `"id":"a/box"`),
+    (`"id":"new"`, `"id":"14"`),
+  )
+
+  expect read(saved) == differing_site() and read(saved.replace(good, bad)) is none
+}
+
 // The text once for each number in it, with that number replaced.
 fn with_each_number_as(text: Str, number: Int) -> List<Text> {
   digits = ascii_set("0123456789")
@@ -73,7 +117,7 @@ fn make_every_edit(edit site: Site) {
 
 test "whichever number in a backup is made extreme, it's refused or can be edited" {
   set_time_limit(120s)
-  var site = small_site()
+  var site = differing_site()
   site.set_blocks(:master(card_id), site.renumber(site.blocks_at(:master(card_id))))
   number = each(Int.max_value(), Int.max_value() - 5, 10.pow(15), 0, -1, Int.min_value())
   for edited in with_each_number_as(write(site), number) {
