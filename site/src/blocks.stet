@@ -41,6 +41,16 @@ pub fn Block.master(self) -> MasterId? {
   if @body is :instance(instance) { instance.master } else { none }
 }
 
+// Enough of a block to name it by.
+pub type Gist = own(Content) | instance(MasterId)
+
+pub fn Block.gist(self) -> Gist {
+  match @body {
+    :own(content) => :own(content)
+    :instance(instance) => :instance(instance.master)
+  }
+}
+
 pub fn Block.holds_blocks(self) -> Bool { @body is :own(content) and content.kind.holds_blocks() }
 
 pub fn Instance.patch(self, target: Id) -> Patch { @overrides.get(target) else Patch {} }
@@ -115,8 +125,12 @@ pub fn Block.render(self, shelf: Shelf) -> List<Piece> {
 pub fn render(blocks: [Block], shelf: Shelf) -> List<Piece> {
   claim result.map(sight) == sights(blocks, shelf)
 
-  if seats.all_are_seated(blocks, shelf) { return weaving.weave(blocks, shelf) }
-  weaving.weave(seats.without_stranded(blocks, shelf), shelf)
+  if not seats.all_are_seated(blocks, shelf) {
+    return weaving.weave(seats.without_stranded(blocks, shelf), shelf)
+  }
+
+  proof seats.seated_outline_is_whole(blocks, shelf)
+  weaving.weave(blocks, shelf)
 }
 
 // The rest says what rendering means, for claims. A Sight is a Piece with no limits on its size.
@@ -184,8 +198,84 @@ pub spec fn keeps_ids(before: [Sight], after: [Sight]) -> Bool {
 // However a block is moved or restyled, the overrides on its pieces still find them.
 pub proof fn kept_block_keeps_its_ids(block: Block, edited: [Block], at: Size, shelf: Shelf) {
   require at < edited.size and is_same_block(block, edited[at])
+  require not seats.is_lost(edited, at, shelf)
 
   claim keeps_ids(block_sights(block, shelf), sights(edited, shelf))
+
+  shows_just_the_seated(edited, shelf)
+  prove keeps_ids(block_sights(block, shelf), block_sights(edited[at], shelf))
+}
+
+// A piece, wherever it is.
+pub spec fn look(seen: Sight) -> (Text, Content) { (seen.id, seen.content) }
+
+// Each block's pieces are there exactly once, unless it's in a stranded addition.
+pub proof fn each_piece_is_rendered_once(blocks: [Block], shelf: Shelf) {
+  claim is_permutation(
+    sights(blocks, shelf).map(look),
+    loose_sights(seats.seated(blocks, shelf), shelf).map(look),
+  )
+
+  weaving.weaving_only_rearranges(seats.seated(blocks, shelf), shelf)
+}
+
+pub proof fn shows_just_the_seated(blocks: [Block], shelf: Shelf) {
+  claim every at, block in blocks {
+    seats.is_lost(blocks, at, shelf) or keeps_ids(block_sights(block, shelf), sights(blocks, shelf))
+  }
+
+  claim every now in sights(blocks, shelf) {
+    any at, block in blocks {
+      not seats.is_lost(blocks, at, shelf)
+        and any seen in block_sights(block, shelf) { seen.id == now.id }
+    }
+  }
+
+  each_piece_is_rendered_once(blocks, shelf)
+  loose = loose_sights(seats.seated(blocks, shelf), shelf)
+  prove keeps_ids(loose, sights(blocks, shelf))
+  prove keeps_ids(sights(blocks, shelf), loose)
+}
+
+pub proof fn plain_outline_is_not_woven(blocks: [Block], shelf: Shelf) {
+  require every block in blocks { block.seat is none }
+
+  claim sights(blocks, shelf) == loose_sights(blocks, shelf)
+
+  seats.seated_outline_is_whole(blocks, shelf)
+}
+
+// Two blocks that are in the same place and show the same, each with its own shelf.
+pub spec fn are_alike(one: Block, ours: Shelf, other: Block, theirs: Shelf) -> Bool {
+  one.id == other.id
+    and one.depth == other.depth
+    and one.seat == other.seat
+    and one.master() == other.master()
+    and (one.master() is not some(id) or agree_on(ours, theirs, id))
+    and block_sights(one, ours) == block_sights(other, theirs)
+}
+
+pub spec fn are_all_alike(one: [Block], ours: Shelf, other: [Block], theirs: Shelf) -> Bool {
+  one.size == other.size and every at in 0..one.size { are_alike(one[at], ours, other[at], theirs) }
+}
+
+pub proof fn alike_outlines_show_the_same(
+  one: [Block],
+  ours: Shelf,
+  other: [Block],
+  theirs: Shelf,
+) {
+  require are_all_alike(one, ours, other, theirs)
+
+  claim sights(one, ours) == sights(other, theirs)
+
+  seats.alike_outlines_are_seated_alike(one, ours, other, theirs)
+  weaving.alike_outlines_weave_alike(
+    seats.seated(one, ours),
+    ours,
+    seats.seated(other, theirs),
+    theirs,
+  )
 }
 
 // Both shelves have the same pieces for this master.
@@ -199,6 +289,8 @@ pub proof fn agreeing_shelves_show_the_same(blocks: [Block], one: Shelf, other: 
   claim sights(blocks, one) == sights(blocks, other)
 
   prove every block in blocks { block_sights(block, one) == block_sights(block, other) }
+
+  alike_outlines_show_the_same(blocks, one, blocks, other)
 }
 
 pub proof fn unused_master_is_ignored(
@@ -211,6 +303,8 @@ pub proof fn unused_master_is_ignored(
   require every id: MasterId { id == unused or before.get(id) == after.get(id) }
 
   claim sights(blocks, after) == sights(blocks, before)
+
+  agreeing_shelves_show_the_same(blocks, after, before)
 }
 
 // Equal outlines may keep their overrides and aliases in different orders.
@@ -224,6 +318,8 @@ pub proof fn equal_outlines_show_the_same(one: [Block], other: [Block], shelf: S
   } by {
     equal_blocks_show_the_same(one[at], other[at], shelf)
   }
+
+  alike_outlines_show_the_same(one, shelf, other, shelf)
 }
 
 proof fn equal_blocks_show_the_same(one: Block, other: Block, shelf: Shelf) {

@@ -22,7 +22,11 @@ pub fn detach(built: [Block], at: Size, master: Master, shelf: Shelf) -> List<Bl
   :instance(instance) = block.body else panic("the block is a copy")
   var freed = free_all(block, instance, master, shelf)
   if not has_additions(built) and not has_additions(master.blocks) {
-    return splice(built, Span { start: at, end: at + 1 }, freed)
+    spliced = splice(built, Span { start: at, end: at + 1 }, freed)
+    proof blocks.plain_outline_is_not_woven(built, shelf)
+    proof blocks.plain_outline_is_not_woven(master.blocks, shelf)
+    proof blocks.plain_outline_is_not_woven(spliced, shelf)
+    return spliced
   }
 
   span = span_of(built, at)
@@ -188,8 +192,14 @@ pub fn stand_in(built: [Block], span: Span, block: Block, shelf: Shelf) -> List<
   claim result[span.start].master() == block.master()
 
   replaced = splice(built, span, [Block { ..block, seat: built[span.start].seat }])
-  if has_additions(built) and render(replaced, shelf) != render(built, shelf) {
-    panic("a selection is a run of neighbors")
+  if has_additions(built) {
+    if render(replaced, shelf) != render(built, shelf) {
+      panic("a selection is a run of neighbors")
+    }
+  } else {
+    proof blocks.plain_outline_is_not_woven(built, shelf)
+    proof blocks.plain_outline_is_not_woven(built[span.start..span.end], shelf)
+    proof blocks.plain_outline_is_not_woven(replaced, shelf)
   }
 
   replaced

@@ -33,7 +33,8 @@ pub fn shown_positions(pieces: [Piece]) -> List<Size> {
 pub fn only_adds_hidden(before: [Piece], after: [Piece]) -> Bool {
   claim if result { looks_the_same(before.map(sight), after.map(sight)) }
 
-  shown(after) == shown(before) and before.all(was => after.any(now => now.id == was.id and now.content == was.content))
+  shown(after) == shown(before)
+    and before.all(was => after.any(now => now.id == was.id and now.content == was.content))
 }
 
 // A visitor sees the same, and each hidden piece is still there too, with its id and its content.

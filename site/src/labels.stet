@@ -1,6 +1,6 @@
 // What to call blocks when someone has to choose among them.
 import unicode
-import ./blocks { Body, Id, Piece }
+import ./blocks { Gist, Id, Piece }
 import ./content { Content }
 import ./library { Library }
 
@@ -9,17 +9,17 @@ pub fn describe(block: Content) -> Text {
 }
 
 // An addition by its kind and its words, or the words of the blocks that it holds.
-pub fn describe_addition(bodies: [Body], masters: Library) -> Text {
-  name = match bodies.first() else panic("an addition has a block") {
+pub fn describe_addition(gists: [Gist], masters: Library) -> Text {
+  name = match gists.first() else panic("an addition has a block") {
     :own(content) => describe(content)
-    :instance(instance) => "Copy of {masters.name_of(instance.master)}"
+    :instance(master) => "Copy of {masters.name_of(master)}"
   }
 
   var inside = List<Text>()
-  for body in bodies[1..] {
-    match body {
+  for gist in gists[1..] {
+    match gist {
       :own(content) => if not content.words.is_blank() { inside.push("“{content.words}”") }
-      :instance(instance) => inside.push("a copy of {masters.name_of(instance.master)}")
+      :instance(master) => inside.push("a copy of {masters.name_of(master)}")
     }
   }
 

@@ -32,6 +32,17 @@ pub fn find(site: Site) -> List<Lookalike> {
 
 // Detaches a copy, and keeps Adopt all from linking it again, or anything that was inside it.
 pub fn detach_and_leave_alone(edit site: Site, place: Place, at: Size) {
+  claim if place is :page(_) or (old site).has(place) {
+    website.shows_the_same(old site, site, place)
+  }
+
+  claim every other: Place {
+    other == place or identical(site.blocks_at(other), (old site).blocks_at(other))
+  }
+
+  claim site.pages.map(page => (page.title, page.file))
+    == (old site).pages.map(page => (page.title, page.file))
+
   following = site.blocks_at(place).size - outline.span_of(site.blocks_at(place), at).end
   site.detach(place, at)
 

@@ -1,6 +1,6 @@
 // An orphan is an override whose block is no longer in its master, or an addition whose layout
 // block isn't.
-import ./blocks { Block, Body, Id, Instance, MasterId, Shelf, block_sights, pieces_of, sights }
+import ./blocks { Block, Gist, Id, Instance, MasterId, Shelf, block_sights, pieces_of, sights }
 import ./content { Field, Patch }
 import ./outline { span_of }
 import ./seats { is_stranded, seated }
@@ -10,8 +10,8 @@ import ./website { Place, Site }
 pub data Orphan { place: Place, copy_id: Id, master: MasterId, target: Id, lost: Lost }
 
 // A patch has just one field, since a master and its draft may share only some of a block's. An
-// addition's bodies are its own, and then those of all that it holds.
-pub type Lost = setting(Patch) | addition(id: Id, bodies: List<Body>)
+// addition's gists are its own, and then those of all that it holds.
+pub type Lost = setting(Patch) | addition(id: Id, gists: List<Gist>)
 
 fn has_piece(shelf: Shelf, master: MasterId, id: Id) -> Bool {
   pieces_of(shelf, master).any(piece => piece.id == id)
@@ -47,11 +47,41 @@ fn gather(edit found: List<Orphan>, outline: [Block], place: Place, shelf: Shelf
 }
 
 fn orphans_in(outline: [Block], place: Place, shelf: Shelf) -> List<Orphan> {
-  claim every orphan: Orphan { result.has(orphan) == is_orphan_in(orphan, outline, place, shelf) }
+  claim every orphan: Orphan {
+    result.has(orphan) == is_orphan_in(orphan, outline, place, shelf)
+  }
+
+  overrides_in(outline, place, shelf) + additions_in(outline, place, shelf)
+}
+
+fn overrides_in(outline: [Block], place: Place, shelf: Shelf) -> List<Orphan> {
+  claim every orphan: Orphan {
+    result.has(orphan) == any block in outline { is_orphan_of(orphan, block, place, shelf) }
+  }
 
   var found = List<Orphan>()
-  for at, block in outline {
-    found.append(orphans_of(block, place, shelf))
+  for block in outline { found.append(orphans_of(block, place, shelf)) }
+  found
+}
+
+fn additions_in(outline: [Block], place: Place, shelf: Shelf) -> List<Orphan> {
+  claim every orphan: Orphan {
+    result.has(orphan)
+      == any at in 0..outline.size { is_stranded_as(orphan, outline, at, place, shelf) }
+  }
+
+  var found = List<Orphan>()
+  for at in 0..outline.size {
+    invariant every orphan in found {
+      any earlier in 0..at { is_stranded_as(orphan, outline, earlier, place, shelf) }
+    }
+
+    invariant every orphan: Orphan {
+      every earlier in 0..at {
+        found.has(orphan) or not is_stranded_as(orphan, outline, earlier, place, shelf)
+      }
+    }
+
     if stranded_at(outline, at, place, shelf) is some(orphan) { found.push(orphan) }
   }
 
@@ -60,16 +90,18 @@ fn orphans_in(outline: [Block], place: Place, shelf: Shelf) -> List<Orphan> {
 
 fn stranded_at(outline: [Block], at: Size, place: Place, shelf: Shelf) -> Orphan? {
   claim (result is not none) == is_stranded(outline, at, shelf)
-  claim every orphan: Orphan { (result == orphan) == is_stranded_as(orphan, outline, at, place, shelf) }
+  claim every orphan: Orphan {
+    (result == orphan) == is_stranded_as(orphan, outline, at, place, shelf)
+  }
 
   host = outline[try seats.stranded_in(outline, at, shelf)]
-  bodies = outline[at..span_of(outline, at).end].map(block => block.body)
+  gists = outline[at..span_of(outline, at).end].map(block => block.gist())
   Orphan {
     place,
     copy_id: host.id,
     master: try host.master(),
     target: try outline[at].seat?.holder,
-    lost: :addition(outline[at].id, bodies),
+    lost: :addition(outline[at].id, gists),
   }
 }
 
@@ -147,14 +179,19 @@ pub spec fn lists_all(listed: [Orphan], outline: [Block], place: Place, shelf: S
 }
 
 spec fn is_orphan_in(orphan: Orphan, outline: [Block], place: Place, shelf: Shelf) -> Bool {
-  any at, block in outline {
-    is_orphan_of(orphan, block, place, shelf) or is_stranded_as(orphan, outline, at, place, shelf)
-  }
+  (any block in outline { is_orphan_of(orphan, block, place, shelf) })
+    or any at in 0..outline.size { is_stranded_as(orphan, outline, at, place, shelf) }
 }
 
 // The block at `at` is a stranded addition, and this is all of it.
-spec fn is_stranded_as(orphan: Orphan, outline: [Block], at: Int, place: Place, shelf: Shelf) -> Bool {
-  :addition(id, bodies) = orphan.lost else return false
+spec fn is_stranded_as(
+  orphan: Orphan,
+  outline: [Block],
+  at: Int,
+  place: Place,
+  shelf: Shelf,
+) -> Bool {
+  :addition(id, gists) = orphan.lost else return false
   is_stranded(outline, at, shelf)
     and seats.host_of(outline[..at], outline[at]) is some(host)
     and orphan.place == place
@@ -162,9 +199,9 @@ spec fn is_stranded_as(orphan: Orphan, outline: [Block], at: Int, place: Place, 
     and outline[host].master() == orphan.master
     and outline[at].seat?.holder == orphan.target
     and id == outline[at].id
-    and seats.covers(outline, at, at + bodies.size - 1)
-    and not seats.covers(outline, at, at + bodies.size)
-    and bodies == outline[at..at + bodies.size].map(block => block.body)
+    and seats.covers(outline, at, at + gists.size - 1)
+    and not seats.covers(outline, at, at + gists.size)
+    and gists == outline[at..at + gists.size].map(block => block.gist())
 }
 
 // The copy `block` really has this override, and its master has no piece with that id.
@@ -192,6 +229,7 @@ pub spec fn loses_only_listed(
   kept = seated(before, shelf)
   lists_all(listed, before, place, shelf)
     and after.size == kept.size
+    and (every at in 0..kept.size { not is_stranded(kept, at, shelf) })
     and every at, block in kept { block_loses_only_orphans(block, after[at], shelf) }
 }
 
@@ -228,5 +266,8 @@ pub proof fn discarding_is_unseen(
 
   claim sights(after, shelf) == sights(before, shelf)
 
-  prove every at, block in before { block_sights(after[at], shelf) == block_sights(block, shelf) }
+  kept = seated(before, shelf)
+  prove every at, block in kept { block_sights(after[at], shelf) == block_sights(block, shelf) }
+  blocks.alike_outlines_show_the_same(after, shelf, kept, shelf)
+  seats.seated_outline_is_whole(kept, shelf)
 }

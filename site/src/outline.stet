@@ -1,6 +1,7 @@
 // Selecting and rearranging the blocks of an outline. A block holds the deeper ones that follow it,
 // and those in a copy are its additions.
 import ./blocks { Block, Seat }
+import ./seats { covers }
 
 // The positions of some neighboring blocks, with all that they hold.
 pub data Span { start: Size, end: Size } where start <= end
@@ -14,7 +15,13 @@ pub fn parent_of(blocks: [Block], at: Size) -> Size? {
   blocks[..at].find_last_where(block => block.depth < blocks[at].depth)
 }
 
-pub fn span_of(blocks: [Block], at: Size) -> Span { span_between(blocks, at, at) }
+pub fn span_of(blocks: [Block], at: Size) -> Span {
+  claim result.start == at
+    and covers(blocks, at, result.end - 1)
+    and not covers(blocks, at, result.end)
+
+  span_between(blocks, at, at)
+}
 
 // The smallest span that covers two blocks, even if they have different parents.
 pub fn span_between(blocks: [Block], one: Size, other: Size) -> Span {

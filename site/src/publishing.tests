@@ -137,7 +137,7 @@ test "a master that has gone can't be published" {
 fn losses(site: Site, id: Int) -> List<Text> {
   orphans_of(site, id).map(orphan => match orphan.lost {
     :setting(patch) => "{orphan.target}: {patch.words else ""}"
-    :addition(_, bodies) => "{orphan.target}: {labels.describe_addition(bodies, site.library)}"
+    :addition(_, gists) => "{orphan.target}: {labels.describe_addition(gists, site.library)}"
   })
 }
 

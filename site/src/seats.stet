@@ -1,5 +1,5 @@
 // An addition is stranded once its copy's master lacks the layout block that it's in.
-import ./blocks { Block, Id, MasterId, Shelf, pieces_of }
+import ./blocks { Block, Id, MasterId, Shelf, are_all_alike, pieces_of }
 import ./outline
 
 // The position of the copy that the addition at `at` is stranded in, or none if it isn't stranded.
@@ -45,6 +45,15 @@ pub fn without_stranded(built: [Block], shelf: Shelf) -> List<Block> {
       }
     }
 
+    invariant every number in 0..kept.size { not is_stranded(kept, number, shelf) }
+    invariant every depth: Int {
+      (stranded is some(top) and depth > built[top].depth)
+        or identical(
+          kept.last_where(it => it.depth < depth),
+          built[..at].last_where(it => it.depth < depth),
+        )
+    }
+
     if stranded is some(top) and block.depth > built[top].depth { continue }
     stranded = if stranded_in(built, at, shelf) is none { none } else { at }
     if stranded is none { kept.push(block) }
@@ -84,4 +93,35 @@ pub spec fn covers(built: [Block], top: Int, at: Int) -> Bool {
 
 pub spec fn seated(built: [Block], shelf: Shelf) -> [Block] {
   range_list(0, built.size).filter(at => not is_lost(built, at, shelf)).map(at => built[at])
+}
+
+pub proof fn seated_outline_is_whole(built: [Block], shelf: Shelf) {
+  require every at in 0..built.size { not is_stranded(built, at, shelf) }
+
+  claim identical(seated(built, shelf), built)
+}
+
+pub proof fn alike_outlines_are_seated_alike(
+  one: [Block],
+  ours: Shelf,
+  other: [Block],
+  theirs: Shelf,
+) {
+  require are_all_alike(one, ours, other, theirs)
+
+  claim every at in 0..one.size { is_stranded(one, at, ours) == is_stranded(other, at, theirs) }
+  claim are_all_alike(seated(one, ours), ours, seated(other, theirs), theirs)
+
+  prove every at in 0..one.size {
+    host_of(one[..at], one[at]) == host_of(other[..at], other[at])
+  }
+
+  prove every at in 0..one.size { is_stranded(one, at, ours) == is_stranded(other, at, theirs) }
+  prove every at in 0..one.size { is_lost(one, at, ours) == is_lost(other, at, theirs) }
+
+  positions = range_list(0, one.size)
+  filter_same(positions, at => not is_lost(one, at, ours), at => not is_lost(other, at, theirs))
+  kept = positions.filter(at => not is_lost(one, at, ours))
+  prove identical(seated(one, ours), kept.map(at => one[at]))
+  prove identical(seated(other, theirs), kept.map(at => other[at]))
 }

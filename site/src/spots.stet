@@ -184,5 +184,6 @@ spec fn is_restyled_at(before: [Block], after: [Block], at: Size) -> Bool {
     and after.size == before.size
     and (every other, block in before { other == at or identical(after[other], block) })
     and after[at].depth == before[at].depth
+    and after[at].seat == before[at].seat
     and blocks.is_same_block(before[at], after[at])
 }

@@ -6,6 +6,7 @@ import ./blocks {
 }
 import ./library { Library, Master, is_current, is_shelf_of }
 import ./publishing
+import ./seats { is_lost }
 import ./website { Site }
 
 spec fn shows(shelf: Shelf, master: MasterId, id: Id) -> Bool {
@@ -13,18 +14,21 @@ spec fn shows(shelf: Shelf, master: MasterId, id: Id) -> Bool {
 }
 
 // If a draft has a block, however it's moved or restyled, the published master has all its pieces.
+// No draft has a stranded addition, since publishing discards those.
 pub proof fn kept_block_is_published(site: Site, id: MasterId, block: Block, at: Size) {
   require at < site.blocks_at(:master(id)).size
     and is_same_block(block, site.blocks_at(:master(id))[at])
 
   claim if publishing.preview(site, id) returns some(next)
       and site.library.shelf() returns old_shelf
-      and next.library.shelf() returns new_shelf {
+      and next.library.shelf() returns new_shelf
+      and not is_lost(site.blocks_at(:master(id)), at, old_shelf) {
     every seen in block_sights(block, old_shelf) { shows(new_shelf, id, seen.id) }
   }
 
   master_shows_its_draft(site, id)
-  if site.library.shelf() returns old_shelf {
+  if site.library.shelf() returns old_shelf
+      and not is_lost(site.blocks_at(:master(id)), at, old_shelf) {
     blocks.kept_block_keeps_its_ids(block, site.blocks_at(:master(id)), at, old_shelf)
   }
 }
@@ -50,8 +54,9 @@ pub proof fn master_shows_its_draft(site: Site, id: MasterId) {
   }
 }
 
-// Any other master loses a piece only if a master directly inside it loses that very piece. Masters
-// have no loops, so each loss leads down to a piece that the draft doesn't have.
+// Any other master loses a piece only if a master directly inside it loses that very piece, or the
+// layout block of the addition that it's in. Masters have no loops, so each loss leads down to a
+// piece that the draft doesn't have.
 pub proof fn other_masters_lose_nothing_else(site: Site, id: MasterId) {
   claim if publishing.preview(site, id) returns some(next)
       and site.library.shelf() returns old_shelf
@@ -74,8 +79,11 @@ pub proof fn other_masters_lose_nothing_else(site: Site, id: MasterId) {
 
 spec fn only_passes_on_losses(master: Master, old_shelf: Shelf, new_shelf: Shelf) -> Bool {
   every piece in pieces_of(old_shelf, master.id) {
-    shows(new_shelf, master.id, piece.id)
-      or any block in master.blocks { is_lost_inside(block, piece.id, old_shelf, new_shelf) }
+    shows(new_shelf, master.id, piece.id) or any at, block in master.blocks {
+      is_lost_inside(block, piece.id, old_shelf, new_shelf)
+        or (is_lost(master.blocks, at, new_shelf)
+          and any seen in block_sights(block, old_shelf) { seen.id == piece.id })
+    }
   }
 }
 
@@ -92,8 +100,11 @@ proof fn unchanged_master_passes_on_losses(master: Master, old_shelf: Shelf, new
 
   claim only_passes_on_losses(master, old_shelf, new_shelf)
 
-  prove every block in master.blocks {
-    every seen in block_sights(block, new_shelf) { shows(new_shelf, master.id, seen.id) }
+  blocks.shows_just_the_seated(master.blocks, old_shelf)
+  blocks.shows_just_the_seated(master.blocks, new_shelf)
+  prove every at, block in master.blocks {
+    is_lost(master.blocks, at, new_shelf)
+      or every seen in block_sights(block, new_shelf) { shows(new_shelf, master.id, seen.id) }
   }
 
   prove every block in master.blocks {

@@ -102,7 +102,8 @@ pub fn Unfolded.drop(self, id: Id, parent: Id?, before: Id?) -> List<Block>? {
 // this outline. Every row has kept its id, and the earlier additions are already here.
 pub fn Unfolded.gap_as_in(self, was: Unfolded, added: Size) -> Gap {
   at = was.own_row(added)
-  before = was.rows[..at].last_where(row => row.level <= was.rows[at].level) else panic("it's in a copy")
+  before =
+    was.rows[..at].last_where(row => row.level <= was.rows[at].level) else panic("it's in a copy")
   if before.id == was.rows[0].id { return Gap { at: 0, depth: was.blocks[0].depth } }
 
   var twin = position(@tree, before.id) else panic("detaching keeps every id")
@@ -121,7 +122,8 @@ pub fn Unfolded.gap_as_in(self, was: Unfolded, added: Size) -> Gap {
   if edit gap.seat is some(seat) and was.rows[at].comes_last {
     // It goes on waiting for its block, if that's elsewhere in the same nested copy.
     host = parent_of(@tree, twin).map(around => @rows[around].owner)
-    awaited = was.rows.first_where(row => row.owner == 0 and row.inner == was.blocks[added].seat?.after)?.id
+    awaited =
+      was.rows.first_where(row => row.owner == 0 and row.inner == was.blocks[added].seat?.after)?.id
     if @rows.first_where(row => row.id == awaited and row.owner == host)?.inner is some(inner) {
       seat.after = inner
     }

@@ -1,6 +1,7 @@
 // Putting each addition in its place among the pieces of its copy.
 import ./blocks {
-  Block, Id, Piece, Seat, Shelf, Sight, block_sights, loose_sights, pieces_of, sight,
+  Block, Id, Piece, Seat, Shelf, Sight, are_all_alike, block_sights, look, loose_sights, pieces_of,
+  sight,
 }
 import ./content { Content }
 import ./outline
@@ -23,8 +24,15 @@ pub fn weave(built: [Block], shelf: Shelf) -> List<Piece> {
   claim result.map(sight) == woven(built, shelf)
 
   if built.all(block => block.seat is none) { return built.flat_map(block => block.render(shelf)) }
-  rows(built, shelf)
-    .filter_map(row => Piece { id: row.id, depth: row.depth, content: try row.content })
+  var pieces = List<Piece>()
+  listed = rows(built, shelf)
+  for at, row in listed {
+    invariant pieces.map(sight) == sights_in(listed[..at].map(line))
+
+    if row.content is some(content) { pieces.push(Piece { id: row.id, depth: row.depth, content }) }
+  }
+
+  pieces
 }
 
 // No addition may be stranded.
@@ -215,4 +223,49 @@ spec fn line_of(all: [Line], owner: Int, inner: Id?) -> Int? {
 spec fn line_in(all: [Line], holder: Int, owner: Int, inner: Id?) -> Int? {
   at = try line_of(all, owner, inner)
   if all[..at].find_last_where(it => it.level < all[at].level) == holder { at } else { none }
+}
+
+pub proof fn weaving_only_rearranges(built: [Block], shelf: Shelf) {
+  claim is_permutation(woven(built, shelf).map(look), loose_sights(built, shelf).map(look))
+
+  lines_have_each_piece(built, shelf)
+}
+
+proof fn lines_have_each_piece(built: [Block], shelf: Shelf) {
+  claim is_permutation(
+    sights_in(lines(parts(built, shelf))).map(look),
+    loose_sights(built, shelf).map(look),
+  )
+
+  last = built.last() else return
+  earlier = built[..built.size - 1]
+  lines_have_each_piece(earlier, shelf)
+  prove parts(built, shelf)[..earlier.size] == parts(earlier, shelf)
+  before = lines(parts(earlier, shelf))
+  parent = parts(earlier, shelf).find_last_where(part => part.depth < last.depth)
+  gap = opening_for(before, parent, last.depth, last.seat)
+  added = moved(lines_of(last, shelf), earlier.size, gap)
+  prove lines(parts(built, shelf)) == before[..gap.at] + added + before[gap.at..]
+  prove sights_in(added).map(look) == block_sights(last, shelf).map(look) by {
+    lines_show_their_block(last, shelf, earlier.size, gap)
+  }
+
+  prove is_permutation(
+    sights_in(before[..gap.at] + added + before[gap.at..]).map(look),
+    sights_in(before).map(look) + sights_in(added).map(look),
+  )
+}
+
+proof fn lines_show_their_block(block: Block, shelf: Shelf, owner: Int, gap: Opening) {
+  claim sights_in(moved(lines_of(block, shelf), owner, gap)).map(look)
+    == block_sights(block, shelf).map(look)
+}
+
+pub proof fn alike_outlines_weave_alike(one: [Block], ours: Shelf, other: [Block], theirs: Shelf) {
+  require are_all_alike(one, ours, other, theirs)
+
+  claim woven(one, ours) == woven(other, theirs)
+
+  prove every at in 0..one.size { lines_of(one[at], ours) == lines_of(other[at], theirs) }
+  prove parts(one, ours) == parts(other, theirs)
 }

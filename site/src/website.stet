@@ -1,6 +1,6 @@
 // Everything that a team is working on: its pages, its masters, and drafts of those masters.
 import json { Json }
-import ./blocks { Block, Id, Instance, MasterId, Shelf, pieces_of, sights }
+import ./blocks { Block, Id, Instance, MasterId, Shelf, pieces_of, render, sights }
 import ./copies
 import ./hiding
 import ./library { Library, Master, holds_none_of, is_shelf_of }
@@ -224,29 +224,17 @@ pub fn Site.make_master(edit self, place: Place, span: Span, name: Str) -> Maste
     new_master_changes_nothing(old self, master, self, before, shelf)
   }
 
-  // If the new master shows nothing, then neither did the span.
-  prove if sights(master.blocks, shelf).size == 0 {
-    sights(built[span.start..span.end], shelf).size == 0
-  } by {
-    prove every at, block in built[span.start..span.end] {
-      blocks.block_sights(block, shelf).size == blocks.block_sights(master.blocks[at], shelf).size
-    }
-  }
-
   @set_blocks(place, leave_copy(built, span, master, copy_id, shelf))
   id
 }
 
 fn leave_copy(built: [Block], span: Span, master: Master, id: Id, shelf: Shelf) -> List<Block> {
-  proved require if pieces_of(shelf, master.id).is_empty() {
-    span.end <= built.size and sights(built[span.start..span.end], shelf).size == 0
-  }
-
   claim sights(result, shelf) == sights(built, shelf)
 
   // Copies of emptied masters show nothing, so they have no shape to adopt.
-  if pieces_of(shelf, master.id).is_empty() {
-    aliases = links.inherit_ids(built[span.start..span.end], master.blocks, shelf)
+  run = built[span.start..span.end]
+  if pieces_of(shelf, master.id).is_empty() and render(run, shelf).is_empty() {
+    aliases = links.inherit_ids(run, master.blocks, shelf)
     instance = Instance { master: master.id, aliases }
     unseen = Block { id, depth: built[span.start].depth, body: :instance(instance) }
     return copies.stand_in(built, span, unseen, shelf)

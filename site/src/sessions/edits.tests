@@ -61,7 +61,9 @@ pub fn pieces_at(site: Site, place: Place) -> List<Piece> {
   render(site.blocks_at(place), site.library.shelf())
 }
 
-fn layers_at(site: Site, place: Place) -> Unfolded { Unfolded(site.blocks_at(place), site.library.shelf()) }
+fn layers_at(site: Site, place: Place) -> Unfolded {
+  Unfolded(site.blocks_at(place), site.library.shelf())
+}
 
 pub fn expect_as_modeled(site: Site, place: Place) {
   (pieces, nodes) = (pieces_at(site, place), model.nodes_of(site.blocks_at(place), site.library))
@@ -80,9 +82,10 @@ pub fn apply(edit site: Site, place: Place, step: Step) {
     :discard_draft => discard_draft(edit site, place)
     :delete_master => delete_master(edit site, place)
     _ if site.blocks_at(place).is_empty() => add(edit site, place, starters.starter(:card), none)
-    :add | :add_in_copy | :place_copy | :imitate | :duplicate | :delete | :step | :move | :drop | :wrap | :unwrap =>
-      arrange(edit site, place, step)
-    :reword | :recolor | :relink | :hide | :reset | :reset_all | :reset_additions | :set_kind => style(edit site, place, step)
+    :add | :add_in_copy | :place_copy | :imitate | :duplicate | :delete | :step | :move | :drop
+      | :wrap | :unwrap => arrange(edit site, place, step)
+    :reword | :recolor | :relink | :hide | :reset | :reset_all | :reset_additions | :set_kind =>
+      style(edit site, place, step)
     :detach | :make_master => regroup(edit site, place, step)
     :adopt => {
       if adoptable(site, place).is_empty() {
@@ -122,7 +125,8 @@ fn arrange(edit site: Site, place: Place, step: Step) {
   var kept = contents(pieces_at(site, place))
 
   match step.action {
-    :add | :add_in_copy => add(edit site, place, starters.starter(Kind.all[step.other % Kind.all.size]), one)
+    :add | :add_in_copy =>
+      add(edit site, place, starters.starter(Kind.all[step.other % Kind.all.size]), one)
     :duplicate => insert(edit site, place, built[span.start..span.end], layers.gap_after(span))
     :place_copy => if not site.library.masters.is_empty() {
       master = site.library.masters[step.other % site.library.masters.size].id
@@ -132,7 +136,12 @@ fn arrange(edit site: Site, place: Place, step: Step) {
       // Building a master's blocks by hand leaves a lookalike for a later step to adopt.
       original = site.library.masters[step.other % site.library.masters.size]
       if site.can_hold(place, original.id) {
-        insert(edit site, place, without_hidden(original.blocks), layers.landing(single, none, :paragraph))
+        insert(
+          edit site,
+          place,
+          without_hidden(original.blocks),
+          layers.landing(single, none, :paragraph),
+        )
       }
     }
     :delete => {
@@ -222,7 +231,10 @@ fn add(edit site: Site, place: Place, part: starters.Part, selected: Row?) {
 }
 
 fn insert(edit site: Site, place: Place, part: starters.Part, gap: outline.Gap) -> ignorable Id? {
-  if pieces_at(site, place).size + render(part, site.library.shelf()).size > most_pieces { return none }
+  if pieces_at(site, place).size + render(part, site.library.shelf()).size > most_pieces {
+    return none
+  }
+
   fresh = site.renumber(part)
   site.set_blocks(place, outline.insert(site.blocks_at(place), gap, fresh))
   fresh.first()?.id
@@ -235,7 +247,9 @@ fn style(edit site: Site, place: Place, step: Step) {
   var built: List<Block> = site.blocks_at(place), expected = copy before
   located = before.map(piece => spots.locate(built, piece.id, shelf) else panic("it was rendered"))
   overridden = located.find_last_where(it => not it.overridden(built).is_empty())
-  host = located.find_last_where(it => built[it.at].master() is not none and outline.span_of(built, it.at).end > it.at + 1)
+  host = located.find_last_where(
+    it => built[it.at].master() is not none and outline.span_of(built, it.at).end > it.at + 1
+  )
   at = if step.action is :reset | :reset_all and overridden is some(last) {
     last
   } else if step.action is :reset_additions and host is some(last) {
@@ -260,7 +274,8 @@ fn style(edit site: Site, place: Place, step: Step) {
         if step.action == :reset_all and span.end > spot.at + 1 { return }
         added = contents(built[spot.at + 1..span.end].flat_map(it => it.render(shelf)))
         expected.retain(piece => not added.has(piece.id))
-        first = expected.find_where(piece => piece.id == block.render(shelf)[0].id) else panic("it's shown")
+        first = expected.find_where(piece => piece.id == block.render(shelf)[0].id)
+          else panic("it's shown")
         for i, inner in shelf[master] { expected[first + i].content = inner.content }
       }
 
@@ -314,7 +329,12 @@ fn regroup(edit site: Site, place: Place, step: Step) {
   match step.action {
     :detach => {
       site.detach(place, one)
-      span = if detached is none { Span { start: one, end: one + 1 } } else { outline.span_of(built, one) }
+      span = if detached is none {
+        Span { start: one, end: one + 1 }
+      } else {
+        outline.span_of(built, one)
+      }
+
       freed: List<Block> = if detached is some(id) {
         (site.library.find(id)?.blocks else []) + built[one + 1..span.end]
       } else {
@@ -414,9 +434,11 @@ fn hand_over(edit site: Site, place: Place, step: Step) {
     expect standing == others
   } else {
     // An override on a copy inside an addition may need two moves, and then counts for the second.
-    expect others.all(was => standing.any(
-      now => now.lost == was.lost and now.heirs == was.heirs and now.saved >= was.saved
-    ))
+    expect others.all(
+      was => standing.any(
+        now => now.lost == was.lost and now.heirs == was.heirs and now.saved >= was.saved
+      )
+    )
   }
 }
 

@@ -9,9 +9,11 @@ pub fn nodes_of(built: [Block], masters: Library) -> List<Node> {
   for family in families(built) {
     (block, inside) = (family[0], family[1..])
     match block.body {
-      :own(content) => nodes.push(Node { id: block.id, content, children: nodes_of(inside, masters) })
+      :own(content) =>
+        nodes.push(Node { id: block.id, content, children: nodes_of(inside, masters) })
       :instance(instance) => {
-        inner = nodes_of((masters.find(instance.master) else panic("it has a master")).blocks, masters)
+        inner =
+          nodes_of((masters.find(instance.master) else panic("it has a master")).blocks, masters)
         nodes.append(dress(inner, none, block.id, instance, families(inside), masters))
       }
     }
@@ -32,7 +34,14 @@ pub fn families(built: [Block]) -> List<List<Block>> {
 }
 
 // The master's `children` of the layout block `holder`, as a copy shows them.
-fn dress(children: [Node], holder: Id?, copy_id: Id, instance: Instance, additions: [List<Block>], masters: Library) -> List<Node> {
+fn dress(
+  children: [Node],
+  holder: Id?,
+  copy_id: Id,
+  instance: Instance,
+  additions: [List<Block>],
+  masters: Library,
+) -> List<Node> {
   here = additions.filter(added => added[0].seat?.holder == holder)
   first = here.filter(added => added[0].seat?.after is none)
   var nodes = first.flat_map(added => nodes_of(added, masters))
@@ -47,7 +56,8 @@ fn dress(children: [Node], holder: Id?, copy_id: Id, instance: Instance, additio
     nodes.append(following.flat_map(added => nodes_of(added, masters)))
   }
 
-  last = here.filter(added => added[0].seat?.after is some(id) and not children.any(it => it.id == id))
+  last =
+    here.filter(added => added[0].seat?.after is some(id) and not children.any(it => it.id == id))
   nodes + last.flat_map(added => nodes_of(added, masters))
 }
 

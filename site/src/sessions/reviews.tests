@@ -55,7 +55,9 @@ fn check_pages(review: Impact, site: Site, published: Site, id: MasterId) {
   expect review.pages.map(page => page.id)
     == site.pages.filter(page => contains(site, page.blocks, id)).map(page => page.id)
 
-  reached = site.library.masters.filter(it => it.id != id and shown(old_shelf[it.id]) != shown(new_shelf[it.id]))
+  reached = site.library.masters.filter(
+    it => it.id != id and shown(old_shelf[it.id]) != shown(new_shelf[it.id])
+  )
   expect review.masters == reached.map(master => master.name).sorted()
 
   for page in review.pages {
@@ -129,15 +131,24 @@ fn outlines(site: Site, publishing_id: MasterId) -> List<Outline> {
 fn skeletons(all: [Outline]) -> List<Text> {
   all
     .map(((place, built)) => {
-      name = match place { :page(id) | :master(id) => id }
+      name = match place {
+        :page(id) | :master(id) => id
+      }
+
       "{name}: {json.encode(built.map(it => Block { ..it, body: :own(Content { kind: :divider }) }))}"
     })
     .sorted()
 }
 
-// Leaves out the additions whose layout blocks aren't on the shelf, and writes them as they would be
-// listed.
-fn sift(built: [Block], host: Block?, place: Place, shelf: Shelf, edit stranded: List<Orphan>) -> List<Block> {
+// Leaves out the additions whose layout blocks aren't on the shelf, and writes them as they would
+// be listed.
+fn sift(
+  built: [Block],
+  host: Block?,
+  place: Place,
+  shelf: Shelf,
+  edit stranded: List<Orphan>,
+) -> List<Block> {
   var kept = List<Block>()
   for family in model.families(built) {
     inside = sift(family[1..], family[0], place, shelf, edit stranded)
@@ -145,7 +156,7 @@ fn sift(built: [Block], host: Block?, place: Place, shelf: Shelf, edit stranded:
         and host is some(around)
         and around.master() is some(master)
         and not shelf[master].any(piece => piece.id == target) {
-      lost = orphans.Lost.addition(family[0].id, family.map(block => block.body))
+      lost = orphans.Lost.addition(family[0].id, family.map(block => block.gist()))
       orphan = Orphan { place, copy_id: around.id, master, target, lost }
       if not stranded.has(orphan) { stranded.push(orphan) }
     } else {
@@ -171,7 +182,14 @@ fn overrides(everywhere: [Outline]) -> List<Orphan> {
           Patch { is_hidden: all.is_hidden },
         ] {
           if patch.is_empty() { continue }
-          orphan = Orphan { place, copy_id: block.id, master: instance.master, target, lost: :setting(patch) }
+          orphan = Orphan {
+            place,
+            copy_id: block.id,
+            master: instance.master,
+            target,
+            lost: :setting(patch),
+          }
+
           if not found.has(orphan) { found.push(orphan) }
         }
       }
@@ -191,7 +209,8 @@ fn is_removed(site: Site, master: MasterId, target: Id, drafted: MasterId) -> Bo
   }
 
   built = published_blocks(site, master)
-  var at = built.find_where(block => block.render(shelf).any(it => it.id == target)) else return false
+  var at =
+    built.find_where(block => block.render(shelf).any(it => it.id == target)) else return false
   if built[at].master() is some(inner)
       and built[at].render(shelf).find_where(piece => piece.id == target) is some(number)
       and is_removed(site, inner, shelf[inner][number].id, drafted) {

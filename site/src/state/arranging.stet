@@ -73,7 +73,9 @@ pub fn drop(id: Id, parent: Id?, before: Id?) {
   if selection.layers.drop(id, parent, before) is some(moved) {
     if save(store.site, moved) { selection.pick(id) }
   } else if outline.position(selection.open_blocks, id) is none {
-    toasts.show("A master’s blocks can’t be rearranged in a copy. Edit the master, or detach the copy.")
+    toasts.show(
+      "A master’s blocks can’t be rearranged in a copy. Edit the master, or detach the copy."
+    )
   } else {
     toasts.show("To add that to a copy, drop it inside one of the copy’s layout blocks.")
   }
@@ -86,7 +88,8 @@ pub fn wrap(kind: Kind) {
   if save(next, outline.wrap(selection.open_blocks, span, wrapper)) { selection.pick(wrapper.id) }
 }
 
-pub live can_unwrap = selection.count == 1 and selection.chosen.size > 1 and not selection.is_one_copy
+pub live can_unwrap =
+  selection.count == 1 and selection.chosen.size > 1 and not selection.is_one_copy
 
 pub fn unwrap() {
   span = selection.span else return

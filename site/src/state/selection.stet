@@ -14,7 +14,9 @@ var picked: Picked? = none
 
 pub live place: Place? = if screens.current is :editor(open) { open } else { none }
 
-pub live layers = Unfolded(if @place is some(place) { store.site.blocks_at(place) } else { [] }, store.shelf)
+pub live layers =
+  Unfolded(if @place is some(place) { store.site.blocks_at(place) } else { [] }, store.shelf)
+
 pub live open_blocks: List<Block> = @layers.blocks
 
 // What was picked may since have been deleted, or be on another screen.

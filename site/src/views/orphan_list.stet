@@ -19,7 +19,7 @@ fn list_losses(orphaned: [Orphan]) -> List<Loss> {
     target = pieces_of(store.shelf, orphan.master).first_where(piece => piece.id == orphan.target)
     (setting, value): (Text, Text) = match orphan.lost {
       :setting(patch) => (patch.fields()[0].label, patch.describe(patch.fields()[0]))
-      :addition(_, bodies) => ("Addition", labels.describe_addition(bodies, store.masters))
+      :addition(_, gists) => ("Addition", labels.describe_addition(gists, store.masters))
     }
 
     losses.push(Loss {
