@@ -147,11 +147,17 @@ fn matches_of(
     if not links.are_kept(run, master.blocks, shelf) { continue }
 
     (same, seen) = compare(pieces, model)
-    if model.size >= distinctive_size or same >= max(seen, 1) {
-      all = copies.counterparts(run, master, "", shelf) else panic("they have the same shape")
-      (_, differences) = compare(all, pieces_of(shelf, master.id))
-      matches.push(Match { span, master: master.id, pieces, differences })
+    if model.size < distinctive_size and same < max(seen, 1) { continue }
+
+    // A nested copy's hidden pieces can differ too.
+    whole = pieces_of(shelf, master.id)
+    differences = if whole.size == model.size {
+      seen
+    } else {
+      compare(copies.counterparts(run, master, "", shelf) else panic("it has the shape"), whole).1
     }
+
+    matches.push(Match { span, master: master.id, pieces, differences })
   }
 
   matches

@@ -137,11 +137,12 @@ pub fn unwrap(blocks: [Block], at: Size) -> List<Block> {
 // Whether the ids differ, and each block is at the top or directly in one that can hold it. Just
 // those that are directly in a copy have seats.
 pub fn is_well_formed(blocks: [Block]) -> Bool {
-  var deepest = 0
-  for at, block in blocks {
+  var deepest = 0, are_copies = List<Bool>()
+  for block in blocks {
     if not 0 <= block.depth <= deepest { return false }
-    is_added = parent_of(blocks, at) is some(parent) and blocks[parent].master() is not none
-    if is_added != (block.seat is not none) { return false }
+    are_copies.truncate(block.depth)
+    if (are_copies.last() == true) != (block.seat is not none) { return false }
+    are_copies.push(block.master() is not none)
     is_parent = block.holds_blocks() or block.master() is not none
     deepest = if is_parent { block.depth + 1 } else { block.depth }
   }
