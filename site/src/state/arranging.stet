@@ -4,6 +4,7 @@
 import widgets/toasts
 import ../blocks { Block, Id, Instance, MasterId, render }
 import ../content { Content, Kind }
+import ../hiding
 import ../outline { Direction, Gap }
 import ../starters { Part }
 import ../website { Site }
@@ -24,7 +25,8 @@ pub fn place_copy(master: MasterId) {
 }
 
 fn land(added: Part) {
-  kind = render(added, store.shelf).first()?.content.kind else Kind.stack
+  pieces = render(added, store.shelf)
+  kind = pieces.get(hiding.shown_positions(pieces).first() else 0)?.content.kind else Kind.stack
   piece = if selection.inner is none { none } else { selection.anchor }
   insert(added, selection.layers.landing(selection.span, piece, kind))
 }

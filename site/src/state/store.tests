@@ -34,6 +34,7 @@ table Change    | button: Str {
   restyle       | "Background: Navy"
   arrange       | "Duplicate"
   delete        | "Delete"
+  hide_in_copy  | "Delete"
   undo          | "Undo"
   redo          | "Redo"
   adopt         | "Adopt as a copy"
@@ -61,6 +62,7 @@ fn prepare(change: Change, has_unsaved_work: Bool = false) -> BrowserTab {
 
   match change {
     :restyle | :arrange | :delete | :undo | :adopt => {}
+    :hide_in_copy => pick(tab, "button", "Subscribe")
     :redo => tab.click("Undo")
     :adopt_all => tab.click("Lookalikes")
     :make_master => {

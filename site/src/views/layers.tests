@@ -1,5 +1,5 @@
 import test_tabs { BrowserTab, css, wait }
-import ./steps { choose, copies, open_page, pick, shown }
+import ./steps { choose, copies, go_to, open_page, pick, shift_pick, shown }
 
 with test_tabs
 
@@ -105,4 +105,45 @@ test "a layer can be dragged into a copy and out of it, but a master's block can
   drag_above(tab, "Bar", "Jobs")
   expect shown(tab, "page") == before
   expect tab.has_text(css(".toast"), "A master’s blocks can’t be rearranged in a copy.")
+}
+
+test "additions that a master's edit has reordered can be made a master, and detached again" {
+  set_time_limit(120s)
+  tab = open_page("Jobs")
+  offer = "Free delivery on orders over $40"
+  for (kind, words, added) in [
+    ("caption", "This month", "Quote"),
+    ("subheading", offer, "Heading"),
+  ] {
+    pick(tab, kind, words)
+    choose(tab, "Add block", added)
+  }
+
+  go_to(tab, "Masters", "Offer banner")
+  pick(tab, "caption", "This month")
+  for button in ["Delete", "Review and publish", "Publish"] { tab.click(button) }
+  go_to(tab, "Pages", "Jobs")
+  words: List<Text> = [offer, "New heading", "New quote"]
+  expect tab.texts(css(banner_words)) == words
+
+  pick(tab, "heading", "New heading")
+  shift_pick(tab, "quote", "New quote")
+  tab.click("Make master")
+  tab.type("Name", "Extras")
+  tab.press("enter")
+  expect tab.texts(css(banner_words)) == words and marked(tab, "added") == ["Extras"]
+  tab.click("Detach")
+  expect tab.texts(css(banner_words)) == words and marked(tab, "added") == words[1..]
+}
+
+test "a copy lands by the first block that it shows" {
+  set_time_limit(120s)
+  tab = open_page("Jobs")
+  go_to(tab, "Masters", "Testimonial")
+  choose(tab, "Add block", "Caption")
+  for button in ["Move earlier", "Hide", "Review and publish", "Publish"] { tab.click(button) }
+  go_to(tab, "Pages", "Jobs")
+  pick(tab, "caption", "This month")
+  for button in ["Place a copy", "Place Testimonial"] { tab.click(button) }
+  expect shown(tab, "page > .s-hero").size == 1 and marked(tab, "added") == []
 }
