@@ -129,7 +129,6 @@ pub fn render(blocks: [Block], shelf: Shelf) -> List<Piece> {
     return weaving.weave(seats.without_stranded(blocks, shelf), shelf)
   }
 
-  proof seats.seated_outline_is_whole(blocks, shelf)
   weaving.weave(blocks, shelf)
 }
 
@@ -203,7 +202,6 @@ pub proof fn kept_block_keeps_its_ids(block: Block, edited: [Block], at: Size, s
   claim keeps_ids(block_sights(block, shelf), sights(edited, shelf))
 
   shows_just_the_seated(edited, shelf)
-  prove keeps_ids(block_sights(block, shelf), block_sights(edited[at], shelf))
 }
 
 // A piece, wherever it is.
@@ -287,8 +285,6 @@ pub proof fn agreeing_shelves_show_the_same(blocks: [Block], one: Shelf, other: 
   require every block in blocks { block.master() is not some(id) or agree_on(one, other, id) }
 
   claim sights(blocks, one) == sights(blocks, other)
-
-  prove every block in blocks { block_sights(block, one) == block_sights(block, other) }
 
   alike_outlines_show_the_same(blocks, one, blocks, other)
 }

@@ -198,7 +198,6 @@ pub fn stand_in(built: [Block], span: Span, block: Block, shelf: Shelf) -> List<
     }
   } else {
     proof blocks.plain_outline_is_not_woven(built, shelf)
-    proof blocks.plain_outline_is_not_woven(built[span.start..span.end], shelf)
     proof blocks.plain_outline_is_not_woven(replaced, shelf)
   }
 

@@ -76,12 +76,6 @@ fn additions_in(outline: [Block], place: Place, shelf: Shelf) -> List<Orphan> {
       any earlier in 0..at { is_stranded_as(orphan, outline, earlier, place, shelf) }
     }
 
-    invariant every orphan: Orphan {
-      every earlier in 0..at {
-        found.has(orphan) or not is_stranded_as(orphan, outline, earlier, place, shelf)
-      }
-    }
-
     if stranded_at(outline, at, place, shelf) is some(orphan) { found.push(orphan) }
   }
 

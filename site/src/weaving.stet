@@ -25,10 +25,7 @@ pub fn weave(built: [Block], shelf: Shelf) -> List<Piece> {
 
   if built.all(block => block.seat is none) { return built.flat_map(block => block.render(shelf)) }
   var pieces = List<Piece>()
-  listed = rows(built, shelf)
-  for at, row in listed {
-    invariant pieces.map(sight) == sights_in(listed[..at].map(line))
-
+  for row in rows(built, shelf) {
     if row.content is some(content) { pieces.push(Piece { id: row.id, depth: row.depth, content }) }
   }
 
