@@ -28,27 +28,39 @@ The proofs are about the functions in the rules' files, and cover calls that ret
 **An override survives any master edit that keeps its block, and orphans are listed before they're discarded.**
 - Proved:
   - Adding, moving, wrapping and restyling keep every block and its id. Deleting and unwrapping keep all the others. Detaching, adopting and making a master keep the id of all that's shown.
-  - A published master has every block that its draft had, under the same id. A master around it, at any depth, loses only what the draft lacks.
-  - Publishing leaves each override just as it was if the master still has its block, on pages, in other masters and in drafts. It discards all the others, and adds none. It changes no other block, title, file name or master's name, and no master comes or goes.
-  - The review's list of orphans has each override that would be discarded, once, and no others. If a draft can be previewed, publishing goes through just when the list that it's given has them all.
+  - A published master has every block that its draft had, under the same id. A master around it, at any depth, loses only what the draft lacks, and its additions in a layout block that the draft lacks.
+  - Publishing leaves each override just as it was if the master still has its block, on pages, in other masters and in drafts. It discards all the others, and adds none. Apart from orphaned additions, it changes no other block, title, file name or master's name, and no master comes or goes.
+  - The review's list of orphans has each override and addition that has lost its block, once, and no others. If a draft can be previewed, publishing goes through just when the list that it's given has them all.
   - A copy shows each override on the block with that id, wherever the block has moved.
   - Setting or resetting an override does so, and leaves the block's other fields, the copy's other overrides and all other blocks as they were.
   - Orphans are offered a move only from a block that the draft lacks, and only to one that it adds, of a kind that may replace it.
   - Moving them gives the replacement the lost block's id, inside a copy too. Each block of the draft keeps its place, content, master and overrides, and no page, other draft or published master changes.
 - Only tested: that no two blocks of a page or master share an id; that a waiting draft keeps the id of a block that a master inside it gains meanwhile; that the block which was clicked is the one that's changed; that every replacement is offered, in order and told apart, and how many overrides each row moves; that a move leaves the ids of a copy's other blocks alone, and so orphans nothing more; and that the list given to publishing is the one the person saw and ticked.
 
+**An addition survives, exactly once, any master edit that keeps its layout block. Otherwise it's listed before it's discarded.**
+- Proved:
+  - Publishing keeps each addition, with the block that it follows and all that it holds, unless its layout block has gone or it's inside an addition whose layout block has. Those are listed first, and then go.
+  - Each block of a page or a master is rendered exactly once, with its content, apart from those that go in that way.
+  - *Reset all* removes the copy's overrides and additions, and nothing else.
+- Only tested: where an addition lands, steps or is dropped, the order in which it's shown, how it's counted and named, and that no saved draft has an orphaned one.
+
+**Nothing hidden reaches an exported file, and showing it again brings it back with all its overrides.**
+- Proved: what's shown leaves out just the hidden blocks and all that they hold. Hiding or showing a block changes no id, and none of its other fields or overrides.
+- Only tested: that the export, the canvas and the previews draw only what's shown, and hiding several blocks or a whole copy.
+
 **A change to a master is previewed everywhere before it spreads.**
-- Proved: saving a draft changes no page, other draft or published master. The review's affected pages are just those that publishing changes. Each has what the page shows now, and what it shows once published.
+- Proved: saving a draft changes no page, other draft or published master. The review's affected pages are just those on which publishing changes what's shown. Each has what the page shows now, and what it shows once published.
 - Only tested: their order and count, the marks on what changed, the links that are listed, the excerpt that's shown first, and the list of masters that change too.
 
 **No master can contain itself, even indirectly.**
-- Proved: no chain of copies among the published masters leads back to where it began.
+- Proved: no chain of copies among the published masters, hidden and added ones included, leads back to where it began.
 - Checked at run time: the same of a saved site or a backup, each time it's read.
 - Only tested: that a copy or a draft is refused only when it would make a loop, or its master has gone.
 
 **Detaching a copy or adopting a lookalike leaves the page's content exactly as it was.**
-- Proved: the page or the master's draft shows the same blocks in the same order and nesting, with the same words, colors, links and ids. No other page or draft changes, and no title, file name or published master. That covers *Adopt* and *Adopt all* in the list. Making a master also changes nothing that's shown, provided that its new id wasn't in use.
-- Only tested: that they take effect when they should, that nested copies stay linked, that new ids are unused, and which lookalikes are found.
+- Proved: the page or the master's draft shows the same blocks in the same order and nesting, with the same words, colors, links and ids. Hidden blocks are kept too, and adopting adds none that's shown. No other page or draft changes, and no title, file name or published master. That covers *Adopt* and *Adopt all* in the list. Making a master also changes nothing that's shown, provided that its new id wasn't in use.
+- Checked on every call: if the page, the draft or the detached copy's master has additions, or an adopted master hides a block, that proof rests on comparing the result with what was there. Nothing is changed if they differ.
+- Only tested: that they take effect when they should, that nested copies stay linked, that new ids are unused, and which lookalikes are found or left alone.
 
 **Export lists every dead link in the exported pages, and no others.**
 - Proved: the list has a page under an address just when that page shows a link to it which is judged dead. A new page gets a file name of its own, which is index.html just when the rule below says so.
@@ -58,7 +70,7 @@ The proofs are about the functions in the rules' files, and cover calls that ret
 - Only tested, with every kind of change, and with two tabs that take turns at random while storage fills and empties.
 
 A backup is also checked as it's opened, for repeated ids, bad nesting, missing masters, orphans and unsafe file names. One whose `last_id`, its count of ids, is above 10^15 is refused as damaged, even if it got there by editing a site that was at the limit. It's proved that one that opens has 10^18 ids to spare. Everything else is only tested, including saving, Undo, backups and the export.
-- sessions.tests has 600 runs of random edits, with every edit to blocks and overrides, and with drafts that pile up and are published in any order. It checks each edit and each review against what then shows, and traces each orphan to a block that the draft lacks. Another 200 runs remove no block, and may lose no override.
+- sessions.tests has 600 runs of random edits, with every edit to blocks, overrides and additions, and with drafts that pile up and are published in any order. It checks each edit and each review against what then shows, compares that with a plain model, and traces each orphan to a block that the draft lacks. Another 200 runs remove no block, and may lose no override.
 - views/exported_page.tests reads a downloaded page back, and compares it with the editor for every kind of block, with and without colors and links. It doesn't compare their layout.
 - The other page tests read back what's shown.
 
@@ -72,7 +84,7 @@ A backup is also checked as it's opened, for repeated ids, bad nesting, missing 
 - Delete hides a master's block inside a copy. On the copy's own row or an outermost block of it, Delete removes the copy, with its additions.
 - What lands inside one of a copy's layout blocks is that copy's *addition*, and anything else lands outside the copy. A layer that's dropped on a copy's own row is refused, unless it was inside that copy, which it then leaves.
 - An addition follows the master's block that it was put after, even a hidden one, or stays first. While that block isn't directly in the addition's layout block, it comes last of all. Additions in the same place keep their order, and one that's put just after another follows the same block as that one.
-- An addition counts as one override, with all that's inside it, and *Reset all* removes it. It's orphaned only when its layout block goes. If it's in a master, the overrides that copies have on it are then orphans too.
+- An addition counts as one override, with all that's inside it, and *Reset all* removes it. It's orphaned only when its layout block goes. If it's in a master, the overrides that copies have on it are then orphans too. An override inside it is only listed separately if its own block goes as well.
 - A copy that's hidden or added follows its master, counts toward loops, and stops its master from being deleted.
 - Detaching keeps hidden blocks hidden, and additions where they are. One that's inside a nested copy, or between its outermost blocks, becomes that copy's addition.
 - Detaching goes one level deep, so copies that were nested stay copies. A copy that's detached in a draft doesn't get the blocks that its master gains later, so any overrides on those are listed as orphans.
@@ -88,7 +100,7 @@ A backup is also checked as it's opened, for repeated ids, bad nesting, missing 
 - A page keeps its file name when it's renamed. Links to a page that's deleted aren't mended.
 - A new or duplicated page takes a free index.html only if it's called Home or Index, in any letter case, or is the only page.
 - A link that isn't an ordinary address, such as one that begins with `javascript:`, `ftp:` or `//`, is exported as a link to nowhere, and is dead. One with no scheme is also dead unless it's empty or exactly a page's file name, once any `?…` or `#…` and a leading `./` or `/` are cut.
-- Export lists each dead address once, with the pages that show it. Overrides count, and drafts and unused masters don't. The pages can still be downloaded. The inspector warns of the same links.
+- Export lists each dead address once, with the pages that show it. Overrides count, and drafts and unused masters don't. The pages can still be downloaded. The inspector warns of the same links, even on a hidden block.
 - Opening the review or Export clears any toasts.
 - Pictures are emoji, so that each exported page is a single small file.
 - Undo has 200 steps, and goes to where each change was made. It's cleared by a reload, or by a change in another tab.
@@ -100,7 +112,7 @@ A backup is also checked as it's opened, for repeated ids, bad nesting, missing 
 
 ## The code
 
-The files at the top of site/src/ are the rules, with no vars or views, apart from app.stet. Start with blocks.stet, and then library, copies and publishing. survival.stet has only proofs, for the first rule. state/ has the vars and what changes them, views/ draws them, and sample/ builds the plant shop. site/styles/blocks.css styles both the canvas and the exports.
+The files at the top of site/src/ are the rules, with no vars or views, apart from app.stet. Start with blocks.stet, and then library, copies and publishing. An addition is an ordinary block that's stored under its copy: weaving.stet puts it in its place, and unfolding.stet works out where edits land. survival.stet has only proofs, for the first rule. state/ has the vars and what changes them, views/ draws them, and sample/ builds the plant shop. site/styles/blocks.css styles both the canvas and the exports.
 
 It uses Stet's look, icons, panes, tree_view, data_table, code_view, undo, uploads, dialog, menus, tabs, toasts, tooltips, shortcuts and combobox. These parts were left out:
 - diff_view compares text, and a review has to show color and layout, so it draws both versions of a page.
