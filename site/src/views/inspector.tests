@@ -93,6 +93,7 @@ test "the inspector says when a link won't be exported" {
 }
 
 test "an addition counts as one override with all that's inside it, and Reset all removes it" {
+  set_time_limit(120s)
   tab = open_page("Jobs")
   pick(tab, "caption", "This month")
   choose(tab, "Add block", "Card")

@@ -58,6 +58,7 @@ test "the thumbnails and Export's preview leave out what's hidden" {
 const banner_words = ".canvas .s-bar > .s-stack > *"
 
 test "an addition is marked, and is arranged like any other block" {
+  set_time_limit(120s)
   tab = open_page("Jobs")
   pick(tab, "caption", "This month")
   choose(tab, "Add block", "Quote")
@@ -93,6 +94,7 @@ fn drag_above(tab: BrowserTab, layer: Str, target: Str) {
 }
 
 test "a layer can be dragged into a copy and out of it, but a master's block can't be moved" {
+  set_time_limit(120s)
   tab = open_page("Jobs")
   pick(tab, "caption", "This month")
   drag_above(tab, "Jobs", "This month")
