@@ -15,6 +15,7 @@ It's written in Stet, whose pages are experimental, and it has only been tried i
 - **Make a master** of any selection. Shift-click to select more. Try one of the cards on *Plant care*.
 - **Override** anything in a copy by changing it. The inspector lists a copy's overrides, resets them, and detaches the copy.
 - **Hide** any block, and show it again from the layers. **Add** blocks inside a copy, which stays linked. On *Shop*, try deleting a card's button and adding a caption.
+- **Cut, copy and paste** blocks between pages and masters, with Ctrl+X, C and V (⌘ on a Mac) or the buttons above the canvas. Try taking *Shop*'s "Big characters" to *Jobs*.
 - **Edit a master.** Changes go to a draft, and the pages below the canvas show it as you type. *Review and publish* sets each affected page beside its new version, with any links that differ, and lists the overrides that would lose their block. If you've replaced that block, by hand or with a copy, you can move them to the new one. Try deleting the price from *Plant card*.
 - **Adopt lookalikes,** which are hand-built blocks that could be copies. Their differences become overrides.
 - **Export** the pages as plain HTML files, singly or in a ZIP. Any dead links are listed first.
@@ -86,6 +87,12 @@ A backup is also checked as it's opened, for repeated ids, bad nesting, missing 
 - An addition follows the master's block that it was put after, even a hidden one, or stays first. While that block isn't directly in the addition's layout block, it comes last of all. Additions in the same place keep their order, and one that's put just after another follows the same block as that one.
 - An addition counts as one override, with all that's inside it, and *Reset all* removes it. It's orphaned only when its layout block goes. If it's in a master, the overrides that copies have on it are then orphans too. An override inside it is only listed separately if its own block goes as well.
 - A copy that's hidden or added follows its master, counts toward loops, and stops its master from being deleted.
+- Copy takes what Duplicate would, so a master's block brings its whole copy. Cut also removes it, and does nothing where Delete would only hide. What's taken is kept as it was then, in this tab alone, until the next Copy, Cut or reload. In a text field, the keys act on the text.
+- Pasted blocks land where a placed copy that shows the same would, and are selected. Copies among them stay linked, so they show their masters as those are now. With nothing kept, Paste is disabled, and isn't in the Ctrl+K list.
+- A block that's cut and pasted in the same page or master has moved. It keeps the overrides and additions that copies have on it, and stays left alone if it was. Any other paste makes new blocks, and so does one whose block is already back.
+- A paste is refused whole, and says why, if no page or master is open, if it would make a loop, if a copy's master has gone, or if an override or an addition has lost its block since it was taken. The blocks stay kept, so Undo can clear the way.
+- Kept blocks outlast opening another site. A master there counts as theirs if it has the same id, and either the same name or one of the same blocks.
+- In Columns, a block that wraps is as wide as those above it.
 - Detaching keeps hidden blocks hidden, and additions where they are. One that's inside a nested copy, or between its outermost blocks, becomes that copy's addition.
 - Detaching goes one level deep, so copies that were nested stay copies. A copy that's detached in a draft doesn't get the blocks that its master gains later, so any overrides on those are listed as orphans.
 - A block that's deleted and built again is a new block, so its pages count as affected even if they look the same.
