@@ -21,7 +21,20 @@
 .s-bar { gap: 12px 24px; padding-block: 18px; align-items: center; justify-content: space-between; }
 .s-page > :not(.s-band, .s-hero, .s-bar) { margin: 12px var(--gutter); }
 .s-columns { gap: 28px; align-self: stretch; }
-.s-columns > * { flex: 1 1 170px; }
+/* A wide window's gutter would make a section wider than its column. */
+.s-columns > * { flex: 1 1 170px; --gutter: clamp(20px, 5cqw, 60px); }
+/* A block that wraps is as wide as those above it. The nth is held to an nth of the row, or else to
+   the narrowest share that's at least 170px, since the second term of any narrower one is huge. A
+   page has room for five. A grid would be shorter, but it stacks Columns that are in a Row or a Bar. */
+.s-columns {
+  --half: max((100% - 28px) / 2, (368px - 100%) * 99999);
+  --third: max((100% - 56px) / 3, (566px - 100%) * 99999);
+  --quarter: max((100% - 84px) / 4, (764px - 100%) * 99999);
+  --fifth: max((100% - 112px) / 5, (962px - 100%) * 99999);
+}
+.s-columns > :nth-child(3) { max-width: min(var(--half), var(--third)); }
+.s-columns > :nth-child(4) { max-width: min(var(--half), var(--third), var(--quarter)); }
+.s-columns > :nth-child(n + 5) { max-width: min(var(--half), var(--third), var(--quarter), var(--fifth)); }
 .s-row { gap: 12px 22px; align-items: center; }
 .s-stack { gap: 10px; justify-content: center; }
 .s-bar > .s-stack { gap: 2px; }
