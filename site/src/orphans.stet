@@ -46,7 +46,7 @@ fn gather(edit found: List<Orphan>, outline: [Block], place: Place, shelf: Shelf
   }
 }
 
-fn orphans_in(outline: [Block], place: Place, shelf: Shelf) -> List<Orphan> {
+pub fn orphans_in(outline: [Block], place: Place, shelf: Shelf) -> List<Orphan> {
   claim every orphan: Orphan {
     result.has(orphan) == is_orphan_in(orphan, outline, place, shelf)
   }
