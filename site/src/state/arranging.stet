@@ -24,17 +24,24 @@ pub fn place_copy(master: MasterId) {
   land([Block { id: "", body: :instance(Instance { master }) }])
 }
 
-fn land(added: Part) {
+fn land(added: Part) { insert(added, landing(added)) }
+
+pub fn landing(added: Part) -> Gap {
   pieces = render(added, store.shelf)
   kind = pieces.get(hiding.shown_positions(pieces).first() else 0)?.content.kind else Kind.stack
   piece = if selection.inner is none { none } else { selection.anchor }
-  insert(added, selection.layers.landing(selection.span, piece, kind))
+  selection.layers.landing(selection.span, piece, kind)
 }
 
 fn insert(added: Part, gap: Gap) {
   var next = copy store.site
   fresh = next.renumber(added)
-  if save(next, outline.insert(selection.open_blocks, gap, fresh)) { selection.pick(fresh[0].id) }
+  if put(next, fresh, gap) { selection.pick(fresh[0].id) }
+}
+
+// `next` is the site that gave the blocks their ids.
+pub fn put(take next: Site, fresh: [Block], gap: Gap) -> Bool {
+  save(next, outline.insert(selection.open_blocks, gap, fresh))
 }
 
 pub fn duplicate() {

@@ -3,6 +3,7 @@ import widgets/shortcuts { Command }
 import ../outline { Direction }
 import ../website { Place }
 import ./arranging
+import ./clipboard
 import ./dialogs
 import ./screens { Screen }
 import ./selection
@@ -17,6 +18,8 @@ pub type Action =
   | deselect
   | extend
   | step(Direction)
+  | copy_selection
+  | paste
   | duplicate
   | delete
   | toggle_hidden
@@ -24,7 +27,7 @@ pub type Action =
   | detach
   | go_to(Screen)
 
-pub live available = general() + for_selection() + destinations()
+pub live available = general() + for_selection() + for_clipboard() + destinations()
 
 pub live searchable = @available.filter(it => it.id != :search and it.keys != "backspace")
 
@@ -43,6 +46,7 @@ fn for_selection() -> List<Command<Action>> {
     Command { id: :extend, label: "Select the next block too", keys: "mod+e" },
     Command { id: :step(:up), label: "Move earlier", keys: "alt+up" },
     Command { id: :step(:down), label: "Move later", keys: "alt+down" },
+    Command { id: :copy_selection, label: "Copy", keys: "mod+c" },
     Command { id: :duplicate, label: "Duplicate", keys: "mod+d" },
     Command { id: :delete, label: "Delete", keys: "delete" },
     Command { id: :delete, label: "Delete", keys: "backspace" },
@@ -52,6 +56,10 @@ fn for_selection() -> List<Command<Action>> {
 
   if selection.is_one_copy { listed.push(Command { id: :detach, label: "Detach" }) }
   listed
+}
+
+fn for_clipboard() -> List<Command<Action>> {
+  if clipboard.can_paste { [Command { id: :paste, label: "Paste", keys: "mod+v" }] } else { [] }
 }
 
 fn destinations() -> List<Command<Action>> {
@@ -71,6 +79,8 @@ pub fn run(chosen: Action) {
     :deselect => selection.clear()
     :extend => selection.extend()
     :step(direction) => arranging.step(direction)
+    :copy_selection => clipboard.copy_selection()
+    :paste => clipboard.paste()
     :duplicate => arranging.duplicate()
     :delete => arranging.delete()
     :toggle_hidden => styling.toggle_hidden()

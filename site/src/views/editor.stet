@@ -3,9 +3,11 @@ import icons { Icon }
 import extra/panes { Pane, Panes }
 import widgets/menus
 import widgets/tabs
+import ../state/clipboard
 import ../state/dialogs
 import ../state/managing
 import ../state/screens
+import ../state/selection
 import ../state/store
 import ../website { Place }
 import ./add_menus { AddBlock, PlaceCopy }
@@ -101,6 +103,7 @@ view Stage(place: Place, name: Str) {
       <div class="tools">
         <AddBlock/>
         <PlaceCopy place={place}/>
+        <ClipboardButtons/>
         <IconButton
           label="Phone width"
           icon={icons.smartphone}
@@ -113,6 +116,21 @@ view Stage(place: Place, name: Str) {
     <Canvas is_narrow={@is_narrow}/>
     if place is :master(id) { <DraftBar master={id}/> }
   </section>
+}
+
+view ClipboardButtons() {
+  <IconButton
+    label="Copy"
+    icon={icons.copy_icon}
+    disabled={selection.span is none}
+    on.click={clipboard.copy_selection()}
+  />
+  <IconButton
+    label="Paste"
+    icon={icons.clipboard_paste}
+    disabled={not clipboard.can_paste}
+    on.click={clipboard.paste()}
+  />
 }
 
 view PlaceMenu(place: Place) {
