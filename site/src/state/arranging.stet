@@ -48,9 +48,11 @@ pub fn duplicate() {
   insert(selection.chosen, selection.layers.gap_after(selection.span else return))
 }
 
+// A master's block can't be removed from a copy, and an outermost one stands for the whole copy.
+pub live can_only_hide = selection.inner is some(inner) and inner.depth > 0
+
 pub fn delete() {
-  span = selection.span else return
-  if selection.inner is some(inner) and inner.depth > 0 {
+  if @can_only_hide {
     if styling.set_hidden(true) {
       toasts.show(
         "That block belongs to a master, so it’s hidden here. The layers can show it again."
@@ -60,10 +62,15 @@ pub fn delete() {
     return
   }
 
-  news = "Deleted: {selection.description}"
-  if not save(store.site, outline.remove(selection.open_blocks, span)) { return }
+  remove("Deleted: {selection.description}")
+}
+
+pub fn remove(news: Str) -> ignorable Bool {
+  span = selection.span else return false
+  if not save(store.site, outline.remove(selection.open_blocks, span)) { return false }
   toasts.show(news)
   selection.clear()
+  true
 }
 
 pub fn can_step(direction: Direction) -> Bool { gap_beyond(direction) is not none }

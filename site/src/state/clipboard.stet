@@ -9,6 +9,19 @@ var kept: Clip? = none
 
 pub live can_paste = @kept is not none
 
+pub fn cut() {
+  if arranging.can_only_hide {
+    toasts.show(
+      "That block belongs to a master, so it can’t be cut here. Hide it, or edit the master.",
+      kind: :warning,
+    )
+    return
+  }
+
+  clip = Clip.of(store.site, selection.chosen)
+  if arranging.remove("Cut: {selection.description}") { @kept = clip }
+}
+
 pub fn copy_selection() {
   if selection.span is none { return }
   @kept = Clip.of(store.site, selection.chosen)

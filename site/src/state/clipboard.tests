@@ -1,5 +1,7 @@
 // Cut, Copy and Paste, from end to end on the sample site.
 import test_tabs { BrowserTab, css, open_tab }
+import ../backups
+import ../sample/nursery
 import ../views/steps { choose, copies, go_to, open_master, open_page, pick, shift_pick, shown }
 
 with test_tabs
@@ -159,4 +161,136 @@ test "a copy isn't pasted in a site that lacks its master" {
   choose(tab, "More", "Start a blank site")
   for button in ["Replace", "Open Home"] { tab.click(button) }
   expect_refusal(tab, "It has a copy of Bestsellers, which isn’t in the site any more.")
+}
+
+test "cutting and pasting moves two cards to another page, and two Undos take that back" {
+  set_time_limit(120s)
+  tab = open_page("Plant care")
+  pick(tab, "subheading", "Check before you water")
+  shift_pick(tab, "subheading", "Turn the pot")
+  tab.press("control+x")
+  expect card_names(tab) == ["Go up one size"]
+
+  go_to(tab, "Pages", "Workshops")
+  pick_card(tab, ".canvas .s-card:nth-child(2)")
+  tab.press("control+v")
+  moved: List<Text> = ["Check before you water", "Turn the pot"]
+  expect card_names(tab) == ["Taking cuttings", "Tying a bouquet"] + moved
+  expect tab.texts(css(".picked > .s-subheading")) == moved and tab.is_visible("2 blocks")
+
+  tab.click("Undo")
+  expect card_names(tab) == ["Taking cuttings", "Tying a bouquet"]
+  tab.click("Undo")
+  expect card_names(tab) == moved + ["Go up one size"] and tab.is_disabled("Undo")
+  expect stored_site(tab) == backups.write(nursery.site())
+}
+
+test "a pasted copy brings what it hides and adds, and an addition can be cut out of it" {
+  set_time_limit(120s)
+  tab = open_page("Shop")
+  tab.click(css("{big_characters} .s-card:nth-child(3) .s-button"))
+  tab.click("Hide")
+  pick(tab, "caption", "From $45")
+  choose(tab, "Add block", "Caption")
+  tab.type("Words", "Sold out")
+  pick(tab, "heading", "Big characters")
+  tab.click("Copy")
+
+  go_to(tab, "Pages", "Contact")
+  expect tab.is_disabled("Cut") and tab.is_disabled("Copy")
+  tab.click("Paste")
+  expect outermost_layers(tab) == ["Header", "Section", "Offer banner", "Footer", "Bestsellers"]
+  expect tab.is_visible("21 overrides") and tab.texts(css(".canvas .added")) == ["Sold out"]
+  for button in ["Export", "Contact contact.html", "Download this page", "Close"] {
+    tab.click(button)
+  }
+
+  html = tab.downloads()[0].text()
+  expect html.contains("rubber-plant.html") and not html.contains("lemon-tree.html")
+
+  pick(tab, "caption", "Sold out")
+  tab.click("Cut")
+  pick(tab, "title", "Contact")
+  tab.click("Paste")
+  expect shown(tab, "title + .s-caption") == ["Sold out"]
+    and tab.count(css(".added, .is-added")) == 0
+  pick(tab, "heading", "Big characters")
+  expect tab.is_visible("20 overrides")
+  go_to(tab, "Pages", "Shop")
+  pick(tab, "heading", "Big characters")
+  expect tab.is_visible("21 overrides")
+}
+
+test "cutting a copy's outermost block takes the copy, which can become an addition" {
+  set_time_limit(120s)
+  tab = open_page("Jobs")
+  pick(tab, "button", "Write to us")
+  tab.press("meta+x")
+  expect copies(tab) == ["Header", "Offer banner", "Footer"]
+  pick(tab, "caption", "This month")
+  tab.press("meta+v")
+  expect tab.texts(css(".canvas .s-bar:nth-child(3) :not(:has(*))"))
+    == ["This month", "Write to us", "Free delivery on orders over $40", "See the details"]
+  expect tab.texts(css(".canvas .added")) == ["Write to us"] and tab.is_visible("Copy of Button")
+  pick(tab, "button", "Write to us")
+  expect tab.value("Link") == "mailto:hello@example.com"
+}
+
+test "a master's block isn't cut from a copy, and what's kept is for this tab until a reload" {
+  set_time_limit(120s)
+  tab = open_page("Shop")
+  before = shown(tab, "page")
+  expect tab.is_disabled("Paste")
+  pick(tab, "caption", "From $45")
+  tab.press("control+x")
+  expect last_message(tab).starts_with("That block belongs to a master, so it can’t be cut here.")
+  expect tab.is_disabled("Paste")
+  tab.press("control+c")
+  expect not tab.is_disabled("Paste") and open_page("Shop").is_disabled("Paste")
+  tab.press_in("Words", "control+v")
+  expect shown(tab, "page") == before and tab.is_disabled("Undo") and stored_site(tab) is none
+  tab.reload()
+  expect tab.is_disabled("Paste")
+}
+
+test "what's kept outlasts the keys in a text field, and a Cut that isn't made" {
+  set_time_limit(120s)
+  tab = open_page("Jobs")
+  pick(tab, "title", "Jobs")
+  tab.type("Words", "Work")
+  tab.click("Copy")
+  pick(tab, "paragraph", grower)
+  for keys in ["control+c", "control+x", "meta+c", "meta+x"] { tab.press_in("Words", keys) }
+  pick(tab, "caption", "This month")
+  tab.click("Cut")
+
+  pick(tab, "paragraph", grower)
+  theirs = (stored_site(tab) else "").replace("Keep it alive", "Theirs")
+  tab.store(:local, "site", theirs, is_heard: false)
+  for button in ["Cut", "Paste"] { tab.click(button) }
+  expect tab.texts(css(".canvas .s-stack:has(> .s-title) > *"))
+    == ["Work", grower, "Work", "Write to us"]
+}
+
+fn run_from_list(tab: BrowserTab, command: Str) {
+  tab.press("control+k")
+  tab.type(css("dialog input"), command)
+  tab.press("enter")
+}
+
+test "all three work from the Ctrl+K list, and from the layers" {
+  set_time_limit(120s)
+  tab = open_page("Jobs")
+  is_by_keys = each(false, true)
+  for (layer, command, keys) in [
+    ("Footer", "copy", "control+c"),
+    ("Header", "paste", "control+v"),
+    ("Offer banner", "cut", "control+x"),
+    ("Header", "paste", "control+v"),
+  ] {
+    tab.click(css(".layer", text: layer))
+    if is_by_keys { tab.press(keys) } else { run_from_list(tab, command) }
+  }
+
+  expect outermost_layers(tab) == ["Header", "Offer banner", "Footer", "Section", "Footer"]
 }

@@ -18,6 +18,7 @@ pub type Action =
   | deselect
   | extend
   | step(Direction)
+  | cut
   | copy_selection
   | paste
   | duplicate
@@ -46,6 +47,7 @@ fn for_selection() -> List<Command<Action>> {
     Command { id: :extend, label: "Select the next block too", keys: "mod+e" },
     Command { id: :step(:up), label: "Move earlier", keys: "alt+up" },
     Command { id: :step(:down), label: "Move later", keys: "alt+down" },
+    Command { id: :cut, label: "Cut", keys: "mod+x" },
     Command { id: :copy_selection, label: "Copy", keys: "mod+c" },
     Command { id: :duplicate, label: "Duplicate", keys: "mod+d" },
     Command { id: :delete, label: "Delete", keys: "delete" },
@@ -79,6 +81,7 @@ pub fn run(chosen: Action) {
     :deselect => selection.clear()
     :extend => selection.extend()
     :step(direction) => arranging.step(direction)
+    :cut => clipboard.cut()
     :copy_selection => clipboard.copy_selection()
     :paste => clipboard.paste()
     :duplicate => arranging.duplicate()

@@ -35,6 +35,8 @@ table Change    | button: Str {
   arrange       | "Duplicate"
   delete        | "Delete"
   hide_in_copy  | "Delete"
+  cut           | "Cut"
+  paste         | "Paste"
   undo          | "Undo"
   redo          | "Redo"
   adopt         | "Adopt as a copy"
@@ -61,7 +63,8 @@ fn prepare(change: Change, has_unsaved_work: Bool = false) -> BrowserTab {
   }
 
   match change {
-    :restyle | :arrange | :delete | :undo | :adopt => {}
+    :restyle | :arrange | :delete | :cut | :undo | :adopt => {}
+    :paste => for button in ["Copy", "Dismiss"] { tab.click(button) }
     :hide_in_copy => pick(tab, "button", "Subscribe")
     :redo => tab.click("Undo")
     :adopt_all => tab.click("Lookalikes")

@@ -120,6 +120,12 @@ view Stage(place: Place, name: Str) {
 
 view ClipboardButtons() {
   <IconButton
+    label="Cut"
+    icon={icons.scissors}
+    disabled={selection.span is none}
+    on.click={clipboard.cut()}
+  />
+  <IconButton
     label="Copy"
     icon={icons.copy_icon}
     disabled={selection.span is none}
