@@ -1,5 +1,9 @@
+import ./backups
+import ./blocks { Instance }
 import ./content { Patch }
-import ./helpers { button_id, card_id, copy_of, home, own, restyle, seated, shop, small_site }
+import ./helpers {
+  button_id, card_id, copy_of, home, own, restyle, seated, shop, small_site, words_at,
+}
 import ./library { Library }
 import ./publishing
 
@@ -62,4 +66,61 @@ test "a master may be renamed or rebuilt, but an unrelated one with its id won't
   lost: Refusal? = :lost_master("Card")
   expect refusal(clip, site, shop) == if is_renamed and is_rebuilt { lost } else { none }
   expect refusal(clip, Site { ..site, library: Library() }, shop) == lost
+}
+
+fn cut(edit site: Site, place: Place, id: Str) -> Clip {
+  built: List<Block> = site.blocks_at(place)
+  span = outline.span_of(built, outline.position(built, id) else panic("there's no block {id}"))
+  site.set_blocks(place, outline.remove(built, span))
+  Clip.of(site, built[span.start..span.end], cut_from: place)
+}
+
+// Pastes at the end, and returns the blocks' ids.
+fn paste(edit site: Site, place: Place, clip: Clip) -> List<Text> {
+  fresh = clip.numbered(edit site, place)
+  built: List<Block> = site.blocks_at(place)
+  site.set_blocks(place, outline.insert(built, outline.gap_at_end(built), fresh))
+  expect backups.is_sound(site)
+  fresh.map(block => block.id)
+}
+
+test "a block that's cut has moved on its first paste in the same master, and is new on any other" {
+  var site = small_site()
+  clip = cut(edit site, card, "name")
+  expect paste(edit site, home, clip) == ["14"]
+  expect paste(edit site, card, clip) == ["name"]
+  expect paste(edit site, card, clip) == ["15"]
+  site = publishing.publish(site, card_id, [])
+  expect words_at(site, shop) == ["Sold out", "Ivy", "Fern"]
+}
+
+test "a copy that's moved keeps the ids that its blocks had before they were a master" {
+  var site = small_site()
+  _ = site.make_master(card, outline.span_of(site.blocks_at(card), 1), "Name")
+  site = publishing.publish(site, card_id, [])
+  clip = cut(edit site, card, "15")
+  expect paste(edit site, card, clip) == ["15"]
+  site = publishing.publish(site, card_id, [])
+  expect words_at(site, shop) == ["Sold out", "Ivy"]
+}
+
+test "only a block whose ids are back gets new ones, even if they're back under another block" {
+  var site = small_site()
+  clip = cut(edit site, card, "box")
+  taken: Text = each("name", "buy", "buy/label", "buy/later")
+  var holder = Instance { master: button_id }
+  holder.aliases["label"] = taken
+  aliased = Block { id: "other", body: :instance(holder) }
+  site.set_blocks(card, [each(own(taken, 0, :button), aliased)])
+
+  expected: List<Text> = if taken == "name" { ["box", "14", "buy"] } else { ["box", "name", "14"] }
+  expect paste(edit site, card, clip) == expected
+}
+
+test "a moved block's id isn't given out again in a site that had counted fewer" {
+  var site = small_site(), earlier = small_site()
+  added = site.renumber([own("", 0, :title)])
+  site.set_blocks(home, added)
+  clip = cut(edit site, home, "14")
+  expect paste(edit earlier, home, clip) + paste(edit earlier, home, clip) == ["14", "15"]
 }

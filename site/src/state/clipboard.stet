@@ -18,7 +18,7 @@ pub fn cut() {
     return
   }
 
-  clip = Clip.of(store.site, selection.chosen)
+  clip = Clip.of(store.site, selection.chosen, cut_from: selection.place)
   if arranging.remove("Cut: {selection.description}") { @kept = clip }
 }
 
@@ -37,7 +37,7 @@ pub fn paste() {
   }
 
   var next = copy store.site
-  fresh = next.renumber(clip.blocks)
+  fresh = clip.numbered(edit next, place)
   if not arranging.put(next, fresh, arranging.landing(fresh)) { return }
   selection.pick(fresh[0].id)
   if fresh[1..].last_where(block => block.depth == 0) is some(last) {

@@ -294,3 +294,17 @@ test "all three work from the Ctrl+K list, and from the layers" {
 
   expect outermost_layers(tab) == ["Header", "Offer banner", "Footer", "Section", "Footer"]
 }
+
+test "a block that's cut and pasted in a master keeps the overrides on it" {
+  set_time_limit(120s)
+  tab = open_master("Plant card")
+  pick(tab, "caption", "From $18")
+  tab.click("Cut")
+  pick(tab, "picture", "🌿")
+  for _ in 0..2 { tab.click("Paste") }
+  expect_review(tab, 8)
+  tab.click("Publish")
+  go_to(tab, "Pages", "Shop")
+  expect tab.texts(css("{big_characters} .s-card:last-child > *"))[..4]
+    == ["🍋", "From $45", "From $18", "Lemon tree"]
+}
