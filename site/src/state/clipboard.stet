@@ -19,13 +19,19 @@ pub fn cut() {
   }
 
   clip = Clip.of(store.site, selection.chosen, cut_from: selection.place)
-  if arranging.remove("Cut: {selection.description}") { @kept = clip }
+  if arranging.remove("Cut: {selection.description}") { keep(clip) }
 }
 
 pub fn copy_selection() {
   if selection.span is none { return }
-  @kept = Clip.of(store.site, selection.chosen)
+  keep(Clip.of(store.site, selection.chosen))
   toasts.show("Copied: {selection.description}")
+}
+
+// A clip knows its masters and their blocks by id, and outlasts an Undo of them.
+fn keep(clip: Clip) {
+  @kept = clip
+  store.reserve_ids()
 }
 
 pub fn paste() {

@@ -308,3 +308,27 @@ test "a block that's cut and pasted in a master keeps the overrides on it" {
   expect tab.texts(css("{big_characters} .s-card:last-child > *"))[..4]
     == ["🍋", "From $45", "From $18", "Lemon tree"]
 }
+
+fn make_master(tab: BrowserTab, name: Str) {
+  tab.click("Make master")
+  tab.type("Name", name)
+  tab.press("enter")
+}
+
+test "a master that's made after an Undo isn't taken for the one that was undone" {
+  set_time_limit(120s)
+  tab = open_page("Jobs")
+  pick(tab, "title", "Jobs")
+  make_master(tab, "Pitch")
+  for button in ["Copy", "Undo"] { tab.click(button) }
+  lost = "It has a copy of Pitch, which isn’t in the site any more."
+  expect_refusal(tab, lost)
+  for button in ["Redo", "Paste"] { tab.click(button) }
+  expect shown(tab, "title") == ["Jobs", "Jobs"]
+
+  for _ in 0..2 { tab.click("Undo") }
+  pick(tab, "title", "Jobs")
+  shift_pick(tab, "paragraph", grower)
+  make_master(tab, "Opening")
+  expect_refusal(tab, lost)
+}

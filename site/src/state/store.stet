@@ -16,6 +16,9 @@ var made_on = Screen.pages
 // The field that the latest change was typed or dragged in.
 var burst: Text? = none
 
+// Undo doesn't set the count of ids back past this.
+var last_reserved_id = 0
+
 const storage_key = "site"
 
 live saved = storage.slot(
@@ -129,5 +132,8 @@ pub fn go_forward() {
 fn restore(version: Version) {
   end_burst()
   @made_on = version.made_on
-  @saved.set(version.site)
+  @saved.set(Site { ..version.site, last_id: max(version.site.last_id, @last_reserved_id) })
 }
+
+// Keeps the ids so far from going to other masters and blocks after an Undo.
+pub fn reserve_ids() { @last_reserved_id = @site.last_id }
