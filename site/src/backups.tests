@@ -1,6 +1,7 @@
 import ./helpers { button_id, card_id, home, own, seated, set_hidden, small_site }
 import ./sample/nursery
 import ./sessions/edits { Edit, Step, places }
+import ./sessions/pastes { Kept }
 import ./sessions/reviews
 
 test "the sample reads back as it was written" {
@@ -104,9 +105,10 @@ fn with_each_number_as(text: Str, number: Int) -> List<Text> {
 }
 
 fn make_every_edit(edit site: Site) {
+  var kept: Kept? = none
   for at, action in Edit.all {
     for place in places(site) {
-      edits.apply(edit site, place, Step { action, one: at, other: at + 1 })
+      edits.apply(edit site, edit kept, place, Step { action, one: at, other: at + 1 })
     }
   }
 

@@ -9,6 +9,7 @@ import ./lookalikes
 import ./orphans { Orphan }
 import ./outline
 import ./sessions/edits { Edit, Step, places }
+import ./sessions/pastes { Kept }
 import ./sessions/reviews
 import ./website { Place, Site }
 
@@ -106,7 +107,7 @@ data Tally {
 }
 
 fn run_session(seed: u64, actions: [Edit], edit tally: Tally) {
-  var site = small_site(), dice = random.new(seed)
+  var site = small_site(), dice = random.new(seed), kept: Kept? = none
 
   // Some sessions publish at once, and others let drafts pile up.
   patience = [2, 4, 12][dice.below(3)]
@@ -114,7 +115,8 @@ fn run_session(seed: u64, actions: [Edit], edit tally: Tally) {
     action = actions.get(dice.below(actions.size + 6)) else Edit.reword
     place = choose_place(site, action, dice.below(1000))
     before = copy site
-    edits.apply(edit site, place, Step { action, one: dice.below(1000), other: dice.below(1000) })
+    step = Step { action, one: dice.below(1000), other: dice.below(1000) }
+    edits.apply(edit site, edit kept, place, step)
     if place is :master(_) {
       expect all_pages(site) == all_pages(before)
       was = before.blocks_at(place)
@@ -156,7 +158,7 @@ test "an override is lost only with its block, and the review says all that publ
 test "edits that remove no block orphan nothing, in whatever order they're published" {
   set_time_limit(120s)
   keeping = Edit.all.filter(
-    action => action is not :delete | :unwrap | :reset_additions | :hand_over | :detach
+    action => action is not :delete | :cut | :unwrap | :reset_additions | :hand_over | :detach
       | :delete_master
   )
   expect run_batch(each(0..10), keeping).orphans == 0

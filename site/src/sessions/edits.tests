@@ -14,6 +14,7 @@ import ../unfolding { Unfolded }
 import ../weaving { Row }
 import ../website { Place, Site }
 import ./model
+import ./pastes { Kept }
 
 pub type Edit =
   | add
@@ -21,6 +22,10 @@ pub type Edit =
   | place_copy
   | imitate
   | duplicate
+  | cut
+  | cut_and_paste
+  | copy_and_paste
+  | paste
   | delete
   | step
   | move
@@ -46,7 +51,7 @@ pub type Edit =
 pub data Step { action: Edit, one: Int, other: Int }
 
 // Copies of copies grow quickly, so an outline that shows this many pieces gets no more.
-const most_pieces = 30
+pub const most_pieces = 30
 
 // With so few, an override is often set back to what its master has.
 const paints: List<Paint> = [:auto, :rgb(0, 0, 80), :rgb(250, 229, 166)]
@@ -61,7 +66,7 @@ pub fn pieces_at(site: Site, place: Place) -> List<Piece> {
   render(site.blocks_at(place), site.library.shelf())
 }
 
-fn layers_at(site: Site, place: Place) -> Unfolded {
+pub fn layers_at(site: Site, place: Place) -> Unfolded {
   Unfolded(site.blocks_at(place), site.library.shelf())
 }
 
@@ -73,7 +78,7 @@ pub fn expect_as_modeled(site: Site, place: Place) {
 
 fn contents(pieces: [Piece]) -> Map<Id, Content> { Map.of(pieces, it => (it.id, it.content)) }
 
-pub fn apply(edit site: Site, place: Place, step: Step) {
+pub fn apply(edit site: Site, edit kept: Kept?, place: Place, step: Step) {
   before = copy site
   site.set_blocks(place, layers_at(site, place).blocks)
   expect pieces_at(site, place) == pieces_at(before, place)
@@ -86,6 +91,13 @@ pub fn apply(edit site: Site, place: Place, step: Step) {
       | :wrap | :unwrap => arrange(edit site, place, step)
     :reword | :recolor | :relink | :hide | :reset | :reset_all | :reset_additions | :set_kind =>
       style(edit site, place, step)
+    :cut | :cut_and_paste | :copy_and_paste | :paste => {
+      if step.action != :paste {
+        kept = pastes.keep(edit site, place, step, is_cut: step.action != :copy_and_paste)
+      }
+
+      if step.action != :cut and kept is some(taken) { pastes.paste(edit site, place, taken, step) }
+    }
     :detach | :make_master => regroup(edit site, place, step)
     :adopt => {
       if adoptable(site, place).is_empty() {
