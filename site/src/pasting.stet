@@ -4,13 +4,20 @@ import ./blocks { Block, Id, MasterId, Shelf }
 import ./library { Master }
 import ./orphans
 import ./outline
-
 import ./website { Place, Site }
 
 // `masters` has those that the blocks hold copies of. Both it and `last_id` are as they were then.
 pub data Clip { blocks: List<Block>, masters: List<Master>, last_id: Int, cut_from: Place? }
 
 pub fn Clip.of(site: Site, chosen: [Block], cut_from: Place? = none) -> Clip {
+  claim result.blocks.size == chosen.size and every at, block in chosen {
+    result.blocks[at].id == block.id and identical(result.blocks[at].body, block.body)
+  }
+
+  claim every master in site.library.masters {
+    result.masters.has(master) == any block in chosen { block.master() == master.id }
+  }
+
   Clip {
     blocks: outline.at_depth(chosen, 0),
     masters: site.library.masters.filter(master => chosen.any(it => it.master() == master.id)),
@@ -24,6 +31,17 @@ pub type Refusal = lost_master(name: Text) | would_loop(MasterId) | lost_block(M
 
 // It's none if the blocks can be pasted.
 pub fn Clip.refusal(self, site: Site, place: Place, shelf: Shelf) -> Refusal? {
+  spec has_no_orphan = orphans.lists_all([], @blocks, place, shelf)
+  claim (result is none)
+    == (has_no_orphan and every master in @masters {
+      is_still_in(site, master) and site.can_hold(place, master.id)
+    })
+
+  // No paste leaves a copy without its master, or directly inside it.
+  claim if result is none {
+    every master in @masters { site.has(:master(master.id)) and place != :master(master.id) }
+  }
+
   for master in @masters {
     if not is_still_in(site, master) { return :lost_master(master.name) }
     if not site.can_hold(place, master.id) { return :would_loop(master.id) }
@@ -42,18 +60,35 @@ fn is_still_in(site: Site, was: Master) -> Bool {
 // The blocks to paste. One that was cut from this place is being moved, so it keeps its ids and the
 // overrides on them, unless they're in use there again. Any other gets new ones.
 pub fn Clip.numbered(self, edit site: Site, place: Place) -> List<Block> {
+  claim identical(site, Site { ..old site, last_id: site.last_id })
+    and site.last_id >= old site.last_id
+  claim result.size == @blocks.size
+    and every at, block in @blocks { is_same_but_for_ids(block, result[at]) }
+  claim if @cut_from == place {
+    every at, block in @blocks {
+      is_among(block, (old site).blocks_at(place)) or identical(result[at], block)
+    }
+  }
+
   if @cut_from != place { return site.renumber(@blocks) }
 
   // Another tab's Undo, or another site, may have set the count back.
   site.last_id = max(site.last_id, @last_id)
   present: List<Block> = site.blocks_at(place)
   var pasted = List<Block>()
-  for block in @blocks {
-    is_back = present.any(other => could_share_id(block, other) or could_share_id(other, block))
-    pasted.append(if is_back { site.renumber([block]) } else { [block] })
+  for at, block in @blocks {
+    invariant pasted.size == at
+
+    pasted.append(if is_among(block, present) { site.renumber([block]) } else { [block] })
   }
 
   pasted
+}
+
+fn is_among(block: Block, present: [Block]) -> Bool {
+  claim if any other in present { other.id == block.id } { result }
+
+  present.any(other => could_share_id(block, other) or could_share_id(other, block))
 }
 
 // Whether `other` has one of the ids that `block` gives out, or will if its master gains a block.
@@ -65,4 +100,14 @@ fn could_share_id(block: Block, other: Block) -> Bool {
 fn can_give(block: Block, id: Id) -> Bool {
   block.id == id
     or (block.body is :instance(instance) and not instance.inner_ids(block.id, id).is_empty())
+}
+
+// It has the same place, and the same content or else the same master and overrides.
+spec fn is_same_but_for_ids(was: Block, now: Block) -> Bool {
+  now.depth == was.depth and now.seat == was.seat and match was.body {
+    :own(_) => now.body == was.body
+    :instance(before) => now.body is :instance(after)
+      and after.master == before.master
+      and identical(after.overrides, before.overrides)
+  }
 }

@@ -14,7 +14,8 @@ pub fn keep(edit site: Site, place: Place, step: Step, is_cut: Bool) -> Kept {
   layers = layers_at(site, place)
   first = step.one % layers.rows.size
   last = min(first + step.other % 3, layers.rows.size - 1)
-  span = layers.span_between(layers.rows[first].id, layers.rows[last].id) else panic("both are rows")
+  span =
+    layers.span_between(layers.rows[first].id, layers.rows[last].id) else panic("both are rows")
   taken: List<Block> = layers.blocks[span.start..span.end]
   if is_cut { site.set_blocks(place, outline.remove(layers.blocks, span)) }
   Kept { clip: Clip.of(site, taken, cut_from: if is_cut { place } else { none }), taken }
