@@ -23,6 +23,7 @@
   padding: 8px 16px;
   border-bottom: 1px solid var(--border);
 }
+.stage .clipboard { flex: 1 0 auto; justify-content: end; }
 .stage h1 { margin: 0; font-size: 1.1rem; overflow-wrap: anywhere; }
 
 .canvas { flex: 1; min-height: 0; overflow: auto; padding: 28px 24px; background: var(--desk); }

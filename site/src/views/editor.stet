@@ -100,10 +100,10 @@ view Stage(place: Place, name: Str) {
         :page(id) => <span class="muted">{store.site.page(id)?.file else ""}</span>
         :master(_) => <span class="badge primary">"Master"</span>
       }
+      <div class="tools clipboard"><ClipboardButtons/></div>
       <div class="tools">
         <AddBlock/>
         <PlaceCopy place={place}/>
-        <ClipboardButtons/>
         <IconButton
           label="Phone width"
           icon={icons.smartphone}

@@ -33,6 +33,14 @@ test "the editor fits a phone, and keeps its selection when the window changes" 
   expect not tab.overflows_horizontally(css("html"))
 }
 
+test "the buttons above the canvas stay inside it, on any screen" {
+  tab = open_page("Spring sale")
+  for width in [1440, 1100, 900, 390] {
+    tab.resize(width, 800)
+    expect not tab.overflows_horizontally(css(".stage > header"))
+  }
+}
+
 test "a selection that's stretched over its parent is that parent" {
   tab = open_page("Jobs")
   pick(tab, "title", "Jobs")
