@@ -332,3 +332,12 @@ test "a master that's made after an Undo isn't taken for the one that was undone
   make_master(tab, "Opening")
   expect_refusal(tab, lost)
 }
+
+test "the keys still work once a Cut has disabled or removed what had the focus" {
+  set_time_limit(120s)
+  tab = open_page("Jobs")
+  tab.click(css(".layer", text: "Offer banner"))
+  if each(true, false) { tab.click("Cut") } else { tab.press("control+x") }
+  tab.press("control+v")
+  expect outermost_layers(tab) == ["Header", "Section", "Footer", "Offer banner"]
+}
