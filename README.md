@@ -63,6 +63,10 @@ The proofs are about the functions in the rules' files, and cover calls that ret
 - Checked on every call: if the page, the draft or the detached copy's master has additions, or an adopted master hides a block, that proof rests on comparing the result with what was there. Nothing is changed if they differ.
 - Only tested: that they take effect when they should, that nested copies stay linked, that new ids are unused, and which lookalikes are found or left alone.
 
+**A paste brings what was taken, and editing it never changes the blocks that it came from, or another paste.**
+- Proved: pasted blocks have the content, masters and overrides of those that were taken, and putting them in keeps every block that was there. One that was cut from the same page or master keeps its ids, unless it's judged to be back. A paste is refused if it would bring an orphan, or a copy of a master that has gone or is the one that's open.
+- Only tested: that no pasted block shares an id with another, which is what keeps their edits apart; judging whether a block is back or a master is the same; refusing a longer loop; the blocks' nesting, where they land and what's then selected; that Copy changes nothing; and that one Undo takes back a Cut or a Paste.
+
 **Export lists every dead link in the exported pages, and no others.**
 - Proved: the list has a page under an address just when that page shows a link to it which is judged dead. A new page gets a file name of its own, which is index.html just when the rule below says so.
 - Only tested: the judging of each link, that the list agrees with the links in the exported files, and the inspector's warning.
@@ -90,9 +94,9 @@ A backup is also checked as it's opened, for repeated ids, bad nesting, missing 
 - Copy takes what Duplicate would, so a master's block brings its whole copy. Cut also removes it, and does nothing where Delete would only hide. What's taken is kept as it was then, in this tab alone, until the next Copy, Cut or reload. In a text field, the keys act on the text.
 - Pasted blocks land where a placed copy that shows the same would, and are selected. Copies among them stay linked, so they show their masters as those are now. With nothing kept, Paste is disabled, and isn't in the Ctrl+K list.
 - A block that's cut and pasted in the same page or master has moved. It keeps the overrides and additions that copies have on it, and stays left alone if it was. Any other paste makes new blocks, and so does one whose block is already back.
-- A paste is refused whole, and says why, if no page or master is open, if it would make a loop, if a copy's master has gone, or if an override or an addition has lost its block since it was taken. The blocks stay kept, so Undo can clear the way.
+- A paste is refused whole, and says why, if no page or master is open, if it would make a loop, if a copy's master has gone, or if an override or an addition has lost its block since it was taken. The blocks stay kept, so Undo can clear the way. A review doesn't list the overrides on kept blocks.
 - Kept blocks outlast opening another site. A master there counts as theirs if it has the same id, and either the same name or one of the same blocks.
-- In Columns, a block that wraps is as wide as those above it.
+- In Columns, a block that wraps is as wide as those above it, and a section's side margins are at most 60px.
 - Detaching keeps hidden blocks hidden, and additions where they are. One that's inside a nested copy, or between its outermost blocks, becomes that copy's addition.
 - Detaching goes one level deep, so copies that were nested stay copies. A copy that's detached in a draft doesn't get the blocks that its master gains later, so any overrides on those are listed as orphans.
 - A block that's deleted and built again is a new block, so its pages count as affected even if they look the same.
@@ -119,7 +123,7 @@ A backup is also checked as it's opened, for repeated ids, bad nesting, missing 
 
 ## The code
 
-The files at the top of site/src/ are the rules, with no vars or views, apart from app.stet. Start with blocks.stet, and then library, copies and publishing. An addition is an ordinary block that's stored under its copy: weaving.stet puts it in its place, and unfolding.stet works out where edits land. survival.stet has only proofs, for the first rule. state/ has the vars and what changes them, views/ draws them, and sample/ builds the plant shop. site/styles/blocks.css styles both the canvas and the exports.
+The files at the top of site/src/ are the rules, with no vars or views, apart from app.stet. Start with blocks.stet, and then library, copies and publishing. An addition is an ordinary block that's stored under its copy: weaving.stet puts it in its place, and unfolding.stet works out where edits land. pasting.stet has what Cut and Copy keep. survival.stet has only proofs, for the first rule. state/ has the vars and what changes them, views/ draws them, and sample/ builds the plant shop. site/styles/blocks.css styles both the canvas and the exports.
 
 It uses Stet's look, icons, panes, tree_view, data_table, code_view, undo, uploads, dialog, menus, tabs, toasts, tooltips, shortcuts and combobox. These parts were left out:
 - diff_view compares text, and a review has to show color and layout, so it draws both versions of a page.

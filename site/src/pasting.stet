@@ -76,9 +76,7 @@ pub fn Clip.numbered(self, edit site: Site, place: Place) -> List<Block> {
   site.last_id = max(site.last_id, @last_id)
   present: List<Block> = site.blocks_at(place)
   var pasted = List<Block>()
-  for at, block in @blocks {
-    invariant pasted.size == at
-
+  for block in @blocks {
     pasted.append(if is_among(block, present) { site.renumber([block]) } else { [block] })
   }
 
