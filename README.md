@@ -24,24 +24,29 @@ Ctrl+K (⌘K) finds pages, masters and commands, and shows their keys. Work is s
 
 ## The rules, and what's proved
 
-The proofs are about the functions in the rules' files, and cover calls that return. They say nothing about what's drawn on screen, or about which function a button calls and with what. That's only tested.
+An override finds its block by the block's *id*. An *addition* is a block that's added inside a copy. An *orphan* is an override whose block has gone, or an addition whose layout block has.
+
+The proofs are about the functions in the rules' files, and cover calls that return. These gaps are shared by all the rules below, and are only tested:
+- What's drawn on screen, and which function a button calls and with what.
+- That new ids are unused, so that no two blocks of a page or master share one.
+- The order and nesting of the blocks once some are added, moved, wrapped, unwrapped or pasted.
 
 **An override survives any master edit that keeps its block, and orphans are listed before they're discarded.**
 - Proved:
   - Adding, moving, wrapping and restyling keep every block and its id. Deleting and unwrapping keep all the others. Detaching, adopting and making a master keep the id of all that's shown.
-  - A published master has every block that its draft had, under the same id. A master around it, at any depth, loses only what the draft lacks, and its additions in a layout block that the draft lacks.
-  - Publishing leaves each override just as it was if the master still has its block, on pages, in other masters and in drafts. It discards all the others, and adds none. Apart from orphaned additions, it changes no other block, title, file name or master's name, and no master comes or goes.
-  - The review's list of orphans has each override and addition that has lost its block, once, and no others. If a draft can be previewed, publishing goes through just when the list that it's given has them all.
+  - A published master has every block that its draft had, under the same id. A master that holds it, at any depth, loses only the blocks that the draft lacks, and what it had added inside them.
+  - Publishing discards the orphans on pages, in masters and in drafts. An orphaned addition takes all that it holds along, overrides included. Beyond that and the draft's own changes, every override, block, title, file name and master's name stays as it was, and no master comes or goes.
+  - The review lists each orphan in the site once, and nothing else. A draft that can be previewed is published if every orphan was listed, and not otherwise. Blocks that are cut and not yet pasted aren't in the site, so their overrides aren't listed.
   - A copy shows each override on the block with that id, wherever the block has moved.
-  - Setting or resetting an override does so, and leaves the block's other fields, the copy's other overrides and all other blocks as they were.
+  - Setting or resetting an override changes that one field, and no other field, override or block.
   - Orphans are offered a move only from a block that the draft lacks, and only to one that it adds, of a kind that may replace it.
   - Moving them gives the replacement the lost block's id, inside a copy too. Each block of the draft keeps its place, content, master and overrides, and no page, other draft or published master changes.
-- Only tested: that no two blocks of a page or master share an id; that a waiting draft keeps the id of a block that a master inside it gains meanwhile; that the block which was clicked is the one that's changed; that every replacement is offered, in order and told apart, and how many overrides each row moves; that a move leaves the ids of a copy's other blocks alone, and so orphans nothing more; and that the list given to publishing is the one the person saw and ticked.
+- Only tested: that a waiting draft keeps the id of a block that a master inside it gains meanwhile; that the block which was clicked is the one that's changed; that every replacement is offered, in order and told apart, and how many overrides each row moves; that a move leaves the ids of a copy's other blocks alone, and so orphans nothing more; and that the list given to publishing is the one the person saw and ticked.
 
 **An addition survives, exactly once, any master edit that keeps its layout block. Otherwise it's listed before it's discarded.**
 - Proved:
-  - Publishing keeps each addition, with the block that it follows and all that it holds, unless its layout block has gone or it's inside an addition whose layout block has. Those are listed first, and then go.
-  - Each block of a page or a master is rendered exactly once, with its content, apart from those that go in that way.
+  - Publishing keeps each addition and all that it holds, and remembers which block it follows. The exception is an orphaned addition, which is listed first, and then goes with all that's inside it.
+  - Each block of a page or a master is rendered exactly once, with its content, unless it's an orphaned addition or inside one.
   - *Reset all* removes the copy's overrides and additions, and nothing else.
 - Only tested: where an addition lands, steps or is dropped, the order in which it's shown, how it's counted and named, and that no saved draft has an orphaned one.
 
@@ -50,7 +55,7 @@ The proofs are about the functions in the rules' files, and cover calls that ret
 - Only tested: that the export, the canvas and the previews draw only what's shown, and hiding several blocks or a whole copy.
 
 **A change to a master is previewed everywhere before it spreads.**
-- Proved: saving a draft changes no page, other draft or published master. The review's affected pages are just those on which publishing changes what's shown. Each has what the page shows now, and what it shows once published.
+- Proved: saving a draft changes no page, other draft or published master. The review lists just the pages on which publishing changes what's shown. Its two versions of each are what the page shows now, and what it will show.
 - Only tested: their order and count, the marks on what changed, the links that are listed, the excerpt that's shown first, and the list of masters that change too.
 
 **No master can contain itself, even indirectly.**
@@ -60,16 +65,20 @@ The proofs are about the functions in the rules' files, and cover calls that ret
 
 **Detaching a copy or adopting a lookalike leaves the page's content exactly as it was.**
 - Proved: the page or the master's draft shows the same blocks in the same order and nesting, with the same words, colors, links and ids. Hidden blocks are kept too, and adopting adds none that's shown. No other page or draft changes, and no title, file name or published master. That covers *Adopt* and *Adopt all* in the list. Making a master also changes nothing that's shown, provided that its new id wasn't in use.
-- Checked on every call: if the page, the draft or the detached copy's master has additions, or an adopted master hides a block, that proof rests on comparing the result with what was there. Nothing is changed if they differ.
-- Only tested: that they take effect when they should, that nested copies stay linked, that new ids are unused, and which lookalikes are found or left alone.
+- Checked on every call: in two cases the proof holds only because the code compares its result with what was there, and changes nothing if they differ. One is when the page, the draft or the detached copy's master has additions. The other is when an adopted master hides a block.
+- Only tested: that they take effect when they should, that nested copies stay linked, and which lookalikes are found or left alone.
 
 **A paste brings what was taken, and editing it never changes the blocks that it came from, or another paste.**
-- Proved: pasted blocks have the content, masters and overrides of those that were taken, and putting them in keeps every block that was there. One that was cut from the same page or master keeps its ids, unless it's judged to be back. A paste is refused if it would bring an orphan, or a copy of a master that has gone or is the one that's open.
-- Only tested: that no pasted block shares an id with another, which is what keeps their edits apart; judging whether a block is back or a master is the same; refusing a longer loop; the blocks' nesting, where they land and what's then selected; that Copy changes nothing; and that one Undo takes back a Cut or a Paste.
+- Proved:
+  - Pasted blocks have the content and overrides of those that were taken, and every block that was already there is kept.
+  - A pasted copy links to whichever master now has its master's id. A paste is refused if no master has that id, if that master is the one that's open, or if the paste would bring an orphan.
+  - A block that's cut and pasted in the same page or master keeps its id, unless that id is found to be in use there again. Finding that out is only tested.
+- Only tested: that edits to pasted blocks stay apart, which rests on their ids being unused; that additions stay in their copies; refusing a longer loop; where the blocks land and what's then selected; that Copy changes nothing; and that one Undo takes back a Cut or a Paste.
+- Not proved, and sometimes wrong: whether the master with that id is still the same master. After another site is opened, a paste can bring a different one. A master that's been both renamed and rebuilt is taken to have gone. REVIEWS.md has both cases.
 
 **Export lists every dead link in the exported pages, and no others.**
-- Proved: the list has a page under an address just when that page shows a link to it which is judged dead. A new page gets a file name of its own, which is index.html just when the rule below says so.
-- Only tested: the judging of each link, that the list agrees with the links in the exported files, and the inspector's warning.
+- Proved: the list has every shown link that's judged dead, with the pages that show it, and nothing else. A new page gets a file name of its own, and takes index.html only as "The other rules" says.
+- Only tested: judging whether a link is dead, that the list agrees with the links in the exported files, and the inspector's warning.
 
 **A tab with unsaved work never replaces another tab's saved work unless you chose that.**
 - Only tested, with every kind of change, and with two tabs that take turns at random while storage fills and empties.
