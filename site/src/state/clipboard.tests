@@ -2,7 +2,7 @@
 import test_tabs { BrowserTab, css, open_tab }
 import ../backups
 import ../sample/nursery
-import ../views/steps { choose, copies, go_to, open_master, open_page, pick, shift_pick, shown }
+import ../views/steps { choose, copies, go_to, make_master, open_master, open_page, pick, shift_pick, shown }
 
 with test_tabs
 
@@ -307,12 +307,6 @@ test "a block that's cut and pasted in a master keeps the overrides on it" {
   go_to(tab, "Pages", "Shop")
   expect tab.texts(css("{big_characters} .s-card:last-child > *"))[..4]
     == ["🍋", "From $45", "From $18", "Lemon tree"]
-}
-
-fn make_master(tab: BrowserTab, name: Str) {
-  tab.click("Make master")
-  tab.type("Name", name)
-  tab.press("enter")
 }
 
 test "a master that's made after an Undo isn't taken for the one that was undone" {

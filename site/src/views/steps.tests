@@ -38,3 +38,17 @@ pub fn choose(tab: BrowserTab, menu: Str, item: Str) {
 }
 
 pub fn copies(tab: BrowserTab) -> List<Text> { tab.texts(css(".layer.of-copy")) }
+
+pub fn make_master(tab: BrowserTab, name: Str) {
+  tab.click("Make master")
+  tab.type("Name", name)
+  tab.press("enter")
+}
+
+pub fn pick_layer(tab: BrowserTab, label: Str) { tab.click(css(".layer", text: label)) }
+
+// `choice` is the page's title and then its file name.
+pub fn exported(tab: BrowserTab, choice: Str) -> Text {
+  for button in ["Export", choice, "Download this page", "Close"] { tab.click(button) }
+  tab.downloads().last()?.text() else panic("it was downloaded")
+}
