@@ -1,13 +1,20 @@
+import random
+import ./backups
 import ./blocks { Block, render }
 import ./content { Content, Patch }
 import ./dead_links
 import ./exporting
-import ./helpers { button_id, card_id, home, own, restyle, set_hidden, shop, small_site, words_at }
+import ./helpers {
+  button_id, card_id, copy_of, home, own, seated, restyle, set_hidden, shop, small_site, words_at,
+}
 import ./impact
 import ./nesting { Node }
 import ./outline
 import ./publishing
+import ./sessions/edits
+import ./sessions/hides
 import ./spots
+import ./website { Place, Site }
 
 fn shown_ids(nodes: [Node]) -> List<Text> {
   nodes
@@ -88,4 +95,42 @@ test "a copy that's hidden and shown again still hides what its master does" {
   }
 
   expect built == site.blocks_at(shop)
+}
+
+// Card has three outermost blocks. Home has a copy of it in Shelf, with an addition among them.
+fn layered_site() -> Site {
+  var site = small_site()
+  more = [own("one", 0, :caption), own("two", 0, :caption)]
+  site.set_blocks(:master(card_id), site.blocks_at(:master(card_id)) + more)
+  site = publishing.publish(site, card_id, [])
+  site.set_blocks(home, [own("shelf", 0, :stack), copy_of("a", 1, card_id)])
+  _ = site.make_master(home, outline.span_of(site.blocks_at(home), 0), "Shelf")
+  added = seated(copy_of("added", 1, button_id), "shelf", after: "a/one")
+  site.set_blocks(home, site.blocks_at(home) + [added, own("rule", 0, :divider)])
+  site.set_blocks(shop, site.blocks_at(shop) + [own("x", 0, :quote), copy_of("c", 0, card_id)])
+  site
+}
+
+test "whatever is already hidden or shown, in a copy or its masters, Show takes back Hide" {
+  set_time_limit(120s)
+  var site = layered_site(), dice = random.new(u64(each(0..60)))
+  places = edits.places(site).filter(place => not site.blocks_at(place).is_empty())
+  for _ in 0..80 {
+    place = places[dice.below(places.size)]
+    rows = edits.layers_at(site, place).rows
+    one = rows[dice.below(rows.size)]
+    if dice.below(20) == 0 {
+      before = edits.pieces_at(site, place)
+      site.set_blocks(place, edits.layers_at(site, place).blocks)
+      site.detach(place, one.owner)
+      expect edits.pieces_at(site, place) == before
+    } else {
+      other = if dice.below(2) == 0 { one } else { rows[dice.below(rows.size)] }
+      hides.toggle(edit site, place, one, other)
+    }
+
+    if place is :master(id) { site = publishing.publish(site, id, []) }
+    edits.expect_as_modeled(site, place)
+    expect backups.read(backups.write(site)) == site
+  }
 }

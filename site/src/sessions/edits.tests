@@ -13,6 +13,7 @@ import ../starters
 import ../unfolding { Unfolded }
 import ../weaving { Row }
 import ../website { Place, Site }
+import ./hides
 import ./model
 import ./pastes { Kept }
 
@@ -36,6 +37,7 @@ pub type Edit =
   | recolor
   | relink
   | hide
+  | toggle_hidden
   | reset
   | reset_all
   | reset_additions
@@ -97,6 +99,11 @@ pub fn apply(edit site: Site, edit kept: Kept?, place: Place, step: Step) {
       }
 
       if step.action != :cut and kept is some(taken) { pastes.paste(edit site, place, taken, step) }
+    }
+    :toggle_hidden => {
+      rows = layers_at(site, place).rows
+      first = step.one % rows.size
+      hides.toggle(edit site, place, rows[first], rows[min(first + step.other % 4, rows.size - 1)])
     }
     :detach | :make_master => regroup(edit site, place, step)
     :adopt => {

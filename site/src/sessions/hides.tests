@@ -1,0 +1,51 @@
+// Hide and Show on any selection, as the editor does them.
+import ../blocks { Block, Id, render }
+import ../spots
+import ../weaving { Row }
+import ../website { Place, Site }
+import ./edits { layers_at, pieces_at }
+
+// `chosen` is what Hide and Show are given, and `pieces` has the ids of all that they cover.
+data Selection { chosen: List<Id>, pieces: List<Id> }
+
+fn select(site: Site, place: Place, one: Row, other: Row) -> Selection {
+  if one == other and one.content is not none {
+    return Selection { chosen: [one.id], pieces: [one.id] }
+  }
+
+  (layers, shelf) = (layers_at(site, place), site.library.shelf())
+  span = layers.span_between(one.id, other.id) else panic("both are rows")
+  outermost = spots.roots(render(layers.blocks[span.start..span.end], shelf))
+  Selection { chosen: outermost, pieces: outermost }
+}
+
+fn Selection.is_hidden(self, site: Site, place: Place) -> Bool {
+  pieces_at(site, place).all(piece => piece.content.is_hidden or not @pieces.has(piece.id))
+}
+
+// It takes effect, and changes nothing but whether the selected pieces are hidden.
+fn Selection.set_hidden(self, edit site: Site, place: Place, is_hidden: Bool) {
+  var built: List<Block> = site.blocks_at(place), expected = pieces_at(site, place)
+  spots.set_hidden(edit built, @chosen, is_hidden, site.library.shelf())
+  site.set_blocks(place, built)
+
+  after = pieces_at(site, place)
+  for at, piece in after {
+    if @pieces.has(piece.id) { expected[at].content.is_hidden = piece.content.is_hidden }
+  }
+
+  expect after == expected and @is_hidden(site, place) == is_hidden
+}
+
+// Presses whichever of the two is offered. If that's Hide, then Show would take it back exactly.
+pub fn toggle(edit site: Site, place: Place, one: Row, other: Row) {
+  selection = select(site, place, one, other)
+  if selection.pieces.is_empty() { return }
+  if selection.is_hidden(site, place) { return selection.set_hidden(edit site, place, false) }
+
+  before: List<Block> = copy site.blocks_at(place)
+  selection.set_hidden(edit site, place, true)
+  var shown_again = copy site
+  selection.set_hidden(edit shown_again, place, false)
+  expect shown_again.blocks_at(place) == before
+}
