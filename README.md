@@ -37,7 +37,7 @@ The proofs are about the functions in the rules' files, and cover calls that ret
   - A published master has every block that its draft had, under the same id. A master that holds it, at any depth, loses only the blocks that the draft lacks, and what it had added inside them.
   - Publishing discards the orphans on pages, in masters and in drafts. An orphaned addition takes all that it holds along, overrides included. Beyond that and the draft's own changes, every override, block, title, file name and master's name stays as it was, and no master comes or goes.
   - The review lists each orphan in the site once, and nothing else. A draft that can be previewed is published if every orphan was listed, and not otherwise. Blocks that are cut and not yet pasted aren't in the site, so their overrides aren't listed.
-  - A copy shows each override on the block with that id, wherever the block has moved.
+  - A copy shows each override on the block with that id, wherever the block has moved. While the whole copy is hidden, so are its outermost blocks.
   - Setting or resetting an override changes that one field, and no other field, override or block.
   - Orphans are offered a move only from a block that the draft lacks, and only to one that it adds, of a kind that may replace it.
   - Moving them gives the replacement the lost block's id, inside a copy too. Each block of the draft keeps its place, content, master and overrides, and no page, other draft or published master changes.
@@ -50,9 +50,13 @@ The proofs are about the functions in the rules' files, and cover calls that ret
   - *Reset all* removes the copy's overrides and additions, and nothing else.
 - Only tested: where an addition lands, steps or is dropped, the order in which it's shown, how it's counted and named, and that no saved draft has an orphaned one.
 
-**Nothing hidden reaches an exported file, and showing it again brings it back with all its overrides.**
-- Proved: what's shown leaves out just the hidden blocks and all that they hold. Hiding or showing a block changes no id, and none of its other fields or overrides.
-- Only tested: that the export, the canvas and the previews draw only what's shown, and hiding several blocks or a whole copy.
+**Nothing hidden reaches an exported file. Hiding a block or a copy, and then showing it, leaves the site just as it was.**
+- Proved:
+  - What's shown leaves out just the hidden blocks and all that they hold.
+  - Hide and Show change nothing but visibility: no id, place, other field or other override.
+  - Hiding one of a copy's blocks and showing it again gives back the overrides that it had.
+  - Hiding a copy or several blocks only adds a *veil* to each. Showing the same ones straight afterward only takes that off.
+- Only tested: that the export, the canvas and the previews draw only what's shown, which blocks a selection covers, and the whole round trip from the buttons.
 
 **A change to a master is previewed everywhere before it spreads.**
 - Proved: saving a draft changes no page, other draft or published master. The review lists just the pages on which publishing changes what's shown. Its two versions of each are what the page shows now, and what it will show.
@@ -65,7 +69,7 @@ The proofs are about the functions in the rules' files, and cover calls that ret
 
 **Detaching a copy or adopting a lookalike leaves the page's content exactly as it was.**
 - Proved: the page or the master's draft shows the same blocks in the same order and nesting, with the same words, colors, links and ids. Hidden blocks are kept too, and adopting adds none that's shown. No other page or draft changes, and no title, file name or published master. That covers *Adopt* and *Adopt all* in the list. Making a master also changes nothing that's shown, provided that its new id wasn't in use.
-- Checked on every call: in two cases the proof holds only because the code compares its result with what was there, and changes nothing if they differ. One is when the page, the draft or the detached copy's master has additions. The other is when an adopted master hides a block.
+- Checked on every call: in three cases the proof holds only because the code compares its result with what was there, and changes nothing if they differ. They are when the page, the draft or the detached copy's master has additions, when the detached copy or a block of its master has a veil, and when an adopted master hides a block.
 - Only tested: that they take effect when they should, that nested copies stay linked, and which lookalikes are found or left alone.
 
 **A paste brings what was taken, and editing it never changes the blocks that it came from, or another paste.**
@@ -91,10 +95,12 @@ A backup is also checked as it's opened, for repeated ids, bad nesting, missing 
 ## The other rules
 
 - A selection is a run of neighboring blocks. One that crosses parents grows until it covers them whole. One that takes in a master's block grows to the whole copy.
-- A copy can override words, text color, background, link and whether a block is hidden. The master's blocks can't be rearranged in it. With nested copies, the outermost override wins. Setting a value back to the master's removes the override.
+- A copy can override words, text color, background, link and whether a block is hidden. The master's blocks can't be rearranged in it. With nested copies, the outermost override wins. Setting a value back to the master's removes the override, but Show puts back a Shown override that Hide replaced.
 - Each overridden field counts as one override. One that a master and its draft both have, on the same copy and with the same value, is listed once.
 - A hidden block takes all that's inside it along. It's left out of the canvas, previews, exports and dead links, and stays in the layers. Hiding orphans nothing, and a page on which only hidden blocks change isn't affected.
-- Hiding a whole copy hides each of its outermost blocks, as an override. So an outermost block that its master gains later is shown.
+- Hiding a whole copy counts as one override, which *Reset all* removes. It leaves the copy's other overrides alone, and also hides blocks that its master gains. Showing just one of its outermost blocks leaves each of the others hidden by an override.
+- Hiding several blocks and showing them again leaves hidden any that already were. That also goes for the blocks of a hidden copy that's detached.
+- Show on a copy whose outermost blocks were hidden one by one shows those that its master does, or all of them if it shows none. A copy that an earlier version of Motif hid is one of these.
 - Delete hides a master's block inside a copy. On the copy's own row or an outermost block of it, Delete removes the copy, with its additions.
 - What lands inside one of a copy's layout blocks is that copy's *addition*, and anything else lands outside the copy. A layer that's dropped on a copy's own row is refused, unless it was inside that copy, which it then leaves.
 - An addition follows the master's block that it was put after, even a hidden one, or stays first. While that block isn't directly in the addition's layout block, it comes last of all. Additions in the same place keep their order, and one that's put just after another follows the same block as that one.
@@ -132,7 +138,7 @@ A backup is also checked as it's opened, for repeated ids, bad nesting, missing 
 
 ## The code
 
-The files at the top of site/src/ are the rules, with no vars or views, apart from app.stet. Start with blocks.stet, and then library, copies and publishing. An addition is an ordinary block that's stored under its copy: weaving.stet puts it in its place, and unfolding.stet works out where edits land. pasting.stet has what Cut and Copy keep. survival.stet has only proofs, for the first rule. state/ has the vars and what changes them, views/ draws them, and sample/ builds the plant shop. site/styles/blocks.css styles both the canvas and the exports.
+The files at the top of site/src/ are the rules, with no vars or views, apart from app.stet. Start with blocks.stet, and then library, copies and publishing. An addition is an ordinary block that's stored under its copy: weaving.stet puts it in its place, and unfolding.stet works out where edits land. veiling.stet has Hide and Show, and pasting.stet what Cut and Copy keep. survival.stet has only proofs, for the first rule. state/ has the vars and what changes them, views/ draws them, and sample/ builds the plant shop. site/styles/blocks.css styles both the canvas and the exports.
 
 It uses Stet's look, icons, panes, tree_view, data_table, code_view, undo, uploads, dialog, menus, tabs, toasts, tooltips, shortcuts and combobox. These parts were left out:
 - diff_view compares text, and a review has to show color and layout, so it draws both versions of a page.

@@ -9,8 +9,16 @@ import ./weaving
 pub type Id = Text
 pub type MasterId = Int
 
-// A block that's directly under a copy is one of that copy's additions, and only it has a seat.
-pub data Block { key id: Id, depth: Int = 0, body: Body, seat: Seat? = none }
+pub data Block {
+  key id: Id,
+  depth: Int = 0,
+  body: Body,
+  // A block that's directly under a copy is one of that copy's additions, and only it has a seat.
+  seat: Seat? = none,
+  // How often it's been hidden as a whole copy or along with other blocks, and not yet shown.
+  veils: Size = 0,
+}
+
 pub type Body = own(Content) | instance(Instance)
 
 // A copy of a master. Both maps are keyed by the ids of the master's pieces.
@@ -53,6 +61,9 @@ pub fn Block.gist(self) -> Gist {
 
 pub fn Block.holds_blocks(self) -> Bool { @body is :own(content) and content.kind.holds_blocks() }
 
+// A veil hides a hand-built block, or a copy's outermost pieces. Both are at a depth of 0 in it.
+pub fn Block.is_veiled_at(self, depth: Int) -> Bool { @veils > 0 and depth == 0 }
+
 pub fn Instance.patch(self, target: Id) -> Patch { @overrides.get(target) else Patch {} }
 
 pub fn Instance.set_patch(edit self, target: Id, patch: Patch) {
@@ -65,7 +76,7 @@ pub fn Instance.set_patch(edit self, target: Id, patch: Patch) {
 
 pub fn Block.override_count(self) -> Int {
   :instance(instance) = @body else return 0
-  instance.overrides.values().sum(patch => patch.fields().size)
+  instance.overrides.values().sum(patch => patch.fields().size) + if @veils > 0 { 1 } else { 0 }
 }
 
 // The id that a master's piece has in the outline that holds the copy `copy_id`. An id is a
@@ -95,7 +106,7 @@ pub fn Instance.show(self, block: Block, piece: Piece) -> Piece {
   Piece {
     id: @outer_id(block.id, piece.id),
     depth: block.depth + piece.depth,
-    content: @patch(piece.id).apply(piece.content),
+    content: @patch(piece.id).apply(piece.content).hidden_if(block.is_veiled_at(piece.depth)),
   }
 }
 
@@ -107,15 +118,22 @@ pub fn Block.render(self, shelf: Shelf) -> List<Piece> {
   claim result.map(sight) == block_sights(self, shelf)
 
   // A copy shows all of its master, and each override on the piece with its id, wherever that is.
+  // Only a veil outranks one, and only by hiding an outermost piece.
   claim if @body is :instance(instance) {
     pieces = pieces_of(shelf, instance.master)
     result.size == pieces.size and every at, piece in pieces {
-      result[at].content == instance.patch(piece.id).apply(piece.content)
+      overridden = instance.patch(piece.id).apply(piece.content)
+      result[at].content
+        == if @veils > 0 and piece.depth == 0 {
+          Content { ..overridden, is_hidden: true }
+        } else {
+          overridden
+        }
     }
   }
 
   match @body {
-    :own(content) => [Piece { id: @id, depth: @depth, content }]
+    :own(content) => [Piece { id: @id, depth: @depth, content: content.hidden_if(@veils > 0) }]
     :instance(instance) =>
       pieces_of(shelf, instance.master).map(piece => instance.show(self, piece))
   }
@@ -154,13 +172,16 @@ pub spec fn through_copy(block: Block, instance: Instance, inner: Sight) -> Sigh
   Sight {
     id: id_outside(instance.aliases, block.id, inner.id),
     depth: block.depth + inner.depth,
-    content: (instance.overrides.get(inner.id) else Patch {}).apply(inner.content),
+    content: (instance.overrides.get(inner.id) else Patch {}).apply(inner.content)
+      .hidden_if(block.veils > 0 and inner.depth == 0),
   }
 }
 
 pub spec fn block_sights(block: Block, shelf: Shelf) -> [Sight] {
   match block.body {
-    :own(content) => [Sight { id: block.id, depth: block.depth, content }]
+    :own(content) => [
+      Sight { id: block.id, depth: block.depth, content: content.hidden_if(block.veils > 0) },
+    ]
     :instance(instance) =>
       pieces_of(shelf, instance.master).map(piece => through_copy(block, instance, sight(piece)))
   }

@@ -56,6 +56,11 @@ pub fn Content.summary(self) -> Text {
   if @words.is_blank() { @kind.label } else { @words }
 }
 
+pub fn Content.hidden_if(take self, is_veiled: Bool) -> Content {
+  if is_veiled { @is_hidden = true }
+  self
+}
+
 // If only a background was chosen, the text is whichever of light and dark reads better on it.
 pub fn Content.text_color(self) -> Color? {
   if @ink.color() is some(chosen) { return chosen }
@@ -71,6 +76,8 @@ pub data Patch {
   fill: Paint? = none,
   link: Text? = none,
   is_hidden: Bool? = none,
+  // Hide replaced a Shown override that the master had come to agree with, so Show puts it back.
+  was_shown: Bool = false,
 }
 
 pub Content is Json
@@ -124,7 +131,27 @@ pub fn Patch.over(self, under: Patch) -> Patch {
     fill: @fill else under.fill,
     link: @link else under.link,
     is_hidden: @is_hidden else under.is_hidden,
+    was_shown: if @is_hidden is none { under.was_shown } else { @was_shown },
   }
+}
+
+// The overrides once a block is hidden or shown. `base` is that block as its master has it.
+pub fn Patch.with_hidden(self, base: Content, is_hidden: Bool) -> Patch {
+  claim result.apply(base) == Content { ..@apply(base), is_hidden }
+  claim result.without(:visibility) == @without(:visibility)
+
+  if (@is_hidden else base.is_hidden) == is_hidden { return self }
+  if is_hidden != base.is_hidden {
+    return Patch { ..self, is_hidden, was_shown: is_hidden and @is_hidden == false }
+  }
+
+  if @was_shown { Patch { ..self, is_hidden, was_shown: false } } else { @without(:visibility) }
+}
+
+pub proof fn showing_takes_back_hiding(patch: Patch, base: Content) {
+  require not patch.apply(base).is_hidden and not patch.was_shown
+
+  claim patch.with_hidden(base, true).with_hidden(base, false) == patch
 }
 
 pub fn Patch.is_empty(self) -> Bool { self == Patch {} }
@@ -135,7 +162,7 @@ pub fn Patch.without(self, field: Field) -> Patch {
     :ink => Patch { ..self, ink: none }
     :fill => Patch { ..self, fill: none }
     :link => Patch { ..self, link: none }
-    :visibility => Patch { ..self, is_hidden: none }
+    :visibility => Patch { ..self, is_hidden: none, was_shown: false }
   }
 }
 
@@ -182,4 +209,4 @@ fn Paint.describe(self) -> Text {
 }
 
 // The fields that are overridden. People count each of these as one override.
-pub fn Patch.fields(self) -> List<Field> { Field.all.filter(field => @without(field) != self) }
+pub fn Patch.fields(self) -> List<Field> { Field.all.filter(field => not @only(field).is_empty()) }

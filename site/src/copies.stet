@@ -9,7 +9,9 @@ import ./hiding { looks_the_same }
 import ./library { Master, is_current }
 import ./links
 import ./outline { Span, at_depth, span_of, splice }
+import ./spots
 import ./unfolding { Unfolded }
+import ./veiling
 
 // Replaces the copy at `at` by its master's blocks, with its additions among them. Copies that were
 // nested in it stay copies.
@@ -21,7 +23,7 @@ pub fn detach(built: [Block], at: Size, master: Master, shelf: Shelf) -> List<Bl
   block = built[at]
   :instance(instance) = block.body else panic("the block is a copy")
   var freed = free_all(block, instance, master, shelf)
-  if not has_additions(built) and not has_additions(master.blocks) {
+  if not has_additions(built) and not has_additions(master.blocks) and has_no_veils(block, master) {
     spliced = splice(built, Span { start: at, end: at + 1 }, freed)
     proof blocks.plain_outline_is_not_woven(built, shelf)
     proof blocks.plain_outline_is_not_woven(master.blocks, shelf)
@@ -29,6 +31,7 @@ pub fn detach(built: [Block], at: Size, master: Master, shelf: Shelf) -> List<Bl
     return spliced
   }
 
+  veiling.add_veils(edit freed, veiling.outermost(freed, shelf), block.veils)
   span = span_of(built, at)
   was = Unfolded(built[span.start..span.end], shelf)
   for added in 1..was.blocks.size {
@@ -39,32 +42,57 @@ pub fn detach(built: [Block], at: Size, master: Master, shelf: Shelf) -> List<Bl
   }
 
   detached = splice(built, span, at_depth(freed, block.depth, seat: block.seat))
-  if render(detached, shelf) != render(built, shelf) { panic("detaching keeps additions in place") }
+  if render(detached, shelf) != render(built, shelf) {
+    panic("detaching keeps additions and veils")
+  }
+
   detached
 }
 
 fn has_additions(built: [Block]) -> Bool { built.any(block => block.seat is not none) }
 
+fn has_no_veils(block: Block, master: Master) -> Bool {
+  block.veils == 0 and master.blocks.all(inner => inner.veils == 0)
+}
+
 fn free_all(block: Block, instance: Instance, master: Master, shelf: Shelf) -> List<Block> {
-  claim loose_sights(result, shelf)
-    == loose_sights(master.blocks, shelf).map(inner => through_copy(block, instance, inner))
+  claim if has_no_veils(block, master) {
+    loose_sights(result, shelf)
+      == loose_sights(master.blocks, shelf).map(inner => through_copy(block, instance, inner))
+  }
+
   claim has_additions(result) == has_additions(master.blocks)
 
   var freed = List<Block>()
   for at, inner in master.blocks {
-    invariant loose_sights(freed, shelf)
-      == loose_sights(master.blocks[..at], shelf).map(seen => through_copy(block, instance, seen))
+    invariant if has_no_veils(block, master) {
+      loose_sights(freed, shelf)
+        == loose_sights(master.blocks[..at], shelf).map(seen => through_copy(block, instance, seen))
+    }
 
-    freed.push(free(block, instance, inner, shelf))
+    freed.push(free(block, instance, ready_for(instance, inner, shelf), shelf))
   }
 
   freed
 }
 
+// A veil in a master stays, unless it would then cover a piece that the copy shows.
+fn ready_for(instance: Instance, take inner: Block, shelf: Shelf) -> Block {
+  if inner.veils > 0
+      and spots.roots(inner.render(shelf)).any(id => instance.patch(id).is_hidden == false) {
+    veiling.dissolve(edit inner, shelf)
+  }
+
+  inner
+}
+
 // A block that shows by itself what `inner` showed through the copy `block`.
 fn free(block: Block, instance: Instance, inner: Block, shelf: Shelf) -> Block {
-  claim block_sights(result, shelf)
-    == block_sights(inner, shelf).map(seen => through_copy(block, instance, seen))
+  claim if block.veils == 0 and inner.veils == 0 {
+    block_sights(result, shelf)
+      == block_sights(inner, shelf).map(seen => through_copy(block, instance, seen))
+  }
+
   claim result.master() == inner.master() and result.seat == inner.seat
 
   body: Body = match inner.body {
@@ -242,7 +270,8 @@ spec fn is_merged(
   nested: Instance,
   piece: Piece,
 ) -> Bool {
-  seen = through_copy(block, outer, through_copy(inner, nested, sight(piece)))
+  (around, inside) = (Block { ..block, veils: 0 }, Block { ..inner, veils: 0 })
+  seen = through_copy(around, outer, through_copy(inside, nested, sight(piece)))
   merged.aliases.get(piece.id) is some(alias)
     and alias == seen.id
     and merged.patch(piece.id).apply(piece.content) == seen.content

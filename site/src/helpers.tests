@@ -5,6 +5,7 @@ import ./hiding
 import ./library { Library, Master }
 import ./orphans { Orphan }
 import ./spots
+import ./veiling
 import ./website { Place, Site }
 
 pub fn own(id: Str, depth: Int, kind: Kind, words: Str = "") -> Block {
@@ -38,7 +39,9 @@ pub fn restyle(edit site: Site, place: Place, id: Str, change: Patch) {
 }
 
 pub fn set_hidden(edit site: Site, place: Place, id: Str, is_hidden: Bool) {
-  restyle(edit site, place, id, Patch { is_hidden })
+  var built: List<Block> = site.blocks_at(place)
+  veiling.set_hidden(edit built, [id], is_hidden, site.library.shelf())
+  site.set_blocks(place, built)
 }
 
 // It's empty for an addition.

@@ -14,6 +14,7 @@ import ./publishing
 import ./sessions/edits
 import ./sessions/hides
 import ./spots
+import ./veiling
 import ./website { Place, Site }
 
 fn shown_ids(nodes: [Node]) -> List<Text> {
@@ -90,7 +91,7 @@ test "a copy that's hidden and shown again still hides what its master does" {
 
   var built: List<Block> = copy site.blocks_at(shop)
   for is_hidden in [true, false] {
-    spots.set_hidden(edit built, ["b/box", "b/sale"], is_hidden, site.library.shelf())
+    veiling.set_hidden(edit built, ["b"], is_hidden, site.library.shelf())
     expect spots.are_hidden(render(built, site.library.shelf())) == is_hidden
   }
 
@@ -133,4 +134,29 @@ test "whatever is already hidden or shown, in a copy or its masters, Show takes 
     edits.expect_as_modeled(site, place)
     expect backups.read(backups.write(site)) == site
   }
+}
+
+test "a Shown override that its master has come to agree with outlasts Hide and Show" {
+  var site = small_site()
+  for is_hidden in [true, false] {
+    set_hidden(edit site, :master(card_id), "name", is_hidden)
+    site = publishing.publish(site, card_id, [])
+    set_hidden(edit site, home, "a/name", false)
+  }
+
+  before = copy site
+  for is_hidden in [true, true, false] { set_hidden(edit site, home, "a/name", is_hidden) }
+  expect site == before and site.blocks_at(home)[0].override_count() == 1
+}
+
+test "a copy that's hidden in a master comes back as it was, once the copy around it is detached" {
+  var site = layered_site()
+  shelf = Place.master(site.blocks_at(home)[0].master() else panic("it's a copy"))
+  for id in ["a/one", "a"] { set_hidden(edit site, shelf, id, true) }
+  site = publishing.publish(site, site.drafts[0].master, [])
+  site.set_blocks(home, site.blocks_at(home)[..1])
+  site.detach(home, 0)
+  set_hidden(edit site, home, "a", false)
+  expect shown(edits.pieces_at(site, home)).map(piece => piece.id)
+    == ["shelf", "a/box", "a/name", "a/buy/label", "a/two"]
 }

@@ -200,6 +200,7 @@ spec fn is_handed_over(before: Block, after: Block, lost: Id, heir: Id, shelf: S
   after.id == (if before.id == heir { lost } else { before.id })
     and after.depth == before.depth
     and after.seat == before.seat
+    and after.veils == before.veils
     and match before.body {
       :own(_) => after.body == before.body
       :instance(was) => after.body is :instance(now)

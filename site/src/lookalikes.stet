@@ -110,7 +110,7 @@ fn are_searched(built: [Block]) -> List<Bool> {
       :instance(instance) => instance.overrides.any((_, patch) => patch.is_hidden is not none)
     }
 
-    if is_left_out or block.seat is not none {
+    if is_left_out or block.veils > 0 or block.seat is not none {
       for inside in at..outline.span_of(built, at).end { searched[inside] = false }
     }
   }

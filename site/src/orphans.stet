@@ -235,6 +235,7 @@ spec fn block_loses_only_orphans(before: Block, after: Block, shelf: Shelf) -> B
   after.id == before.id
     and after.depth == before.depth
     and after.seat == before.seat
+    and after.veils == before.veils
     and now.master == was.master
     and identical(now.aliases, was.aliases)
     and (every target, patch in now.overrides {

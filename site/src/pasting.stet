@@ -11,7 +11,9 @@ pub data Clip { blocks: List<Block>, masters: List<Master>, last_id: Int, cut_fr
 
 pub fn Clip.of(site: Site, chosen: [Block], cut_from: Place? = none) -> Clip {
   claim result.blocks.size == chosen.size and every at, block in chosen {
-    result.blocks[at].id == block.id and identical(result.blocks[at].body, block.body)
+    result.blocks[at].id == block.id
+      and result.blocks[at].veils == block.veils
+      and identical(result.blocks[at].body, block.body)
   }
 
   claim every master in site.library.masters {
@@ -102,7 +104,7 @@ fn can_give(block: Block, id: Id) -> Bool {
 
 // It has the same place, and the same content or else the same master and overrides.
 spec fn is_same_but_for_ids(was: Block, now: Block) -> Bool {
-  now.depth == was.depth and now.seat == was.seat and match was.body {
+  now.depth == was.depth and now.seat == was.seat and now.veils == was.veils and match was.body {
     :own(_) => now.body == was.body
     :instance(before) => now.body is :instance(after)
       and after.master == before.master

@@ -21,12 +21,16 @@ pub fn locate(outline: [Block], id: Id, shelf: Shelf) -> Spot? {
   none
 }
 
-// It's none for a copy as a whole.
+// It's none for a copy as a whole, and leaves out any veil.
 pub fn Spot.shown(self, outline: [Block]) -> Content? {
   match outline[@at].body {
     :own(own) => own
     :instance(instance) => @inner.map(inner => instance.patch(inner.id).apply(inner.content))
   }
+}
+
+pub fn Spot.is_hidden(self, outline: [Block]) -> Bool {
+  outline[@at].is_veiled_at(@inner?.depth else 0) or @shown(outline)?.is_hidden == true
 }
 
 pub fn Spot.overridden(self, outline: [Block]) -> List<Field> {
@@ -92,7 +96,12 @@ pub fn Spot.reset_all(self, edit outline: List<Block>) {
     :own(_) => identical(outline, old outline)
     :instance(was) => {
       end = @at + 1 + (old outline).size - outline.size
-      reset = Block { ..(old outline)[@at], body: :instance(Instance { ..was, overrides: Map() }) }
+      reset = Block {
+        ..(old outline)[@at],
+        body: :instance(Instance { ..was, overrides: Map() }),
+        veils: 0,
+      }
+
       identical(outline, (old outline)[..@at] + [reset] + (old outline)[end..])
         and seats.covers(old outline, @at, end - 1)
         and not seats.covers(old outline, @at, end)
@@ -101,6 +110,7 @@ pub fn Spot.reset_all(self, edit outline: List<Block>) {
 
   :instance(instance) = edit outline[@at].body else return
   instance.overrides = Map()
+  outline[@at].veils = 0
   outline.remove_range(@at + 1, span_of(outline, @at).end)
 }
 
@@ -143,15 +153,6 @@ pub fn Spot.set_kind(self, edit outline: List<Block>, kind: Kind) {
   if edit outline[@at].body is :own(own) and own.kind.role == kind.role { own.kind = kind }
 }
 
-// Hides some pieces, or shows them. Showing takes back only this outline's own hiding if there is
-// any, so a copy that's hidden and shown again doesn't bring out what its master hides.
-pub fn set_hidden(edit outline: List<Block>, ids: [Id], is_hidden: Bool, shelf: Shelf) {
-  all = ids.filter_map(id => locate(outline, id, shelf))
-  shown_by_master = all.filter(spot => spot.inner?.content.is_hidden != true)
-  chosen = if is_hidden or shown_by_master.is_empty() { all } else { shown_by_master }
-  for spot in chosen { spot.restyle(edit outline, Patch { is_hidden }) }
-}
-
 // Whether the outermost of some pieces are all hidden.
 pub fn are_hidden(pieces: [Piece]) -> Bool {
   not pieces.is_empty() and hiding.shown_positions(pieces).is_empty()
@@ -185,5 +186,6 @@ spec fn is_restyled_at(before: [Block], after: [Block], at: Size) -> Bool {
     and (every other, block in before { other == at or identical(after[other], block) })
     and after[at].depth == before[at].depth
     and after[at].seat == before[at].seat
+    and after[at].veils == before[at].veils
     and blocks.is_same_block(before[at], after[at])
 }

@@ -94,12 +94,14 @@ fn rows_of(block: Block, owner: Size, slot: Slot, shelf: Shelf) -> List<Row> {
   (level, depth, comes_last) = (slot.level, slot.depth, slot.comes_last)
   first = Row { id: block.id, level, depth, content: none, owner, inner: none, comes_last }
   match block.body {
-    :own(content) => [Row { ..first, content }]
+    :own(content) => [Row { ..first, content: content.hidden_if(block.veils > 0) }]
     :instance(instance) => [first] + pieces_of(shelf, instance.master).map(piece => Row {
       id: instance.outer_id(block.id, piece.id),
       level: level + 1 + piece.depth,
       depth: depth + piece.depth,
-      content: instance.patch(piece.id).apply(piece.content),
+      content: instance.patch(piece.id)
+        .apply(piece.content)
+        .hidden_if(block.is_veiled_at(piece.depth)),
       owner,
       inner: piece.id,
       comes_last: false,
@@ -155,7 +157,9 @@ spec fn parts(built: [Block], shelf: Shelf) -> [Part] {
 
 spec fn lines_of(block: Block, shelf: Shelf) -> [Line] {
   match block.body {
-    :own(content) => [Line { id: block.id, level: 0, depth: 0, content }]
+    :own(content) => [
+      Line { id: block.id, level: 0, depth: 0, content: content.hidden_if(block.veils > 0) },
+    ]
     :instance(instance) => [Line { id: block.id, level: 0, depth: 0, content: none }]
       + pieces_of(shelf, instance.master).map(piece => {
         seen = blocks.through_copy(block, instance, sight(piece))

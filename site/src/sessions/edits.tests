@@ -11,6 +11,7 @@ import ../outline { Direction, Span }
 import ../spots
 import ../starters
 import ../unfolding { Unfolded }
+import ../veiling
 import ../weaving { Row }
 import ../website { Place, Site }
 import ./hides
@@ -227,7 +228,7 @@ fn siblings(layers: Unfolded, id: Id) -> List<Id> {
 
 fn without_hidden(built: [Block]) -> List<Block> {
   model.families(built).flat_map(family => {
-    if family[0].body is :own(content) and content.is_hidden { return [] }
+    if family[0].veils > 0 or (family[0].body is :own(content) and content.is_hidden) { return [] }
     family[..1] + without_hidden(family[1..])
   })
 }
@@ -285,6 +286,13 @@ fn style(edit site: Site, place: Place, step: Step) {
       field = if fields.is_empty() { Field.words } else { fields[step.other % fields.size] }
       spot.reset(edit built, field)
       if spot.inner is some(inner) { follow(edit expected[at].content, inner.content, field) }
+      if built[spot.at].veils > 0 and spot.inner?.depth == 0 {
+        expected[at].content.is_hidden = true
+      }
+    }
+    :hide => {
+      veiling.set_hidden(edit built, [before[at].id], step.other % 2 == 0, shelf)
+      expected[at].content.is_hidden = step.other % 2 == 0
     }
     :reset_all | :reset_additions => {
       (block, span) = (copy built[spot.at], outline.span_of(built, spot.at))
@@ -333,7 +341,6 @@ fn choose_change(edit site: Site, place: Place, step: Step) -> Patch {
   match step.action {
     :recolor if step.other % 2 == 0 => Patch { ink: paints[step.other % paints.size] }
     :recolor => Patch { fill: paints[step.other % paints.size] }
-    :hide => Patch { is_hidden: step.other % 2 == 0 }
     :relink => Patch { link: addresses[step.other % addresses.size] }
     else => Patch { words: "{origin} {site.new_id()}" }
   }

@@ -1,6 +1,7 @@
 // Hide and Show on any selection, as the editor does them.
 import ../blocks { Block, Id, render }
 import ../spots
+import ../veiling
 import ../weaving { Row }
 import ../website { Place, Site }
 import ./edits { layers_at, pieces_at }
@@ -15,8 +16,9 @@ fn select(site: Site, place: Place, one: Row, other: Row) -> Selection {
 
   (layers, shelf) = (layers_at(site, place), site.library.shelf())
   span = layers.span_between(one.id, other.id) else panic("both are rows")
-  outermost = spots.roots(render(layers.blocks[span.start..span.end], shelf))
-  Selection { chosen: outermost, pieces: outermost }
+  run = layers.blocks[span.start..span.end]
+  chosen = veiling.outermost(run, shelf).map(at => run[at].id)
+  Selection { chosen, pieces: spots.roots(render(run, shelf)) }
 }
 
 fn Selection.is_hidden(self, site: Site, place: Place) -> Bool {
@@ -26,7 +28,7 @@ fn Selection.is_hidden(self, site: Site, place: Place) -> Bool {
 // It takes effect, and changes nothing but whether the selected pieces are hidden.
 fn Selection.set_hidden(self, edit site: Site, place: Place, is_hidden: Bool) {
   var built: List<Block> = site.blocks_at(place), expected = pieces_at(site, place)
-  spots.set_hidden(edit built, @chosen, is_hidden, site.library.shelf())
+  veiling.set_hidden(edit built, @chosen, is_hidden, site.library.shelf())
   site.set_blocks(place, built)
 
   after = pieces_at(site, place)

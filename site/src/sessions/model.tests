@@ -8,6 +8,7 @@ pub fn nodes_of(built: [Block], masters: Library) -> List<Node> {
   var nodes = List<Node>()
   for family in families(built) {
     (block, inside) = (family[0], family[1..])
+    start = nodes.size
     match block.body {
       :own(content) =>
         nodes.push(Node { id: block.id, content, children: nodes_of(inside, masters) })
@@ -16,6 +17,14 @@ pub fn nodes_of(built: [Block], masters: Library) -> List<Node> {
           nodes_of((masters.find(instance.master) else panic("it has a master")).blocks, masters)
         nodes.append(dress(inner, none, block.id, instance, families(inside), masters))
       }
+    }
+
+    if block.veils == 0 { continue }
+
+    // An addition between a copy's outermost blocks has veils of its own.
+    added = nodes_of(inside, masters).map(node => node.id)
+    for at in start..nodes.size {
+      if not added.has(nodes[at].id) { nodes[at].content.is_hidden = true }
     }
   }
 

@@ -2,7 +2,9 @@
 import test_tabs { BrowserTab, css, open_tab }
 import ../backups
 import ../sample/nursery
-import ../views/steps { choose, copies, go_to, make_master, open_master, open_page, pick, shift_pick, shown }
+import ../views/steps {
+  choose, copies, go_to, make_master, open_master, open_page, pick, shift_pick, shown,
+}
 
 with test_tabs
 

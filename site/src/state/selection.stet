@@ -66,7 +66,7 @@ pub live framed: List<Id> = if @inner is not none and @anchor is some(anchor) {
 }
 
 pub live is_hidden = if @inner is not none {
-  @spot?.shown(@open_blocks)?.is_hidden == true
+  @spot?.is_hidden(@open_blocks) == true
 } else {
   spots.are_hidden(render(@chosen, store.shelf))
 }

@@ -2,6 +2,7 @@
 import ../blocks { Block }
 import ../content { Field, Kind, Patch }
 import ../spots { Spot }
+import ../veiling
 import ./selection
 import ./store
 
@@ -36,9 +37,18 @@ pub fn reset_all() {
 pub fn toggle_hidden() { set_hidden(not selection.is_hidden) }
 
 pub fn set_hidden(is_hidden: Bool) -> ignorable Bool {
-  change_selected(
-    (_, edit outline) => spots.set_hidden(edit outline, selection.framed, is_hidden, store.shelf)
-  )
+  place = selection.place else return false
+  ids = if selection.inner is none {
+    veiling.outermost(selection.chosen, store.shelf).map(at => selection.chosen[at].id)
+  } else {
+    selection.framed
+  }
+
+  // The layers may have put some additions in another order, which Show wouldn't take back.
+  var changed: List<Block> = store.site.blocks_at(place), next = copy store.site
+  veiling.set_hidden(edit changed, ids, is_hidden, store.shelf)
+  next.set_blocks(place, changed)
+  store.save(next)
 }
 
 pub fn set_kind(kind: Kind) {

@@ -1,6 +1,7 @@
 // The inspector's account of a copy: where it comes from, and what it overrides or adds.
 import icons { Icon }
 import ../blocks { pieces_of }
+import ../content { Field }
 import ../outline { span_of }
 import ../spots { Spot }
 import ../state/screens
@@ -48,6 +49,15 @@ view Overrides(at: Size) {
     <button class="link" on.click={styling.reset_all()}>"Reset all"</button>
   </div>
   <ul class="override-list">
+    if block.veils > 0 {
+      <li>
+        <button class="plain" on.click={selection.pick(block.id)}>
+          <Icon name={icons.component}/>
+          <span>"The whole copy"</span>
+          <small>{Field.visibility.label}</small>
+        </button>
+      </li>
+    }
     for inner in pieces_of(store.shelf, instance.master) if instance.overrides.has(inner.id) {
       shown = instance.show(block, inner)
       <li>

@@ -4,6 +4,7 @@ import text_search
 import widgets/combobox
 import ../content { Content, Field, Kind, Paint, Patch }
 import ../dead_links
+import ../state/selection
 import ../state/store
 import ../state/styling
 
@@ -36,8 +37,8 @@ pub view Fields(shown: Content, overridden: [Field], is_own: Bool) {
         <input
           type="checkbox"
           role="switch"
-          checked={shown.is_hidden}
-          on.change={styling.restyle(Patch { is_hidden: checked })}
+          checked={selection.is_hidden}
+          on.change={styling.set_hidden(checked)}
         />
         "Hidden"
       </label>

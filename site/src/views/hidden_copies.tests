@@ -1,6 +1,8 @@
 // Hiding a whole copy and showing it again, from end to end on the sample site.
-import test_tabs { BrowserTab, css }
-import ./steps { exported, go_to, make_master, open_page, pick, pick_layer, shift_pick, shown }
+import test_tabs { BrowserTab, css, role }
+import ./steps {
+  choose, exported, go_to, make_master, open_page, pick, pick_layer, shift_pick, shown,
+}
 
 with test_tabs
 
@@ -53,4 +55,49 @@ test "a copy that's hidden and shown again still shows a card that its master hi
   pick_layer(tab, "Habits")
   for button in ["Hide", "Show"] { tab.click(button) }
   expect cards(tab) == habits and tab.is_visible("1 override")
+}
+
+test "several blocks that are hidden together come back as they were" {
+  set_time_limit(120s)
+  tab = make_habits()
+  hide_second_card(tab)
+  for words in ["Before", "After"] {
+    pick_layer(tab, "Columns")
+    choose(tab, "Add block", "Caption")
+    tab.type("Words", words)
+  }
+
+  pick(tab, "caption", "Before")
+  tab.click("Hide")
+  before = tab.stored(:local, "site")
+  pick_layer(tab, "Habits")
+  shift_pick(tab, "caption", "After")
+  tab.click("Hide")
+  expect shown(tab, "band:nth-child(3) .s-columns > *") == []
+  tab.click("Show")
+  expect tab.stored(:local, "site") == before
+  expect cards(tab) == [habits[0], habits[2]] and shown(tab, "columns > .s-caption") == ["After"]
+}
+
+test "a hidden copy has one more override, and can be reset, detached or shown in part" {
+  set_time_limit(120s)
+  tab = make_habits()
+  hide_second_card(tab)
+  pick_layer(tab, "Habits")
+  tab.click("Hide")
+  expect tab.is_visible("2 overrides")
+  expect tab.texts(css(".override-list span")) == ["The whole copy", "Card"]
+
+  tab.click("Reset all")
+  expect cards(tab) == habits
+  for button in ["Undo", "Detach"] { tab.click(button) }
+  expect cards(tab) == []
+  tab.click("Show")
+  expect cards(tab) == [habits[0], habits[2]]
+
+  for _ in 0..2 { tab.click("Undo") }
+  tab.click(css(".override-list span", text: "Card"))
+  expect tab.is_checked("Hidden")
+  tab.click(role(:switch, "Hidden"))
+  expect cards(tab) == [habits[1]]
 }
