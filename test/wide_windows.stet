@@ -1,0 +1,91 @@
+// Lays out exported pages in Chromium, in windows that are wider than the editor's canvas gets.
+import exec
+import io
+import json { Json }
+import ../site/src/blocks { Block }
+import ../site/src/content { Content, Kind }
+import ../site/src/exporting
+import ../site/src/outline
+import ../site/src/sample/nursery
+import ../site/src/website { Site, WebPage }
+
+const windows: List<Int> = [1200, 1440, 1920, 2560]
+
+// `x` is measured from the middle of the window.
+data Box is Json { kind: Text, x: F64, y: F64, width: F64, height: F64 }
+data Mismatch { what: Text }
+
+const measurer = """
+  frame.onload = () => \{
+    boxes.textContent = JSON.stringify(windows.map(window => \{
+      frame.width = window
+      frame.getBoundingClientRect()
+      return [...frame.contentDocument.querySelectorAll("main [class]")].map(block => \{
+        const \{ x, y, width, height } = block.getBoundingClientRect()
+        return \{ kind: block.classList[0].slice(2), x: x - window / 2, y, width, height }
+      })
+    }))
+  }
+  frame.srcdoc = page
+  """
+
+// The boxes of the page's blocks, in each of the windows.
+fn lay_out(site: Site, page: WebPage) -> List<List<Box>> {
+  html = json.quote(exporting.page_html(site, page)).replace("</", `<\/`)
+  harness = """
+    <meta charset="utf-8"><pre id="boxes"></pre><iframe id="frame" scrolling="no"></iframe>
+    <script>const page = {html}, windows = {json.encode(windows)}
+    {measurer}</script>
+    """
+
+  dumped = io.with_temp_folder(folder => {
+    io.save("{folder}/harness.html", harness)
+    exec.output(
+      "chromium --headless --no-sandbox --user-data-dir=profile --dump-dom harness.html",
+      options: exec.Start { folder },
+      timeout: 60s,
+    )
+  })
+
+  json.decode<List<List<Box>>>(dumped.cut_text(`<pre id="boxes">`).1?.cut('<').0 else "")
+}
+
+// A page of the sample, with the section that's `at` among its outermost blocks wrapped or not.
+fn check_sample(title: Str, at: Size, wrapper: Kind?, kind: Kind, count: Int, width: F64) {
+  site = nursery.site()
+  var page = copy site.pages.first_where(it => it.title == title) else panic("it has that page")
+  if wrapper is some(around) {
+    section = page.blocks.filter(block => block.depth == 0)[at]
+    start = outline.position(page.blocks, section.id) else panic("it's on the page")
+    block = Block { id: "wrapper", body: :own(Content { kind: around }) }
+    page.blocks = outline.wrap(page.blocks, outline.span_of(page.blocks, start), block)
+  }
+
+  for number, boxes in lay_out(site, page) {
+    all = boxes.filter(box => box.kind == kind.name)
+    last = all[all.size - count..]
+    if last.any(box => box.y != last[0].y or (box.width - width).abs() > 2.0) {
+      fail Mismatch { what: "{title} at {windows[number]} has {json.encode(last)}" }
+    }
+  }
+}
+
+fn check_all() {
+  check_sample("Plant care", 2, :stack, :card, 3, 301.0)
+  check_sample("Plant care", 2, :band, :card, 3, 301.0)
+  check_sample("Plant care", 2, none, :card, 3, 341.0)
+  check_sample("Jobs", 3, :stack, :columns, 1, 960.0)
+}
+
+fn main() -> u8 {
+  check_all() catch e {
+    match e {
+      Mismatch(found) => Console.print(found.what)
+      else => Console.print("Chromium couldn't lay out the page: {e}")
+    }
+
+    return 1
+  }
+
+  0
+}
