@@ -7,12 +7,13 @@ import ../site/src/content { Content, Kind }
 import ../site/src/exporting
 import ../site/src/outline
 import ../site/src/sample/nursery
+import ../site/src/starters { Part, group, starter }
 import ../site/src/website { Site, WebPage }
 
-const windows: List<Int> = [1200, 1440, 1920, 2560]
+const windows: List<Int> = [1200, 1201, 1440, 1920, 2560, 3840]
 
 // `x` is measured from the middle of the window.
-data Box is Json { kind: Text, x: F64, y: F64, width: F64, height: F64 }
+data Box is Json { kind: Text, is_outermost: Bool, x: F64, y: F64, width: F64, height: F64 }
 data Mismatch { what: Text }
 
 const measurer = """
@@ -22,7 +23,8 @@ const measurer = """
       frame.getBoundingClientRect()
       return [...frame.contentDocument.querySelectorAll("main [class]")].map(block => \{
         const \{ x, y, width, height } = block.getBoundingClientRect()
-        return \{ kind: block.classList[0].slice(2), x: x - window / 2, y, width, height }
+        const kind = block.classList[0].slice(2), is_outermost = block.matches("main > *")
+        return \{ kind, is_outermost, x: x - window / 2, y, width, height }
       })
     }))
   }
@@ -70,7 +72,44 @@ fn check_sample(title: Str, at: Size, wrapper: Kind?, kind: Kind, count: Int, wi
   }
 }
 
+// Every kind of block, by itself and in every nesting of layout blocks up to `depth`.
+fn nestings(depth: Int) -> List<Part> {
+  alone = Kind.all.map(kind => starter(kind))
+  if depth == 0 { return alone }
+  inner = nestings(depth - 1)
+  alone
+    + Kind.all
+      .filter(kind => kind.holds_blocks())
+      .flat_map(kind => inner.map(part => group(kind, [part, starter(:card)])))
+}
+
+// In any wider window, each block is where it is at 1200, and as large. An outermost section
+// fills the window.
+fn check_unchanged(built: Part) {
+  var site = Site {}
+  page = WebPage { id: 0, title: "Nested", file: "index.html", blocks: site.renumber(built) }
+  layouts = lay_out(site, page)
+  for number, window in windows {
+    if layouts[number].size != built.size { fail Mismatch { what: "Some blocks are missing" } }
+    for at, box in layouts[number] {
+      was = layouts[0][at]
+      grows = was.is_outermost and was.kind is "band" | "hero" | "bar"
+      wanted = if grows { Box { ..was, x: F64(window) / -2.0, width: F64(window) } } else { was }
+      gaps = [
+        box.x - wanted.x,
+        box.y - wanted.y,
+        box.width - wanted.width,
+        box.height - wanted.height,
+      ]
+      if gaps.any(gap => gap.abs() > 0.1) {
+        fail Mismatch { what: "At {window}, {json.encode(box)} should be {json.encode(wanted)}" }
+      }
+    }
+  }
+}
+
 fn check_all() {
+  check_unchanged(nestings(2).flatten())
   check_sample("Plant care", 2, :stack, :card, 3, 301.0)
   check_sample("Plant care", 2, :band, :card, 3, 301.0)
   check_sample("Plant care", 2, none, :card, 3, 341.0)
