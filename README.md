@@ -6,6 +6,7 @@ It's written in Stet, whose pages are experimental, and it has only been tried i
 
     stet run --watch    # serves it at http://127.0.0.1:8080 (needs Node 22.15 or later)
     stet test           # most page tests need Chromium
+    stet test --scripts # also lays out exports, with `chromium` from the PATH
     stet prove
     stet release        # writes the page to site/dist
 
@@ -90,6 +91,7 @@ The proofs are about the functions in the rules' files, and cover calls that ret
 A backup is also checked as it's opened, for repeated ids, bad nesting, missing masters, orphans and unsafe file names. One whose `last_id`, its count of ids, is above 10^15 is refused as damaged, even if it got there by editing a site that was at the limit. It's proved that one that opens has 10^18 ids to spare. Everything else is only tested, including saving, Undo, backups and the export.
 - sessions.tests has 600 runs of random edits, with every edit to blocks, overrides and additions, and with drafts that pile up and are published in any order. It checks each edit and each review against what then shows, compares that with a plain model, and traces each orphan to a block that the draft lacks. Another 200 runs remove no block, and may lose no override.
 - views/exported_page.tests reads a downloaded page back, and compares it with the editor for every kind of block, with and without colors and links. It doesn't compare their layout.
+- test/wide_windows.stet has Chromium lay out an export of every kind of block, inside every pair of layout blocks, in windows from 1200 to 3840 wide.
 - The other page tests read back what's shown.
 
 ## The other rules
@@ -111,7 +113,8 @@ A backup is also checked as it's opened, for repeated ids, bad nesting, missing 
 - A block that's cut and pasted in the same page or master has moved. It keeps the overrides and additions that copies have on it, and stays left alone if it was. Any other paste makes new blocks, and so does one whose block is already back.
 - A paste is refused whole, and says why, if no page or master is open, if it would make a loop, if a copy's master has gone, or if an override or an addition has lost its block since it was taken. The blocks stay kept, so Undo can clear the way. A review doesn't list the overrides on kept blocks.
 - Kept blocks outlast opening another site. A master there counts as theirs if it has the same id, and either the same name or one of the same blocks.
-- In Columns, a block that wraps is as wide as those above it, and a section's side margins are at most 60px.
+- In Columns, a block that wraps is as wide as those above it.
+- In a window wider than 1200px, an exported page is laid out as it is at 1200, and only the backgrounds of its outermost sections and bars grow.
 - Detaching keeps hidden blocks hidden, and additions where they are. One that's inside a nested copy, or between its outermost blocks, becomes that copy's addition.
 - Detaching goes one level deep, so copies that were nested stay copies. A copy that's detached in a draft doesn't get the blocks that its master gains later, so any overrides on those are listed as orphans.
 - A block that's deleted and built again is a new block, so its pages count as affected even if they look the same.

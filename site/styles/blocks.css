@@ -10,6 +10,8 @@
   font: 16px/1.5 -apple-system, "Segoe UI", Roboto, "Liberation Sans", sans-serif;
   overflow-wrap: anywhere;
 }
+/* Past 1200px, only the outermost blocks' gutters take up the extra room. */
+.s-page > * > * { --gutter: clamp(20px, 5cqw, 60px); }
 .s-page :where(a) { color: inherit; text-decoration: none; }
 .s-page a:hover { text-decoration: underline; }
 
@@ -21,8 +23,7 @@
 .s-bar { gap: 12px 24px; padding-block: 18px; align-items: center; justify-content: space-between; }
 .s-page > :not(.s-band, .s-hero, .s-bar) { margin: 12px var(--gutter); }
 .s-columns { gap: 28px; align-self: stretch; }
-/* A wide window's gutter would make a section wider than its column. */
-.s-columns > * { flex: 1 1 170px; --gutter: clamp(20px, 5cqw, 60px); }
+.s-columns > * { flex: 1 1 170px; }
 /* A block that wraps is as wide as those above it. The nth is held to an nth of the row, or else to
    the narrowest share that's at least 170px, since the second term of any narrower one is huge. A
    page has room for five. A grid would be shorter, but it stacks Columns that are in a Row or a Bar. */
