@@ -1,0 +1,63 @@
+// A downloaded ZIP is read back, by both its directory and its files' own headers.
+import test_tabs { BrowserTab, open_blank_tab, wait }
+import time
+import ./steps { go_to, pick }
+
+with test_tabs
+
+// `dated` is written as in "2027-03-01 09:15:30".
+pub data Zipped { name: Text, dated: Text, body: List<u8> }
+
+pub fn unzip(archive: [u8]) -> List<Zipped> {
+  ending = archive.size - 22
+  var files = List<Zipped>(), at = long(archive, ending + 16)
+  for _ in 0..short(archive, ending + 10) {
+    (header, name_size) = (long(archive, at + 42), short(archive, at + 28))
+    expect archive[at + 6..at + 32] == archive[header + 4..header + 30]
+    (clock, day, start) =
+      (short(archive, at + 12), short(archive, at + 14), header + 30 + name_size)
+    date = [1980 + day / 512, day / 32 % 16, day % 32].map(it => it.zero_pad(2)).join("-")
+    of_day = [clock / 2048, clock / 32 % 64, clock % 32 * 2].map(it => it.zero_pad(2)).join(":")
+    files.push(Zipped {
+      name: archive[header + 30..start].utf8_lossy(),
+      dated: "{date} {of_day}",
+      body: archive[start..start + long(archive, at + 24)],
+    })
+
+    at += 46 + name_size
+  }
+
+  files
+}
+
+fn short(bytes: [u8], at: Int) -> Int { bytes.le16(at) else panic("it's cut short") }
+fn long(bytes: [u8], at: Int) -> Int { bytes.le32(at) else panic("it's cut short") }
+
+fn open_in(zone: Str) -> BrowserTab {
+  tab = open_blank_tab()
+  tab.set_time_zone(zone)
+  tab.visit("/")
+  tab
+}
+
+fn download_at(tab: BrowserTab, utc: Str) -> List<Zipped> {
+  tab.click("Export")
+  wait((time.parse(utc) else panic("that's no time")) - Clock.now())
+  for button in ["Download 20 pages as a ZIP", "Close"] { tab.click(button) }
+  unzip(tab.downloads().last()?.body else panic("it was downloaded"))
+}
+
+test "each file is dated when its ZIP was downloaded, and only the page that was edited differs" {
+  set_time_limit(120s)
+  tab = open_in("UTC")
+  first = download_at(tab, "2027-03-01T09:15:30Z")
+  expect first.map(file => file.dated) == List.filled(20, Text("2027-03-01 09:15:30"))
+
+  go_to(tab, "Pages", "Shop")
+  pick(tab, "caption", "From $45")
+  tab.type("Words", "From $49.99")
+  second = download_at(tab, "2027-03-01T09:16:30Z")
+  expect second.map(file => file.dated) == List.filled(20, Text("2027-03-01 09:16:30"))
+  changed = second.filter(now => not first.any(was => (was.name, was.body) == (now.name, now.body)))
+  expect changed.map(file => file.name) == ["shop.html"] and changed[0].body.contains("From $49.99")
+}
