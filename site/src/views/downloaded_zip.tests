@@ -1,4 +1,5 @@
 // A downloaded ZIP is read back, by both its directory and its files' own headers.
+import clock { FakeClock }
 import test_tabs { BrowserTab, open_blank_tab, wait }
 import time
 import ./steps { go_to, pick }
@@ -14,10 +15,9 @@ pub fn unzip(archive: [u8]) -> List<Zipped> {
   for _ in 0..short(archive, ending + 10) {
     (header, name_size) = (long(archive, at + 42), short(archive, at + 28))
     expect archive[at + 6..at + 32] == archive[header + 4..header + 30]
-    (clock, day, start) =
-      (short(archive, at + 12), short(archive, at + 14), header + 30 + name_size)
+    (hour, day, start) = (short(archive, at + 12), short(archive, at + 14), header + 30 + name_size)
     date = [1980 + day / 512, day / 32 % 16, day % 32].map(it => it.zero_pad(2)).join("-")
-    of_day = [clock / 2048, clock / 32 % 64, clock % 32 * 2].map(it => it.zero_pad(2)).join(":")
+    of_day = [hour / 2048, hour / 32 % 64, hour % 32 * 2].map(it => it.zero_pad(2)).join(":")
     files.push(Zipped {
       name: archive[header + 30..start].utf8_lossy(),
       dated: "{date} {of_day}",
@@ -60,4 +60,22 @@ test "each file is dated when its ZIP was downloaded, and only the page that was
   expect second.map(file => file.dated) == List.filled(20, Text("2027-03-01 09:16:30"))
   changed = second.filter(now => not first.any(was => (was.name, was.body) == (now.name, now.body)))
   expect changed.map(file => file.name) == ["shop.html"] and changed[0].body.contains("From $49.99")
+}
+
+test "the date is what the person's clock says, in any zone and season" with Clock = FakeClock() {
+  set_time_limit(120s)
+  (zone, utc, local) = each(
+    ("Asia/Kathmandu", "2027-12-31T18:15:00Z", "2028-01-01 00:00:00"),
+    ("Pacific/Honolulu", "2028-01-01T09:59:59Z", "2027-12-31 23:59:58"),
+    ("Pacific/Kiritimati", "2028-02-28T10:30:11Z", "2028-02-29 00:30:10"),
+    ("America/New_York", "2027-03-14T06:59:50Z", "2027-03-14 01:59:50"),
+    ("America/New_York", "2027-03-14T07:00:10Z", "2027-03-14 03:00:10"),
+    // A ZIP's dates run from 1980 to 2107, so a clock that's beyond them gets the nearest.
+    ("UTC", "2107-12-31T23:59:50Z", "2107-12-31 23:59:50"),
+    ("UTC", "2200-06-01T12:00:00Z", "2107-12-31 23:59:58"),
+    ("UTC", "1970-06-01T12:00:00Z", "1980-01-01 00:00:00"),
+  )
+
+  Clock.ms = (time.parse(utc) else panic("that's no time")).ms() - 30_000
+  expect download_at(open_in(zone), utc).map(file => file.dated) == List.filled(20, Text(local))
 }
