@@ -130,6 +130,7 @@ A backup is also checked as it's opened, for repeated ids, bad nesting, missing 
 - A new or duplicated page takes a free index.html only if it's called Home or Index, in any letter case, or is the only page.
 - A link that isn't an ordinary address, such as one that begins with `javascript:`, `ftp:` or `//`, is exported as a link to nowhere, and is dead. One with no scheme is also dead unless it's empty or exactly a page's file name, once any `?…` or `#…` and a leading `./` or `/` are cut.
 - Export lists each dead address once, with the pages that show it. Overrides count, and drafts and unused masters don't. The pages can still be downloaded. The inspector warns of the same links, even on a hidden block.
+- Each file in a ZIP has the local date and time of the download, rounded down to two seconds. A ZIP holds only the years 1980 to 2107, so a clock that's beyond them gives the nearest.
 - Opening the review or Export clears any toasts.
 - Pictures are emoji, so that each exported page is a single small file.
 - Undo has 200 steps, and goes to where each change was made. It's cleared by a reload, or by a change in another tab.

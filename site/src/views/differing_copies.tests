@@ -1,5 +1,6 @@
 // Copies that hide blocks and have additions, from end to end on the sample site.
 import test_tabs { BrowserTab, css, open_tab }
+import ./downloaded_zip { unzip }
 import ./steps { choose, copies, go_to, open_master, open_page, pick, shown }
 
 with test_tabs
@@ -35,6 +36,10 @@ fn download(tab: BrowserTab, buttons: [Str]) -> List<u8> {
   for button in buttons { tab.click(button) }
   tab.click("Close")
   tab.downloads().last()?.body else panic("it was downloaded")
+}
+
+fn all_files(tab: BrowserTab) -> List<(Text, List<u8>)> {
+  unzip(download(tab, ["Download 20 pages as a ZIP"])).map(file => (file.name, file.body))
 }
 
 fn shop_html(tab: BrowserTab) -> Text {
@@ -147,9 +152,9 @@ test "a master can hide a line that a few copies show" {
   tab.click("Hide")
   publish(tab, 0)
 
-  exported = download(tab, ["Download 20 pages as a ZIP"])
+  exported = all_files(tab)
   for button in ["Lookalikes", "Adopt all 5"] { tab.click(button) }
-  expect download(tab, ["Download 20 pages as a ZIP"]) == exported
+  expect all_files(tab) == exported
 
   go_to(tab, "Masters", "Bestsellers")
   pick(tab, "caption", "From $12")

@@ -47,7 +47,8 @@ fn download_at(tab: BrowserTab, utc: Str) -> List<Zipped> {
   unzip(tab.downloads().last()?.body else panic("it was downloaded"))
 }
 
-test "each file is dated when its ZIP was downloaded, and only the page that was edited differs" {
+test "each file has the time of its download, and only the edited page differs"
+    with Clock = FakeClock() {
   set_time_limit(120s)
   tab = open_in("UTC")
   first = download_at(tab, "2027-03-01T09:15:30Z")

@@ -1,5 +1,6 @@
 // Shows each finished page, and downloads one page or all of them.
 import icons { Icon }
+import locale
 import extra/code_view
 import widgets/dialog
 import ../blocks { render }
@@ -21,7 +22,9 @@ fn download_page(page: WebPage) {
 fn download_all() {
   entries = store.site.pages.map(page => zipping.Entry { name: page.file, text: html_of(page) })
   name = "{slug(store.site.name)}.zip"
-  Files.download(Files.from_bytes(name, "application/zip", zipping.pack(entries)))
+  now = Clock.now()
+  offset = locale.utc_offset(now) else panic("a browser knows its own time zone")
+  Files.download(Files.from_bytes(name, "application/zip", zipping.pack(entries, now + offset)))
 }
 
 pub view ExportDialog() {
