@@ -1,0 +1,65 @@
+// Blocks that are left alone or detached, from end to end on the sample site.
+import test_tabs { BrowserTab, css, open_tab }
+import ./steps { choose, copies, go_to, pick, pick_layer, shown }
+
+with test_tabs
+
+fn listed(tab: BrowserTab) -> List<Text> {
+  tab.click("Lookalikes")
+  tab.texts(css("article h2"))
+}
+
+fn leave_alone(tab: BrowserTab, heading: Str) {
+  at = listed(tab).find(heading) else panic("{heading} isn't listed")
+  tab.click(css("article:nth-child({at + 1}) button", text: "Leave alone"))
+}
+
+fn pick_card(tab: BrowserTab, number: Int) {
+  tab.point_at(css(".canvas .s-card:nth-child({number})"), 6.0, 40.0)
+  tab.pointer_down()
+  tab.pointer_up()
+}
+
+test "Adopt all doesn't link cards that were left alone, when their section becomes a lookalike" {
+  set_time_limit(120s)
+  tab = open_tab("/")
+  for _ in 0..2 { leave_alone(tab, "Plant card on Spring sale") }
+  go_to(tab, "Pages", "Spring sale")
+  pick_card(tab, 2)
+  tab.click("Duplicate")
+  expect listed(tab)
+    == ["Offer banner on Spring sale", "Offer banner on Open day", "Footer on Press"]
+
+  tab.click("Adopt all 3")
+  go_to(tab, "Masters", "Plant card")
+  pick(tab, "button", "Take a look")
+  tab.type("Words", "Buy")
+  for button in ["Review and publish", "Publish"] { tab.click(button) }
+  go_to(tab, "Pages", "Spring sale")
+  expect shown(tab, "card > .s-button") == List.filled(3, Text("Take a look"))
+  for button in ["Lookalikes", "Show 1 left alone"] { tab.click(button) }
+  expect listed(tab) == ["Bestsellers on Spring sale"]
+}
+
+test "a footer stays left alone when it's edited, its page is duplicated, or it's moved" {
+  set_time_limit(120s)
+  tab = open_tab("/")
+  others = listed(tab).filter(heading => heading != "Footer on Press")
+  leave_alone(tab, "Footer on Press")
+  go_to(tab, "Pages", "Press")
+  pick(tab, "caption", "© 2024 Fern & Field")
+  tab.click("Duplicate")
+
+  go_to(tab, "Pages", "Jobs")
+  pick_layer(tab, "Footer")
+  tab.click("Detach")
+  choose(tab, "More", "Duplicate page")
+  go_to(tab, "Pages", "Jobs")
+  tab.click("Cut")
+  go_to(tab, "Pages", "Contact")
+  tab.click("Paste")
+  expect copies(tab).count(name => name == "Newsletter") == 1
+  expect listed(tab) == others
+  tab.reload()
+  expect listed(tab) == others
+}
