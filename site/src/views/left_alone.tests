@@ -63,3 +63,62 @@ test "a footer stays left alone when it's edited, its page is duplicated, or it'
   tab.reload()
   expect listed(tab) == others
 }
+
+type Edit =
+  | duplicate
+  | duplicate_page
+  | duplicate_first_inside
+  | wrap
+  | unwrap
+  | paste_here
+  | paste_elsewhere
+  | move_elsewhere
+  | move_part_elsewhere
+  | add_lookalike_inside
+
+// Makes an edit to the Offer banner on Open day, which is hand-built.
+fn make(tab: BrowserTab, change: Edit) {
+  match change {
+    :duplicate_first_inside => pick(tab, "caption", "This month")
+    :move_part_elsewhere | :add_lookalike_inside => pick(tab, "button", "See the details")
+    else => tab.click(css("[aria-level='1'] .layer", text: "Bar"))
+  }
+
+  match change {
+    :duplicate | :duplicate_first_inside => tab.click("Duplicate")
+    :duplicate_page => choose(tab, "More", "Duplicate page")
+    :wrap => choose(tab, "Wrap in", "Stack")
+    :unwrap => tab.click("Unwrap")
+    :paste_here => for button in ["Copy", "Paste"] { tab.click(button) }
+    :paste_elsewhere | :move_elsewhere | :move_part_elsewhere => {
+      tab.click(if change == :paste_elsewhere { "Copy" } else { "Cut" })
+      go_to(tab, "Pages", "Contact")
+      tab.click("Paste")
+    }
+    :add_lookalike_inside => {
+      choose(tab, "Add block", "Button")
+      tab.type("Words", "Take a look")
+      tab.click("Background: Clay")
+    }
+  }
+}
+
+test "after any edit, nothing that's left alone or detached is listed until it's asked for" {
+  set_time_limit(120s)
+  tab = open_tab("/")
+  others = listed(tab).filter(heading => heading != "Offer banner on Open day")
+  if each(true, false) {
+    leave_alone(tab, "Offer banner on Open day")
+    go_to(tab, "Pages", "Open day")
+  } else {
+    go_to(tab, "Pages", "Open day")
+    pick(tab, "caption", "This month")
+    for button in ["Adopt as a copy", "Detach"] { tab.click(button) }
+  }
+
+  make(tab, Edit.all[each(0..Edit.all.size)])
+  expect listed(tab) == others
+  [button] = tab.texts(css("main > header .ghost")) else panic("nothing offers to show them")
+  tab.click(button)
+  expect button == "Show {listed(tab).size - others.size} left alone"
+}
