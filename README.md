@@ -71,7 +71,11 @@ The proofs are about the functions in the rules' files, and cover calls that ret
 **Detaching a copy or adopting a lookalike leaves the page's content exactly as it was.**
 - Proved: the page or the master's draft shows the same blocks in the same order and nesting, with the same words, colors, links and ids. Hidden blocks are kept too, and adopting adds none that's shown. No other page or draft changes, and no title, file name or published master. That covers *Adopt* and *Adopt all* in the list. Making a master also changes nothing that's shown, provided that its new id wasn't in use.
 - Checked on every call: in three cases the proof holds only because the code compares its result with what was there, and changes nothing if they differ. They are when the page, the draft or the detached copy's master has additions, when the detached copy or a block of its master has a veil, and when an adopted master hides a block.
-- Only tested: that they take effect when they should, that nested copies stay linked, and which lookalikes are found or left alone.
+- Only tested: that they take effect when they should, that nested copies stay linked, and which lookalikes are found.
+
+**Adopt all never links a block that's left alone.**
+- Proved: no lookalike in the list has a block that's left alone, or is inside one. A block stays left alone when it's moved, wrapped, unwrapped, restyled or hidden, when a master is published, and when it's pasted on a page. *Show … left alone* ends that on every page.
+- Only tested: that *Adopt all* links just what's in the list; that leaving alone and detaching mark the right blocks; that the mark goes along with Duplicate, Duplicate page, Make master and adopting; the number on the button; and reading what an earlier version left alone.
 
 **A paste brings what was taken, and editing it never changes the blocks that it came from, or another paste.**
 - Proved:
@@ -110,7 +114,7 @@ A backup is also checked as it's opened, for repeated ids, bad nesting, missing 
 - A copy that's hidden or added follows its master, counts toward loops, and stops its master from being deleted.
 - Copy takes what Duplicate would, so a master's block brings its whole copy. Cut also removes it, and does nothing where Delete would only hide. What's taken is kept as it was then, in this tab alone, until the next Copy, Cut or reload. In a text field, the keys act on the text.
 - Pasted blocks land where a placed copy that shows the same would, and are selected. Copies among them stay linked, so they show their masters as those are now. With nothing kept, Paste is disabled, and isn't in the Ctrl+K list.
-- A block that's cut and pasted in the same page or master has moved. It keeps the overrides and additions that copies have on it, and stays left alone if it was. Any other paste makes new blocks, and so does one whose block is already back.
+- A block that's cut and pasted in the same page or master has moved. It keeps the overrides and additions that copies have on it. Any other paste makes new blocks, and so does one whose block is already back.
 - A paste is refused whole, and says why, if no page or master is open, if it would make a loop, if a copy's master has gone, or if an override or an addition has lost its block since it was taken. The blocks stay kept, so Undo can clear the way. A review doesn't list the overrides on kept blocks.
 - Kept blocks outlast opening another site. A master there counts as theirs if it has the same id, and either the same name or one of the same blocks.
 - In Columns, a block that wraps is as wide as those above it.
@@ -122,7 +126,9 @@ A backup is also checked as it's opened, for repeated ids, bad nesting, missing 
 - The review has one row for each lost block that has orphans and a possible replacement. Its choices are those of the same kind and words, then those of the same kind, then the rest, each in reading order, and the first starts out chosen. Blocks that read alike are numbered in reading order. Nothing moves until the row's button is pressed, and a block replaces only one lost block.
 - A lookalike has the same kinds of block as a master, nested in the same way. With fewer than four blocks, it also has to share at least half of its settings. It isn't offered if adopting it would cut a copy inside it off from its master. The list covers pages, and the inspector also spots them in a master.
 - Lookalikes are matched on what's shown, and blocks that the master hides stay hidden on adopting. A run that hides, shows or adds a block itself isn't offered. Additions and hidden blocks aren't searched.
-- Leaving a lookalike alone covers all that's inside it. A copy that's detached on a page counts as left alone.
+- Blocks that are left alone, or detached on a page, are never in the list: not whole, not in part, and not within a larger lookalike. Nor is a block that's put inside them, while it's there. The inspector still offers to adopt them.
+- That lasts through any edit, and goes along with a duplicate or a paste on a page, and with Duplicate page. A copy that takes their place, by Make master or from the inspector, is left alone too. A master's own blocks never are.
+- *Show … left alone* counts the lookalikes that would join the list, and is there whenever there are any. It ends the rule for every block, even one that's kept for Paste.
 - Adopting drops an override that equals the new master's value, so that field follows the master from then on.
 - A draft can come to hold a loop, if another master is published meanwhile. It then can't be published, and says why.
 - A master can only be deleted when it has no copies. Exports leave drafts out.

@@ -17,6 +17,8 @@ pub data Block {
   seat: Seat? = none,
   // How often it's been hidden as a whole copy or along with other blocks, and not yet shown.
   veils: Size = 0,
+  // It's kept out of the list of lookalikes. Only a page's blocks are.
+  is_left_alone: Bool = false,
 }
 
 pub type Body = own(Content) | instance(Instance)

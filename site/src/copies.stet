@@ -190,7 +190,7 @@ pub fn adopt(
   inherited = links.inherit_ids(run, master.blocks, shelf)
   wanted = try counterparts(run, master, copy_id, shelf)
   block = try imitate(wanted, master.id, copy_id, inherited, shelf)
-  adopted = splice(built, span, [Block { ..block, seat: run[0].seat }])
+  adopted = splice(built, span, [in_place_of(run, block)])
   if hiding.only_adds_hidden(render(built, shelf), render(adopted, shelf)) { adopted } else { none }
 }
 
@@ -219,7 +219,7 @@ pub fn stand_in(built: [Block], span: Span, block: Block, shelf: Shelf) -> List<
   claim sights(result, shelf) == sights(built, shelf)
   claim result[span.start].master() == block.master()
 
-  replaced = splice(built, span, [Block { ..block, seat: built[span.start].seat }])
+  replaced = splice(built, span, [in_place_of(built[span.start..span.end], block)])
   if has_additions(built) {
     if render(replaced, shelf) != render(built, shelf) {
       panic("a selection is a run of neighbors")
@@ -230,6 +230,10 @@ pub fn stand_in(built: [Block], span: Span, block: Block, shelf: Shelf) -> List<
   }
 
   replaced
+}
+
+fn in_place_of(run: [Block], block: Block) -> Block {
+  Block { ..block, seat: run[0].seat, is_left_alone: run.any(it => it.is_left_alone) }
 }
 
 // A copy of a master that shows just the pieces `wanted`.

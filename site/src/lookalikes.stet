@@ -1,11 +1,12 @@
 // Finding hand-built blocks that could become copies of a master.
-import ./blocks { Block, Id, MasterId, Piece, Shelf, pieces_of, render }
+import ./blocks { Block, Id, MasterId, Piece, Shelf, pieces_of, render, sights }
 import ./content { Content, Field, Patch }
 import ./copies
 import ./hiding
 import ./library { Master }
 import ./links
 import ./outline { Span }
+import ./seats
 import ./website { PageId, Place, Site, differs_only_in_blocks, looks_the_same }
 
 // A shape with this many blocks is unlikely to be a coincidence, whatever its words and colors.
@@ -16,18 +17,111 @@ pub data Match { span: Span, master: MasterId, pieces: List<Piece>, differences:
 
 pub data Lookalike { page: PageId, first: Id, found: Match }
 
-// The site's lookalikes, apart from those that someone chose to leave alone.
+// The site's lookalikes. Those that are left alone are dropped before the larger ones win, so that
+// they don't stand in the way of any others.
 pub fn find(site: Site) -> List<Lookalike> {
+  claim every listed in result {
+    any page in site.pages {
+      page.id == listed.page and spares(page.blocks, listed.found.span)
+    }
+  }
+
   shelf = site.library.shelf()
   var all = List<Lookalike>()
   for page in site.pages {
-    for found in matches_in(page.blocks, site.library.masters, shelf) {
-      first = page.blocks[found.span.start].id
-      if not page.left_alone.has(first) { all.push(Lookalike { page: page.id, first, found }) }
+    candidates = candidates_in(page.blocks, site.library.masters, shelf)
+    for found in choose(candidates.filter(it => not is_left_alone(page.blocks, it.span))) {
+      all.push(Lookalike { page: page.id, first: page.blocks[found.span.start].id, found })
     }
   }
 
   all
+}
+
+// How many lookalikes would join the list if nothing were left alone.
+pub fn count_left_alone(site: Site) -> Int {
+  shelf = site.library.shelf()
+  site.pages.filter(page => page.blocks.any(block => block.is_left_alone)).sum(page => {
+    matches_in(page.blocks, site.library.masters, shelf)
+      .count(it => is_left_alone(page.blocks, it.span))
+  })
+}
+
+// Whether the span has a block that's left alone, or is inside one.
+fn is_left_alone(built: [Block], span: Span) -> Bool {
+  require span.start < span.end
+  claim result or spares(built, span)
+
+  if built[span.start..span.end].any(block => block.is_left_alone) { return true }
+  var depth = built[span.start].depth
+  for at in reverse 0..span.start {
+    invariant any inner in at..=span.start { built[inner].depth == depth }
+    invariant every later in at..span.start {
+      not (built[later].is_left_alone and seats.covers(built, later, span.start))
+    }
+
+    if built[at].depth >= depth { continue }
+    if built[at].is_left_alone { return true }
+    depth = built[at].depth
+  }
+
+  false
+}
+
+spec fn spares(built: [Block], span: Span) -> Bool {
+  every at, block in built {
+    not (block.is_left_alone
+      and (span.start <= at < span.end or seats.covers(built, at, span.start)))
+  }
+}
+
+pub fn leave_alone(edit site: Site, id: PageId, span: Span) {
+  claim website.differs_only_at(old site, site, :page(id))
+  claim website.shows_the_same(old site, site, :page(id))
+
+  var marked: List<Block> = site.blocks_at(:page(id))
+  spec before = marked
+  mark(edit marked, span)
+  prove every shelf: Shelf { sights(marked, shelf) == sights(before, shelf) } by {
+    blocks.alike_outlines_show_the_same(marked, shelf, before, shelf)
+  }
+
+  site.set_blocks(:page(id), marked)
+}
+
+fn mark(edit built: List<Block>, span: Span) {
+  claim built.size == (old built).size and every at, was in old built {
+    identical(built[at], Block { ..was, is_left_alone: was.is_left_alone or span.has(at) })
+  }
+
+  for at in span.start..span.end { built[at].is_left_alone = true }
+}
+
+// Nothing is left alone any more.
+pub fn reconsider(edit site: Site) {
+  claim every page in site.pages { page.blocks.all(block => not block.is_left_alone) }
+
+  site.times_reconsidered += 1
+  for edit page in site.pages {
+    for edit block in page.blocks { block.is_left_alone = false }
+  }
+}
+
+// Earlier versions listed each detached block, and just the first of a lookalike that was left
+// alone.
+pub fn mark_listed(take site: Site) -> Site {
+  for edit page in site.pages {
+    if page.left_alone.is_empty() { continue }
+    ranked = rank(candidates_in(page.blocks, site.library.masters, site.library.shelf()))
+    for id in replace(edit page.left_alone, []) {
+      at = outline.position(page.blocks, id) else continue
+      span =
+        ranked.first_where(it => it.span.start == at)?.span else outline.span_of(page.blocks, at)
+      mark(edit page.blocks, span)
+    }
+  }
+
+  site
 }
 
 // Detaches a copy, and keeps Adopt all from linking it again, or anything that was inside it.
@@ -47,9 +141,7 @@ pub fn detach_and_leave_alone(edit site: Site, place: Place, at: Size) {
   site.detach(place, at)
 
   :page(id) = place else return
-  edit page = site.page(id) else return
-  freed = page.blocks[at..page.blocks.size - following].map(block => block.id)
-  page.left_alone.append(freed.filter(first => not page.left_alone.has(first)))
+  leave_alone(edit site, id, Span { start: at, end: site.blocks_at(place).size - following })
 }
 
 // Adopts some of what `find` returned for this very site.
@@ -77,12 +169,26 @@ pub fn matches_at(site: Site, place: Place, shelf: Shelf) -> List<Match> {
   matches_in(site.blocks_at(place), allowed, shelf)
 }
 
-// The matches in reading order. Where two overlap, the larger wins, and then the closer.
+// The matches in reading order, whether or not they're left alone.
 pub fn matches_in(built: [Block], masters: [Master], shelf: Shelf) -> List<Match> {
+  choose(candidates_in(built, masters, shelf))
+}
+
+fn candidates_in(built: [Block], masters: [Master], shelf: Shelf) -> List<Match> {
   (starts, searched) = (shown_starts(built, shelf), are_searched(built))
-  candidates = masters.flat_map(master => matches_of(master, built, starts, searched, shelf))
+  masters.flat_map(master => matches_of(master, built, starts, searched, shelf))
+}
+
+// Where two overlap, the larger wins, and then the closer.
+fn rank(candidates: [Match]) -> List<Match> {
+  candidates.sorted_by(it => (-it.pieces.size, it.differences, it.master))
+}
+
+fn choose(candidates: [Match]) -> List<Match> {
+  claim every found in result { candidates.has(found) }
+
   var chosen = List<Match>()
-  for candidate in candidates.sorted_by(it => (-it.pieces.size, it.differences, it.master)) {
+  for candidate in rank(candidates) {
     if not chosen.any(other => other.span.overlaps(candidate.span)) { chosen.push(candidate) }
   }
 

@@ -1,3 +1,4 @@
+import ./backups
 import ./helpers {
   button_id, card_id, copy_of, home, own, restyle, seated, set_hidden, small_site, words_at,
 }
@@ -77,7 +78,7 @@ test "a detached copy is left alone with all that's inside it, and its neighbors
   detach_and_leave_alone(edit site, home, 2)
   site.set_blocks(home, site.blocks_at(home)[..1] + site.blocks_at(home)[2..])
   expect summary(site) == ["x: Card 0"]
-  site.pages[0].left_alone.clear()
+  reconsider(edit site)
   expect summary(site) == ["a/buy/label: Button 0", "x: Card 0"]
 }
 
@@ -137,4 +138,44 @@ test "additions and hidden blocks aren't searched" {
   expect find(site).is_empty()
   expect find(site_with([copy_of("a", 0, card_id), seated(own("row", 1, :row), "box")] + inside))
     .is_empty()
+}
+
+fn four_cards() -> Site {
+  var site = site_with(
+    card("a", "1", "2")
+      + card("b", "3", "4")
+      + card("c", "Fern", "Order")
+      + card("d", "Fern", "Order")
+  )
+  _ = site.make_master(home, Span { start: 0, end: 6 }, "Pair")
+  site
+}
+
+test "a lookalike that's kept off the list doesn't keep off the smaller ones beside it" {
+  var site = four_cards()
+  expect summary(site) == ["c: Pair 4"] and count_left_alone(site) == 0
+  leave_alone(edit site, 11, Span { start: 1, end: 4 })
+  expect summary(site) == ["d: Card 0"] and count_left_alone(site) == 1
+}
+
+test "an older backup's list covers all of a lookalike's outermost blocks" {
+  var older = four_cards()
+  older.pages[0].left_alone = ["gone", "c"]
+  site = backups.read(backups.write(older)) else panic("it's sound")
+  expect site.pages[0].blocks.map(block => block.is_left_alone) == [false] + List.filled(6, true)
+  expect site.pages[0].left_alone.is_empty() and backups.read(backups.write(site)) == site
+}
+
+test "a copy that takes the place of blocks that were left alone is left alone, and its master isn't" {
+  var site = four_cards()
+  span = Span { start: 1, end: 4 }
+  leave_alone(edit site, 11, span)
+  if each(true, false) {
+    _ = site.adopt(home, span, card_id)
+  } else {
+    _ = site.make_master(home, span, "Tile")
+  }
+
+  expect site.blocks_at(home)[1].is_left_alone
+  expect not site.library.masters.any(master => master.blocks.any(block => block.is_left_alone))
 }

@@ -236,6 +236,7 @@ spec fn block_loses_only_orphans(before: Block, after: Block, shelf: Shelf) -> B
     and after.depth == before.depth
     and after.seat == before.seat
     and after.veils == before.veils
+    and after.is_left_alone == before.is_left_alone
     and now.master == was.master
     and identical(now.aliases, was.aliases)
     and (every target, patch in now.overrides {

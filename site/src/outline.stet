@@ -158,5 +158,8 @@ pub spec fn has_all(outline: [Block], kept: [Block]) -> Bool {
 }
 
 spec fn is_same_but_for_place(was: Block, now: Block) -> Bool {
-  now.id == was.id and now.veils == was.veils and identical(now.body, was.body)
+  now.id == was.id
+    and now.veils == was.veils
+    and now.is_left_alone == was.is_left_alone
+    and identical(now.body, was.body)
 }

@@ -6,12 +6,20 @@ import ./orphans
 import ./outline
 import ./website { Place, Site }
 
-// `masters` has those that the blocks hold copies of. Both it and `last_id` are as they were then.
-pub data Clip { blocks: List<Block>, masters: List<Master>, last_id: Int, cut_from: Place? }
+// `masters` has those that the blocks hold copies of. It and the site's two counts are as they were
+// then.
+pub data Clip {
+  blocks: List<Block>,
+  masters: List<Master>,
+  last_id: Int,
+  times_reconsidered: Int,
+  cut_from: Place?,
+}
 
 pub fn Clip.of(site: Site, chosen: [Block], cut_from: Place? = none) -> Clip {
   claim result.blocks.size == chosen.size and every at, block in chosen {
     result.blocks[at].id == block.id
+      and result.blocks[at].is_left_alone == block.is_left_alone
       and result.blocks[at].veils == block.veils
       and identical(result.blocks[at].body, block.body)
   }
@@ -24,6 +32,7 @@ pub fn Clip.of(site: Site, chosen: [Block], cut_from: Place? = none) -> Clip {
     blocks: outline.at_depth(chosen, 0),
     masters: site.library.masters.filter(master => chosen.any(it => it.master() == master.id)),
     last_id: site.last_id,
+    times_reconsidered: site.times_reconsidered,
     cut_from,
   }
 }
@@ -57,6 +66,21 @@ fn is_still_in(site: Site, was: Master) -> Bool {
   now = site.library.find(was.id) else return false
   now.name == was.name
     or now.blocks.any(block => outline.position(was.blocks, block.id) is not none)
+}
+
+// Blocks stay left alone on a page, unless all that was left alone has been shown since.
+pub fn Clip.bound_for(self, site: Site, place: Place) -> Clip {
+  claim identical(result, Clip { ..self, blocks: result.blocks })
+  claim result.blocks.size == @blocks.size and every at, block in @blocks {
+    identical(result.blocks[at], Block { ..block, is_left_alone: result.blocks[at].is_left_alone })
+  }
+
+  claim if place is :page(_) and site.times_reconsidered == @times_reconsidered {
+    identical(result, self)
+  }
+
+  if place is :page(_) and site.times_reconsidered <= @times_reconsidered { return self }
+  Clip { ..self, blocks: @blocks.map(block => Block { ..block, is_left_alone: false }) }
 }
 
 // The blocks to paste. One that was cut from this place is being moved, so it keeps its ids and the
@@ -104,10 +128,14 @@ fn can_give(block: Block, id: Id) -> Bool {
 
 // It has the same place, and the same content or else the same master and overrides.
 spec fn is_same_but_for_ids(was: Block, now: Block) -> Bool {
-  now.depth == was.depth and now.seat == was.seat and now.veils == was.veils and match was.body {
-    :own(_) => now.body == was.body
-    :instance(before) => now.body is :instance(after)
-      and after.master == before.master
-      and identical(after.overrides, before.overrides)
-  }
+  now.depth == was.depth
+    and now.seat == was.seat
+    and now.veils == was.veils
+    and now.is_left_alone == was.is_left_alone
+    and match was.body {
+      :own(_) => now.body == was.body
+      :instance(before) => now.body is :instance(after)
+        and after.master == before.master
+        and identical(after.overrides, before.overrides)
+    }
 }

@@ -64,12 +64,31 @@ fn publish(edit site: Site, master: MasterId, edit tally: Tally) {
   }
 }
 
+// Each piece that's been left alone, with its page.
+type Spared = Set<(Int, Text)>
+
+fn leave_one_alone(edit site: Site, edit spared: Spared) {
+  first = lookalikes.find(site).first() else return
+  lookalikes.leave_alone(edit site, first.page, first.found.span)
+  for piece in first.found.pieces { spared.add((first.page, piece.id)) }
+}
+
 // Adopts one lookalike in `stride`, as Adopt or Adopt all does.
-fn adopt_listed(edit site: Site, stride: Int) {
+fn adopt_listed(edit site: Site, stride: Int, spared: Spared) {
   found = lookalikes.find(site)
+  expect not found.any(it => it.found.pieces.any(piece => spared.has((it.page, piece.id))))
+  var reconsidered = copy site
+  lookalikes.reconsider(edit reconsidered)
+  expect lookalikes.count_left_alone(site)
+    == lookalikes.find(reconsidered).count(it => not found.has(it))
+
   chosen = found.chunks(stride).map(chunk => chunk[0])
   before = copy site
   lookalikes.adopt(edit site, chosen)
+  for at, page in before.pages {
+    expect page.blocks.all(block => not block.is_left_alone or site.pages[at].blocks.has(block))
+  }
+
   expect all_pages(site).map(it => hiding.shown(it))
     == all_pages(before).map(it => hiding.shown(it))
   for at, pieces in all_pages(site) {
@@ -103,11 +122,12 @@ data Tally {
   orphans: Int = 0,
   stranded: Int = 0,
   under_a_draft: Int = 0,
+  left_alone: Int = 0,
   in_drafts: Set<Edit> = Set(),
 }
 
 fn run_session(seed: u64, actions: [Edit], edit tally: Tally) {
-  var site = small_site(), dice = random.new(seed), kept: Kept? = none
+  var site = small_site(), dice = random.new(seed), kept: Kept? = none, spared = Spared()
 
   // Some sessions publish at once, and others let drafts pile up.
   patience = [2, 4, 12][dice.below(3)]
@@ -127,7 +147,9 @@ fn run_session(seed: u64, actions: [Edit], edit tally: Tally) {
       publish(edit site, site.drafts[dice.below(site.drafts.size)].master, edit tally)
     }
 
-    if dice.below(40) == 0 { adopt_listed(edit site, 2) }
+    if dice.below(10) == 0 { leave_one_alone(edit site, edit spared) }
+    if dice.below(40) == 0 { adopt_listed(edit site, 2, spared) }
+    expect not site.library.masters.any(it => it.blocks.any(block => block.is_left_alone))
     expect backups.is_sound(site)
   }
 
@@ -135,14 +157,15 @@ fn run_session(seed: u64, actions: [Edit], edit tally: Tally) {
   dice.shuffle(edit waiting)
   for master in waiting { publish(edit site, master, edit tally) }
 
-  adopt_listed(edit site, 1)
+  adopt_listed(edit site, 1, spared)
+  tally.left_alone += spared.size
   expect backups.read(backups.write(site)) == site
 }
 
 fn run_batch(batch: Int, actions: [Edit]) -> Tally {
   var tally = Tally {}
   for run in 0..20 { run_session(u64(batch * 20 + run), actions, edit tally) }
-  expect tally.under_a_draft > 0
+  expect tally.under_a_draft > 0 and tally.left_alone > 0
   expect actions.filter(action => not tally.in_drafts.has(action)) == []
   tally
 }

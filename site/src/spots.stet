@@ -187,5 +187,6 @@ spec fn is_restyled_at(before: [Block], after: [Block], at: Size) -> Bool {
     and after[at].depth == before[at].depth
     and after[at].seat == before[at].seat
     and after[at].veils == before[at].veils
+    and after[at].is_left_alone == before[at].is_left_alone
     and blocks.is_same_block(before[at], after[at])
 }

@@ -116,6 +116,7 @@ spec fn is_same_but_for_visibility(was: Block, now: Block) -> Bool {
   blocks.is_same_block(was, now)
     and now.depth == was.depth
     and now.seat == was.seat
+    and now.is_left_alone == was.is_left_alone
     and match (was.body, now.body) {
       (:own(before), :own(after)) => after == Content { ..before, is_hidden: after.is_hidden }
       (:instance(before), :instance(after)) => every target: Id {

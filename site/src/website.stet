@@ -15,7 +15,7 @@ pub data WebPage {
   title: Text,
   file: Text,
   blocks: List<Block> = [],
-  // The first block of each lookalike that someone chose not to adopt, and each detached block.
+  // Only a site that an earlier version saved has these. They become marks on blocks as it's read.
   left_alone: List<Id> = [],
 }
 
@@ -28,6 +28,8 @@ pub data Site {
   library: Library = Library(),
   drafts: List<Draft> = [],
   last_id: Int = 0,
+  // How often all that was left alone has been shown, which also ends it for blocks that are kept.
+  times_reconsidered: Int = 0,
 }
 
 pub Site is Json
@@ -208,6 +210,7 @@ pub fn Site.make_master(edit self, place: Place, span: Span, name: Str) -> Maste
   (id, copy_id) = (@next_number(), @new_id())
   built: List<Block> = @blocks_at(place)
   chosen = outline.at_depth(built[span.start..span.end], 0)
+    .map(block => Block { ..block, is_left_alone: false })
   master = Master { id, name, blocks: chosen }
   @library = @library.including(master) else panic("nothing holds a new master")
   shelf = @library.shelf()

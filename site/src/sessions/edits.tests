@@ -354,7 +354,7 @@ fn regroup(edit site: Site, place: Place, step: Step) {
 
   match step.action {
     :detach => {
-      site.detach(place, one)
+      if detached is not none { lookalikes.detach_and_leave_alone(edit site, place, one) }
       span = if detached is none {
         Span { start: one, end: one + 1 }
       } else {

@@ -1,12 +1,11 @@
 // The site's lookalikes, and what can be done about them.
 import widgets/toasts
 import ../lookalikes { Lookalike, Match }
-import ../website { Site }
 import ./selection
 import ./store
 
 pub live found = lookalikes.find(store.site)
-pub live left_alone_count = lookalikes.find(reconsidered(store.site)).size - @found.size
+pub live left_alone_count = lookalikes.count_left_alone(store.site)
 
 // The lookalike that the selection begins in. This also works in a master's draft.
 pub live selected: Match? = match_at_selection()
@@ -38,14 +37,14 @@ fn announce(count: Int) {
 }
 
 pub fn leave_alone(lookalike: Lookalike) {
+  if not @found.has(lookalike) { return }
   var next = copy store.site
-  if edit next.page(lookalike.page) is some(page) { page.left_alone.push(lookalike.first) }
+  lookalikes.leave_alone(edit next, lookalike.page, lookalike.found.span)
   store.save(next)
 }
 
-pub fn reconsider() { store.save(reconsidered(store.site)) }
-
-fn reconsidered(take site: Site) -> Site {
-  for edit page in site.pages { page.left_alone.clear() }
-  site
+pub fn reconsider() {
+  var next = copy store.site
+  lookalikes.reconsider(edit next)
+  store.save(next)
 }

@@ -43,7 +43,7 @@ pub fn paste() {
   }
 
   var next = copy store.site
-  fresh = clip.numbered(edit next, place)
+  fresh = clip.bound_for(store.site, place).numbered(edit next, place)
   if not arranging.put(next, fresh, arranging.landing(fresh)) { return }
   selection.pick(fresh[0].id)
   if fresh[1..].last_where(block => block.depth == 0) is some(last) {

@@ -1,8 +1,8 @@
 // The site, which is saved in the browser after each change, and the history for Undo.
-import json
 import storage
 import extra/undo
 import widgets/toasts
+import ../backups
 import ../sample/nursery
 import ../website { Site }
 import ./screens { Screen }
@@ -24,6 +24,7 @@ const storage_key = "site"
 live saved = storage.slot(
   storage_key,
   nursery.site(),
+  from_text: backups.read_stored,
   shows_notice: false,
   on.outside_change: forget_history(),
 )
@@ -42,7 +43,7 @@ pub live masters = @site.library
 pub live shelf = @masters.shelf()
 pub live can_undo = @history.can_undo()
 pub live can_redo = @history.can_redo()
-pub live rival_site: Site? = if @rival is some(text) { json.try_decode<Site>(text) } else { none }
+pub live rival_site: Site? = if @rival is some(text) { backups.read_stored(text) } else { none }
 
 // Changes in a row to the same `field` of one screen are one step for Undo. It returns false, and
 // tells the person, if `next` was made from a site that another tab has since changed.

@@ -47,6 +47,6 @@ fn replace_with(next: Site, description: Str) {
   question = "Replace this site with {description}?"
   detail = "Undo can bring it back, but only until you reload or close this tab."
   if await dialog.confirm(question, detail: detail, accept: "Replace", is_destructive: true) {
-    store.save(next)
+    store.save(Site { ..next, times_reconsidered: store.site.times_reconsidered })
   }
 }

@@ -1,5 +1,8 @@
 // Blocks that are left alone or detached, from end to end on the sample site.
 import test_tabs { BrowserTab, css, open_tab }
+import ../backups
+import ../lookalikes
+import ../sample/nursery
 import ./steps { choose, copies, go_to, pick, pick_layer, shown }
 
 with test_tabs
@@ -107,7 +110,8 @@ test "after any edit, nothing that's left alone or detached is listed until it's
   set_time_limit(120s)
   tab = open_tab("/")
   others = listed(tab).filter(heading => heading != "Offer banner on Open day")
-  if each(true, false) {
+  is_detached = each(false, true)
+  if not is_detached {
     leave_alone(tab, "Offer banner on Open day")
     go_to(tab, "Pages", "Open day")
   } else {
@@ -116,9 +120,54 @@ test "after any edit, nothing that's left alone or detached is listed until it's
     for button in ["Adopt as a copy", "Detach"] { tab.click(button) }
   }
 
-  make(tab, Edit.all[each(0..Edit.all.size)])
+  change = Edit.all[each(0..Edit.all.size)]
+  make(tab, change)
   expect listed(tab) == others
-  [button] = tab.texts(css("main > header .ghost")) else panic("nothing offers to show them")
+
+  // The detached banner's button is a copy, so once the banner's shape is gone, nothing is kept
+  // off.
+  buttons = tab.texts(css("main > header .ghost"))
+  if is_detached and change is :duplicate_first_inside | :unwrap | :move_part_elsewhere {
+    expect buttons == []
+    return
+  }
+
+  [button] = buttons else panic("nothing offers to show them")
   tab.click(button)
   expect button == "Show {listed(tab).size - others.size} left alone"
+}
+
+test "Show also ends it for blocks that are kept for Paste, unless Show is undone" {
+  set_time_limit(120s)
+  tab = open_tab("/")
+  leave_alone(tab, "Footer on Press")
+  go_to(tab, "Pages", "Press")
+  pick_layer(tab, "Section")
+  for button in ["Copy", "Lookalikes", "Show 1 left alone"] { tab.click(button) }
+  is_undone = each(false, true)
+  if is_undone { tab.click("Undo") }
+  go_to(tab, "Pages", "Contact")
+  tab.click("Paste")
+  expect listed(tab).has("Footer on Contact") == not is_undone
+}
+
+test "what an earlier version left alone is covered whole, and can be adopted from the inspector" {
+  set_time_limit(120s)
+  var site = nursery.site()
+  footer = lookalikes.find(site).last() else panic("Press has one")
+  site.pages[19].left_alone.push(footer.first)
+  tab = open_tab("/")
+  tab.store(:local, "site", backups.write(site))
+  tab.reload()
+  go_to(tab, "Pages", "Press")
+  pick_layer(tab, "Section")
+  tab.click("Unwrap")
+  expect not listed(tab).any(heading => heading.ends_with("on Press"))
+  expect tab.is_visible("Show 2 left alone")
+
+  tab.click("Undo")
+  pick(tab, "caption", "© 2024 Fern & Field")
+  tab.click("Adopt as a copy")
+  expect copies(tab) == ["Header", "Footer"]
+  expect listed(tab).size == 4 and tab.count(css("main > header .ghost")) == 0
 }
