@@ -3,20 +3,13 @@ import test_tabs { BrowserTab, css, open_tab }
 import ../backups
 import ../sample/nursery
 import ../views/steps {
-  choose, copies, go_to, make_master, open_master, open_page, pick, shift_pick, shown,
+  choose, copies, go_to, make_master, open_master, open_page, pick, pick_card, shift_pick, shown,
 }
 
 with test_tabs
 
 const big_characters = ".canvas .s-band:nth-child(4)"
 const grower = "We’re looking for a grower who likes early mornings."
-
-// Clicks the edge of a card, where none of its blocks are.
-fn pick_card(tab: BrowserTab, selector: Str) {
-  tab.point_at(css(selector), 6.0, 40.0)
-  tab.pointer_down()
-  tab.pointer_up()
-}
 
 fn outermost_layers(tab: BrowserTab) -> List<Text> { tab.texts(css("[aria-level='1'] .layer")) }
 fn card_names(tab: BrowserTab) -> List<Text> { shown(tab, "card > .s-subheading") }

@@ -1,7 +1,7 @@
 // Hiding a whole copy and showing it again, from end to end on the sample site.
 import test_tabs { BrowserTab, css, role }
 import ./steps {
-  choose, exported, go_to, make_master, open_page, pick, pick_layer, shift_pick, shown,
+  choose, exported, go_to, make_master, open_page, pick, pick_card, pick_layer, shift_pick, shown,
 }
 
 with test_tabs
@@ -19,9 +19,7 @@ fn make_habits() -> BrowserTab {
 fn cards(tab: BrowserTab) -> List<Text> { shown(tab, "card > .s-subheading") }
 
 fn hide_second_card(tab: BrowserTab) {
-  tab.point_at(css(".canvas .s-card:nth-child(2)"), 6.0, 40.0)
-  tab.pointer_down()
-  tab.pointer_up()
+  pick_card(tab, ".canvas .s-card:nth-child(2)")
   tab.click("Hide")
 }
 

@@ -3,7 +3,7 @@ import test_tabs { BrowserTab, css, open_tab }
 import ../backups
 import ../lookalikes
 import ../sample/nursery
-import ./steps { choose, copies, go_to, pick, pick_layer, shown }
+import ./steps { choose, copies, go_to, pick, pick_card, pick_layer, shown }
 
 with test_tabs
 
@@ -17,18 +17,12 @@ fn leave_alone(tab: BrowserTab, heading: Str) {
   tab.click(css("article:nth-child({at + 1}) button", text: "Leave alone"))
 }
 
-fn pick_card(tab: BrowserTab, number: Int) {
-  tab.point_at(css(".canvas .s-card:nth-child({number})"), 6.0, 40.0)
-  tab.pointer_down()
-  tab.pointer_up()
-}
-
 test "Adopt all doesn't link cards that were left alone, when their section becomes a lookalike" {
   set_time_limit(120s)
   tab = open_tab("/")
   for _ in 0..2 { leave_alone(tab, "Plant card on Spring sale") }
   go_to(tab, "Pages", "Spring sale")
-  pick_card(tab, 2)
+  pick_card(tab, ".canvas .s-card:nth-child(2)")
   tab.click("Duplicate")
   expect listed(tab)
     == ["Offer banner on Spring sale", "Offer banner on Open day", "Footer on Press"]

@@ -47,6 +47,13 @@ pub fn make_master(tab: BrowserTab, name: Str) {
 
 pub fn pick_layer(tab: BrowserTab, label: Str) { tab.click(css(".layer", text: label)) }
 
+// Clicks the edge of a card, where none of its blocks are.
+pub fn pick_card(tab: BrowserTab, selector: Str) {
+  tab.point_at(css(selector), 6.0, 40.0)
+  tab.pointer_down()
+  tab.pointer_up()
+}
+
 // `choice` is the page's title and then its file name.
 pub fn exported(tab: BrowserTab, choice: Str) -> Text {
   for button in ["Export", choice, "Download this page", "Close"] { tab.click(button) }

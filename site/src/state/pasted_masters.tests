@@ -1,0 +1,93 @@
+// Which master a pasted copy belongs to, once masters have changed or another site has been opened.
+import test_tabs { BrowserTab, css, open_tab }
+import ../views/steps { choose, go_to, make_master, open_page, pick, pick_card, shift_pick, shown }
+
+with test_tabs
+
+fn save_backup(tab: BrowserTab) -> List<u8> {
+  for button in ["Pages", "Save backup"] { tab.click(button) }
+  tab.downloads().last()?.body else panic("it was downloaded")
+}
+
+fn open_backup(tab: BrowserTab, backup: [u8]) {
+  for button in ["Pages", "Open backup"] { tab.click(button) }
+  tab.add_file("site.json", "application/json", backup)
+  tab.type(css("input[type=file]"), "site.json")
+  tab.click("Replace")
+}
+
+fn make_habits(tab: BrowserTab) {
+  go_to(tab, "Pages", "Plant care")
+  pick(tab, "heading", "Three habits")
+  shift_pick(tab, "subheading", "Turn the pot")
+  make_master(tab, "Habits")
+}
+
+// Its master gets the same id as Habits does.
+fn teammates_backup() -> List<u8> {
+  tab = open_tab("/", browser: "teammate")
+  make_habits(tab)
+  save_backup(tab)
+}
+
+fn copy_tip() -> BrowserTab {
+  tab = open_page("Plant care")
+  pick_card(tab, ".canvas .s-card:first-child")
+  make_master(tab, "Tip")
+  tab.click("Copy")
+  tab
+}
+
+// Returns the master of the copy that arrives, or else the reason that nothing has changed.
+fn paste_on_jobs(tab: BrowserTab) -> Text {
+  go_to(tab, "Pages", "Jobs")
+  pick(tab, "title", "Jobs")
+  before = tab.stored(:local, "site")
+  tab.click("Paste")
+  if tab.stored(:local, "site") != before { return tab.texts(css(".arrange-panel h2"))[0] }
+  tab.texts(css(".toast"))[0].replace(" ×", "")
+}
+
+fn refusal(name: Str) -> Text {
+  "Nothing was pasted. It has a copy of {name}, which isn’t in the site any more."
+}
+
+test "in a teammate's site, a copy is pasted only if its master has the same name there" {
+  set_time_limit(120s)
+  (backup, tab) = (teammates_backup(), copy_tip())
+  open_backup(tab, backup)
+  expect paste_on_jobs(tab) == refusal("Tip")
+  tab.click("Undo")
+  expect paste_on_jobs(tab) == "Copy of Tip"
+  expect shown(tab, "card > .s-subheading") == ["Check before you water"]
+
+  go_to(tab, "Pages", "Shop")
+  pick(tab, "heading", "Big characters")
+  tab.click("Copy")
+  open_backup(tab, backup)
+  expect paste_on_jobs(tab) == "Copy of Bestsellers" and tab.is_visible("19 overrides")
+}
+
+fn rename_master(tab: BrowserTab, was: Str, name: Str) {
+  go_to(tab, "Masters", was)
+  choose(tab, "More", "Rename")
+  tab.type("Name", name)
+  tab.press("enter")
+}
+
+test "within one site, a master that's rebuilt and renamed is still itself" {
+  set_time_limit(120s)
+  tab = open_page("Jobs")
+  pick(tab, "button", "Write to us")
+  tab.click("Cut")
+  go_to(tab, "Masters", "Button")
+  pick(tab, "button", "Take a look")
+  make_master(tab, "Base button")
+  for button in ["Review and publish", "Publish"] { tab.click(button) }
+  rename_master(tab, "Button", "Shop button")
+
+  expect paste_on_jobs(tab) == "Copy of Shop button"
+  expect shown(tab, "title + .s-button") == ["Write to us"]
+  pick(tab, "button", "Write to us")
+  expect tab.value("Link") == "mailto:hello@example.com"
+}
