@@ -30,10 +30,15 @@ fn teammates_backup() -> List<u8> {
   save_backup(tab)
 }
 
-fn copy_tip() -> BrowserTab {
+fn make_tip() -> BrowserTab {
   tab = open_page("Plant care")
   pick_card(tab, ".canvas .s-card:first-child")
   make_master(tab, "Tip")
+  tab
+}
+
+fn copy_tip() -> BrowserTab {
+  tab = make_tip()
   tab.click("Copy")
   tab
 }
@@ -90,4 +95,63 @@ test "within one site, a master that's rebuilt and renamed is still itself" {
   expect shown(tab, "title + .s-button") == ["Write to us"]
   pick(tab, "button", "Write to us")
   expect tab.value("Link") == "mailto:hello@example.com"
+}
+
+// What can happen between copying Tip and pasting it, and the master that it's then a copy of.
+table Meanwhile              | master: Str? {
+  renamed_in_another_tab     | "Hint"
+  renamed_and_theirs_undone  | "Hint"
+  ours_opened                | "Tip"
+  theirs_given_the_name      | "Tip"
+  renamed_and_ours_opened    | none
+  theirs_redone              | none
+  theirs_opened_in_other_tab | none
+  started_again_from_sample  | none
+}
+
+fn let_happen(tab: BrowserTab, event: Meanwhile) {
+  if event is :renamed_and_theirs_undone | :renamed_and_ours_opened {
+    rename_master(tab, "Tip", "Hint")
+  }
+
+  match event {
+    :renamed_in_another_tab => rename_master(open_tab("/"), "Tip", "Hint")
+    :ours_opened | :renamed_and_ours_opened => {
+      backup = save_backup(tab)
+      choose(tab, "More", "Start a blank site")
+      tab.click("Replace")
+      open_backup(tab, backup)
+    }
+    :renamed_and_theirs_undone | :theirs_redone | :theirs_given_the_name => {
+      open_backup(tab, teammates_backup())
+      if event == :theirs_given_the_name { return rename_master(tab, "Habits", "Tip") }
+      tab.click("Undo")
+      if event == :theirs_redone { tab.click("Redo") }
+    }
+    :theirs_opened_in_other_tab => open_backup(open_tab("/"), teammates_backup())
+    :started_again_from_sample => {
+      tab.click("Pages")
+      choose(tab, "More", "Restore the sample")
+      tab.click("Replace")
+      make_habits(tab)
+    }
+  }
+}
+
+test "a master needs its old name just when another site is open, however that came about" {
+  set_time_limit(120s)
+  (tab, event) = (copy_tip(), Meanwhile.all[each(0..Meanwhile.all.size)])
+  let_happen(tab, event)
+  expect paste_on_jobs(tab)
+    == if event.master is some(name) { "Copy of {name}" } else { refusal("Tip") }
+}
+
+test "a master that another tab has undone isn't mistaken for the next one that it makes" {
+  set_time_limit(120s)
+  (other, tab) = (make_tip(), open_page("Plant care"))
+  pick_card(tab, ".canvas .s-card:first-child")
+  tab.click("Copy")
+  other.click("Undo")
+  make_habits(other)
+  expect paste_on_jobs(tab) == refusal("Tip")
 }
