@@ -80,10 +80,10 @@ The proofs are about the functions in the rules' files, and cover calls that ret
 **A paste brings what was taken, and editing it never changes the blocks that it came from, or another paste.**
 - Proved:
   - Pasted blocks have the content and overrides of those that were taken, and every block that was already there is kept.
-  - A pasted copy links to whichever master now has its master's id. A paste is refused if no master has that id, if that master is the one that's open, or if the paste would bring an orphan.
+  - A paste is refused unless each copy's master is there with the same id, and the same name or *stamp*. Publishing keeps every master's stamp. A paste is also refused if that master is the one that's open, or if it would bring an orphan.
   - A block that's cut and pasted in the same page or master keeps its id, unless that id is found to be in use there again. Finding that out is only tested.
 - Only tested: that edits to pasted blocks stay apart, which rests on their ids being unused; that additions stay in their copies; refusing a longer loop; where the blocks land and what's then selected; that Copy changes nothing; and that one Undo takes back a Cut or a Paste.
-- Not proved, and sometimes wrong: whether the master with that id is still the same master. After another site is opened, a paste can bring a different one. A master that's been both renamed and rebuilt is taken to have gone. REVIEWS.md has both cases.
+- Also only tested: that a master gets a new random stamp when it's made or its site is opened, and at no other time.
 
 **Export lists every dead link in the exported pages, and no others.**
 - Proved: the list has every shown link that's judged dead, with the pages that show it, and nothing else. A new page gets a file name of its own, and takes index.html only as "The other rules" says.
@@ -116,7 +116,8 @@ A backup is also checked as it's opened, for repeated ids, bad nesting, missing 
 - Pasted blocks land where a placed copy that shows the same would, and are selected. Copies among them stay linked, so they show their masters as those are now. With nothing kept, Paste is disabled, and isn't in the Ctrl+K list.
 - A block that's cut and pasted in the same page or master has moved. It keeps the overrides and additions that copies have on it. Any other paste makes new blocks, and so does one whose block is already back.
 - A paste is refused whole, and says why, if no page or master is open, if it would make a loop, if a copy's master has gone, or if an override or an addition has lost its block since it was taken. The blocks stay kept, so Undo can clear the way. A review doesn't list the overrides on kept blocks.
-- Kept blocks outlast opening another site. A master there counts as theirs if it has the same id, and either the same name or one of the same blocks.
+- Within one site, a kept copy's master stays itself whatever is changed in it, in any tab. Kept blocks outlast opening another site, where the master with its id must also have the name that it had when they were taken. Any backup counts as another site, even your own, and so do the sample and a blank site. Undo brings back the site that it was.
+- That rule has a limit. Two people who start from one site and each make a master can give them the same id. If they also choose the same name, Paste takes one for the other, with no message. And a master that's been renamed in the other site, or built there under another id, is refused.
 - In Columns, a block that wraps is as wide as those above it.
 - In a window wider than 1200px, an exported page is laid out as it is at 1200, and only the backgrounds of its outermost sections and bars grow.
 - Detaching keeps hidden blocks hidden, and additions where they are. One that's inside a nested copy, or between its outermost blocks, becomes that copy's addition.

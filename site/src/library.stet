@@ -2,7 +2,10 @@
 import json { Json }
 import ./blocks { Block, MasterId, Shelf, agree_on, pieces_of, render, sight, sights }
 
-pub data Master { key id: MasterId, name: Text, blocks: List<Block> }
+// Ids come from a count, so another site or another tab can give one to an unrelated master. The
+// stamp tells them apart. It's drawn at random when the master is made, or its site is opened.
+pub data Master { key id: MasterId, name: Text, blocks: List<Block>, stamp: Int = 0 }
+
 pub Master is Json
 
 // Each master comes after all those that it holds copies of, which leaves no room for a loop.
@@ -53,6 +56,12 @@ pub fn Library.including(self, master: Master) -> Library? {
 // It's none if another master holds a copy of this one.
 pub fn Library.without(self, id: MasterId) -> Library? {
   Library.of(@masters.filter(master => master.id != id))
+}
+
+pub fn Library.stamped(self, stamp: Int) -> Library {
+  claim result.masters == @masters.map(master => Master { ..master, stamp })
+
+  Library { masters: @masters.map(master => Master { ..master, stamp }) }
 }
 
 pub fn Library.find(self, id: MasterId) -> read Master? {

@@ -61,11 +61,14 @@ pub fn Clip.refusal(self, site: Site, place: Place, shelf: Shelf) -> Refusal? {
   :lost_block(try orphans.orphans_in(@blocks, place, shelf).first()?.master)
 }
 
-// Another site, such as a teammate's backup, can have the same id for an unrelated master.
+// A master keeps its stamp whatever is changed in it. In another site, only its name can vouch.
 fn is_still_in(site: Site, was: Master) -> Bool {
+  claim result == any now in site.library.masters {
+    now.id == was.id and (now.stamp == was.stamp or now.name == was.name)
+  }
+
   now = site.library.find(was.id) else return false
-  now.name == was.name
-    or now.blocks.any(block => outline.position(was.blocks, block.id) is not none)
+  now.stamp == was.stamp or now.name == was.name
 }
 
 // Blocks stay left alone on a page, unless all that was left alone has been shown since.

@@ -56,15 +56,17 @@ test "a paste is refused once an override or an addition has lost its block, and
   expect refusal(added, site, home) == :lost_block(card_id)
 }
 
-test "a master may be renamed or rebuilt, but an unrelated one with its id won't do" {
+test "a master may be renamed and rebuilt, but in another site it needs its name" {
   var site = small_site()
+  site.library = site.library.stamped(1)
   clip = Clip.of(site, site.blocks_at(home))
-  (is_renamed, is_rebuilt) = (each(false, true), each(false, true))
+  (is_renamed, is_rebuilt, is_opened) = (each(false, true), each(false, true), each(false, true))
   if is_renamed { site.rename(card, "Tile") }
   publish(edit site, card_id, [own(if is_rebuilt { "new" } else { "box" }, 0, :stack)])
+  if is_opened { site.library = site.library.stamped(2) }
 
   lost: Refusal? = :lost_master("Card")
-  expect refusal(clip, site, shop) == if is_renamed and is_rebuilt { lost } else { none }
+  expect refusal(clip, site, shop) == if is_renamed and is_opened { lost } else { none }
   expect refusal(clip, Site { ..site, library: Library() }, shop) == lost
 }
 

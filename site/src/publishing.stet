@@ -39,9 +39,10 @@ pub fn preview(site: Site, id: MasterId) -> Site? {
 
 pub fn drafted_master(site: Site, id: MasterId) -> Master {
   claim result.id == id and identical(result.blocks, site.blocks_at(:master(id)))
-  claim every master in site.library.masters { master.id != id or master.name == result.name }
+  claim every master in site.library.masters { master.id != id or (master.name == result.name and master.stamp == result.stamp) }
 
-  Master { id, name: site.library.name_of(id), blocks: site.blocks_at(:master(id)) }
+  stamp = site.library.find(id)?.stamp else 0
+  Master { id, name: site.library.name_of(id), blocks: site.blocks_at(:master(id)), stamp }
 }
 
 // `listed` has the orphans that the person was shown. It fails if there are any others.

@@ -192,7 +192,7 @@ pub fn Site.adopt(edit self, place: Place, span: Span, master: MasterId) -> Id? 
 }
 
 // Makes a master of a span, and leaves a copy of it in the span's place.
-pub fn Site.make_master(edit self, place: Place, span: Span, name: Str) -> MasterId {
+pub fn Site.make_master(edit self, place: Place, span: Span, name: Str, stamp: Int = 0) -> MasterId {
   require span.start < span.end
   claim result == old @last_id + 1 and @has(:master(result))
 
@@ -211,7 +211,7 @@ pub fn Site.make_master(edit self, place: Place, span: Span, name: Str) -> Maste
   built: List<Block> = @blocks_at(place)
   chosen = outline.at_depth(built[span.start..span.end], 0)
     .map(block => Block { ..block, is_left_alone: false })
-  master = Master { id, name, blocks: chosen }
+  master = Master { id, name, blocks: chosen, stamp }
   @library = @library.including(master) else panic("nothing holds a new master")
   shelf = @library.shelf()
 

@@ -136,5 +136,8 @@ fn restore(version: Version) {
   @saved.set(Site { ..version.site, last_id: max(version.site.last_id, @last_reserved_id) })
 }
 
+// It has few enough digits for any reader of JSON.
+pub fn new_stamp() -> Int { Random.below(1_000_000_000_000_000) }
+
 // Keeps the ids so far from going to other masters and blocks after an Undo.
 pub fn reserve_ids() { @last_reserved_id = @site.last_id }
