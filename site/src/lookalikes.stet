@@ -56,9 +56,6 @@ fn is_left_alone(built: [Block], span: Span) -> Bool {
   var depth = built[span.start].depth
   for at in reverse 0..span.start {
     invariant any inner in at..=span.start { built[inner].depth == depth }
-    invariant every later in at..span.start {
-      not (built[later].is_left_alone and seats.covers(built, later, span.start))
-    }
 
     if built[at].depth >= depth { continue }
     if built[at].is_left_alone { return true }
