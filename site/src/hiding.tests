@@ -160,3 +160,12 @@ test "a copy that's hidden in a master comes back as it was, once the copy aroun
   expect shown(edits.pieces_at(site, home)).map(piece => piece.id)
     == ["shelf", "a/box", "a/name", "a/buy/label", "a/two"]
 }
+
+test "Hide and Show in a draft leave the drafts in their order" {
+  var site = small_site()
+  restyle(edit site, :master(card_id), "name", Patch { words: "Oak" })
+  restyle(edit site, :master(button_id), "label", Patch { words: "Go" })
+  before = copy site
+  for is_hidden in [true, false] { set_hidden(edit site, :master(card_id), "buy", is_hidden) }
+  expect site == before
+}

@@ -108,8 +108,11 @@ pub fn Site.set_blocks(edit self, place: Place, take changed: List<Block>) {
   match place {
     :page(id) => if edit @page(id) is some(page) { page.blocks = changed }
     :master(id) => {
-      @discard_draft(id)
-      if @library.find(id) is some(master) and master.blocks != changed {
+      if @library.find(id) is not some(master) or master.blocks == changed {
+        @discard_draft(id)
+      } else if edit @drafts.first_where(draft => draft.master == id) is some(draft) {
+        draft.blocks = changed
+      } else {
         @drafts.push(Draft { master: id, blocks: changed })
       }
     }
@@ -192,7 +195,13 @@ pub fn Site.adopt(edit self, place: Place, span: Span, master: MasterId) -> Id? 
 }
 
 // Makes a master of a span, and leaves a copy of it in the span's place.
-pub fn Site.make_master(edit self, place: Place, span: Span, name: Str, stamp: Int = 0) -> MasterId {
+pub fn Site.make_master(
+  edit self,
+  place: Place,
+  span: Span,
+  name: Str,
+  stamp: Int = 0,
+) -> MasterId {
   require span.start < span.end
   claim result == old @last_id + 1 and @has(:master(result))
 
