@@ -55,9 +55,9 @@ The proofs are about the functions in the rules' files, and cover calls that ret
 - Proved:
   - What's shown leaves out just the hidden blocks and all that they hold.
   - Hide and Show change nothing but visibility: no id, place, other field or other override.
-  - Hiding one of a copy's blocks and showing it again gives back the overrides that it had.
-  - Hiding a copy or several blocks only adds a *veil* to each. Showing the same ones straight afterward only takes that off.
-- Only tested: that the export, the canvas and the previews draw only what's shown, which blocks a selection covers, and the whole round trip from the buttons.
+  - Overriding one block as hidden, and then as shown, gives back the overrides that it had.
+  - A *veil* hides a whole block or copy, and adding one changes nothing beneath it. Showing the same blocks straight afterward only takes their veils off.
+- Only tested: that the export, the canvas and the previews draw only what's shown; that Hide gives a veil to a copy or to each of several blocks, and an override to one block of a copy; and so the whole round trip.
 
 **A change to a master is previewed everywhere before it spreads.**
 - Proved: saving a draft changes no page, other draft or published master. The review lists just the pages on which publishing changes what's shown. Its two versions of each are what the page shows now, and what it will show.
@@ -74,7 +74,7 @@ The proofs are about the functions in the rules' files, and cover calls that ret
 - Only tested: that they take effect when they should, that nested copies stay linked, and which lookalikes are found.
 
 **Adopt all never links a block that's left alone.**
-- Proved: no lookalike in the list has a block that's left alone, or is inside one. A block stays left alone when it's moved, wrapped, unwrapped, restyled or hidden, when a master is published, and when it's pasted on a page. *Show … left alone* ends that on every page.
+- Proved: no lookalike in the list has a block that's left alone, or is inside one. A block stays left alone when it's moved, wrapped, unwrapped, restyled or hidden, when a master is published, and when it's pasted on a page, until *Show … left alone* ends that on every page.
 - Only tested: that *Adopt all* links just what's in the list; that leaving alone and detaching mark the right blocks; that the mark goes along with Duplicate, Duplicate page, Make master and adopting; the number on the button; and reading what an earlier version left alone.
 
 **A paste brings what was taken, and editing it never changes the blocks that it came from, or another paste.**
