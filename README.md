@@ -104,7 +104,7 @@ A backup is also checked as it's opened, for repeated ids, bad nesting, missing 
 - A copy can override words, text color, background, link and whether a block is hidden. The master's blocks can't be rearranged in it. With nested copies, the outermost override wins. Setting a value back to the master's removes the override, but Show puts back a Shown override that Hide replaced.
 - Each overridden field counts as one override. One that a master and its draft both have, on the same copy and with the same value, is listed once.
 - A hidden block takes all that's inside it along. It's left out of the canvas, previews, exports and dead links, and stays in the layers. Hiding orphans nothing, and a page on which only hidden blocks change isn't affected.
-- Hiding a whole copy counts as one override, which *Reset all* removes. It leaves the copy's other overrides alone, and also hides blocks that its master gains. Showing just one of its outermost blocks leaves each of the others hidden by an override.
+- Hiding a whole copy counts as one override, which *Reset all* removes. It leaves the copy's other overrides alone, and also hides blocks that its master gains. Showing just one of its outermost blocks ends that, and leaves each of the others hidden by an override. So does detaching a copy that shows part of one which its master hides.
 - Hiding several blocks and showing them again leaves hidden any that already were. That also goes for the blocks of a hidden copy that's detached.
 - Show on a copy whose outermost blocks were hidden one by one shows those that its master does, or all of them if it shows none. A copy that an earlier version of Motif hid is one of these.
 - Delete hides a master's block inside a copy. On the copy's own row or an outermost block of it, Delete removes the copy, with its additions.

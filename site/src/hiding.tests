@@ -169,3 +169,16 @@ test "Hide and Show in a draft leave the drafts in their order" {
   for is_hidden in [true, false] { set_hidden(edit site, :master(card_id), "buy", is_hidden) }
   expect site == before
 }
+
+test "a hidden copy hides what its master gains, until just a part of it is shown" {
+  var site = small_site()
+  set_hidden(edit site, home, "a", true)
+  set_hidden(edit site, shop, "b", true)
+  set_hidden(edit site, shop, "b/box", false)
+  site.set_blocks(
+    :master(card_id),
+    site.blocks_at(:master(card_id)) + [own("new", 0, :caption, "New")],
+  )
+  site = publishing.publish(site, card_id, [])
+  expect words_at(site, home) == [] and words_at(site, shop) == ["Ivy", "Sold out", "New"]
+}

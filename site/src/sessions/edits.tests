@@ -351,6 +351,7 @@ fn regroup(edit site: Site, place: Place, step: Step) {
   built: List<Block> = site.blocks_at(place)
   (one, before) = (step.one % built.size, pieces_at(site, place))
   detached = if step.action == :detach { built[one].master() } else { none }
+  var has_veiled_copy = detached is some(master) and holds_veiled_copy(site, master)
 
   match step.action {
     :detach => {
@@ -386,6 +387,7 @@ fn regroup(edit site: Site, place: Place, step: Step) {
       offered = adoptable(site, place)
       if offered.is_empty() { return }
       chosen = offered[step.other % offered.size]
+      has_veiled_copy = holds_veiled_copy(site, chosen.master)
       _ = site.adopt(place, chosen.span, chosen.master)
       expect_replaced(built, site.blocks_at(place), chosen.span, [chosen.master])
     }
@@ -403,7 +405,22 @@ fn regroup(edit site: Site, place: Place, step: Step) {
   // Nor does it matter to a block that's added later, to any master that's still linked.
   grown = grow_masters(site.library, except: detached)
   later = contents(render(site.blocks_at(place), grown))
-  expect render(built, grown).all(piece => later.get(piece.id) == piece.content)
+  for piece in render(built, grown) {
+    now = later.get(piece.id) else panic("it has lost its id")
+
+    // A veil in the master covers such a block too. Adopting brings that veil, and detaching gives
+    // it up if the copy showed part of what it hid.
+    is_late = has_veiled_copy and not known.has(piece.id)
+    if is_late and piece.content.is_hidden == (step.action == :detach) {
+      expect Content { ..now, is_hidden: piece.content.is_hidden } == piece.content
+    } else {
+      expect now == piece.content
+    }
+  }
+}
+
+fn holds_veiled_copy(site: Site, id: MasterId) -> Bool {
+  site.library.find(id)?.blocks.any(block => block.veils > 0 and block.master() is not none) == true
 }
 
 fn adoptable(site: Site, place: Place) -> List<lookalikes.Match> {
