@@ -39,7 +39,9 @@ pub fn preview(site: Site, id: MasterId) -> Site? {
 
 pub fn drafted_master(site: Site, id: MasterId) -> Master {
   claim result.id == id and identical(result.blocks, site.blocks_at(:master(id)))
-  claim every master in site.library.masters { master.id != id or (master.name == result.name and master.stamp == result.stamp) }
+  claim every master in site.library.masters {
+    master.id != id or (master.name == result.name and master.stamp == result.stamp)
+  }
 
   stamp = site.library.find(id)?.stamp else 0
   Master { id, name: site.library.name_of(id), blocks: site.blocks_at(:master(id)), stamp }
