@@ -3,7 +3,8 @@ import test_tabs { BrowserTab, css, open_tab }
 import ../backups
 import ../sample/nursery
 import ../views/steps {
-  choose, copies, go_to, make_master, open_master, open_page, pick, pick_card, shift_pick, shown,
+  card_names, change_unheard, choose, copies, exported, go_to, make_master, open_master, open_page,
+  pick, pick_card, shift_pick, shown, stored_site,
 }
 
 with test_tabs
@@ -12,8 +13,6 @@ const big_characters = ".canvas .s-band:nth-child(4)"
 const grower = "We’re looking for a grower who likes early mornings."
 
 fn outermost_layers(tab: BrowserTab) -> List<Text> { tab.texts(css("[aria-level='1'] .layer")) }
-fn card_names(tab: BrowserTab) -> List<Text> { shown(tab, "card > .s-subheading") }
-fn stored_site(tab: BrowserTab) -> Text? { tab.stored(:local, "site") }
 fn last_message(tab: BrowserTab) -> Text { tab.texts(css(".toast"))[0].replace(" ×", "") }
 
 fn expect_review(tab: BrowserTab, changed_pages: Int) {
@@ -196,11 +195,7 @@ test "a pasted copy brings what it hides and adds, and an addition can be cut ou
   tab.click("Paste")
   expect outermost_layers(tab) == ["Header", "Section", "Offer banner", "Footer", "Bestsellers"]
   expect tab.is_visible("21 overrides") and tab.texts(css(".canvas .added")) == ["Sold out"]
-  for button in ["Export", "Contact contact.html", "Download this page", "Close"] {
-    tab.click(button)
-  }
-
-  html = tab.downloads()[0].text()
+  html = exported(tab, "Contact contact.html")
   expect html.contains("rubber-plant.html") and not html.contains("lemon-tree.html")
 
   pick(tab, "caption", "Sold out")
@@ -260,8 +255,7 @@ test "what's kept outlasts the keys in a text field, and a Cut that isn't made" 
   tab.click("Cut")
 
   pick(tab, "paragraph", grower)
-  theirs = (stored_site(tab) else "").replace("Keep it alive", "Theirs")
-  tab.store(:local, "site", theirs, is_heard: false)
+  change_unheard(tab)
   for button in ["Cut", "Paste"] { tab.click(button) }
   expect tab.texts(css(".canvas .s-stack:has(> .s-title) > *"))
     == ["Work", grower, "Work", "Write to us"]

@@ -1,22 +1,14 @@
 // Which master a pasted copy belongs to, once masters have changed or another site has been opened.
 import test_tabs { BrowserTab, css, open_tab }
-import ../views/steps { choose, go_to, make_master, open_page, pick, pick_card, shift_pick, shown }
+import ../views/steps {
+  card_names, choose, go_to, make_master, open_backup, open_page, pick, pick_card, save_backup,
+  shift_pick, shown, stored_site,
+}
 
 with test_tabs
 
-fn save_backup(tab: BrowserTab) -> List<u8> {
-  for button in ["Pages", "Save backup"] { tab.click(button) }
-  tab.downloads().last()?.body else panic("it was downloaded")
-}
-
-fn open_backup(tab: BrowserTab, backup: [u8]) {
-  for button in ["Pages", "Open backup"] { tab.click(button) }
-  tab.add_file("site.json", "application/json", backup)
-  tab.type(css("input[type=file]"), "site.json")
-  tab.click("Replace")
-}
-
-fn make_habits(tab: BrowserTab) {
+// The master Habits has the heading on Plant care, and the columns below it.
+fn make_master_of_section(tab: BrowserTab) {
   go_to(tab, "Pages", "Plant care")
   pick(tab, "heading", "Three habits")
   shift_pick(tab, "subheading", "Turn the pot")
@@ -26,7 +18,7 @@ fn make_habits(tab: BrowserTab) {
 // Its master gets the same id as Habits does.
 fn teammates_backup() -> List<u8> {
   tab = open_tab("/", browser: "teammate")
-  make_habits(tab)
+  make_master_of_section(tab)
   save_backup(tab)
 }
 
@@ -47,9 +39,9 @@ fn copy_tip() -> BrowserTab {
 fn paste_on_jobs(tab: BrowserTab) -> Text {
   go_to(tab, "Pages", "Jobs")
   pick(tab, "title", "Jobs")
-  before = tab.stored(:local, "site")
+  before = stored_site(tab)
   tab.click("Paste")
-  if tab.stored(:local, "site") != before { return tab.texts(css(".arrange-panel h2"))[0] }
+  if stored_site(tab) != before { return tab.texts(css(".arrange-panel h2"))[0] }
   tab.texts(css(".toast"))[0].replace(" ×", "")
 }
 
@@ -64,7 +56,7 @@ test "in a teammate's site, a copy is pasted only if its master has the same nam
   expect paste_on_jobs(tab) == refusal("Tip")
   tab.click("Undo")
   expect paste_on_jobs(tab) == "Copy of Tip"
-  expect shown(tab, "card > .s-subheading") == ["Check before you water"]
+  expect card_names(tab) == ["Check before you water"]
 
   go_to(tab, "Pages", "Shop")
   pick(tab, "heading", "Big characters")
@@ -133,7 +125,7 @@ fn let_happen(tab: BrowserTab, event: Meanwhile) {
       tab.click("Pages")
       choose(tab, "More", "Restore the sample")
       tab.click("Replace")
-      make_habits(tab)
+      make_master_of_section(tab)
     }
   }
 }
@@ -152,6 +144,6 @@ test "a master that another tab has undone isn't mistaken for the next one that 
   pick_card(tab, ".canvas .s-card:first-child")
   tab.click("Copy")
   other.click("Undo")
-  make_habits(other)
+  make_master_of_section(other)
   expect paste_on_jobs(tab) == refusal("Tip")
 }

@@ -1,18 +1,11 @@
 import test_tabs { BrowserTab, css, open_tab }
 import ../backups
 import ../helpers { small_site }
-import ../views/steps { choose, go_to, open_page, pick, shown }
+import ../views/steps { change_unheard, choose, go_to, open_page, pick, shown, stored_site }
 
 with test_tabs
 
-fn stored_site(tab: BrowserTab) -> Text {
-  tab.stored(:local, "site") else panic("it has been saved")
-}
-
-// Another tab saves a change, and this one doesn't hear of it, as when it's frozen.
-fn change_unheard(tab: BrowserTab) {
-  tab.store(:local, "site", stored_site(tab).replace("Keep it alive", "Theirs"), is_heard: false)
-}
+fn has_stored(tab: BrowserTab, words: Str) -> Bool { stored_site(tab)?.contains(words) == true }
 
 test "a tab that has missed another's change doesn't erase it" {
   tab = open_page("Jobs")
@@ -20,13 +13,13 @@ test "a tab that has missed another's change doesn't erase it" {
   tab.type("Words", "Work")
   change_unheard(tab)
   tab.type("Words", "Openings")
-  expect stored_site(tab).contains("Theirs")
+  expect has_stored(tab, "Theirs")
 
   // It has caught up, so a second try works, and Undo can't go back past the other's change.
   tab.type("Words", "Vacancies")
-  expect stored_site(tab).contains("Theirs") and stored_site(tab).contains("Vacancies")
+  expect has_stored(tab, "Theirs") and has_stored(tab, "Vacancies")
   tab.click("Undo")
-  expect stored_site(tab).contains("Theirs") and tab.is_disabled("Undo")
+  expect has_stored(tab, "Theirs") and tab.is_disabled("Undo")
 }
 
 // Each has the button that makes the change, once `prepare` has led up to it.
@@ -98,8 +91,7 @@ test "no change is saved over work that this tab hasn't shown, or said to have b
   set_time_limit(120s)
   change = Change.all[each(0..Change.all.size)]
   tab = prepare(change)
-  change_unheard(tab)
-  (theirs, address) = (stored_site(tab), tab.address())
+  (theirs, address) = (change_unheard(tab), tab.address())
 
   tab.click(change.button)
   expect stored_site(tab) == theirs and tab.address() == address
@@ -209,7 +201,7 @@ test "closing the question changes neither site, and each can be backed up" {
   set_time_limit(120s)
   tab = with_unsaved_work()
   other = retitle_in_another_tab()
-  theirs = stored_site(tab)
+  theirs = stored_site(tab) else panic("the other tab has saved")
   tab.type("Words", "a b c")
   expect is_asking(tab)
   tab.press("escape")
@@ -246,8 +238,7 @@ test "no kind of change is made, or said to have been, until the person has chos
   change = Change.all[each(0..Change.all.size)]
   tab = prepare(change, has_unsaved_work: true)
   tab.set_storage_full(false)
-  change_unheard(tab)
-  (theirs, address) = (stored_site(tab), tab.address())
+  (theirs, address) = (change_unheard(tab), tab.address())
 
   tab.click(change.button)
   expect stored_site(tab) == theirs and tab.address() == address
@@ -307,7 +298,7 @@ test "typing in two places is two steps for Undo, however the first was left" {
 
   pick(tab, "title", "Jobs")
   tab.type("Words", "One")
-  after_first = stored_site(tab)
+  after_first = stored_site(tab) else panic("it has been saved")
   match WayOut.all[each(0..WayOut.all.size)] {
     :back => tab.back()
     :link => go_to(tab, "Pages", "Jobs")

@@ -4,7 +4,7 @@ import random
 import test_tabs { BrowserTab, css, open_blank_tab }
 import ../backups
 import ../helpers { small_site }
-import ../views/steps { choose }
+import ../views/steps { choose, stored_site }
 
 with test_tabs
 
@@ -22,7 +22,7 @@ fn Person.shown(self) -> Text { @tab.texts(css("h1"))[0] }
 fn Person.is_warned(self) -> Bool { @tab.count(css(".storage-warning")) == 1 }
 
 fn Person.saved(self) -> Text {
-  backups.read(@tab.stored(:local, "site") else "")?.name else panic("a site is saved")
+  backups.read(stored_site(@tab) else "")?.name else panic("a site is saved")
 }
 
 fn Person.make_change(edit self, choice: Int, name: Str, is_full: Bool) {

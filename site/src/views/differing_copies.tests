@@ -1,7 +1,10 @@
 // Copies that hide blocks and have additions, from end to end on the sample site.
 import test_tabs { BrowserTab, css, open_tab }
 import ./downloaded_zip { unzip }
-import ./steps { choose, copies, go_to, open_master, open_page, pick, shown }
+import ./steps {
+  card_names, choose, copies, dead_links, exported, exported_zip, go_to, open_backup, open_master,
+  open_page, orphan_column, pick, save_backup, shown,
+}
 
 with test_tabs
 
@@ -31,36 +34,14 @@ fn lemon_on_shop(tab: BrowserTab) -> List<Text> {
   tab.texts(css(".canvas .s-band:nth-child(4) .s-columns > :nth-child(3) > *"))
 }
 
-fn download(tab: BrowserTab, buttons: [Str]) -> List<u8> {
-  tab.click("Export")
-  for button in buttons { tab.click(button) }
-  tab.click("Close")
-  tab.downloads().last()?.body else panic("it was downloaded")
-}
-
 fn all_files(tab: BrowserTab) -> List<(Text, List<u8>)> {
-  unzip(download(tab, ["Download 20 pages as a ZIP"])).map(file => (file.name, file.body))
-}
-
-fn shop_html(tab: BrowserTab) -> Text {
-  download(tab, ["Shop shop.html", "Download this page"]).utf8_lossy()
-}
-
-fn dead_links(tab: BrowserTab) -> List<Text> {
-  tab.click("Export")
-  cells = tab.texts(css(".dead-links td")).filter(text => text != "")
-  tab.click("Close")
-  cells
+  unzip(exported_zip(tab)).map(file => (file.name, file.body))
 }
 
 // Opens the review, and returns one column of its orphans.
 fn review(tab: BrowserTab, column: Int = 1) -> List<Text> {
   tab.click("Review and publish")
-  orphans(tab, column)
-}
-
-fn orphans(tab: BrowserTab, column: Int) -> List<Text> {
-  tab.texts(css(".orphans td:nth-child({column})")).filter(text => text != "")
+  orphan_column(tab, column)
 }
 
 fn publish(tab: BrowserTab, changed_pages: Int) {
@@ -77,17 +58,13 @@ test "a card that's marked sold out stays so, and its hidden link is neither exp
   sold_out: List<Text> = ["🍋", "Lemon tree", blurb, "From $45", "Sold out"]
   expect lemon_on_shop(tab) == sold_out
 
-  for button in ["Pages", "Save backup"] { tab.click(button) }
   other = open_tab("/", browser: "teammate")
-  other.click("Open backup")
-  other.add_file("site.json", "application/json", tab.downloads()[0].body)
-  other.type(css("input[type=file]"), "site.json")
-  other.click("Replace")
+  open_backup(other, save_backup(tab))
   expect lemon_on_shop(other) == sold_out
   pick(other, "subheading", "Lemon tree")
   expect other.is_visible("21 overrides")
 
-  html = shop_html(tab)
+  html = exported(tab, "Shop shop.html")
   expect html.split_text("Take a look").list().size - 1 == 5
     and not html.contains("lemon-tree.html")
   go_to(tab, "Pages", "Lemon tree")
@@ -126,7 +103,7 @@ test "an addition whose layout block goes is listed, and is moved or discarded" 
   choose(tab, "Wrap in", "Stack")
   tab.click(css(".layer", text: "Card"))
   tab.click("Unwrap")
-  expect review(tab) == ["Shop"] and orphans(tab, 5) == ["Caption “Sold out”"]
+  expect review(tab) == ["Shop"] and orphan_column(tab, 5) == ["Caption “Sold out”"]
   expect tab.texts(css(".rescue option")) == ["Stack"] and tab.is_disabled("Publish")
 
   is_moved = each(true, false)
@@ -139,7 +116,7 @@ test "an addition whose layout block goes is listed, and is moved or discarded" 
 // The names of the cards that show a caption.
 fn cards_with(tab: BrowserTab, words: Str) -> List<Text> {
   go_to(tab, "Pages", "Shop")
-  names = shown(tab, "card > .s-subheading")
+  names = card_names(tab)
   cards = shown(tab, "card")
   names.filter(name => cards[names.find(name) else 0].contains(words))
 }
@@ -152,9 +129,9 @@ test "a master can hide a line that a few copies show" {
   tab.click("Hide")
   publish(tab, 0)
 
-  exported = all_files(tab)
+  before = all_files(tab)
   for button in ["Lookalikes", "Adopt all 5"] { tab.click(button) }
-  expect all_files(tab) == exported
+  expect all_files(tab) == before
 
   go_to(tab, "Masters", "Bestsellers")
   pick(tab, "caption", "From $12")
@@ -170,7 +147,7 @@ test "a master can hide a line that a few copies show" {
   tab.click(css(".layer.is-hidden"))
   tab.click("Delete")
   expect review(tab) == ["Shop", "Bestsellers (master)"]
-  expect orphans(tab, 5) == ["Hidden", "Shown"]
+  expect orphan_column(tab, 5) == ["Hidden", "Shown"]
 }
 
 test "a copy that's added follows its master, and stays a copy when the row is detached" {
@@ -190,10 +167,10 @@ test "a copy that's added follows its master, and stays a copy when the row is d
   go_to(tab, "Pages", "Shop")
   expect shown(tab, "card > .s-subheading[style*='color: rgb(36, 64, 122)']").size == 7
 
-  before = shop_html(tab)
+  before = exported(tab, "Shop shop.html")
   pick(tab, "heading", "Big characters")
   tab.click("Detach")
-  expect shop_html(tab) == before
+  expect exported(tab, "Shop shop.html") == before
   expect copies(tab).count(name => name == "Plant card") == 4 and tab.count(css(".added")) == 0
 }
 

@@ -2,7 +2,7 @@
 import clock { FakeClock }
 import test_tabs { BrowserTab, open_blank_tab, wait }
 import time
-import ./steps { go_to, pick }
+import ./steps { go_to, last_download, pick }
 
 with test_tabs
 
@@ -44,7 +44,7 @@ fn download_at(tab: BrowserTab, utc: Str) -> List<Zipped> {
   tab.click("Export")
   wait((time.parse(utc) else panic("that's no time")) - Clock.now())
   for button in ["Download 20 pages as a ZIP", "Close"] { tab.click(button) }
-  unzip(tab.downloads().last()?.body else panic("it was downloaded"))
+  unzip(last_download(tab))
 }
 
 test "each file has the time of its download, and only the edited page differs"

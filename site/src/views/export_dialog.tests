@@ -1,5 +1,5 @@
 import test_tabs { BrowserTab, css }
-import ./steps { choose, go_to, open_master, open_page, pick }
+import ./steps { choose, dead_links, go_to, open_master, open_page, pick }
 
 with test_tabs
 
@@ -23,14 +23,6 @@ test "an export has the chosen page as it's published" {
   expect page.name == "jobs.html" and archive.name == "fern-field.zip"
   expect page.body.contains("Hear of openings") and not page.body.contains("Not yet")
   expect archive.body.contains(page.body) and archive.body.contains("<title>Press")
-}
-
-// The address and the pages of each row in turn.
-fn dead_links(tab: BrowserTab) -> List<Text> {
-  tab.click("Export")
-  cells = tab.texts(css(".dead-links td")).filter(text => text != "")
-  tab.click("Close")
-  cells
 }
 
 fn relink(tab: BrowserTab, kind: Str, words: Str, link: Str) {

@@ -10,7 +10,7 @@ import ../helpers { restyle }
 import ../outline { Span }
 import ../starters { Part, lone }
 import ../website { Place, Site }
-import ./steps { open_page, pick }
+import ./steps { exported, open_page, pick }
 
 // Neither color, each alone, and both. A background alone gets light or dark text to suit it.
 const inks_and_fills: List<(Paint, Paint)> = [
@@ -131,17 +131,14 @@ fn open_sampler() -> BrowserTab {
 test "an exported page has the canvas's blocks, nesting, words, colors and links" with test_tabs {
   set_time_limit(120s)
   tab = open_sampler()
-  tab.click("Export")
-  tab.click("Download this page")
-  tab.click("Close")
-  exported = read_blocks(tab.downloads()[0].text())
+  found = read_blocks(exported(tab, "Sampler index.html"))
 
-  expect Set.of(exported.map(block => block.class)).size == Kind.all.size
-  expect tab.count(css(".canvas .s-page *")) == exported.size
-  for block in exported {
+  expect Set.of(found.map(block => block.class)).size == Kind.all.size
+  expect tab.count(css(".canvas .s-page *")) == found.size
+  for block in found {
     drawn = css(".canvas .s-page{block.path}.{block.class}")
     expect (tab.attribute(drawn, "style") else "") == block.style
-    if not exported.any(other => other.path.starts_with("{block.path} >")) {
+    if not found.any(other => other.path.starts_with("{block.path} >")) {
       expect tab.texts(drawn) == [block.words]
     } else {
       expect block.words == ""
@@ -160,14 +157,14 @@ test "a link is exported as it was typed and leads somewhere, or else the inspec
   tab = open_page("Jobs")
   pick(tab, "title", "Jobs")
   start = each("", "/", "//", "https://", "mailto:", "tel:", "ftp://", "javascript:")
-  for at, rest in ["a.test", "me@a.test", "a.test:80", "a\\b"] {
+  for rest in ["a.test", "me@a.test", "a.test:80", "a\\b"] {
     link = "{start}{rest}"
     tab.type("Link", link)
     tab.press("tab")
     is_warned = tab.has_text(css(".fields"), "will lead nowhere")
 
-    for button in ["Export", "Jobs jobs.html", "Download this page", "Close"] { tab.click(button) }
-    title = read_blocks(tab.downloads()[at].text()).first_where(block => block.class == "s-title")
+    file = exported(tab, "Jobs jobs.html")
+    title = read_blocks(file).first_where(block => block.class == "s-title")
 
     // With no scheme, these are exported as typed, but name no page.
     is_missing_file = start is "" | "/" and title?.link == link

@@ -1,22 +1,22 @@
 // Hiding a whole copy and showing it again, from end to end on the sample site.
 import test_tabs { BrowserTab, css, role }
 import ./steps {
-  choose, exported, go_to, make_master, open_page, pick, pick_card, pick_layer, shift_pick, shown,
+  card_names, choose, exported, go_to, make_master, open_page, pick, pick_card, pick_layer,
+  shift_pick, shown, stored_site,
 }
 
 with test_tabs
 
 const habits: List<Text> = ["Check before you water", "Turn the pot", "Go up one size"]
 
-fn make_habits() -> BrowserTab {
+// The master Habits has three outermost blocks, which are the cards.
+fn open_with_master_of_cards() -> BrowserTab {
   tab = open_page("Plant care")
   pick(tab, "subheading", habits[0])
   shift_pick(tab, "subheading", habits[2])
   make_master(tab, "Habits")
   tab
 }
-
-fn cards(tab: BrowserTab) -> List<Text> { shown(tab, "card > .s-subheading") }
 
 fn hide_second_card(tab: BrowserTab) {
   pick_card(tab, ".canvas .s-card:nth-child(2)")
@@ -25,23 +25,23 @@ fn hide_second_card(tab: BrowserTab) {
 
 test "a copy that's hidden and shown again still hides the card that it did, even after a reload" {
   set_time_limit(120s)
-  tab = make_habits()
+  tab = open_with_master_of_cards()
   hide_second_card(tab)
   pick_layer(tab, "Habits")
   tab.click("Hide")
-  expect cards(tab) == []
+  expect card_names(tab) == []
 
   tab.reload()
   pick_layer(tab, "Habits")
   tab.click("Show")
-  expect cards(tab) == [habits[0], habits[2]] and tab.is_visible("1 override")
+  expect card_names(tab) == [habits[0], habits[2]] and tab.is_visible("1 override")
   html = exported(tab, "Plant care plant-care.html")
   expect html.contains(habits[0]) and not html.contains(habits[1])
 }
 
 test "a copy that's hidden and shown again still shows a card that its master hides" {
   set_time_limit(120s)
-  tab = make_habits()
+  tab = open_with_master_of_cards()
   go_to(tab, "Masters", "Habits")
   hide_second_card(tab)
   for button in ["Review and publish", "Publish"] { tab.click(button) }
@@ -52,12 +52,12 @@ test "a copy that's hidden and shown again still shows a card that its master hi
 
   pick_layer(tab, "Habits")
   for button in ["Hide", "Show"] { tab.click(button) }
-  expect cards(tab) == habits and tab.is_visible("1 override")
+  expect card_names(tab) == habits and tab.is_visible("1 override")
 }
 
 test "several blocks that are hidden together come back as they were" {
   set_time_limit(120s)
-  tab = make_habits()
+  tab = open_with_master_of_cards()
   hide_second_card(tab)
   for words in ["Before", "After"] {
     pick_layer(tab, "Columns")
@@ -67,19 +67,20 @@ test "several blocks that are hidden together come back as they were" {
 
   pick(tab, "caption", "Before")
   tab.click("Hide")
-  before = tab.stored(:local, "site")
+  before = stored_site(tab)
   pick_layer(tab, "Habits")
   shift_pick(tab, "caption", "After")
   tab.click("Hide")
   expect shown(tab, "band:nth-child(3) .s-columns > *") == []
   tab.click("Show")
-  expect tab.stored(:local, "site") == before
-  expect cards(tab) == [habits[0], habits[2]] and shown(tab, "columns > .s-caption") == ["After"]
+  expect stored_site(tab) == before
+  expect card_names(tab) == [habits[0], habits[2]]
+    and shown(tab, "columns > .s-caption") == ["After"]
 }
 
 test "a hidden copy has one more override, and can be reset, detached or shown in part" {
   set_time_limit(120s)
-  tab = make_habits()
+  tab = open_with_master_of_cards()
   hide_second_card(tab)
   pick_layer(tab, "Habits")
   tab.click("Hide")
@@ -87,15 +88,15 @@ test "a hidden copy has one more override, and can be reset, detached or shown i
   expect tab.texts(css(".override-list span")) == ["The whole copy", "Card"]
 
   tab.click("Reset all")
-  expect cards(tab) == habits
+  expect card_names(tab) == habits
   for button in ["Undo", "Detach"] { tab.click(button) }
-  expect cards(tab) == []
+  expect card_names(tab) == []
   tab.click("Show")
-  expect cards(tab) == [habits[0], habits[2]]
+  expect card_names(tab) == [habits[0], habits[2]]
 
   for _ in 0..2 { tab.click("Undo") }
   tab.click(css(".override-list span", text: "Card"))
   expect tab.is_checked("Hidden")
   tab.click(role(:switch, "Hidden"))
-  expect cards(tab) == [habits[1]]
+  expect card_names(tab) == [habits[1]]
 }

@@ -1,7 +1,9 @@
 import test_tabs { BrowserTab, css, open_tab }
 import ../backups
 import ../content { Field }
-import ./steps { choose, go_to, open_master, open_page, pick, shown }
+import ./steps {
+  choose, exported, exported_zip, go_to, open_master, open_page, orphan_column, pick, shown,
+}
 
 with test_tabs
 
@@ -10,10 +12,6 @@ fn remove_the_price() -> BrowserTab {
   pick(tab, "caption", "From $18")
   tab.click("Delete")
   tab
-}
-
-fn column(tab: BrowserTab, number: Int) -> List<Text> {
-  tab.texts(css(".orphans td:nth-child({number})")).filter(text => text != "")
 }
 
 test "a change spreads through nested masters when it's published, and Undo takes it back" {
@@ -42,11 +40,13 @@ test "orphans are listed, and have to be accepted before they're discarded" {
   tab = remove_the_price()
   expect tab.is_visible("5 overrides at risk")
   tab.click("Review and publish")
-  expect column(tab, 1) == ["Shop", "Shop", "Shop", "Bestsellers (master)", "Bestsellers (master)"]
-  expect column(tab, 2)[2..4] == ["Bestsellers", "Plant card"]
-  expect column(tab, 3)[2..4] == ["Caption “From $26”", "Caption “From $18”"]
-  expect column(tab, 4).all(setting => setting == "Words")
-  expect column(tab, 5) == ["“From $32”", "“From $18”", "“From $45”", "“From $12”", "“From $26”"]
+  expect orphan_column(tab, 1)
+    == ["Shop", "Shop", "Shop", "Bestsellers (master)", "Bestsellers (master)"]
+  expect orphan_column(tab, 2)[2..4] == ["Bestsellers", "Plant card"]
+  expect orphan_column(tab, 3)[2..4] == ["Caption “From $26”", "Caption “From $18”"]
+  expect orphan_column(tab, 4).all(setting => setting == "Words")
+  expect orphan_column(tab, 5)
+    == ["“From $32”", "“From $18”", "“From $45”", "“From $12”", "“From $26”"]
   expect tab.is_disabled("Publish")
   tab.click("Discard 5 orphaned overrides")
   tab.click("Publish")
@@ -62,8 +62,8 @@ test "a block's words and its color are listed as separate orphans" {
   tab.click("Delete")
   expect tab.is_visible("10 overrides at risk")
   tab.click("Review and publish")
-  expect column(tab, 4)[..2] == ["Words", "Background"]
-  expect column(tab, 5)[..2] == ["“🌴”", "#d6e6f0"]
+  expect orphan_column(tab, 4)[..2] == ["Words", "Background"]
+  expect orphan_column(tab, 5)[..2] == ["“🌴”", "#d6e6f0"]
 }
 
 test "an orphan that another tab adds has to be accepted too" {
@@ -73,7 +73,7 @@ test "an orphan that another tab adds has to be accepted too" {
   other = open_page("Home")
   pick(other, "caption", "From $12")
   other.type("Words", "Sold out")
-  expect column(tab, 5)[0] == "“Sold out”"
+  expect orphan_column(tab, 5)[0] == "“Sold out”"
   expect not tab.is_checked("Discard 6 orphaned overrides") and tab.is_disabled("Publish")
 }
 
@@ -102,10 +102,8 @@ test "orphans can be moved to the block that replaces theirs" {
     == ["New quote", "From $12", "From $26", "From $32", "From $18", "From $45"]
 }
 
-// The tags of the buttons on Shop's cards, from its exported file.
-fn card_buttons(tab: BrowserTab) -> List<Text> {
-  for button in ["Export", "Shop shop.html", "Download this page", "Close"] { tab.click(button) }
-  file = tab.downloads().last()?.text() else ""
+// The tags of the buttons in an exported page that say "Take a look".
+fn button_tags(file: Str) -> List<Text> {
   file.lines().filter_map(line => Text(try line.trim().strip_suffix("Take a look</a>")))
 }
 
@@ -122,18 +120,18 @@ test "orphans can move into a newly placed copy, which still follows its master"
   tab.click("Delete")
   pick(tab, "caption", "From $18")
   for button in ["Place a copy", "Place Button", "Review and publish"] { tab.click(button) }
-  expect column(tab, 4) == List.filled(5, Text("Link")) and tab.count(css(".rescue")) == 1
+  expect orphan_column(tab, 4) == List.filled(5, Text("Link")) and tab.count(css(".rescue")) == 1
   tab.click("Move 5 overrides to it")
   expect tab.is_visible("Every override is kept.")
   tab.click("Publish")
-  expect card_buttons(tab) == buttons_filled_with("b8502e")
+  expect button_tags(exported(tab, "Shop shop.html")) == buttons_filled_with("b8502e")
 
   go_to(tab, "Masters", "Button")
   pick(tab, "button", "Take a look")
   for button in ["Background: Navy", "Review and publish"] { tab.click(button) }
   expect tab.is_visible("Every override is kept.")
   tab.click("Publish")
-  expect card_buttons(tab) == buttons_filled_with("24407a")
+  expect button_tags(exported(tab, "Shop shop.html")) == buttons_filled_with("24407a")
 }
 
 // Duplicates the card's block at `position`, and deletes the original.
@@ -149,15 +147,10 @@ fn in_rescue(row: Int, part: Str) -> Text { css(".rescue:nth-child({row} of .res
 
 fn choices(tab: BrowserTab, row: Int) -> List<Text> { tab.texts(in_rescue(row, "option")) }
 
-fn download_all(tab: BrowserTab) -> List<u8> {
-  for button in ["Export", "Download 20 pages as a ZIP", "Close"] { tab.click(button) }
-  tab.downloads().last()?.body else panic("it was downloaded")
-}
-
 test "each rebuilt block has one row, which starts on its duplicate" {
   set_time_limit(120s)
   tab = open_master("Plant card")
-  exported = download_all(tab)
+  before = exported_zip(tab)
   for position in 1..=5 { rebuild(tab, position) }
   tab.click("Review and publish")
   expect tab.is_visible("30 overrides would lose their blocks")
@@ -178,7 +171,7 @@ test "each rebuilt block has one row, which starts on its duplicate" {
   for _ in 0..4 { tab.click(in_rescue(1, "button")) }
   expect tab.is_visible("Every override is kept.")
   tab.click("Publish")
-  expect download_all(tab) == exported
+  expect exported_zip(tab) == before
 }
 
 test "a row moves its orphans to the block that's chosen, and the rest are still listed" {
@@ -199,7 +192,8 @@ test "a row moves its orphans to the block that's chosen, and the rest are still
     == ["Paragraph “Happiest in a steamy bathroom.”", second]
 
   tab.click(in_rescue(2, "button"))
-  expect column(tab, 3).all(block => block.starts_with("Paragraph")) and tab.is_disabled("Publish")
+  expect orphan_column(tab, 3).all(block => block.starts_with("Paragraph"))
+    and tab.is_disabled("Publish")
   for button in ["Discard 5 orphaned overrides", "Publish"] { tab.click(button) }
   go_to(tab, "Pages", "Shop")
   expect tab.texts(css(".canvas .s-card .s-caption"))[10..] == ["Lemon tree", "From $45"]

@@ -2,7 +2,7 @@ import test_tabs { BrowserTab, css, open_tab }
 import ../backups
 import ../sample/nursery
 import ../website { Site }
-import ./steps { choose, pick, shown }
+import ./steps { choose, offer_backup, open_backup, pick, save_backup, shown }
 
 with test_tabs
 
@@ -11,45 +11,39 @@ test "a backup brings back a site that was replaced" {
   choose(tab, "More", "Rename the site")
   tab.type("Name", "Moss Co")
   tab.click("Save")
-  tab.click("Save backup")
+  backup = save_backup(tab)
   choose(tab, "More", "Start a blank site")
   tab.click("Replace")
   expect tab.texts(css("nav .count")) == ["1", "0", "0"]
 
-  tab.add_file("saved.json", "application/json", tab.downloads()[0].body)
-  tab.type(css("input[type=file]"), "saved.json")
-  tab.click("Replace")
+  open_backup(tab, backup)
   expect tab.texts(css("h1")) == ["Moss Co"] and tab.texts(css("nav .count")) == ["20", "9", "5"]
 }
 
 test "neither a wrong file nor a change of mind loses the site" {
   tab = open_tab("/")
-  tab.add_file("package.json", "application/json", `{"name":"other"}`.bytes)
-  tab.type(css("input[type=file]"), "package.json")
+  offer_backup(tab, `{"name":"other"}`)
   expect tab.is_visible("That file isn’t a Motif backup, or it’s damaged.")
   choose(tab, "More", "Start a blank site")
   tab.click("Cancel")
   expect tab.count(css(".tile")) == 20
 }
 
-fn open_backup_with(last_id: Int) -> BrowserTab {
+fn offer_backup_with(last_id: Int) -> BrowserTab {
   tab = open_tab("/")
-  edited = backups.write(Site { ..nursery.site(), name: "Edited", last_id })
-  tab.click("Open backup")
-  tab.add_file("edited.json", "application/json", edited.bytes)
-  tab.type(css("input[type=file]"), "edited.json")
+  offer_backup(tab, backups.write(Site { ..nursery.site(), name: "Edited", last_id }))
   tab
 }
 
 test "a backup whose last_id is above the limit is damaged" {
-  tab = open_backup_with(each(9223372036854775807, 1000000000000001))
+  tab = offer_backup_with(each(9223372036854775807, 1000000000000001))
   expect tab.is_visible("That file isn’t a Motif backup, or it’s damaged.")
   expect not tab.is_visible("Replace") and tab.texts(css("h1")) == ["Fern & Field"]
 }
 
 test "a backup whose last_id is at the limit opens, and what's added to it outlasts a reload" {
   set_time_limit(120s)
-  tab = open_backup_with(1000000000000000)
+  tab = offer_backup_with(1000000000000000)
   tab.click("Replace")
   expect tab.texts(css("h1")) == ["Edited"]
   tab.click("Open Jobs")

@@ -54,8 +54,62 @@ pub fn pick_card(tab: BrowserTab, selector: Str) {
   tab.pointer_up()
 }
 
+// The names on all the cards on the canvas.
+pub fn card_names(tab: BrowserTab) -> List<Text> { shown(tab, "card > .s-subheading") }
+
+// One column of the review's table of orphans, counting from 1.
+pub fn orphan_column(tab: BrowserTab, number: Int) -> List<Text> {
+  tab.texts(css(".orphans td:nth-child({number})")).filter(text => text != "")
+}
+
+// The address and the pages of each row in turn, as Export lists them.
+pub fn dead_links(tab: BrowserTab) -> List<Text> {
+  tab.click("Export")
+  cells = tab.texts(css(".dead-links td")).filter(text => text != "")
+  tab.click("Close")
+  cells
+}
+
+pub fn last_download(tab: BrowserTab) -> List<u8> {
+  tab.downloads().last()?.body else panic("it was downloaded")
+}
+
 // `choice` is the page's title and then its file name.
 pub fn exported(tab: BrowserTab, choice: Str) -> Text {
   for button in ["Export", choice, "Download this page", "Close"] { tab.click(button) }
-  tab.downloads().last()?.text() else panic("it was downloaded")
+  last_download(tab).utf8() else panic("a page is text")
+}
+
+// All twenty pages of the sample.
+pub fn exported_zip(tab: BrowserTab) -> List<u8> {
+  for button in ["Export", "Download 20 pages as a ZIP", "Close"] { tab.click(button) }
+  last_download(tab)
+}
+
+pub fn save_backup(tab: BrowserTab) -> List<u8> {
+  for button in ["Pages", "Save backup"] { tab.click(button) }
+  last_download(tab)
+}
+
+// It goes only as far as the question, or the message that the file is damaged.
+pub fn offer_backup(tab: BrowserTab, backup: [u8]) {
+  for button in ["Pages", "Open backup"] { tab.click(button) }
+  tab.add_file("site.json", "application/json", backup)
+  tab.type(css("input[type=file]"), "site.json")
+}
+
+pub fn open_backup(tab: BrowserTab, backup: [u8]) {
+  offer_backup(tab, backup)
+  tab.click("Replace")
+}
+
+// It's none until the first change is saved.
+pub fn stored_site(tab: BrowserTab) -> Text? { tab.stored(:local, "site") }
+
+// Another tab saves a change, and this one doesn't hear of it, as when it's frozen. It returns what
+// that tab saved.
+pub fn change_unheard(tab: BrowserTab) -> ignorable Text {
+  theirs = (stored_site(tab) else panic("it has been saved")).replace("Keep it alive", "Theirs")
+  tab.store(:local, "site", theirs, is_heard: false)
+  theirs
 }
