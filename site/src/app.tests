@@ -1,5 +1,5 @@
 import test_tabs { css, open_tab }
-import ./views/steps { copies, open_page, pick, shown }
+import ./views/steps { copies, open_page, pick, pick_layer, run_command, shown }
 
 with test_tabs
 
@@ -40,14 +40,10 @@ test "the keys act on the selection, but not while words are being typed" {
 
 test "a master can be made from the layers and the palette" {
   tab = open_tab("/")
-  tab.press("control+k")
-  tab.type(css("dialog input"), "jobs")
-  tab.press("enter")
-  tab.click(css(".layer", text: "Offer banner"))
+  run_command(tab, "jobs")
+  pick_layer(tab, "Offer banner")
   tab.press("control+e")
-  tab.press("control+k")
-  tab.type(css("dialog input"), "make master")
-  tab.press("enter")
+  run_command(tab, "make master")
   tab.type("Name", "Ending")
   tab.press("enter")
   expect copies(tab) == ["Header", "Button", "Ending"]

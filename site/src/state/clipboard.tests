@@ -3,17 +3,15 @@ import test_tabs { BrowserTab, css, open_tab }
 import ../backups
 import ../sample/nursery
 import ../views/steps {
-  card_names, change_unheard, choose, copies, exported, go_to, make_master, open_master, open_page,
-  pick, pick_card, shift_pick, shown, stored_site,
+  card_names, change_unheard, choose, copies, exported, go_to, last_message, make_master,
+  open_master, open_page, outermost_layers, pick, pick_card, pick_layer, run_command, shift_pick,
+  shown, stored_site,
 }
 
 with test_tabs
 
 const big_characters = ".canvas .s-band:nth-child(4)"
 const grower = "We’re looking for a grower who likes early mornings."
-
-fn outermost_layers(tab: BrowserTab) -> List<Text> { tab.texts(css("[aria-level='1'] .layer")) }
-fn last_message(tab: BrowserTab) -> Text { tab.texts(css(".toast"))[0].replace(" ×", "") }
 
 fn expect_review(tab: BrowserTab, changed_pages: Int) {
   tab.click("Review and publish")
@@ -261,12 +259,6 @@ test "what's kept outlasts the keys in a text field, and a Cut that isn't made" 
     == ["Work", grower, "Work", "Write to us"]
 }
 
-fn run_from_list(tab: BrowserTab, command: Str) {
-  tab.press("control+k")
-  tab.type(css("dialog input"), command)
-  tab.press("enter")
-}
-
 test "all three work from the Ctrl+K list, and from the layers" {
   set_time_limit(120s)
   tab = open_page("Jobs")
@@ -277,8 +269,8 @@ test "all three work from the Ctrl+K list, and from the layers" {
     ("Offer banner", "cut", "control+x"),
     ("Header", "paste", "control+v"),
   ] {
-    tab.click(css(".layer", text: layer))
-    if is_by_keys { tab.press(keys) } else { run_from_list(tab, command) }
+    pick_layer(tab, layer)
+    if is_by_keys { tab.press(keys) } else { run_command(tab, command) }
   }
 
   expect outermost_layers(tab) == ["Header", "Offer banner", "Footer", "Section", "Footer"]
@@ -319,7 +311,7 @@ test "a master that's made after an Undo isn't taken for the one that was undone
 test "the keys still work once a Cut has disabled or removed what had the focus" {
   set_time_limit(120s)
   tab = open_page("Jobs")
-  tab.click(css(".layer", text: "Offer banner"))
+  pick_layer(tab, "Offer banner")
   if each(true, false) { tab.click("Cut") } else { tab.press("control+x") }
   tab.press("control+v")
   expect outermost_layers(tab) == ["Header", "Section", "Footer", "Offer banner"]

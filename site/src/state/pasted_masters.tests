@@ -1,8 +1,8 @@
 // Which master a pasted copy belongs to, once masters have changed or another site has been opened.
 import test_tabs { BrowserTab, css, open_tab }
 import ../views/steps {
-  card_names, choose, go_to, make_master, open_backup, open_page, pick, pick_card, save_backup,
-  shift_pick, shown, stored_site,
+  card_names, choose, go_to, last_message, make_master, open_backup, open_page, pick, pick_card,
+  publish, save_backup, shift_pick, shown, stored_site,
 }
 
 with test_tabs
@@ -42,7 +42,7 @@ fn paste_on_jobs(tab: BrowserTab) -> Text {
   before = stored_site(tab)
   tab.click("Paste")
   if stored_site(tab) != before { return tab.texts(css(".arrange-panel h2"))[0] }
-  tab.texts(css(".toast"))[0].replace(" ×", "")
+  last_message(tab)
 }
 
 fn refusal(name: Str) -> Text {
@@ -80,7 +80,7 @@ test "within one site, a master that's rebuilt and renamed is still itself" {
   go_to(tab, "Masters", "Button")
   pick(tab, "button", "Take a look")
   make_master(tab, "Base button")
-  for button in ["Review and publish", "Publish"] { tab.click(button) }
+  publish(tab)
   rename_master(tab, "Button", "Shop button")
 
   expect paste_on_jobs(tab) == "Copy of Shop button"

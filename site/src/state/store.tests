@@ -1,7 +1,10 @@
 import test_tabs { BrowserTab, css, open_tab }
 import ../backups
 import ../helpers { small_site }
-import ../views/steps { change_unheard, choose, go_to, open_page, pick, shown, stored_site }
+import ../views/steps {
+  change_unheard, choose, go_to, make_master, open_page, pick, run_command, save_backup, shown,
+  stored_site,
+}
 
 with test_tabs
 
@@ -290,9 +293,7 @@ test "typing in two places is two steps for Undo, however the first was left" {
   if each(true, false) {
     choose(tab, "More", "Duplicate page")
   } else {
-    tab.click("Make master")
-    tab.type("Name", "Headline")
-    tab.press("enter")
+    make_master(tab, "Headline")
     tab.click("Edit Headline")
   }
 
@@ -302,15 +303,46 @@ test "typing in two places is two steps for Undo, however the first was left" {
   match WayOut.all[each(0..WayOut.all.size)] {
     :back => tab.back()
     :link => go_to(tab, "Pages", "Jobs")
-    :palette => {
-      tab.press("control+k")
-      tab.type(css("dialog input"), "page: jobs")
-      tab.press("enter")
-    }
+    :palette => run_command(tab, "page: jobs")
   }
 
   pick(tab, "title", "Jobs")
   tab.type("Words", "Two")
   tab.click("Undo")
   expect stored_site(tab) == after_first
+}
+
+test "Undo takes back a burst of typing at once, on the page where it was typed" {
+  tab = open_page("Jobs")
+  pick(tab, "title", "Jobs")
+  for words in ["W", "Wo", "Work"] { tab.type("Words", words) }
+  go_to(tab, "Pages", "Home")
+  tab.click("Undo")
+  expect shown(tab, "title") == ["Jobs"] and tab.is_disabled("Undo")
+  go_to(tab, "Pages", "Home")
+  tab.click("Redo")
+  expect shown(tab, "title") == ["Work"]
+}
+
+test "two tabs see each other's work, and Undo can't erase it" {
+  first = open_page("Jobs")
+  second = open_page("Jobs")
+  pick(first, "title", "Jobs")
+  first.type("Words", "Work")
+  pick(second, "button", "Write to us")
+  second.type("Words", "Apply")
+  expect shown(first, "button").has("Apply") and shown(second, "title") == ["Work"]
+  expect first.is_disabled("Undo")
+}
+
+test "work goes on when the browser's storage is full, and can be backed up" {
+  tab = open_page("Jobs")
+  tab.set_storage_full(true)
+  pick(tab, "title", "Jobs")
+  tab.type("Words", "Openings")
+  pick(tab, "button", "Write to us")
+  tab.type("Words", "Apply")
+  expect shown(tab, "title") == ["Openings"] and shown(tab, "button").has("Apply")
+  expect tab.screen().contains("saved")
+  expect save_backup(tab).contains("Openings")
 }

@@ -1,5 +1,8 @@
 import test_tabs { css, wait }
-import ./steps { choose, copies, open_master, open_page, pick, shift_pick, shown }
+import ./steps {
+  choose, copies, open_master, open_page, pick, pick_layer, place_copy, shift_pick,
+  shift_pick_layer, shown,
+}
 
 with test_tabs
 
@@ -17,7 +20,7 @@ test "blocks can be added, moved, wrapped, duplicated and deleted" {
   tab.click("Duplicate")
   expect shown(tab, "card > *") == ["New title", "Jobs", "New quote", "New quote"]
   tab.click("Delete")
-  tab.click(css(".layer", text: "Card"))
+  pick_layer(tab, "Card")
   tab.click("Unwrap")
   expect shown(tab, "card").is_empty() and shown(tab, "quote") == ["New quote"]
 }
@@ -25,8 +28,7 @@ test "blocks can be added, moved, wrapped, duplicated and deleted" {
 test "a section lands after the selected one, and its duplicate has overrides of its own" {
   tab = open_page("Jobs")
   pick(tab, "title", "Jobs")
-  tab.click("Place a copy")
-  tab.click("Place Testimonial")
+  place_copy(tab, "Testimonial")
   expect copies(tab) == ["Header", "Button", "Testimonial", "Offer banner", "Footer"]
   pick(tab, "quote", "The first plant I haven’t killed.")
   tab.type("Words", "Good pay.")
@@ -45,10 +47,10 @@ test "a master that would make a loop can't be placed, and says why" {
 
 test "a layer can be moved, but not onto a copy's own row" {
   tab = open_page("Jobs")
-  tab.click(css(".layer", text: "Footer"))
+  pick_layer(tab, "Footer")
   tab.press("alt+shift+up")
   expect copies(tab) == ["Header", "Button", "Footer", "Offer banner"]
-  tab.click(css(".layer", text: "Offer banner"))
+  pick_layer(tab, "Offer banner")
   tab.press("alt+shift+right")
   expect tab.has_text(css(".toast"), "drop it inside one of the copy’s layout blocks.")
   tab.click("Undo")
@@ -74,9 +76,7 @@ test "a dragged layer lands where it's dropped, unless Escape interrupts the dra
 
 test "Shift selects several layers" {
   tab = open_page("Home")
-  tab.click(css(".layer", text: "Testimonial"))
-  tab.key_down("shift")
-  tab.click(css(".layer", text: "Bestsellers"))
-  tab.key_up("shift")
+  pick_layer(tab, "Testimonial")
+  shift_pick_layer(tab, "Bestsellers")
   expect tab.is_visible("3 blocks")
 }

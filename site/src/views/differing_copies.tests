@@ -3,7 +3,7 @@ import test_tabs { BrowserTab, css, open_tab }
 import ./downloaded_zip { unzip }
 import ./steps {
   card_names, choose, copies, dead_links, exported, exported_zip, go_to, open_backup, open_master,
-  open_page, orphan_column, pick, save_backup, shown,
+  open_page, orphan_column, pick, pick_card, pick_layer, place_copy, save_backup, shown,
 }
 
 with test_tabs
@@ -25,10 +25,6 @@ fn add_caption(tab: BrowserTab, words: Str) {
   tab.type("Words", words)
 }
 
-fn place(tab: BrowserTab, master: Str) {
-  for button in ["Place a copy", "Place {master}"] { tab.click(button) }
-}
-
 fn lemon_on_shop(tab: BrowserTab) -> List<Text> {
   go_to(tab, "Pages", "Shop")
   tab.texts(css(".canvas .s-band:nth-child(4) .s-columns > :nth-child(3) > *"))
@@ -44,7 +40,7 @@ fn review(tab: BrowserTab, column: Int = 1) -> List<Text> {
   orphan_column(tab, column)
 }
 
-fn publish(tab: BrowserTab, changed_pages: Int) {
+fn publish_to_pages(tab: BrowserTab, changed_pages: Int) {
   expect review(tab) == []
   expect tab.texts(css("dialog header p"))[0].starts_with("{changed_pages} pages change.")
   tab.click("Publish")
@@ -84,7 +80,7 @@ test "an addition follows the price, and comes last once the price has gone" {
   go_to(tab, "Masters", "Plant card")
   pick(tab, "caption", "From $18")
   tab.click("Move earlier")
-  publish(tab, 8)
+  publish_to_pages(tab, 8)
   expect lemon_on_shop(tab) == ["🍋", "Lemon tree", "From $45", "Sold out", blurb]
 
   go_to(tab, "Masters", "Plant card")
@@ -99,9 +95,9 @@ test "an addition whose layout block goes is listed, and is moved or discarded" 
   set_time_limit(120s)
   tab = mark_sold_out()
   go_to(tab, "Masters", "Plant card")
-  tab.click(css(".layer", text: "Card"))
+  pick_layer(tab, "Card")
   choose(tab, "Wrap in", "Stack")
-  tab.click(css(".layer", text: "Card"))
+  pick_layer(tab, "Card")
   tab.click("Unwrap")
   expect review(tab) == ["Shop"] and orphan_column(tab, 5) == ["Caption “Sold out”"]
   expect tab.texts(css(".rescue option")) == ["Stack"] and tab.is_disabled("Publish")
@@ -127,7 +123,7 @@ test "a master can hide a line that a few copies show" {
   pick(tab, "caption", "From $18")
   add_caption(tab, "Sale")
   tab.click("Hide")
-  publish(tab, 0)
+  publish_to_pages(tab, 0)
 
   before = all_files(tab)
   for button in ["Lookalikes", "Adopt all 5"] { tab.click(button) }
@@ -137,7 +133,7 @@ test "a master can hide a line that a few copies show" {
   pick(tab, "caption", "From $12")
   tab.click(css(".layer.is-hidden"))
   tab.click("Show")
-  publish(tab, 8)
+  publish_to_pages(tab, 8)
   expect cards_with(tab, "Sale") == ["Desert cactus", "Rubber plant"]
   tab.click(css(".canvas .s-band:nth-child(4) .s-caption", text: "Sale"))
   tab.click("Hide")
@@ -153,17 +149,15 @@ test "a master can hide a line that a few copies show" {
 test "a copy that's added follows its master, and stays a copy when the row is detached" {
   set_time_limit(120s)
   tab = open_page("Shop")
-  tab.point_at(css(lemon_card), 6.0, 40.0)
-  tab.pointer_down()
-  tab.pointer_up()
-  place(tab, "Plant card")
+  pick_card(tab, lemon_card)
+  place_copy(tab, "Plant card")
   expect shown(tab, "band:nth-child(4) .s-columns > .s-card > .s-subheading")
     == ["Parlor palm", "Rubber plant", "Lemon tree", "Boston fern"]
 
   go_to(tab, "Masters", "Plant card")
   pick(tab, "subheading", "Boston fern")
   tab.click("Text color: Navy")
-  publish(tab, 8)
+  publish_to_pages(tab, 8)
   go_to(tab, "Pages", "Shop")
   expect shown(tab, "card > .s-subheading[style*='color: rgb(36, 64, 122)']").size == 7
 
@@ -178,13 +172,13 @@ test "a copy that's added and hidden still counts toward a loop" {
   set_time_limit(120s)
   tab = open_master("Testimonial")
   pick(tab, "quote", "The first plant I haven’t killed.")
-  place(tab, "Newsletter")
+  place_copy(tab, "Newsletter")
   pick(tab, "paragraph", "One short note a month on what to water, pot and prune.")
-  place(tab, "Plant card")
+  place_copy(tab, "Plant card")
   pick(tab, "picture", "🌿")
-  tab.click(css(".layer", text: "Card"))
+  pick_layer(tab, "Card")
   tab.click("Hide")
-  publish(tab, 3)
+  publish_to_pages(tab, 3)
 
   go_to(tab, "Pages", "Home")
   expect shown(tab, "hero .s-subheading") == ["Letters from the greenhouse"]
@@ -200,7 +194,7 @@ test "a master's addition can be overridden, and keeps that when its copy is det
   tab = open_master("Bestsellers")
   pick(tab, "caption", "From $12")
   add_caption(tab, "New")
-  publish(tab, 8)
+  publish_to_pages(tab, 8)
   go_to(tab, "Pages", "Shop")
   tab.click(css(".canvas .s-band:nth-child(4) .s-caption", text: "New"))
   tab.type("Words", "Back in stock")
@@ -208,7 +202,7 @@ test "a master's addition can be overridden, and keeps that when its copy is det
   go_to(tab, "Masters", "Bestsellers")
   pick(tab, "subheading", "Desert cactus")
   tab.click("Detach")
-  publish(tab, 0)
+  publish_to_pages(tab, 0)
   expect cards_with(tab, "New") == ["Desert cactus"]
   expect cards_with(tab, "Back in stock") == ["Rubber plant"]
 }

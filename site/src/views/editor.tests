@@ -1,15 +1,17 @@
 import test_tabs { css, open_tab }
-import ./steps { choose, open_master, open_page, pick, shift_pick }
+import ./steps {
+  choose, copies, make_master, open_master, open_page, pick, pick_layer, shift_pick,
+  shift_pick_layer,
+}
 
 with test_tabs
 
 test "the canvas and the layers show the same selection" {
   tab = open_page("Home")
-  expect tab.texts(css(".layer.of-copy"))
-    == ["Header", "Bestsellers", "Offer banner", "Testimonial", "Footer"]
+  expect copies(tab) == ["Header", "Bestsellers", "Offer banner", "Testimonial", "Footer"]
   pick(tab, "subheading", "Desert cactus")
   expect tab.texts(css("[aria-selected=true] .layer")) == ["Desert cactus"]
-  tab.click(css(".layer", text: "Our bestsellers"))
+  pick_layer(tab, "Our bestsellers")
   expect tab.texts(css(".picked")) == ["Our bestsellers"]
 }
 
@@ -44,9 +46,7 @@ test "the buttons above the canvas stay inside it, on any screen" {
 test "a selection that's stretched over its parent is that parent" {
   tab = open_page("Jobs")
   pick(tab, "title", "Jobs")
-  tab.key_down("shift")
-  tab.click(css(".layer", text: "Section"))
-  tab.key_up("shift")
+  shift_pick_layer(tab, "Section")
   tab.click("Background: Navy")
   expect tab.attribute(css(".canvas .s-title"), "style") is none
   expect tab.attribute(css(".picked.s-band"), "style") is not none
@@ -89,9 +89,7 @@ test "toasts keep clear of the inspector and the toolbars, on any screen" {
   tab = open_master("Plant card")
   pick(tab, "caption", "From $18")
   tab.type("Words", "From $20")
-  tab.click("Make master")
-  tab.type("Name", "Price")
-  tab.press("enter")
+  make_master(tab, "Price")
   tab.click("Detach")
 
   for (width, height) in [(1920, 1080), (1280, 800), (900, 600), (768, 1024), (390, 800)] {

@@ -1,5 +1,5 @@
 import test_tabs { BrowserTab, css }
-import ./steps { choose, dead_links, go_to, open_master, open_page, pick }
+import ./steps { choose, dead_links, exported, go_to, open_master, open_page, pick, publish }
 
 with test_tabs
 
@@ -39,10 +39,7 @@ test "links to a deleted page are listed until they're overridden, or mended and
   titles = tab.texts(css(".tile strong"))
   expect dead_links(tab) == ["workshops.html", "19 pages: {titles.join(", ")}"]
 
-  tab.click("Export")
-  tab.click("Download this page")
-  expect tab.downloads()[0].text().contains(`<a href="workshops.html">Workshops</a>`)
-  tab.click("Close")
+  expect exported(tab, "Home index.html").contains(`<a href="workshops.html">Workshops</a>`)
 
   go_to(tab, "Pages", "Jobs")
   pick(tab, "paragraph", "Workshops")
@@ -54,8 +51,7 @@ test "links to a deleted page are listed until they're overridden, or mended and
   go_to(tab, "Masters", "Header")
   relink(tab, "paragraph", "Workshops", "contact.html")
   expect dead_links(tab) == others
-  tab.click("Review and publish")
-  tab.click("Publish")
+  publish(tab)
   expect dead_links(tab) == []
 }
 

@@ -1,7 +1,7 @@
 // Hiding a whole copy and showing it again, from end to end on the sample site.
 import test_tabs { BrowserTab, css, role }
 import ./steps {
-  card_names, choose, exported, go_to, make_master, open_page, pick, pick_card, pick_layer,
+  card_names, choose, exported, go_to, make_master, open_page, pick, pick_card, pick_layer, publish,
   shift_pick, shown, stored_site,
 }
 
@@ -44,7 +44,7 @@ test "a copy that's hidden and shown again still shows a card that its master hi
   tab = open_with_master_of_cards()
   go_to(tab, "Masters", "Habits")
   hide_second_card(tab)
-  for button in ["Review and publish", "Publish"] { tab.click(button) }
+  publish(tab)
   go_to(tab, "Pages", "Plant care")
   pick(tab, "subheading", habits[0])
   tab.click(css(".layer.is-hidden"))

@@ -1,5 +1,5 @@
 import test_tabs { css, role }
-import ./steps { choose, copies, go_to, open_page, pick, shown }
+import ./steps { choose, copies, go_to, open_page, pick, place_copy, shown }
 
 with test_tabs
 
@@ -33,29 +33,6 @@ test "choosing the master's own color isn't an override" {
   expect not tab.is_visible("Overridden")
 }
 
-test "Undo takes back a burst of typing at once, on the page where it was typed" {
-  tab = open_page("Jobs")
-  pick(tab, "title", "Jobs")
-  for words in ["W", "Wo", "Work"] { tab.type("Words", words) }
-  go_to(tab, "Pages", "Home")
-  tab.click("Undo")
-  expect shown(tab, "title") == ["Jobs"] and tab.is_disabled("Undo")
-  go_to(tab, "Pages", "Home")
-  tab.click("Redo")
-  expect shown(tab, "title") == ["Work"]
-}
-
-test "two tabs see each other's work, and Undo can't erase it" {
-  first = open_page("Jobs")
-  second = open_page("Jobs")
-  pick(first, "title", "Jobs")
-  first.type("Words", "Work")
-  pick(second, "button", "Write to us")
-  second.type("Words", "Apply")
-  expect shown(first, "button").has("Apply") and shown(second, "title") == ["Work"]
-  expect first.is_disabled("Undo")
-}
-
 test "a block's style, color and link can all be changed" {
   tab = open_page("Jobs")
   pick(tab, "title", "Jobs")
@@ -68,20 +45,6 @@ test "a block's style, color and link can all be changed" {
   expect tab.value("Link") == "press.html" and tab.value("Background: Any color") == "#000050"
   expect tab.attribute(css(".picked"), "style")
     == "color: rgb(255, 255, 255); background-color: rgb(0, 0, 80);"
-}
-
-test "work goes on when the browser's storage is full, and can be backed up" {
-  tab = open_page("Jobs")
-  tab.set_storage_full(true)
-  pick(tab, "title", "Jobs")
-  tab.type("Words", "Openings")
-  pick(tab, "button", "Write to us")
-  tab.type("Words", "Apply")
-  expect shown(tab, "title") == ["Openings"] and shown(tab, "button").has("Apply")
-  expect tab.screen().contains("saved")
-  tab.click("Pages")
-  tab.click("Save backup")
-  expect tab.downloads()[0].body.contains("Openings")
 }
 
 test "the inspector says when a link won't be exported" {
@@ -97,8 +60,7 @@ test "an addition counts as one override with all that's inside it, and Reset al
   tab = open_page("Jobs")
   pick(tab, "caption", "This month")
   choose(tab, "Add block", "Card")
-  tab.click("Place a copy")
-  tab.click("Place Logo")
+  place_copy(tab, "Logo")
   tab.click(css(".canvas .s-card > :last-child"))
   tab.type("Words", "F&F")
   expect tab.texts(css(".override-list small")) == ["Words"]

@@ -1,5 +1,8 @@
 import test_tabs { BrowserTab, css, wait }
-import ./steps { choose, copies, go_to, open_page, pick, shift_pick, shown }
+import ./steps {
+  choose, copies, go_to, make_master, open_page, pick, pick_layer, place_copy, publish, shift_pick,
+  shown,
+}
 
 with test_tabs
 
@@ -13,7 +16,7 @@ test "a hidden block leaves the canvas, and can be edited and shown from the lay
   expect shown(tab, "title") == [] and marked(tab, "hidden") == ["Jobs"]
   expect tab.texts(css(".layer-mark")) == ["Hidden"]
 
-  tab.click(css(".layer", text: "Jobs"))
+  pick_layer(tab, "Jobs")
   tab.type("Words", "Work")
   expect shown(tab, "title") == [] and tab.is_checked("Hidden")
   tab.hover(css(".layer", text: "Work"))
@@ -35,7 +38,7 @@ test "the Delete button hides a block in a copy, which is an override like any o
 
 test "a whole copy can be hidden, and Delete on its own row removes it" {
   tab = open_page("Jobs")
-  tab.click(css(".layer", text: "Offer banner"))
+  pick_layer(tab, "Offer banner")
   tab.click("Hide")
   expect marked(tab, "hidden") == ["Offer banner", "Bar"] and shown(tab, "bar").size == 1
   tab.click("Show")
@@ -123,16 +126,15 @@ test "additions that a master's edit has reordered can be made a master, and det
 
   go_to(tab, "Masters", "Offer banner")
   pick(tab, "caption", "This month")
-  for button in ["Delete", "Review and publish", "Publish"] { tab.click(button) }
+  tab.click("Delete")
+  publish(tab)
   go_to(tab, "Pages", "Jobs")
   words: List<Text> = [offer, "New heading", "New quote"]
   expect tab.texts(css(banner_words)) == words
 
   pick(tab, "heading", "New heading")
   shift_pick(tab, "quote", "New quote")
-  tab.click("Make master")
-  tab.type("Name", "Extras")
-  tab.press("enter")
+  make_master(tab, "Extras")
   expect tab.texts(css(banner_words)) == words and marked(tab, "added") == ["Extras"]
   tab.click("Detach")
   expect tab.texts(css(banner_words)) == words and marked(tab, "added") == words[1..]
@@ -143,9 +145,10 @@ test "a copy lands by the first block that it shows" {
   tab = open_page("Jobs")
   go_to(tab, "Masters", "Testimonial")
   choose(tab, "Add block", "Caption")
-  for button in ["Move earlier", "Hide", "Review and publish", "Publish"] { tab.click(button) }
+  for button in ["Move earlier", "Hide"] { tab.click(button) }
+  publish(tab)
   go_to(tab, "Pages", "Jobs")
   pick(tab, "caption", "This month")
-  for button in ["Place a copy", "Place Testimonial"] { tab.click(button) }
+  place_copy(tab, "Testimonial")
   expect shown(tab, "page > .s-hero").size == 1 and marked(tab, "added") == []
 }

@@ -3,7 +3,7 @@ import test_tabs { BrowserTab, css, open_tab }
 import ../backups
 import ../lookalikes
 import ../sample/nursery
-import ./steps { choose, copies, go_to, pick, pick_card, pick_layer, shown }
+import ./steps { choose, copies, go_to, pick, pick_card, pick_layer, publish, shown }
 
 with test_tabs
 
@@ -31,7 +31,7 @@ test "Adopt all doesn't link cards that were left alone, when their section beco
   go_to(tab, "Masters", "Plant card")
   pick(tab, "button", "Take a look")
   tab.type("Words", "Buy")
-  for button in ["Review and publish", "Publish"] { tab.click(button) }
+  publish(tab)
   go_to(tab, "Pages", "Spring sale")
   expect shown(tab, "card > .s-button") == List.filled(3, Text("Take a look"))
   for button in ["Lookalikes", "Show 1 left alone"] { tab.click(button) }

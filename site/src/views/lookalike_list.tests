@@ -1,5 +1,5 @@
 import test_tabs { css, open_tab }
-import ./steps { copies, go_to, open_page, pick, shown }
+import ./steps { copies, go_to, make_master, open_page, pick, pick_layer, shown }
 
 with test_tabs
 
@@ -40,10 +40,8 @@ test "adopting leaves a page reading as it did" {
 
 test "the inspector spots a lookalike in a master that hasn't been edited" {
   tab = open_page("Spring sale")
-  tab.click(css(".layer", text: "Columns"))
-  tab.click("Make master")
-  tab.type("Name", "Bargains")
-  tab.press("enter")
+  pick_layer(tab, "Columns")
+  make_master(tab, "Bargains")
   go_to(tab, "Masters", "Bargains")
   pick(tab, "subheading", "Tulip bulbs")
   tab.press_in("Adopt as a copy", "enter")

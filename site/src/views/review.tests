@@ -2,7 +2,8 @@ import test_tabs { BrowserTab, css, open_tab }
 import ../backups
 import ../content { Field }
 import ./steps {
-  choose, exported, exported_zip, go_to, open_master, open_page, orphan_column, pick, shown,
+  choose, exported, exported_zip, go_to, make_master, open_master, open_page, orphan_column, pick,
+  place_copy, publish, save_backup, shown,
 }
 
 with test_tabs
@@ -86,8 +87,7 @@ test "a review can't publish a master that another tab has removed" {
   other.click("Replace")
   expect not tab.is_visible("Publish") and tab.is_visible("See all pages")
 
-  other.click("Save backup")
-  expect backups.read(other.downloads()[0].text())?.library.masters is some([])
+  expect backups.read(save_backup(other).utf8_lossy())?.library.masters is some([])
 }
 
 test "orphans can be moved to the block that replaces theirs" {
@@ -119,7 +119,8 @@ test "orphans can move into a newly placed copy, which still follows its master"
   pick(tab, "button", "Take a look")
   tab.click("Delete")
   pick(tab, "caption", "From $18")
-  for button in ["Place a copy", "Place Button", "Review and publish"] { tab.click(button) }
+  place_copy(tab, "Button")
+  tab.click("Review and publish")
   expect orphan_column(tab, 4) == List.filled(5, Text("Link")) and tab.count(css(".rescue")) == 1
   tab.click("Move 5 overrides to it")
   expect tab.is_visible("Every override is kept.")
@@ -201,13 +202,10 @@ test "a row moves its orphans to the block that's chosen, and the rest are still
 
 test "a draft that has come to contain itself can't be published" {
   tab = open_master("Logo")
-  tab.click("Place a copy")
-  tab.click("Place Button")
+  place_copy(tab, "Button")
   go_to(tab, "Masters", "Button")
-  tab.click("Place a copy")
-  tab.click("Place Logo")
-  tab.click("Review and publish")
-  tab.click("Publish")
+  place_copy(tab, "Logo")
+  publish(tab)
   go_to(tab, "Masters", "Logo")
   tab.click("Review and publish")
   expect tab.has_text(css("dialog"), "It would contain itself: Logo › Button › Logo.")
@@ -259,9 +257,7 @@ test "none of the editor's ways to rearrange a block costs it an override" {
   choose(tab, "Wrap in", "Stack")
   tab.click("Unwrap")
   pick(tab, "quote", "From $18")
-  tab.click("Make master")
-  tab.type("Name", "Price")
-  tab.press("enter")
+  make_master(tab, "Price")
   tab.click("Detach")
   tab.click("Adopt as a copy")
 

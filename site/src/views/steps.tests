@@ -45,7 +45,33 @@ pub fn make_master(tab: BrowserTab, name: Str) {
   tab.press("enter")
 }
 
+pub fn place_copy(tab: BrowserTab, master: Str) {
+  for button in ["Place a copy", "Place {master}"] { tab.click(button) }
+}
+
+// Publishes the open master's draft, which mustn't orphan anything.
+pub fn publish(tab: BrowserTab) {
+  for button in ["Review and publish", "Publish"] { tab.click(button) }
+}
+
+// Runs the first command that the Ctrl+K list finds.
+pub fn run_command(tab: BrowserTab, words: Str) {
+  tab.press("control+k")
+  tab.type(css("dialog input"), words)
+  tab.press("enter")
+}
+
+pub fn last_message(tab: BrowserTab) -> Text { tab.texts(css(".toast"))[0].replace(" ×", "") }
+
 pub fn pick_layer(tab: BrowserTab, label: Str) { tab.click(css(".layer", text: label)) }
+
+pub fn shift_pick_layer(tab: BrowserTab, label: Str) {
+  tab.key_down("shift")
+  pick_layer(tab, label)
+  tab.key_up("shift")
+}
+
+pub fn outermost_layers(tab: BrowserTab) -> List<Text> { tab.texts(css("[aria-level='1'] .layer")) }
 
 // Clicks the edge of a card, where none of its blocks are.
 pub fn pick_card(tab: BrowserTab, selector: Str) {
