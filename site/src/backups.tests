@@ -1,4 +1,4 @@
-import ./helpers { button_id, card_id, home, own, seated, set_hidden, small_site }
+import ./helpers { addition, button_id, card_id, home, own, set_hidden, small_site }
 import ./sample/nursery
 import ./sessions/edits { Edit, Step, places }
 import ./sessions/pastes { Kept }
@@ -71,7 +71,7 @@ fn differing_site() -> Site {
   var site = small_site()
   site.set_blocks(
     home,
-    site.blocks_at(home) + [seated(own("new", 1, :quote), "box", after: "name")],
+    site.blocks_at(home) + [addition(own("new", 1, :quote), "box", after: "name")],
   )
   set_hidden(edit site, home, "a/name", true)
   site

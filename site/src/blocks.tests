@@ -1,10 +1,4 @@
-import ./helpers { copy_of, own }
-
-fn shelf_with(master: [Block]) -> Shelf {
-  var shelf = Shelf()
-  shelf[1] = render(master, Shelf())
-  shelf
-}
+import ./helpers { copy_of, own, shelf_with }
 
 test "a copy shows its master at its own depth, with its overrides" {
   shelf = shelf_with([own("card", 0, :card), own("name", 1, :heading, "Fern")])

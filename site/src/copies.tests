@@ -1,4 +1,4 @@
-import ./helpers { copy_of, own, seated }
+import ./helpers { addition, copy_of, note, own, sketch }
 import ./library { Library }
 
 const button = Master { id: 1, name: "Button", blocks: [own("label", 0, :button, "Buy")] }
@@ -65,29 +65,20 @@ fn shelf_of(more: [Master]) -> Shelf {
   (Library.of([button, card] + more) else panic("there's no loop")).shelf()
 }
 
-fn note(id: Str, depth: Int, holder: Str, after: Text?) -> Block {
-  seated(own(id, depth, :caption), holder, after: after)
-}
-
 // It has a Card, to which it adds a caption after the name.
 const framed = Master {
   id: 3,
   name: "Frame",
-  blocks: [own("row", 0, :row), copy_of("inner", 1, 2), note("new", 2, "box", "name")],
-}
-
-fn sketch(built: [Block]) -> Text {
-  expect outline.is_well_formed(built)
-  built.map(it => "-".repeat(it.depth) + it.id + if it.seat is none { "" } else { "+" }).join(" ")
+  blocks: [own("row", 0, :row), copy_of("inner", 1, 2), note("new", "name", depth: 2)],
 }
 
 test "detaching leaves additions in place, and gives a nested copy those that are inside it" {
   page = [
     copy_of("a", 0, 3, [("new", "Back")]),
-    note("1", 1, "row", none),
-    note("2", 1, "inner/box", "inner/name"),
-    note("3", 1, "inner/box", "new"),
-    note("4", 1, "row", "inner/box"),
+    note("1", none, holder: "row"),
+    note("2", "inner/name", holder: "inner/box"),
+    note("3", "new", holder: "inner/box"),
+    note("4", "inner/box", holder: "row"),
   ]
 
   now = shelf_of([framed])
@@ -99,7 +90,7 @@ test "detaching leaves additions in place, and gives a nested copy those that ar
 }
 
 test "an added copy is detached where it is, and can be made a master there" {
-  page = [copy_of("a", 0, 2), seated(copy_of("b", 1, 2), "box"), note("1", 2, "box", "name")]
+  page = [copy_of("a", 0, 2), addition(copy_of("b", 1, 2), "box"), note("1", "name", depth: 2)]
   detached = detach(page, 1, card, shelf())
   expect sketch(detached) == "a -b/box+ --b/name --1 --b/buy"
 
@@ -112,7 +103,7 @@ test "an added copy is detached where it is, and can be made a master there" {
 test "an addition between a nested copy's outermost blocks stays there, and that copy stays linked" {
   pair = Master { id: 3, name: "Pair", blocks: [own("x", 0, :title), own("y", 0, :title)] }
   holder = Master { id: 4, name: "Holder", blocks: [own("row", 0, :row), copy_of("two", 1, 3)] }
-  page = [copy_of("a", 0, 4), note("1", 1, "row", "two/x"), note("2", 1, "row", "two/y")]
+  page = [copy_of("a", 0, 4), note("1", "two/x", holder: "row"), note("2", "two/y", holder: "row")]
   now = shelf_of([pair, holder])
   once = detach(page, 0, holder, now)
   expect sketch(once) == "a/row -a/two --1+ -2"
@@ -124,8 +115,8 @@ test "an addition whose block has moved away still goes back to it after detachi
   now = (Library.of([button, moved, framed]) else panic("there's no loop")).shelf()
   page = [
     copy_of("a", 0, 3),
-    note("1", 1, "inner/box", "inner/buy/label"),
-    note("2", 1, "inner/box", "inner/name"),
+    note("1", "inner/buy/label", holder: "inner/box"),
+    note("2", "inner/name", holder: "inner/box"),
   ]
   later = render(detach(page, 0, framed, now), shelf_of([framed]))
   expect later.map(piece => piece.id)[2..]

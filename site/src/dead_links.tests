@@ -89,7 +89,7 @@ fn Linked.link(self) -> Text {
   starts[@start % starts.size] + names[@name % names.size] + ends[@end % ends.size]
 }
 
-// The ticket's rule, for an address as it's written in an exported file.
+// README.md's rule for dead links, for an address as it's written in an exported file.
 fn leads_nowhere(href: Str, files: [Text]) -> Bool {
   if href == "about:invalid" { return true }
   if href.starts_with("https:") or href.starts_with("tel:") { return false }

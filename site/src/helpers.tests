@@ -1,9 +1,10 @@
 // Short ways to write outlines in tests.
-import ./blocks { Block, Instance, Seat, render }
+import ./blocks { Block, Instance, Seat, Shelf, render }
 import ./content { Content, Kind, Patch }
 import ./hiding
 import ./library { Library, Master }
 import ./orphans { Orphan }
+import ./outline
 import ./spots
 import ./veiling
 import ./website { Place, Site }
@@ -20,8 +21,35 @@ pub fn copy_of(id: Str, depth: Int, master: Int, words: [(Str, Str)] = []) -> Bl
 }
 
 // Makes a block an addition, which goes in `holder` and follows `after`, or with none comes first.
-pub fn seated(block: Block, holder: Str, after: Text? = none) -> Block {
+pub fn addition(block: Block, holder: Str, after: Text? = none) -> Block {
   Block { ..block, seat: Seat { holder, after } }
+}
+
+// A caption that's added to a copy.
+pub fn note(id: Str, after: Text?, holder: Str = "box", depth: Int = 1) -> Block {
+  addition(own(id, depth, :caption), holder, after: after)
+}
+
+// A shelf with one master, whose id is 1.
+pub fn shelf_with(master: [Block]) -> Shelf {
+  var shelf = Shelf()
+  shelf[1] = render(master, Shelf())
+  shelf
+}
+
+// The ids of an outline's blocks, with a dash for each level and a plus after each addition.
+pub fn sketch(built: [Block]) -> Text {
+  expect outline.is_well_formed(built)
+  built.map(it => "-".repeat(it.depth) + it.id + if it.seat is none { "" } else { "+" }).join(" ")
+}
+
+// Like `sketch`, for the pieces that are rendered with `shelf_with(master)`. Those of the copy "a"
+// go by their master's ids.
+pub fn sketch_pieces(built: [Block], master: [Block]) -> Text {
+  expect outline.is_well_formed(built)
+  render(built, shelf_with(master))
+    .map(piece => "-".repeat(piece.depth) + piece.id.replace("a/", ""))
+    .join(" ")
 }
 
 // The words that a page or a master's draft shows, in order.

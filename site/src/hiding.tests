@@ -5,7 +5,7 @@ import ./content { Content, Patch }
 import ./dead_links
 import ./exporting
 import ./helpers {
-  button_id, card_id, copy_of, home, own, seated, restyle, set_hidden, shop, small_site, words_at,
+  addition, button_id, card_id, copy_of, home, own, restyle, set_hidden, shop, small_site, words_at,
 }
 import ./impact
 import ./nesting { Node }
@@ -106,7 +106,7 @@ fn layered_site() -> Site {
   site = publishing.publish(site, card_id, [])
   site.set_blocks(home, [own("shelf", 0, :stack), copy_of("a", 1, card_id)])
   _ = site.make_master(home, outline.span_of(site.blocks_at(home), 0), "Shelf")
-  added = seated(copy_of("added", 1, button_id), "shelf", after: "a/one")
+  added = addition(copy_of("added", 1, button_id), "shelf", after: "a/one")
   site.set_blocks(home, site.blocks_at(home) + [added, own("rule", 0, :divider)])
   site.set_blocks(shop, site.blocks_at(shop) + [own("x", 0, :quote), copy_of("c", 0, card_id)])
   site

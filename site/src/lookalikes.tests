@@ -1,6 +1,6 @@
 import ./backups
 import ./helpers {
-  button_id, card_id, copy_of, home, own, restyle, seated, set_hidden, small_site, words_at,
+  addition, button_id, card_id, copy_of, home, own, restyle, set_hidden, small_site, words_at,
 }
 import ./publishing
 import ./sample/nursery
@@ -119,7 +119,7 @@ test "a run that hides, shows or adds a block isn't offered" {
   match how {
     "hides" => set_hidden(edit site, home, "x/name", true)
     "shows" => set_hidden(edit site, home, "x/sale", false)
-    "adds" => site.set_blocks(home, built[..2] + [seated(own("new", 2, :quote), "box"), built[2]])
+    "adds" => site.set_blocks(home, built[..2] + [addition(own("new", 2, :quote), "box"), built[2]])
     else => set_hidden(edit site, home, "rule", true)
   }
 
@@ -136,7 +136,7 @@ test "additions and hidden blocks aren't searched" {
   expect summary(site) == ["x: Card 0"]
   set_hidden(edit site, home, "band", true)
   expect find(site).is_empty()
-  expect find(site_with([copy_of("a", 0, card_id), seated(own("row", 1, :row), "box")] + inside))
+  expect find(site_with([copy_of("a", 0, card_id), addition(own("row", 1, :row), "box")] + inside))
     .is_empty()
 }
 

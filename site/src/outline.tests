@@ -1,4 +1,4 @@
-import ./helpers { own }
+import ./helpers { own, sketch }
 
 const page: List<Block> = [
   own("band", 0, :band),
@@ -8,10 +8,6 @@ const page: List<Block> = [
   own("buy", 2, :button),
   own("note", 0, :caption),
 ]
-
-fn sketch(blocks: [Block]) -> Text {
-  blocks.map(block => "-".repeat(block.depth) + block.id).join(" ")
-}
 
 test "a selection grows to whole neighbors" {
   expect span_of(page, 2) == Span { start: 2, end: 5 }

@@ -2,7 +2,7 @@ import ./backups
 import ./blocks { Instance }
 import ./content { Patch }
 import ./helpers {
-  button_id, card_id, copy_of, home, own, restyle, seated, shop, small_site, words_at,
+  addition, button_id, card_id, copy_of, home, own, restyle, shop, small_site, words_at,
 }
 import ./library { Library }
 import ./publishing
@@ -20,8 +20,8 @@ fn publish(edit site: Site, id: MasterId, changed: [Block]) {
 }
 
 test "an addition that's taken by itself is an ordinary block, and those inside a copy stay added" {
-  inner = seated(own("tag", 3, :caption), "box", after: "name")
-  chosen = [seated(copy_of("extra", 2, card_id), "box"), inner]
+  inner = addition(own("tag", 3, :caption), "box", after: "name")
+  chosen = [addition(copy_of("extra", 2, card_id), "box"), inner]
   expect Clip.of(small_site(), chosen).blocks
     == [copy_of("extra", 0, card_id), Block { ..inner, depth: 1 }]
 }
@@ -30,7 +30,7 @@ test "a paste that would make a loop is refused, even through an addition that's
   var site = small_site()
   _ = site.make_master(home, outline.span_of(site.blocks_at(home), 0), "Offer")
   offer = site.blocks_at(home)[0].master() else panic("it's a copy")
-  site.set_blocks(shop, [copy_of("b", 0, card_id), seated(copy_of("c", 1, offer), "box")])
+  site.set_blocks(shop, [copy_of("b", 0, card_id), addition(copy_of("c", 1, offer), "box")])
   restyle(edit site, shop, "c/a/box", Patch { is_hidden: true })
 
   clip = Clip.of(site, site.blocks_at(shop))
@@ -44,7 +44,7 @@ test "a paste is refused once an override or an addition has lost its block, and
   var site = small_site()
   overridden = Clip.of(site, site.blocks_at(shop))
   added =
-    Clip.of(site, [copy_of("a", 0, card_id), seated(own("x", 1, :caption), "box", after: "name")])
+    Clip.of(site, [copy_of("a", 0, card_id), addition(own("x", 1, :caption), "box", after: "name")])
   (box, buy) = (own("box", 0, :card), copy_of("buy", 1, button_id))
 
   site.set_blocks(card, [box, buy])

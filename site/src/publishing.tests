@@ -1,7 +1,7 @@
 import ./blocks { Block }
 import ./content { Patch }
 import ./helpers {
-  button_id, card_id, copy_of, home, lost_patch, own, restyle, seated, shop, small_site, words_at,
+  addition, button_id, card_id, copy_of, home, lost_patch, own, restyle, shop, small_site, words_at,
 }
 import ./impact
 import ./labels
@@ -147,7 +147,7 @@ fn with_addition() -> Site {
   site.set_blocks(
     home,
     site.blocks_at(home) + [
-      seated(own("extra", 1, :stack), "box", after: "name"),
+      addition(own("extra", 1, :stack), "box", after: "name"),
       own("note", 2, :caption, "New"),
       copy_of("more", 2, button_id),
     ],
@@ -199,7 +199,7 @@ test "a copy that's added counts toward loops, and keeps its master in use" {
   var site = small_site()
   site.set_blocks(home, [own("hello", 0, :title)])
   banner = site.make_master(home, Span { start: 0, end: 1 }, "Banner")
-  added = seated(copy_of("y", 1, banner), "box")
+  added = addition(copy_of("y", 1, banner), "box")
   site.set_blocks(home, [copy_of("a", 0, card_id), added])
   expect site.is_in_use(banner)
   site.set_blocks(:master(banner), [copy_of("x", 0, card_id), added])

@@ -1,29 +1,13 @@
-import ./blocks { render }
-import ./helpers { copy_of, own, seated }
+import ./helpers { copy_of, note, own, shelf_with, sketch_pieces }
 
 const card: List<Block> = [
   own("box", 0, :card), own("name", 1, :heading), own("row", 1, :row), own("buy", 2, :button),
 ]
 
-fn shelf(master: [Block] = card) -> Shelf {
-  var made = Shelf()
-  made[1] = render(master, Shelf())
-  made
-}
-
-fn sketch(built: [Block], master: [Block] = card) -> Text {
-  expect outline.is_well_formed(built)
-  render(built, shelf(master: master))
-    .map(piece => "-".repeat(piece.depth) + piece.id.replace("a/", ""))
-    .join(" ")
-}
-
-fn note(id: Str, after: Text?) -> Block { seated(own(id, 1, :caption), "box", after: after) }
-
 const page: List<Block> = [copy_of("a", 0, 1), note("1", "name"), own("end", 0, :divider)]
 
 fn add(built: [Block], selected: Id, kind: Kind, id: Str = "new") -> List<Block> {
-  layers = Unfolded(built, shelf())
+  layers = Unfolded(built, shelf_with(card))
   piece = if position(built, selected) is none { selected } else { none }
   gap = layers.landing(layers.span_between(selected, selected), piece, kind)
   outline.insert(layers.blocks, gap, [own(id, 0, kind)])
@@ -42,47 +26,50 @@ test "a new block lands where it would among hand-built blocks" {
   )
 
   added = add(page, selected, kind)
-  expect sketch(added) == expected
+  expect sketch_pieces(added, card) == expected
   expect added.count(block => block.seat is not none)
     == if expected.contains("-new") { 2 } else { 1 }
 }
 
 test "additions whose blocks have gone are in reading order, whichever was made first" {
   built = add(add([page[0]], "a/row", :row, id: "2"), "a/name", :caption, id: "1")
-  expect sketch(built, master: card[..1]) == "box -1 -2"
+  expect sketch_pieces(built, card[..1]) == "box -1 -2"
 }
 
 test "a block that's put after an addition that comes last stays after it" {
   built = add([page[0], note("1", "gone"), note("2", "row")], "1", :caption)
-  expect sketch(built) == "box -name -row --buy -2 -1 -new"
+  expect sketch_pieces(built, card) == "box -name -row --buy -2 -1 -new"
 }
 
 fn step(built: [Block], direction: Direction) -> List<Block>? {
-  layers = Unfolded(built, shelf())
+  layers = Unfolded(built, shelf_with(card))
   span = try layers.span_between("1", "1")
   outline.move(layers.blocks, span, try layers.gap_beyond(span, direction))
 }
 
 test "an addition steps past the master's blocks, but not out of its layout block" {
   (first, last) = (step(page, :up) else [], step(page, :down) else [])
-  expect sketch(first) == "box -1 -name -row --buy end" and step(first, :up) is none
-  expect sketch(last) == "box -name -row --buy -1 end" and step(last, :down) is none
+  expect sketch_pieces(first, card) == "box -1 -name -row --buy end" and step(first, :up) is none
+  expect sketch_pieces(last, card) == "box -name -row --buy -1 end" and step(last, :down) is none
   expect step(first, :down) == page and step(last, :up) == page
 }
 
 test "a block can be dropped into a copy and out of it, but a master's block can't" {
-  layers = Unfolded(page, shelf())
-  expect sketch(layers.drop("end", "a/row", "a/buy") else []) == "box -name -1 -row --end --buy"
-  expect sketch(layers.drop("1", none, none) else []) == "box -name -row --buy end 1"
-  expect sketch(layers.drop("1", "a", none) else []) == "box -name -row --buy 1 end"
+  layers = Unfolded(page, shelf_with(card))
+  expect sketch_pieces(layers.drop("end", "a/row", "a/buy") else [], card)
+    == "box -name -1 -row --end --buy"
+  expect sketch_pieces(layers.drop("1", none, none) else [], card) == "box -name -row --buy end 1"
+  expect sketch_pieces(layers.drop("1", "a", none) else [], card) == "box -name -row --buy 1 end"
   expect layers.drop("a/name", "a/box", none) is none
   expect layers.drop("end", each("a", "a/name"), none) is none
   expect layers.drop("a", "a/row", none) is none
 }
 
 test "neighboring additions are a run, and any others stand for the whole copy" {
-  layers =
-    Unfolded([page[0], note("3", "gone"), note("1", "name"), note("2", "row"), page[2]], shelf())
+  layers = Unfolded(
+    [page[0], note("3", "gone"), note("1", "name"), note("2", "row"), page[2]],
+    shelf_with(card),
+  )
   expect layers.blocks.map(block => block.id) == ["a", "1", "2", "3", "end"]
   expect layers.span_between("3", "2") == Span { start: 2, end: 4 }
   expect layers.span_between("1", each("2", "a/name", "a")) == Span { start: 0, end: 4 }
@@ -91,6 +78,6 @@ test "neighboring additions are a run, and any others stand for the whole copy" 
 
 test "wrapping and unwrapping keep an addition's place" {
   wrapped = outline.wrap(page, Span { start: 1, end: 2 }, own("pile", 0, :stack))
-  expect sketch(wrapped) == "box -name -pile --1 -row --buy end"
+  expect sketch_pieces(wrapped, card) == "box -name -pile --1 -row --buy end"
   expect outline.unwrap(wrapped, 1) == page
 }
