@@ -5,7 +5,7 @@ import json { Json }
 import ../site/src/blocks { Block }
 import ../site/src/content { Content, Kind }
 import ../site/src/exporting
-import ../site/src/outline
+import ../site/src/outlines
 import ../site/src/sample/nursery
 import ../site/src/starters { Part, group, starter }
 import ../site/src/website { Site, WebPage }
@@ -58,9 +58,9 @@ fn check_sample(title: Str, at: Size, wrapper: Kind?, kind: Kind, count: Int, wi
   var page = copy site.pages.first_where(it => it.title == title) else panic("it has that page")
   if wrapper is some(around) {
     section = page.blocks.filter(block => block.depth == 0)[at]
-    start = outline.position(page.blocks, section.id) else panic("it's on the page")
+    start = outlines.position(page.blocks, section.id) else panic("it's on the page")
     block = Block { id: "wrapper", body: :own(Content { kind: around }) }
-    page.blocks = outline.wrap(page.blocks, outline.span_of(page.blocks, start), block)
+    page.blocks = outlines.wrap(page.blocks, outlines.span_of(page.blocks, start), block)
   }
 
   for number, boxes in lay_out(site, page) {

@@ -3,7 +3,7 @@ import json
 import ./blocks { Block, Shelf, render }
 import ./lookalikes
 import ./orphans
-import ./outline
+import ./outlines
 import ./website { Site }
 
 pub fn write(site: Site) -> Text { json.encode(site) }
@@ -30,7 +30,7 @@ pub fn read_stored(text: Str) -> Site? { lookalikes.mark_listed(try json.try_dec
 // What the editor takes for granted about a site, and keeps true.
 pub fn is_sound(site: Site) -> Bool {
   // Rendering adds up depths, so they're checked first.
-  if not site.library.masters.all(master => outline.is_well_formed(master.blocks)) { return false }
+  if not site.library.masters.all(master => outlines.is_well_formed(master.blocks)) { return false }
 
   shelf = site.library.shelf()
   ids = site.pages.map(page => page.id) + site.library.masters.map(master => master.id)
@@ -54,7 +54,7 @@ fn is_plain_name(file: Str) -> Bool {
 }
 
 fn fits(built: [Block], shelf: Shelf, last_id: Int) -> Bool {
-  if not outline.is_well_formed(built) { return false }
+  if not outlines.is_well_formed(built) { return false }
   instances = built.filter(block => block.master() is not none)
   ids = instances.map(block => block.id) + render(built, shelf).map(piece => piece.id)
 

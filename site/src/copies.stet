@@ -8,7 +8,7 @@ import ./content { Patch }
 import ./hiding { looks_the_same }
 import ./library { Master, is_current }
 import ./links
-import ./outline { Span, at_depth, span_of, splice }
+import ./outlines { Span, at_depth, span_of, splice }
 import ./spots
 import ./unfolding { Unfolded }
 import ./veiling
@@ -38,7 +38,7 @@ pub fn detach(built: [Block], at: Size, master: Master, shelf: Shelf) -> List<Bl
     if was.blocks[added].depth != block.depth + 1 { continue }
     now = Unfolded(freed, shelf)
     held = was.blocks[added..span_of(was.blocks, added).end]
-    freed = outline.insert(now.blocks, now.gap_as_in(was, added), held)
+    freed = outlines.insert(now.blocks, now.gap_as_in(was, added), held)
   }
 
   detached = splice(built, span, at_depth(freed, block.depth, seat: block.seat))

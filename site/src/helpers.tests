@@ -4,7 +4,7 @@ import ./content { Content, Kind, Patch }
 import ./hiding
 import ./library { Library, Master }
 import ./orphans { Orphan }
-import ./outline
+import ./outlines
 import ./spots
 import ./veiling
 import ./website { Place, Site }
@@ -39,14 +39,14 @@ pub fn shelf_with(master: [Block]) -> Shelf {
 
 // The ids of an outline's blocks, with a dash for each level and a plus after each addition.
 pub fn sketch(built: [Block]) -> Text {
-  expect outline.is_well_formed(built)
+  expect outlines.is_well_formed(built)
   built.map(it => "-".repeat(it.depth) + it.id + if it.seat is none { "" } else { "+" }).join(" ")
 }
 
 // Like `sketch`, for the pieces that are rendered with `shelf_with(master)`. Those of the copy "a"
 // go by their master's ids.
 pub fn sketch_pieces(built: [Block], master: [Block]) -> Text {
-  expect outline.is_well_formed(built)
+  expect outlines.is_well_formed(built)
   render(built, shelf_with(master))
     .map(piece => "-".repeat(piece.depth) + piece.id.replace("a/", ""))
     .join(" ")

@@ -9,7 +9,7 @@ import ./helpers {
 }
 import ./impact
 import ./nesting { Node }
-import ./outline
+import ./outlines
 import ./publishing
 import ./sessions/edits
 import ./sessions/hides
@@ -76,7 +76,7 @@ test "detaching and making a master keep hidden blocks hidden" {
   set_hidden(edit site, shop, each("b/name", "b/buy/label"), true)
   before = render(site.blocks_at(shop), site.library.shelf())
   site.detach(shop, 0)
-  _ = site.make_master(shop, outline.span_of(site.blocks_at(shop), 0), "Again")
+  _ = site.make_master(shop, outlines.span_of(site.blocks_at(shop), 0), "Again")
   expect render(site.blocks_at(shop), site.library.shelf()) == before
 }
 
@@ -105,7 +105,7 @@ fn layered_site() -> Site {
   site.set_blocks(:master(card_id), site.blocks_at(:master(card_id)) + more)
   site = publishing.publish(site, card_id, [])
   site.set_blocks(home, [own("shelf", 0, :stack), copy_of("a", 1, card_id)])
-  _ = site.make_master(home, outline.span_of(site.blocks_at(home), 0), "Shelf")
+  _ = site.make_master(home, outlines.span_of(site.blocks_at(home), 0), "Shelf")
   added = addition(copy_of("added", 1, button_id), "shelf", after: "a/one")
   site.set_blocks(home, site.blocks_at(home) + [added, own("rule", 0, :divider)])
   site.set_blocks(shop, site.blocks_at(shop) + [own("x", 0, :quote), copy_of("c", 0, card_id)])

@@ -1,6 +1,6 @@
 import ./backups
 import ./helpers { button_id, card_id, copy_of, home, own, shop, small_site, words_at }
-import ./outline { Span }
+import ./outlines { Span }
 
 fn offers(site: Site, id: MasterId) -> List<Text> {
   rescues(site, id)

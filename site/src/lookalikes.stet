@@ -5,7 +5,7 @@ import ./copies
 import ./hiding
 import ./library { Master }
 import ./links
-import ./outline { Span }
+import ./outlines { Span }
 import ./seats
 import ./website { PageId, Place, Site, differs_only_in_blocks, looks_the_same }
 
@@ -111,9 +111,9 @@ pub fn mark_listed(take site: Site) -> Site {
     if page.left_alone.is_empty() { continue }
     ranked = rank(candidates_in(page.blocks, site.library.masters, site.library.shelf()))
     for id in replace(edit page.left_alone, []) {
-      at = outline.position(page.blocks, id) else continue
+      at = outlines.position(page.blocks, id) else continue
       span =
-        ranked.first_where(it => it.span.start == at)?.span else outline.span_of(page.blocks, at)
+        ranked.first_where(it => it.span.start == at)?.span else outlines.span_of(page.blocks, at)
       mark(edit page.blocks, span)
     }
   }
@@ -134,7 +134,7 @@ pub fn detach_and_leave_alone(edit site: Site, place: Place, at: Size) {
   claim site.pages.map(page => (page.title, page.file))
     == (old site).pages.map(page => (page.title, page.file))
 
-  following = site.blocks_at(place).size - outline.span_of(site.blocks_at(place), at).end
+  following = site.blocks_at(place).size - outlines.span_of(site.blocks_at(place), at).end
   site.detach(place, at)
 
   :page(id) = place else return
@@ -214,7 +214,7 @@ fn are_searched(built: [Block]) -> List<Bool> {
     }
 
     if is_left_out or block.veils > 0 or block.seat is not none {
-      for inside in at..outline.span_of(built, at).end { searched[inside] = false }
+      for inside in at..outlines.span_of(built, at).end { searched[inside] = false }
     }
   }
 
@@ -235,7 +235,7 @@ fn matches_of(
     if end <= start { continue }
 
     // The span may go on to cover copies that show nothing.
-    span = outline.span_between(built, start, end - 1)
+    span = outlines.span_between(built, start, end - 1)
     if span.start != start or starts[span.end] != starts[end] { continue }
     if searched[start..span.end].has(false) { continue }
 

@@ -131,7 +131,7 @@ test "a run that hides, shows or adds a block isn't offered" {
 }
 
 test "additions and hidden blocks aren't searched" {
-  inside = outline.at_depth(card("x", "Fern", "Order"), 2)
+  inside = outlines.at_depth(card("x", "Fern", "Order"), 2)
   var site = site_with([own("band", 0, :band), own("row", 1, :row)] + inside)
   expect summary(site) == ["x: Card 0"]
   set_hidden(edit site, home, "band", true)

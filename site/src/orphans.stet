@@ -2,7 +2,7 @@
 // block isn't.
 import ./blocks { Block, Gist, Id, Instance, MasterId, Shelf, block_sights, pieces_of, sights }
 import ./content { Field, Patch }
-import ./outline { span_of }
+import ./outlines { span_of }
 import ./seats { is_stranded, seated }
 import ./website { Place, Site }
 

@@ -3,7 +3,7 @@
 import ./blocks { Block, Id, MasterId, Shelf }
 import ./library { Master }
 import ./orphans
-import ./outline
+import ./outlines
 import ./website { Place, Site }
 
 // `masters` has those that the blocks hold copies of. It and the site's two counts are as they were
@@ -29,7 +29,7 @@ pub fn Clip.of(site: Site, chosen: [Block], cut_from: Place? = none) -> Clip {
   }
 
   Clip {
-    blocks: outline.at_depth(chosen, 0),
+    blocks: outlines.at_depth(chosen, 0),
     masters: site.library.masters.filter(master => chosen.any(it => it.master() == master.id)),
     last_id: site.last_id,
     times_reconsidered: site.times_reconsidered,

@@ -28,7 +28,7 @@ test "an addition that's taken by itself is an ordinary block, and those inside 
 
 test "a paste that would make a loop is refused, even through an addition that's hidden" {
   var site = small_site()
-  _ = site.make_master(home, outline.span_of(site.blocks_at(home), 0), "Offer")
+  _ = site.make_master(home, outlines.span_of(site.blocks_at(home), 0), "Offer")
   offer = site.blocks_at(home)[0].master() else panic("it's a copy")
   site.set_blocks(shop, [copy_of("b", 0, card_id), addition(copy_of("c", 1, offer), "box")])
   restyle(edit site, shop, "c/a/box", Patch { is_hidden: true })
@@ -72,8 +72,8 @@ test "a master may be renamed and rebuilt, but in another site it needs its name
 
 fn cut(edit site: Site, place: Place, id: Str) -> Clip {
   built: List<Block> = site.blocks_at(place)
-  span = outline.span_of(built, outline.position(built, id) else panic("there's no block {id}"))
-  site.set_blocks(place, outline.remove(built, span))
+  span = outlines.span_of(built, outlines.position(built, id) else panic("there's no block {id}"))
+  site.set_blocks(place, outlines.remove(built, span))
   Clip.of(site, built[span.start..span.end], cut_from: place)
 }
 
@@ -81,7 +81,7 @@ fn cut(edit site: Site, place: Place, id: Str) -> Clip {
 fn paste(edit site: Site, place: Place, clip: Clip) -> List<Text> {
   fresh = clip.numbered(edit site, place)
   built: List<Block> = site.blocks_at(place)
-  site.set_blocks(place, outline.insert(built, outline.gap_at_end(built), fresh))
+  site.set_blocks(place, outlines.insert(built, outlines.gap_at_end(built), fresh))
   expect backups.is_sound(site)
   fresh.map(block => block.id)
 }
@@ -98,7 +98,7 @@ test "a block that's cut has moved on its first paste in the same master, and is
 
 test "a copy that's moved keeps the ids that its blocks had before they were a master" {
   var site = small_site()
-  _ = site.make_master(card, outline.span_of(site.blocks_at(card), 1), "Name")
+  _ = site.make_master(card, outlines.span_of(site.blocks_at(card), 1), "Name")
   site = publishing.publish(site, card_id, [])
   clip = cut(edit site, card, "15")
   expect paste(edit site, card, clip) == ["15"]

@@ -5,7 +5,7 @@ import ./helpers {
 }
 import ./impact
 import ./labels
-import ./outline { Span }
+import ./outlines { Span }
 import ./website { Place }
 
 fn drafted(id: Int, changed: [Block]) -> Site {

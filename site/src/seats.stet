@@ -1,6 +1,6 @@
 // An addition is stranded once its copy's master lacks the layout block that it's in.
 import ./blocks { Block, Id, MasterId, Shelf, are_all_alike, pieces_of }
-import ./outline
+import ./outlines
 
 // The position of the copy that the addition at `at` is stranded in, or none if it isn't stranded.
 pub fn stranded_in(built: [Block], at: Size, shelf: Shelf) -> Size? {
@@ -8,7 +8,7 @@ pub fn stranded_in(built: [Block], at: Size, shelf: Shelf) -> Size? {
   claim result is none or result == host_of(built[..at], built[at])
 
   holder = try built[at].seat?.holder
-  host = try outline.parent_of(built, at)
+  host = try outlines.parent_of(built, at)
   pieces = pieces_of(shelf, try built[host].master())
   if pieces.any(piece => piece.id == holder and piece.content.kind.holds_blocks()) { return none }
   host

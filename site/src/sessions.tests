@@ -7,7 +7,7 @@ import ./helpers { lost_patch, small_site }
 import ./hiding
 import ./lookalikes
 import ./orphans { Orphan }
-import ./outline
+import ./outlines
 import ./sessions/edits { Edit, Step, places }
 import ./sessions/pastes { Kept }
 import ./sessions/reviews
@@ -38,7 +38,7 @@ fn lost_words(listed: [Orphan], site: Site) -> List<Text> {
     var gone = Set<Text>()
     for at, block in page.blocks {
       if here.any(orphan => orphan.lost is :addition(id, _) and id == block.id) {
-        for inside in page.blocks[at..outline.span_of(page.blocks, at).end] { gone.add(inside.id) }
+        for inside in page.blocks[at..outlines.span_of(page.blocks, at).end] { gone.add(inside.id) }
       }
     }
 

@@ -3,7 +3,7 @@ import ./blocks { Block, Id, Instance, MasterId, Piece, Shelf, pieces_of }
 import ./content { Content, Field, Kind, Patch }
 import ./hiding
 import ./library { Library }
-import ./outline { parent_of, span_of }
+import ./outlines { parent_of, span_of }
 import ./seats
 
 // `at` is a block's position. If that's a copy, `inner` is the piece of its master that was picked.

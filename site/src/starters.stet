@@ -1,7 +1,7 @@
 // What a new block starts out as, and where it goes.
 import ./blocks { Block }
 import ./content { Content, Kind, Paint }
-import ./outline { Gap, Span }
+import ./outlines { Gap, Span }
 
 // An outline whose blocks have no ids yet.
 pub type Part = List<Block>
@@ -13,7 +13,7 @@ pub fn picture(emoji: Str, fill: Paint) -> Part {
 }
 
 pub fn group(kind: Kind, children: [Part], fill: Paint = :auto) -> Part {
-  lone(Content { kind, fill }) + children.flat_map(child => outline.at_depth(child, 1))
+  lone(Content { kind, fill }) + children.flat_map(child => outlines.at_depth(child, 1))
 }
 
 pub fn lone(shown: Content) -> Part { [Block { id: "", body: :own(shown) }] }
@@ -35,17 +35,17 @@ pub fn starter(kind: Kind) -> Part {
 // A section goes after the selected one. Anything else goes inside the selected block, if that
 // holds blocks and is of another kind, and otherwise after it.
 pub fn landing(built: [Block], selected: Span?, added: Kind) -> Gap {
-  span = selected else return outline.gap_at_end(built)
+  span = selected else return outlines.gap_at_end(built)
   if added is :band | :hero | :bar {
     var end = span.end
     while end < built.size and built[end].depth > 0 { end += 1 }
     return Gap { at: end, depth: 0 }
   }
 
-  is_single = outline.span_of(built, span.start) == span
+  is_single = outlines.span_of(built, span.start) == span
   if is_single and built[span.start].body is :own(holder) and holder.kind != added {
-    if outline.gap_inside(built, span.start) is some(inside) { return inside }
+    if outlines.gap_inside(built, span.start) is some(inside) { return inside }
   }
 
-  outline.gap_after(built, span)
+  outlines.gap_after(built, span)
 }

@@ -2,7 +2,7 @@
 // gaps are found there, just as among hand-built blocks, and then turned into the outline's.
 import ./blocks { Block, Body, Id, Instance, Seat, Shelf }
 import ./content { Kind }
-import ./outline { Direction, Gap, Span, has_all, parent_of, position, span_of }
+import ./outlines { Direction, Gap, Span, has_all, parent_of, position, span_of }
 import ./starters
 import ./weaving { Row }
 
@@ -44,7 +44,7 @@ fn in_reading_order(built: [Block], shelf: Shelf) -> List<Block> {
 // The smallest run of the outline's blocks that covers two rows. A master's block stands for its
 // whole copy.
 pub fn Unfolded.span_between(self, one: Id, other: Id) -> Span? {
-  covered = outline.span_between(@tree, try position(@tree, one), try position(@tree, other))
+  covered = outlines.span_between(@tree, try position(@tree, one), try position(@tree, other))
   rows = @rows[covered.start..covered.end]
   if rows.first_where(row => row.level == rows[0].level and row.inner is not none) is some(piece) {
     return span_of(@blocks, piece.owner)
@@ -56,12 +56,12 @@ pub fn Unfolded.span_between(self, one: Id, other: Id) -> Span? {
 pub fn Unfolded.row_after(self, span: Span) -> Id? { @rows.get(@rows_of(span).end)?.id }
 
 pub fn Unfolded.gap_after(self, span: Span) -> Gap {
-  @fold(outline.gap_after(@tree, @rows_of(span)))
+  @fold(outlines.gap_after(@tree, @rows_of(span)))
 }
 
 // An addition steps past the master's blocks too.
 pub fn Unfolded.gap_beyond(self, span: Span, direction: Direction) -> Gap? {
-  @fold(try outline.gap_beyond(@tree, @rows_of(span), direction))
+  @fold(try outlines.gap_beyond(@tree, @rows_of(span), direction))
 }
 
 // Where a new block goes. `piece` is the master's block that's selected, if `selected` is a copy.
@@ -82,20 +82,20 @@ pub fn Unfolded.drop(self, id: Id, parent: Id?, before: Id?) -> List<Block>? {
 
   span = span_of(@blocks, try position(@blocks, id))
   gap = match (parent, before) {
-    (_, some(next)) => outline.gap_before(@tree, try position(@tree, next))
+    (_, some(next)) => outlines.gap_before(@tree, try position(@tree, next))
     (some(holder), none) => {
       at = try position(@tree, holder)
       if @rows[at].content?.kind.holds_blocks() == false { return none }
       Gap { at: span_of(@tree, at).end, depth: @tree[at].depth + 1 }
     }
-    (none, none) => outline.gap_at_end(@tree)
+    (none, none) => outlines.gap_at_end(@tree)
   }
 
   if @copy_around(gap) is some(row) and not span_of(@blocks, @rows[row].owner).has(span.start) {
     return none
   }
 
-  outline.move(@blocks, span, @fold(@outside_copies(gap)))
+  outlines.move(@blocks, span, @fold(@outside_copies(gap)))
 }
 
 // Where the addition at `added` goes, once the copy that's all of `was` has been detached to make
@@ -118,7 +118,7 @@ pub fn Unfolded.gap_as_in(self, was: Unfolded, added: Size) -> Gap {
     twin = around
   }
 
-  var gap = @fold(outline.gap_after(@tree, span_of(@tree, twin)))
+  var gap = @fold(outlines.gap_after(@tree, span_of(@tree, twin)))
   if edit gap.seat is some(seat) and was.rows[at].comes_last {
     // It goes on waiting for its block, if that's elsewhere in the same nested copy.
     host = parent_of(@tree, twin).map(around => @rows[around].owner)
@@ -133,7 +133,7 @@ pub fn Unfolded.gap_as_in(self, was: Unfolded, added: Size) -> Gap {
 }
 
 fn Unfolded.rows_of(self, span: Span) -> Span {
-  outline.span_between(@tree, @own_row(span.start), @own_row(span.end - 1))
+  outlines.span_between(@tree, @own_row(span.start), @own_row(span.end - 1))
 }
 
 fn Unfolded.own_row(self, owner: Int) -> Size {
@@ -153,7 +153,7 @@ fn Unfolded.copy_around(self, gap: Gap) -> Size? {
 // What isn't inside one of a copy's layout blocks goes after the copy.
 fn Unfolded.outside_copies(self, gap: Gap) -> Gap {
   at = @copy_around(gap) else return gap
-  @outside_copies(outline.gap_after(@tree, span_of(@tree, at)))
+  @outside_copies(outlines.gap_after(@tree, span_of(@tree, at)))
 }
 
 // The outline's gap for a gap among the rows.

@@ -10,7 +10,7 @@ fn add(built: [Block], selected: Id, kind: Kind, id: Str = "new") -> List<Block>
   layers = Unfolded(built, shelf_with(card))
   piece = if position(built, selected) is none { selected } else { none }
   gap = layers.landing(layers.span_between(selected, selected), piece, kind)
-  outline.insert(layers.blocks, gap, [own(id, 0, kind)])
+  outlines.insert(layers.blocks, gap, [own(id, 0, kind)])
 }
 
 test "a new block lands where it would among hand-built blocks" {
@@ -44,7 +44,7 @@ test "a block that's put after an addition that comes last stays after it" {
 fn step(built: [Block], direction: Direction) -> List<Block>? {
   layers = Unfolded(built, shelf_with(card))
   span = try layers.span_between("1", "1")
-  outline.move(layers.blocks, span, try layers.gap_beyond(span, direction))
+  outlines.move(layers.blocks, span, try layers.gap_beyond(span, direction))
 }
 
 test "an addition steps past the master's blocks, but not out of its layout block" {
@@ -77,7 +77,7 @@ test "neighboring additions are a run, and any others stand for the whole copy" 
 }
 
 test "wrapping and unwrapping keep an addition's place" {
-  wrapped = outline.wrap(page, Span { start: 1, end: 2 }, own("pile", 0, :stack))
+  wrapped = outlines.wrap(page, Span { start: 1, end: 2 }, own("pile", 0, :stack))
   expect sketch_pieces(wrapped, card) == "box -name -pile --1 -row --buy end"
-  expect outline.unwrap(wrapped, 1) == page
+  expect outlines.unwrap(wrapped, 1) == page
 }

@@ -4,7 +4,7 @@ import ./blocks {
   sight,
 }
 import ./content { Content }
-import ./outline
+import ./outlines
 
 // A row of the layers. Each block has one, and a copy has one more for each of its pieces.
 pub data Row {
@@ -40,7 +40,7 @@ pub fn rows(built: [Block], shelf: Shelf) -> List<Row> {
   for owner, block in built {
     invariant listed.map(line) == lines(parts(built, shelf)[..owner])
 
-    slot = slot_for(listed, outline.parent_of(built, owner), block)
+    slot = slot_for(listed, outlines.parent_of(built, owner), block)
     listed.replace_range(slot.at, slot.at, rows_of(block, owner, slot, shelf))
   }
 

@@ -48,7 +48,7 @@ test "an addition isn't shown once its layout block goes, and nor is anything in
 }
 
 test "just the blocks that are directly under a copy have seats" {
-  expect outline.is_well_formed(nested)
-  expect not outline.is_well_formed([copy_of("a", 0, 1), own("x", 1, :caption)])
-  expect not outline.is_well_formed([own("box", 0, :card), note("x", none)])
+  expect outlines.is_well_formed(nested)
+  expect not outlines.is_well_formed([copy_of("a", 0, 1), own("x", 1, :caption)])
+  expect not outlines.is_well_formed([own("box", 0, :card), note("x", none)])
 }

@@ -5,7 +5,7 @@ import ./copies
 import ./hiding
 import ./library { Library, Master, holds_none_of, is_shelf_of }
 import ./links
-import ./outline { Span }
+import ./outlines { Span }
 
 pub type PageId = Int
 
@@ -218,7 +218,7 @@ pub fn Site.make_master(
 
   (id, copy_id) = (@next_number(), @new_id())
   built: List<Block> = @blocks_at(place)
-  chosen = outline.at_depth(built[span.start..span.end], 0)
+  chosen = outlines.at_depth(built[span.start..span.end], 0)
     .map(block => Block { ..block, is_left_alone: false })
   master = Master { id, name, blocks: chosen, stamp }
   @library = @library.including(master) else panic("nothing holds a new master")

@@ -1,13 +1,13 @@
 import ../blocks { render }
 import ../orphans
-import ../outline
+import ../outlines
 
 test "the sample has twenty sound pages, whose links all lead somewhere" {
   made = site()
   files = made.pages.map(page => page.file)
   expect files.size == 20 and orphans.find(made).is_empty()
   for page in made.pages {
-    expect outline.is_well_formed(page.blocks)
+    expect outlines.is_well_formed(page.blocks)
     for piece in render(page.blocks, made.library.shelf()) {
       link = piece.content.link
       expect link == "" or link.starts_with("mailto:") or files.has(link)

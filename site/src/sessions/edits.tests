@@ -7,7 +7,7 @@ import ../impact
 import ../library { Library, Master }
 import ../lookalikes
 import ../nesting
-import ../outline { Direction, Span }
+import ../outlines { Direction, Span }
 import ../spots
 import ../starters
 import ../unfolding { Unfolded }
@@ -165,14 +165,14 @@ fn arrange(edit site: Site, place: Place, step: Step) {
       }
     }
     :delete => {
-      site.set_blocks(place, outline.remove(built, single))
+      site.set_blocks(place, outlines.remove(built, single))
       deleted = contents(render(built[single.start..single.end], site.library.shelf()))
       kept.retain((id, _) => not deleted.has(id))
     }
     :step => {
       direction = Direction.all[step.other % 2]
       if layers.gap_beyond(single, direction) is some(gap) {
-        site.set_blocks(place, outline.move(built, single, gap) else panic("it has a neighbor"))
+        site.set_blocks(place, outlines.move(built, single, gap) else panic("it has a neighbor"))
         var expected = siblings(layers, moved)
         at = expected.find(moved) else panic("it's among its siblings")
         expected.swap(at, if direction == :up { at - 1 } else { at + 1 })
@@ -195,10 +195,10 @@ fn arrange(edit site: Site, place: Place, step: Step) {
     }
     :wrap => {
       wrapper = own(site.new_id(), 0, :stack)
-      site.set_blocks(place, outline.wrap(built, span, wrapper))
+      site.set_blocks(place, outlines.wrap(built, span, wrapper))
     }
     :unwrap => if single.end - single.start > 1 and built[single.start].holds_blocks() {
-      site.set_blocks(place, outline.unwrap(built, single.start))
+      site.set_blocks(place, outlines.unwrap(built, single.start))
       kept.retain((id, _) => id != moved)
     }
     else => panic("that doesn't arrange blocks")
@@ -250,13 +250,13 @@ fn add(edit site: Site, place: Place, part: starters.Part, selected: Row?) {
   }
 }
 
-fn insert(edit site: Site, place: Place, part: starters.Part, gap: outline.Gap) -> ignorable Id? {
+fn insert(edit site: Site, place: Place, part: starters.Part, gap: outlines.Gap) -> ignorable Id? {
   if pieces_at(site, place).size + render(part, site.library.shelf()).size > most_pieces {
     return none
   }
 
   fresh = site.renumber(part)
-  site.set_blocks(place, outline.insert(site.blocks_at(place), gap, fresh))
+  site.set_blocks(place, outlines.insert(site.blocks_at(place), gap, fresh))
   fresh.first()?.id
 }
 
@@ -268,7 +268,7 @@ fn style(edit site: Site, place: Place, step: Step) {
   located = before.map(piece => spots.locate(built, piece.id, shelf) else panic("it was rendered"))
   overridden = located.find_last_where(it => not it.overridden(built).is_empty())
   host = located.find_last_where(
-    it => built[it.at].master() is not none and outline.span_of(built, it.at).end > it.at + 1
+    it => built[it.at].master() is not none and outlines.span_of(built, it.at).end > it.at + 1
   )
   at = if step.action is :reset | :reset_all and overridden is some(last) {
     last
@@ -295,7 +295,7 @@ fn style(edit site: Site, place: Place, step: Step) {
       expected[at].content.is_hidden = step.other % 2 == 0
     }
     :reset_all | :reset_additions => {
-      (block, span) = (copy built[spot.at], outline.span_of(built, spot.at))
+      (block, span) = (copy built[spot.at], outlines.span_of(built, spot.at))
       if block.master() is some(master) {
         // Only one of the two removes blocks.
         if step.action == :reset_all and span.end > spot.at + 1 { return }
@@ -359,7 +359,7 @@ fn regroup(edit site: Site, place: Place, step: Step) {
       span = if detached is none {
         Span { start: one, end: one + 1 }
       } else {
-        outline.span_of(built, one)
+        outlines.span_of(built, one)
       }
 
       freed: List<Block> = if detached is some(id) {
@@ -502,9 +502,9 @@ fn replace_block(edit site: Site, place: Place, step: Step) {
 
   // A copy's additions go with it, unless it's replaced by a copy of the same master.
   keeps_inside = rebuilt is [only] and only.master() == built[at].master()
-  span = if keeps_inside { Span { start: at, end: at + 1 } } else { outline.span_of(built, at) }
-  fresh = site.renumber(outline.at_depth(rebuilt, built[at].depth, seat: built[at].seat))
-  site.set_blocks(place, outline.splice(built, span, fresh))
+  span = if keeps_inside { Span { start: at, end: at + 1 } } else { outlines.span_of(built, at) }
+  fresh = site.renumber(outlines.at_depth(rebuilt, built[at].depth, seat: built[at].seat))
+  site.set_blocks(place, outlines.splice(built, span, fresh))
 }
 
 fn discard_draft(edit site: Site, place: Place) {

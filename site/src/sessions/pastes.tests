@@ -2,7 +2,7 @@
 import ../backups
 import ../blocks { Block, render }
 import ../library { Master }
-import ../outline
+import ../outlines
 import ../pasting { Clip }
 import ../website { Place, Site }
 import ./edits { Step, layers_at, most_pieces, pieces_at }
@@ -17,7 +17,7 @@ pub fn keep(edit site: Site, place: Place, step: Step, is_cut: Bool) -> Kept {
   span =
     layers.span_between(layers.rows[first].id, layers.rows[last].id) else panic("both are rows")
   taken: List<Block> = layers.blocks[span.start..span.end]
-  if is_cut { site.set_blocks(place, outline.remove(layers.blocks, span)) }
+  if is_cut { site.set_blocks(place, outlines.remove(layers.blocks, span)) }
   Kept { clip: Clip.of(site, taken, cut_from: if is_cut { place } else { none }), taken }
 }
 
@@ -32,7 +32,7 @@ pub fn paste(edit site: Site, place: Place, kept: Kept, step: Step) {
   }
 
   expect not is_unfit(site, place, kept)
-  wanted = render(outline.at_depth(kept.taken, 0), shelf)
+  wanted = render(outlines.at_depth(kept.taken, 0), shelf)
   if step.action != :cut_and_paste and before.size + wanted.size > most_pieces { return }
 
   layers = layers_at(site, place)
@@ -41,7 +41,7 @@ pub fn paste(edit site: Site, place: Place, kept: Kept, step: Step) {
   piece = if row?.inner is none { none } else { row?.id }
   gap = layers.landing(span, piece, wanted.first()?.content.kind else :stack)
   fresh = kept.clip.bound_for(site, place).numbered(edit site, place)
-  site.set_blocks(place, outline.insert(layers.blocks, gap, fresh))
+  site.set_blocks(place, outlines.insert(layers.blocks, gap, fresh))
 
   // All that was there is as it was, and the rest is what was taken, in one run.
   after = pieces_at(site, place)
@@ -70,7 +70,7 @@ fn master_of(place: Place) -> Int {
 // Whether the blocks, by themselves, would damage a page or make a master contain itself.
 fn is_unfit(site: Site, place: Place, kept: Kept) -> Bool {
   var trial = copy site
-  (page, alone) = (trial.add_page("Trial"), outline.at_depth(kept.taken, 0))
+  (page, alone) = (trial.add_page("Trial"), outlines.at_depth(kept.taken, 0))
   trial.set_blocks(:page(page), alone)
   if not backups.is_sound(trial) { return true }
   :master(id) = place else return false

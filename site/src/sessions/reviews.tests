@@ -7,7 +7,7 @@ import ../content { Content, Patch }
 import ../hiding { shown }
 import ../impact { Impact }
 import ../orphans { Orphan }
-import ../outline
+import ../outlines as outline
 import ../publishing
 import ../website { Place, Site }
 import ./edits { pieces_at }

@@ -5,7 +5,7 @@ import widgets/toasts
 import ../blocks { Block, Id, Instance, MasterId, render }
 import ../content { Content, Kind }
 import ../hiding
-import ../outline { Direction, Gap }
+import ../outlines { Direction, Gap }
 import ../starters { Part }
 import ../website { Site }
 import ./selection
@@ -41,7 +41,7 @@ fn insert(added: Part, gap: Gap) {
 
 // `next` is the site that gave the blocks their ids.
 pub fn put(take next: Site, fresh: [Block], gap: Gap) -> Bool {
-  save(next, outline.insert(selection.open_blocks, gap, fresh))
+  save(next, outlines.insert(selection.open_blocks, gap, fresh))
 }
 
 pub fn duplicate() {
@@ -67,7 +67,7 @@ pub fn delete() {
 
 pub fn remove(news: Str) -> ignorable Bool {
   span = selection.span else return false
-  if not save(store.site, outline.remove(selection.open_blocks, span)) { return false }
+  if not save(store.site, outlines.remove(selection.open_blocks, span)) { return false }
   toasts.show(news)
   selection.clear()
   true
@@ -77,7 +77,7 @@ pub fn can_step(direction: Direction) -> Bool { gap_beyond(direction) is not non
 
 pub fn step(direction: Direction) {
   (some(span), some(gap)) = (selection.span, gap_beyond(direction)) else return
-  save(store.site, outline.move(selection.open_blocks, span, gap) else return)
+  save(store.site, outlines.move(selection.open_blocks, span, gap) else return)
 }
 
 fn gap_beyond(direction: Direction) -> Gap? {
@@ -88,7 +88,7 @@ fn gap_beyond(direction: Direction) -> Gap? {
 pub fn drop(id: Id, parent: Id?, before: Id?) {
   if selection.layers.drop(id, parent, before) is some(moved) {
     if save(store.site, moved) { selection.pick(id) }
-  } else if outline.position(selection.open_blocks, id) is none {
+  } else if outlines.position(selection.open_blocks, id) is none {
     toasts.show(
       "A master’s blocks can’t be rearranged in a copy. Edit the master, or detach the copy."
     )
@@ -101,7 +101,7 @@ pub fn wrap(kind: Kind) {
   span = selection.span else return
   var next = copy store.site
   wrapper = Block { id: next.new_id(), body: :own(Content { kind }) }
-  if save(next, outline.wrap(selection.open_blocks, span, wrapper)) { selection.pick(wrapper.id) }
+  if save(next, outlines.wrap(selection.open_blocks, span, wrapper)) { selection.pick(wrapper.id) }
 }
 
 pub live can_unwrap =
@@ -110,6 +110,6 @@ pub live can_unwrap =
 pub fn unwrap() {
   span = selection.span else return
   if @can_unwrap {
-    save(store.site, outline.unwrap(selection.open_blocks, span.start))
+    save(store.site, outlines.unwrap(selection.open_blocks, span.start))
   }
 }

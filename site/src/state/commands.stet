@@ -1,6 +1,6 @@
 // What the keyboard shortcuts and the command palette can do.
 import widgets/shortcuts { Command }
-import ../outline { Direction }
+import ../outlines { Direction }
 import ../website { Place }
 import ./arranging
 import ./clipboard

@@ -1,6 +1,6 @@
 // The outline that's open in the editor, and what's selected in it.
 import ../blocks { Block, Id, Piece, render }
-import ../outline { Span }
+import ../outlines { Span }
 import ../spots { Spot }
 import ../unfolding { Unfolded }
 import ../website { Place }

@@ -2,7 +2,7 @@
 import icons { Icon }
 import ../blocks { pieces_of }
 import ../content { Field }
-import ../outline { span_of }
+import ../outlines { span_of }
 import ../spots { Spot }
 import ../state/screens
 import ../state/selection

@@ -7,7 +7,7 @@ import ../backups
 import ../content { Content, Kind, Paint, Patch }
 import ../exporting
 import ../helpers { restyle }
-import ../outline { Span }
+import ../outlines { Span }
 import ../starters { Part, lone }
 import ../website { Place, Site }
 import ./steps { exported, open_page, pick }
@@ -35,7 +35,7 @@ fn variations(kind: Kind) -> Part {
     words = if kind.has_words() { "<{kind.label}> &amp; “{at}” 🌿" } else { "" }
     link = if kind.can_link() { addresses[at] } else { "" }
     built += lone(Content { kind, words, ink, fill, link })
-    if kind.holds_blocks() { built += outline.at_depth(starters.starter(:stack), 1) }
+    if kind.holds_blocks() { built += outlines.at_depth(starters.starter(:stack), 1) }
   }
 
   built
