@@ -85,12 +85,12 @@ fn nestings(depth: Int) -> List<Part> {
 
 // In any wider window, each block is where it is at 1200, and as large. An outermost section
 // fills the window.
-fn check_unchanged(built: Part) {
+fn check_unchanged(outline: Part) {
   var site = Site {}
-  page = WebPage { id: 0, title: "Nested", file: "index.html", blocks: site.renumber(built) }
+  page = WebPage { id: 0, title: "Nested", file: "index.html", blocks: site.renumber(outline) }
   layouts = lay_out(site, page)
   for number, window in windows {
-    if layouts[number].size != built.size { fail Mismatch { what: "Some blocks are missing" } }
+    if layouts[number].size != outline.size { fail Mismatch { what: "Some blocks are missing" } }
     for at, box in layouts[number] {
       was = layouts[0][at]
       grows = was.is_outermost and was.kind is "band" | "hero" | "bar"

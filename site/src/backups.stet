@@ -53,10 +53,10 @@ fn is_plain_name(file: Str) -> Bool {
   stem.bytes.all(byte => byte is 'a'..='z' | '0'..='9' | '-')
 }
 
-fn fits(built: [Block], shelf: Shelf, last_id: Int) -> Bool {
-  if not outlines.is_well_formed(built) { return false }
-  instances = built.filter(block => block.master() is not none)
-  ids = instances.map(block => block.id) + render(built, shelf).map(piece => piece.id)
+fn fits(outline: [Block], shelf: Shelf, last_id: Int) -> Bool {
+  if not outlines.is_well_formed(outline) { return false }
+  instances = outline.filter(block => block.master() is not none)
+  ids = instances.map(block => block.id) + render(outline, shelf).map(piece => piece.id)
 
   instances.all(block => block.master() is some(master) and shelf.has(master))
     and are_distinct(ids)

@@ -142,14 +142,14 @@ pub fn Block.render(self, shelf: Shelf) -> List<Piece> {
 }
 
 // Each addition is in its place among its copy's pieces, unless its layout block has gone.
-pub fn render(blocks: [Block], shelf: Shelf) -> List<Piece> {
-  claim result.map(sight) == sights(blocks, shelf)
+pub fn render(outline: [Block], shelf: Shelf) -> List<Piece> {
+  claim result.map(sight) == sights(outline, shelf)
 
-  if not seats.all_are_seated(blocks, shelf) {
-    return weaving.weave(seats.without_stranded(blocks, shelf), shelf)
+  if not seats.all_are_seated(outline, shelf) {
+    return weaving.weave(seats.without_stranded(outline, shelf), shelf)
   }
 
-  weaving.weave(blocks, shelf)
+  weaving.weave(outline, shelf)
 }
 
 // The rest says what rendering means, for claims. A Sight is a Piece with no limits on its size.
@@ -190,14 +190,14 @@ pub spec fn block_sights(block: Block, shelf: Shelf) -> [Sight] {
 }
 
 // What each block shows by itself, with no addition put in its place yet.
-pub spec fn loose_sights(blocks: [Block], shelf: Shelf) -> [Sight] {
-  blocks.flat_map(block => block_sights(block, shelf))
+pub spec fn loose_sights(outline: [Block], shelf: Shelf) -> [Sight] {
+  outline.flat_map(block => block_sights(block, shelf))
 }
 
-pub spec fn sights(blocks: [Block], shelf: Shelf) -> [Sight] {
+pub spec fn sights(outline: [Block], shelf: Shelf) -> [Sight] {
   opaque
 
-  weaving.woven(seats.seated(blocks, shelf), shelf)
+  weaving.woven(seats.seated(outline, shelf), shelf)
 }
 
 // Whether two blocks are the same to an override from further out, however they look.
@@ -231,39 +231,40 @@ pub proof fn kept_block_keeps_its_ids(block: Block, edited: [Block], at: Size, s
 pub spec fn look(seen: Sight) -> (Text, Content) { (seen.id, seen.content) }
 
 // Each block's pieces are there exactly once, unless it's in a stranded addition.
-pub proof fn each_piece_is_rendered_once(blocks: [Block], shelf: Shelf) {
+pub proof fn each_piece_is_rendered_once(outline: [Block], shelf: Shelf) {
   claim is_permutation(
-    sights(blocks, shelf).map(look),
-    loose_sights(seats.seated(blocks, shelf), shelf).map(look),
+    sights(outline, shelf).map(look),
+    loose_sights(seats.seated(outline, shelf), shelf).map(look),
   )
 
-  weaving.weaving_only_rearranges(seats.seated(blocks, shelf), shelf)
+  weaving.weaving_only_rearranges(seats.seated(outline, shelf), shelf)
 }
 
-pub proof fn shows_just_the_seated(blocks: [Block], shelf: Shelf) {
-  claim every at, block in blocks {
-    seats.is_lost(blocks, at, shelf) or keeps_ids(block_sights(block, shelf), sights(blocks, shelf))
+pub proof fn shows_just_the_seated(outline: [Block], shelf: Shelf) {
+  claim every at, block in outline {
+    seats.is_lost(outline, at, shelf)
+      or keeps_ids(block_sights(block, shelf), sights(outline, shelf))
   }
 
-  claim every now in sights(blocks, shelf) {
-    any at, block in blocks {
-      not seats.is_lost(blocks, at, shelf)
+  claim every now in sights(outline, shelf) {
+    any at, block in outline {
+      not seats.is_lost(outline, at, shelf)
         and any seen in block_sights(block, shelf) { seen.id == now.id }
     }
   }
 
-  each_piece_is_rendered_once(blocks, shelf)
-  loose = loose_sights(seats.seated(blocks, shelf), shelf)
-  prove keeps_ids(loose, sights(blocks, shelf))
-  prove keeps_ids(sights(blocks, shelf), loose)
+  each_piece_is_rendered_once(outline, shelf)
+  loose = loose_sights(seats.seated(outline, shelf), shelf)
+  prove keeps_ids(loose, sights(outline, shelf))
+  prove keeps_ids(sights(outline, shelf), loose)
 }
 
-pub proof fn plain_outline_is_not_woven(blocks: [Block], shelf: Shelf) {
-  require every block in blocks { block.seat is none }
+pub proof fn plain_outline_is_not_woven(outline: [Block], shelf: Shelf) {
+  require every block in outline { block.seat is none }
 
-  claim sights(blocks, shelf) == loose_sights(blocks, shelf)
+  claim sights(outline, shelf) == loose_sights(outline, shelf)
 
-  seats.seated_outline_is_whole(blocks, shelf)
+  seats.seated_outline_is_whole(outline, shelf)
 }
 
 // Two blocks that are in the same place and show the same, each with its own shelf.
@@ -304,26 +305,26 @@ pub spec fn agree_on(one: Shelf, other: Shelf, id: MasterId) -> Bool {
   pieces_of(one, id).map(sight) == pieces_of(other, id).map(sight)
 }
 
-pub proof fn agreeing_shelves_show_the_same(blocks: [Block], one: Shelf, other: Shelf) {
-  require every block in blocks { block.master() is not some(id) or agree_on(one, other, id) }
+pub proof fn agreeing_shelves_show_the_same(outline: [Block], one: Shelf, other: Shelf) {
+  require every block in outline { block.master() is not some(id) or agree_on(one, other, id) }
 
-  claim sights(blocks, one) == sights(blocks, other)
+  claim sights(outline, one) == sights(outline, other)
 
-  alike_outlines_show_the_same(blocks, one, blocks, other)
+  alike_outlines_show_the_same(outline, one, outline, other)
 }
 
 pub proof fn unused_master_is_ignored(
-  blocks: [Block],
+  outline: [Block],
   before: Shelf,
   after: Shelf,
   unused: MasterId,
 ) {
-  require every block in blocks { block.master() != unused }
+  require every block in outline { block.master() != unused }
   require every id: MasterId { id == unused or before.get(id) == after.get(id) }
 
-  claim sights(blocks, after) == sights(blocks, before)
+  claim sights(outline, after) == sights(outline, before)
 
-  agreeing_shelves_show_the_same(blocks, after, before)
+  agreeing_shelves_show_the_same(outline, after, before)
 }
 
 // Equal outlines may keep their overrides and aliases in different orders.

@@ -15,25 +15,27 @@ import ./veiling
 
 // Replaces the copy at `at` by its master's blocks, with its additions among them. Copies that were
 // nested in it stay copies.
-pub fn detach(built: [Block], at: Size, master: Master, shelf: Shelf) -> List<Block> {
-  require built.get(at)?.master() == master.id
+pub fn detach(outline: [Block], at: Size, master: Master, shelf: Shelf) -> List<Block> {
+  require outline.get(at)?.master() == master.id
   proved require is_current(shelf, master)
-  claim sights(result, shelf) == sights(built, shelf)
+  claim sights(result, shelf) == sights(outline, shelf)
 
-  block = built[at]
+  block = outline[at]
   :instance(instance) = block.body else panic("the block is a copy")
   var freed = free_all(block, instance, master, shelf)
-  if not has_additions(built) and not has_additions(master.blocks) and has_no_veils(block, master) {
-    spliced = splice(built, Span { start: at, end: at + 1 }, freed)
-    proof blocks.plain_outline_is_not_woven(built, shelf)
+  if not has_additions(outline)
+      and not has_additions(master.blocks)
+      and has_no_veils(block, master) {
+    spliced = splice(outline, Span { start: at, end: at + 1 }, freed)
+    proof blocks.plain_outline_is_not_woven(outline, shelf)
     proof blocks.plain_outline_is_not_woven(master.blocks, shelf)
     proof blocks.plain_outline_is_not_woven(spliced, shelf)
     return spliced
   }
 
   veiling.add_veils(edit freed, veiling.outermost(freed, shelf), block.veils)
-  span = span_of(built, at)
-  was = Unfolded(built[span.start..span.end], shelf)
+  span = span_of(outline, at)
+  was = Unfolded(outline[span.start..span.end], shelf)
   for added in 1..was.blocks.size {
     if was.blocks[added].depth != block.depth + 1 { continue }
     now = Unfolded(freed, shelf)
@@ -41,15 +43,15 @@ pub fn detach(built: [Block], at: Size, master: Master, shelf: Shelf) -> List<Bl
     freed = outlines.insert(now.blocks, now.gap_as_in(was, added), held)
   }
 
-  detached = splice(built, span, at_depth(freed, block.depth, seat: block.seat))
-  if render(detached, shelf) != render(built, shelf) {
+  detached = splice(outline, span, at_depth(freed, block.depth, seat: block.seat))
+  if render(detached, shelf) != render(outline, shelf) {
     panic("detaching keeps additions and veils")
   }
 
   detached
 }
 
-fn has_additions(built: [Block]) -> Bool { built.any(block => block.seat is not none) }
+fn has_additions(outline: [Block]) -> Bool { outline.any(block => block.seat is not none) }
 
 fn has_no_veils(block: Block, master: Master) -> Bool {
   block.veils == 0 and master.blocks.all(inner => inner.veils == 0)
@@ -154,44 +156,51 @@ pub fn have_same_shape(ours: [Piece], theirs: [Piece]) -> Bool {
 // Replaces a span by a copy of a master, with an override for each difference between them. It's
 // none if they don't have the same shape, counting what's hidden.
 pub fn replace(
-  built: [Block],
+  outline: [Block],
   span: Span,
   master: Master,
   copy_id: Id,
   shelf: Shelf,
 ) -> List<Block>? {
-  require span.end <= built.size
-  claim if result is some(replaced) { sights(replaced, shelf) == sights(built, shelf) }
+  require span.end <= outline.size
+  claim if result is some(replaced) { sights(replaced, shelf) == sights(outline, shelf) }
   claim if result is some(replaced) { replaced[span.start].master() == master.id }
 
-  run = built[span.start..span.end]
+  run = outline[span.start..span.end]
   inherited = links.inherit_ids(run, master.blocks, shelf)
   block = try imitate(render(run, shelf), master.id, copy_id, inherited, shelf)
-  stand_in(built, span, block, shelf)
+  stand_in(outline, span, block, shelf)
 }
 
 // Like `replace`, but the span needn't have the blocks that the master hides. They stay hidden.
 pub fn adopt(
-  built: [Block],
+  outline: [Block],
   span: Span,
   master: Master,
   copy_id: Id,
   shelf: Shelf,
 ) -> List<Block>? {
-  require span.end <= built.size
-  claim if result is some(adopted) { looks_the_same(sights(built, shelf), sights(adopted, shelf)) }
+  require span.end <= outline.size
+  claim if result is some(adopted) {
+    looks_the_same(sights(outline, shelf), sights(adopted, shelf))
+  }
+
   claim if result is some(adopted) { adopted[span.start].master() == master.id }
 
   if not pieces_of(shelf, master.id).any(piece => piece.content.is_hidden) {
-    return replace(built, span, master, copy_id, shelf)
+    return replace(outline, span, master, copy_id, shelf)
   }
 
-  run = built[span.start..span.end]
+  run = outline[span.start..span.end]
   inherited = links.inherit_ids(run, master.blocks, shelf)
   wanted = try counterparts(run, master, copy_id, shelf)
   block = try imitate(wanted, master.id, copy_id, inherited, shelf)
-  adopted = splice(built, span, [in_place_of(run, block)])
-  if hiding.only_adds_hidden(render(built, shelf), render(adopted, shelf)) { adopted } else { none }
+  adopted = splice(outline, span, [in_place_of(run, block)])
+  if hiding.only_adds_hidden(render(outline, shelf), render(adopted, shelf)) {
+    adopted
+  } else {
+    none
+  }
 }
 
 // What each of a master's pieces is to be, in a copy that replaces `run`. A hidden one is as the
@@ -213,19 +222,19 @@ pub fn counterparts(run: [Block], master: Master, copy_id: Id, shelf: Shelf) -> 
 }
 
 // Puts a copy in the place of a span that shows the same.
-pub fn stand_in(built: [Block], span: Span, block: Block, shelf: Shelf) -> List<Block> {
-  require span.start < span.end <= built.size
-  proved require block_sights(block, shelf) == sights(built[span.start..span.end], shelf)
-  claim sights(result, shelf) == sights(built, shelf)
+pub fn stand_in(outline: [Block], span: Span, block: Block, shelf: Shelf) -> List<Block> {
+  require span.start < span.end <= outline.size
+  proved require block_sights(block, shelf) == sights(outline[span.start..span.end], shelf)
+  claim sights(result, shelf) == sights(outline, shelf)
   claim result[span.start].master() == block.master()
 
-  replaced = splice(built, span, [in_place_of(built[span.start..span.end], block)])
-  if has_additions(built) {
-    if render(replaced, shelf) != render(built, shelf) {
+  replaced = splice(outline, span, [in_place_of(outline[span.start..span.end], block)])
+  if has_additions(outline) {
+    if render(replaced, shelf) != render(outline, shelf) {
       panic("a selection is a run of neighbors")
     }
   } else {
-    proof blocks.plain_outline_is_not_woven(built, shelf)
+    proof blocks.plain_outline_is_not_woven(outline, shelf)
     proof blocks.plain_outline_is_not_woven(replaced, shelf)
   }
 

@@ -49,10 +49,10 @@ test "blocks of another shape can't be adopted" {
 test "adopting and detaching keep the id of a block that's added later, two masters down" {
   frame = Master { id: 3, name: "Frame", blocks: [own("row", 0, :row), copy_of("inner", 1, 2)] }
   library = Library.of([button, card, frame]) else panic("there's no loop")
-  built = [own("r", 0, :row), own("x", 1, :card), own("y", 2, :heading), copy_of("z", 2, 1)]
+  outline = [own("r", 0, :row), own("x", 1, :card), own("y", 2, :heading), copy_of("z", 2, 1)]
 
   now = library.shelf()
-  in_card = adopt(built, Span { start: 1, end: 4 }, card, "a", now) else panic("it fits")
+  in_card = adopt(outline, Span { start: 1, end: 4 }, card, "a", now) else panic("it fits")
   in_frame = adopt(in_card, Span { start: 0, end: 2 }, frame, "b", now) else panic("it fits")
   regrouped = each(in_card, in_frame, detach(in_frame, 0, frame, now))
 

@@ -126,12 +126,12 @@ test "the list has every dead link of the exported files, and no others" (
 ) {
   var site = small_site()
   for (place, links) in [(home, on_home), (Place.master(card_id), in_card)] {
-    built = site.renumber(links.map(it => Block {
+    outline = site.renumber(links.map(it => Block {
       id: "",
       body: :own(Content { kind: it.kind, words: it.link(), link: it.link() }),
     }))
 
-    site.set_blocks(place, site.blocks_at(place) + built)
+    site.set_blocks(place, site.blocks_at(place) + outline)
   }
 
   site = publishing.publish(site, card_id, [])

@@ -38,16 +38,16 @@ pub fn shelf_with(master: [Block]) -> Shelf {
 }
 
 // The ids of an outline's blocks, with a dash for each level and a plus after each addition.
-pub fn sketch(built: [Block]) -> Text {
-  expect outlines.is_well_formed(built)
-  built.map(it => "-".repeat(it.depth) + it.id + if it.seat is none { "" } else { "+" }).join(" ")
+pub fn sketch(outline: [Block]) -> Text {
+  expect outlines.is_well_formed(outline)
+  outline.map(it => "-".repeat(it.depth) + it.id + if it.seat is none { "" } else { "+" }).join(" ")
 }
 
 // Like `sketch`, for the pieces that are rendered with `shelf_with(master)`. Those of the copy "a"
 // go by their master's ids.
-pub fn sketch_pieces(built: [Block], master: [Block]) -> Text {
-  expect outlines.is_well_formed(built)
-  render(built, shelf_with(master))
+pub fn sketch_pieces(outline: [Block], master: [Block]) -> Text {
+  expect outlines.is_well_formed(outline)
+  render(outline, shelf_with(master))
     .map(piece => "-".repeat(piece.depth) + piece.id.replace("a/", ""))
     .join(" ")
 }
@@ -60,16 +60,16 @@ pub fn words_at(site: Site, place: Place) -> List<Text> {
 
 // Changes a block or a piece of a copy, as the inspector does.
 pub fn restyle(edit site: Site, place: Place, id: Str, change: Patch) {
-  var built: List<Block> = site.blocks_at(place)
-  spot = spots.locate(built, id, site.library.shelf()) else panic("there's no block {id}")
-  spot.restyle(edit built, change)
-  site.set_blocks(place, built)
+  var outline: List<Block> = site.blocks_at(place)
+  spot = spots.locate(outline, id, site.library.shelf()) else panic("there's no block {id}")
+  spot.restyle(edit outline, change)
+  site.set_blocks(place, outline)
 }
 
 pub fn set_hidden(edit site: Site, place: Place, id: Str, is_hidden: Bool) {
-  var built: List<Block> = site.blocks_at(place)
-  veiling.set_hidden(edit built, [id], is_hidden, site.library.shelf())
-  site.set_blocks(place, built)
+  var outline: List<Block> = site.blocks_at(place)
+  veiling.set_hidden(edit outline, [id], is_hidden, site.library.shelf())
+  site.set_blocks(place, outline)
 }
 
 // It's empty for an addition.

@@ -89,13 +89,13 @@ test "a copy that's hidden and shown again still hides what its master does" {
   set_hidden(edit site, :master(card_id), "sale", true)
   site = publishing.publish(site, card_id, [])
 
-  var built: List<Block> = copy site.blocks_at(shop)
+  var outline: List<Block> = copy site.blocks_at(shop)
   for is_hidden in [true, false] {
-    veiling.set_hidden(edit built, ["b"], is_hidden, site.library.shelf())
-    expect spots.are_hidden(render(built, site.library.shelf())) == is_hidden
+    veiling.set_hidden(edit outline, ["b"], is_hidden, site.library.shelf())
+    expect spots.are_hidden(render(outline, site.library.shelf())) == is_hidden
   }
 
-  expect built == site.blocks_at(shop)
+  expect outline == site.blocks_at(shop)
 }
 
 // Card has three outermost blocks. Home has a copy of it in Shelf, with an addition among them.

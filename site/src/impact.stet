@@ -73,9 +73,9 @@ fn of_page(page: WebPage, holders: [MasterId], old_shelf: Shelf, new_shelf: Shel
   PageImpact { id: page.id, title: page.title, before, after, differences, first_use }
 }
 
-fn sections_above(built: [Block], holders: [MasterId]) -> [Block] {
-  first = built.find_where(block => block.master() is some(id) and holders.has(id)) else return []
-  built[..(built[..=first].find_last_where(block => block.depth == 0) else 0)]
+fn sections_above(outline: [Block], holders: [MasterId]) -> [Block] {
+  first = outline.find_where(block => block.master() is some(id) and holders.has(id)) else return []
+  outline[..(outline[..=first].find_last_where(block => block.depth == 0) else 0)]
 }
 
 pub fn PageImpact.is_changed(self) -> Bool { @before != @after }

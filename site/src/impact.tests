@@ -52,8 +52,8 @@ test "a block in a copy can inherit the overrides at any depth, and still follow
   site.set_blocks(:master(card_id), [card[0], card[1], added])
   for _ in 0..each(0..3) {
     _ = site.make_master(:master(card_id), Span { start: 2, end: 3 }, "Wrapper")
-    built = site.blocks_at(:master(card_id))
-    site.set_blocks(:master(card_id), built[..2] + site.renumber(built[2..]))
+    outline = site.blocks_at(:master(card_id))
+    site.set_blocks(:master(card_id), outline[..2] + site.renumber(outline[2..]))
   }
 
   [rescue] = rescues(site, card_id) else panic("the new button can replace the old")

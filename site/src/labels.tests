@@ -1,8 +1,8 @@
 import ./content { Kind }
 
-fn labels_of(blocks: [(Kind, Text)]) -> List<Text> {
+fn labels_of(contents: [(Kind, Text)]) -> List<Text> {
   var pieces = List<Piece>()
-  for at, (kind, words) in blocks {
+  for at, (kind, words) in contents {
     pieces.push(Piece { id: "{at}", depth: 0, content: Content { kind, words } })
   }
 

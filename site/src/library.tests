@@ -2,9 +2,9 @@ import json
 import ./helpers { copy_of, own }
 
 fn holding(id: Int, inner: [Int]) -> Master {
-  var blocks: List<Block> = [own("text", 0, :paragraph, "master {id}")]
-  for at, used in inner { blocks.push(copy_of("copy {at}", 0, used)) }
-  Master { id, name: "M{id}", blocks }
+  var outline: List<Block> = [own("text", 0, :paragraph, "master {id}")]
+  for at, used in inner { outline.push(copy_of("copy {at}", 0, used)) }
+  Master { id, name: "M{id}", blocks: outline }
 }
 
 // Master 3 holds 2, which holds 1.

@@ -48,27 +48,27 @@ pub fn count_left_alone(site: Site) -> Int {
 }
 
 // Whether the span has a block that's left alone, or is inside one.
-fn is_left_alone(built: [Block], span: Span) -> Bool {
+fn is_left_alone(outline: [Block], span: Span) -> Bool {
   require span.start < span.end
-  claim result or spares(built, span)
+  claim result or spares(outline, span)
 
-  if built[span.start..span.end].any(block => block.is_left_alone) { return true }
-  var depth = built[span.start].depth
+  if outline[span.start..span.end].any(block => block.is_left_alone) { return true }
+  var depth = outline[span.start].depth
   for at in reverse 0..span.start {
-    invariant any inner in at..=span.start { built[inner].depth == depth }
+    invariant any inner in at..=span.start { outline[inner].depth == depth }
 
-    if built[at].depth >= depth { continue }
-    if built[at].is_left_alone { return true }
-    depth = built[at].depth
+    if outline[at].depth >= depth { continue }
+    if outline[at].is_left_alone { return true }
+    depth = outline[at].depth
   }
 
   false
 }
 
-spec fn spares(built: [Block], span: Span) -> Bool {
-  every at, block in built {
+spec fn spares(outline: [Block], span: Span) -> Bool {
+  every at, block in outline {
     not (block.is_left_alone
-      and (span.start <= at < span.end or seats.covers(built, at, span.start)))
+      and (span.start <= at < span.end or seats.covers(outline, at, span.start)))
   }
 }
 
@@ -86,12 +86,12 @@ pub fn leave_alone(edit site: Site, id: PageId, span: Span) {
   site.set_blocks(:page(id), marked)
 }
 
-fn mark(edit built: List<Block>, span: Span) {
-  claim built.size == (old built).size and every at, was in old built {
-    identical(built[at], Block { ..was, is_left_alone: was.is_left_alone or span.has(at) })
+fn mark(edit outline: List<Block>, span: Span) {
+  claim outline.size == (old outline).size and every at, was in old outline {
+    identical(outline[at], Block { ..was, is_left_alone: was.is_left_alone or span.has(at) })
   }
 
-  for at in span.start..span.end { built[at].is_left_alone = true }
+  for at in span.start..span.end { outline[at].is_left_alone = true }
 }
 
 // Nothing is left alone any more.
@@ -167,13 +167,13 @@ pub fn matches_at(site: Site, place: Place, shelf: Shelf) -> List<Match> {
 }
 
 // The matches in reading order, whether or not they're left alone.
-pub fn matches_in(built: [Block], masters: [Master], shelf: Shelf) -> List<Match> {
-  choose(candidates_in(built, masters, shelf))
+pub fn matches_in(outline: [Block], masters: [Master], shelf: Shelf) -> List<Match> {
+  choose(candidates_in(outline, masters, shelf))
 }
 
-fn candidates_in(built: [Block], masters: [Master], shelf: Shelf) -> List<Match> {
-  (starts, searched) = (shown_starts(built, shelf), are_searched(built))
-  masters.flat_map(master => matches_of(master, built, starts, searched, shelf))
+fn candidates_in(outline: [Block], masters: [Master], shelf: Shelf) -> List<Match> {
+  (starts, searched) = (shown_starts(outline, shelf), are_searched(outline))
+  masters.flat_map(master => matches_of(master, outline, starts, searched, shelf))
 }
 
 // Where two overlap, the larger wins, and then the closer.
@@ -194,9 +194,9 @@ fn choose(candidates: [Match]) -> List<Match> {
 
 // Where each block's shown pieces begin, and then where the last one's end. That only holds along a
 // run of blocks that are searched.
-fn shown_starts(built: [Block], shelf: Shelf) -> List<Int> {
+fn shown_starts(outline: [Block], shelf: Shelf) -> List<Int> {
   var starts: List<Int> = [0]
-  for at, block in built {
+  for at, block in outline {
     size = block.master().map(id => hiding.shown_positions(pieces_of(shelf, id)).size) else 1
     starts.push(starts[at] + size)
   }
@@ -205,16 +205,16 @@ fn shown_starts(built: [Block], shelf: Shelf) -> List<Int> {
 }
 
 // Additions and hidden blocks aren't, nor what they hold, nor a copy that hides or shows a block.
-fn are_searched(built: [Block]) -> List<Bool> {
-  var searched = List.filled(built.size, true)
-  for at, block in built {
+fn are_searched(outline: [Block]) -> List<Bool> {
+  var searched = List.filled(outline.size, true)
+  for at, block in outline {
     is_left_out = match block.body {
       :own(content) => content.is_hidden
       :instance(instance) => instance.overrides.any((_, patch) => patch.is_hidden is not none)
     }
 
     if is_left_out or block.veils > 0 or block.seat is not none {
-      for inside in at..outlines.span_of(built, at).end { searched[inside] = false }
+      for inside in at..outlines.span_of(outline, at).end { searched[inside] = false }
     }
   }
 
@@ -223,24 +223,24 @@ fn are_searched(built: [Block]) -> List<Bool> {
 
 fn matches_of(
   master: Master,
-  built: [Block],
+  outline: [Block],
   starts: [Int],
   searched: [Bool],
   shelf: Shelf,
 ) -> List<Match> {
   model = hiding.shown(pieces_of(shelf, master.id))
   var matches = List<Match>()
-  for start in 0..built.size {
+  for start in 0..outline.size {
     end = starts.find(starts[start] + model.size) else continue
     if end <= start { continue }
 
     // The span may go on to cover copies that show nothing.
-    span = outlines.span_between(built, start, end - 1)
+    span = outlines.span_between(outline, start, end - 1)
     if span.start != start or starts[span.end] != starts[end] { continue }
     if searched[start..span.end].has(false) { continue }
 
     // A copy by itself isn't hand-built.
-    run = built[start..span.end]
+    run = outline[start..span.end]
     if run is [only] and only.master() is not none { continue }
     pieces = hiding.shown(render(run, shelf))
     if not copies.have_same_shape(pieces, model) { continue }

@@ -10,9 +10,9 @@ fn card(id: Str, name: Str, label: Str) -> List<Block> {
   [own(id, 0, :card), own("{id} name", 1, :heading, name), own("{id} buy", 1, :button, label)]
 }
 
-fn site_with(built: [Block]) -> Site {
+fn site_with(outline: [Block]) -> Site {
   var site = small_site()
-  site.set_blocks(home, built)
+  site.set_blocks(home, outline)
   site
 }
 
@@ -84,8 +84,8 @@ test "a detached copy is left alone with all that's inside it, and its neighbors
 
 // Publishes a master with one more block, which is hidden.
 fn add_hidden(edit site: Site, master: MasterId, at: Size, block: Block) {
-  built: List<Block> = site.blocks_at(:master(master))
-  site.set_blocks(:master(master), built[..at] + [block] + built[at..])
+  outline: List<Block> = site.blocks_at(:master(master))
+  site.set_blocks(:master(master), outline[..at] + [block] + outline[at..])
   set_hidden(edit site, :master(master), block.id, true)
   site = publishing.publish(site, master, [])
 }
@@ -114,12 +114,13 @@ test "adopting keeps the overrides on a nested copy's hidden block" {
 test "a run that hides, shows or adds a block isn't offered" {
   var site = site_with([own("row", 0, :row), copy_of("x", 1, card_id), own("rule", 1, :divider)])
   add_hidden(edit site, card_id, 3, own("sale", 1, :caption))
-  built: List<Block> = site.blocks_at(home)
+  outline: List<Block> = site.blocks_at(home)
   how = each("hides", "shows", "adds", "hides its own")
   match how {
     "hides" => set_hidden(edit site, home, "x/name", true)
     "shows" => set_hidden(edit site, home, "x/sale", false)
-    "adds" => site.set_blocks(home, built[..2] + [addition(own("new", 2, :quote), "box"), built[2]])
+    "adds" =>
+      site.set_blocks(home, outline[..2] + [addition(own("new", 2, :quote), "box"), outline[2]])
     else => set_hidden(edit site, home, "rule", true)
   }
 

@@ -71,17 +71,18 @@ test "a master may be renamed and rebuilt, but in another site it needs its name
 }
 
 fn cut(edit site: Site, place: Place, id: Str) -> Clip {
-  built: List<Block> = site.blocks_at(place)
-  span = outlines.span_of(built, outlines.position(built, id) else panic("there's no block {id}"))
-  site.set_blocks(place, outlines.remove(built, span))
-  Clip.of(site, built[span.start..span.end], cut_from: place)
+  outline: List<Block> = site.blocks_at(place)
+  span =
+    outlines.span_of(outline, outlines.position(outline, id) else panic("there's no block {id}"))
+  site.set_blocks(place, outlines.remove(outline, span))
+  Clip.of(site, outline[span.start..span.end], cut_from: place)
 }
 
 // Pastes at the end, and returns the blocks' ids.
 fn paste(edit site: Site, place: Place, clip: Clip) -> List<Text> {
   fresh = clip.numbered(edit site, place)
-  built: List<Block> = site.blocks_at(place)
-  site.set_blocks(place, outlines.insert(built, outlines.gap_at_end(built), fresh))
+  outline: List<Block> = site.blocks_at(place)
+  site.set_blocks(place, outlines.insert(outline, outlines.gap_at_end(outline), fresh))
   expect backups.is_sound(site)
   fresh.map(block => block.id)
 }

@@ -3,59 +3,59 @@ import ./blocks { Block, Id, MasterId, Shelf, are_all_alike, pieces_of }
 import ./outlines
 
 // The position of the copy that the addition at `at` is stranded in, or none if it isn't stranded.
-pub fn stranded_in(built: [Block], at: Size, shelf: Shelf) -> Size? {
-  claim (result is not none) == is_stranded(built, at, shelf)
-  claim result is none or result == host_of(built[..at], built[at])
+pub fn stranded_in(outline: [Block], at: Size, shelf: Shelf) -> Size? {
+  claim (result is not none) == is_stranded(outline, at, shelf)
+  claim result is none or result == host_of(outline[..at], outline[at])
 
-  holder = try built[at].seat?.holder
-  host = try outlines.parent_of(built, at)
-  pieces = pieces_of(shelf, try built[host].master())
+  holder = try outline[at].seat?.holder
+  host = try outlines.parent_of(outline, at)
+  pieces = pieces_of(shelf, try outline[host].master())
   if pieces.any(piece => piece.id == holder and piece.content.kind.holds_blocks()) { return none }
   host
 }
 
-pub fn all_are_seated(built: [Block], shelf: Shelf) -> Bool {
-  claim result == every at in 0..built.size { not is_stranded(built, at, shelf) }
+pub fn all_are_seated(outline: [Block], shelf: Shelf) -> Bool {
+  claim result == every at in 0..outline.size { not is_stranded(outline, at, shelf) }
 
-  for at in 0..built.size {
-    if stranded_in(built, at, shelf) is not none { return false }
+  for at in 0..outline.size {
+    if stranded_in(outline, at, shelf) is not none { return false }
   }
 
   true
 }
 
 // Leaves out each stranded addition, with all that it holds.
-pub fn without_stranded(built: [Block], shelf: Shelf) -> List<Block> {
-  claim identical(result, seated(built, shelf))
+pub fn without_stranded(outline: [Block], shelf: Shelf) -> List<Block> {
+  claim identical(result, seated(outline, shelf))
   claim every at in 0..result.size { not is_stranded(result, at, shelf) }
 
   var kept = List<Block>(), stranded: Size? = none
-  for at, block in built {
+  for at, block in outline {
     invariant identical(
       kept,
-      range_list(0, at).filter(it => not is_lost(built, it, shelf)).map(it => built[it]),
+      range_list(0, at).filter(it => not is_lost(outline, it, shelf)).map(it => outline[it]),
     )
     invariant if stranded is some(top) {
-      is_stranded(built, top, shelf) and covers(built, top, at - 1)
+      is_stranded(outline, top, shelf) and covers(outline, top, at - 1)
     }
 
     invariant every other in 0..at {
-      if is_stranded(built, other, shelf) and covers(built, other, at - 1) {
+      if is_stranded(outline, other, shelf) and covers(outline, other, at - 1) {
         stranded is some(top) and top <= other
       }
     }
 
     invariant every number in 0..kept.size { not is_stranded(kept, number, shelf) }
     invariant every depth: Int {
-      (stranded is some(top) and depth > built[top].depth)
+      (stranded is some(top) and depth > outline[top].depth)
         or identical(
           kept.last_where(it => it.depth < depth),
-          built[..at].last_where(it => it.depth < depth),
+          outline[..at].last_where(it => it.depth < depth),
         )
     }
 
-    if stranded is some(top) and block.depth > built[top].depth { continue }
-    stranded = if stranded_in(built, at, shelf) is none { none } else { at }
+    if stranded is some(top) and block.depth > outline[top].depth { continue }
+    stranded = if stranded_in(outline, at, shelf) is none { none } else { at }
     if stranded is none { kept.push(block) }
   }
 
@@ -72,33 +72,35 @@ spec fn lacks(shelf: Shelf, master: MasterId, holder: Id) -> Bool {
   }
 }
 
-pub spec fn is_stranded(built: [Block], at: Int, shelf: Shelf) -> Bool {
-  0 <= at < built.size
-    and built[at].seat?.holder is some(holder)
-    and host_of(built[..at], built[at]) is some(host)
-    and built[host].master() is some(master)
+pub spec fn is_stranded(outline: [Block], at: Int, shelf: Shelf) -> Bool {
+  0 <= at < outline.size
+    and outline[at].seat?.holder is some(holder)
+    and host_of(outline[..at], outline[at]) is some(host)
+    and outline[host].master() is some(master)
     and lacks(shelf, master, holder)
 }
 
 // The block at `at` is a stranded addition, or is inside one.
-pub spec fn is_lost(built: [Block], at: Int, shelf: Shelf) -> Bool {
-  any top in 0..=at { is_stranded(built, top, shelf) and covers(built, top, at) }
+pub spec fn is_lost(outline: [Block], at: Int, shelf: Shelf) -> Bool {
+  any top in 0..=at {
+    is_stranded(outline, top, shelf) and covers(outline, top, at)
+  }
 }
 
 // The block at `top` is the one at `at`, or holds it.
-pub spec fn covers(built: [Block], top: Int, at: Int) -> Bool {
-  0 <= top <= at < built.size
-    and every inner in top + 1..=at { built[inner].depth > built[top].depth }
+pub spec fn covers(outline: [Block], top: Int, at: Int) -> Bool {
+  0 <= top <= at < outline.size
+    and every inner in top + 1..=at { outline[inner].depth > outline[top].depth }
 }
 
-pub spec fn seated(built: [Block], shelf: Shelf) -> [Block] {
-  range_list(0, built.size).filter(at => not is_lost(built, at, shelf)).map(at => built[at])
+pub spec fn seated(outline: [Block], shelf: Shelf) -> [Block] {
+  range_list(0, outline.size).filter(at => not is_lost(outline, at, shelf)).map(at => outline[at])
 }
 
-pub proof fn seated_outline_is_whole(built: [Block], shelf: Shelf) {
-  require every at in 0..built.size { not is_stranded(built, at, shelf) }
+pub proof fn seated_outline_is_whole(outline: [Block], shelf: Shelf) {
+  require every at in 0..outline.size { not is_stranded(outline, at, shelf) }
 
-  claim identical(seated(built, shelf), built)
+  claim identical(seated(outline, shelf), outline)
 }
 
 pub proof fn alike_outlines_are_seated_alike(

@@ -34,18 +34,18 @@ pub fn starter(kind: Kind) -> Part {
 
 // A section goes after the selected one. Anything else goes inside the selected block, if that
 // holds blocks and is of another kind, and otherwise after it.
-pub fn landing(built: [Block], selected: Span?, added: Kind) -> Gap {
-  span = selected else return outlines.gap_at_end(built)
+pub fn landing(outline: [Block], selected: Span?, added: Kind) -> Gap {
+  span = selected else return outlines.gap_at_end(outline)
   if added is :band | :hero | :bar {
     var end = span.end
-    while end < built.size and built[end].depth > 0 { end += 1 }
+    while end < outline.size and outline[end].depth > 0 { end += 1 }
     return Gap { at: end, depth: 0 }
   }
 
-  is_single = outlines.span_of(built, span.start) == span
-  if is_single and built[span.start].body is :own(holder) and holder.kind != added {
-    if outlines.gap_inside(built, span.start) is some(inside) { return inside }
+  is_single = outlines.span_of(outline, span.start) == span
+  if is_single and outline[span.start].body is :own(holder) and holder.kind != added {
+    if outlines.gap_inside(outline, span.start) is some(inside) { return inside }
   }
 
-  outlines.gap_after(built, span)
+  outlines.gap_after(outline, span)
 }

@@ -13,10 +13,10 @@ pub type Unfolded {
   tree: List<Block>,
 }
 
-pub fn Unfolded.new(built: [Block], shelf: Shelf) -> Unfolded {
-  claim is_permutation(result.blocks, built)
+pub fn Unfolded.new(outline: [Block], shelf: Shelf) -> Unfolded {
+  claim is_permutation(result.blocks, outline)
 
-  ordered = in_reading_order(built, shelf)
+  ordered = in_reading_order(outline, shelf)
   rows = weaving.rows(ordered, shelf)
   tree = rows.map(row => {
     body: Body = if row.content is some(content) {
@@ -32,13 +32,13 @@ pub fn Unfolded.new(built: [Block], shelf: Shelf) -> Unfolded {
 }
 
 // Rearranging a master can leave the additions to its copies stored in another order.
-fn in_reading_order(built: [Block], shelf: Shelf) -> List<Block> {
-  claim is_permutation(result, built)
+fn in_reading_order(outline: [Block], shelf: Shelf) -> List<Block> {
+  claim is_permutation(result, outline)
 
-  if built.all(block => block.seat is none) { return built }
+  if outline.all(block => block.seat is none) { return outline }
   var places = Map<Id, Size>()
-  for at, row in weaving.rows(built, shelf) { places[row.id] = at }
-  built.sorted_by(block => places[block.id])
+  for at, row in weaving.rows(outline, shelf) { places[row.id] = at }
+  outline.sorted_by(block => places[block.id])
 }
 
 // The smallest run of the outline's blocks that covers two rows. A master's block stands for its

@@ -6,9 +6,9 @@ const card: List<Block> = [
 
 const page: List<Block> = [copy_of("a", 0, 1), note("1", "name"), own("end", 0, :divider)]
 
-fn add(built: [Block], selected: Id, kind: Kind, id: Str = "new") -> List<Block> {
-  layers = Unfolded(built, shelf_with(card))
-  piece = if position(built, selected) is none { selected } else { none }
+fn add(outline: [Block], selected: Id, kind: Kind, id: Str = "new") -> List<Block> {
+  layers = Unfolded(outline, shelf_with(card))
+  piece = if position(outline, selected) is none { selected } else { none }
   gap = layers.landing(layers.span_between(selected, selected), piece, kind)
   outlines.insert(layers.blocks, gap, [own(id, 0, kind)])
 }
@@ -32,17 +32,17 @@ test "a new block lands where it would among hand-built blocks" {
 }
 
 test "additions whose blocks have gone are in reading order, whichever was made first" {
-  built = add(add([page[0]], "a/row", :row, id: "2"), "a/name", :caption, id: "1")
-  expect sketch_pieces(built, card[..1]) == "box -1 -2"
+  outline = add(add([page[0]], "a/row", :row, id: "2"), "a/name", :caption, id: "1")
+  expect sketch_pieces(outline, card[..1]) == "box -1 -2"
 }
 
 test "a block that's put after an addition that comes last stays after it" {
-  built = add([page[0], note("1", "gone"), note("2", "row")], "1", :caption)
-  expect sketch_pieces(built, card) == "box -name -row --buy -2 -1 -new"
+  outline = add([page[0], note("1", "gone"), note("2", "row")], "1", :caption)
+  expect sketch_pieces(outline, card) == "box -name -row --buy -2 -1 -new"
 }
 
-fn step(built: [Block], direction: Direction) -> List<Block>? {
-  layers = Unfolded(built, shelf_with(card))
+fn step(outline: [Block], direction: Direction) -> List<Block>? {
+  layers = Unfolded(outline, shelf_with(card))
   span = try layers.span_between("1", "1")
   outlines.move(layers.blocks, span, try layers.gap_beyond(span, direction))
 }

@@ -22,8 +22,8 @@ pub fn set_hidden(edit outline: List<Block>, ids: [Id], is_hidden: Bool, shelf: 
 
 // The positions of the blocks that have the outermost pieces. An addition that's between its
 // copy's outermost blocks is one of them.
-pub fn outermost(built: [Block], shelf: Shelf) -> List<Size> {
-  rows = weaving.rows(built, shelf)
+pub fn outermost(outline: [Block], shelf: Shelf) -> List<Size> {
+  rows = weaving.rows(outline, shelf)
   Set.of(
     rows.filter(row => row.content is not none and row.depth == rows[0].depth).map(row => row.owner)
   ).keys()

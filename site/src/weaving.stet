@@ -20,12 +20,15 @@ pub data Row {
   comes_last: Bool,
 }
 
-pub fn weave(built: [Block], shelf: Shelf) -> List<Piece> {
-  claim result.map(sight) == woven(built, shelf)
+pub fn weave(outline: [Block], shelf: Shelf) -> List<Piece> {
+  claim result.map(sight) == woven(outline, shelf)
 
-  if built.all(block => block.seat is none) { return built.flat_map(block => block.render(shelf)) }
+  if outline.all(block => block.seat is none) {
+    return outline.flat_map(block => block.render(shelf))
+  }
+
   var pieces = List<Piece>()
-  for row in rows(built, shelf) {
+  for row in rows(outline, shelf) {
     if row.content is some(content) { pieces.push(Piece { id: row.id, depth: row.depth, content }) }
   }
 
@@ -33,14 +36,14 @@ pub fn weave(built: [Block], shelf: Shelf) -> List<Piece> {
 }
 
 // No addition may be stranded.
-pub fn rows(built: [Block], shelf: Shelf) -> List<Row> {
-  claim result.map(line) == lines(parts(built, shelf))
+pub fn rows(outline: [Block], shelf: Shelf) -> List<Row> {
+  claim result.map(line) == lines(parts(outline, shelf))
 
   var listed = List<Row>()
-  for owner, block in built {
-    invariant listed.map(line) == lines(parts(built, shelf)[..owner])
+  for owner, block in outline {
+    invariant listed.map(line) == lines(parts(outline, shelf)[..owner])
 
-    slot = slot_for(listed, outlines.parent_of(built, owner), block)
+    slot = slot_for(listed, outlines.parent_of(outline, owner), block)
     listed.replace_range(slot.at, slot.at, rows_of(block, owner, slot, shelf))
   }
 
@@ -111,9 +114,9 @@ fn rows_of(block: Block, owner: Size, slot: Slot, shelf: Shelf) -> List<Row> {
 
 // The rest says what weaving means, for claims. A Line is a Row with no limits on its size, and an
 // Opening is such a Slot.
-pub spec fn woven(built: [Block], shelf: Shelf) -> [Sight] {
-  if every block in built { block.seat is none } { return loose_sights(built, shelf) }
-  sights_in(lines(parts(built, shelf)))
+pub spec fn woven(outline: [Block], shelf: Shelf) -> [Sight] {
+  if every block in outline { block.seat is none } { return loose_sights(outline, shelf) }
+  sights_in(lines(parts(outline, shelf)))
 }
 
 spec data Line {
@@ -151,8 +154,8 @@ spec fn sights_in(all: [Line]) -> [Sight] {
   all.filter_map(it => it.content.map(content => Sight { id: it.id, depth: it.depth, content }))
 }
 
-spec fn parts(built: [Block], shelf: Shelf) -> [Part] {
-  built.map(block => Part { depth: block.depth, seat: block.seat, lines: lines_of(block, shelf) })
+spec fn parts(outline: [Block], shelf: Shelf) -> [Part] {
+  outline.map(block => Part { depth: block.depth, seat: block.seat, lines: lines_of(block, shelf) })
 }
 
 spec fn lines_of(block: Block, shelf: Shelf) -> [Line] {
@@ -226,27 +229,27 @@ spec fn line_in(all: [Line], holder: Int, owner: Int, inner: Id?) -> Int? {
   if all[..at].find_last_where(it => it.level < all[at].level) == holder { at } else { none }
 }
 
-pub proof fn weaving_only_rearranges(built: [Block], shelf: Shelf) {
-  claim is_permutation(woven(built, shelf).map(look), loose_sights(built, shelf).map(look))
+pub proof fn weaving_only_rearranges(outline: [Block], shelf: Shelf) {
+  claim is_permutation(woven(outline, shelf).map(look), loose_sights(outline, shelf).map(look))
 
-  lines_have_each_piece(built, shelf)
+  lines_have_each_piece(outline, shelf)
 }
 
-proof fn lines_have_each_piece(built: [Block], shelf: Shelf) {
+proof fn lines_have_each_piece(outline: [Block], shelf: Shelf) {
   claim is_permutation(
-    sights_in(lines(parts(built, shelf))).map(look),
-    loose_sights(built, shelf).map(look),
+    sights_in(lines(parts(outline, shelf))).map(look),
+    loose_sights(outline, shelf).map(look),
   )
 
-  last = built.last() else return
-  earlier = built[..built.size - 1]
+  last = outline.last() else return
+  earlier = outline[..outline.size - 1]
   lines_have_each_piece(earlier, shelf)
-  prove parts(built, shelf)[..earlier.size] == parts(earlier, shelf)
+  prove parts(outline, shelf)[..earlier.size] == parts(earlier, shelf)
   before = lines(parts(earlier, shelf))
   parent = parts(earlier, shelf).find_last_where(part => part.depth < last.depth)
   gap = opening_for(before, parent, last.depth, last.seat)
   added = moved(lines_of(last, shelf), earlier.size, gap)
-  prove lines(parts(built, shelf)) == before[..gap.at] + added + before[gap.at..]
+  prove lines(parts(outline, shelf)) == before[..gap.at] + added + before[gap.at..]
   prove sights_in(added).map(look) == block_sights(last, shelf).map(look) by {
     lines_show_their_block(last, shelf, earlier.size, gap)
   }

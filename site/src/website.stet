@@ -217,8 +217,8 @@ pub fn Site.make_master(
   }
 
   (id, copy_id) = (@next_number(), @new_id())
-  built: List<Block> = @blocks_at(place)
-  chosen = outlines.at_depth(built[span.start..span.end], 0)
+  outline: List<Block> = @blocks_at(place)
+  chosen = outlines.at_depth(outline[span.start..span.end], 0)
     .map(block => Block { ..block, is_left_alone: false })
   master = Master { id, name, blocks: chosen, stamp }
   @library = @library.including(master) else panic("nothing holds a new master")
@@ -236,23 +236,23 @@ pub fn Site.make_master(
     new_master_changes_nothing(old self, master, self, before, shelf)
   }
 
-  @set_blocks(place, leave_copy(built, span, master, copy_id, shelf))
+  @set_blocks(place, leave_copy(outline, span, master, copy_id, shelf))
   id
 }
 
-fn leave_copy(built: [Block], span: Span, master: Master, id: Id, shelf: Shelf) -> List<Block> {
-  claim sights(result, shelf) == sights(built, shelf)
+fn leave_copy(outline: [Block], span: Span, master: Master, id: Id, shelf: Shelf) -> List<Block> {
+  claim sights(result, shelf) == sights(outline, shelf)
 
   // Copies of emptied masters show nothing, so they have no shape to adopt.
-  run = built[span.start..span.end]
+  run = outline[span.start..span.end]
   if pieces_of(shelf, master.id).is_empty() and render(run, shelf).is_empty() {
     aliases = links.inherit_ids(run, master.blocks, shelf)
     instance = Instance { master: master.id, aliases }
-    unseen = Block { id, depth: built[span.start].depth, body: :instance(instance) }
-    return copies.stand_in(built, span, unseen, shelf)
+    unseen = Block { id, depth: outline[span.start].depth, body: :instance(instance) }
+    return copies.stand_in(outline, span, unseen, shelf)
   }
 
-  copies.replace(built, span, master, id, shelf) else panic("a span has its own master's shape")
+  copies.replace(outline, span, master, id, shelf) else panic("a span has its own master's shape")
 }
 
 pub fn Site.rename(edit self, place: Place, name: Str) {

@@ -195,8 +195,8 @@ fn add_handmade_pages(edit made: Site) {
   add_as_built(edit made, "Press", top + press + footer(year: 2024))
 }
 
-fn add_master(edit made: Site, name: Str, built: Part) {
-  master = Master { id: made.next_number(), name, blocks: linked(edit made, built) }
+fn add_master(edit made: Site, name: Str, outline: Part) {
+  master = Master { id: made.next_number(), name, blocks: linked(edit made, outline) }
   made.library = made.library.including(master) else panic("nothing holds a new master")
 }
 
@@ -205,19 +205,19 @@ fn add_page(edit made: Site, title: Str, sections: [Part]) {
   add_as_built(edit made, title, whole)
 }
 
-fn add_as_built(edit made: Site, title: Str, built: Part) {
+fn add_as_built(edit made: Site, title: Str, outline: Part) {
   id = made.add_page(title)
-  numbered = made.renumber(built)
+  numbered = made.renumber(outline)
   made.set_blocks(:page(id), numbered)
 }
 
 // Makes a copy of whatever looks like one of the masters so far.
-fn linked(edit made: Site, take built: Part) -> Part {
+fn linked(edit made: Site, take outline: Part) -> Part {
   shelf = made.library.shelf()
-  for found in reverse lookalikes.matches_in(built, made.library.masters, shelf) {
+  for found in reverse lookalikes.matches_in(outline, made.library.masters, shelf) {
     master = made.library.find(found.master) else panic("a match has a master")
-    built = copies.adopt(built, found.span, master, "", shelf) else panic("a match fits")
+    outline = copies.adopt(outline, found.span, master, "", shelf) else panic("a match fits")
   }
 
-  made.renumber(built)
+  made.renumber(outline)
 }

@@ -131,7 +131,7 @@ pub fn apply(edit site: Site, edit kept: Kept?, place: Place, step: Step) {
 // Only what's deleted or unwrapped goes, and every other piece keeps its id and its content.
 fn arrange(edit site: Site, place: Place, step: Step) {
   layers = layers_at(site, place)
-  (built, rows) = (layers.blocks, layers.rows)
+  (outline, rows) = (layers.blocks, layers.rows)
   suited = rows.filter(row => match step.action {
     :add_in_copy => row.inner is not none
     :unwrap => row.inner is none and row.content?.kind.holds_blocks() == true
@@ -141,13 +141,13 @@ fn arrange(edit site: Site, place: Place, step: Step) {
   if suited.is_empty() { return }
   (one, other) = (suited[step.one % suited.size], rows[step.other % rows.size])
   (span, single) = (select(layers, one.id, other.id), select(layers, one.id, one.id))
-  moved = built[single.start].id
+  moved = outline[single.start].id
   var kept = contents(pieces_at(site, place))
 
   match step.action {
     :add | :add_in_copy =>
       add(edit site, place, starters.starter(Kind.all[step.other % Kind.all.size]), one)
-    :duplicate => insert(edit site, place, built[span.start..span.end], layers.gap_after(span))
+    :duplicate => insert(edit site, place, outline[span.start..span.end], layers.gap_after(span))
     :place_copy => if not site.library.masters.is_empty() {
       master = site.library.masters[step.other % site.library.masters.size].id
       if site.can_hold(place, master) { add(edit site, place, [copy_of("", 0, master)], one) }
@@ -165,14 +165,14 @@ fn arrange(edit site: Site, place: Place, step: Step) {
       }
     }
     :delete => {
-      site.set_blocks(place, outlines.remove(built, single))
-      deleted = contents(render(built[single.start..single.end], site.library.shelf()))
+      site.set_blocks(place, outlines.remove(outline, single))
+      deleted = contents(render(outline[single.start..single.end], site.library.shelf()))
       kept.retain((id, _) => not deleted.has(id))
     }
     :step => {
       direction = Direction.all[step.other % 2]
       if layers.gap_beyond(single, direction) is some(gap) {
-        site.set_blocks(place, outlines.move(built, single, gap) else panic("it has a neighbor"))
+        site.set_blocks(place, outlines.move(outline, single, gap) else panic("it has a neighbor"))
         var expected = siblings(layers, moved)
         at = expected.find(moved) else panic("it's among its siblings")
         expected.swap(at, if direction == :up { at - 1 } else { at + 1 })
@@ -195,10 +195,10 @@ fn arrange(edit site: Site, place: Place, step: Step) {
     }
     :wrap => {
       wrapper = own(site.new_id(), 0, :stack)
-      site.set_blocks(place, outlines.wrap(built, span, wrapper))
+      site.set_blocks(place, outlines.wrap(outline, span, wrapper))
     }
-    :unwrap => if single.end - single.start > 1 and built[single.start].holds_blocks() {
-      site.set_blocks(place, outlines.unwrap(built, single.start))
+    :unwrap => if single.end - single.start > 1 and outline[single.start].holds_blocks() {
+      site.set_blocks(place, outlines.unwrap(outline, single.start))
       kept.retain((id, _) => id != moved)
     }
     else => panic("that doesn't arrange blocks")
@@ -226,8 +226,8 @@ fn siblings(layers: Unfolded, id: Id) -> List<Id> {
   layers.rows.map(row => row.id).filter(other => parent_row(layers, other) == parent)
 }
 
-fn without_hidden(built: [Block]) -> List<Block> {
-  model.families(built).flat_map(family => {
+fn without_hidden(outline: [Block]) -> List<Block> {
+  model.families(outline).flat_map(family => {
     if family[0].veils > 0 or (family[0].body is :own(content) and content.is_hidden) { return [] }
     family[..1] + without_hidden(family[1..])
   })
@@ -264,11 +264,12 @@ fn insert(edit site: Site, place: Place, part: starters.Part, gap: outlines.Gap)
 fn style(edit site: Site, place: Place, step: Step) {
   (shelf, before) = (site.library.shelf(), pieces_at(site, place))
   if before.is_empty() { return }
-  var built: List<Block> = site.blocks_at(place), expected = copy before
-  located = before.map(piece => spots.locate(built, piece.id, shelf) else panic("it was rendered"))
-  overridden = located.find_last_where(it => not it.overridden(built).is_empty())
+  var outline: List<Block> = site.blocks_at(place), expected = copy before
+  located =
+    before.map(piece => spots.locate(outline, piece.id, shelf) else panic("it was rendered"))
+  overridden = located.find_last_where(it => not it.overridden(outline).is_empty())
   host = located.find_last_where(
-    it => built[it.at].master() is not none and outlines.span_of(built, it.at).end > it.at + 1
+    it => outline[it.at].master() is not none and outlines.span_of(outline, it.at).end > it.at + 1
   )
   at = if step.action is :reset | :reset_all and overridden is some(last) {
     last
@@ -282,46 +283,46 @@ fn style(edit site: Site, place: Place, step: Step) {
 
   match step.action {
     :reset => {
-      fields = spot.overridden(built)
+      fields = spot.overridden(outline)
       field = if fields.is_empty() { Field.words } else { fields[step.other % fields.size] }
-      spot.reset(edit built, field)
+      spot.reset(edit outline, field)
       if spot.inner is some(inner) { follow(edit expected[at].content, inner.content, field) }
-      if built[spot.at].veils > 0 and spot.inner?.depth == 0 {
+      if outline[spot.at].veils > 0 and spot.inner?.depth == 0 {
         expected[at].content.is_hidden = true
       }
     }
     :hide => {
-      veiling.set_hidden(edit built, [before[at].id], step.other % 2 == 0, shelf)
+      veiling.set_hidden(edit outline, [before[at].id], step.other % 2 == 0, shelf)
       expected[at].content.is_hidden = step.other % 2 == 0
     }
     :reset_all | :reset_additions => {
-      (block, span) = (copy built[spot.at], outlines.span_of(built, spot.at))
+      (block, span) = (copy outline[spot.at], outlines.span_of(outline, spot.at))
       if block.master() is some(master) {
         // Only one of the two removes blocks.
         if step.action == :reset_all and span.end > spot.at + 1 { return }
-        added = contents(built[spot.at + 1..span.end].flat_map(it => it.render(shelf)))
+        added = contents(outline[spot.at + 1..span.end].flat_map(it => it.render(shelf)))
         expected.retain(piece => not added.has(piece.id))
         first = expected.find_where(piece => piece.id == block.render(shelf)[0].id)
           else panic("it's shown")
         for i, inner in shelf[master] { expected[first + i].content = inner.content }
       }
 
-      spot.reset_all(edit built)
+      spot.reset_all(edit outline)
     }
     :set_kind => {
       kinds = Kind.all.filter(it => it.role == before[at].content.kind.role)
       kind = kinds[step.other % kinds.size]
-      spot.set_kind(edit built, kind)
+      spot.set_kind(edit outline, kind)
       if spot.inner is none { expected[at].content.kind = kind }
     }
     else => {
       change = choose_change(edit site, place, step)
-      spot.restyle(edit built, change)
+      spot.restyle(edit outline, change)
       expected[at].content = change.apply(before[at].content)
     }
   }
 
-  site.set_blocks(place, built)
+  site.set_blocks(place, outline)
   expect pieces_at(site, place) == expected
 }
 
@@ -348,9 +349,9 @@ fn choose_change(edit site: Site, place: Place, step: Step) -> Patch {
 
 // These take effect, and change nothing that's shown.
 fn regroup(edit site: Site, place: Place, step: Step) {
-  built: List<Block> = site.blocks_at(place)
-  (one, before) = (step.one % built.size, pieces_at(site, place))
-  detached = if step.action == :detach { built[one].master() } else { none }
+  outline: List<Block> = site.blocks_at(place)
+  (one, before) = (step.one % outline.size, pieces_at(site, place))
+  detached = if step.action == :detach { outline[one].master() } else { none }
   var has_veiled_copy = detached is some(master) and holds_veiled_copy(site, master)
 
   match step.action {
@@ -359,13 +360,13 @@ fn regroup(edit site: Site, place: Place, step: Step) {
       span = if detached is none {
         Span { start: one, end: one + 1 }
       } else {
-        outlines.span_of(built, one)
+        outlines.span_of(outline, one)
       }
 
       freed: List<Block> = if detached is some(id) {
-        (site.library.find(id)?.blocks else []) + built[one + 1..span.end]
+        (site.library.find(id)?.blocks else []) + outline[one + 1..span.end]
       } else {
-        [built[one]]
+        [outline[one]]
       }
 
       // Additions go among the master's blocks, in the order that's shown.
@@ -376,12 +377,12 @@ fn regroup(edit site: Site, place: Place, step: Step) {
         linked = placed
       }
 
-      expect_replaced(built, site.blocks_at(place), span, linked)
+      expect_replaced(outline, site.blocks_at(place), span, linked)
     }
     :make_master => {
-      span = select(layers_at(site, place), built[one].id, built[step.other % built.size].id)
+      span = select(layers_at(site, place), outline[one].id, outline[step.other % outline.size].id)
       made = site.make_master(place, span, "New {site.last_id}")
-      expect_replaced(built, site.blocks_at(place), span, [made])
+      expect_replaced(outline, site.blocks_at(place), span, [made])
     }
     else => {
       offered = adoptable(site, place)
@@ -389,7 +390,7 @@ fn regroup(edit site: Site, place: Place, step: Step) {
       chosen = offered[step.other % offered.size]
       has_veiled_copy = holds_veiled_copy(site, chosen.master)
       _ = site.adopt(place, chosen.span, chosen.master)
-      expect_replaced(built, site.blocks_at(place), chosen.span, [chosen.master])
+      expect_replaced(outline, site.blocks_at(place), chosen.span, [chosen.master])
     }
   }
 
@@ -405,7 +406,7 @@ fn regroup(edit site: Site, place: Place, step: Step) {
   // Nor does it matter to a block that's added later, to any master that's still linked.
   grown = grow_masters(site.library, except: detached)
   later = contents(render(site.blocks_at(place), grown))
-  for piece in render(built, grown) {
+  for piece in render(outline, grown) {
     now = later.get(piece.id) else panic("it has lost its id")
 
     // A veil in the master covers such a block too. Adopting brings that veil, and detaching gives
@@ -427,7 +428,7 @@ fn adoptable(site: Site, place: Place) -> List<lookalikes.Match> {
   lookalikes.matches_at(site, place, site.library.shelf())
 }
 
-fn masters_of(built: [Block]) -> List<MasterId?> { built.map(block => block.master()) }
+fn masters_of(outline: [Block]) -> List<MasterId?> { outline.map(block => block.master()) }
 
 fn expect_replaced(before: [Block], after: [Block], span: Span, masters: [MasterId?]) {
   expect after[..span.start] + after[span.start + masters.size..]
@@ -488,23 +489,23 @@ fn hand_over(edit site: Site, place: Place, step: Step) {
 // Builds a block or a copy again, which is what leads to an offer to move its overrides. That's
 // done by hand, by duplicating it, or by placing a copy of any master.
 fn replace_block(edit site: Site, place: Place, step: Step) {
-  built: List<Block> = site.blocks_at(place)
-  (at, shelf) = (step.one % built.size, site.library.shelf())
+  outline: List<Block> = site.blocks_at(place)
+  (at, shelf) = (step.one % outline.size, site.library.shelf())
   master = site.library.masters[step.other % site.library.masters.size].id
   can_place = site.can_hold(place, master)
-    and not built[at].holds_blocks()
+    and not outline[at].holds_blocks()
     and pieces_at(site, place).size + shelf[master].size <= most_pieces
   rebuilt: List<Block> = match step.other / 10 % 3 {
-    0 => built[at].render(shelf).map(piece => own("", piece.depth, piece.content.kind))
-    1 if can_place => [copy_of("", built[at].depth, master)]
-    else => [built[at]]
+    0 => outline[at].render(shelf).map(piece => own("", piece.depth, piece.content.kind))
+    1 if can_place => [copy_of("", outline[at].depth, master)]
+    else => [outline[at]]
   }
 
   // A copy's additions go with it, unless it's replaced by a copy of the same master.
-  keeps_inside = rebuilt is [only] and only.master() == built[at].master()
-  span = if keeps_inside { Span { start: at, end: at + 1 } } else { outlines.span_of(built, at) }
-  fresh = site.renumber(outlines.at_depth(rebuilt, built[at].depth, seat: built[at].seat))
-  site.set_blocks(place, outlines.splice(built, span, fresh))
+  keeps_inside = rebuilt is [only] and only.master() == outline[at].master()
+  span = if keeps_inside { Span { start: at, end: at + 1 } } else { outlines.span_of(outline, at) }
+  fresh = site.renumber(outlines.at_depth(rebuilt, outline[at].depth, seat: outline[at].seat))
+  site.set_blocks(place, outlines.splice(outline, span, fresh))
 }
 
 fn discard_draft(edit site: Site, place: Place) {

@@ -27,9 +27,9 @@ fn Selection.is_hidden(self, site: Site, place: Place) -> Bool {
 
 // It takes effect, and changes nothing but whether the selected pieces are hidden.
 fn Selection.set_hidden(self, edit site: Site, place: Place, is_hidden: Bool) {
-  var built: List<Block> = site.blocks_at(place), expected = pieces_at(site, place)
-  veiling.set_hidden(edit built, @chosen, is_hidden, site.library.shelf())
-  site.set_blocks(place, built)
+  var outline: List<Block> = site.blocks_at(place), expected = pieces_at(site, place)
+  veiling.set_hidden(edit outline, @chosen, is_hidden, site.library.shelf())
+  site.set_blocks(place, outline)
 
   after = pieces_at(site, place)
   for at, piece in after {

@@ -4,9 +4,9 @@ import ../blocks { Block, Id, Instance }
 import ../library { Library }
 import ../nesting { Node }
 
-pub fn nodes_of(built: [Block], masters: Library) -> List<Node> {
+pub fn nodes_of(outline: [Block], masters: Library) -> List<Node> {
   var nodes = List<Node>()
-  for family in families(built) {
+  for family in families(outline) {
     (block, inside) = (family[0], family[1..])
     start = nodes.size
     match block.body {
@@ -32,10 +32,10 @@ pub fn nodes_of(built: [Block], masters: Library) -> List<Node> {
 }
 
 // Each outermost block, with all that it holds.
-pub fn families(built: [Block]) -> List<List<Block>> {
+pub fn families(outline: [Block]) -> List<List<Block>> {
   var all = List<List<Block>>()
-  for block in built {
-    if block.depth == built[0].depth { all.push([]) }
+  for block in outline {
+    if block.depth == outline[0].depth { all.push([]) }
     all[all.size - 1].push(block)
   }
 

@@ -7,7 +7,7 @@ import ../content { Content, Patch }
 import ../hiding { shown }
 import ../impact { Impact }
 import ../orphans { Orphan }
-import ../outlines as outline
+import ../outlines
 import ../publishing
 import ../website { Place, Site }
 import ./edits { pieces_at }
@@ -32,8 +32,8 @@ pub fn publish(edit site: Site, id: MasterId) -> List<Orphan>? {
   review.orphaned
 }
 
-fn contains(site: Site, built: [Block], id: MasterId) -> Bool {
-  built
+fn contains(site: Site, outline: [Block], id: MasterId) -> Bool {
+  outline
     .filter_map(block => block.master())
     .any(inner => inner == id or contains(site, published_blocks(site, inner), id))
 }
@@ -91,8 +91,8 @@ fn check_orphans(listed: [Orphan], site: Site, published: Site, id: MasterId) {
   // Each addition is kept, with its place and its order, or is listed.
   shelf = published.library.shelf()
   var stranded = List<Orphan>(), surviving = List<Outline>()
-  for (place, built) in outlines(site, id) {
-    surviving.push((place, sift(built, none, place, shelf, edit stranded)))
+  for (place, outline) in outlines(site, id) {
+    surviving.push((place, sift(outline, none, place, shelf, edit stranded)))
   }
 
   expect skeletons(outlines(published, id)) == skeletons(surviving)
@@ -130,12 +130,12 @@ fn outlines(site: Site, publishing_id: MasterId) -> List<Outline> {
 
 fn skeletons(all: [Outline]) -> List<Text> {
   all
-    .map(((place, built)) => {
+    .map(((place, outline)) => {
       name = match place {
         :page(id) | :master(id) => id
       }
 
-      "{name}: {json.encode(built.map(it => Block { ..it, body: :own(Content { kind: :divider }) }))}"
+      "{name}: {json.encode(outline.map(it => Block { ..it, body: :own(Content { kind: :divider }) }))}"
     })
     .sorted()
 }
@@ -143,14 +143,14 @@ fn skeletons(all: [Outline]) -> List<Text> {
 // Leaves out the additions whose layout blocks aren't on the shelf, and writes them as they would
 // be listed.
 fn sift(
-  built: [Block],
+  outline: [Block],
   host: Block?,
   place: Place,
   shelf: Shelf,
   edit stranded: List<Orphan>,
 ) -> List<Block> {
   var kept = List<Block>()
-  for family in model.families(built) {
+  for family in model.families(outline) {
     inside = sift(family[1..], family[0], place, shelf, edit stranded)
     if family[0].seat?.holder is some(target)
         and host is some(around)
@@ -170,8 +170,8 @@ fn sift(
 // Every override of a field, written as it would be listed.
 fn overrides(everywhere: [Outline]) -> List<Orphan> {
   var found = List<Orphan>()
-  for (place, built) in everywhere {
-    for block in built {
+  for (place, outline) in everywhere {
+    for block in outline {
       :instance(instance) = block.body else continue
       for target, all in instance.overrides {
         for patch in [
@@ -208,18 +208,18 @@ fn is_removed(site: Site, master: MasterId, target: Id, drafted: MasterId) -> Bo
       and not pieces_at(site, :master(drafted)).any(it => it.id == target)
   }
 
-  built = published_blocks(site, master)
+  outline = published_blocks(site, master)
   var at =
-    built.find_where(block => block.render(shelf).any(it => it.id == target)) else return false
-  if built[at].master() is some(inner)
-      and built[at].render(shelf).find_where(piece => piece.id == target) is some(number)
+    outline.find_where(block => block.render(shelf).any(it => it.id == target)) else return false
+  if outline[at].master() is some(inner)
+      and outline[at].render(shelf).find_where(piece => piece.id == target) is some(number)
       and is_removed(site, inner, shelf[inner][number].id, drafted) {
     return true
   }
 
-  while outline.parent_of(built, at) is some(parent) {
-    if built[at].seat?.holder is some(holder)
-        and built[parent].master() is some(host)
+  while outlines.parent_of(outline, at) is some(parent) {
+    if outline[at].seat?.holder is some(holder)
+        and outline[parent].master() is some(host)
         and is_removed(site, host, holder, drafted) {
       return true
     }

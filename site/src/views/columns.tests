@@ -7,10 +7,10 @@ import ../website { Site }
 
 with test_tabs
 
-fn open_with(built: Part) -> BrowserTab {
+fn open_with(outline: Part) -> BrowserTab {
   var site = Site {}
   page = site.add_page("Home")
-  numbered = site.renumber(built)
+  numbered = site.renumber(outline)
   site.set_blocks(:page(page), numbered)
   tab = open_tab("/")
   tab.store(:local, "site", backups.write(site))

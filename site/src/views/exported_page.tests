@@ -30,27 +30,27 @@ const addresses: List<Text> = [
 ]
 
 fn variations(kind: Kind) -> Part {
-  var built = Part()
+  var outline = Part()
   for at, (ink, fill) in inks_and_fills {
     words = if kind.has_words() { "<{kind.label}> &amp; “{at}” 🌿" } else { "" }
     link = if kind.can_link() { addresses[at] } else { "" }
-    built += lone(Content { kind, words, ink, fill, link })
-    if kind.holds_blocks() { built += outlines.at_depth(starters.starter(:stack), 1) }
+    outline += lone(Content { kind, words, ink, fill, link })
+    if kind.holds_blocks() { outline += outlines.at_depth(starters.starter(:stack), 1) }
   }
 
-  built
+  outline
 }
 
 // One page with every variation of every kind. They're all in a nested copy, which overrides one.
 fn sampler() -> Site {
   var site = Site {}
   page = Place.page(site.add_page("Sampler"))
-  built = site.renumber(Kind.all.flat_map(kind => variations(kind)))
-  site.set_blocks(page, built)
-  _ = site.make_master(page, Span { start: 0, end: built.size }, "Inner")
+  outline = site.renumber(Kind.all.flat_map(kind => variations(kind)))
+  site.set_blocks(page, outline)
+  _ = site.make_master(page, Span { start: 0, end: outline.size }, "Inner")
   _ = site.make_master(page, Span { start: 0, end: 1 }, "Outer")
 
-  quote = built.first_where(block => block.body is :own(shown) and shown.kind == :quote)
+  quote = outline.first_where(block => block.body is :own(shown) and shown.kind == :quote)
     else panic("it has every kind")
   change = Patch { words: "Mine", ink: :rgb(1, 2, 3), fill: :rgb(4, 5, 6), link: "mine.html" }
   restyle(edit site, page, quote.id, change)

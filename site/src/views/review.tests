@@ -160,9 +160,9 @@ test "each rebuilt block has one row, which starts on its duplicate" {
 
   (name, price) = ("Subheading “Boston fern”", "Caption “From $18”")
   blurb = "Paragraph “Happiest in a steamy bathroom.”"
-  blocks: List<Text> = ["Picture “🌿”", name, blurb, price, "Button “Take a look”"]
-  expect tab.texts(css(".rescue label > span")) == blocks.map(block => "Replace {block} with")
-  expect tab.texts(css(".rescue option:checked")) == blocks
+  labels: List<Text> = ["Picture “🌿”", name, blurb, price, "Button “Take a look”"]
+  expect tab.texts(css(".rescue label > span")) == labels.map(label => "Replace {label} with")
+  expect tab.texts(css(".rescue option:checked")) == labels
   expect choices(tab, 4) == [price, name, blurb]
 
   tab.click(in_rescue(2, "button"))
