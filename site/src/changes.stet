@@ -7,7 +7,7 @@ pub type Change = added | removed | changed | moved
 pub fn compare(before: [Piece], after: [Piece]) -> Map<Id, Change> {
   was = Map.of(before, piece => (piece.id, piece.content))
   staying = Set.of(after.map(piece => piece.id).filter(id => was.has(id)))
-  (old_seats, new_seats) = (seats(before, staying), seats(after, staying))
+  (old_ranks, new_ranks) = (ranks(before, staying), ranks(after, staying))
 
   var found = Map<Id, Change>()
   for piece in before {
@@ -19,7 +19,7 @@ pub fn compare(before: [Piece], after: [Piece]) -> Map<Id, Change> {
       found[piece.id] = :added
     } else if was[piece.id] != piece.content {
       found[piece.id] = :changed
-    } else if old_seats[piece.id] != new_seats[piece.id] {
+    } else if old_ranks[piece.id] != new_ranks[piece.id] {
       found[piece.id] = :moved
     }
   }
@@ -29,7 +29,7 @@ pub fn compare(before: [Piece], after: [Piece]) -> Map<Id, Change> {
 
 // Each staying piece's parent, and its rank there. A piece hasn't moved just because a neighbor
 // came or went, so the others aren't counted.
-fn seats(pieces: [Piece], staying: Set<Id>) -> Map<Id, (Id, Int)> {
+fn ranks(pieces: [Piece], staying: Set<Id>) -> Map<Id, (Id, Int)> {
   var found = Map<Id, (Id, Int)>(), child_counts = Map<Id, Int>()
   for at, piece in pieces {
     if not staying.has(piece.id) { continue }

@@ -7,7 +7,7 @@ import ./blocks {
 import ./content { Patch }
 import ./hiding { looks_the_same }
 import ./library { Master, is_current }
-import ./links
+import ./nested_copies
 import ./outlines { Span, at_depth, span_of, splice }
 import ./spots
 import ./unfolding { Unfolded }
@@ -167,7 +167,7 @@ pub fn replace(
   claim if result is some(replaced) { replaced[span.start].master() == master.id }
 
   run = outline[span.start..span.end]
-  inherited = links.inherit_ids(run, master.blocks, shelf)
+  inherited = nested_copies.inherit_ids(run, master.blocks, shelf)
   block = try imitate(render(run, shelf), master.id, copy_id, inherited, shelf)
   stand_in(outline, span, block, shelf)
 }
@@ -192,7 +192,7 @@ pub fn adopt(
   }
 
   run = outline[span.start..span.end]
-  inherited = links.inherit_ids(run, master.blocks, shelf)
+  inherited = nested_copies.inherit_ids(run, master.blocks, shelf)
   wanted = try counterparts(run, master, copy_id, shelf)
   block = try imitate(wanted, master.id, copy_id, inherited, shelf)
   adopted = splice(outline, span, [in_place_of(run, block)])
@@ -210,7 +210,11 @@ pub fn counterparts(run: [Block], master: Master, copy_id: Id, shelf: Shelf) -> 
   shown = hiding.shown(ours)
   if not have_same_shape(shown, hiding.shown(model)) { return none }
 
-  linked = Instance { master: master.id, aliases: links.inherit_ids(run, master.blocks, shelf) }
+  linked = Instance {
+    master: master.id,
+    aliases: nested_copies.inherit_ids(run, master.blocks, shelf),
+  }
+
   var wanted = model.map(piece => {
     id = linked.outer_id(copy_id, piece.id)
     content = ours.first_where(other => other.id == id)?.content else piece.content

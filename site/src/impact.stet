@@ -28,7 +28,7 @@ pub fn of_draft(site: Site, id: MasterId) -> Impact? {
   claim if result is some(found) {
     publishing.preview(site, id) is some(next)
       and if site.library.shelf() returns old_shelf and next.library.shelf() returns new_shelf {
-        covers(found.pages, site.pages, old_shelf, new_shelf)
+        accounts_for(found.pages, site.pages, old_shelf, new_shelf)
           and orphans.lists_each_once(found.orphaned, next, new_shelf)
       }
   }
@@ -220,7 +220,7 @@ spec fn is_about(listed: PageImpact, page: WebPage, old_shelf: Shelf, new_shelf:
 }
 
 // Each entry is true of a page, and a page that has none doesn't change.
-spec fn covers(
+spec fn accounts_for(
   entries: [PageImpact],
   pages: [WebPage],
   old_shelf: Shelf,
@@ -252,7 +252,7 @@ pub proof fn review_foretells_publishing(site: Site, id: MasterId, accepted: [Or
       and publishing.preview(site, id) is some(next)
       and next.library.shelf() returns new_shelf {
     publishing.pages_show_their_preview(next, published, new_shelf, final_shelf, accepted)
-    prove covers(review.pages, site.pages, old_shelf, new_shelf)
+    prove accounts_for(review.pages, site.pages, old_shelf, new_shelf)
     prove every listed in review.pages {
       listed.is_changed() == (listed.before.map(sight) != listed.after.map(sight))
     }

@@ -4,9 +4,8 @@ import ./content { Content, Field, Patch }
 import ./copies
 import ./hiding
 import ./library { Master }
-import ./links
+import ./nested_copies
 import ./outlines { Span }
-import ./seats
 import ./website { PageId, Place, Site, differs_only_in_blocks, looks_the_same }
 
 // A shape with this many blocks is unlikely to be a coincidence, whatever its words and colors.
@@ -68,7 +67,7 @@ fn is_left_alone(outline: [Block], span: Span) -> Bool {
 spec fn spares(outline: [Block], span: Span) -> Bool {
   every at, block in outline {
     not (block.is_left_alone
-      and (span.start <= at < span.end or seats.covers(outline, at, span.start)))
+      and (span.start <= at < span.end or outlines.covers(outline, at, span.start)))
   }
 }
 
@@ -247,7 +246,7 @@ fn matches_of(
 
     // Adopting mustn't cut a copy off from its master, so the new master has to nest the same one
     // in the same place.
-    if not links.are_kept(run, master.blocks, shelf) { continue }
+    if not nested_copies.are_kept(run, master.blocks, shelf) { continue }
 
     (same, seen) = compare(pieces, model)
     if model.size < distinctive_size and same < max(seen, 1) { continue }

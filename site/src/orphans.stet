@@ -193,8 +193,8 @@ spec fn is_stranded_as(
     and outline[host].master() == orphan.master
     and outline[at].seat?.holder == orphan.target
     and id == outline[at].id
-    and seats.covers(outline, at, at + gists.size - 1)
-    and not seats.covers(outline, at, at + gists.size)
+    and outlines.covers(outline, at, at + gists.size - 1)
+    and not outlines.covers(outline, at, at + gists.size)
     and gists == outline[at..at + gists.size].map(block => block.gist())
 }
 

@@ -1,7 +1,6 @@
 // Selecting and rearranging the blocks of an outline. A block holds the deeper ones that follow it,
 // and those in a copy are its additions.
 import ./blocks { Block, Seat }
-import ./seats { covers }
 
 // The positions of some neighboring blocks, with all that they hold.
 pub data Span { start: Size, end: Size } where start <= end
@@ -166,4 +165,10 @@ spec fn is_same_but_for_place(was: Block, now: Block) -> Bool {
     and now.veils == was.veils
     and now.is_left_alone == was.is_left_alone
     and identical(now.body, was.body)
+}
+
+// The block at `top` is the one at `at`, or holds it.
+pub spec fn covers(outline: [Block], top: Int, at: Int) -> Bool {
+  0 <= top <= at < outline.size
+    and every inner in top + 1..=at { outline[inner].depth > outline[top].depth }
 }

@@ -1,6 +1,6 @@
 // An addition is stranded once its copy's master lacks the layout block that it's in.
 import ./blocks { Block, Id, MasterId, Shelf, are_all_alike, pieces_of }
-import ./outlines
+import ./outlines { covers }
 
 // The position of the copy that the addition at `at` is stranded in, or none if it isn't stranded.
 pub fn stranded_in(outline: [Block], at: Size, shelf: Shelf) -> Size? {
@@ -85,12 +85,6 @@ pub spec fn is_lost(outline: [Block], at: Int, shelf: Shelf) -> Bool {
   any top in 0..=at {
     is_stranded(outline, top, shelf) and covers(outline, top, at)
   }
-}
-
-// The block at `top` is the one at `at`, or holds it.
-pub spec fn covers(outline: [Block], top: Int, at: Int) -> Bool {
-  0 <= top <= at < outline.size
-    and every inner in top + 1..=at { outline[inner].depth > outline[top].depth }
 }
 
 pub spec fn seated(outline: [Block], shelf: Shelf) -> [Block] {

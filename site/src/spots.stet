@@ -4,7 +4,6 @@ import ./content { Content, Field, Kind, Patch }
 import ./hiding
 import ./library { Library }
 import ./outlines { parent_of, span_of }
-import ./seats
 
 // `at` is a block's position. If that's a copy, `inner` is the piece of its master that was picked.
 pub data Spot { at: Size, inner: Piece? = none }
@@ -103,8 +102,8 @@ pub fn Spot.reset_all(self, edit outline: List<Block>) {
       }
 
       identical(outline, (old outline)[..@at] + [reset] + (old outline)[end..])
-        and seats.covers(old outline, @at, end - 1)
-        and not seats.covers(old outline, @at, end)
+        and outlines.covers(old outline, @at, end - 1)
+        and not outlines.covers(old outline, @at, end)
     }
   }
 

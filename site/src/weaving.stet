@@ -37,11 +37,11 @@ pub fn weave(outline: [Block], shelf: Shelf) -> List<Piece> {
 
 // No addition may be stranded.
 pub fn rows(outline: [Block], shelf: Shelf) -> List<Row> {
-  claim result.map(line) == lines(parts(outline, shelf))
+  claim result.map(line) == lines(threads(outline, shelf))
 
   var listed = List<Row>()
   for owner, block in outline {
-    invariant listed.map(line) == lines(parts(outline, shelf)[..owner])
+    invariant listed.map(line) == lines(threads(outline, shelf)[..owner])
 
     slot = slot_for(listed, outlines.parent_of(outline, owner), block)
     listed.replace_range(slot.at, slot.at, rows_of(block, owner, slot, shelf))
@@ -116,7 +116,7 @@ fn rows_of(block: Block, owner: Size, slot: Slot, shelf: Shelf) -> List<Row> {
 // Opening is such a Slot.
 pub spec fn woven(outline: [Block], shelf: Shelf) -> [Sight] {
   if every block in outline { block.seat is none } { return loose_sights(outline, shelf) }
-  sights_in(lines(parts(outline, shelf)))
+  sights_in(lines(threads(outline, shelf)))
 }
 
 spec data Line {
@@ -131,8 +131,8 @@ spec data Line {
 
 spec data Opening { at: Int, level: Int, depth: Int, comes_last: Bool = false }
 
-// All that weaving needs to know of a block.
-spec data Part { depth: Int, seat: Seat?, lines: List<Line> }
+// All that weaving needs to know of one block.
+spec data Thread { depth: Int, seat: Seat?, lines: List<Line> }
 
 spec fn line(row: Row) -> Line {
   Line {
@@ -154,8 +154,12 @@ spec fn sights_in(all: [Line]) -> [Sight] {
   all.filter_map(it => it.content.map(content => Sight { id: it.id, depth: it.depth, content }))
 }
 
-spec fn parts(outline: [Block], shelf: Shelf) -> [Part] {
-  outline.map(block => Part { depth: block.depth, seat: block.seat, lines: lines_of(block, shelf) })
+spec fn threads(outline: [Block], shelf: Shelf) -> [Thread] {
+  outline.map(block => Thread {
+    depth: block.depth,
+    seat: block.seat,
+    lines: lines_of(block, shelf),
+  })
 }
 
 spec fn lines_of(block: Block, shelf: Shelf) -> [Line] {
@@ -177,11 +181,11 @@ spec fn lines_of(block: Block, shelf: Shelf) -> [Line] {
   }
 }
 
-spec fn lines(all: [Part]) -> [Line] {
+spec fn lines(all: [Thread]) -> [Line] {
   last = all.last() else return []
   earlier = all[..all.size - 1]
   before = lines(earlier)
-  parent = earlier.find_last_where(part => part.depth < last.depth)
+  parent = earlier.find_last_where(thread => thread.depth < last.depth)
   gap = opening_for(before, parent, last.depth, last.seat)
   before[..gap.at] + moved(last.lines, earlier.size, gap) + before[gap.at..]
 }
@@ -237,19 +241,19 @@ pub proof fn weaving_only_rearranges(outline: [Block], shelf: Shelf) {
 
 proof fn lines_have_each_piece(outline: [Block], shelf: Shelf) {
   claim is_permutation(
-    sights_in(lines(parts(outline, shelf))).map(look),
+    sights_in(lines(threads(outline, shelf))).map(look),
     loose_sights(outline, shelf).map(look),
   )
 
   last = outline.last() else return
   earlier = outline[..outline.size - 1]
   lines_have_each_piece(earlier, shelf)
-  prove parts(outline, shelf)[..earlier.size] == parts(earlier, shelf)
-  before = lines(parts(earlier, shelf))
-  parent = parts(earlier, shelf).find_last_where(part => part.depth < last.depth)
+  prove threads(outline, shelf)[..earlier.size] == threads(earlier, shelf)
+  before = lines(threads(earlier, shelf))
+  parent = threads(earlier, shelf).find_last_where(thread => thread.depth < last.depth)
   gap = opening_for(before, parent, last.depth, last.seat)
   added = moved(lines_of(last, shelf), earlier.size, gap)
-  prove lines(parts(outline, shelf)) == before[..gap.at] + added + before[gap.at..]
+  prove lines(threads(outline, shelf)) == before[..gap.at] + added + before[gap.at..]
   prove sights_in(added).map(look) == block_sights(last, shelf).map(look) by {
     lines_show_their_block(last, shelf, earlier.size, gap)
   }
@@ -271,5 +275,5 @@ pub proof fn alike_outlines_weave_alike(one: [Block], ours: Shelf, other: [Block
   claim woven(one, ours) == woven(other, theirs)
 
   prove every at in 0..one.size { lines_of(one[at], ours) == lines_of(other[at], theirs) }
-  prove parts(one, ours) == parts(other, theirs)
+  prove threads(one, ours) == threads(other, theirs)
 }

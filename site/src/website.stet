@@ -4,7 +4,7 @@ import ./blocks { Block, Id, Instance, MasterId, Shelf, pieces_of, render, sight
 import ./copies
 import ./hiding
 import ./library { Library, Master, holds_none_of, is_shelf_of }
-import ./links
+import ./nested_copies
 import ./outlines { Span }
 
 pub type PageId = Int
@@ -246,7 +246,7 @@ fn leave_copy(outline: [Block], span: Span, master: Master, id: Id, shelf: Shelf
   // Copies of emptied masters show nothing, so they have no shape to adopt.
   run = outline[span.start..span.end]
   if pieces_of(shelf, master.id).is_empty() and render(run, shelf).is_empty() {
-    aliases = links.inherit_ids(run, master.blocks, shelf)
+    aliases = nested_copies.inherit_ids(run, master.blocks, shelf)
     instance = Instance { master: master.id, aliases }
     unseen = Block { id, depth: outline[span.start].depth, body: :instance(instance) }
     return copies.stand_in(outline, span, unseen, shelf)
