@@ -1,6 +1,6 @@
 // Each edit that the editor offers, made at random and checked by what's shown afterward.
 import ../blocks { Block, Id, MasterId, Piece, Shelf, render }
-import ../content { Content, Field, Kind, Paint, Patch }
+import ../content { Content, Kind }
 import ../helpers { copy_of, own }
 import ../hiding
 import ../impact
@@ -8,15 +8,14 @@ import ../library { Library, Master }
 import ../lookalikes
 import ../nesting
 import ../outlines { Direction, Span }
-import ../spots
 import ../starters
 import ../unfolding { Unfolded }
-import ../veiling
 import ../weaving { Row }
 import ../website { Place, Site }
 import ./hides
 import ./model
 import ./pastes { Kept }
+import ./stylings
 
 pub type Edit =
   | add
@@ -56,10 +55,6 @@ pub data Step { action: Edit, one: Int, other: Int }
 // Copies of copies grow quickly, so an outline that shows this many pieces gets no more.
 pub const most_pieces = 30
 
-// With so few, an override is often set back to what its master has.
-const paints: List<Paint> = [:auto, :rgb(0, 0, 80), :rgb(250, 229, 166)]
-const addresses: List<Text> = ["", "shop.html", "about.html"]
-
 pub fn places(site: Site) -> List<Place> {
   site.pages.map(page => Place.page(page.id))
     + site.library.masters.map(master => Place.master(master.id))
@@ -79,7 +74,7 @@ pub fn expect_as_modeled(site: Site, place: Place) {
   expect nesting.nest(hiding.shown(pieces)) == model.without_hidden(nodes)
 }
 
-fn contents(pieces: [Piece]) -> Map<Id, Content> { Map.of(pieces, it => (it.id, it.content)) }
+pub fn contents(pieces: [Piece]) -> Map<Id, Content> { Map.of(pieces, it => (it.id, it.content)) }
 
 pub fn apply(edit site: Site, edit kept: Kept?, place: Place, step: Step) {
   before = copy site
@@ -92,8 +87,14 @@ pub fn apply(edit site: Site, edit kept: Kept?, place: Place, step: Step) {
     _ if site.blocks_at(place).is_empty() => add(edit site, place, starters.starter(:card), none)
     :add | :add_in_copy | :place_copy | :imitate | :duplicate | :delete | :step | :move | :drop
       | :wrap | :unwrap => arrange(edit site, place, step)
-    :reword | :recolor | :relink | :hide | :reset | :reset_all | :reset_additions | :set_kind =>
-      style(edit site, place, step)
+    :reword => stylings.reword(edit site, place, step)
+    :recolor => stylings.recolor(edit site, place, step)
+    :relink => stylings.relink(edit site, place, step)
+    :hide => stylings.hide(edit site, place, step)
+    :reset => stylings.reset(edit site, place, step)
+    :reset_all => stylings.reset_all(edit site, place, step)
+    :reset_additions => stylings.reset_additions(edit site, place, step)
+    :set_kind => stylings.set_kind(edit site, place, step)
     :cut | :cut_and_paste | :copy_and_paste | :paste => {
       if step.action != :paste {
         kept = pastes.keep(edit site, place, step, is_cut: step.action != :copy_and_paste)
@@ -258,93 +259,6 @@ fn insert(edit site: Site, place: Place, part: starters.Part, gap: outlines.Gap)
   fresh = site.renumber(part)
   site.set_blocks(place, outlines.insert(site.blocks_at(place), gap, fresh))
   fresh.first()?.id
-}
-
-// One field of one piece changes, or with Reset all, one copy shows its master again.
-fn style(edit site: Site, place: Place, step: Step) {
-  (shelf, before) = (site.library.shelf(), pieces_at(site, place))
-  if before.is_empty() { return }
-  var outline: List<Block> = site.blocks_at(place), expected = copy before
-  located =
-    before.map(piece => spots.locate(outline, piece.id, shelf) else panic("it was rendered"))
-  overridden = located.find_last_where(it => not it.overridden(outline).is_empty())
-  host = located.find_last_where(
-    it => outline[it.at].master() is not none and outlines.span_of(outline, it.at).end > it.at + 1
-  )
-  at = if step.action is :reset | :reset_all and overridden is some(last) {
-    last
-  } else if step.action is :reset_additions and host is some(last) {
-    last
-  } else {
-    step.one % before.size
-  }
-
-  spot = located[at]
-
-  match step.action {
-    :reset => {
-      fields = spot.overridden(outline)
-      field = if fields.is_empty() { Field.words } else { fields[step.other % fields.size] }
-      spot.reset(edit outline, field)
-      if spot.inner is some(inner) { follow(edit expected[at].content, inner.content, field) }
-      if outline[spot.at].veils > 0 and spot.inner?.depth == 0 {
-        expected[at].content.is_hidden = true
-      }
-    }
-    :hide => {
-      veiling.set_hidden(edit outline, [before[at].id], step.other % 2 == 0, shelf)
-      expected[at].content.is_hidden = step.other % 2 == 0
-    }
-    :reset_all | :reset_additions => {
-      (block, span) = (copy outline[spot.at], outlines.span_of(outline, spot.at))
-      if block.master() is some(master) {
-        // Only one of the two removes blocks.
-        if step.action == :reset_all and span.end > spot.at + 1 { return }
-        added = contents(outline[spot.at + 1..span.end].flat_map(it => it.render(shelf)))
-        expected.retain(piece => not added.has(piece.id))
-        first = expected.find_where(piece => piece.id == block.render(shelf)[0].id)
-          else panic("it's shown")
-        for i, inner in shelf[master] { expected[first + i].content = inner.content }
-      }
-
-      spot.reset_all(edit outline)
-    }
-    :set_kind => {
-      kinds = Kind.all.filter(it => it.role == before[at].content.kind.role)
-      kind = kinds[step.other % kinds.size]
-      spot.set_kind(edit outline, kind)
-      if spot.inner is none { expected[at].content.kind = kind }
-    }
-    else => {
-      change = choose_change(edit site, place, step)
-      spot.restyle(edit outline, change)
-      expected[at].content = change.apply(before[at].content)
-    }
-  }
-
-  site.set_blocks(place, outline)
-  expect pieces_at(site, place) == expected
-}
-
-fn follow(edit shown: Content, master: Content, field: Field) {
-  match field {
-    :words => shown.words = master.words
-    :ink => shown.ink = master.ink
-    :fill => shown.fill = master.fill
-    :link => shown.link = master.link
-    :visibility => shown.is_hidden = master.is_hidden
-  }
-}
-
-// Words that were typed on a page begin with "local", so that they can be told from a master's.
-fn choose_change(edit site: Site, place: Place, step: Step) -> Patch {
-  origin = if place is :page(_) { "local" } else { "shared" }
-  match step.action {
-    :recolor if step.other % 2 == 0 => Patch { ink: paints[step.other % paints.size] }
-    :recolor => Patch { fill: paints[step.other % paints.size] }
-    :relink => Patch { link: addresses[step.other % addresses.size] }
-    else => Patch { words: "{origin} {site.new_id()}" }
-  }
 }
 
 // These take effect, and change nothing that's shown.
