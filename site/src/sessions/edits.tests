@@ -1,11 +1,9 @@
 // Each edit that the editor offers, made at random and checked by what's shown afterward.
-import ../blocks { Block, Id, MasterId, Piece, Shelf, render }
+import ../blocks { Block, Id, MasterId, Piece, render }
 import ../content { Content, Kind }
 import ../helpers { copy_of, own }
 import ../hiding
 import ../impact
-import ../library { Library, Master }
-import ../lookalikes
 import ../nesting
 import ../outlines { Direction, Span }
 import ../starters
@@ -15,6 +13,7 @@ import ../website { Place, Site }
 import ./hides
 import ./model
 import ./pastes { Kept }
+import ./regroupings
 import ./stylings
 
 pub type Edit =
@@ -107,13 +106,14 @@ pub fn apply(edit site: Site, edit kept: Kept?, place: Place, step: Step) {
       first = step.one % rows.size
       hides.toggle(edit site, place, rows[first], rows[min(first + step.other % 4, rows.size - 1)])
     }
-    :detach | :make_master => regroup(edit site, place, step)
+    :detach => regroupings.detach(edit site, place, step)
+    :make_master => regroupings.make_master(edit site, place, step)
     :adopt => {
-      if adoptable(site, place).is_empty() {
+      if regroupings.adoptable(site, place).is_empty() {
         arrange(edit site, place, Step { ..step, action: :imitate })
       }
 
-      regroup(edit site, place, step)
+      regroupings.adopt(edit site, place, step)
     }
     :hand_over => hand_over(edit site, place, step)
   }
@@ -213,7 +213,7 @@ fn arrange(edit site: Site, place: Place, step: Step) {
   }
 }
 
-fn select(layers: Unfolded, one: Id, other: Id) -> Span {
+pub fn select(layers: Unfolded, one: Id, other: Id) -> Span {
   layers.span_between(one, other) else panic("both are rows")
 }
 
@@ -261,103 +261,7 @@ fn insert(edit site: Site, place: Place, part: starters.Part, gap: outlines.Gap)
   fresh.first()?.id
 }
 
-// These take effect, and change nothing that's shown.
-fn regroup(edit site: Site, place: Place, step: Step) {
-  outline: List<Block> = site.blocks_at(place)
-  (one, before) = (step.one % outline.size, pieces_at(site, place))
-  detached = if step.action == :detach { outline[one].master() } else { none }
-  var has_veiled_copy = detached is some(master) and holds_veiled_copy(site, master)
-
-  match step.action {
-    :detach => {
-      if detached is not none { lookalikes.detach_and_leave_alone(edit site, place, one) }
-      span = if detached is none {
-        Span { start: one, end: one + 1 }
-      } else {
-        outlines.span_of(outline, one)
-      }
-
-      freed: List<Block> = if detached is some(id) {
-        (site.library.find(id)?.blocks else []) + outline[one + 1..span.end]
-      } else {
-        [outline[one]]
-      }
-
-      // Additions go among the master's blocks, in the order that's shown.
-      var linked = masters_of(freed)
-      if freed.any(block => block.seat is not none) {
-        placed = masters_of(site.blocks_at(place)[one..one + freed.size])
-        expect placed.sorted_by(id => id else 0) == linked.sorted_by(id => id else 0)
-        linked = placed
-      }
-
-      expect_replaced(outline, site.blocks_at(place), span, linked)
-    }
-    :make_master => {
-      span = select(layers_at(site, place), outline[one].id, outline[step.other % outline.size].id)
-      made = site.make_master(place, span, "New {site.last_id}")
-      expect_replaced(outline, site.blocks_at(place), span, [made])
-    }
-    else => {
-      offered = adoptable(site, place)
-      if offered.is_empty() { return }
-      chosen = offered[step.other % offered.size]
-      has_veiled_copy = holds_veiled_copy(site, chosen.master)
-      _ = site.adopt(place, chosen.span, chosen.master)
-      expect_replaced(outline, site.blocks_at(place), chosen.span, [chosen.master])
-    }
-  }
-
-  // Adopting may bring in blocks that the master hides.
-  (after, known) = (pieces_at(site, place), contents(before))
-  expect hiding.shown(after) == hiding.shown(before)
-  if step.action == :adopt and after.any(piece => piece.content.is_hidden) {
-    expect contents(after.filter(piece => known.has(piece.id))) == known
-  } else {
-    expect after == before
-  }
-
-  // Nor does it matter to a block that's added later, to any master that's still linked.
-  grown = grow_masters(site.library, except: detached)
-  later = contents(render(site.blocks_at(place), grown))
-  for piece in render(outline, grown) {
-    now = later.get(piece.id) else panic("it has lost its id")
-
-    // A veil in the master covers such a block too. Adopting brings that veil, and detaching gives
-    // it up if the copy showed part of what it hid.
-    is_late = has_veiled_copy and not known.has(piece.id)
-    if is_late and piece.content.is_hidden == (step.action == :detach) {
-      expect Content { ..now, is_hidden: piece.content.is_hidden } == piece.content
-    } else {
-      expect now == piece.content
-    }
-  }
-}
-
-fn holds_veiled_copy(site: Site, id: MasterId) -> Bool {
-  site.library.find(id)?.blocks.any(block => block.veils > 0 and block.master() is not none) == true
-}
-
-fn adoptable(site: Site, place: Place) -> List<lookalikes.Match> {
-  lookalikes.matches_at(site, place, site.library.shelf())
-}
-
-fn masters_of(outline: [Block]) -> List<MasterId?> { outline.map(block => block.master()) }
-
-fn expect_replaced(before: [Block], after: [Block], span: Span, masters: [MasterId?]) {
-  expect after[..span.start] + after[span.start + masters.size..]
-    == before[..span.start] + before[span.end..]
-  expect masters_of(after[span.start..span.start + masters.size]) == masters
-}
-
-fn grow_masters(published: Library, except: MasterId? = none) -> Shelf {
-  grown = published.masters.map(master => {
-    if master.id == except { return master }
-    Master { ..master, blocks: master.blocks + [own("late", 0, :caption, "{master.id}")] }
-  })
-
-  (Library.of(grown) else panic("a caption makes no loop")).shelf()
-}
+pub fn masters_of(outline: [Block]) -> List<MasterId?> { outline.map(block => block.master()) }
 
 // The heir takes the lost piece's id, and saves as many overrides as the button promised.
 fn hand_over(edit site: Site, place: Place, step: Step) {
