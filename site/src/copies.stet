@@ -5,7 +5,7 @@ import ./blocks {
   sight, sights, through_copy,
 }
 import ./content { Patch }
-import ./hiding { looks_the_same }
+import ./visibility { looks_the_same }
 import ./library { Master, is_current }
 import ./nested_copies
 import ./outlines { Span, at_depth, span_of, splice }
@@ -196,7 +196,7 @@ pub fn adopt(
   wanted = try counterparts(run, master, copy_id, shelf)
   block = try imitate(wanted, master.id, copy_id, inherited, shelf)
   adopted = splice(outline, span, [in_place_of(run, block)])
-  if hiding.only_adds_hidden(render(outline, shelf), render(adopted, shelf)) {
+  if visibility.only_adds_hidden(render(outline, shelf), render(adopted, shelf)) {
     adopted
   } else {
     none
@@ -207,8 +207,8 @@ pub fn adopt(
 // master has it, unless it's in a copy that the run has too.
 pub fn counterparts(run: [Block], master: Master, copy_id: Id, shelf: Shelf) -> List<Piece>? {
   (ours, model) = (render(run, shelf), pieces_of(shelf, master.id))
-  shown = hiding.shown(ours)
-  if not have_same_shape(shown, hiding.shown(model)) { return none }
+  shown = visibility.shown(ours)
+  if not have_same_shape(shown, visibility.shown(model)) { return none }
 
   linked = Instance {
     master: master.id,
@@ -221,7 +221,7 @@ pub fn counterparts(run: [Block], master: Master, copy_id: Id, shelf: Shelf) -> 
     Piece { id, depth: shown[0].depth + piece.depth, content }
   })
 
-  for number, at in hiding.shown_positions(model) { wanted[at] = shown[number] }
+  for number, at in visibility.shown_positions(model) { wanted[at] = shown[number] }
   wanted
 }
 

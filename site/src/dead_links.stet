@@ -1,6 +1,6 @@
 // Links that would lead nowhere once the site is exported.
 import ./blocks { Shelf, render, sights }
-import ./hiding
+import ./visibility
 import ./website { PageId, Site, WebPage }
 
 pub fn is_dead(link: Str, site: Site) -> Bool {
@@ -39,7 +39,7 @@ fn dead_on(page: WebPage, site: Site, shelf: Shelf) -> List<Text> {
     result.has(address) == shows_dead(page, address, site, shelf)
   }
 
-  hiding.shown(render(page.blocks, shelf))
+  visibility.shown(render(page.blocks, shelf))
     .filter(piece => piece.content.kind.can_link() and is_dead(piece.content.link, site))
     .map(piece => Text(piece.content.link.trim()))
 }
@@ -79,7 +79,7 @@ spec fn lists(found: Map<Text, Set<PageId>>, address: Text, id: PageId) -> Bool 
 }
 
 spec fn shows_dead(page: WebPage, address: Text, site: Site, shelf: Shelf) -> Bool {
-  any seen in hiding.visible(sights(page.blocks, shelf)) {
+  any seen in visibility.visible(sights(page.blocks, shelf)) {
     seen.content.kind.can_link()
       and seen.content.link.trim() == address
       and is_dead(seen.content.link, site)

@@ -3,14 +3,14 @@ import colors { Color }
 import markup
 import ./blocks { Piece, render }
 import ./content { Content }
-import ./hiding
+import ./visibility
 import ./nesting { Node }
 import ./website { Site, WebPage }
 
 const block_styles: Str = embed "../styles/blocks.css"
 
 pub fn page_html(site: Site, page: WebPage) -> Text {
-  pieces = hiding.shown(render(page.blocks, site.library.shelf()))
+  pieces = visibility.shown(render(page.blocks, site.library.shelf()))
   title: Html = "<title>{page.title} · {site.name}</title>"
   """
     <!doctype html>

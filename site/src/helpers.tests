@@ -1,7 +1,7 @@
 // Short ways to write outlines in tests.
 import ./blocks { Block, Instance, Seat, Shelf, render }
 import ./content { Content, Kind, Patch }
-import ./hiding
+import ./visibility
 import ./library { Library, Master }
 import ./orphans { Orphan }
 import ./outlines
@@ -54,7 +54,7 @@ pub fn sketch_pieces(outline: [Block], master: [Block]) -> Text {
 
 // The words that a page or a master's draft shows, in order.
 pub fn words_at(site: Site, place: Place) -> List<Text> {
-  pieces = hiding.shown(render(site.blocks_at(place), site.library.shelf()))
+  pieces = visibility.shown(render(site.blocks_at(place), site.library.shelf()))
   pieces.map(piece => piece.content.words).filter(words => words != "")
 }
 

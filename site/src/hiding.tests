@@ -1,41 +1,21 @@
 import random
 import ./backups
 import ./blocks { Block, render }
-import ./content { Content, Patch }
+import ./content { Patch }
 import ./dead_links
 import ./exporting
 import ./helpers {
   addition, button_id, card_id, copy_of, home, own, restyle, set_hidden, shop, small_site, words_at,
 }
 import ./impact
-import ./nesting { Node }
 import ./outlines
 import ./publishing
 import ./sessions/edits
 import ./sessions/hides
 import ./spots
 import ./veiling
+import ./visibility
 import ./website { Place, Site }
-
-fn shown_ids(nodes: [Node]) -> List<Text> {
-  nodes
-    .filter(node => not node.content.is_hidden)
-    .flat_map(node => [node.id] + shown_ids(node.children))
-}
-
-test "a hidden piece takes all that it holds, and nothing else" (drawn: List<(u8, u8)>) {
-  var pieces = List<Piece>()
-  for at, (depth, choice) in drawn {
-    content = Content { kind: :stack, is_hidden: choice % 4 == 0 }
-    pieces.push(Piece {
-      id: "{at}",
-      depth: Int(depth) % ((pieces.last()?.depth else -1) + 2),
-      content,
-    })
-  }
-
-  expect shown(pieces).map(piece => piece.id) == shown_ids(nesting.nest(pieces))
-}
 
 test "nothing hidden is exported or judged, and it comes back with its overrides" {
   var site = small_site()
@@ -157,7 +137,7 @@ test "a copy that's hidden in a master comes back as it was, once the copy aroun
   site.set_blocks(home, site.blocks_at(home)[..1])
   site.detach(home, 0)
   set_hidden(edit site, home, "a", false)
-  expect shown(edits.pieces_at(site, home)).map(piece => piece.id)
+  expect visibility.shown(edits.pieces_at(site, home)).map(piece => piece.id)
     == ["shelf", "a/box", "a/name", "a/buy/label", "a/two"]
 }
 

@@ -2,7 +2,7 @@
 import ./blocks { Block, Id, MasterId, Piece, Shelf, id_outside, pieces_of, render, sight, sights }
 import ./changes { Change }
 import ./content { Content }
-import ./hiding { shown, visible }
+import ./visibility { shown, visible }
 import ./library
 import ./orphans { Orphan }
 import ./publishing

@@ -2,7 +2,7 @@
 import ./blocks { Block, Id, MasterId, Piece, Shelf, pieces_of, render, sights }
 import ./content { Content, Field, Patch }
 import ./copies
-import ./hiding
+import ./visibility
 import ./library { Master }
 import ./nested_copies
 import ./outlines { Span }
@@ -196,7 +196,7 @@ fn choose(candidates: [Match]) -> List<Match> {
 fn shown_starts(outline: [Block], shelf: Shelf) -> List<Int> {
   var starts: List<Int> = [0]
   for at, block in outline {
-    size = block.master().map(id => hiding.shown_positions(pieces_of(shelf, id)).size) else 1
+    size = block.master().map(id => visibility.shown_positions(pieces_of(shelf, id)).size) else 1
     starts.push(starts[at] + size)
   }
 
@@ -227,7 +227,7 @@ fn matches_of(
   searched: [Bool],
   shelf: Shelf,
 ) -> List<Match> {
-  model = hiding.shown(pieces_of(shelf, master.id))
+  model = visibility.shown(pieces_of(shelf, master.id))
   var matches = List<Match>()
   for start in 0..outline.size {
     end = starts.find(starts[start] + model.size) else continue
@@ -241,7 +241,7 @@ fn matches_of(
     // A copy by itself isn't hand-built.
     run = outline[start..span.end]
     if run is [only] and only.master() is not none { continue }
-    pieces = hiding.shown(render(run, shelf))
+    pieces = visibility.shown(render(run, shelf))
     if not copies.have_same_shape(pieces, model) { continue }
 
     // Adopting mustn't cut a copy off from its master, so the new master has to nest the same one

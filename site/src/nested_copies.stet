@@ -1,14 +1,14 @@
 // When blocks become a copy of a master, each copy among them lives on as one that the master
 // holds.
 import ./blocks { Block, Id, Shelf, render }
-import ./hiding
+import ./visibility
 import ./weaving
 
 // How many pieces are shown before a block, and where each of its master's is shown.
 data Footprint { start: Int = 0, shown: List<(Id, Int)> = [] }
 
 fn footprints(outline: [Block], shelf: Shelf) -> List<Footprint> {
-  shown = Set.of(hiding.shown_positions(render(outline, shelf)))
+  shown = Set.of(visibility.shown_positions(render(outline, shelf)))
   var prints = List.filled(outline.size, Footprint {}), passed = 0, passed_shown = 0
   for row in weaving.rows(outline, shelf) {
     if row.inner is none { prints[row.owner].start = passed_shown }

@@ -4,7 +4,7 @@ import random
 import ./backups
 import ./blocks { MasterId, Piece, render }
 import ./helpers { lost_patch, small_site }
-import ./hiding
+import ./visibility
 import ./lookalikes
 import ./orphans { Orphan }
 import ./outlines
@@ -89,18 +89,18 @@ fn adopt_listed(edit site: Site, stride: Int, spared: Spared) {
     expect page.blocks.all(block => not block.is_left_alone or site.pages[at].blocks.has(block))
   }
 
-  expect all_pages(site).map(it => hiding.shown(it))
-    == all_pages(before).map(it => hiding.shown(it))
+  expect all_pages(site).map(it => visibility.shown(it))
+    == all_pages(before).map(it => visibility.shown(it))
   for at, pieces in all_pages(site) {
     was = all_pages(before)[at]
     expect pieces == was
-      or (pieces.any(it => it.content.is_hidden) and hiding.only_adds_hidden(was, pieces))
+      or (pieces.any(it => it.content.is_hidden) and visibility.only_adds_hidden(was, pieces))
   }
 
   var adopted = List<(Int, MasterId?, List<Piece>)>()
   for at, page in site.pages {
     for block in page.blocks.filter(it => not before.pages[at].blocks.has(it)) {
-      adopted.push((page.id, block.master(), hiding.shown(block.render(site.library.shelf()))))
+      adopted.push((page.id, block.master(), visibility.shown(block.render(site.library.shelf()))))
     }
   }
 

@@ -1,7 +1,7 @@
 // Finding and restyling what someone picked: a block of the outline, or a piece inside a copy.
 import ./blocks { Block, Id, Instance, MasterId, Piece, Shelf, pieces_of }
 import ./content { Content, Field, Kind, Patch }
-import ./hiding
+import ./visibility
 import ./library { Library }
 import ./outlines { parent_of, span_of }
 
@@ -154,7 +154,7 @@ pub fn Spot.set_kind(self, edit outline: List<Block>, kind: Kind) {
 
 // Whether the outermost of some pieces are all hidden.
 pub fn are_hidden(pieces: [Piece]) -> Bool {
-  not pieces.is_empty() and hiding.shown_positions(pieces).is_empty()
+  not pieces.is_empty() and visibility.shown_positions(pieces).is_empty()
 }
 
 // The ids of the outermost of some pieces.

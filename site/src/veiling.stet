@@ -2,7 +2,7 @@
 // over their settings instead, so that those are still there when it comes off.
 import ./blocks { Block, Id, Piece, Shelf, pieces_of }
 import ./content { Content }
-import ./hiding
+import ./visibility
 import ./spots { Spot }
 import ./weaving
 
@@ -102,7 +102,7 @@ fn set_beneath(edit block: Block, inner: Piece?, is_hidden: Bool) {
 spec fn was_just_veiled(outline: [Block], chosen: [Size], shelf: Shelf) -> Bool {
   (every at in chosen { at < outline.size and outline[at].veils > 0 }) and any at in chosen {
     outline[at].veils == 1
-      and not hiding.visible(blocks.block_sights(Block { ..outline[at], veils: 0 }, shelf))
+      and not visibility.visible(blocks.block_sights(Block { ..outline[at], veils: 0 }, shelf))
         .is_empty()
   }
 }

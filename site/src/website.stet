@@ -2,7 +2,7 @@
 import json { Json }
 import ./blocks { Block, Id, Instance, MasterId, Shelf, pieces_of, render, sights }
 import ./copies
-import ./hiding
+import ./visibility
 import ./library { Library, Master, holds_none_of, is_shelf_of }
 import ./nested_copies
 import ./outlines { Span }
@@ -363,7 +363,7 @@ pub spec fn shows_the_same(before: Site, after: Site, place: Place) -> Bool {
 pub spec fn looks_the_same(before: Site, after: Site, place: Place) -> Bool {
   identical(after.library, before.library)
     and if before.library.shelf() returns shelf {
-      hiding.looks_the_same(
+      visibility.looks_the_same(
         sights(before.blocks_at(place), shelf),
         sights(after.blocks_at(place), shelf),
       )

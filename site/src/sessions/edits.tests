@@ -2,7 +2,7 @@
 import ../blocks { Block, Id, MasterId, Piece, render }
 import ../content { Content, Kind }
 import ../helpers { copy_of, own }
-import ../hiding
+import ../visibility
 import ../impact
 import ../nesting
 import ../outlines { Direction, Span }
@@ -70,7 +70,7 @@ pub fn layers_at(site: Site, place: Place) -> Unfolded {
 pub fn expect_as_modeled(site: Site, place: Place) {
   (pieces, nodes) = (pieces_at(site, place), model.nodes_of(site.blocks_at(place), site.library))
   expect nesting.nest(pieces) == nodes
-  expect nesting.nest(hiding.shown(pieces)) == model.without_hidden(nodes)
+  expect nesting.nest(visibility.shown(pieces)) == model.without_hidden(nodes)
 }
 
 pub fn contents(pieces: [Piece]) -> Map<Id, Content> { Map.of(pieces, it => (it.id, it.content)) }

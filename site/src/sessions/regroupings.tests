@@ -2,7 +2,7 @@
 import ../blocks { Block, MasterId, Shelf, render }
 import ../content { Content }
 import ../helpers { own }
-import ../hiding
+import ../visibility
 import ../library { Library, Master }
 import ../lookalikes
 import ../outlines { Span }
@@ -60,7 +60,7 @@ pub fn adopt(edit site: Site, place: Place, step: Step) {
 
   // It may bring in blocks that the master hides.
   (was, now) = (pieces_at(before, place), pieces_at(site, place))
-  expect hiding.shown(now) == hiding.shown(was)
+  expect visibility.shown(now) == visibility.shown(was)
   if now.any(piece => piece.content.is_hidden) {
     known = contents(was)
     expect contents(now.filter(piece => known.has(piece.id))) == known

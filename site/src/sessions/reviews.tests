@@ -4,7 +4,7 @@ import json
 import ../blocks { Block, Id, MasterId, Piece, Shelf, render }
 import ../changes
 import ../content { Content, Patch }
-import ../hiding { shown }
+import ../visibility { shown }
 import ../impact { Impact }
 import ../orphans { Orphan }
 import ../outlines

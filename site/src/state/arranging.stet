@@ -4,7 +4,7 @@
 import widgets/toasts
 import ../blocks { Block, Id, Instance, MasterId, render }
 import ../content { Content, Kind }
-import ../hiding
+import ../visibility
 import ../outlines { Direction, Gap }
 import ../starters { Part }
 import ../website { Site }
@@ -28,7 +28,7 @@ fn land(added: Part) { insert(added, landing(added)) }
 
 pub fn landing(added: Part) -> Gap {
   pieces = render(added, store.shelf)
-  kind = pieces.get(hiding.shown_positions(pieces).first() else 0)?.content.kind else Kind.stack
+  kind = pieces.get(visibility.shown_positions(pieces).first() else 0)?.content.kind else Kind.stack
   piece = if selection.inner is none { none } else { selection.anchor }
   selection.layers.landing(selection.span, piece, kind)
 }

@@ -1,7 +1,7 @@
 // The open page or master at full size, with blocks that can be clicked. With a keyboard, the same
 // blocks are picked in the layers.
 import ../blocks { Id, render }
-import ../hiding
+import ../visibility
 import ../nesting { Node }
 import ../spots
 import ../state/selection
@@ -29,7 +29,7 @@ live added = selection.open_blocks
   .flat_map(block => spots.roots(block.render(store.shelf)))
 
 pub view Canvas(is_narrow: Bool) {
-  live pieces = hiding.shown(render(selection.open_blocks, store.shelf))
+  live pieces = visibility.shown(render(selection.open_blocks, store.shelf))
   live is_small_master = selection.place is some(:master(_)) and not nesting.spans_page(@pieces)
 
   // What's picked in the layers, or has just been added, may be out of sight.

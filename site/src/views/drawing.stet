@@ -2,12 +2,12 @@
 import ../blocks { Id, Piece }
 import ../changes { Change }
 import ../content { Content }
-import ../hiding
+import ../visibility
 import ../nesting { Node }
 
 // The pieces in `marks` get a colored frame.
 pub view Drawing(pieces: [Piece], marks: Map<Id, Change> = Map()) {
-  shown = hiding.shown(pieces)
+  shown = visibility.shown(pieces)
 
   <div class="s-page" class.compact={not nesting.spans_page(shown)}>
     for node in nesting.nest(shown) { <Drawn node={node} marks={marks}/> }

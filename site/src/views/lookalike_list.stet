@@ -2,7 +2,7 @@
 import icons { Icon }
 import ../blocks { Id, Piece, pieces_of, render }
 import ../changes { Change }
-import ../hiding
+import ../visibility
 import ../lookalikes { Lookalike }
 import ../state/adopting
 import ../state/screens
@@ -49,7 +49,7 @@ view Comparison(lookalike: Lookalike) {
   page = store.site.page(lookalike.page) else return
   found = lookalike.found
   name = store.masters.name_of(found.master)
-  model = hiding.shown(pieces_of(store.shelf, found.master))
+  model = visibility.shown(pieces_of(store.shelf, found.master))
 
   <article>
     <header>

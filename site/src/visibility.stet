@@ -1,5 +1,5 @@
-// A hidden piece is rendered like any other, so it keeps its id and its overrides. It's only left
-// out at the end, with all that it holds.
+// Which pieces a visitor sees. A hidden piece is rendered like any other, so it keeps its id and
+// its overrides. It's only left out at the end, with all that it holds.
 import ./blocks { Piece, Sight, sight }
 
 // The pieces that a visitor sees.
