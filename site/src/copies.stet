@@ -5,13 +5,13 @@ import ./blocks {
   sight, sights, through_copy,
 }
 import ./content { Patch }
-import ./visibility { looks_the_same }
+import ./hiding
 import ./library { Master, is_current }
 import ./nested_copies
 import ./outlines { Span, at_depth, span_of, splice }
 import ./spots
 import ./unfolding { Unfolded }
-import ./veiling
+import ./visibility { looks_the_same }
 
 // Replaces the copy at `at` by its master's blocks, with its additions among them. Copies that were
 // nested in it stay copies.
@@ -33,7 +33,7 @@ pub fn detach(outline: [Block], at: Size, master: Master, shelf: Shelf) -> List<
     return spliced
   }
 
-  veiling.add_veils(edit freed, veiling.outermost(freed, shelf), block.veils)
+  hiding.add_veils(edit freed, hiding.outermost(freed, shelf), block.veils)
   span = span_of(outline, at)
   was = Unfolded(outline[span.start..span.end], shelf)
   for added in 1..was.blocks.size {
@@ -82,7 +82,7 @@ fn free_all(block: Block, instance: Instance, master: Master, shelf: Shelf) -> L
 fn ready_for(instance: Instance, take inner: Block, shelf: Shelf) -> Block {
   if inner.veils > 0
       and spots.roots(inner.render(shelf)).any(id => instance.patch(id).is_hidden == false) {
-    veiling.dissolve(edit inner, shelf)
+    hiding.dissolve(edit inner, shelf)
   }
 
   inner

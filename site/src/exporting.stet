@@ -3,8 +3,8 @@ import colors { Color }
 import markup
 import ./blocks { Piece, render }
 import ./content { Content }
-import ./visibility
 import ./nesting { Node }
+import ./visibility
 import ./website { Site, WebPage }
 
 const block_styles: Str = embed "../styles/blocks.css"

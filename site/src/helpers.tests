@@ -1,12 +1,12 @@
 // Short ways to write outlines in tests.
 import ./blocks { Block, Instance, Seat, Shelf, render }
 import ./content { Content, Kind, Patch }
-import ./visibility
+import ./hiding
 import ./library { Library, Master }
 import ./orphans { Orphan }
 import ./outlines
 import ./spots
-import ./veiling
+import ./visibility
 import ./website { Place, Site }
 
 pub fn own(id: Str, depth: Int, kind: Kind, words: Str = "") -> Block {
@@ -66,9 +66,16 @@ pub fn restyle(edit site: Site, place: Place, id: Str, change: Patch) {
   site.set_blocks(place, outline)
 }
 
+// `id` is that of a piece, or of a whole copy.
 pub fn set_hidden(edit site: Site, place: Place, id: Str, is_hidden: Bool) {
   var outline: List<Block> = site.blocks_at(place)
-  veiling.set_hidden(edit outline, [id], is_hidden, site.library.shelf())
+  if site.blocks_at(place).first_where(it => it.id == id and it.master() is not none)
+      is some(whole) {
+    hiding.set_run_hidden(edit outline, [whole], is_hidden, site.library.shelf())
+  } else {
+    hiding.set_piece_hidden(edit outline, id, is_hidden, site.library.shelf())
+  }
+
   site.set_blocks(place, outline)
 }
 

@@ -8,13 +8,9 @@ import ./helpers {
   addition, button_id, card_id, copy_of, home, own, restyle, set_hidden, shop, small_site, words_at,
 }
 import ./impact
-import ./outlines
 import ./publishing
 import ./sessions/edits
 import ./sessions/hides
-import ./spots
-import ./veiling
-import ./visibility
 import ./website { Place, Site }
 
 test "nothing hidden is exported or judged, and it comes back with its overrides" {
@@ -71,7 +67,7 @@ test "a copy that's hidden and shown again still hides what its master does" {
 
   var outline: List<Block> = copy site.blocks_at(shop)
   for is_hidden in [true, false] {
-    veiling.set_hidden(edit outline, ["b"], is_hidden, site.library.shelf())
+    set_run_hidden(edit outline, site.blocks_at(shop), is_hidden, site.library.shelf())
     expect spots.are_hidden(render(outline, site.library.shelf())) == is_hidden
   }
 
@@ -147,6 +143,7 @@ test "Hide and Show in a draft leave the drafts in their order" {
   restyle(edit site, :master(button_id), "label", Patch { words: "Go" })
   before = copy site
   for is_hidden in [true, false] { set_hidden(edit site, :master(card_id), "buy", is_hidden) }
+
   expect site == before
 }
 

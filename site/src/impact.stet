@@ -2,10 +2,10 @@
 import ./blocks { Block, Id, MasterId, Piece, Shelf, id_outside, pieces_of, render, sight, sights }
 import ./changes { Change }
 import ./content { Content }
-import ./visibility { shown, visible }
 import ./library
 import ./orphans { Orphan }
 import ./publishing
+import ./visibility { shown, visible }
 import ./website { PageId, Site, WebPage }
 
 // `before` and `after` leave out what's hidden.

@@ -2,10 +2,10 @@
 import ./blocks { Block, Id, MasterId, Piece, Shelf, pieces_of, render, sights }
 import ./content { Content, Field, Patch }
 import ./copies
-import ./visibility
 import ./library { Master }
 import ./nested_copies
 import ./outlines { Span }
+import ./visibility
 import ./website { PageId, Place, Site, differs_only_in_blocks, looks_the_same }
 
 // A shape with this many blocks is unlikely to be a coincidence, whatever its words and colors.

@@ -4,13 +4,13 @@ import random
 import ./backups
 import ./blocks { MasterId, Piece, render }
 import ./helpers { lost_patch, small_site }
-import ./visibility
 import ./lookalikes
 import ./orphans { Orphan }
 import ./outlines
 import ./sessions/edits { Edit, Step, places }
 import ./sessions/pastes { Kept }
 import ./sessions/reviews
+import ./visibility
 import ./website { Place, Site }
 
 fn all_pages(site: Site) -> List<List<Piece>> {

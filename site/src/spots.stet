@@ -1,9 +1,9 @@
 // Finding and restyling what someone picked: a block of the outline, or a piece inside a copy.
 import ./blocks { Block, Id, Instance, MasterId, Piece, Shelf, pieces_of }
 import ./content { Content, Field, Kind, Patch }
-import ./visibility
 import ./library { Library }
 import ./outlines { parent_of, span_of }
+import ./visibility
 
 // `at` is a block's position. If that's a copy, `inner` is the piece of its master that was picked.
 pub data Spot { at: Size, inner: Piece? = none }

@@ -2,10 +2,10 @@
 import json { Json }
 import ./blocks { Block, Id, Instance, MasterId, Shelf, pieces_of, render, sights }
 import ./copies
-import ./visibility
 import ./library { Library, Master, holds_none_of, is_shelf_of }
 import ./nested_copies
 import ./outlines { Span }
+import ./visibility
 
 pub type PageId = Int
 

@@ -1,9 +1,9 @@
 // The sample site: twenty pages for a plant shop, with nested masters and a few lookalikes.
+import ../copies
 import ../library { Master }
 import ../lookalikes
-import ../copies
-import ../website { Site, slug }
 import ../starters { Part, text }
+import ../website { Site, slug }
 import ./parts {
   Plant, banner, blush, butter, button, cream, feature, footer, intro, sage, shelf_of, sky,
   testimonial, tip,

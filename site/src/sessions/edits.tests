@@ -2,12 +2,12 @@
 import ../blocks { Block, Id, MasterId, Piece, render }
 import ../content { Content, Kind }
 import ../helpers { copy_of, own }
-import ../visibility
 import ../impact
 import ../nesting
 import ../outlines { Direction, Span }
 import ../starters
 import ../unfolding { Unfolded }
+import ../visibility
 import ../weaving { Row }
 import ../website { Place, Site }
 import ./hides

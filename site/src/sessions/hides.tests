@@ -1,24 +1,24 @@
 // Hide and Show on any selection, as the editor does them.
 import ../blocks { Block, Id, render }
+import ../hiding
 import ../spots
-import ../veiling
 import ../weaving { Row }
 import ../website { Place, Site }
 import ./edits { layers_at, pieces_at }
 
-// `chosen` is what Hide and Show are given, and `pieces` has the ids of all that they cover.
-data Selection { chosen: List<Id>, pieces: List<Id> }
+// `pieces` has the ids of the outermost pieces that are selected.
+data Selection { target: Target, pieces: List<Id> }
+type Target = piece(Id) | run(List<Block>)
 
 fn select(site: Site, place: Place, one: Row, other: Row) -> Selection {
   if one == other and one.content is not none {
-    return Selection { chosen: [one.id], pieces: [one.id] }
+    return Selection { target: :piece(one.id), pieces: [one.id] }
   }
 
   (layers, shelf) = (layers_at(site, place), site.library.shelf())
   span = layers.span_between(one.id, other.id) else panic("both are rows")
   run = layers.blocks[span.start..span.end]
-  chosen = veiling.outermost(run, shelf).map(at => run[at].id)
-  Selection { chosen, pieces: spots.roots(render(run, shelf)) }
+  Selection { target: :run(run), pieces: spots.roots(render(run, shelf)) }
 }
 
 fn Selection.is_hidden(self, site: Site, place: Place) -> Bool {
@@ -28,7 +28,11 @@ fn Selection.is_hidden(self, site: Site, place: Place) -> Bool {
 // It takes effect, and changes nothing but whether the selected pieces are hidden.
 fn Selection.set_hidden(self, edit site: Site, place: Place, is_hidden: Bool) {
   var outline: List<Block> = site.blocks_at(place), expected = pieces_at(site, place)
-  veiling.set_hidden(edit outline, @chosen, is_hidden, site.library.shelf())
+  match @target {
+    :piece(id) => hiding.set_piece_hidden(edit outline, id, is_hidden, site.library.shelf())
+    :run(run) => hiding.set_run_hidden(edit outline, run, is_hidden, site.library.shelf())
+  }
+
   site.set_blocks(place, outline)
 
   after = pieces_at(site, place)

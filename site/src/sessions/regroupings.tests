@@ -2,10 +2,10 @@
 import ../blocks { Block, MasterId, Shelf, render }
 import ../content { Content }
 import ../helpers { own }
-import ../visibility
 import ../library { Library, Master }
 import ../lookalikes
 import ../outlines { Span }
+import ../visibility
 import ../website { Place, Site }
 import ./edits { Step, contents, layers_at, masters_of, pieces_at, select }
 

@@ -4,11 +4,11 @@ import json
 import ../blocks { Block, Id, MasterId, Piece, Shelf, render }
 import ../changes
 import ../content { Content, Patch }
-import ../visibility { shown }
 import ../impact { Impact }
 import ../orphans { Orphan }
 import ../outlines
 import ../publishing
+import ../visibility { shown }
 import ../website { Place, Site }
 import ./edits { pieces_at }
 import ./model

@@ -1,9 +1,9 @@
 // Edits to the settings of one piece or one copy. Each says just what should then be rendered.
 import ../blocks { Block, Piece, Shelf }
 import ../content { Content, Field, Kind, Paint, Patch }
+import ../hiding
 import ../outlines { span_of }
 import ../spots { Spot }
-import ../veiling
 import ../website { Place, Site }
 import ./edits { Step, contents, pieces_at }
 
@@ -65,7 +65,7 @@ fn restyle(edit site: Site, place: Place, step: Step, change: Patch) {
 pub fn hide(edit site: Site, place: Place, step: Step) {
   var trial = Trial.of(site, place) else return
   (at, is_hidden) = (trial.any_piece(step), step.other % 2 == 0)
-  veiling.set_hidden(edit trial.outline, [trial.expected[at].id], is_hidden, trial.shelf)
+  hiding.set_piece_hidden(edit trial.outline, trial.expected[at].id, is_hidden, trial.shelf)
   trial.expected[at].content.is_hidden = is_hidden
   trial.save_and_check(edit site, place)
 }

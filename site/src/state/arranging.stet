@@ -4,9 +4,9 @@
 import widgets/toasts
 import ../blocks { Block, Id, Instance, MasterId, render }
 import ../content { Content, Kind }
-import ../visibility
 import ../outlines { Direction, Gap }
 import ../starters { Part }
+import ../visibility
 import ../website { Site }
 import ./selection
 import ./store
@@ -29,8 +29,7 @@ fn land(added: Part) { insert(added, landing(added)) }
 pub fn landing(added: Part) -> Gap {
   pieces = render(added, store.shelf)
   kind = pieces.get(visibility.shown_positions(pieces).first() else 0)?.content.kind else Kind.stack
-  piece = if selection.inner is none { none } else { selection.anchor }
-  selection.layers.landing(selection.span, piece, kind)
+  selection.layers.landing(selection.span, selection.piece_id, kind)
 }
 
 fn insert(added: Part, gap: Gap) {

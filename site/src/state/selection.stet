@@ -58,9 +58,12 @@ pub live description: Text = match @chosen.first()?.body {
 // The master's block that's selected inside a copy, if just one is.
 pub live inner: Piece? = if @count == 1 { @spot?.inner } else { none }
 
+// The id that it has in the open outline.
+pub live piece_id: Id? = if @inner is none { none } else { @anchor }
+
 // The pieces to draw a frame around.
-pub live framed: List<Id> = if @inner is not none and @anchor is some(anchor) {
-  [anchor]
+pub live framed: List<Id> = if @piece_id is some(id) {
+  [id]
 } else {
   spots.roots(render(@chosen, store.shelf))
 }

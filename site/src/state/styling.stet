@@ -1,8 +1,8 @@
 // Changes to the words, colors and visibility of the selected block.
 import ../blocks { Block }
 import ../content { Field, Kind, Patch }
+import ../hiding
 import ../spots { Spot }
-import ../veiling
 import ./selection
 import ./store
 
@@ -38,15 +38,15 @@ pub fn toggle_hidden() { set_hidden(not selection.is_hidden) }
 
 pub fn set_hidden(is_hidden: Bool) -> ignorable Bool {
   place = selection.place else return false
-  ids = if selection.inner is none {
-    veiling.outermost(selection.chosen, store.shelf).map(at => selection.chosen[at].id)
-  } else {
-    selection.framed
-  }
 
   // The layers may have put some additions in another order, which Show wouldn't take back.
   var changed: List<Block> = store.site.blocks_at(place), next = copy store.site
-  veiling.set_hidden(edit changed, ids, is_hidden, store.shelf)
+  if selection.piece_id is some(id) {
+    hiding.set_piece_hidden(edit changed, id, is_hidden, store.shelf)
+  } else {
+    hiding.set_run_hidden(edit changed, selection.chosen, is_hidden, store.shelf)
+  }
+
   next.set_blocks(place, changed)
   store.save(next)
 }

@@ -1,11 +1,11 @@
 // The open page or master at full size, with blocks that can be clicked. With a keyboard, the same
 // blocks are picked in the layers.
 import ../blocks { Id, render }
-import ../visibility
 import ../nesting { Node }
 import ../spots
 import ../state/selection
 import ../state/store
+import ../visibility
 import ./drawing { Painted }
 
 var last_clicked: Id? = none

@@ -2,8 +2,8 @@
 import ../blocks { Id, Piece }
 import ../changes { Change }
 import ../content { Content }
-import ../visibility
 import ../nesting { Node }
+import ../visibility
 
 // The pieces in `marks` get a colored frame.
 pub view Drawing(pieces: [Piece], marks: Map<Id, Change> = Map()) {

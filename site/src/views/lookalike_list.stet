@@ -2,11 +2,11 @@
 import icons { Icon }
 import ../blocks { Id, Piece, pieces_of, render }
 import ../changes { Change }
-import ../visibility
 import ../lookalikes { Lookalike }
 import ../state/adopting
 import ../state/screens
 import ../state/store
+import ../visibility
 import ./drawing { Drawing }
 
 pub view LookalikeList() {

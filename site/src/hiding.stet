@@ -2,34 +2,44 @@
 // over their settings instead, so that those are still there when it comes off.
 import ./blocks { Block, Id, Piece, Shelf, pieces_of }
 import ./content { Content }
-import ./visibility
+import ./outlines
 import ./spots { Spot }
+import ./visibility
 import ./weaving
 
-// `ids` has one piece of a copy, or else the `outermost` blocks of a selection.
-pub fn set_hidden(edit outline: List<Block>, ids: [Id], is_hidden: Bool, shelf: Shelf) {
+// `id` is that of a hand-built block, or of one piece of a copy.
+pub fn set_piece_hidden(edit outline: List<Block>, id: Id, is_hidden: Bool, shelf: Shelf) {
   claim only_visibility_differs(old outline, outline)
 
-  all = ids.filter_map(id => spots.locate(outline, id, shelf))
-  if all is [only] and only.shown(outline) is not none {
-    set_one(edit outline[only.at], only.inner, is_hidden, shelf)
+  spot = spots.locate(outline, id, shelf) else return
+  set_one(edit outline[spot.at], spot.inner, is_hidden, shelf)
+}
+
+// `run` has some neighboring blocks of the outline, with all that they hold. They're found by their
+// ids, so it can have its additions in another order.
+pub fn set_run_hidden(edit outline: List<Block>, run: [Block], is_hidden: Bool, shelf: Shelf) {
+  claim only_visibility_differs(old outline, outline)
+
+  chosen = outermost(run, shelf).filter_map(at => outlines.position(outline, run[at].id))
+  if chosen is [only] and outline[only].master() is none {
+    set_one(edit outline[only], none, is_hidden, shelf)
   } else if is_hidden {
-    add_veils(edit outline, all.map(spot => spot.at), 1)
+    add_veils(edit outline, chosen, 1)
   } else {
-    show_all(edit outline, all.map(spot => spot.at), shelf)
+    show_together(edit outline, chosen, shelf)
   }
 }
 
 // The positions of the blocks that have the outermost pieces. An addition that's between its
 // copy's outermost blocks is one of them.
-pub fn outermost(outline: [Block], shelf: Shelf) -> List<Size> {
-  rows = weaving.rows(outline, shelf)
+pub fn outermost(run: [Block], shelf: Shelf) -> List<Size> {
+  rows = weaving.rows(run, shelf)
   Set.of(
     rows.filter(row => row.content is not none and row.depth == rows[0].depth).map(row => row.owner)
   ).keys()
 }
 
-pub fn add_veils(edit outline: List<Block>, chosen: [Size], count: Int) {
+pub fn add_veils(edit outline: List<Block>, chosen: [Size], count: Size) {
   claim outline.size == (old outline).size and every at, was in old outline {
     identical(outline[at], Block { ..was, veils: outline[at].veils })
       and outline[at].veils == was.veils + if chosen.has(at) { count } else { 0 }
@@ -40,9 +50,7 @@ pub fn add_veils(edit outline: List<Block>, chosen: [Size], count: Int) {
   }
 }
 
-// It takes off the veils that the blocks were given together. Those that had none, or all of them
-// if nothing comes back, are shown by their settings.
-fn show_all(edit outline: List<Block>, chosen: [Size], shelf: Shelf) {
+fn show_together(edit outline: List<Block>, chosen: [Size], shelf: Shelf) {
   claim only_visibility_differs(old outline, outline)
 
   // Straight after a Hide, it takes off the veils that were added, and does nothing else.
@@ -53,18 +61,43 @@ fn show_all(edit outline: List<Block>, chosen: [Size], shelf: Shelf) {
     }
   }
 
-  (veiled, bare) =
-    (chosen.filter(at => outline[at].veils > 0), chosen.filter(at => outline[at].veils == 0))
-  add_veils(edit outline, veiled, -(veiled.map(at => outline[at].veils).min() else 0))
-  is_back = chosen.any(at => not spots.are_hidden(outline[at].render(shelf)))
-  waiting = if is_back { bare } else { chosen.filter(at => outline[at].veils == 0) }
-  all = waiting.flat_map(at => tops(outline[at], shelf).map(inner => Spot { at, inner }))
-
-  // What a master hides is only brought out if there's nothing else to show.
-  ours = all.filter(spot => spot.inner?.content.is_hidden != true)
-  for spot in if is_back or not ours.is_empty() { ours } else { all } {
-    set_beneath(edit outline[spot.at], spot.inner, false)
+  // A block with no veil was hidden by its own settings, and not along with the others.
+  hidden_singly = chosen.filter(at => outline[at].veils == 0)
+  remove_shared_veils(edit outline, chosen.filter(at => outline[at].veils > 0))
+  if chosen.any(at => not spots.are_hidden(outline[at].render(shelf))) {
+    show_each(edit outline, shown_by_master(top_spots(outline, hidden_singly, shelf)))
+    return
   }
+
+  // Nothing has come back, so the settings that were beneath the veils have to change too. What a
+  // master hides is only brought out if there's nothing else to show.
+  unveiled = top_spots(outline, chosen.filter(at => outline[at].veils == 0), shelf)
+  preferred = shown_by_master(unveiled)
+  show_each(edit outline, if preferred.is_empty() { unveiled } else { preferred })
+}
+
+// Takes off as many veils as the blocks all have. One that had more was hidden before the others.
+fn remove_shared_veils(edit outline: List<Block>, veiled: [Size]) {
+  shared = veiled.map(at => outline[at].veils).min() else return
+  for at in 0..outline.size {
+    if veiled.has(at) { outline[at].veils -= shared }
+  }
+}
+
+fn top_spots(outline: [Block], chosen: [Size], shelf: Shelf) -> List<Spot> {
+  chosen.flat_map(at => tops(outline[at], shelf).map(inner => Spot { at, inner }))
+}
+
+// Leaves out the pieces that their masters hide.
+fn shown_by_master(all: [Spot]) -> List<Spot> {
+  all.filter(spot => spot.inner?.content.is_hidden != true)
+}
+
+fn show_each(edit outline: List<Block>, chosen: [Spot]) {
+  claim only_visibility_differs(old outline, outline)
+  claim if chosen.is_empty() { identical(outline, old outline) }
+
+  for spot in chosen { set_beneath(edit outline[spot.at], spot.inner, false) }
 }
 
 // What a veil covers: a copy's outermost pieces, or with none, the hand-built block itself.
@@ -86,6 +119,7 @@ pub fn dissolve(edit block: Block, shelf: Shelf) {
   block.veils = 0
 }
 
+// Changes the block's own setting, or the copy's override on `inner`, and leaves any veil on.
 fn set_beneath(edit block: Block, inner: Piece?, is_hidden: Bool) {
   claim is_same_but_for_visibility(old block, block)
 
