@@ -103,13 +103,18 @@ pub fn Instance.inner_ids(self, copy_id: Str, outer: Str) -> List<Id> {
   found.filter(inner => @outer_id(copy_id, inner) == outer)
 }
 
-// How `instance`, which is the body of `block`, shows one of its master's pieces.
-pub fn Instance.show(self, block: Block, piece: Piece) -> Piece {
-  Piece {
-    id: @outer_id(block.id, piece.id),
-    depth: block.depth + piece.depth,
-    content: @patch(piece.id).apply(piece.content).hidden_if(block.is_veiled_at(piece.depth)),
-  }
+// The piece of a hand-built block, whose body has `content`.
+pub fn Block.render_own(self, content: Content) -> Piece { @piece(@id, 0, content) }
+
+// What a copy, whose body is `instance`, makes of one of its master's pieces.
+pub fn Block.render_inner(self, instance: Instance, inner: Piece) -> Piece {
+  overridden = instance.patch(inner.id).apply(inner.content)
+  @piece(instance.outer_id(@id, inner.id), inner.depth, overridden)
+}
+
+// Every piece is made here, so this is the one place where a veil takes effect.
+fn Block.piece(self, take id: Id, depth: Int, take content: Content) -> Piece {
+  Piece { id, depth: @depth + depth, content: content.hidden_if(@is_veiled_at(depth)) }
 }
 
 pub fn pieces_of(shelf: Shelf, master: MasterId) -> [Piece] {
@@ -135,9 +140,9 @@ pub fn Block.render(self, shelf: Shelf) -> List<Piece> {
   }
 
   match @body {
-    :own(content) => [Piece { id: @id, depth: @depth, content: content.hidden_if(@veils > 0) }]
+    :own(content) => [@render_own(content)]
     :instance(instance) =>
-      pieces_of(shelf, instance.master).map(piece => instance.show(self, piece))
+      pieces_of(shelf, instance.master).map(inner => @render_inner(instance, inner))
   }
 }
 

@@ -64,7 +64,7 @@ fn show_together(edit outline: List<Block>, chosen: [Size], shelf: Shelf) {
   // A block with no veil was hidden by its own settings, and not along with the others.
   hidden_singly = chosen.filter(at => outline[at].veils == 0)
   remove_shared_veils(edit outline, chosen.filter(at => outline[at].veils > 0))
-  if chosen.any(at => not spots.are_hidden(outline[at].render(shelf))) {
+  if chosen.any(at => not visibility.are_hidden(outline[at].render(shelf))) {
     show_each(edit outline, shown_by_master(top_spots(outline, hidden_singly, shelf)))
     return
   }

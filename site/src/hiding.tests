@@ -68,7 +68,7 @@ test "a copy that's hidden and shown again still hides what its master does" {
   var outline: List<Block> = copy site.blocks_at(shop)
   for is_hidden in [true, false] {
     set_run_hidden(edit outline, site.blocks_at(shop), is_hidden, site.library.shelf())
-    expect spots.are_hidden(render(outline, site.library.shelf())) == is_hidden
+    expect visibility.are_hidden(render(outline, site.library.shelf())) == is_hidden
   }
 
   expect outline == site.blocks_at(shop)

@@ -3,7 +3,6 @@ import ./blocks { Block, Id, Instance, MasterId, Piece, Shelf, pieces_of }
 import ./content { Content, Field, Kind, Patch }
 import ./library { Library }
 import ./outlines { parent_of, span_of }
-import ./visibility
 
 // `at` is a block's position. If that's a copy, `inner` is the piece of its master that was picked.
 pub data Spot { at: Size, inner: Piece? = none }
@@ -20,16 +19,22 @@ pub fn locate(outline: [Block], id: Id, shelf: Shelf) -> Spot? {
   none
 }
 
-// It's none for a copy as a whole, and leaves out any veil.
-pub fn Spot.shown(self, outline: [Block]) -> Content? {
+// The settings that the inspector changes, which leave out any veil. A copy as a whole has none.
+pub fn Spot.settings(self, outline: [Block]) -> Content? {
   match outline[@at].body {
     :own(own) => own
     :instance(instance) => @inner.map(inner => instance.patch(inner.id).apply(inner.content))
   }
 }
 
-pub fn Spot.is_hidden(self, outline: [Block]) -> Bool {
-  outline[@at].is_veiled_at(@inner?.depth else 0) or @shown(outline)?.is_hidden == true
+// The piece that was picked, or for a copy as a whole, all of its own.
+pub fn Spot.render(self, outline: [Block], shelf: Shelf) -> List<Piece> {
+  block = outline[@at]
+  if block.body is :instance(instance) and @inner is some(inner) {
+    return [block.render_inner(instance, inner)]
+  }
+
+  block.render(shelf)
 }
 
 pub fn Spot.overridden(self, outline: [Block]) -> List<Field> {
@@ -48,7 +53,7 @@ pub fn Spot.origins(self, outline: [Block], masters: Library, shelf: Shelf) -> L
 // Sets the fields that `change` has. In a copy they're overrides, unless they match the master.
 pub fn Spot.restyle(self, edit outline: List<Block>, change: Patch) {
   claim @is_all_that_differs(old outline, outline)
-  claim @shown(outline) == @shown(old outline).map(was => change.apply(was))
+  claim @settings(outline) == @settings(old outline).map(was => change.apply(was))
   claim if @inner is some(inner) and (old outline)[@at].body is :instance(_) {
     every field: Field {
       wanted = change.only(field)
@@ -150,11 +155,6 @@ pub fn Spot.set_kind(self, edit outline: List<Block>, kind: Kind) {
   }
 
   if edit outline[@at].body is :own(own) and own.kind.role == kind.role { own.kind = kind }
-}
-
-// Whether the outermost of some pieces are all hidden.
-pub fn are_hidden(pieces: [Piece]) -> Bool {
-  not pieces.is_empty() and visibility.shown_positions(pieces).is_empty()
 }
 
 // The ids of the outermost of some pieces.

@@ -30,6 +30,12 @@ pub fn shown_positions(pieces: [Piece]) -> List<Size> {
   positions
 }
 
+// Whether a piece, a copy or a selection counts as hidden. It does if a visitor would see none of
+// its pieces, leaving aside the blocks around them.
+pub fn are_hidden(pieces: [Piece]) -> Bool {
+  not pieces.is_empty() and shown_positions(pieces).is_empty()
+}
+
 pub fn only_adds_hidden(before: [Piece], after: [Piece]) -> Bool {
   claim if result { looks_the_same(before.map(sight), after.map(sight)) }
 

@@ -20,6 +20,9 @@ pub data Row {
   comes_last: Bool,
 }
 
+// It's none for a copy's own row.
+pub fn Row.piece(self) -> Piece? { Piece { id: @id, depth: @depth, content: try @content } }
+
 pub fn weave(outline: [Block], shelf: Shelf) -> List<Piece> {
   claim result.map(sight) == woven(outline, shelf)
 
@@ -29,7 +32,7 @@ pub fn weave(outline: [Block], shelf: Shelf) -> List<Piece> {
 
   var pieces = List<Piece>()
   for row in rows(outline, shelf) {
-    if row.content is some(content) { pieces.push(Piece { id: row.id, depth: row.depth, content }) }
+    if row.piece() is some(piece) { pieces.push(piece) }
   }
 
   pieces
@@ -97,17 +100,18 @@ fn rows_of(block: Block, owner: Size, slot: Slot, shelf: Shelf) -> List<Row> {
   (level, depth, comes_last) = (slot.level, slot.depth, slot.comes_last)
   first = Row { id: block.id, level, depth, content: none, owner, inner: none, comes_last }
   match block.body {
-    :own(content) => [Row { ..first, content: content.hidden_if(block.veils > 0) }]
-    :instance(instance) => [first] + pieces_of(shelf, instance.master).map(piece => Row {
-      id: instance.outer_id(block.id, piece.id),
-      level: level + 1 + piece.depth,
-      depth: depth + piece.depth,
-      content: instance.patch(piece.id)
-        .apply(piece.content)
-        .hidden_if(block.is_veiled_at(piece.depth)),
-      owner,
-      inner: piece.id,
-      comes_last: false,
+    :own(content) => [Row { ..first, content: block.render_own(content).content }]
+    :instance(instance) => [first] + pieces_of(shelf, instance.master).map(inner => {
+      piece = block.render_inner(instance, inner)
+      Row {
+        id: piece.id,
+        level: level + 1 + inner.depth,
+        depth: depth + inner.depth,
+        content: piece.content,
+        owner,
+        inner: inner.id,
+        comes_last: false,
+      }
     })
   }
 }

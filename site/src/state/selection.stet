@@ -3,6 +3,7 @@ import ../blocks { Block, Id, Piece, render }
 import ../outlines { Span }
 import ../spots { Spot }
 import ../unfolding { Unfolded }
+import ../visibility
 import ../website { Place }
 import ./screens
 import ./store
@@ -61,18 +62,16 @@ pub live inner: Piece? = if @count == 1 { @spot?.inner } else { none }
 // The id that it has in the open outline.
 pub live piece_id: Id? = if @inner is none { none } else { @anchor }
 
-// The pieces to draw a frame around.
-pub live framed: List<Id> = if @piece_id is some(id) {
-  [id]
+live pieces: List<Piece> = if @inner is not none and @spot is some(spot) {
+  spot.render(@open_blocks, store.shelf)
 } else {
-  spots.roots(render(@chosen, store.shelf))
+  render(@chosen, store.shelf)
 }
 
-pub live is_hidden = if @inner is not none {
-  @spot?.is_hidden(@open_blocks) == true
-} else {
-  spots.are_hidden(render(@chosen, store.shelf))
-}
+// The pieces to draw a frame around.
+pub live framed: List<Id> = spots.roots(@pieces)
+
+pub live is_hidden = visibility.are_hidden(@pieces)
 
 fn locate(id: Id?) -> Spot? { spots.locate(@open_blocks, try id, store.shelf) }
 

@@ -59,11 +59,11 @@ view Overrides(at: Size) {
       </li>
     }
     for inner in pieces_of(store.shelf, instance.master) if instance.overrides.has(inner.id) {
-      shown = instance.show(block, inner)
+      piece = block.render_inner(instance, inner)
       <li>
-        <button class="plain" on.click={selection.pick(shown.id)}>
-          <KindIcon kind={shown.content.kind}/>
-          <span>{shown.content.summary()}</span>
+        <button class="plain" on.click={selection.pick(piece.id)}>
+          <KindIcon kind={piece.content.kind}/>
+          <span>{piece.content.summary()}</span>
           <small>{instance.patch(inner.id).fields().map(field => field.label).join(", ")}</small>
         </button>
       </li>

@@ -15,22 +15,22 @@ const swatches = [
 
 const emojis = ["🌿", "🌵", "🌸", "🌻", "🍋", "🎁", "🏡", "🚀"]
 
-pub view Fields(shown: Content, overridden: [Field], is_own: Bool) {
+pub view Fields(settings: Content, overridden: [Field], is_own: Bool) {
   <div class="fields" on.focusout={store.end_burst()}>
-    if is_own { <KindField kind={shown.kind}/> }
-    if shown.kind.has_words() {
-      <Labeled field={:words} overridden={overridden}><WordsField shown={shown}/></Labeled>
+    if is_own { <KindField kind={settings.kind}/> }
+    if settings.kind.has_words() {
+      <Labeled field={:words} overridden={overridden}><WordsField settings={settings}/></Labeled>
     }
-    if shown.kind != :picture {
+    if settings.kind != :picture {
       <Labeled field={:ink} overridden={overridden}>
-        <PaintField field={:ink} paint={shown.ink}/>
+        <PaintField field={:ink} paint={settings.ink}/>
       </Labeled>
     }
     <Labeled field={:fill} overridden={overridden}>
-      <PaintField field={:fill} paint={shown.fill}/>
+      <PaintField field={:fill} paint={settings.fill}/>
     </Labeled>
-    if shown.kind.can_link() {
-      <Labeled field={:link} overridden={overridden}><LinkField link={shown.link}/></Labeled>
+    if settings.kind.can_link() {
+      <Labeled field={:link} overridden={overridden}><LinkField link={settings.link}/></Labeled>
     }
     <Labeled field={:visibility} overridden={overridden}>
       <label>
@@ -78,15 +78,15 @@ view KindField(kind: Kind) {
   }
 }
 
-view WordsField(shown: Content) {
+view WordsField(settings: Content) {
   <textarea
     id="words"
     aria-label="Words"
     rows="1"
-    value={shown.words}
+    value={settings.words}
     on.input={styling.adjust(Patch { words: value })}
   ></textarea>
-  if shown.kind == :picture {
+  if settings.kind == :picture {
     <div class="swatches">
       for emoji in emojis {
         <button class="plain emoji" on.click={styling.restyle(Patch { words: emoji })}>

@@ -29,13 +29,13 @@ pub view Inspector() {
 view OneBlock(spot: Spot) {
   block = selection.open_blocks.get(spot.at) else return
 
-  if spot.shown(selection.open_blocks) is some(shown) {
+  if spot.settings(selection.open_blocks) is some(settings) {
     <section>
       if spot.inner is not none {
-        <h2><KindIcon kind={shown.kind}/>"{shown.kind.label} in this copy"</h2>
+        <h2><KindIcon kind={settings.kind}/>"{settings.kind.label} in this copy"</h2>
       }
       <Fields
-        shown={shown}
+        settings={settings}
         overridden={spot.overridden(selection.open_blocks)}
         is_own={block.body is :own(_)}
       />

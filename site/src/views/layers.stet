@@ -3,13 +3,13 @@ import icons { Icon }
 import extra/tree_view
 import extra/tree_view/movable
 import extra/viewers/trees
-import ../blocks { Id }
+import ../blocks { Id, Piece }
 import ../content { Kind }
-import ../spots
 import ../state/arranging
 import ../state/selection
 import ../state/store
 import ../state/styling
+import ../visibility
 import ./icon_button { IconButton }
 import ./kind_icon { KindIcon }
 
@@ -36,6 +36,12 @@ fn list_layers() -> List<Layer> {
   var listed = List<Layer>()
   for row in selection.layers.rows {
     block = selection.open_blocks[row.owner]
+    pieces: List<Piece> = if row.piece() is some(piece) {
+      [piece]
+    } else {
+      block.render(store.shelf)
+    }
+
     add(edit listed, Layer {
       id: row.id,
       owner: block.id,
@@ -43,7 +49,7 @@ fn list_layers() -> List<Layer> {
       label: row.content?.summary()
         else store.masters.name_of(block.master() else panic("it's a copy")),
       kind: row.content?.kind,
-      is_hidden: row.content?.is_hidden else spots.are_hidden(block.render(store.shelf)),
+      is_hidden: visibility.are_hidden(pieces),
       is_added: row.inner is none and block.seat is not none,
     })
   }
