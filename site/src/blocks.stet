@@ -76,11 +76,6 @@ pub fn Instance.set_patch(edit self, target: Id, patch: Patch) {
   if patch.is_empty() { _ = @overrides.swap_remove(target) } else { @overrides[target] = patch }
 }
 
-pub fn Block.override_count(self) -> Int {
-  :instance(instance) = @body else return 0
-  instance.overrides.values().sum(patch => patch.fields().size) + if @veils > 0 { 1 } else { 0 }
-}
-
 // The id that a master's piece has in the outline that holds the copy `copy_id`. An id is a
 // path through copies, such as "buy/label", and an alias for "buy" covers all that's inside it.
 pub fn Instance.outer_id(self, copy_id: Str, inner: Str) -> Id {

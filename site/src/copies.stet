@@ -8,6 +8,7 @@ import ./content { Patch }
 import ./hiding
 import ./library { Master, is_current }
 import ./nested_copies
+import ./nesting
 import ./outlines { Span, at_depth, span_of, splice }
 import ./spots
 import ./unfolding { Unfolded }
@@ -81,7 +82,8 @@ fn free_all(block: Block, instance: Instance, master: Master, shelf: Shelf) -> L
 // A veil in a master stays, unless it would then cover a piece that the copy shows.
 fn ready_for(instance: Instance, take inner: Block, shelf: Shelf) -> Block {
   if inner.veils > 0
-      and spots.roots(inner.render(shelf)).any(id => instance.patch(id).is_hidden == false) {
+      and nesting.outermost_ids(inner.render(shelf))
+        .any(id => instance.patch(id).is_hidden == false) {
     hiding.dissolve(edit inner, shelf)
   }
 

@@ -8,6 +8,7 @@ import ./helpers {
   addition, button_id, card_id, copy_of, home, own, restyle, set_hidden, shop, small_site, words_at,
 }
 import ./impact
+import ./overrides
 import ./publishing
 import ./sessions/edits
 import ./sessions/hides
@@ -122,7 +123,7 @@ test "a Shown override that its master has come to agree with outlasts Hide and 
 
   before = copy site
   for is_hidden in [true, true, false] { set_hidden(edit site, home, "a/name", is_hidden) }
-  expect site == before and site.blocks_at(home)[0].override_count() == 1
+  expect site == before and overrides.count(site.blocks_at(home)) == 1
 }
 
 test "a copy that's hidden in a master comes back as it was, once the copy around it is detached" {

@@ -2,6 +2,7 @@ import ./backups
 import ./helpers {
   addition, button_id, card_id, copy_of, home, own, restyle, set_hidden, small_site, words_at,
 }
+import ./overrides
 import ./publishing
 import ./sample/nursery
 import ./sessions/edits { places }
@@ -97,7 +98,7 @@ test "a lookalike needn't have what its master hides, which stays hidden" {
   expect summary(site) == ["x: Card 0"]
   adopt(edit site, find(site))
   [adopted] = site.blocks_at(home) else panic("it's one copy")
-  expect words_at(site, home) == ["Fern", "Order"] and adopted.override_count() == 0
+  expect words_at(site, home) == ["Fern", "Order"] and overrides.count([adopted]) == 0
 }
 
 test "adopting keeps the overrides on a nested copy's hidden block" {

@@ -21,6 +21,10 @@ pub fn nest(pieces: [Piece]) -> List<Node> {
   nodes
 }
 
+pub fn outermost_ids(pieces: [Piece]) -> List<Id> {
+  pieces.filter(piece => piece.depth == pieces[0].depth).map(piece => piece.id)
+}
+
 // Whether these pieces are meant to run across a page, as a footer does and a card doesn't.
 pub fn spans_page(pieces: [Piece]) -> Bool {
   pieces.any(piece => piece.content.kind is :band | :hero | :bar | :columns)

@@ -125,26 +125,6 @@ pub fn Spot.nearest_copy(self, outline: [Block]) -> Size? {
   at
 }
 
-// The additions of the copy at `at`, without the blocks that they hold.
-pub fn additions(outline: [Block], at: Size) -> List<Block> {
-  outline[at..span_of(outline, at).end].filter(block => block.depth == outline[at].depth + 1)
-}
-
-// Each addition counts as one override, with all that's inside it.
-pub fn count_overrides(outline: [Block]) -> Int {
-  var count = 0, at = 0
-  while outline.get(at) is some(block) {
-    if block.master() is none {
-      at += 1
-    } else {
-      count += block.override_count() + additions(outline, at).size
-      at = span_of(outline, at).end
-    }
-  }
-
-  count
-}
-
 // Changes a block to another kind with the same role, on which its overrides still make sense.
 pub fn Spot.set_kind(self, edit outline: List<Block>, kind: Kind) {
   claim is_restyled_at(old outline, outline, @at)
@@ -155,11 +135,6 @@ pub fn Spot.set_kind(self, edit outline: List<Block>, kind: Kind) {
   }
 
   if edit outline[@at].body is :own(own) and own.kind.role == kind.role { own.kind = kind }
-}
-
-// The ids of the outermost of some pieces.
-pub fn roots(pieces: [Piece]) -> List<Id> {
-  pieces.filter(piece => piece.depth == pieces[0].depth).map(piece => piece.id)
 }
 
 spec fn Spot.overrides(self, outline: [Block]) -> Patch {

@@ -1,7 +1,7 @@
 // Hide and Show on any selection, as the editor does them.
 import ../blocks { Block, Id, render }
 import ../hiding
-import ../spots
+import ../nesting
 import ../weaving { Row }
 import ../website { Place, Site }
 import ./edits { layers_at, pieces_at }
@@ -18,7 +18,7 @@ fn select(site: Site, place: Place, one: Row, other: Row) -> Selection {
   (layers, shelf) = (layers_at(site, place), site.library.shelf())
   span = layers.span_between(one.id, other.id) else panic("both are rows")
   run = layers.blocks[span.start..span.end]
-  Selection { target: :run(run), pieces: spots.roots(render(run, shelf)) }
+  Selection { target: :run(run), pieces: nesting.outermost_ids(render(run, shelf)) }
 }
 
 fn Selection.is_hidden(self, site: Site, place: Place) -> Bool {

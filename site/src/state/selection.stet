@@ -1,5 +1,6 @@
 // The outline that's open in the editor, and what's selected in it.
 import ../blocks { Block, Id, Piece, render }
+import ../nesting
 import ../outlines { Span }
 import ../spots { Spot }
 import ../unfolding { Unfolded }
@@ -69,7 +70,7 @@ live pieces: List<Piece> = if @inner is not none and @spot is some(spot) {
 }
 
 // The pieces to draw a frame around.
-pub live framed: List<Id> = spots.roots(@pieces)
+pub live framed: List<Id> = nesting.outermost_ids(@pieces)
 
 pub live is_hidden = visibility.are_hidden(@pieces)
 

@@ -1,6 +1,7 @@
 // Making a master of the selection, and detaching the selected copy.
 import widgets/toasts
 import ../lookalikes
+import ../nesting
 import ../spots
 import ../website { Place, Site }
 import ./selection
@@ -20,7 +21,7 @@ pub fn make_master(name: Str) {
 
 pub fn detach() {
   (some(place), some(spot)) = (selection.place, selection.spot) else return
-  freed = spots.roots(selection.open_blocks[spot.at].render(store.shelf))
+  freed = nesting.outermost_ids(selection.open_blocks[spot.at].render(store.shelf))
   var next = as_in_layers(place)
   lookalikes.detach_and_leave_alone(edit next, place, spot.at)
   if not store.save(next) { return }

@@ -17,7 +17,9 @@ fn name_copies() -> Map<Id, Text> {
   var names = Map<Id, Text>()
   for block in selection.open_blocks {
     master = block.master() else continue
-    for id in spots.roots(block.render(store.shelf)) { names[id] = store.masters.name_of(master) }
+    for id in nesting.outermost_ids(block.render(store.shelf)) {
+      names[id] = store.masters.name_of(master)
+    }
   }
 
   names
@@ -26,7 +28,7 @@ fn name_copies() -> Map<Id, Text> {
 // The outermost pieces of each addition.
 live added = selection.open_blocks
   .filter(block => block.seat is not none)
-  .flat_map(block => spots.roots(block.render(store.shelf)))
+  .flat_map(block => nesting.outermost_ids(block.render(store.shelf)))
 
 pub view Canvas(is_narrow: Bool) {
   live pieces = visibility.shown(render(selection.open_blocks, store.shelf))

@@ -3,6 +3,7 @@ import icons { Icon }
 import ../blocks { pieces_of }
 import ../content { Field }
 import ../outlines { span_of }
+import ../overrides
 import ../spots { Spot }
 import ../state/screens
 import ../state/selection
@@ -37,7 +38,7 @@ pub view AdditionPanel(at: Size) {
 view Overrides(at: Size) {
   block = selection.open_blocks.get(at) else return
   :instance(instance) = block.body else return
-  count = spots.count_overrides(selection.open_blocks[at..span_of(selection.open_blocks, at).end])
+  count = overrides.count(selection.open_blocks[at..span_of(selection.open_blocks, at).end])
 
   if count == 0 {
     <p class="muted">"This copy has no overrides, so it follows its master exactly."</p>
@@ -68,7 +69,7 @@ view Overrides(at: Size) {
         </button>
       </li>
     }
-    for added in spots.additions(selection.open_blocks, at) {
+    for added in overrides.additions(selection.open_blocks, at) {
       <li>
         <button class="plain" on.click={selection.pick(added.id)}>
           match added.body {

@@ -1,6 +1,7 @@
 // Below a master, every page that shows it, drawn as it would be with the draft published.
 import ../blocks { MasterId }
 import ../impact { Impact }
+import ../nesting
 import ../spots
 import ../state/dialogs
 import ../state/drafting
@@ -52,7 +53,8 @@ view Strip(outcome: Impact) {
   <ul class="strip">
     for page in outcome.pages {
       // A footer by itself would look the same on every page, so show what's above it too.
-      is_at_foot = page.first_use > 0 and spots.roots(page.after[page.first_use..]).size <= 1
+      is_at_foot =
+        page.first_use > 0 and nesting.outermost_ids(page.after[page.first_use..]).size <= 1
       <li class="tile" class.at-foot={is_at_foot} class.affected={page.is_changed()}>
         <a href={screens.address(:editor(:page(page.id)))} aria-label="Open {page.title}">
           <Thumbnail

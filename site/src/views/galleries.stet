@@ -2,6 +2,7 @@
 import icons { Icon }
 import ../blocks { Block, pieces_of, render }
 import ../library { Master }
+import ../overrides
 import ../spots
 import ../state/screens
 import ../state/store
@@ -41,8 +42,8 @@ view PageTile(page: WebPage) {
 
 fn count_copies(outline: [Block]) -> Text {
   copies = outline.count(block => block.master() is not none)
-  overrides = spots.count_overrides(outline)
-  "{copies.with_noun("copy", "copies")} · {overrides.with_noun("override", "overrides")}"
+  overridden = overrides.count(outline)
+  "{copies.with_noun("copy", "copies")} · {overridden.with_noun("override", "overrides")}"
 }
 
 pub view MasterGallery() {
