@@ -3,9 +3,9 @@ import ./content { Patch }
 import ./helpers {
   addition, button_id, card_id, copy_of, home, lost_patch, own, restyle, shop, small_site, words_at,
 }
-import ./impact
 import ./labels
 import ./outlines { Span }
+import ./rescues
 import ./website { Place }
 
 fn drafted(id: Int, changed: [Block]) -> Site {
@@ -180,8 +180,8 @@ test "an addition is listed as one orphan before it's discarded, and can move to
   expect publish(site, card_id, orphans_of(site, card_id)).blocks_at(home)
     == [copy_of("a", 0, card_id)]
 
-  expect impact.rescues(site, card_id).map(it => (it.lost.id, it.saved)) is [("box", 1)]
-  moved = publish(impact.hand_over(site, card_id, "box", "pile"), card_id, [])
+  expect rescues.find(site, card_id).map(it => (it.lost.id, it.saved)) is [("box", 1)]
+  moved = publish(rescues.hand_over(site, card_id, "box", "pile"), card_id, [])
   expect words_at(moved, home) == ["Fern", "New", "Buy", "Order"]
 }
 

@@ -5,6 +5,7 @@ import ../helpers { copy_of, own }
 import ../impact
 import ../nesting
 import ../outlines { Direction, Span }
+import ../rescues
 import ../starters
 import ../unfolding { Unfolded }
 import ../visibility
@@ -266,15 +267,15 @@ pub fn masters_of(outline: [Block]) -> List<MasterId?> { outline.map(block => bl
 // The heir takes the lost piece's id, and saves as many overrides as the button promised.
 fn hand_over(edit site: Site, place: Place, step: Step) {
   :master(id) = place else return
-  if impact.rescues(site, id).is_empty() { replace_block(edit site, place, step) }
-  offered = impact.rescues(site, id)
+  if rescues.find(site, id).is_empty() { replace_block(edit site, place, step) }
+  offered = rescues.find(site, id)
   if offered.is_empty() { return }
 
   rescue = offered[step.other % offered.size]
   heir = rescue.heirs[step.one % rescue.heirs.size]
   (before, at_risk) = (pieces_at(site, place), impact.of_draft(site, id)?.orphaned else [])
   linked = masters_of(site.blocks_at(place))
-  site = impact.hand_over(site, id, rescue.lost.id, heir.id)
+  site = rescues.hand_over(site, id, rescue.lost.id, heir.id)
   expect masters_of(site.blocks_at(place)) == linked
   expect pieces_at(site, place) == before.map(piece => if piece == heir {
     Piece { ..piece, id: rescue.lost.id }
@@ -289,9 +290,9 @@ fn hand_over(edit site: Site, place: Place, step: Step) {
   // The other offers stand, less the block that's now taken.
   others = offered
     .filter(it => it != rescue)
-    .map(it => impact.Rescue { ..it, heirs: it.heirs.filter(other => other != heir) })
+    .map(it => rescues.Rescue { ..it, heirs: it.heirs.filter(other => other != heir) })
     .filter(it => not it.heirs.is_empty())
-  standing = impact.rescues(site, id)
+  standing = rescues.find(site, id)
   if at_risk.all(orphan => orphan.lost is :setting(_)) {
     expect standing == others
   } else {

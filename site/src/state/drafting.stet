@@ -4,6 +4,7 @@ import ../blocks { Id, MasterId }
 import ../impact { Impact }
 import ../orphans { Orphan }
 import ../publishing
+import ../rescues
 import ./dialogs
 import ./selection
 import ./store
@@ -21,7 +22,7 @@ pub fn discard() {
 }
 
 pub fn hand_over(lost: Id, heir: Id) {
-  store.save(impact.hand_over(store.site, @master else return, lost, heir))
+  store.save(rescues.hand_over(store.site, @master else return, lost, heir))
 }
 
 // `accepted` has the orphans that the person agreed to lose.

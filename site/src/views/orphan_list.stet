@@ -3,9 +3,9 @@ import fields
 import icons { Icon }
 import extra/data_table
 import ../blocks { Id, MasterId, pieces_of, render }
-import ../impact { Rescue }
 import ../labels
 import ../orphans { Orphan }
+import ../rescues { Rescue }
 import ../state/drafting
 import ../state/store
 
@@ -54,7 +54,7 @@ pub view OrphanList(master: MasterId, orphaned: [Orphan]) {
       {@losses.size.with_noun("override would lose its block", "overrides would lose their blocks")}
     </h3>
     <data_table.Table table={@table} label="Orphaned overrides" style.max-height="19rem"/>
-    for rescue in impact.rescues(store.site, master) key rescue.lost.id {
+    for rescue in rescues.find(store.site, master) key rescue.lost.id {
       <RescueRow rescue={rescue} old_labels={@old_labels} new_labels={@new_labels}/>
     }
   </section>
