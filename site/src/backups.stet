@@ -1,7 +1,7 @@
 // A whole site as a file, to keep or to hand to a teammate.
 import json
 import ./blocks { Block, Shelf, render }
-import ./lookalikes
+import ./old_saves
 import ./orphans
 import ./outlines
 import ./website { Site }
@@ -21,11 +21,11 @@ pub fn read(text: Str) -> Site? {
 
   // Every field has a default, so most JSON objects read as a site that has never had a page.
   if not 0 < site.last_id <= highest_last_id or not is_sound(site) { return none }
-  lookalikes.mark_listed(site)
+  old_saves.upgrade(site)
 }
 
 // The site that the browser has stored, which is this editor's own work.
-pub fn read_stored(text: Str) -> Site? { lookalikes.mark_listed(try json.try_decode<Site>(text)) }
+pub fn read_stored(text: Str) -> Site? { old_saves.upgrade(try json.try_decode<Site>(text)) }
 
 // What the editor takes for granted about a site, and keeps true.
 pub fn is_sound(site: Site) -> Bool {

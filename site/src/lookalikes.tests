@@ -1,7 +1,10 @@
 import ./backups
+import ./blocks { Block, MasterId }
+import ./content { Patch }
 import ./helpers {
   addition, button_id, card_id, copy_of, home, own, restyle, set_hidden, small_site, words_at,
 }
+import ./outlines { Span }
 import ./overrides
 import ./publishing
 import ./sample/nursery
@@ -61,7 +64,7 @@ test "whatever is detached, in any page or master, can be adopted again" {
     master = block.master() else continue
     var site = copy sample
     site.detach(place, at)
-    offered = matches_at(site, place, site.library.shelf())
+    offered = matching.matches_at(site, place, site.library.shelf())
     expect offered.any(it => it.span.start == at and it.master == master)
     for found in offered {
       var next = copy site
@@ -73,13 +76,13 @@ test "whatever is detached, in any page or master, can be adopted again" {
 test "a detached copy is left alone with all that's inside it, and its neighbors aren't" {
   var site =
     site_with([copy_of("a", 0, card_id, [("buy/label", "Buy")])] + card("x", "Fern", "Order"))
-  detach_and_leave_alone(edit site, home, 0)
+  site.detach_and_leave_alone(home, 0)
   expect summary(site) == ["x: Card 0"]
 
-  detach_and_leave_alone(edit site, home, 2)
+  site.detach_and_leave_alone(home, 2)
   site.set_blocks(home, site.blocks_at(home)[..1] + site.blocks_at(home)[2..])
   expect summary(site) == ["x: Card 0"]
-  reconsider(edit site)
+  left_alone.reconsider(edit site)
   expect summary(site) == ["a/buy/label: Button 0", "x: Card 0"]
 }
 
@@ -156,7 +159,7 @@ fn four_cards() -> Site {
 test "a lookalike that's kept off the list doesn't keep off the smaller ones beside it" {
   var site = four_cards()
   expect summary(site) == ["c: Pair 4"] and count_left_alone(site) == 0
-  leave_alone(edit site, 11, Span { start: 1, end: 4 })
+  left_alone.mark_on_page(edit site, 11, Span { start: 1, end: 4 })
   expect summary(site) == ["d: Card 0"] and count_left_alone(site) == 1
 }
 
@@ -171,7 +174,7 @@ test "an older backup's list covers all of a lookalike's outermost blocks" {
 test "a copy that takes the place of blocks that were left alone is left alone, and its master isn't" {
   var site = four_cards()
   span = Span { start: 1, end: 4 }
-  leave_alone(edit site, 11, span)
+  left_alone.mark_on_page(edit site, 11, span)
   if each(true, false) {
     _ = site.adopt(home, span, card_id)
   } else {

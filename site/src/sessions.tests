@@ -4,6 +4,7 @@ import random
 import ./backups
 import ./blocks { MasterId, Piece, render }
 import ./helpers { lost_patch, small_site }
+import ./left_alone
 import ./lookalikes
 import ./orphans { Orphan }
 import ./outlines
@@ -69,7 +70,7 @@ type Spared = Set<(Int, Text)>
 
 fn leave_one_alone(edit site: Site, edit spared: Spared) {
   first = lookalikes.find(site).first() else return
-  lookalikes.leave_alone(edit site, first.page, first.found.span)
+  left_alone.mark_on_page(edit site, first.page, first.found.span)
   for piece in first.found.pieces { spared.add((first.page, piece.id)) }
 }
 
@@ -78,7 +79,7 @@ fn adopt_listed(edit site: Site, stride: Int, spared: Spared) {
   found = lookalikes.find(site)
   expect not found.any(it => it.found.pieces.any(piece => spared.has((it.page, piece.id))))
   var reconsidered = copy site
-  lookalikes.reconsider(edit reconsidered)
+  left_alone.reconsider(edit reconsidered)
   expect lookalikes.count_left_alone(site)
     == lookalikes.find(reconsidered).count(it => not found.has(it))
 

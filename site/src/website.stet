@@ -2,6 +2,7 @@
 import json { Json }
 import ./blocks { Block, Id, Instance, MasterId, Shelf, pieces_of, render, sights }
 import ./copies
+import ./left_alone
 import ./library { Library, Master, holds_none_of, is_shelf_of }
 import ./nested_copies
 import ./outlines { Span }
@@ -172,6 +173,25 @@ pub fn Site.detach(edit self, place: Place, at: Size) {
   id = @blocks_at(place)[at].master() else return
   master = @library.find(id) else return
   @set_blocks(place, copies.detach(@blocks_at(place), at, master, @library.shelf()))
+}
+
+// Detaches a copy, and keeps Adopt all from linking it again, or anything that was inside it.
+pub fn Site.detach_and_leave_alone(edit self, place: Place, at: Size) {
+  claim if place is :page(_) or (old self).has(place) { shows_the_same(old self, self, place) }
+
+  claim every other: Place {
+    other == place or identical(@blocks_at(other), (old self).blocks_at(other))
+  }
+
+  claim @pages.map(page => (page.title, page.file))
+    == (old self).pages.map(page => (page.title, page.file))
+
+  following = @blocks_at(place).size - outlines.span_of(@blocks_at(place), at).end
+  @detach(place, at)
+
+  :page(id) = place else return
+  freed = Span { start: at, end: @blocks_at(place).size - following }
+  left_alone.mark_on_page(edit self, id, freed)
 }
 
 // Whether a copy of a master can go here without ending up inside itself.

@@ -2,6 +2,7 @@
 import ../copies
 import ../library { Master }
 import ../lookalikes
+import ../matching
 import ../starters { Part, text }
 import ../website { Site, slug }
 import ./parts {
@@ -214,7 +215,7 @@ fn add_as_built(edit made: Site, title: Str, outline: Part) {
 // Makes a copy of whatever looks like one of the masters so far.
 fn linked(edit made: Site, take outline: Part) -> Part {
   shelf = made.library.shelf()
-  for found in reverse lookalikes.matches_in(outline, made.library.masters, shelf) {
+  for found in reverse matching.matches_in(outline, made.library.masters, shelf) {
     master = made.library.find(found.master) else panic("a match has a master")
     outline = copies.adopt(outline, found.span, master, "", shelf) else panic("a match fits")
   }

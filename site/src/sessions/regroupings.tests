@@ -3,7 +3,7 @@ import ../blocks { Block, MasterId, Shelf, render }
 import ../content { Content }
 import ../helpers { own }
 import ../library { Library, Master }
-import ../lookalikes
+import ../matching
 import ../outlines { Span }
 import ../visibility
 import ../website { Place, Site }
@@ -14,7 +14,7 @@ pub fn detach(edit site: Site, place: Place, step: Step) {
   outline = before.blocks_at(place)
   at = step.one % outline.size
   master = before.library.find(outline[at].master() else return) else panic("it has a master")
-  lookalikes.detach_and_leave_alone(edit site, place, at)
+  site.detach_and_leave_alone(place, at)
 
   // The master's blocks and the copy's additions take its place, and nested copies stay linked.
   span = outlines.span_of(outline, at)
@@ -47,8 +47,8 @@ pub fn make_master(edit site: Site, place: Place, step: Step) {
   expect_same_later(before, site, place, :is_the_same)
 }
 
-pub fn adoptable(site: Site, place: Place) -> List<lookalikes.Match> {
-  lookalikes.matches_at(site, place, site.library.shelf())
+pub fn adoptable(site: Site, place: Place) -> List<matching.Match> {
+  matching.matches_at(site, place, site.library.shelf())
 }
 
 pub fn adopt(edit site: Site, place: Place, step: Step) {

@@ -1,6 +1,8 @@
 // The site's lookalikes, and what can be done about them.
 import widgets/toasts
-import ../lookalikes { Lookalike, Match }
+import ../left_alone
+import ../lookalikes { Lookalike }
+import ../matching { Match }
 import ./selection
 import ./store
 
@@ -12,7 +14,7 @@ pub live selected: Match? = match_at_selection()
 
 fn match_at_selection() -> Match? {
   (place, span) = (try selection.place, try selection.span)
-  lookalikes.matches_at(store.site, place, store.shelf).first_where(it => it.span.has(span.start))
+  matching.matches_at(store.site, place, store.shelf).first_where(it => it.span.has(span.start))
 }
 
 pub fn adopt(chosen: [Lookalike]) {
@@ -39,12 +41,12 @@ fn announce(count: Int) {
 pub fn leave_alone(lookalike: Lookalike) {
   if not @found.has(lookalike) { return }
   var next = copy store.site
-  lookalikes.leave_alone(edit next, lookalike.page, lookalike.found.span)
+  left_alone.mark_on_page(edit next, lookalike.page, lookalike.found.span)
   store.save(next)
 }
 
 pub fn reconsider() {
   var next = copy store.site
-  lookalikes.reconsider(edit next)
+  left_alone.reconsider(edit next)
   store.save(next)
 }

@@ -23,7 +23,7 @@ pub fn detach() {
   (some(place), some(spot)) = (selection.place, selection.spot) else return
   freed = nesting.outermost_ids(selection.open_blocks[spot.at].render(store.shelf))
   var next = as_in_layers(place)
-  lookalikes.detach_and_leave_alone(edit next, place, spot.at)
+  next.detach_and_leave_alone(place, spot.at)
   if not store.save(next) { return }
   for at, id in freed { selection.pick(id, extends: at > 0) }
   toasts.show("Detached. It looks the same, but no longer follows its master.")

@@ -1,6 +1,6 @@
 // The panel that describes and changes whatever is selected.
 import icons { Icon }
-import ../lookalikes { Match }
+import ../matching { Match }
 import ../spots { Spot }
 import ../state/adopting
 import ../state/selection
