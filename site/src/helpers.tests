@@ -84,6 +84,9 @@ pub fn lost_patch(orphan: Orphan) -> Patch {
   if orphan.lost is :setting(patch) { patch } else { Patch {} }
 }
 
+// For a new master whose stamp doesn't matter to the test.
+pub const any_stamp = 0
+
 pub const button_id = 1
 pub const card_id = 2
 pub const home = Place.page(11)

@@ -5,7 +5,8 @@ import ./content { Patch }
 import ./dead_links
 import ./exporting
 import ./helpers {
-  addition, button_id, card_id, copy_of, home, own, restyle, set_hidden, shop, small_site, words_at,
+  addition, any_stamp, button_id, card_id, copy_of, home, own, restyle, set_hidden, shop,
+  small_site, words_at,
 }
 import ./impact
 import ./overrides
@@ -53,7 +54,7 @@ test "detaching and making a master keep hidden blocks hidden" {
   set_hidden(edit site, shop, each("b/name", "b/buy/label"), true)
   before = render(site.blocks_at(shop), site.library.shelf())
   site.detach(shop, 0)
-  _ = site.make_master(shop, outlines.span_of(site.blocks_at(shop), 0), "Again")
+  _ = site.make_master(shop, outlines.span_of(site.blocks_at(shop), 0), "Again", any_stamp)
   expect render(site.blocks_at(shop), site.library.shelf()) == before
 }
 
@@ -82,7 +83,7 @@ fn layered_site() -> Site {
   site.set_blocks(:master(card_id), site.blocks_at(:master(card_id)) + more)
   site = publishing.publish(site, card_id, [])
   site.set_blocks(home, [own("shelf", 0, :stack), copy_of("a", 1, card_id)])
-  _ = site.make_master(home, outlines.span_of(site.blocks_at(home), 0), "Shelf")
+  _ = site.make_master(home, outlines.span_of(site.blocks_at(home), 0), "Shelf", any_stamp)
   added = addition(copy_of("added", 1, button_id), "shelf", after: "a/one")
   site.set_blocks(home, site.blocks_at(home) + [added, own("rule", 0, :divider)])
   site.set_blocks(shop, site.blocks_at(shop) + [own("x", 0, :quote), copy_of("c", 0, card_id)])

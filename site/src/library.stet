@@ -2,8 +2,7 @@
 import json { Json }
 import ./blocks { Block, MasterId, Shelf, agree_on, pieces_of, render, sight, sights }
 
-// Ids come from a count, so another site or another tab can give one to an unrelated master. The
-// stamp tells them apart. It's drawn at random when the master is made, or its site is opened.
+// The stamp is how Paste knows a master again, as pasting.stet explains.
 pub data Master { key id: MasterId, name: Text, blocks: List<Block>, stamp: Int = 0 }
 
 pub Master is Json

@@ -2,7 +2,8 @@ import ./backups
 import ./blocks { Block, MasterId }
 import ./content { Patch }
 import ./helpers {
-  addition, button_id, card_id, copy_of, home, own, restyle, set_hidden, small_site, words_at,
+  addition, any_stamp, button_id, card_id, copy_of, home, own, restyle, set_hidden, small_site,
+  words_at,
 }
 import ./outlines { Span }
 import ./overrides
@@ -34,7 +35,7 @@ test "a small lookalike has to share half of its settings, and the larger match 
 test "a large lookalike needs only the shape" {
   var site =
     site_with(card("a", "1", "2") + card("b", "3", "4") + card("c", "5", "6") + card("d", "7", "8"))
-  _ = site.make_master(home, Span { start: 0, end: 6 }, "Pair")
+  _ = site.make_master(home, Span { start: 0, end: 6 }, "Pair", any_stamp)
   expect summary(site) == ["c: Pair 4"]
 }
 
@@ -46,7 +47,7 @@ test "a lookalike may hold a copy only if the master holds the same one" {
   var site = site_with(card("x", "Fern", "Order"))
   _ = site.adopt(home, Span { start: 2, end: 3 }, button_id)
   expect summary(site) == ["x: Card 0"]
-  _ = site.make_master(home, Span { start: 2, end: 3 }, "Other button")
+  _ = site.make_master(home, Span { start: 2, end: 3 }, "Other button", any_stamp)
   expect find(site).is_empty()
 }
 
@@ -130,7 +131,7 @@ test "a run that hides, shows or adds a block isn't offered" {
 
   // Not even if a master does just the same.
   changed: List<Block> = site.blocks_at(home)
-  _ = site.make_master(home, Span { start: 0, end: changed.size }, "Same")
+  _ = site.make_master(home, Span { start: 0, end: changed.size }, "Same", any_stamp)
   site.set_blocks(home, changed)
   expect find(site).is_empty()
 }
@@ -152,7 +153,7 @@ fn four_cards() -> Site {
       + card("c", "Fern", "Order")
       + card("d", "Fern", "Order")
   )
-  _ = site.make_master(home, Span { start: 0, end: 6 }, "Pair")
+  _ = site.make_master(home, Span { start: 0, end: 6 }, "Pair", any_stamp)
   site
 }
 
@@ -178,7 +179,7 @@ test "a copy that takes the place of blocks that were left alone is left alone, 
   if each(true, false) {
     _ = site.adopt(home, span, card_id)
   } else {
-    _ = site.make_master(home, span, "Tile")
+    _ = site.make_master(home, span, "Tile", any_stamp)
   }
 
   expect site.blocks_at(home)[1].is_left_alone

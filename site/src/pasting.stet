@@ -1,19 +1,29 @@
-// Blocks that were cut or copied. The site can change while they're kept, so each paste checks them
-// against it again.
+// Blocks that were cut or copied. The site can be edited, undone or replaced while they're kept, so
+// a clip remembers three things about it, which this file keeps meaningful:
+// - Each master's stamp. Ids come from a count, so another site or another tab can give one to an
+//   unrelated master. A stamp is drawn at random when a master is made, or its site is opened.
+// - The count of ids, so that an id which the clip knows isn't given to anything else.
+// - How often all that was left alone has been shown, which ends that for the clip's blocks too.
 import ./blocks { Block, Id, MasterId, Shelf }
 import ./library { Master }
 import ./orphans
 import ./outlines
 import ./website { Place, Site }
 
-// `masters` has those that the blocks hold copies of. It and the site's two counts are as they were
-// then.
-pub data Clip {
+// `masters` has those that the blocks hold copies of.
+pub type Clip {
   blocks: List<Block>,
-  masters: List<Master>,
+  masters: List<Identity>,
   last_id: Int,
   times_reconsidered: Int,
   cut_from: Place?,
+}
+
+// Enough of a master to know it again.
+data Identity { id: MasterId, name: Text, stamp: Int }
+
+fn Identity.of(master: Master) -> Identity {
+  Identity { id: master.id, name: master.name, stamp: master.stamp }
 }
 
 pub fn Clip.of(site: Site, chosen: [Block], cut_from: Place? = none) -> Clip {
@@ -25,16 +35,28 @@ pub fn Clip.of(site: Site, chosen: [Block], cut_from: Place? = none) -> Clip {
   }
 
   claim every master in site.library.masters {
-    result.masters.has(master) == any block in chosen { block.master() == master.id }
+    result.masters.has(Identity.of(master)) == any block in chosen { block.master() == master.id }
   }
 
+  used = site.library.masters.filter(master => chosen.any(it => it.master() == master.id))
   Clip {
     blocks: outlines.at_depth(chosen, 0),
-    masters: site.library.masters.filter(master => chosen.any(it => it.master() == master.id)),
+    masters: used.map(master => Identity.of(master)),
     last_id: site.last_id,
     times_reconsidered: site.times_reconsidered,
     cut_from,
   }
+}
+
+// Undo, another tab or another site may have set the count of ids back.
+pub fn Clip.reserve_ids(self, edit site: Site) { site.last_id = max(site.last_id, @last_id) }
+
+// A site that's opened in place of `current`. A clip can tell that it has other masters, by the new
+// stamp, and doesn't take the opening as a sign that all that was left alone has been shown.
+pub fn opened_over(current: Site, take opened: Site, stamp: Int) -> Site {
+  opened.library = opened.library.stamped(stamp)
+  opened.times_reconsidered = current.times_reconsidered
+  opened
 }
 
 // `lost_block` means that an override or an addition would be an orphan.
@@ -62,7 +84,7 @@ pub fn Clip.refusal(self, site: Site, place: Place, shelf: Shelf) -> Refusal? {
 }
 
 // A master keeps its stamp whatever is changed in it. In another site, only its name can vouch.
-fn is_still_in(site: Site, was: Master) -> Bool {
+fn is_still_in(site: Site, was: Identity) -> Bool {
   claim result == any now in site.library.masters {
     now.id == was.id and (now.stamp == was.stamp or now.name == was.name)
   }
@@ -71,8 +93,17 @@ fn is_still_in(site: Site, was: Master) -> Bool {
   now.stamp == was.stamp or now.name == was.name
 }
 
+// The blocks to paste, if there's no refusal. It takes any new ids from the site.
+pub fn Clip.blocks_for(self, edit site: Site, place: Place) -> List<Block> {
+  claim result.size == @blocks.size and every at, block in @blocks {
+    is_same_but_for_ids(Block { ..block, is_left_alone: result[at].is_left_alone }, result[at])
+  }
+
+  @bound_for(site, place).numbered(edit site, place)
+}
+
 // Blocks stay left alone on a page, unless all that was left alone has been shown since.
-pub fn Clip.bound_for(self, site: Site, place: Place) -> Clip {
+fn Clip.bound_for(self, site: Site, place: Place) -> Clip {
   claim identical(result, Clip { ..self, blocks: result.blocks })
   claim result.blocks.size == @blocks.size and every at, block in @blocks {
     identical(result.blocks[at], Block { ..block, is_left_alone: result.blocks[at].is_left_alone })
@@ -86,9 +117,9 @@ pub fn Clip.bound_for(self, site: Site, place: Place) -> Clip {
   Clip { ..self, blocks: @blocks.map(block => Block { ..block, is_left_alone: false }) }
 }
 
-// The blocks to paste. One that was cut from this place is being moved, so it keeps its ids and the
-// overrides on them, unless they're in use there again. Any other gets new ones.
-pub fn Clip.numbered(self, edit site: Site, place: Place) -> List<Block> {
+// A block that was cut from this place is being moved, so it keeps its ids and the overrides on
+// them, unless they're in use there again. Any other gets new ones.
+fn Clip.numbered(self, edit site: Site, place: Place) -> List<Block> {
   claim identical(site, Site { ..old site, last_id: site.last_id })
     and site.last_id >= old site.last_id
   claim result.size == @blocks.size
@@ -101,8 +132,7 @@ pub fn Clip.numbered(self, edit site: Site, place: Place) -> List<Block> {
 
   if @cut_from != place { return site.renumber(@blocks) }
 
-  // Another tab's Undo, or another site, may have set the count back.
-  site.last_id = max(site.last_id, @last_id)
+  @reserve_ids(edit site)
   present: List<Block> = site.blocks_at(place)
   var pasted = List<Block>()
   for block in @blocks {

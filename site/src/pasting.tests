@@ -2,7 +2,7 @@ import ./backups
 import ./blocks { Instance }
 import ./content { Patch }
 import ./helpers {
-  addition, button_id, card_id, copy_of, home, own, restyle, shop, small_site, words_at,
+  addition, any_stamp, button_id, card_id, copy_of, home, own, restyle, shop, small_site, words_at,
 }
 import ./library { Library }
 import ./publishing
@@ -28,7 +28,7 @@ test "an addition that's taken by itself is an ordinary block, and those inside 
 
 test "a paste that would make a loop is refused, even through an addition that's hidden" {
   var site = small_site()
-  _ = site.make_master(home, outlines.span_of(site.blocks_at(home), 0), "Offer")
+  _ = site.make_master(home, outlines.span_of(site.blocks_at(home), 0), "Offer", any_stamp)
   offer = site.blocks_at(home)[0].master() else panic("it's a copy")
   site.set_blocks(shop, [copy_of("b", 0, card_id), addition(copy_of("c", 1, offer), "box")])
   restyle(edit site, shop, "c/a/box", Patch { is_hidden: true })
@@ -80,7 +80,7 @@ fn cut(edit site: Site, place: Place, id: Str) -> Clip {
 
 // Pastes at the end, and returns the blocks' ids.
 fn paste(edit site: Site, place: Place, clip: Clip) -> List<Text> {
-  fresh = clip.numbered(edit site, place)
+  fresh = clip.blocks_for(edit site, place)
   outline: List<Block> = site.blocks_at(place)
   site.set_blocks(place, outlines.insert(outline, outlines.gap_at_end(outline), fresh))
   expect backups.is_sound(site)
@@ -99,7 +99,7 @@ test "a block that's cut has moved on its first paste in the same master, and is
 
 test "a copy that's moved keeps the ids that its blocks had before they were a master" {
   var site = small_site()
-  _ = site.make_master(card, outlines.span_of(site.blocks_at(card), 1), "Name")
+  _ = site.make_master(card, outlines.span_of(site.blocks_at(card), 1), "Name", any_stamp)
   site = publishing.publish(site, card_id, [])
   clip = cut(edit site, card, "15")
   expect paste(edit site, card, clip) == ["15"]

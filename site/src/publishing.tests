@@ -1,7 +1,8 @@
 import ./blocks { Block }
 import ./content { Patch }
 import ./helpers {
-  addition, button_id, card_id, copy_of, home, lost_patch, own, restyle, shop, small_site, words_at,
+  addition, any_stamp, button_id, card_id, copy_of, home, lost_patch, own, restyle, shop,
+  small_site, words_at,
 }
 import ./labels
 import ./outlines { Span }
@@ -77,7 +78,7 @@ test "an override survives detaching, adopting and making a master inside its ma
   site = publish(site, card_id, [])
   expect site.adopt(:master(card_id), Span { start: 2, end: 3 }, button_id) is not none
   site = publish(site, card_id, [])
-  _ = site.make_master(:master(card_id), Span { start: 1, end: 3 }, "Insides")
+  _ = site.make_master(:master(card_id), Span { start: 1, end: 3 }, "Insides", any_stamp)
   site = publish(site, card_id, [])
   expect site.blocks_at(:master(card_id)).size == 2
   expect words_at(site, shop) == ["Ivy", "Sold out"]
@@ -88,7 +89,7 @@ type Regrouping = make_master | make_two_masters | make_master_and_detach | adop
 // Each of these leaves Card's draft showing what it did, with its Button still linked.
 fn regroup_card(edit site: Site, how: Regrouping) {
   (card, insides) = (Place.master(card_id), Span { start: 1, end: 3 })
-  made = site.make_master(card, insides, "Insides")
+  made = site.make_master(card, insides, "Insides", any_stamp)
   if how is :adopt | :adopt_and_detach {
     site.discard_draft(card_id)
     site.set_blocks(:master(made), [own("h", 0, :heading), copy_of("other", 0, button_id)])
@@ -96,7 +97,10 @@ fn regroup_card(edit site: Site, how: Regrouping) {
     expect site.adopt(card, insides, made) is not none
   }
 
-  if how is :make_two_masters { _ = site.make_master(card, Span { start: 0, end: 2 }, "All") }
+  if how is :make_two_masters {
+    _ = site.make_master(card, Span { start: 0, end: 2 }, "All", any_stamp)
+  }
+
   if how is :make_master_and_detach | :adopt_and_detach { site.detach(card, 1) }
 }
 
@@ -112,21 +116,21 @@ test "a waiting draft keeps a block that a master inside it has gained meanwhile
 test "a copy of an emptied master can still be made into a master" {
   emptied = drafted(card_id, [])
   var site = publish(emptied, card_id, orphans_of(emptied, card_id))
-  id = site.make_master(home, Span { start: 0, end: 1 }, "Nothing")
+  id = site.make_master(home, Span { start: 0, end: 1 }, "Nothing", any_stamp)
   expect site.blocks_at(home).map(block => block.master()) == [some(id)]
 }
 
 test "two drafts that are each fine can't be published into a loop" {
   var site = small_site()
   site.set_blocks(home, [own("hello", 0, :title)])
-  banner = site.make_master(home, Span { start: 0, end: 1 }, "Banner")
+  banner = site.make_master(home, Span { start: 0, end: 1 }, "Banner", any_stamp)
   site.set_blocks(:master(banner), [copy_of("x", 0, card_id)])
   site.set_blocks(:master(button_id), [own("label", 0, :button), copy_of("y", 0, banner)])
   site = publish(site, banner, [])
   expect publish(site, button_id, []) fails WouldContainItself {}
 
   // Nor does it help to hide the loop in one more master.
-  _ = site.make_master(:master(button_id), Span { start: 1, end: 2 }, "Wrapper")
+  _ = site.make_master(:master(button_id), Span { start: 1, end: 2 }, "Wrapper", any_stamp)
   expect publish(site, button_id, []) fails WouldContainItself {}
 }
 
@@ -187,7 +191,7 @@ test "an addition is listed as one orphan before it's discarded, and can move to
 
 test "the overrides on a master's addition are orphaned with it, and a draft doesn't repeat it" {
   var site = with_addition()
-  outer = site.make_master(home, Span { start: 0, end: 4 }, "Outer")
+  outer = site.make_master(home, Span { start: 0, end: 4 }, "Outer", any_stamp)
   restyle(edit site, home, "note", Patch { words: "Back" })
   restyle(edit site, :master(outer), "a/name", Patch { words: "Oak" })
   site.set_blocks(:master(card_id), [own("name", 0, :heading), copy_of("buy", 0, button_id)])
@@ -198,7 +202,7 @@ test "the overrides on a master's addition are orphaned with it, and a draft doe
 test "a copy that's added counts toward loops, and keeps its master in use" {
   var site = small_site()
   site.set_blocks(home, [own("hello", 0, :title)])
-  banner = site.make_master(home, Span { start: 0, end: 1 }, "Banner")
+  banner = site.make_master(home, Span { start: 0, end: 1 }, "Banner", any_stamp)
   added = addition(copy_of("y", 1, banner), "box")
   site.set_blocks(home, [copy_of("a", 0, card_id), added])
   expect site.is_in_use(banner)

@@ -1,5 +1,5 @@
 import ./backups
-import ./helpers { button_id, card_id, copy_of, home, own, shop, small_site, words_at }
+import ./helpers { any_stamp, button_id, card_id, copy_of, home, own, shop, small_site, words_at }
 import ./impact
 import ./outlines { Span }
 
@@ -20,8 +20,8 @@ test "a replacement block can inherit the overrides, through nesting too" {
 
 test "a block that comes back after it was replaced doesn't share its heir's overrides" {
   var site = small_site()
-  outer = site.make_master(:master(card_id), Span { start: 1, end: 2 }, "Outer")
-  inner = site.make_master(:master(outer), Span { start: 0, end: 1 }, "Inner")
+  outer = site.make_master(:master(card_id), Span { start: 1, end: 2 }, "Outer", any_stamp)
+  inner = site.make_master(:master(outer), Span { start: 0, end: 1 }, "Inner", any_stamp)
   site = publishing.publish(site, outer, [])
 
   // The name leaves Card's draft, but lives on in Outer's.
@@ -43,7 +43,7 @@ test "a block in a copy can inherit the overrides at any depth, and still follow
     (site.blocks_at(:master(card_id)), copy_of("new", 1, button_id, [("label", "Own")]))
   site.set_blocks(:master(card_id), [card[0], card[1], added])
   for _ in 0..each(0..3) {
-    _ = site.make_master(:master(card_id), Span { start: 2, end: 3 }, "Wrapper")
+    _ = site.make_master(:master(card_id), Span { start: 2, end: 3 }, "Wrapper", any_stamp)
     outline = site.blocks_at(:master(card_id))
     site.set_blocks(:master(card_id), outline[..2] + site.renumber(outline[2..]))
   }

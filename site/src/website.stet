@@ -29,7 +29,7 @@ pub data Site {
   library: Library = Library(),
   drafts: List<Draft> = [],
   last_id: Int = 0,
-  // How often all that was left alone has been shown, which also ends it for blocks that are kept.
+  // How often all that was left alone has been shown. Only pasting.stet reads it.
   times_reconsidered: Int = 0,
 }
 
@@ -215,13 +215,7 @@ pub fn Site.adopt(edit self, place: Place, span: Span, master: MasterId) -> Id? 
 }
 
 // Makes a master of a span, and leaves a copy of it in the span's place.
-pub fn Site.make_master(
-  edit self,
-  place: Place,
-  span: Span,
-  name: Str,
-  stamp: Int = 0,
-) -> MasterId {
+pub fn Site.make_master(edit self, place: Place, span: Span, name: Str, stamp: Int) -> MasterId {
   require span.start < span.end
   claim result == old @last_id + 1 and @has(:master(result))
 

@@ -1,4 +1,4 @@
-import ./helpers { button_id, card_id, home, own, shop, small_site, words_at }
+import ./helpers { any_stamp, button_id, card_id, home, own, shop, small_site, words_at }
 
 test "an edit to a master stays in its draft, which goes when the edit is taken back" {
   var site = small_site()
@@ -11,7 +11,7 @@ test "an edit to a master stays in its draft, which goes when the edit is taken 
 test "a selection becomes a master, with the copies in it nested" {
   var site = small_site()
   site.set_blocks(shop, [own("intro", 0, :title, "Sale")] + site.blocks_at(shop))
-  id = site.make_master(shop, Span { start: 0, end: 2 }, "Offer")
+  id = site.make_master(shop, Span { start: 0, end: 2 }, "Offer", any_stamp)
   expect site.blocks_at(shop).map(block => block.master()) == [some(id)]
   expect words_at(site, shop) == ["Sale", "Ivy", "Sold out"]
   expect not site.can_hold(:master(button_id), id) and site.can_hold(:master(id), button_id)

@@ -40,7 +40,7 @@ pub fn paste(edit site: Site, place: Place, kept: Kept, step: Step) {
   span = if row is some(it) { layers.span_between(it.id, it.id) } else { none }
   piece = if row?.inner is none { none } else { row?.id }
   gap = layers.landing(span, piece, wanted.first()?.content.kind else :stack)
-  fresh = kept.clip.bound_for(site, place).numbered(edit site, place)
+  fresh = kept.clip.blocks_for(edit site, place)
   site.set_blocks(place, outlines.insert(layers.blocks, gap, fresh))
 
   // All that was there is as it was, and the rest is what was taken, in one run.

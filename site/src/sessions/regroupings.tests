@@ -1,7 +1,7 @@
 // Detaching, making a master and adopting. Each takes effect, and changes nothing that's shown.
 import ../blocks { Block, MasterId, Shelf, render }
 import ../content { Content }
-import ../helpers { own }
+import ../helpers { any_stamp, own }
 import ../library { Library, Master }
 import ../matching
 import ../outlines { Span }
@@ -40,7 +40,7 @@ pub fn make_master(edit site: Site, place: Place, step: Step) {
   outline = before.blocks_at(place)
   (one, other) = (outline[step.one % outline.size], outline[step.other % outline.size])
   span = select(layers_at(site, place), one.id, other.id)
-  made = site.make_master(place, span, "New {site.last_id}")
+  made = site.make_master(place, span, "New {site.last_id}", any_stamp)
 
   expect_replaced(outline, site.blocks_at(place), span, [made])
   expect pieces_at(site, place) == pieces_at(before, place)

@@ -1,13 +1,12 @@
-// Cut, Copy and Paste. What they keep is in this tab alone, and isn't part of the site.
+// Cut, Copy and Paste.
 import widgets/toasts
 import ../pasting { Clip, Refusal }
 import ./arranging
+import ./keeping
 import ./selection
 import ./store
 
-var kept: Clip? = none
-
-pub live can_paste = @kept is not none
+pub live can_paste = keeping.clip is not none
 
 pub fn cut() {
   if arranging.can_only_hide {
@@ -19,23 +18,17 @@ pub fn cut() {
   }
 
   clip = Clip.of(store.site, selection.chosen, cut_from: selection.place)
-  if arranging.remove("Cut: {selection.description}") { keep(clip) }
+  if arranging.remove("Cut: {selection.description}") { keeping.keep(clip) }
 }
 
 pub fn copy_selection() {
   if selection.span is none { return }
-  keep(Clip.of(store.site, selection.chosen))
+  keeping.keep(Clip.of(store.site, selection.chosen))
   toasts.show("Copied: {selection.description}")
 }
 
-// A clip knows its masters and their blocks by id, and outlasts an Undo of them.
-fn keep(clip: Clip) {
-  @kept = clip
-  store.reserve_ids()
-}
-
 pub fn paste() {
-  clip = @kept else return
+  clip = keeping.clip else return
   place = selection.place else return refuse("Open a page or a master first.")
   name = store.site.name_of(place) else return refuse("Open a page or a master first.")
   if clip.refusal(store.site, place, store.shelf) is some(refusal) {
@@ -43,7 +36,7 @@ pub fn paste() {
   }
 
   var next = copy store.site
-  fresh = clip.bound_for(store.site, place).numbered(edit next, place)
+  fresh = clip.blocks_for(edit next, place)
   if not arranging.put(next, fresh, arranging.landing(fresh)) { return }
   selection.pick(fresh[0].id)
   if fresh[1..].last_where(block => block.depth == 0) is some(last) {

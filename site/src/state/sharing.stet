@@ -4,13 +4,14 @@ import ../lookalikes
 import ../nesting
 import ../spots
 import ../website { Place, Site }
+import ./keeping
 import ./selection
 import ./store
 
 pub fn make_master(name: Str) {
   (some(place), some(span)) = (selection.place, selection.span) else return
   var next = as_in_layers(place)
-  master = next.make_master(place, span, name, stamp: store.new_stamp())
+  master = next.make_master(place, span, name, keeping.new_stamp())
   if not store.save(next) { return }
   selection.pick(next.blocks_at(place)[span.start].id)
 

@@ -5,6 +5,7 @@ import widgets/toasts
 import ../backups
 import ../sample/nursery
 import ../website { Site }
+import ./keeping
 import ./screens { Screen }
 
 // `made_on` is the screen on which the change that led to this version was made.
@@ -15,9 +16,6 @@ var made_on = Screen.pages
 
 // The field that the latest change was typed or dragged in.
 var burst: Text? = none
-
-// Undo doesn't set the count of ids back past this.
-var last_reserved_id = 0
 
 const storage_key = "site"
 
@@ -133,11 +131,5 @@ pub fn go_forward() {
 fn restore(version: Version) {
   end_burst()
   @made_on = version.made_on
-  @saved.set(Site { ..version.site, last_id: max(version.site.last_id, @last_reserved_id) })
+  @saved.set(keeping.restored(version.site))
 }
-
-// It has few enough digits for any reader of JSON.
-pub fn new_stamp() -> Int { Random.below(1_000_000_000_000_000) }
-
-// Keeps the ids so far from going to other masters and blocks after an Undo.
-pub fn reserve_ids() { @last_reserved_id = @site.last_id }

@@ -4,6 +4,7 @@ import widgets/toasts
 import ../backups
 import ../sample/nursery
 import ../website { Site, slug }
+import ./keeping
 import ./store
 
 pub fn rename(name: Str) { store.save(Site { ..store.site, name }) }
@@ -47,8 +48,6 @@ fn replace_with(next: Site, description: Str) {
   question = "Replace this site with {description}?"
   detail = "Undo can bring it back, but only until you reload or close this tab."
   if await dialog.confirm(question, detail: detail, accept: "Replace", is_destructive: true) {
-    // Blocks that are kept for Paste can tell that these are other masters, and stay left alone.
-    library = next.library.stamped(store.new_stamp())
-    store.save(Site { ..next, library, times_reconsidered: store.site.times_reconsidered })
+    store.save(keeping.opened_over(store.site, next))
   }
 }

@@ -6,7 +6,7 @@ import html/specificity
 import ../backups
 import ../content { Content, Kind, Paint, Patch }
 import ../exporting
-import ../helpers { restyle }
+import ../helpers { any_stamp, restyle }
 import ../outlines { Span }
 import ../starters { Part, lone }
 import ../website { Place, Site }
@@ -47,8 +47,8 @@ fn sampler() -> Site {
   page = Place.page(site.add_page("Sampler"))
   outline = site.renumber(Kind.all.flat_map(kind => variations(kind)))
   site.set_blocks(page, outline)
-  _ = site.make_master(page, Span { start: 0, end: outline.size }, "Inner")
-  _ = site.make_master(page, Span { start: 0, end: 1 }, "Outer")
+  _ = site.make_master(page, Span { start: 0, end: outline.size }, "Inner", any_stamp)
+  _ = site.make_master(page, Span { start: 0, end: 1 }, "Outer", any_stamp)
 
   quote = outline.first_where(block => block.body is :own(shown) and shown.kind == :quote)
     else panic("it has every kind")
