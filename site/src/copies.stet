@@ -189,6 +189,8 @@ pub fn adopt(
 
   claim if result is some(adopted) { adopted[span.start].master() == master.id }
 
+  // This first path is there for the proof, which `replace` has. The second would give the same
+  // answer, but can only be sure of it by comparing what's rendered.
   if not pieces_of(shelf, master.id).any(piece => piece.content.is_hidden) {
     return replace(outline, span, master, copy_id, shelf)
   }
@@ -235,6 +237,9 @@ pub fn stand_in(outline: [Block], span: Span, block: Block, shelf: Shelf) -> Lis
   claim result[span.start].master() == block.master()
 
   replaced = splice(outline, span, [in_place_of(outline[span.start..span.end], block)])
+
+  // The two paths differ only in how the claim is met. The proof doesn't follow additions to their
+  // places, so with those the result is compared on each call.
   if has_additions(outline) {
     if render(replaced, shelf) != render(outline, shelf) {
       panic("a selection is a run of neighbors")

@@ -40,11 +40,6 @@ pub fn Library.of(take waiting: List<Master>) -> Library? {
 
 // Adds a master, or replaces the one with its id. It's none if that would make a loop.
 pub fn Library.including(self, master: Master) -> Library? {
-  claim if result is some(library) { library.masters.has(master) }
-  claim if result is some(library) {
-    every other in @masters { other.id == master.id or library.masters.has(other) }
-  }
-
   claim if result is some(library) { is_with(self, master, library) }
 
   var masters = @masters.filter(other => other.id != master.id)
@@ -124,7 +119,6 @@ pub spec fn is_shelf_of(shelf: Shelf, library: Library) -> Bool {
 }
 
 pub fn Library.shelf(self) -> Shelf {
-  claim every master in @masters { is_current(result, master) }
   claim is_shelf_of(result, self)
 
   var shelf = Shelf()

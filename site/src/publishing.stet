@@ -10,20 +10,7 @@ pub data WouldContainItself {}
 // The site as it would be with a master's draft published, but with no orphan discarded yet. It's
 // none if the master has gone, or would then contain itself.
 pub fn preview(site: Site, id: MasterId) -> Site? {
-  claim if result is some(next) {
-    any now in next.library.masters { now.id == id and now.blocks == site.blocks_at(:master(id)) }
-  }
-
-  claim if result is some(next) { identical(next.pages, site.pages) }
-  claim if result is some(next) {
-    every draft in site.drafts { draft.master == id or next.drafts.has(draft) }
-  }
-
-  claim if result is some(next) {
-    every master in site.library.masters { master.id == id or next.library.masters.has(master) }
-  }
-
-  // Nothing else is added, dropped or renamed.
+  // The master has its draft's blocks, that draft has gone, and all else is as it was.
   claim result is none or site.has(:master(id))
   claim if result is some(next) {
     library.is_with(site.library, drafted_master(site, id), next.library)
