@@ -63,7 +63,10 @@ fn show_together(edit outline: List<Block>, chosen: [Size], shelf: Shelf) {
 
   // A block with no veil was hidden by its own settings, and not along with the others.
   hidden_singly = chosen.filter(at => outline[at].veils == 0)
-  remove_shared_veils(edit outline, chosen.filter(at => outline[at].veils > 0))
+
+  // The others lose the veils that they share. One that has more was hidden before the rest.
+  veiled = chosen.filter(at => outline[at].veils > 0)
+  remove_veils(edit outline, veiled, veiled.map(at => outline[at].veils).min() else 0)
   if chosen.any(at => not visibility.are_hidden(outline[at].render(shelf))) {
     show_each(edit outline, shown_by_master(top_spots(outline, hidden_singly, shelf)))
     return
@@ -76,11 +79,14 @@ fn show_together(edit outline: List<Block>, chosen: [Size], shelf: Shelf) {
   show_each(edit outline, if preferred.is_empty() { unveiled } else { preferred })
 }
 
-// Takes off as many veils as the blocks all have. One that had more was hidden before the others.
-fn remove_shared_veils(edit outline: List<Block>, veiled: [Size]) {
-  shared = veiled.map(at => outline[at].veils).min() else return
+fn remove_veils(edit outline: List<Block>, chosen: [Size], count: Size) {
+  claim outline.size == (old outline).size and every at, was in old outline {
+    identical(outline[at], Block { ..was, veils: outline[at].veils })
+      and outline[at].veils == was.veils - if chosen.has(at) { count } else { 0 }
+  }
+
   for at in 0..outline.size {
-    if veiled.has(at) { outline[at].veils -= shared }
+    if chosen.has(at) { outline[at].veils -= count }
   }
 }
 
