@@ -8,9 +8,7 @@ import ./content { Patch }
 import ./hiding
 import ./library { Master, is_current }
 import ./nested_copies
-import ./nesting
-import ./outlines { Span, at_depth, span_of, splice }
-import ./spots
+import ./outlines { Span, at_depth, has_additions, span_of, splice }
 import ./unfolding { Unfolded }
 import ./visibility { looks_the_same }
 
@@ -24,9 +22,10 @@ pub fn detach(outline: [Block], at: Size, master: Master, shelf: Shelf) -> List<
   block = outline[at]
   :instance(instance) = block.body else panic("the block is a copy")
   var freed = free_all(block, instance, master, shelf)
-  if not has_additions(outline)
-      and not has_additions(master.blocks)
-      and has_no_veils(block, master) {
+
+  // This first path is there for the proof, which doesn't follow additions to their places. The
+  // second would give the same answer, but can only be sure of it by comparing what's rendered.
+  if not has_additions(outline) and not has_additions(master.blocks) {
     spliced = splice(outline, Span { start: at, end: at + 1 }, freed)
     proof blocks.plain_outline_is_not_woven(outline, shelf)
     proof blocks.plain_outline_is_not_woven(master.blocks, shelf)
@@ -34,7 +33,6 @@ pub fn detach(outline: [Block], at: Size, master: Master, shelf: Shelf) -> List<
     return spliced
   }
 
-  hiding.add_veils(edit freed, hiding.outermost(freed, shelf), block.veils)
   span = span_of(outline, at)
   was = Unfolded(outline[span.start..span.end], shelf)
   for added in 1..was.blocks.size {
@@ -45,54 +43,69 @@ pub fn detach(outline: [Block], at: Size, master: Master, shelf: Shelf) -> List<
   }
 
   detached = splice(outline, span, at_depth(freed, block.depth, seat: block.seat))
-  if render(detached, shelf) != render(outline, shelf) {
-    panic("detaching keeps additions and veils")
-  }
-
+  if render(detached, shelf) != render(outline, shelf) { panic("detaching keeps additions") }
   detached
 }
 
-fn has_additions(outline: [Block]) -> Bool { outline.any(block => block.seat is not none) }
-
-fn has_no_veils(block: Block, master: Master) -> Bool {
-  block.veils == 0 and master.blocks.all(inner => inner.veils == 0)
-}
-
+// The master's blocks, as the copy `block` shows them. The outermost ones take over its veils.
 fn free_all(block: Block, instance: Instance, master: Master, shelf: Shelf) -> List<Block> {
-  claim if has_no_veils(block, master) {
+  require block.veils == 0 or depths_start_at_zero(master.blocks, shelf)
+  claim if not has_additions(master.blocks) {
     loose_sights(result, shelf)
       == loose_sights(master.blocks, shelf).map(inner => through_copy(block, instance, inner))
   }
 
   claim has_additions(result) == has_additions(master.blocks)
 
+  outermost = hiding.outermost(master.blocks, shelf)
   var freed = List<Block>()
   for at, inner in master.blocks {
-    invariant if has_no_veils(block, master) {
+    invariant if not has_additions(master.blocks) {
       loose_sights(freed, shelf)
         == loose_sights(master.blocks[..at], shelf).map(seen => through_copy(block, instance, seen))
     }
 
-    freed.push(free(block, instance, ready_for(instance, inner, shelf), shelf))
+    is_outermost = outermost.has(at)
+    prove if block.veils > 0 and not has_additions(master.blocks) {
+      is_reached_alike(inner, is_outermost, shelf)
+    }
+
+    freed.push(free(block, instance, ready_for(instance, inner, shelf), is_outermost, shelf))
   }
 
   freed
 }
 
+// A veil goes by depth, so handing one down relies on this. No type says so, but it's true of any
+// master that the editor makes.
+fn depths_start_at_zero(outline: [Block], shelf: Shelf) -> Bool {
+  (outline.is_empty() or outline[0].depth == 0)
+    and outline.all(
+      block => block.depth >= 0
+        and (block.master() is not some(id) or pieces_of(shelf, id).all(piece => piece.depth >= 0))
+    )
+}
+
 // A veil in a master stays, unless it would then cover a piece that the copy shows.
 fn ready_for(instance: Instance, take inner: Block, shelf: Shelf) -> Block {
-  if inner.veils > 0
-      and nesting.outermost_ids(inner.render(shelf))
-        .any(id => instance.patch(id).is_hidden == false) {
-    hiding.dissolve(edit inner, shelf)
-  }
+  require inner.veils == 0 or hiding.can_dissolve(inner, shelf)
+  claim block_sights(result, shelf) == block_sights(old inner, shelf)
+  claim can_keep_veil(result, instance, shelf)
+  claim result.master() == (old inner).master()
+    and result.seat == (old inner).seat
+    and result.depth == (old inner).depth
 
+  if inner.veils == 0 { return inner }
+  is_overruled = inner.render(shelf)
+    .any(piece => piece.depth == inner.depth and instance.patch(piece.id).is_hidden == false)
+  if is_overruled { hiding.dissolve(edit inner, shelf) }
   inner
 }
 
 // A block that shows by itself what `inner` showed through the copy `block`.
-fn free(block: Block, instance: Instance, inner: Block, shelf: Shelf) -> Block {
-  claim if block.veils == 0 and inner.veils == 0 {
+fn free(block: Block, instance: Instance, inner: Block, is_outermost: Bool, shelf: Shelf) -> Block {
+  proved require can_keep_veil(inner, instance, shelf)
+  claim if block.veils == 0 or is_reached_alike(inner, is_outermost, shelf) {
     block_sights(result, shelf)
       == block_sights(inner, shelf).map(seen => through_copy(block, instance, seen))
   }
@@ -109,6 +122,7 @@ fn free(block: Block, instance: Instance, inner: Block, shelf: Shelf) -> Block {
     id: instance.outer_id(block.id, inner.id),
     depth: block.depth + inner.depth,
     body,
+    veils: inner.veils + if is_outermost { block.veils } else { 0 },
   }
 }
 
@@ -299,4 +313,20 @@ spec fn is_merged(
   merged.aliases.get(piece.id) is some(alias)
     and alias == seen.id
     and merged.patch(piece.id).apply(piece.content) == seen.content
+}
+
+// A block's veil outranks the overrides that it takes over from `around`, so those mustn't show any
+// piece that it covers.
+spec fn can_keep_veil(inner: Block, around: Instance, shelf: Shelf) -> Bool {
+  inner.veils == 0 or every seen in block_sights(inner, shelf) {
+    seen.depth != inner.depth or around.overrides.get(seen.id)?.is_hidden != false
+  }
+}
+
+// A copy's veil reaches the same pieces of `inner` as a veil of its own would if it's outermost,
+// and otherwise reaches none.
+spec fn is_reached_alike(inner: Block, is_outermost: Bool, shelf: Shelf) -> Bool {
+  every seen in block_sights(inner, shelf) {
+    (seen.depth == 0) == (is_outermost and seen.depth == inner.depth)
+  }
 }

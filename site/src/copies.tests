@@ -122,3 +122,22 @@ test "an addition whose block has moved away still goes back to it after detachi
   expect later.map(piece => piece.id)[2..]
     == ["a/inner/name", "a/new", "2", "a/inner/buy/label", "1"]
 }
+
+test "a hidden copy's veil goes to its outermost blocks, and a master's veil stays if it can" {
+  emptied = Master { id: 3, name: "Emptied", blocks: [] }
+  veiled_card = Block { ..copy_of("inner", 0, 2), veils: 1 }
+  holder = Master {
+    id: 4,
+    name: "Holder",
+    blocks: [own("row", 0, :row), own("x", 1, :title), copy_of("none", 0, 3), veiled_card],
+  }
+
+  var instance = Instance { master: 4 }
+  shows_card = each(false, true)
+  if shows_card { instance.set_patch("inner/box", Patch { is_hidden: false }) }
+  (page, now) =
+    ([Block { id: "a", body: :instance(instance), veils: 1 }], shelf_of([emptied, holder]))
+  detached = detach(page, 0, holder, now)
+  expect detached.map(block => block.veils) == [1, 0, 0, if shows_card { 1 } else { 2 }]
+  expect render(detached, now) == render(page, now)
+}

@@ -1,8 +1,8 @@
 // Hide and Show. One block or piece has a setting for that. A copy or several blocks get a veil
 // over their settings instead, so that those are still there when it comes off.
-import ./blocks { Block, Id, Piece, Shelf, pieces_of }
+import ./blocks { Block, Id, Instance, Piece, Shelf, block_sights, pieces_of }
 import ./content { Content }
-import ./outlines
+import ./outlines { has_additions }
 import ./spots { Spot }
 import ./visibility
 import ./weaving
@@ -24,7 +24,7 @@ pub fn set_run_hidden(edit outline: List<Block>, run: [Block], is_hidden: Bool, 
   if chosen is [only] and outline[only].master() is none {
     set_one(edit outline[only], none, is_hidden, shelf)
   } else if is_hidden {
-    add_veils(edit outline, chosen, 1)
+    add_veil(edit outline, chosen)
   } else {
     show_together(edit outline, chosen, shelf)
   }
@@ -33,20 +33,37 @@ pub fn set_run_hidden(edit outline: List<Block>, run: [Block], is_hidden: Bool, 
 // The positions of the blocks that have the outermost pieces. An addition that's between its
 // copy's outermost blocks is one of them.
 pub fn outermost(run: [Block], shelf: Shelf) -> List<Size> {
+  claim if not has_additions(run) {
+    every at, block in run {
+      result.has(at) == (block.depth == run[0].depth and has_top(block, shelf))
+    }
+  }
+
+  // This first path is there for the proof of detaching. The second would give the same answer.
+  if not has_additions(run) {
+    positions = List.filled_by(run.size, at => Size(at))
+    return positions.filter(at => run[at].depth == run[0].depth and has_top(run[at], shelf))
+  }
+
   rows = weaving.rows(run, shelf)
   Set.of(
     rows.filter(row => row.content is not none and row.depth == rows[0].depth).map(row => row.owner)
   ).keys()
 }
 
-pub fn add_veils(edit outline: List<Block>, chosen: [Size], count: Size) {
+// Only a copy of an emptied master has no piece for a veil to cover.
+fn has_top(block: Block, shelf: Shelf) -> Bool {
+  block.master() is not some(id) or pieces_of(shelf, id).any(piece => piece.depth == 0)
+}
+
+fn add_veil(edit outline: List<Block>, chosen: [Size]) {
   claim outline.size == (old outline).size and every at, was in old outline {
     identical(outline[at], Block { ..was, veils: outline[at].veils })
-      and outline[at].veils == was.veils + if chosen.has(at) { count } else { 0 }
+      and outline[at].veils == was.veils + if chosen.has(at) { 1 } else { 0 }
   }
 
   for at in 0..outline.size {
-    if chosen.has(at) { outline[at].veils = outline[at].veils + count }
+    if chosen.has(at) { outline[at].veils += 1 }
   }
 }
 
@@ -106,7 +123,8 @@ fn show_each(edit outline: List<Block>, chosen: [Spot]) {
   for spot in chosen { set_beneath(edit outline[spot.at], spot.inner, false) }
 }
 
-// What a veil covers: a copy's outermost pieces, or with none, the hand-built block itself.
+// A block's tops are what its veil covers: a copy's outermost pieces, or with none, the hand-built
+// block itself.
 fn tops(block: Block, shelf: Shelf) -> List<Piece?> {
   master = block.master() else return [none]
   pieces_of(shelf, master).filter(piece => piece.depth == 0).map(piece => some(piece))
@@ -119,10 +137,59 @@ fn set_one(edit block: Block, inner: Piece?, is_hidden: Bool, shelf: Shelf) {
 
 // Hides what the veils did by its own settings instead, so that a part of it can be shown.
 pub fn dissolve(edit block: Block, shelf: Shelf) {
-  claim is_same_but_for_visibility(old block, block)
+  claim is_same_but_for_visibility(old block, block) and block.veils == 0
+  claim if (old block).veils > 0 and can_dissolve(old block, shelf) {
+    block_sights(block, shelf) == block_sights(old block, shelf)
+  }
 
-  for inner in tops(block, shelf) { set_beneath(edit block, inner, true) }
   block.veils = 0
+  match edit block.body {
+    :own(own) => own.is_hidden = true
+    :instance(instance) => hide_tops(edit instance, pieces_of(shelf, instance.master))
+  }
+
+  prove if (old block).veils > 0
+      and can_dissolve(old block, shelf)
+      and (old block).body is :instance(was)
+      and block.body is :instance(now) {
+    every piece in pieces_of(shelf, was.master) {
+      now.patch(piece.id).apply(piece.content)
+        == was.patch(piece.id).apply(piece.content).hidden_if(piece.depth == 0)
+    }
+  }
+}
+
+fn hide_tops(edit instance: Instance, pieces: [Piece]) {
+  claim identical(instance, Instance { ..old instance, overrides: instance.overrides })
+  claim every target: Id {
+    instance.patch(target).without(:visibility) == (old instance).patch(target).without(:visibility)
+  }
+
+  claim every piece in pieces {
+    piece.depth != 0 or instance.patch(piece.id).apply(piece.content).is_hidden
+  }
+
+  claim every target: Id {
+    pieces.any(piece => piece.depth == 0 and piece.id == target)
+      or instance.patch(target) == (old instance).patch(target)
+  }
+
+  for at, piece in pieces {
+    invariant every i in 0..at {
+      pieces[i].depth != 0 or instance.patch(pieces[i].id).apply(pieces[i].content).is_hidden
+    }
+
+    if piece.depth != 0 { continue }
+    instance.set_patch(piece.id, instance.patch(piece.id).with_hidden(piece.content, true))
+  }
+}
+
+// An override goes by id, so it would hide more than the veil did if an outermost piece shared one
+// with a deeper piece. No type rules that out, but the editor never makes such a site.
+pub fn can_dissolve(block: Block, shelf: Shelf) -> Bool {
+  pieces = pieces_of(shelf, block.master() else return true)
+  top_ids = Set.of(pieces.filter(piece => piece.depth == 0).map(piece => piece.id))
+  pieces.all(piece => piece.depth == 0 or not top_ids.has(piece.id))
 }
 
 // Changes the block's own setting, or the copy's override on `inner`, and leaves any veil on.
@@ -142,8 +209,7 @@ fn set_beneath(edit block: Block, inner: Piece?, is_hidden: Bool) {
 spec fn was_just_veiled(outline: [Block], chosen: [Size], shelf: Shelf) -> Bool {
   (every at in chosen { at < outline.size and outline[at].veils > 0 }) and any at in chosen {
     outline[at].veils == 1
-      and not visibility.visible(blocks.block_sights(Block { ..outline[at], veils: 0 }, shelf))
-        .is_empty()
+      and not visibility.visible(block_sights(Block { ..outline[at], veils: 0 }, shelf)).is_empty()
   }
 }
 

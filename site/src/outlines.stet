@@ -10,6 +10,8 @@ pub fn Span.overlaps(self, other: Span) -> Bool { @start < other.end and other.s
 
 pub fn position(outline: [Block], id: Str) -> Size? { outline.find_where(block => block.id == id) }
 
+pub fn has_additions(outline: [Block]) -> Bool { outline.any(block => block.seat is not none) }
+
 pub fn parent_of(outline: [Block], at: Size) -> Size? {
   outline[..at].find_last_where(block => block.depth < outline[at].depth)
 }
