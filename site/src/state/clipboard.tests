@@ -4,8 +4,8 @@ import ../backups
 import ../sample/nursery
 import ../views/steps {
   card_names, change_unheard, choose, copies, exported, go_to, last_message, make_master,
-  open_master, open_page, outermost_layers, pick, pick_card, pick_layer, run_command, shift_pick,
-  shown, stored_site,
+  mark_sold_out, open_master, open_page, outermost_layers, pick, pick_card, pick_layer, run_command,
+  shift_pick, shown, stored_site,
 }
 
 with test_tabs
@@ -179,12 +179,7 @@ test "cutting and pasting moves two cards to another page, and two Undos take th
 
 test "a pasted copy brings what it hides and adds, and an addition can be cut out of it" {
   set_time_limit(120s)
-  tab = open_page("Shop")
-  tab.click(css("{big_characters} .s-card:nth-child(3) .s-button"))
-  tab.click("Hide")
-  pick(tab, "caption", "From $45")
-  choose(tab, "Add block", "Caption")
-  tab.type("Words", "Sold out")
+  tab = mark_sold_out()
   pick(tab, "heading", "Big characters")
   tab.click("Copy")
 
@@ -217,7 +212,7 @@ test "cutting a copy's outermost block takes the copy, which can become an addit
   expect copies(tab) == ["Header", "Offer banner", "Footer"]
   pick(tab, "caption", "This month")
   tab.press("meta+v")
-  expect tab.texts(css(".canvas .s-bar:nth-child(3) :not(:has(*))"))
+  expect shown(tab, "bar:nth-child(3) :not(:has(*))")
     == ["This month", "Write to us", "Free delivery on orders over $40", "See the details"]
   expect tab.texts(css(".canvas .added")) == ["Write to us"] and tab.is_visible("Copy of Button")
   pick(tab, "button", "Write to us")
@@ -255,8 +250,7 @@ test "what's kept outlasts the keys in a text field, and a Cut that isn't made" 
   pick(tab, "paragraph", grower)
   change_unheard(tab)
   for button in ["Cut", "Paste"] { tab.click(button) }
-  expect tab.texts(css(".canvas .s-stack:has(> .s-title) > *"))
-    == ["Work", grower, "Work", "Write to us"]
+  expect shown(tab, "stack:has(> .s-title) > *") == ["Work", grower, "Work", "Write to us"]
 }
 
 test "all three work from the Ctrl+K list, and from the layers" {

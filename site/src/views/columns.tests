@@ -1,9 +1,9 @@
 // How wide the blocks in Columns are. The exports have the same style sheet as the canvas.
-import test_tabs { BrowserTab, css, open_tab }
-import ../backups
+import test_tabs { BrowserTab, css }
 import ../content { Kind }
 import ../starters { Part, group, starter }
 import ../website { Site }
+import ./steps { open_saved }
 
 with test_tabs
 
@@ -12,10 +12,7 @@ fn open_with(outline: Part) -> BrowserTab {
   page = site.add_page("Home")
   numbered = site.renumber(outline)
   site.set_blocks(:page(page), numbered)
-  tab = open_tab("/")
-  tab.store(:local, "site", backups.write(site))
-  tab.click("Open Home")
-  tab
+  open_saved(site, "Home")
 }
 
 fn columns(count: Int, kind: Kind) -> Part { group(:columns, List.filled(count, starter(kind))) }

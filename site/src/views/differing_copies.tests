@@ -11,7 +11,8 @@ with test_tabs
 const lemon_card = ".canvas .s-band:nth-child(4) .s-card:nth-child(3)"
 const blurb = "Blossom in May, fruit by winter."
 
-fn mark_sold_out() -> BrowserTab {
+// Like `steps.mark_sold_out`, but it's the Delete key that hides the button.
+fn sell_out_by_delete() -> BrowserTab {
   tab = open_page("Shop")
   tab.click(css("{lemon_card} .s-button"))
   tab.press("delete")
@@ -27,7 +28,7 @@ fn add_caption(tab: BrowserTab, words: Str) {
 
 fn lemon_on_shop(tab: BrowserTab) -> List<Text> {
   go_to(tab, "Pages", "Shop")
-  tab.texts(css(".canvas .s-band:nth-child(4) .s-columns > :nth-child(3) > *"))
+  shown(tab, "band:nth-child(4) .s-columns > :nth-child(3) > *")
 }
 
 fn all_files(tab: BrowserTab) -> List<(Text, List<u8>)> {
@@ -48,7 +49,7 @@ fn publish_to_pages(tab: BrowserTab, changed_pages: Int) {
 
 test "a card that's marked sold out stays so, and its hidden link is neither exported nor dead" {
   set_time_limit(120s)
-  tab = mark_sold_out()
+  tab = sell_out_by_delete()
   expect tab.is_visible("21 overrides")
   tab.reload()
   sold_out: List<Text> = ["🍋", "Lemon tree", blurb, "From $45", "Sold out"]
@@ -76,7 +77,7 @@ test "a card that's marked sold out stays so, and its hidden link is neither exp
 
 test "an addition follows the price, and comes last once the price has gone" {
   set_time_limit(120s)
-  tab = mark_sold_out()
+  tab = sell_out_by_delete()
   go_to(tab, "Masters", "Plant card")
   pick(tab, "caption", "From $18")
   tab.click("Move earlier")
@@ -93,7 +94,7 @@ test "an addition follows the price, and comes last once the price has gone" {
 
 test "an addition whose layout block goes is listed, and is moved or discarded" {
   set_time_limit(120s)
-  tab = mark_sold_out()
+  tab = sell_out_by_delete()
   go_to(tab, "Masters", "Plant card")
   pick_layer(tab, "Card")
   choose(tab, "Wrap in", "Stack")
@@ -135,7 +136,7 @@ test "a master can hide a line that a few copies show" {
   tab.click("Show")
   publish_to_pages(tab, 8)
   expect cards_with(tab, "Sale") == ["Desert cactus", "Rubber plant"]
-  tab.click(css(".canvas .s-band:nth-child(4) .s-caption", text: "Sale"))
+  pick(tab, "band:nth-child(4) .s-caption", "Sale")
   tab.click("Hide")
   expect cards_with(tab, "Sale") == ["Desert cactus"]
 
@@ -196,7 +197,7 @@ test "a master's addition can be overridden, and keeps that when its copy is det
   add_caption(tab, "New")
   publish_to_pages(tab, 8)
   go_to(tab, "Pages", "Shop")
-  tab.click(css(".canvas .s-band:nth-child(4) .s-caption", text: "New"))
+  pick(tab, "band:nth-child(4) .s-caption", "New")
   tab.type("Words", "Back in stock")
 
   go_to(tab, "Masters", "Bestsellers")

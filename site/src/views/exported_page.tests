@@ -1,16 +1,15 @@
 // A downloaded page is read back by an HTML tokenizer, and compared with the editor's canvas.
 import html
-import test_tabs { BrowserTab, css, open_tab }
+import test_tabs { css }
 import html/css_syntax
 import html/specificity
-import ../backups
 import ../content { Content, Kind, Paint, Patch }
 import ../exporting
 import ../helpers { any_stamp, restyle }
 import ../outlines { Span }
 import ../starters { Part, lone }
 import ../website { Place, Site }
-import ./steps { exported, open_page, pick }
+import ./steps { exported, open_page, open_saved, pick }
 
 // Neither color, each alone, and both. A background alone gets light or dark text to suit it.
 const inks_and_fills: List<(Paint, Paint)> = [
@@ -121,16 +120,9 @@ fn read_color(rules: [(Text, Text)], class: Str) -> Text {
   "{property}: rgb({red}, {green}, {blue});"
 }
 
-fn open_sampler() -> BrowserTab {
-  tab = open_tab("/")
-  tab.store(:local, "site", backups.write(sampler()))
-  tab.click("Open Sampler")
-  tab
-}
-
 test "an exported page has the canvas's blocks, nesting, words, colors and links" with test_tabs {
   set_time_limit(120s)
-  tab = open_sampler()
+  tab = open_saved(sampler(), "Sampler")
   found = read_blocks(exported(tab, "Sampler index.html"))
 
   expect Set.of(found.map(block => block.class)).size == Kind.all.size

@@ -197,7 +197,7 @@ test "a row moves its orphans to the block that's chosen, and the rest are still
     and tab.is_disabled("Publish")
   for button in ["Discard 5 orphaned overrides", "Publish"] { tab.click(button) }
   go_to(tab, "Pages", "Shop")
-  expect tab.texts(css(".canvas .s-card .s-caption"))[10..] == ["Lemon tree", "From $45"]
+  expect shown(tab, "card .s-caption")[10..] == ["Lemon tree", "From $45"]
 }
 
 test "a draft that has come to contain itself can't be published" {
@@ -265,7 +265,7 @@ test "none of the editor's ways to rearrange a block costs it an override" {
   expect tab.is_visible("Every override is kept.")
   tab.click("Publish")
   go_to(tab, "Pages", "Shop")
-  expect tab.texts(css(".canvas .s-card > .s-row > .s-quote"))
+  expect shown(tab, "card > .s-row > .s-quote")
     == ["From $18", "From $12", "From $26", "From $32", "From $18", "From $45"]
 }
 

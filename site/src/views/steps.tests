@@ -1,8 +1,18 @@
 // Things that people do in many of the page tests.
 import test_tabs { BrowserTab, css, open_tab, role }
+import ../backups
+import ../website { Site }
 
 pub fn open_page(title: Str) -> BrowserTab {
   tab = open_tab("/")
+  tab.click("Open {title}")
+  tab
+}
+
+// Opens a page of a site that's already saved, in place of the sample.
+pub fn open_saved(site: Site, title: Str) -> BrowserTab {
+  tab = open_tab("/")
+  tab.store(:local, "site", backups.write(site))
   tab.click("Open {title}")
   tab
 }
@@ -138,4 +148,15 @@ pub fn change_unheard(tab: BrowserTab) -> ignorable Text {
   theirs = (stored_site(tab) else panic("it has been saved")).replace("Keep it alive", "Theirs")
   tab.store(:local, "site", theirs, is_heard: false)
   theirs
+}
+
+// Opens Shop, hides the button on Lemon tree's card, and adds a caption after its price.
+pub fn mark_sold_out() -> BrowserTab {
+  tab = open_page("Shop")
+  tab.click(css(".canvas .s-band:nth-child(4) .s-card:nth-child(3) .s-button"))
+  tab.click("Hide")
+  pick(tab, "caption", "From $45")
+  choose(tab, "Add block", "Caption")
+  tab.type("Words", "Sold out")
+  tab
 }

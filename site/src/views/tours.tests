@@ -2,8 +2,8 @@
 // README.md.
 import test_tabs { css, open_tab }
 import ./steps {
-  card_names, choose, exported, go_to, make_master, open_master, open_page, outermost_layers, pick,
-  pick_card, pick_layer, shift_pick_layer, shown,
+  card_names, choose, exported, go_to, make_master, mark_sold_out, open_master, open_page,
+  outermost_layers, pick, pick_card, pick_layer, shift_pick_layer, shown,
 }
 
 with test_tabs
@@ -30,12 +30,7 @@ test "a master's new words are reviewed, reach every copy, and leave the overrid
 
 test "a hidden copy that's moved to another page is shown again with all that it hid and added" {
   set_time_limit(120s)
-  tab = open_page("Shop")
-  tab.click(css(".canvas .s-band:nth-child(4) .s-card:nth-child(3) .s-button"))
-  tab.click("Hide")
-  pick(tab, "caption", "From $45")
-  choose(tab, "Add block", "Caption")
-  tab.type("Words", "Sold out")
+  tab = mark_sold_out()
   expect tab.is_visible("21 overrides")
 
   // The fourth of the outermost rows is the second Bestsellers.
