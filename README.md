@@ -1,159 +1,171 @@
 # Motif
 
-A small site builder that runs in the browser, with no server. Shared sections can nest and be customized copy by copy, and a change to a master is previewed on every page before it spreads. It opens with a twenty-page sample site for a plant shop.
+Motif is a small site builder for a team whose pages repeat the same cards, banners and footers. You make such a section once, as a *master*, and place *copies* of it on your pages or inside other masters. Each copy can *override* words, colors and links for itself. When you change a master, Motif shows you every page that would change before you publish it.
 
-It's written in Stet, whose pages are experimental, and it has only been tried in Chromium.
+It runs in the browser, with no server, and exports plain HTML files.
 
-    stet run --watch    # serves it at http://127.0.0.1:8080 (needs Node 22.15 or later)
+## Starting it
+
+You need Stet, and Node 22.15 or later. Run this in the project's folder, and open http://127.0.0.1:8080.
+
+    stet run --watch
+
+Motif opens with a twenty-page sample site for a plant shop. Your work is saved in the browser as you go, and *Save backup* gives you a file to keep or to hand to a teammate. Stet's pages are experimental, and Motif has only been tried in Chromium.
+
+## Changing a master everywhere
+
+1. Choose **Masters**, and open **Plant card**.
+2. Click its button, and change **Words** to "Buy now". The bar below says "This draft would change 8 of 8 pages."
+3. Press **Review and publish**. The review says "8 pages change. It also changes inside Bestsellers." and "Every override is kept."
+4. Press **Publish**. Then choose **Pages**, and open **Shop**. All six cards say "Buy now", and Lemon tree keeps its own price, "From $45".
+5. Press **Export**, choose **Shop**, and press **Download this page**. In shop.html, Lemon tree's button still leads to lemon-tree.html.
+
+The two cards on Spring sale still say "Take a look", because they were built by hand. Motif lists such blocks under **Lookalikes**, where you can *adopt* them as copies.
+
+To make a master of your own, click a block, shift-click to select more, and press **Make master**. The buttons above the canvas add blocks and place copies, and the layers on the left let you drag blocks around. The inspector on the right changes a block, resets a copy's overrides, or *detaches* a copy from its master. Ctrl+K (⌘K on a Mac) finds pages, masters and commands, and shows their keys.
+
+## The rules
+
+### Selecting and overriding
+
+- A selection is a run of neighboring blocks, and grows until it covers whole any parents that it crosses. One that's stretched to a master's block takes in the whole copy.
+- A copy can override words, text color, background, link and whether a block is hidden, but can't rearrange its master's blocks. Each overridden field counts as one override, and setting it back to the master's value removes it. With nested copies, the outermost override wins.
+- Delete only hides a master's block inside a copy. On the copy's own row or one of its outermost blocks, it removes the copy, with its additions.
+
+### Adding to a copy
+
+- A block that lands inside one of a copy's layout blocks, such as a Card or a Row, is an *addition* to that copy. Anything else lands outside the copy. A layer can't be dropped on a copy's own row, unless it was inside that copy, which it then leaves.
+- An addition follows the master's block that it was put after, even a hidden one, or else stays first. While that block isn't directly in the same layout block, the addition comes last. Additions in one place keep their order, and one that's put just after another follows the same block.
+- An addition counts as one override with all that's inside it, and *Reset all* removes it.
+
+### Hiding
+
+- A hidden block takes along all that's inside it. It stays in the layers, and is left out of the canvas, previews, exports and dead links. Hiding costs no override its block, and a page on which only hidden blocks change isn't affected.
+- Show takes back just what Hide did. Blocks that were already hidden stay hidden, even if their copy was detached meanwhile, and a Shown override that Hide replaced comes back.
+- Hiding a whole copy counts as one override, which *Reset all* removes. It leaves the other overrides alone, and also hides blocks that the master gains. Showing just one of the copy's outermost blocks ends that, and leaves each of the others hidden by an override. So does detaching an outer copy that shows one of them.
+- If a copy's outermost blocks were hidden one by one, Show on the copy shows those that its master shows, or all of them if it shows none.
+
+### Publishing a master
+
+- Changes to a master wait in its draft until you publish them. A draft can come to contain itself if another master is published meanwhile. It then can't be published, and says why.
+- A master can only be deleted when it has no copies. A copy that's hidden or added counts for this and for loops, and follows its master like any other.
+- An *orphan* is an override whose block has gone, or an addition whose layout block has. The review lists orphans before they're discarded. One that a master and its draft share, on the same copy and with the same value, is listed once. If a master's addition is orphaned, so are the overrides that copies have on it. An override inside an orphaned addition is only listed separately if its own block goes too.
+- A block that's deleted and built again is a new block, so its pages count as affected even if they look the same.
+- You can move orphans to any block that the draft adds, even deep inside a copy. That copy stays linked, and the moved overrides win over its own. Text replaces text, a layout block replaces a layout block, and a button, picture or divider replaces only its own kind.
+- The review has a row for each lost block that has orphans and a possible replacement. It offers blocks of the same kind and words, then those of the same kind, and then the rest, each in reading order. The first starts out chosen, and those that read alike are numbered in reading order. Nothing moves until you press the row's button, and a block replaces only one lost block.
+
+### Detaching and adopting
+
+- Detaching goes one level deep, so nested copies stay copies. Hidden blocks stay hidden, and additions stay where they are. An addition that's inside a nested copy, or between its outermost blocks, becomes that copy's.
+- A copy that's detached in a draft doesn't get the blocks that its master gains later, so any overrides on those become orphans.
+- A lookalike shows the same kinds of block as a master, nested in the same way. With fewer than four blocks, it also has to share at least half of its settings. The list covers pages, and the inspector also spots lookalikes in a master.
+- Additions and hidden blocks aren't searched. A run isn't offered if it hides, shows or adds a block itself, or if adopting it would cut a copy inside it off from its master.
+- Adopting turns each difference into an override. An override that equals the new master's value is dropped, so that field follows the master from then on. Blocks that the master hides stay hidden.
+
+### Leaving lookalikes alone
+
+- Blocks that you leave alone, or detach on a page, are never in the list: not whole, not in part, and not within a larger lookalike. Nor is a block that's put inside them, while it's there. The inspector still offers to adopt them.
+- That lasts through any edit, and goes along with Duplicate, Duplicate page and a paste on a page. A copy that takes their place, by Make master or from the inspector, is left alone too. A master's own blocks never are.
+- *Show … left alone* appears whenever some lookalikes would join the list, and counts them. It ends the rule for every block, even one that's waiting to be pasted.
+
+### Cut, Copy and Paste
+
+- Copy takes what Duplicate would, so a master's block brings its whole copy. Cut also removes it, and does nothing where Delete would only hide. In a text field, Ctrl+X, C and V act on the text.
+- The blocks are kept as they were, in this tab alone, until the next Copy, Cut or reload. With nothing kept, Paste is disabled, and isn't in the Ctrl+K list.
+- Pasted blocks land where a placed copy that shows the same would, and are selected. Copies among them stay linked, so they show their masters as those are now.
+- A block that's cut and pasted in the same page or master has moved, and keeps the overrides and additions that copies have on it. Any other paste makes new blocks, and so does one whose block is already back.
+- A paste is refused whole, and says why, if no page or master is open, if it would make a loop, if a copy's master has gone, or if it would bring an orphan. The blocks stay kept, so Undo can clear the way.
+- Within one site, a kept copy's master stays itself whatever is changed in it, in any tab. Any backup counts as another site, even your own, and so do the sample and a blank site, until you undo opening it. There the master needs both the id and the name that it had when the blocks were taken.
+- So a master that was renamed or built afresh in the other site is refused. And if two people start from one site, and each makes a master with the same name, Paste can take one for the other with no message.
+
+### Pages, links and exports
+
+- A page keeps its file name when it's renamed. A new or duplicated page takes a free index.html only if it's the only page, or is called Home or Index in any letter case.
+- A link that isn't an ordinary address, such as one that begins with `javascript:`, `ftp:` or `//`, is exported as a link to nowhere, and is *dead*. One with no scheme is also dead unless it's empty or exactly a page's file name, once any `?…` or `#…` and a leading `./` or `/` are cut. Links to a deleted page aren't mended.
+- Export lists each dead address once, with the pages that show it, and still lets you download them. Overrides count, and drafts and unused masters don't. The inspector warns of the same links, even on a hidden block.
+- Exports leave drafts out. Pictures are emoji, so that each page is a single small file.
+- In Columns, a block that wraps is as wide as those above it. In a window wider than 1200px, an exported page is laid out as it is at 1200, and only the backgrounds of its outermost sections and bars grow.
+- Each file in a ZIP has the local time of the download, rounded down to two seconds. A ZIP only holds the years 1980 to 2107, so a clock that's beyond them gives the nearest.
+- Opening Export or the review clears any messages.
+
+### Saving and Undo
+
+- Undo has 200 steps, and goes to where each change was made. A reload clears it.
+- The site is kept in the browser's local storage, so a browser that's killed can lose its last minute. While changes can't be saved, every screen says so and offers a backup, and the browser asks before the tab closes.
+- A tab that has missed another's change takes it in, and asks you to try again. Two saves within a few milliseconds can still lose one.
+- If that tab has unsaved work, a change, Undo or Redo there isn't made. It asks whether to *Keep this tab's site* or *Take the other tab's*, and offers a backup of each. Closing the question changes neither site, and the next try asks again. *Keep* also asks again if the other tab has saved since, unless you've backed that up. *Take* takes the newest and clears Undo, and is disabled if that can't be read.
+- If the saved site can't be read, every screen says so and shows the sample. The first change sets the old text aside, under `site.unread` in the browser's storage.
+- A backup is refused as damaged if it has repeated ids, bad nesting, missing masters, a loop, orphans or unsafe file names. So is one that has given out more than 10^15 ids, even if it got there by ordinary edits.
+
+## Limits
+
+- After a click on a master's block, shift-clicking in the same copy selects nothing more.
+- A Divider in a Row or a Bar has no width.
+- Unwrap on a hidden block shows what it held.
+- A file name keeps only ASCII letters and digits, and can't be changed. A new page can take a deleted page's name, and so its links.
+- A link to `/` isn't listed as dead when there's no index.html.
+- Cut blocks are lost by a reload. Publishing, or deleting their master, can make them impossible to paste, with no warning.
+- A change in another tab clears Undo, even the Undo that Replace promises. Clearing the browser's site data turns an open tab into the sample.
+
+## What's proved, and what's only tested
+
+Stet proves the statements below for every call that returns. Each block has an id, by which overrides find it. Three things are only tested throughout: what's drawn on screen and what each button calls, that new ids are unused, and the order and nesting of blocks after an edit.
+
+**An override survives any master edit that keeps its block.** It's proved that adding, moving, wrapping, restyling, detaching, adopting and making a master keep the id of all that's shown, and that deleting and unwrapping keep all the other blocks. A published master has every block of its draft, and a master that holds it loses only what the draft lacks and what it had added there. A copy shows each override on its block wherever that has moved, except that a hidden copy's outermost blocks stay hidden. Setting or resetting an override changes nothing else. It's only tested that the block you clicked is the one that changes, and that a waiting draft keeps the id of a block that a master inside it gains.
+
+**Orphans are listed before they're discarded.** It's proved that the review lists each orphan in the site once, and nothing else. Blocks that are cut aren't in the site. A draft that can be previewed is published just when every orphan was listed. Publishing discards the orphans, with all that an orphaned addition holds, and changes nothing else but the master. It's only tested that the list it's given is the one that you ticked.
+
+**Moving orphans changes only the draft.** It's proved that a move is offered only from a block that the draft lacks to a suitable one that it adds. The new block gets the lost one's id, and every block keeps its place, content, master and overrides. It's only tested that every replacement is offered and told apart, how many overrides move, and that a move orphans nothing more.
+
+**An addition survives as long as its layout block does.** It's proved that publishing keeps it with all that it holds, and that every block is rendered exactly once unless it's in an orphaned addition. *Reset all* removes a copy's overrides and additions, and nothing else. It's only tested where an addition lands and is shown, how it's counted and named, and that no saved draft has an orphaned one.
+
+**A change is previewed everywhere before it spreads.** It's proved that saving a draft changes no page, other draft or published master. The review lists just the pages that publishing changes, each as it is and as it will be. Their order and count, the marks, links and excerpts, and the list of other masters are only tested.
+
+**No master can contain itself.** This is proved of the published masters, through any chain of copies, and is checked whenever a saved site or a backup is read. It's only tested that nothing is refused without a loop or a missing master.
+
+**Detaching and adopting leave the page as it was.** It's proved that the page or draft shows the same blocks, in the same order and nesting, with the same words, colors, links and ids. Hidden blocks are kept too, and no other page, draft or master changes. The same goes for making a master, provided that its id was unused.
+- In two cases this is checked on every call instead, and nothing changes if the result would differ. One is when the page, the draft or the detached copy's master has additions. The other is when an adopted master hides a block.
+- Detaching a hidden copy, or one that holds a hidden copy, is proved outright. It first makes sure that the master has no damaged depths or ids that would matter.
+- It's only tested that these take effect, that nested copies stay linked, and which lookalikes are found.
+
+**Hiding loses nothing.** It's proved that what's shown leaves out just the hidden blocks and all that they hold, and that Hide and Show change nothing but visibility. Hiding one block of a copy and showing it gives back its overrides. Hiding whole blocks or copies together leaves their own settings alone, and showing them straight afterward puts them back as they were. It's only tested that Hide and Show pick the right blocks and the right one of those two ways, and that exports, previews and the canvas draw only what's shown.
+
+**Adopt all never links a block that's left alone.** It's proved that no listed lookalike has such a block or is inside one. A block stays left alone when it's moved, wrapped, unwrapped, restyled, hidden or pasted on a page, and when a master is published. It's only tested that *Adopt all* links just what's listed, that the right blocks are left alone in the first place, that this goes along with duplicating, adopting and Make master, and how many the button counts.
+
+**A paste brings what was taken.** It's proved that pasted blocks have the content and overrides that were taken, and that every block already there is kept. A moved block keeps its id, unless that's found to be in use again. A paste is refused if it would bring an orphan, or put a copy directly in its own master. It's also refused unless each master has the same id, and either the same name or the same random number that was saved with it, which publishing keeps. It's only tested when that number changes, that ids in use are found, that longer loops are refused, where the blocks land with their additions, and that later edits to them stay apart.
+
+**Export lists every dead link, and no others.** It's proved that the list has just the shown links that are judged dead, with their pages, and that a new page gets a file name of its own by the rule above. Judging a link, and matching the exported files and the inspector's warning, are only tested.
+
+It's also proved that a backup which opens has 10^18 ids to spare. Everything else is only tested, including saving, two tabs, Undo, backups and the exported files.
+
+## The code
+
     stet test           # most page tests need Chromium
     stet test --scripts # also lays out exports, with `chromium` from the PATH
     stet prove
     stet release        # writes the page to site/dist
 
-## Using it
+The rules are at the top of site/src/, and have no vars or views, apart from app.stet. state/ has the vars and what changes them, views/ draws them, and sample/ builds the plant shop. site/styles/blocks.css styles both the canvas and the exports.
 
-- **Edit a page.** Click a block to change its words, colors or link. Add blocks and place copies from above the canvas, and drag them around in the layers.
-- **Make a master** of any selection. Shift-click to select more. Try one of the cards on *Plant care*.
-- **Override** anything in a copy by changing it. The inspector lists a copy's overrides, resets them, and detaches the copy.
-- **Hide** any block, and show it again from the layers. **Add** blocks inside a copy, which stays linked. On *Shop*, try deleting a card's button and adding a caption.
-- **Cut, copy and paste** blocks between pages and masters, with Ctrl+X, C and V (⌘ on a Mac) or the buttons above the canvas. Try taking *Shop*'s "Big characters" to *Jobs*.
-- **Edit a master.** Changes go to a draft, and the pages below the canvas show it as you type. *Review and publish* sets each affected page beside its new version, with any links that differ, and lists the overrides that would lose their block. If you've replaced that block, by hand or with a copy, you can move them to the new one. Try deleting the price from *Plant card*.
-- **Adopt lookalikes,** which are hand-built blocks that could be copies. Their differences become overrides.
-- **Export** the pages as plain HTML files, singly or in a ZIP. Any dead links are listed first.
+A page or a master is an *outline*, which is a list of blocks with depths. Rendering one gives *pieces*, with each copy replaced by what it shows. Start with blocks.stet, and then read library, copies and publishing.
 
-Ctrl+K (⌘K) finds pages, masters and commands, and shows their keys. Work is saved in this browser, and *Save backup* gives a file to keep or to hand to a teammate.
+| Subject | Files |
+|-|-|
+| Editing | outlines.stet rearranges blocks, and spots.stet restyles the one that's picked. |
+| Additions | An addition is stored under its copy, with a *seat*. weaving.stet puts it in its place, and unfolding.stet works out where edits land. |
+| Hiding | hiding.stet has Hide and Show, and visibility.stet says what a visitor sees. A whole copy or several blocks are hidden by a *veil* over their own settings, which only `Block.piece` applies. |
+| The review | impact.stet builds it, orphans.stet finds the orphans, and rescues.stet moves them. survival.stet has only proofs. |
+| Lookalikes | matching.stet matches shapes, left_alone.stet keeps the marks, and lookalikes.stet makes the list. |
+| Paste | pasting.stet has its rules, including the random *stamp* by which it knows a master. state/keeping.stet holds the clip. |
+| Saving | backups.stet reads and checks a site, and old_saves.stet converts an older one. |
 
-## The rules, and what's proved
+Tests share helpers.tests for outlines, and views/steps.tests for the page.
+- sessions.tests makes 600 runs of random edits, and checks each edit and review against what then shows. Another 200 runs remove no block, and may lose no override. sessions/model.tests, sessions/reviews.tests and the spec functions repeat the rules on purpose, so keep them apart from the code that they check.
+- state/two_tabs.tests has two tabs take turns at random while storage fills and empties.
+- views/exported_page.tests reads a download back and compares it with the editor, and test/wide_windows.stet lays out exports in windows from 1200 to 3840 wide.
+- views/tours.tests begins with the example above.
 
-An override finds its block by the block's *id*. An *addition* is a block that's added inside a copy. An *orphan* is an override whose block has gone, or an addition whose layout block has.
-
-The proofs are about the functions in the rules' files, and cover calls that return. These gaps are shared by all the rules below, and are only tested:
-- What's drawn on screen, and which function a button calls and with what.
-- That new ids are unused, so that no two blocks of a page or master share one.
-- The order and nesting of the blocks once some are added, moved, wrapped, unwrapped or pasted.
-
-**An override survives any master edit that keeps its block, and orphans are listed before they're discarded.**
-- Proved:
-  - Adding, moving, wrapping and restyling keep every block and its id. Deleting and unwrapping keep all the others. Detaching, adopting and making a master keep the id of all that's shown.
-  - A published master has every block that its draft had, under the same id. A master that holds it, at any depth, loses only the blocks that the draft lacks, and what it had added inside them.
-  - Publishing discards the orphans on pages, in masters and in drafts. An orphaned addition takes all that it holds along, overrides included. Beyond that and the draft's own changes, every override, block, title, file name and master's name stays as it was, and no master comes or goes.
-  - The review lists each orphan in the site once, and nothing else. A draft that can be previewed is published if every orphan was listed, and not otherwise. Blocks that are cut and not yet pasted aren't in the site, so their overrides aren't listed.
-  - A copy shows each override on the block with that id, wherever the block has moved. While the whole copy is hidden, so are its outermost blocks.
-  - Setting or resetting an override changes that one field, and no other field, override or block.
-  - Orphans are offered a move only from a block that the draft lacks, and only to one that it adds, of a kind that may replace it.
-  - Moving them gives the replacement the lost block's id, inside a copy too. Each block of the draft keeps its place, content, master and overrides, and no page, other draft or published master changes.
-- Only tested: that a waiting draft keeps the id of a block that a master inside it gains meanwhile; that the block which was clicked is the one that's changed; that every replacement is offered, in order and told apart, and how many overrides each row moves; that a move leaves the ids of a copy's other blocks alone, and so orphans nothing more; and that the list given to publishing is the one the person saw and ticked.
-
-**An addition survives, exactly once, any master edit that keeps its layout block. Otherwise it's listed before it's discarded.**
-- Proved:
-  - Publishing keeps each addition and all that it holds, and remembers which block it follows. The exception is an orphaned addition, which is listed first, and then goes with all that's inside it.
-  - Each block of a page or a master is rendered exactly once, with its content, unless it's an orphaned addition or inside one.
-  - *Reset all* removes the copy's overrides and additions, and nothing else.
-- Only tested: where an addition lands, steps or is dropped, the order in which it's shown, how it's counted and named, and that no saved draft has an orphaned one.
-
-**Nothing hidden reaches an exported file. Hiding a block or a copy, and then showing it, leaves the site just as it was.**
-- Proved:
-  - What's shown leaves out just the hidden blocks and all that they hold.
-  - Hide and Show change nothing but visibility: no id, place, other field or other override.
-  - Overriding one block as hidden, and then as shown, gives back the overrides that it had.
-  - A *veil* hides a whole block or copy, and adding one changes nothing beneath it. Showing the same blocks straight afterward only takes their veils off.
-- Only tested: that the export, the canvas and the previews draw only what's shown; that Hide gives a veil to a copy or to each of several blocks, and an override to one block of a copy; and so the whole round trip.
-
-**A change to a master is previewed everywhere before it spreads.**
-- Proved: saving a draft changes no page, other draft or published master. The review lists just the pages on which publishing changes what's shown. Its two versions of each are what the page shows now, and what it will show.
-- Only tested: their order and count, the marks on what changed, the links that are listed, the excerpt that's shown first, and the list of masters that change too.
-
-**No master can contain itself, even indirectly.**
-- Proved: no chain of copies among the published masters, hidden and added ones included, leads back to where it began.
-- Checked at run time: the same of a saved site or a backup, each time it's read.
-- Only tested: that a copy or a draft is refused only when it would make a loop, or its master has gone.
-
-**Detaching a copy or adopting a lookalike leaves the page's content exactly as it was.**
-- Proved: the page or the master's draft shows the same blocks in the same order and nesting, with the same words, colors, links and ids. Hidden blocks are kept too, and adopting adds none that's shown. No other page or draft changes, and no title, file name or published master. That covers *Adopt* and *Adopt all* in the list. Making a master also changes nothing that's shown, provided that its new id wasn't in use.
-- Checked on every call: in three cases the proof holds only because the code compares its result with what was there, and changes nothing if they differ. They are when the page, the draft or the detached copy's master has additions, when the detached copy or a block of its master has a veil, and when an adopted master hides a block.
-- Only tested: that they take effect when they should, that nested copies stay linked, and which lookalikes are found.
-
-**Adopt all never links a block that's left alone.**
-- Proved: no lookalike in the list has a block that's left alone, or is inside one. A block stays left alone when it's moved, wrapped, unwrapped, restyled or hidden, when a master is published, and when it's pasted on a page, until *Show … left alone* ends that on every page.
-- Only tested: that *Adopt all* links just what's in the list; that leaving alone and detaching mark the right blocks; that the mark goes along with Duplicate, Duplicate page, Make master and adopting; the number on the button; and reading what an earlier version left alone.
-
-**A paste brings what was taken, and editing it never changes the blocks that it came from, or another paste.**
-- Proved:
-  - Pasted blocks have the content and overrides of those that were taken, and every block that was already there is kept.
-  - A paste is refused unless each copy's master is there with the same id, and the same name or *stamp*. Publishing keeps every master's stamp. A paste is also refused if that master is the one that's open, or if it would bring an orphan.
-  - A block that's cut and pasted in the same page or master keeps its id, unless that id is found to be in use there again. Finding that out is only tested.
-- Only tested: that edits to pasted blocks stay apart, which rests on their ids being unused; that additions stay in their copies; refusing a longer loop; where the blocks land and what's then selected; that Copy changes nothing; and that one Undo takes back a Cut or a Paste.
-- Also only tested: that a master gets a new random stamp when it's made or its site is opened, and at no other time.
-
-**Export lists every dead link in the exported pages, and no others.**
-- Proved: the list has every shown link that's judged dead, with the pages that show it, and nothing else. A new page gets a file name of its own, and takes index.html only as "The other rules" says.
-- Only tested: judging whether a link is dead, that the list agrees with the links in the exported files, and the inspector's warning.
-
-**A tab with unsaved work never replaces another tab's saved work unless you chose that.**
-- Only tested, with every kind of change, and with two tabs that take turns at random while storage fills and empties.
-
-A backup is also checked as it's opened, for repeated ids, bad nesting, missing masters, orphans and unsafe file names. One whose `last_id`, its count of ids, is above 10^15 is refused as damaged, even if it got there by editing a site that was at the limit. It's proved that one that opens has 10^18 ids to spare. Everything else is only tested, including saving, Undo, backups and the export.
-- sessions.tests has 600 runs of random edits, with every edit to blocks, overrides and additions, and with drafts that pile up and are published in any order. It checks each edit and each review against what then shows, compares that with a plain model, and traces each orphan to a block that the draft lacks. Another 200 runs remove no block, and may lose no override.
-- views/exported_page.tests reads a downloaded page back, and compares it with the editor for every kind of block, with and without colors and links. It doesn't compare their layout.
-- test/wide_windows.stet has Chromium lay out an export of every kind of block, inside every pair of layout blocks, in windows from 1200 to 3840 wide.
-- The other page tests read back what's shown.
-
-## The other rules
-
-- A selection is a run of neighboring blocks. One that crosses parents grows until it covers them whole. One that takes in a master's block grows to the whole copy.
-- A copy can override words, text color, background, link and whether a block is hidden. The master's blocks can't be rearranged in it. With nested copies, the outermost override wins. Setting a value back to the master's removes the override, but Show puts back a Shown override that Hide replaced.
-- Each overridden field counts as one override. One that a master and its draft both have, on the same copy and with the same value, is listed once.
-- A hidden block takes all that's inside it along. It's left out of the canvas, previews, exports and dead links, and stays in the layers. Hiding orphans nothing, and a page on which only hidden blocks change isn't affected.
-- Hiding a whole copy counts as one override, which *Reset all* removes. It leaves the copy's other overrides alone, and also hides blocks that its master gains. Showing just one of its outermost blocks ends that, and leaves each of the others hidden by an override. So does detaching a copy that shows part of one which its master hides.
-- Hiding several blocks and showing them again leaves hidden any that already were. That also goes for the blocks of a hidden copy that's detached.
-- Show on a copy whose outermost blocks were hidden one by one shows those that its master does, or all of them if it shows none. A copy that an earlier version of Motif hid is one of these.
-- Delete hides a master's block inside a copy. On the copy's own row or an outermost block of it, Delete removes the copy, with its additions.
-- What lands inside one of a copy's layout blocks is that copy's *addition*, and anything else lands outside the copy. A layer that's dropped on a copy's own row is refused, unless it was inside that copy, which it then leaves.
-- An addition follows the master's block that it was put after, even a hidden one, or stays first. While that block isn't directly in the addition's layout block, it comes last of all. Additions in the same place keep their order, and one that's put just after another follows the same block as that one.
-- An addition counts as one override, with all that's inside it, and *Reset all* removes it. It's orphaned only when its layout block goes. If it's in a master, the overrides that copies have on it are then orphans too. An override inside it is only listed separately if its own block goes as well.
-- A copy that's hidden or added follows its master, counts toward loops, and stops its master from being deleted.
-- Copy takes what Duplicate would, so a master's block brings its whole copy. Cut also removes it, and does nothing where Delete would only hide. What's taken is kept as it was then, in this tab alone, until the next Copy, Cut or reload. In a text field, the keys act on the text.
-- Pasted blocks land where a placed copy that shows the same would, and are selected. Copies among them stay linked, so they show their masters as those are now. With nothing kept, Paste is disabled, and isn't in the Ctrl+K list.
-- A block that's cut and pasted in the same page or master has moved. It keeps the overrides and additions that copies have on it. Any other paste makes new blocks, and so does one whose block is already back.
-- A paste is refused whole, and says why, if no page or master is open, if it would make a loop, if a copy's master has gone, or if an override or an addition has lost its block since it was taken. The blocks stay kept, so Undo can clear the way. A review doesn't list the overrides on kept blocks.
-- Within one site, a kept copy's master stays itself whatever is changed in it, in any tab. Kept blocks outlast opening another site, where the master with its id must also have the name that it had when they were taken. Any backup counts as another site, even your own, and so do the sample and a blank site. Undo brings back the site that it was.
-- That rule has a limit. Two people who start from one site and each make a master can give them the same id. If they also choose the same name, Paste takes one for the other, with no message. And a master that's been renamed in the other site, or built there under another id, is refused.
-- In Columns, a block that wraps is as wide as those above it.
-- In a window wider than 1200px, an exported page is laid out as it is at 1200, and only the backgrounds of its outermost sections and bars grow.
-- Detaching keeps hidden blocks hidden, and additions where they are. One that's inside a nested copy, or between its outermost blocks, becomes that copy's addition.
-- Detaching goes one level deep, so copies that were nested stay copies. A copy that's detached in a draft doesn't get the blocks that its master gains later, so any overrides on those are listed as orphans.
-- A block that's deleted and built again is a new block, so its pages count as affected even if they look the same.
-- Orphans can move to any block that the draft adds, also inside a copy at any depth. That copy stays linked to its master, and the moved overrides win over its own. Text replaces text, a layout block a layout block, and a button, picture or divider only its own kind.
-- The review has one row for each lost block that has orphans and a possible replacement. Its choices are those of the same kind and words, then those of the same kind, then the rest, each in reading order, and the first starts out chosen. Blocks that read alike are numbered in reading order. Nothing moves until the row's button is pressed, and a block replaces only one lost block.
-- A lookalike has the same kinds of block as a master, nested in the same way. With fewer than four blocks, it also has to share at least half of its settings. It isn't offered if adopting it would cut a copy inside it off from its master. The list covers pages, and the inspector also spots them in a master.
-- Lookalikes are matched on what's shown, and blocks that the master hides stay hidden on adopting. A run that hides, shows or adds a block itself isn't offered. Additions and hidden blocks aren't searched.
-- Blocks that are left alone, or detached on a page, are never in the list: not whole, not in part, and not within a larger lookalike. Nor is a block that's put inside them, while it's there. The inspector still offers to adopt them.
-- That lasts through any edit, and goes along with a duplicate or a paste on a page, and with Duplicate page. A copy that takes their place, by Make master or from the inspector, is left alone too. A master's own blocks never are.
-- *Show … left alone* counts the lookalikes that would join the list, and is there whenever there are any. It ends the rule for every block, even one that's kept for Paste.
-- Adopting drops an override that equals the new master's value, so that field follows the master from then on.
-- A draft can come to hold a loop, if another master is published meanwhile. It then can't be published, and says why.
-- A master can only be deleted when it has no copies. Exports leave drafts out.
-- A page keeps its file name when it's renamed. Links to a page that's deleted aren't mended.
-- A new or duplicated page takes a free index.html only if it's called Home or Index, in any letter case, or is the only page.
-- A link that isn't an ordinary address, such as one that begins with `javascript:`, `ftp:` or `//`, is exported as a link to nowhere, and is dead. One with no scheme is also dead unless it's empty or exactly a page's file name, once any `?…` or `#…` and a leading `./` or `/` are cut.
-- Export lists each dead address once, with the pages that show it. Overrides count, and drafts and unused masters don't. The pages can still be downloaded. The inspector warns of the same links, even on a hidden block.
-- Each file in a ZIP has the local date and time of the download, rounded down to two seconds. A ZIP holds only the years 1980 to 2107, so a clock that's beyond them gives the nearest.
-- Opening the review or Export clears any toasts.
-- Pictures are emoji, so that each exported page is a single small file.
-- Undo has 200 steps, and goes to where each change was made. It's cleared by a reload, or by a change in another tab.
-- The site is kept in the browser's local storage, so a browser that's killed can lose its last minute.
-- A tab that has missed another's change takes it in and asks you to try again, in place of saving over it. Two saves within a few milliseconds can still lose one.
-- While changes can't be saved, every screen says so and offers a backup, and the browser asks before the tab closes.
-- A tab with unsaved work saves nothing over a site that it hasn't seen. A change, Undo or Redo there isn't made, and the tab asks whether to *Keep this tab's site* or *Take the other tab's*, with a backup of each. Closing the question changes neither site, and the next change, Undo or Redo asks again. *Keep* also asks again if the other tab has saved since the question appeared, unless you've backed that up. *Take* takes the newest, and clears Undo. It's disabled if that can't be read.
-- If the saved site can't be read, every screen says so and shows the sample. The first change sets the old text aside, under `site.unread` in the browser's storage.
-
-## The code
-
-The files at the top of site/src/ are the rules, with no vars or views, apart from app.stet. Start with blocks.stet, and then library, copies and publishing. An addition is an ordinary block that's stored under its copy: weaving.stet puts it in its place, and unfolding.stet works out where edits land. veiling.stet has Hide and Show, and pasting.stet what Cut and Copy keep. survival.stet has only proofs, for the first rule. state/ has the vars and what changes them, views/ draws them, and sample/ builds the plant shop. site/styles/blocks.css styles both the canvas and the exports.
-
-It uses Stet's look, icons, panes, tree_view, data_table, code_view, undo, uploads, dialog, menus, tabs, toasts, tooltips, shortcuts and combobox. These parts were left out:
-- diff_view compares text, and a review has to show color and layout, so it draws both versions of a page.
-- sortable is for flat lists. The layers are a tree, which tree_view moves.
-- zoomable pans a picture by dragging and zooms on a double click. The canvas is a page that reflows and scrolls, and a double click there edits words.
-
-zipping.stet is written by hand because this copy of Stet has no zip library.
+Motif uses Stet's look, icons, panes, tree_view, data_table, code_view, undo, uploads, dialog, menus, tabs, toasts, tooltips, shortcuts and combobox. zipping.stet is written by hand, because this copy of Stet has no zip library. These parts were left out:
+- diff_view compares text, and a review has to show color and layout.
+- sortable is for flat lists, and the layers are a tree.
+- zoomable pans a picture and zooms on a double click. The canvas reflows and scrolls, and a double click there edits words.
