@@ -256,7 +256,6 @@ pub proof fn shows_just_the_seated(outline: [Block], shelf: Shelf) {
   each_piece_is_rendered_once(outline, shelf)
   loose = loose_sights(seats.seated(outline, shelf), shelf)
   prove keeps_ids(loose, sights(outline, shelf))
-  prove keeps_ids(sights(outline, shelf), loose)
 }
 
 pub proof fn plain_outline_is_not_woven(outline: [Block], shelf: Shelf) {

@@ -72,10 +72,6 @@ fn additions_in(outline: [Block], place: Place, shelf: Shelf) -> List<Orphan> {
 
   var found = List<Orphan>()
   for at in 0..outline.size {
-    invariant every orphan in found {
-      any earlier in 0..at { is_stranded_as(orphan, outline, earlier, place, shelf) }
-    }
-
     if stranded_at(outline, at, place, shelf) is some(orphan) { found.push(orphan) }
   }
 

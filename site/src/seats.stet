@@ -113,11 +113,7 @@ pub proof fn alike_outlines_are_seated_alike(
   }
 
   prove every at in 0..one.size { is_stranded(one, at, ours) == is_stranded(other, at, theirs) }
-  prove every at in 0..one.size { is_lost(one, at, ours) == is_lost(other, at, theirs) }
 
   positions = range_list(0, one.size)
   filter_same(positions, at => not is_lost(one, at, ours), at => not is_lost(other, at, theirs))
-  kept = positions.filter(at => not is_lost(one, at, ours))
-  prove identical(seated(one, ours), kept.map(at => one[at]))
-  prove identical(seated(other, theirs), kept.map(at => other[at]))
 }

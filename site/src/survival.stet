@@ -102,11 +102,6 @@ proof fn unchanged_master_passes_on_losses(master: Master, old_shelf: Shelf, new
 
   blocks.shows_just_the_seated(master.blocks, old_shelf)
   blocks.shows_just_the_seated(master.blocks, new_shelf)
-  prove every at, block in master.blocks {
-    is_lost(master.blocks, at, new_shelf)
-      or every seen in block_sights(block, new_shelf) { shows(new_shelf, master.id, seen.id) }
-  }
-
   prove every block in master.blocks {
     every was in block_sights(block, old_shelf) {
       is_lost_inside(block, was.id, old_shelf, new_shelf)
