@@ -1,6 +1,6 @@
 # Motif
 
-Motif is a small site builder for a team whose pages repeat the same cards, banners and footers. You make such a section once, as a *master*, and place *copies* of it on your pages or inside other masters. Each copy can *override* words, colors and links for itself. When you change a master, Motif shows you every page that would change before you publish it.
+Motif is a small site builder for a team whose pages repeat the same cards, banners and footers. You make such a section once, as a *master*, and place *copies* of it on your pages or inside other masters. Each copy can *override* words, colors and links for itself, hide blocks, and have *additions* of its own. When you change a master, Motif first shows you every page that would change, and any *orphans*, which are overrides and additions that would lose their block.
 
 It runs in the browser, with no server, and exports plain HTML files.
 
@@ -24,6 +24,37 @@ The two cards on Spring sale still say "Take a look", because they were built by
 
 To make a master of your own, click a block, shift-click to select more, and press **Make master**. The buttons above the canvas add blocks and place copies, and the layers on the left let you drag blocks around. The inspector on the right changes a block, resets a copy's overrides, or *detaches* a copy from its master. Ctrl+K (⌘K on a Mac) finds pages, masters and commands, and shows their keys.
 
+## What's proved, and what's only tested
+
+Stet's proofs hold for every input on which the code finishes. They don't cover what's drawn on screen, what each button calls, or the order of blocks after an edit. Overrides find their blocks by id, and it's only tested that a new id is unused.
+
+| Promise | What's proved | What's only tested |
+|-|-|-|
+| An override survives any master edit that keeps its block. | Each edit keeps the blocks that it doesn't remove, and publishing keeps the overrides on them. A copy shows each override wherever its block has moved, though a hidden copy stays hidden. Setting or resetting one changes nothing else. | The block that you clicked is the one that changes. A waiting draft keeps a block that a master inside it gains. |
+| An addition survives as long as its layout block does. | Publishing keeps it with all that it holds, and it's on the page exactly once. *Reset all* removes only its copy's overrides and additions. | It lands in the right place, and is counted and named correctly. No saved draft has an orphaned one. |
+| Orphans are listed before they're discarded. | The review lists each orphan in the site once, and nothing else. A draft with no loop is published just when all were listed, and nothing else is lost. Moving orphans is offered only from a lost block to a suitable new one, and changes only ids in the draft. | The list that's used is the one that you ticked. Every replacement is offered, and a move orphans nothing more. |
+| A change is previewed before it spreads. | A draft changes no page or published master. The review lists just the pages that will change, each as it is and as it will be. | The review's order, counts, marks and list of other masters are right. |
+| No master can contain itself. | No chain of copies among the published masters leads back to its start. That's also checked whenever a site is read. | Nothing is refused without a loop or a missing master. |
+| Detaching and adopting leave the page as it was. | The page or draft shows the same blocks, words, colors and links, and keeps its hidden blocks, even for a hidden copy. No other page or master changes. Making a master changes nothing that's shown either. See the exceptions below. | They take effect, nested copies stay linked, and the right lookalikes are found. |
+| Hiding loses nothing. | Just the hidden blocks and what they hold are left out of what's shown. Hide and Show change only visibility. Show straight after Hide restores one block's overrides, or the settings of whole blocks that were hidden together. | Hide and Show act on what's selected, and so restore the whole site. Exports and previews draw only what's shown. |
+| *Adopt all* never links a block that's left alone. | No listed lookalike has such a block or is inside one. A block stays left alone when it's rearranged, restyled, hidden or pasted on a page, and when a master is published. | *Adopt all* links just what's listed. The right blocks are left alone, and so are their duplicates and replacements. |
+| A paste brings what was taken. | It has the content and overrides that were taken, and keeps every block that was there. A moved block keeps its id unless that's found in use. A paste is refused if it would bring an orphan, put a copy directly in its own master, or has a master that isn't recognized. | Masters are recognized just as the rules below say. Longer loops are refused, additions stay in their copies, and later edits stay apart. |
+| Export lists every dead link, and no others. | The list has just the shown links that are judged dead, with their pages. A new page gets a file name of its own, and index.html only by the rule below. | Links are judged correctly, and the list agrees with the exported files and the inspector. |
+
+In two cases, detaching, adopting and making a master are checked on every call instead of proved outright: Motif compares the result with what was there, and changes nothing if they differ. One is when the page, the draft or the detached copy's master has additions. The other is when an adopted master hides a block. Where a whole copy or several blocks were hidden, detaching first makes sure that the master's nesting and ids are undamaged, which the proof relies on.
+
+It's proved that a backup which opens has 10^18 ids to spare. Everything else is only tested, including saving, two tabs, Undo, backups and the exported files.
+
+## Limits
+
+- After a click on a master's block, shift-clicking in the same copy selects nothing more.
+- A Divider in a Row or a Bar has no width.
+- Unwrap on a hidden block shows what it held.
+- A file name keeps only ASCII letters and digits, and can't be changed. A new page can take a deleted page's name, and so its links.
+- A link to `/` isn't listed as dead when there's no index.html.
+- Cut blocks are lost by a reload. Publishing, or deleting their master, can make them impossible to paste, with no warning.
+- A change in another tab clears Undo, even the Undo that Replace promises. Clearing the browser's site data turns an open tab into the sample.
+
 ## The rules
 
 ### Selecting and overriding
@@ -34,13 +65,13 @@ To make a master of your own, click a block, shift-click to select more, and pre
 
 ### Adding to a copy
 
-- A block that lands inside one of a copy's layout blocks, such as a Card or a Row, is an *addition* to that copy. Anything else lands outside the copy. A layer can't be dropped on a copy's own row, unless it was inside that copy, which it then leaves.
+- A block that lands inside one of a copy's layout blocks, such as a Card or a Row, is an addition to that copy. Anything else lands outside the copy. A layer can't be dropped on a copy's own row, unless it was inside that copy, which it then leaves.
 - An addition follows the master's block that it was put after, even a hidden one, or else stays first. While that block isn't directly in the same layout block, the addition comes last. Additions in one place keep their order, and one that's put just after another follows the same block.
 - An addition counts as one override with all that's inside it, and *Reset all* removes it.
 
 ### Hiding
 
-- A hidden block takes along all that's inside it. It stays in the layers, and is left out of the canvas, previews, exports and dead links. Hiding costs no override its block, and a page on which only hidden blocks change isn't affected.
+- A hidden block takes along all that's inside it. It stays in the layers, and is left out of the canvas, previews, exports and dead links. Hiding orphans nothing, and a page on which only hidden blocks change isn't affected.
 - Show takes back just what Hide did. Blocks that were already hidden stay hidden, even if their copy was detached meanwhile, and a Shown override that Hide replaced comes back.
 - Hiding a whole copy counts as one override, which *Reset all* removes. It leaves the other overrides alone, and also hides blocks that the master gains. Showing just one of the copy's outermost blocks ends that, and leaves each of the others hidden by an override. So does detaching an outer copy that shows one of them.
 - If a copy's outermost blocks were hidden one by one, Show on the copy shows those that its master shows, or all of them if it shows none.
@@ -49,7 +80,7 @@ To make a master of your own, click a block, shift-click to select more, and pre
 
 - Changes to a master wait in its draft until you publish them. A draft can come to contain itself if another master is published meanwhile. It then can't be published, and says why.
 - A master can only be deleted when it has no copies. A copy that's hidden or added counts for this and for loops, and follows its master like any other.
-- An *orphan* is an override whose block has gone, or an addition whose layout block has. The review lists orphans before they're discarded. One that a master and its draft share, on the same copy and with the same value, is listed once. If a master's addition is orphaned, so are the overrides that copies have on it. An override inside an orphaned addition is only listed separately if its own block goes too.
+- An override is orphaned when its block goes, and an addition only when its layout block does. An orphan that a master and its draft share, on the same copy and with the same value, is listed once. If a master's addition is orphaned, so are the overrides that copies have on it. An override inside an orphaned addition is only listed separately if its own block goes too.
 - A block that's deleted and built again is a new block, so its pages count as affected even if they look the same.
 - You can move orphans to any block that the draft adds, even deep inside a copy. That copy stays linked, and the moved overrides win over its own. Text replaces text, a layout block replaces a layout block, and a button, picture or divider replaces only its own kind.
 - The review has a row for each lost block that has orphans and a possible replacement. It offers blocks of the same kind and words, then those of the same kind, and then the rest, each in reading order. The first starts out chosen, and those that read alike are numbered in reading order. Nothing moves until you press the row's button, and a block replaces only one lost block.
@@ -71,7 +102,7 @@ To make a master of your own, click a block, shift-click to select more, and pre
 ### Cut, Copy and Paste
 
 - Copy takes what Duplicate would, so a master's block brings its whole copy. Cut also removes it, and does nothing where Delete would only hide. In a text field, Ctrl+X, C and V act on the text.
-- The blocks are kept as they were, in this tab alone, until the next Copy, Cut or reload. With nothing kept, Paste is disabled, and isn't in the Ctrl+K list.
+- The blocks are kept as they were, in this tab alone, until the next Copy, Cut or reload. They aren't part of the site, so a review doesn't list their overrides. With nothing kept, Paste is disabled, and isn't in the Ctrl+K list.
 - Pasted blocks land where a placed copy that shows the same would, and are selected. Copies among them stay linked, so they show their masters as those are now.
 - A block that's cut and pasted in the same page or master has moved, and keeps the overrides and additions that copies have on it. Any other paste makes new blocks, and so does one whose block is already back.
 - A paste is refused whole, and says why, if no page or master is open, if it would make a loop, if a copy's master has gone, or if it would bring an orphan. The blocks stay kept, so Undo can clear the way.
@@ -95,48 +126,7 @@ To make a master of your own, click a block, shift-click to select more, and pre
 - A tab that has missed another's change takes it in, and asks you to try again. Two saves within a few milliseconds can still lose one.
 - If that tab has unsaved work, a change, Undo or Redo there isn't made. It asks whether to *Keep this tab's site* or *Take the other tab's*, and offers a backup of each. Closing the question changes neither site, and the next try asks again. *Keep* also asks again if the other tab has saved since, unless you've backed that up. *Take* takes the newest and clears Undo, and is disabled if that can't be read.
 - If the saved site can't be read, every screen says so and shows the sample. The first change sets the old text aside, under `site.unread` in the browser's storage.
-- A backup is refused as damaged if it has repeated ids, bad nesting, missing masters, a loop, orphans or unsafe file names. So is one that has given out more than 10^15 ids, even if it got there by ordinary edits.
-
-## Limits
-
-- After a click on a master's block, shift-clicking in the same copy selects nothing more.
-- A Divider in a Row or a Bar has no width.
-- Unwrap on a hidden block shows what it held.
-- A file name keeps only ASCII letters and digits, and can't be changed. A new page can take a deleted page's name, and so its links.
-- A link to `/` isn't listed as dead when there's no index.html.
-- Cut blocks are lost by a reload. Publishing, or deleting their master, can make them impossible to paste, with no warning.
-- A change in another tab clears Undo, even the Undo that Replace promises. Clearing the browser's site data turns an open tab into the sample.
-
-## What's proved, and what's only tested
-
-Stet proves the statements below for every call that returns. Each block has an id, by which overrides find it. Three things are only tested throughout: what's drawn on screen and what each button calls, that new ids are unused, and the order and nesting of blocks after an edit.
-
-**An override survives any master edit that keeps its block.** It's proved that adding, moving, wrapping, restyling, detaching, adopting and making a master keep the id of all that's shown, and that deleting and unwrapping keep all the other blocks. A published master has every block of its draft, and a master that holds it loses only what the draft lacks and what it had added there. A copy shows each override on its block wherever that has moved, except that a hidden copy's outermost blocks stay hidden. Setting or resetting an override changes nothing else. It's only tested that the block you clicked is the one that changes, and that a waiting draft keeps the id of a block that a master inside it gains.
-
-**Orphans are listed before they're discarded.** It's proved that the review lists each orphan in the site once, and nothing else. Blocks that are cut aren't in the site. A draft that can be previewed is published just when every orphan was listed. Publishing discards the orphans, with all that an orphaned addition holds, and changes nothing else but the master. It's only tested that the list it's given is the one that you ticked.
-
-**Moving orphans changes only the draft.** It's proved that a move is offered only from a block that the draft lacks to a suitable one that it adds. The new block gets the lost one's id, and every block keeps its place, content, master and overrides. It's only tested that every replacement is offered and told apart, how many overrides move, and that a move orphans nothing more.
-
-**An addition survives as long as its layout block does.** It's proved that publishing keeps it with all that it holds, and that every block is rendered exactly once unless it's in an orphaned addition. *Reset all* removes a copy's overrides and additions, and nothing else. It's only tested where an addition lands and is shown, how it's counted and named, and that no saved draft has an orphaned one.
-
-**A change is previewed everywhere before it spreads.** It's proved that saving a draft changes no page, other draft or published master. The review lists just the pages that publishing changes, each as it is and as it will be. Their order and count, the marks, links and excerpts, and the list of other masters are only tested.
-
-**No master can contain itself.** This is proved of the published masters, through any chain of copies, and is checked whenever a saved site or a backup is read. It's only tested that nothing is refused without a loop or a missing master.
-
-**Detaching and adopting leave the page as it was.** It's proved that the page or draft shows the same blocks, in the same order and nesting, with the same words, colors, links and ids. Hidden blocks are kept too, and no other page, draft or master changes. The same goes for making a master, provided that its id was unused.
-- In two cases this is checked on every call instead, and nothing changes if the result would differ. One is when the page, the draft or the detached copy's master has additions. The other is when an adopted master hides a block.
-- Detaching a hidden copy, or one that holds a hidden copy, is proved outright. It first makes sure that the master has no damaged depths or ids that would matter.
-- It's only tested that these take effect, that nested copies stay linked, and which lookalikes are found.
-
-**Hiding loses nothing.** It's proved that what's shown leaves out just the hidden blocks and all that they hold, and that Hide and Show change nothing but visibility. Hiding one block of a copy and showing it gives back its overrides. Hiding whole blocks or copies together leaves their own settings alone, and showing them straight afterward puts them back as they were. It's only tested that Hide and Show pick the right blocks and the right one of those two ways, and that exports, previews and the canvas draw only what's shown.
-
-**Adopt all never links a block that's left alone.** It's proved that no listed lookalike has such a block or is inside one. A block stays left alone when it's moved, wrapped, unwrapped, restyled, hidden or pasted on a page, and when a master is published. It's only tested that *Adopt all* links just what's listed, that the right blocks are left alone in the first place, that this goes along with duplicating, adopting and Make master, and how many the button counts.
-
-**A paste brings what was taken.** It's proved that pasted blocks have the content and overrides that were taken, and that every block already there is kept. A moved block keeps its id, unless that's found to be in use again. A paste is refused if it would bring an orphan, or put a copy directly in its own master. It's also refused unless each master has the same id, and either the same name or the same random number that was saved with it, which publishing keeps. It's only tested when that number changes, that ids in use are found, that longer loops are refused, where the blocks land with their additions, and that later edits to them stay apart.
-
-**Export lists every dead link, and no others.** It's proved that the list has just the shown links that are judged dead, with their pages, and that a new page gets a file name of its own by the rule above. Judging a link, and matching the exported files and the inspector's warning, are only tested.
-
-It's also proved that a backup which opens has 10^18 ids to spare. Everything else is only tested, including saving, two tabs, Undo, backups and the exported files.
+- Sites and backups that older versions saved still open. A backup is refused as damaged if it has repeated ids, bad nesting, missing masters, a loop, orphans or unsafe file names. So is one that has given out more than 10^15 ids, even if it got there by ordinary edits.
 
 ## The code
 
