@@ -1,6 +1,6 @@
 // An orphan is an override whose block is no longer in its master, or an addition whose layout
 // block isn't.
-import ./blocks { Block, Gist, Id, Instance, MasterId, Shelf, block_sights, pieces_of, sights }
+import ./blocks { Block, Gist, Id, MasterId, Shelf, block_sights, pieces_of, sights }
 import ./content { Field, Patch }
 import ./outlines { span_of }
 import ./seats { is_stranded, seated }

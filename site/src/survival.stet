@@ -4,7 +4,7 @@
 import ./blocks {
   Block, Id, MasterId, Shelf, block_sights, id_outside, is_same_block, pieces_of, sight, sights,
 }
-import ./library { Library, Master, is_current, is_shelf_of }
+import ./library { Master, is_current }
 import ./publishing
 import ./seats { is_lost }
 import ./website { Site }

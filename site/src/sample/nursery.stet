@@ -1,7 +1,6 @@
 // The sample site: twenty pages for a plant shop, with nested masters and a few lookalikes.
 import ../copies
 import ../library { Master }
-import ../lookalikes
 import ../matching
 import ../starters { Part, text }
 import ../website { Site, slug }

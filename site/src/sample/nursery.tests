@@ -1,4 +1,5 @@
 import ../blocks { render }
+import ../lookalikes
 import ../orphans
 import ../outlines
 

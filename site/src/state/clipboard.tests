@@ -1,5 +1,5 @@
 // Cut, Copy and Paste, from end to end on the sample site.
-import test_tabs { BrowserTab, css, open_tab }
+import test_tabs { BrowserTab, css }
 import ../backups
 import ../sample/nursery
 import ../views/steps {

@@ -2,7 +2,6 @@
 import widgets/toasts
 import ../lookalikes
 import ../nesting
-import ../spots
 import ../website { Place, Site }
 import ./keeping
 import ./selection

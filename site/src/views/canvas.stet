@@ -2,7 +2,6 @@
 // blocks are picked in the layers.
 import ../blocks { Id, render }
 import ../nesting { Node }
-import ../spots
 import ../state/selection
 import ../state/store
 import ../visibility

@@ -2,7 +2,6 @@
 import ../blocks { MasterId }
 import ../impact { Impact }
 import ../nesting
-import ../spots
 import ../state/dialogs
 import ../state/drafting
 import ../state/screens

@@ -3,7 +3,6 @@ import icons { Icon }
 import ../blocks { Block, pieces_of, render }
 import ../library { Master }
 import ../overrides
-import ../spots
 import ../state/screens
 import ../state/store
 import ../website { WebPage }

@@ -1,6 +1,6 @@
 // The screen that sets each lookalike beside the master that it resembles.
 import icons { Icon }
-import ../blocks { Id, Piece, pieces_of, render }
+import ../blocks { Id, Piece, pieces_of }
 import ../changes { Change }
 import ../lookalikes { Lookalike }
 import ../state/adopting
